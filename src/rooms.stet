@@ -1,0 +1,115 @@
+// The space on one machine, and what it's promised to. Machines keep their real space in a Room,
+// and the autoscaler plans on copies, so neither can overbook it or break a placement restriction.
+import ./jobs { Amount, Job, SharedJob, objects_to }
+
+// A reserved slot takes up room, and keeps other jobs away, just as a running one does.
+pub data Slot { job: SharedJob, is_reserved: Bool }
+
+pub type Misfit = lacks_label(Text) | no_room | clashes_with(Text) | already_there
+
+pub type Room {
+  pub readonly cpu: Amount,
+  pub readonly memory: Amount,
+  pub readonly labels: List<Text>,
+  pub readonly slots: List<Slot> = [],
+  pub readonly free_cpu: Amount,
+  pub readonly free_memory: Amount,
+}
+  // No capacity is counted twice: running jobs, reservations and free space add up to the machine.
+  claim @slots.sum(slot => slot.job.cpu) + @free_cpu == @cpu
+  claim @slots.sum(slot => slot.job.memory) + @free_memory == @memory
+
+  // Every job has the labels that it needs.
+  claim every slot in @slots {
+    every label in slot.job.needs { @labels.has(label) }
+  }
+
+  // No job is here twice, or beside one that it objects to.
+  claim every i, slot in @slots {
+    every j, other in @slots {
+      i == j or (slot.job.name != other.job.name and not objects_to(slot.job, other.job))
+    }
+  }
+
+pub fn Room.new(cpu: Amount, memory: Amount, take labels: List<Text>) -> Room {
+  Room { cpu, memory, labels, free_cpu: cpu, free_memory: memory }
+}
+
+pub spec fn has_place_for(room: Room, job: Job) -> Bool {
+  room.slots.sum(slot => slot.job.cpu) + job.cpu <= room.cpu
+    and room.slots.sum(slot => slot.job.memory) + job.memory <= room.memory
+    and (every label in job.needs { room.labels.has(label) })
+    and every slot in room.slots {
+      slot.job.name != job.name and not objects_to(job, slot.job) and not objects_to(slot.job, job)
+    }
+}
+
+pub fn Room.fits(self, job: Job) -> Bool {
+  claim result == has_place_for(self, job)
+
+  job.cpu <= @free_cpu
+    and job.memory <= @free_memory
+    and job.needs.all(label => @labels.has(label))
+    and @slots.all(slot => slot.job.name != job.name and not slot.job.clashes_with(job))
+}
+
+// Says why a job doesn't fit. Of several reasons, it gives the one that's least likely to pass.
+pub fn Room.misfit(self, job: Job) -> Misfit? {
+  claim (result is none) == has_place_for(self, job)
+
+  if job.needs.first_where(label => not @labels.has(label)) is some(label) {
+    return :lacks_label(label)
+  }
+
+  if @slots.any(slot => slot.job.name == job.name) { return :already_there }
+  if @slots.first_where(slot => slot.job.clashes_with(job)) is some(slot) {
+    return :clashes_with(slot.job.name)
+  }
+
+  if job.cpu > @free_cpu or job.memory > @free_memory { :no_room } else { none }
+}
+
+pub spec fn is_same_machine(a: Room, b: Room) -> Bool {
+  a.cpu == b.cpu and a.memory == b.memory and a.labels == b.labels
+}
+
+// Returns false, and changes nothing, if the job doesn't fit.
+pub fn Room.add(edit self, take slot: Slot) -> Bool {
+  claim result == has_place_for(old self, (old slot).job)
+  claim @slots == if result { old @slots + [old slot] } else { old @slots }
+  claim is_same_machine(self, old self)
+
+  if not @fits(slot.job) { return false }
+  @free_cpu -= slot.job.cpu
+  @free_memory -= slot.job.memory
+  @slots.push(slot)
+  true
+}
+
+pub fn Room.remove(edit self, at: Int) {
+  require 0 <= at < @slots.size
+  claim @slots == (old @slots).without(at)
+  claim is_same_machine(self, old self)
+
+  @free_cpu += @slots[at].job.cpu
+  @free_memory += @slots[at].job.memory
+  _ = @slots.remove(at)
+}
+
+// Turns a reservation into a running job.
+pub fn Room.start(edit self, at: Int) {
+  require 0 <= at < @slots.size
+  claim @slots
+    == (old @slots).with_item_at(at, Slot { job: (old @slots)[at].job, is_reserved: false })
+  claim is_same_machine(self, old self)
+
+  @slots[at].is_reserved = false
+}
+
+pub fn Room.find_running(self, name: Str) -> Int? {
+  @slots.find_where(slot => not slot.is_reserved and slot.job.name == name)
+}
+
+pub fn Room.find_reserved(self, name: Str) -> Int? {
+  @slots.find_where(slot => slot.is_reserved and slot.job.name == name)
+}

@@ -113,3 +113,59 @@ pub fn Room.find_running(self, name: Str) -> Int? {
 pub fn Room.find_reserved(self, name: Str) -> Int? {
   @slots.find_where(slot => slot.is_reserved and slot.job.name == name)
 }
+
+// The room as a new job sees it.
+pub fn Room.without_reservations(self) -> Room {
+  claim every slot in result.slots { not slot.is_reserved and @slots.has(slot) }
+  claim every slot in @slots { slot.is_reserved or result.slots.has(slot) }
+  claim is_same_machine(result, self)
+
+  var bare = self
+  for at in reverse 0..@slots.size {
+    invariant at <= bare.slots.size and bare.slots[..at] == @slots[..at]
+    invariant bare.slots[at..] == @slots[at..].filter(slot => not slot.is_reserved)
+    invariant is_same_machine(bare, self)
+
+    if @slots[at].is_reserved { bare.remove(at) }
+  }
+
+  bare
+}
+
+// Starts a new job. It takes the room of reservations if it has to, but never of a running job.
+pub fn Room.place(edit self, job: SharedJob) -> Bool {
+  claim if has_place_for((old self).without_reservations(), job) { result }
+  claim if result { @slots.has(Slot { job, is_reserved: false }) } else { self == old self }
+  claim every slot in old @slots { slot.is_reserved or @slots.has(slot) }
+  claim is_same_machine(self, old self)
+
+  if @add(Slot { job, is_reserved: false }) { return true }
+
+  var rebuilt = @without_reservations()
+  if not rebuilt.add(Slot { job, is_reserved: false }) { return false }
+  for slot in @slots {
+    invariant is_same_machine(rebuilt, self) and rebuilt.slots.has(Slot { job, is_reserved: false })
+    invariant every kept in @slots { kept.is_reserved or rebuilt.slots.has(kept) }
+
+    if slot.is_reserved { _ = rebuilt.add(slot) }
+  }
+
+  self = rebuilt
+  true
+}
+
+// Removes the running jobs whose time is up.
+pub fn Room.retire(edit self, now: Duration) {
+  claim @slots == (old @slots).filter(slot => slot.is_reserved or not slot.job.has_ended(now))
+  claim is_same_machine(self, old self)
+
+  spec before = self
+  for at in reverse 0..@slots.size {
+    invariant at <= @slots.size and @slots[..at] == before.slots[..at]
+    invariant @slots[at..]
+      == before.slots[at..].filter(slot => slot.is_reserved or not slot.job.has_ended(now))
+    invariant is_same_machine(self, before)
+
+    if not @slots[at].is_reserved and @slots[at].job.has_ended(now) { @remove(at) }
+  }
+}

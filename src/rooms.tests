@@ -36,3 +36,21 @@ test "a reservation holds its room and its restrictions until it's removed" {
   host.remove(0)
   expect host == room(8)
 }
+
+test "a new job takes the room of only the reservations that are in its way" {
+  var host = room(10, [job("a", 2)])
+  for held in [job("b", 2), job("c", 4), job("d", 1)] {
+    expect host.add(Slot { job: held, is_reserved: true })
+  }
+
+  expect not host.place(job("huge", 9))
+  expect host.place(job("tiny", 1)) and contents(host) == "a b? c? d? tiny"
+  expect host.place(job("big", 3)) and contents(host) == "a tiny big b? d?"
+  expect host.place(job("shy", 1, apart_from: ["b"])) and contents(host) == "a tiny big shy d?"
+}
+
+test "a job leaves when its time is up" {
+  var host = room(8, [job("a", 1, ends: 5s), job("b", 1), job("c", 1, ends: 6s)])
+  host.retire(5s)
+  expect contents(host) == "b c"
+}

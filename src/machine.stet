@@ -1,0 +1,148 @@
+// The rules that a machine follows. It has the last word on what it runs: the other nodes act on
+// old news, so it checks every order against what it holds now.
+import ./jobs { SharedJob }
+import ./rooms { Room, Slot, is_same_machine }
+
+// A machine's position in the scenario's list.
+pub type MachineId = Int
+
+pub type Order =
+  | look              // Changes nothing, but is answered with a status like any other order.
+  | place(SharedJob)  // Runs a new job.
+  | close             // Refuses new jobs and reservations from now on.
+  | reopen
+  | reserve(SharedJob)
+  | unreserve(Text)
+  | start(Text)  // Runs a job in the room that's reserved for it.
+  | stop(Text)
+
+pub type Caller = autoscaler | scheduler
+
+// Each caller numbers its requests to a machine from 1, and sends the next only when the last has
+// been answered.
+pub data Request { caller: Caller, serial: Int, order: Order }
+pub data Reply { serial: Int, is_accepted: Bool, status: Status }
+
+// Only a machine can make a Status.
+pub type Status {
+  pub readonly machine: MachineId,
+  pub readonly room: Room,
+  pub readonly is_closed: Bool,
+
+  // The scheduler may not know yet that its last job was placed here. If the machine vanished now,
+  // it would place that job a second time.
+  pub readonly owes_answer: Bool,
+}
+
+// A machine's own word that it may be released.
+pub type Confirmation { pub readonly status: Status }
+  claim @status.is_closed and @status.room.slots.is_empty() and not @status.owes_answer
+
+pub fn Status.confirmation(self) -> Confirmation? {
+  claim (result is not none) == (@is_closed and @room.slots.is_empty() and not @owes_answer)
+  claim if result is some(confirmation) { confirmation.status == self }
+
+  if @is_closed and @room.slots.is_empty() and not @owes_answer {
+    Confirmation { status: self }
+  } else {
+    none
+  }
+}
+
+// The last request that was carried out for a caller.
+data Receipt { serial: Int = 0, is_accepted: Bool = false }
+
+pub type Machine {
+  pub readonly status: Status,
+  from_autoscaler: Receipt = Receipt {},
+  from_scheduler: Receipt = Receipt {},
+}
+
+pub fn Machine.new(id: MachineId, take room: Room) -> Machine {
+  Machine { status: Status { machine: id, room, is_closed: false, owes_answer: false } }
+}
+
+fn Machine.receipt(self, caller: Caller) -> edit Receipt {
+  match caller {
+    :autoscaler => @from_autoscaler
+    :scheduler => @from_scheduler
+  }
+}
+
+// Carries out a new request, repeats the answer to the latest one, and ignores any that's older.
+pub fn Machine.handle(edit self, request: Request) -> Reply? {
+  // A request that comes twice, or comes late, changes nothing.
+  claim @receipt(request.caller).serial
+    == max((old self).receipt(request.caller).serial, request.serial)
+  claim if request.serial <= (old self).receipt(request.caller).serial { self == old self }
+
+  // A reply tells the truth.
+  claim (result is none) == (request.serial < (old self).receipt(request.caller).serial)
+  claim if result is some(reply) { reply.serial == request.serial and reply.status == @status }
+
+  claim is_allowed_change(old @status, @status, request.order)
+
+  last = @receipt(request.caller).serial
+  if request.serial < last { return none }
+  if request.serial > last {
+    is_accepted = @status.obey(request.order)
+    @receipt(request.caller) = Receipt { serial: request.serial, is_accepted }
+    if request.caller == :scheduler {
+      @status.owes_answer = is_accepted and request.order is :place(_)
+    }
+  }
+
+  Reply {
+    serial: request.serial,
+    is_accepted: @receipt(request.caller).is_accepted,
+    status: @status,
+  }
+}
+
+// What must hold of a machine before and after any order.
+pub spec fn is_allowed_change(before: Status, after: Status, order: Order) -> Bool {
+  after.machine == before.machine
+    and is_same_machine(after.room, before.room)
+    // A closed machine gains nothing, and stays closed until it's told to reopen.
+    and (if before.is_closed {
+      every slot in after.room.slots { before.room.slots.has(slot) }
+    })
+    and (if before.is_closed { after.is_closed or order is :reopen })
+    // A running job stops only on an order that names it.
+    and every slot in before.room.slots {
+      slot.is_reserved
+        or after.room.slots.has(slot)
+        or (order is :stop(name) and name == slot.job.name)
+    }
+}
+
+// Returns false if the order is refused.
+fn Status.obey(edit self, order: Order) -> Bool {
+  claim is_allowed_change(old self, self, order)
+  claim result or self == old self
+  claim if order is :reserve(job) and job.is_pinned { not result }
+  claim if order is :start(name) and result {
+    any slot in @room.slots { not slot.is_reserved and slot.job.name == name }
+  }
+
+  match order {
+    :look => {}
+    :close => @is_closed = true
+    :reopen => @is_closed = false
+    :place(job) => return not @is_closed and @room.place(job)
+    :reserve(job) => {
+      return not @is_closed and not job.is_pinned and @room.add(Slot { job, is_reserved: true })
+    }
+    :start(name) => {
+      if @is_closed { return false }
+      @room.start(@room.find_reserved(name) else return false)
+    }
+    :unreserve(name) => if @room.find_reserved(name) is some(at) { @room.remove(at) }
+    :stop(name) => if @room.find_running(name) is some(at) { @room.remove(at) }
+  }
+
+  true
+}
+
+// Lets the jobs whose time is up exit.
+pub fn Machine.retire(edit self, now: Duration) { @status.room.retire(now) }

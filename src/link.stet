@@ -1,0 +1,67 @@
+// A caller's end of its line to one machine. It sends one order at a time and repeats it until it's
+// answered. With the machine's receipts, that carries out each order once and in order.
+import ./machine { Caller, Order, Reply, Request, Status }
+
+const resend_after = 2s
+pub const poll_after = 10s
+pub const patience = 60s
+
+// When the oldest unanswered order was first sent, and last sent.
+data Attempt { first: Duration, last: Duration }
+
+pub type Link {
+  caller: Caller,
+  pub readonly unanswered: List<Order> = [:look],
+  pub readonly status: Status? = none,  // The latest that the machine has reported.
+  answered_count: Int = 0,
+  answered_at: Duration = 0s,
+  attempt: Attempt? = none,
+}
+
+pub fn Link.new(caller: Caller) -> Link { Link { caller } }
+
+// Returns the serial number that the order's reply will have.
+pub fn Link.push(edit self, take order: Order) -> ignorable Int {
+  @unanswered.push(order)
+  @answered_count + @unanswered.size
+}
+
+// Returns the request to send now, if there is one. An idle link asks for news now and then.
+pub fn Link.due(edit self, now: Duration) -> Request? {
+  claim if result is some(request) {
+    request.serial == @answered_count + 1 and @unanswered.first() == request.order
+  }
+
+  if @unanswered.is_empty() {
+    if now - @answered_at < poll_after { return none }
+    @unanswered.push(:look)
+  }
+
+  if @attempt is some(attempt) and now - attempt.last < resend_after { return none }
+  @attempt = Attempt { first: @attempt?.first else now, last: now }
+  Request { caller: @caller, serial: @answered_count + 1, order: @unanswered[0] }
+}
+
+// Returns the order that this reply answers, or none if the reply is a late copy.
+pub fn Link.receive(edit self, reply: Reply, now: Duration) -> Order? {
+  // Old news never replaces new.
+  claim if reply.serial <= old @answered_count { result is none and self == old self }
+  claim if result is some(order) { old @unanswered == [order] + @unanswered }
+
+  if @unanswered.is_empty() or reply.serial != @answered_count + 1 { return none }
+  @answered_count += 1
+  @answered_at = now
+  @attempt = none
+  @status = reply.status
+  @unanswered.remove(0)
+}
+
+// True if the machine has left an order unanswered for so long that nobody should count on it.
+pub fn Link.is_silent(self, now: Duration) -> Bool {
+  @attempt is some(attempt) and now - attempt.first >= patience
+}
+
+// True if the status shows the effect of every order that's been given.
+pub fn Link.is_settled(self) -> Bool {
+  @status is not none and @unanswered.all(order => order is :look)
+}

@@ -1,0 +1,45 @@
+import ./machine { Machine }
+import ./samples { contents, job, room }
+
+test "an order is repeated until it's answered, and then the link polls" {
+  var link = Link(:autoscaler), host = Machine(0, room(8))
+  request = link.due(0s) else panic("a new link asks for a status")
+  expect link.due(1s) is none and link.due(2s) == request
+  expect not link.is_settled() and not link.is_silent(59s) and link.is_silent(60s)
+
+  reply = host.handle(request) else panic("a new request is answered")
+  expect link.receive(reply, 61s) == :look and link.receive(reply, 62s) is none
+  expect link.is_settled() and not link.is_silent(200s)
+  expect link.due(70s) is none and link.due(71s)?.serial == 2
+}
+
+// A message that has been sent may arrive at any later time, any number of times, or never.
+type Step = send | deliver_request(u8) | deliver_reply(u8)
+
+test "orders take effect once and in order, whatever the network does" (steps: List<Step>) {
+  var link = Link(:autoscaler), host = Machine(0, room(8))
+  for order in [Order.reserve(job("a", 1)), :start("a"), :stop("a"), :reserve(job("b", 1))] {
+    link.push(order)
+  }
+
+  var requests = List<Request>(), replies = List<Reply>(), history: List<Text> = [""]
+  finish: List<Step> = [:send, :deliver_request(0), :deliver_reply(0)]
+  for second, step in steps + finish + finish + finish + finish + finish {
+    now = 2s * second
+    match step {
+      :send => if link.due(now) is some(request) { requests.insert(0, request) }
+      :deliver_request(age) => if not requests.is_empty() {
+        if host.handle(requests[age % requests.size]) is some(reply) { replies.insert(0, reply) }
+      }
+      :deliver_reply(age) => if not replies.is_empty() {
+        _ = link.receive(replies[age % replies.size], now)
+      }
+    }
+
+    history.push(contents(host.status.room))
+  }
+
+  history.dedup()
+  expect history == ["", "a?", "a", "", "b?"]
+  expect link.is_settled() and link.status == host.status
+}

@@ -1,4 +1,5 @@
 // Short ways for tests to make jobs and rooms.
+import random
 import ./jobs { Amount, Job, SharedJob }
 import ./rooms { Room, Slot }
 
@@ -30,4 +31,27 @@ pub fn contents(shown: Room) -> Text {
   shown.slots
     .map(slot => if slot.is_reserved { "{slot.job.name}?" } else { "{slot.job.name}" })
     .join(" ")
+}
+
+// A small job, with few enough labels and groups that its restrictions often matter.
+pub fn random_job(edit rng: random.Rng, name: Str) -> SharedJob {
+  job(
+    name,
+    rng.between(0, 4),
+    memory: 20 * rng.between(0, 2),
+    needs: if rng.chance(0.15) { ["ssd"] } else { [] },
+    group: if rng.chance(0.4) { "group{rng.below(2)}" } else { none },
+    apart_from: if rng.chance(0.25) { ["group{rng.below(2)}"] } else { [] },
+    is_pinned: rng.chance(0.05),
+  )
+}
+
+// A room in which up to three random jobs are running. Their names begin with the prefix.
+pub fn random_room(edit rng: random.Rng, prefix: Str) -> Room {
+  var made = room(rng.between(4, 10), labels: if rng.chance(0.6) { ["ssd"] } else { [] })
+  for number in 0..rng.between(0, 3) {
+    _ = made.add(Slot { job: random_job(edit rng, "{prefix}-{number}"), is_reserved: false })
+  }
+
+  made
 }

@@ -1,0 +1,70 @@
+import random
+import ./model { can_all_move, may_run_together }
+import ./samples { job, random_room, room }
+
+// Plans for these prices and rooms, and writes each drain as "source: job>destination ...".
+fn planned(machines: [(Price, Room)]) -> List<Text> {
+  sites =
+    List.filled_by(machines.size, id => Site { id, price: machines[id].0, room: machines[id].1 })
+  plan(sites)
+    .map(each => "{each.source}:" + each.moves.map(move => " {move.job.name}>{move.to}").join(""))
+}
+
+fn anchored(cpu: Int, take labels: List<Text> = []) -> Room {
+  room(cpu, [job("anchor{cpu}", 0, is_pinned: true)], labels)
+}
+
+test "of two machines that need the same spare room, only the dearer is emptied" {
+  expect planned([(1, room(4, [job("a", 4)])), (2, room(4, [job("b", 4)])), (1, anchored(5))])
+    == ["1: b>2"]
+}
+
+test "two cheaper machines are emptied if that saves more than one dear one" {
+  expect planned([
+    (10, room(8, [job("big", 8)])),
+    (6, room(4, [job("a", 4)])),
+    (6, room(4, [job("b", 4)])),
+    (1, anchored(8)),
+  ]) == ["1: a>3", "2: b>3"]
+}
+
+test "an earlier move makes way, so that two machines can be emptied together" {
+  expect planned([
+    (5, room(4, [job("any", 4)])),
+    (4, room(4, [job("picky", 4, needs: ["ssd"])], ["ssd"])),
+    (1, anchored(4, ["ssd"])),
+    (2, anchored(5)),
+  ]) == ["0: any>3", "1: picky>2"]
+}
+
+test "an empty machine goes, unless it's free or a dearer one's jobs can use it" {
+  expect planned([]) == [] and planned([(1, room(4))]) == ["0:"] and planned([(0, room(4))]) == []
+  expect planned([(1, room(4)), (2, room(4, [job("a", 1)]))]) == ["1: a>0"]
+}
+
+test "a plan's moves all fit at once, and no other machine could go too" (seed: u32) {
+  for round in 0..10 {
+    var rng = random.stream(seed, round)
+    sites = List.filled_by(4, id => Site {
+      id,
+      price: Dollars.units(rng.between(1, 5)),
+      room: random_room(edit rng, "host{id}"),
+    })
+
+    evacuations = plan(sites)
+    moves = evacuations.flat_map(each => each.moves)
+    kept = sites.filter(site => evacuations.all(each => each.source != site.id))
+    expect kept.size + evacuations.size == sites.size
+    expect evacuations.all(
+      each => each.moves.map(move => move.job) == sites[each.source].room.jobs()
+    )
+    expect moves.all(move => not move.job.is_pinned and kept.any(site => site.id == move.to))
+    for site in kept {
+      incoming = moves.filter(move => move.to == site.id).map(move => move.job)
+      expect may_run_together(site.room, site.room.jobs() + incoming)
+
+      others = kept.filter(other => other.id != site.id).map(other => other.room)
+      expect not can_all_move(site.room.jobs() + moves.map(move => move.job), others)
+    }
+  }
+}

@@ -20,11 +20,7 @@ pub type Link {
 
 pub fn Link.new(caller: Caller) -> Link { Link { caller } }
 
-// Returns the serial number that the order's reply will have.
-pub fn Link.push(edit self, take order: Order) -> ignorable Int {
-  @unanswered.push(order)
-  @answered_count + @unanswered.size
-}
+pub fn Link.push(edit self, take order: Order) { @unanswered.push(order) }
 
 // Returns the request to send now, if there is one. An idle link asks for news now and then.
 pub fn Link.due(edit self, now: Duration) -> Request? {

@@ -1,0 +1,171 @@
+// The steps of emptying one machine: close it, reserve a place for every job, move the jobs one at
+// a time, and get its confirmation. A drain waits for one answer at a time, and can back out at any
+// point before the release.
+import ./machine { Confirmation, MachineId, Order, Reply, Status }
+import ./planner { Evacuation, Move }
+
+pub data Command { to: MachineId, order: Order }
+
+// Why a drain backed out.
+pub type Setback =
+  | lost_room(Move)   // The destination refused the reservation, or gave it to a new job.
+  | new_job(Text)     // This job landed on the machine before it closed.
+  | wanted_for(Text)  // This job is waiting, and would fit on the machine.
+  | silent(MachineId)
+
+// The numbers are positions in the list of moves.
+pub type Stage =
+  | closing
+  | reserving(Size)
+  | starting(Size)
+  | stopping(Size)
+  | confirming
+  | releasing(Confirmation)
+  | unsure(Size)  // It has backed out, but has yet to learn whether this job started.
+  | canceled
+
+pub type Drain {
+  pub readonly source: MachineId,
+  pub readonly moves: List<Move>,
+  pub readonly stage: Stage = :closing,
+  pub readonly setback: Setback? = none,
+}
+  claim if @stage is :releasing(confirmation) { confirmation.status.machine == @source }
+  claim every move in @moves { move.to != @source }
+
+pub fn Drain.new(take evacuation: Evacuation) -> Drain {
+  require evacuation.moves.all(move => move.to != evacuation.source)
+
+  Drain { source: evacuation.source, moves: evacuation.moves }
+}
+
+// True while it counts on room elsewhere, and can still back out.
+pub fn Drain.is_underway(self) -> Bool { @stage is not :releasing(_) | :unsure(_) | :canceled }
+
+// The command whose answer it's waiting for.
+pub fn Drain.awaited(self) -> Command? {
+  match @stage {
+    :closing => Command { to: @source, order: :close }
+    :reserving(at) => Command { to: @moves[at].to, order: :reserve(@moves[at].job) }
+    :starting(at) | :unsure(at) => Command { to: @moves[at].to, order: :start(@moves[at].job.name) }
+    :stopping(at) => Command { to: @source, order: :stop(@moves[at].job.name) }
+    :confirming => Command { to: @source, order: :look }
+    :releasing(_) | :canceled => none
+  }
+}
+
+// Takes in any machine's reply to an order, and returns the commands to give next.
+pub fn Drain.hear(edit self, order: Order, reply: Reply) -> List<Command> {
+  // A job is stopped only on the news that another machine has started it.
+  claim every command in result {
+    if command.order is :stop(name) {
+      order == :start(name) and reply.is_accepted and reply.status.machine != command.to
+    }
+  }
+
+  // And that news always stops it, even if the drain has backed out meanwhile.
+  claim if order is :start(name)
+      and reply.is_accepted
+      and (old self).awaited() == Command { to: reply.status.machine, order } {
+    result == [Command { to: @source, order: :stop(name) }]
+  }
+
+  // The release rests on this very reply, which the drain was waiting for. It's never taken back.
+  claim if old @stage is :releasing(_) {
+    self == old self and result.is_empty()
+  } else if @stage is :releasing(confirmation) {
+    (old self).is_underway() and confirmation.status == reply.status and result.is_empty()
+  }
+
+  claim @source == old @source
+
+  status = reply.status
+  if @awaited() != Command { to: status.machine, order } {
+    return if @lost_move(status) is some(move) { @back_out(:lost_room(move)) } else { [] }
+  }
+
+  match @stage {
+    :closing => {
+      if status.room.slots.first_where(slot => not @plans_for(slot.job.name)) is some(slot) {
+        return @back_out(:new_job(slot.job.name))
+      }
+
+      // Some of the jobs may have ended since the plan was made.
+      @moves.retain(move => status.room.find_running(move.job.name) is not none)
+      if @moves.is_empty() { @confirm(status) } else { @enter(:reserving(0)) }
+    }
+    :reserving(at) => {
+      if not reply.is_accepted { return @back_out(:lost_room(@moves[at])) }
+      if @lost_move(status) is some(move) { return @back_out(:lost_room(move)) }
+      @enter(if at + 1 < @moves.size { :reserving(at + 1) } else { :starting(0) })
+    }
+    :starting(at) => {
+      if reply.is_accepted { return @enter(:stopping(at)) }
+      commands = @back_out(:lost_room(@moves[at]))
+      @stage = :canceled  // The refusal leaves nothing to be unsure of.
+      commands
+    }
+    :stopping(at) => if at + 1 < @moves.size { @enter(:starting(at + 1)) } else { @confirm(status) }
+    :confirming => @confirm(status)
+    :unsure(at) => {
+      @stage = :canceled
+      if reply.is_accepted {
+        [Command { to: @source, order: :stop(@moves[at].job.name) }]
+      } else {
+        []
+      }
+    }
+    :releasing(_) | :canceled => panic("a drain that has ended awaits nothing")
+  }
+}
+
+fn Drain.plans_for(self, name: Str) -> Bool { @moves.any(move => move.job.name == name) }
+
+fn Drain.enter(edit self, take stage: Stage) -> List<Command> {
+  require stage is not :releasing(_) | :canceled
+
+  @stage = stage
+  [@awaited() else panic("every other stage awaits an answer")]
+}
+
+fn Drain.confirm(edit self, status: Status) -> List<Command> {
+  require status.machine == @source
+
+  @stage = :releasing(status.confirmation() else return @enter(:confirming))
+  []
+}
+
+// Finds a move whose reservation this machine granted, but no longer has.
+fn Drain.lost_move(self, status: Status) -> Move? {
+  held = match @stage {
+    :reserving(at) => @moves[..at]
+    :starting(at) | :stopping(at) => @moves[at + 1..]
+    :closing | :confirming | :releasing(_) | :unsure(_) | :canceled => return none
+  }
+
+  held.first_where(
+    move => move.to == status.machine and status.room.find_reserved(move.job.name) is none
+  )
+}
+
+// Jobs that have already moved stay where they are.
+pub fn Drain.back_out(edit self, take setback: Setback) -> List<Command> {
+  require @is_underway()
+
+  // The machine is reopened, every reservation is given back, and the drain goes no further.
+  claim result.has(Command { to: @source, order: :reopen })
+  claim every move in @moves {
+    result.has(Command { to: move.to, order: :unreserve(move.job.name) })
+  }
+
+  claim every command in result { command.order is :reopen | :unreserve(_) }
+  claim @stage == if old @stage is :starting(at) { :unsure(at) } else { :canceled }
+  claim @source == old @source and @moves == old @moves
+
+  @setback = setback
+  @stage = if @stage is :starting(at) { :unsure(at) } else { :canceled }
+
+  // A machine ignores this for a job that it never reserved, or has started.
+  @moves.map(move => Command { to: move.to, order: :unreserve(move.job.name) })
+    + [Command { to: @source, order: :reopen }]
+}

@@ -1,0 +1,97 @@
+import ./machine { Machine, Request }
+import ./samples { contents, job, room }
+
+// Machine 0 is being drained of a and b, onto machines 1 and 2, over a perfect network.
+data Bench { drain: Drain, machines: List<Machine>, queue: List<Command>, serial: Int = 0 }
+
+fn Bench.new() -> Bench {
+  (a, b) = (job("a", 2), job("b", 2))
+  Bench {
+    drain: Drain(Evacuation { source: 0, moves: [Move { job: a, to: 1 }, Move { job: b, to: 2 }] }),
+    machines: [Machine(0, room(8, [a, b])), Machine(1, room(4)), Machine(2, room(4))],
+    queue: [Command { to: 0, order: :close }],
+  }
+}
+
+// Carries out up to this many commands.
+fn Bench.run(edit self, count: Int = 100) {
+  for _ in 0..count {
+    if @queue.is_empty() { return }
+    command = @queue.remove(0)
+    @serial += 1
+    request = Request { caller: :autoscaler, serial: @serial, order: command.order }
+    reply = @machines[command.to].handle(request) else panic("a new request is answered")
+    @queue += @drain.hear(command.order, reply)
+  }
+}
+
+fn Bench.from_scheduler(edit self, to: MachineId, take order: Order) {
+  @serial += 1
+  _ = @machines[to].handle(Request { caller: :scheduler, serial: @serial, order })
+}
+
+fn Bench.contents(self) -> List<Text> { @machines.map(host => contents(host.status.room)) }
+
+test "a drain reserves every place first, and starts each job before it stops it" {
+  var bench = Bench()
+  bench.run(3)
+  expect bench.contents() == ["a b", "a?", "b?"]
+  bench.run(1)
+  expect bench.contents() == ["a b", "a", "b?"]
+  bench.run()
+  expect bench.contents() == ["", "a", "b"] and bench.drain.stage is :releasing(_)
+}
+
+test "a drain backs out when a new job takes its room" {
+  var bench = Bench()
+  steps_before = each(0..=5)
+  bench.run(steps_before)
+  bench.from_scheduler(2, :place(job("new", 3)))
+  bench.run()
+  expect bench.contents() == if steps_before < 3 { ["a b", "", "new"] } else { ["b", "a", "new"] }
+  expect bench.drain.setback == :lost_room(Move { job: job("b", 2), to: 2 })
+  expect bench.drain.stage == :canceled and not bench.machines[0].status.is_closed
+}
+
+test "a poll that shows a lost reservation saves the drain from moving any more jobs" {
+  var bench = Bench()
+  bench.run(3)
+  bench.from_scheduler(2, :place(job("new", 3)))
+  bench.queue.insert(0, Command { to: 2, order: :look })
+  bench.run(1)
+  expect bench.drain.stage == :unsure(0)
+}
+
+test "backing out at any step leaves each job running once, and nothing closed or reserved" {
+  var bench = Bench()
+  steps_before = each(0..=6)
+  bench.run(steps_before)
+  bench.queue += bench.drain.back_out(:silent(1))
+  bench.run()
+  expect bench.contents() == match steps_before {
+    0..=2 => ["a b", "", ""]
+    3..=4 => ["b", "a", ""]
+    else => ["", "a", "b"]
+  }
+
+  expect bench.drain.stage == :canceled and not bench.machines[0].status.is_closed
+}
+
+test "a drain backs out when a job lands before the machine closes" {
+  var bench = Bench()
+  bench.from_scheduler(0, :place(job("new", 1)))
+  bench.run()
+  expect bench.contents() == ["a b new", "", ""] and bench.drain.setback == :new_job("new")
+}
+
+test "the release waits until the scheduler has heard about its last job" {
+  var bench = Bench()
+  bench.from_scheduler(0, :place(job("brief", 1, ends: 1s)))
+  bench.machines[0].retire(1s)
+  bench.run()
+  expect bench.contents() == ["", "a", "b"] and bench.drain.stage == :confirming
+
+  bench.from_scheduler(0, :look)
+  bench.run()
+  expect bench.drain.stage is :releasing(_)
+}

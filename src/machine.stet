@@ -69,6 +69,10 @@ fn Machine.receipt(self, caller: Caller) -> edit Receipt {
   }
 }
 
+pub fn Machine.is_new(self, request: Request) -> Bool {
+  request.serial > @receipt(request.caller).serial
+}
+
 // Carries out a new request, repeats the answer to the latest one, and ignores any that's older.
 pub fn Machine.handle(edit self, request: Request) -> Reply? {
   // A request that comes twice, or comes late, changes nothing.
@@ -82,9 +86,8 @@ pub fn Machine.handle(edit self, request: Request) -> Reply? {
 
   claim is_allowed_change(old @status, @status, request.order)
 
-  last = @receipt(request.caller).serial
-  if request.serial < last { return none }
-  if request.serial > last {
+  if request.serial < @receipt(request.caller).serial { return none }
+  if @is_new(request) {
     is_accepted = @status.obey(request.order)
     @receipt(request.caller) = Receipt { serial: request.serial, is_accepted }
     if request.caller == :scheduler {

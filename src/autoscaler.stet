@@ -1,0 +1,110 @@
+// The rules that the autoscaler follows. It knows the prices, and learns all else from messages.
+// It works in rounds: it makes a plan, runs that plan's drains side by side, and plans again when
+// none of them counts on any room.
+import ./drain { Command, Drain, Setback }
+import ./events { Outbox }
+import ./link { Link, poll_after }
+import ./machine { MachineId, Reply }
+import ./planner { Price, Site, plan }
+
+pub type Autoscaler {
+  prices: List<Price>,
+  links: Map<MachineId, Link>,  // Only for the machines that it's still renting.
+  pub readonly drains: List<Drain> = [],
+  next_round_at: Duration = 0s,
+  exhausted: List<Site> = [],  // The last cluster in which it found nothing to empty.
+}
+
+pub fn Autoscaler.new(take prices: List<Price>) -> Autoscaler {
+  links = Map.of_pairs(List.filled_by(prices.size, id => (id, Link(:autoscaler))))
+  Autoscaler { prices, links }
+}
+
+// Called once a second.
+pub fn Autoscaler.tick(edit self, now: Duration, edit out: Outbox) {
+  for at in 0..@drains.size { @review(at, now, edit out) }
+
+  @drains.retain(each => each.stage != :canceled)
+  if now >= @next_round_at and @is_between_rounds(now) { @begin_round(now, edit out) }
+
+  for each in @drains {
+    if each.stage is :releasing(confirmation) { out.messages.push(:release(confirmation)) }
+  }
+
+  for at in 0..@links.size { @transmit(@links.key_at(at), now, edit out) }
+}
+
+pub fn Autoscaler.hear(edit self, reply: Reply, now: Duration, edit out: Outbox) {
+  from = reply.status.machine
+  edit line = @links.get(from) else return
+  order = line.receive(reply, now) else return
+  for at in 0..@drains.size {
+    was_underway = @drains[at].is_underway()
+    commands = @drains[at].hear(order, reply)
+    if was_underway and @drains[at].setback is some(setback) {
+      out.events.push(:backed_out(@drains[at].source, setback))
+    }
+
+    @give(commands, now, edit out)
+  }
+
+  @transmit(from, now, edit out)
+}
+
+// The provider has said that this machine is released.
+pub fn Autoscaler.forget(edit self, id: MachineId) {
+  @links.swap_remove(id)
+  @drains.retain(each => each.source != id)
+}
+
+// Backs a drain out if something other than its own answers calls for that.
+fn Autoscaler.review(edit self, at: Int, now: Duration, edit out: Outbox) {
+  if not @drains[at].is_underway() { return }
+  setback = @setback_for(@drains[at], now) else return
+  out.events.push(:backed_out(@drains[at].source, setback))
+  commands = @drains[at].back_out(setback)
+  @give(commands, now, edit out)
+}
+
+fn Autoscaler.setback_for(self, underway: Drain, now: Duration) -> Setback? {
+  awaited = (try underway.awaited()).to
+  if @links[awaited].is_silent(now) { :silent(awaited) } else { none }
+}
+
+// A silent machine doesn't hold up the next round. It's left out of it.
+fn Autoscaler.is_between_rounds(self, now: Duration) -> Bool {
+  not @drains.any(each => each.is_underway())
+    and @links.all((_, line) => line.is_settled() or line.is_silent(now))
+}
+
+fn Autoscaler.begin_round(edit self, now: Duration, edit out: Outbox) {
+  @next_round_at = now + poll_after
+  sites = List.filled_by(@prices.size, id => id).filter_map(id => @site(id, now))
+  if sites == @exhausted { return }
+
+  evacuations = plan(sites)
+  if evacuations.is_empty() { @exhausted = sites }
+  for evacuation in evacuations {
+    out.events.push(:drain_began(evacuation))
+    @drains.push(Drain(evacuation))
+    @give([Command { to: evacuation.source, order: :close }], now, edit out)
+  }
+}
+
+// Returns none if the machine can't be part of a plan now.
+fn Autoscaler.site(self, id: MachineId, now: Duration) -> Site? {
+  line = try @links.get(id)
+  if line.is_silent(now) or @drains.any(each => each.source == id) { return none }
+  Site { id, price: @prices[id], room: (try line.status).room }
+}
+
+fn Autoscaler.give(edit self, commands: [Command], now: Duration, edit out: Outbox) {
+  for command in commands {
+    @links[command.to].push(command.order)
+    @transmit(command.to, now, edit out)
+  }
+}
+
+fn Autoscaler.transmit(edit self, id: MachineId, now: Duration, edit out: Outbox) {
+  if @links[id].due(now) is some(request) { out.messages.push(:request(id, request)) }
+}

@@ -1,0 +1,14 @@
+// What happens in a run, as an operator would want to hear of it.
+import ./drain { Setback }
+import ./machine { MachineId }
+import ./messages { Message }
+import ./planner { Evacuation }
+
+pub type Event =
+  | drain_began(Evacuation)
+  | moved(Text, MachineId)
+  | backed_out(MachineId, Setback)
+  | released(MachineId)
+
+// A node does nothing outside itself but add to one of these.
+pub data Outbox { messages: List<Message> = [], events: List<Event> = [] }

@@ -1,0 +1,93 @@
+// Runs the nodes against each other on a simulated network and clock. It also plays the provider.
+import ./autoscaler { Autoscaler }
+import ./events { Event, Outbox }
+import ./machine { Machine, MachineId, Request }
+import ./messages { Message }
+import ./network { Faults, Network }
+import ./scenario { Scenario }
+
+const tick_interval = 1s
+
+pub data Entry { at: Duration, event: Event }
+
+pub type Simulation {
+  pub readonly scenario: Scenario,
+  pub readonly network: Network,
+  pub readonly machines: List<Machine>,
+  pub readonly autoscaler: Autoscaler,
+  pub readonly released_at: Map<MachineId, Duration> = Map(),
+  pub readonly log: List<Entry> = [],
+  pub readonly now: Duration = 0s,
+  next_tick_at: Duration = 0s,
+}
+
+pub fn Simulation.new(take cluster: Scenario, faults: Faults) -> Simulation {
+  Simulation {
+    network: Network(faults, cluster.outages),
+    machines: List.filled_by(cluster.machines.size, id => Machine(id, cluster.machines[id].room)),
+    autoscaler: Autoscaler(cluster.machines.map(rental => rental.price)),
+    scenario: cluster,
+  }
+}
+
+pub fn Simulation.run(edit self, until: Duration) {
+  while @step(until) {}
+
+  @now = until
+  for edit host in @machines { host.retire(until) }
+}
+
+// Delivers the next message, or ticks the nodes' clocks. Returns false if neither is due in time.
+fn Simulation.step(edit self, until: Duration) -> Bool {
+  var out = Outbox {}
+  if @network.receive(min(@next_tick_at, until)) is some(delivery) {
+    @now = delivery.at
+    @deliver(delivery.message, edit out)
+  } else if @next_tick_at <= until {
+    @now = @next_tick_at
+    @next_tick_at += tick_interval
+    @autoscaler.tick(@now, edit out)
+  } else {
+    return false
+  }
+
+  for message in take out.messages { @network.send(message, @now) }
+  for event in take out.events { @log.push(Entry { at: @now, event }) }
+  true
+}
+
+fn Simulation.deliver(edit self, message: Message, edit out: Outbox) {
+  match message {
+    :request(id, request) => @serve(id, request, edit out)
+    :release(confirmation) => @release(confirmation.status.machine, edit out)
+    :reply(:autoscaler, reply) => @autoscaler.hear(reply, @now, edit out)
+    :gone(:autoscaler, id) => @autoscaler.forget(id)
+    :reply(:scheduler, _) | :gone(:scheduler, _) | :demand(_) => panic("there's no scheduler")
+  }
+}
+
+fn Simulation.serve(edit self, id: MachineId, request: Request, edit out: Outbox) {
+  if @released_at.has(id) { return out.messages.push(:gone(request.caller, id)) }
+
+  edit host = @machines[id]
+  host.retire(@now)
+  is_new = host.is_new(request)
+  reply = host.handle(request) else return
+  if is_new and reply.is_accepted and request.order is :start(name) {
+    out.events.push(:moved(name, id))
+  }
+
+  out.messages.push(:reply(request.caller, reply))
+}
+
+fn Simulation.release(edit self, id: MachineId, edit out: Outbox) {
+  // A real provider would take the machine away regardless, and its jobs with it.
+  if @machines[id].status.confirmation() is none { panic("a confirmation stays true") }
+
+  if not @released_at.has(id) {
+    @released_at[id] = @now
+    out.events.push(:released(id))
+  }
+
+  out.messages.push(:gone(:autoscaler, id))
+}

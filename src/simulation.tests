@@ -1,0 +1,146 @@
+// Whole runs, with the rules in NOTES.md checked against the real machines after every step.
+import random
+import ./jobs { SharedJob }
+import ./model { can_all_move, may_run_together }
+import ./network { Outage }
+import ./planner { Dollars }
+import ./rooms { Room }
+import ./samples { contents, job, random_room, room }
+import ./scenario { Arrival, Rental }
+
+const calm = Faults { seed: 1, loss: 0, duplicates: 0, max_delay: 1ms }
+
+fn stormy(seed: Int) -> Faults { Faults { seed, loss: 25, duplicates: 25, max_delay: 3s } }
+
+// The first machine costs the most.
+fn cluster(
+  rooms: [Room],
+  take arrivals: List<Arrival> = [],
+  take outages: List<Outage> = [],
+) -> Scenario {
+  machines = List.filled_by(rooms.size, id => Rental {
+    name: "m{id}",
+    price: Dollars.units(rooms.size - id),
+    room: rooms[id],
+  })
+
+  Scenario { machines, arrivals, outages }
+}
+
+fn Simulation.rented(self) -> List<Machine> {
+  @machines.filter(host => not @released_at.has(host.status.machine))
+}
+
+fn Simulation.running(self) -> List<SharedJob> {
+  slots = @rented().flat_map(host => host.status.room.slots)
+  slots.filter(slot => not slot.is_reserved and not slot.job.has_ended(@now)).map(slot => slot.job)
+}
+
+fn Simulation.contents(self) -> List<Text> {
+  @machines.map(host => if @released_at.has(host.status.machine) {
+    "gone"
+  } else {
+    contents(host.status.room)
+  })
+}
+
+fn Simulation.run_checked(edit self, until: Duration) {
+  var before = @machines.map(host => host.status), released_count = @released_at.size
+  var alive = @running()
+  while @step(until) {
+    if released_count == @released_at.size
+        and @machines.all(host => host.status == before[host.status.machine]) {
+      continue
+    }
+
+    for id, host in @machines {
+      expect may_run_together(host.status.room, host.status.room.jobs())
+      if @released_at.has(id) {
+        expect host.status.is_closed and host.status.room.slots.is_empty()
+      }
+
+      for held in before[id].room.jobs() {
+        if held.is_pinned {
+          expect held.has_ended(@now) or host.status.room.jobs().has(held)
+        }
+      }
+    }
+
+    still_alive = @running()
+    expect alive.all(each => each.has_ended(@now) or still_alive.has(each))
+    alive = still_alive
+    before = @machines.map(host => host.status)
+    released_count = @released_at.size
+  }
+
+  @run(until)
+}
+
+// What must be true once every machine can be reached, and the messages have had time to get there.
+fn Simulation.expect_at_rest(self) {
+  expect @autoscaler.drains.is_empty()
+  running = @running()
+  expect running.all(each => running.count(other => other.name == each.name) == 1)
+
+  rented = @rented().map(host => host.status)
+  for status in rented {
+    expect not status.is_closed and status.room.slots.all(slot => not slot.is_reserved)
+    others = rented.filter(other => other.machine != status.machine).map(other => other.room)
+    expect not can_all_move(status.room.jobs(), others)
+  }
+}
+
+test "machines are emptied together, but never onto the same spare room" {
+  rooms: List<Room> = [
+    room(4, [job("a", 3)]),
+    room(4, [job("b", 3)]),
+    room(4, [job("c", 3)]),
+    room(8, [job("anchor", 1, is_pinned: true)]),
+  ]
+
+  var world = Simulation(cluster(rooms), each(calm, stormy(1), stormy(2)))
+  world.run_checked(5m)
+  expect world.contents()[..3] == ["gone", "gone", "c"]
+  world.expect_at_rest()
+}
+
+test "nothing moves or is released if no message arrives" {
+  var world = Simulation(cluster([room(4), room(4, [job("a", 1)])]), Faults { ..calm, loss: 100 })
+  world.run_checked(5m)
+  expect world.contents() == ["", "a"] and world.log.is_empty()
+}
+
+test "a drain backs out of a silent destination, and finds another" {
+  rooms: List<Room> = [
+    room(4, [job("a", 1)]),
+    room(4, [job("x", 1, is_pinned: true)]),
+    room(4, [job("y", 1, is_pinned: true)]),
+  ]
+
+  var world =
+    Simulation(cluster(rooms, outages: [Outage { machine: 2, from: 500ms, until: 4m }]), calm)
+  world.run_checked(3m)
+  expect world.contents() == ["gone", "x a", "y"]
+  expect world.log.any(entry => entry.event == :backed_out(0, :silent(2)))
+  world.run_checked(5m)
+  world.expect_at_rest()
+}
+
+// Outages begin early, so that they often fall in the middle of a drain.
+fn random_cluster(edit rng: random.Rng) -> Scenario {
+  rooms = List.filled_by(rng.between(2, 5), id => random_room(edit rng, "m{id}"))
+  outages = List.filled_by(rng.below(3), _ => {
+    from = 100ms * rng.below(600)
+    Outage { machine: rng.below(rooms.size), from, until: from + 1s * rng.between(1, 150) }
+  })
+
+  cluster(rooms, outages: outages)
+}
+
+test "any cluster keeps the rules through a storm, and shrinks as far as it can" (seed: u32) {
+  set_time_limit(120s)
+  var rng = random.new(seed)
+  var world = Simulation(random_cluster(edit rng), stormy(seed))
+  world.run_checked(15m)
+  world.expect_at_rest()
+}

@@ -3,14 +3,17 @@
 // none of them counts on any room.
 import ./drain { Command, Drain, Setback }
 import ./events { Outbox }
+import ./jobs { SharedJob }
 import ./link { Link, poll_after }
 import ./machine { MachineId, Reply }
+import ./messages { Demand }
 import ./planner { Price, Site, plan }
 
 pub type Autoscaler {
   prices: List<Price>,
   links: Map<MachineId, Link>,  // Only for the machines that it's still renting.
   pub readonly drains: List<Drain> = [],
+  demand: Demand? = none,  // The latest that it has heard from the scheduler.
   next_round_at: Duration = 0s,
   exhausted: List<Site> = [],  // The last cluster in which it found nothing to empty.
 }
@@ -39,6 +42,9 @@ pub fn Autoscaler.hear(edit self, reply: Reply, now: Duration, edit out: Outbox)
   edit line = @links.get(from) else return
   order = line.receive(reply, now) else return
   for at in 0..@drains.size {
+    // This may be the machine's confirmation, and so the last chance to keep it for a waiting job.
+    if @drains[at].source == from { @review(at, now, edit out) }
+
     was_underway = @drains[at].is_underway()
     commands = @drains[at].hear(order, reply)
     if was_underway and @drains[at].setback is some(setback) {
@@ -49,6 +55,10 @@ pub fn Autoscaler.hear(edit self, reply: Reply, now: Duration, edit out: Outbox)
   }
 
   @transmit(from, now, edit out)
+}
+
+pub fn Autoscaler.hear_demand(edit self, take demand: Demand) {
+  if not (@demand is some(known) and known.as_of >= demand.as_of) { @demand = demand }
 }
 
 // The provider has said that this machine is released.
@@ -67,13 +77,21 @@ fn Autoscaler.review(edit self, at: Int, now: Duration, edit out: Outbox) {
 }
 
 fn Autoscaler.setback_for(self, underway: Drain, now: Duration) -> Setback? {
+  if @waiting_job_for(underway.source) is some(job) { return :wanted_for(job.name) }
   awaited = (try underway.awaited()).to
   if @links[awaited].is_silent(now) { :silent(awaited) } else { none }
 }
 
+// Finds a job that has nowhere to run, and would fit on this machine.
+pub fn Autoscaler.waiting_job_for(self, id: MachineId) -> SharedJob? {
+  status = try (try @links.get(id)).status
+  (try @demand).waiting.first_where(job => status.room.fits(job))
+}
+
 // A silent machine doesn't hold up the next round. It's left out of it.
 fn Autoscaler.is_between_rounds(self, now: Duration) -> Bool {
-  not @drains.any(each => each.is_underway())
+  @demand is not none
+    and not @drains.any(each => each.is_underway())
     and @links.all((_, line) => line.is_settled() or line.is_silent(now))
 }
 
@@ -95,6 +113,7 @@ fn Autoscaler.begin_round(edit self, now: Duration, edit out: Outbox) {
 fn Autoscaler.site(self, id: MachineId, now: Duration) -> Site? {
   line = try @links.get(id)
   if line.is_silent(now) or @drains.any(each => each.source == id) { return none }
+  if @waiting_job_for(id) is not none { return none }
   Site { id, price: @prices[id], room: (try line.status).room }
 }
 

@@ -5,6 +5,8 @@ import ./messages { Message }
 import ./planner { Evacuation }
 
 pub type Event =
+  | arrived(Text)
+  | placed(Text, MachineId)
   | drain_began(Evacuation)
   | moved(Text, MachineId)
   | backed_out(MachineId, Setback)

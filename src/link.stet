@@ -22,6 +22,11 @@ pub fn Link.new(caller: Caller) -> Link { Link { caller } }
 
 pub fn Link.push(edit self, take order: Order) { @unanswered.push(order) }
 
+// Takes back the orders that are queued behind the first, which the machine can't have seen.
+pub fn Link.recall_unsent(edit self) -> List<Order> {
+  if @unanswered.size <= 1 { [] } else { @unanswered.split_off(1) }
+}
+
 // Returns the request to send now, if there is one. An idle link asks for news now and then.
 pub fn Link.due(edit self, now: Duration) -> Request? {
   claim if result is some(request) {

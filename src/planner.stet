@@ -20,7 +20,7 @@ pub data Evacuation { source: MachineId, moves: List<Move> }
 // Choosing the best set is NP-hard. This tries the dearest machines first, then those that are
 // dearest for the work that they do, and keeps the plan that saves more.
 pub fn plan(sites: [Site]) -> List<Evacuation> {
-  require sites.all(site => site.room.slots.all(slot => not slot.is_reserved))
+  require sites.all(site => not site.room.has_reservations())
 
   loads = loads_of(sites)
   positions = List.filled_by(sites.size, at => at)

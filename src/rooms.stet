@@ -109,6 +109,8 @@ pub fn Room.start(edit self, at: Int) {
 // The jobs that are running here, or have a reservation.
 pub fn Room.jobs(self) -> List<SharedJob> { @slots.map(slot => slot.job) }
 
+pub fn Room.has_reservations(self) -> Bool { @slots.any(slot => slot.is_reserved) }
+
 pub fn Room.find_running(self, name: Str) -> Int? {
   @slots.find_where(slot => not slot.is_reserved and slot.job.name == name)
 }

@@ -5,6 +5,7 @@ import ./machine { Machine, MachineId, Request }
 import ./messages { Message }
 import ./network { Faults, Network }
 import ./scenario { Scenario }
+import ./scheduler { Scheduler }
 
 const tick_interval = 1s
 
@@ -15,17 +16,21 @@ pub type Simulation {
   pub readonly network: Network,
   pub readonly machines: List<Machine>,
   pub readonly autoscaler: Autoscaler,
+  scheduler: Scheduler,
   pub readonly released_at: Map<MachineId, Duration> = Map(),
   pub readonly log: List<Entry> = [],
   pub readonly now: Duration = 0s,
   next_tick_at: Duration = 0s,
+  arrived_count: Size = 0,
 }
 
 pub fn Simulation.new(take cluster: Scenario, faults: Faults) -> Simulation {
+  prices = cluster.machines.map(rental => rental.price)
   Simulation {
     network: Network(faults, cluster.outages),
     machines: List.filled_by(cluster.machines.size, id => Machine(id, cluster.machines[id].room)),
-    autoscaler: Autoscaler(cluster.machines.map(rental => rental.price)),
+    autoscaler: Autoscaler(prices),
+    scheduler: Scheduler(prices),
     scenario: cluster,
   }
 }
@@ -46,7 +51,7 @@ fn Simulation.step(edit self, until: Duration) -> Bool {
   } else if @next_tick_at <= until {
     @now = @next_tick_at
     @next_tick_at += tick_interval
-    @autoscaler.tick(@now, edit out)
+    @tick(edit out)
   } else {
     return false
   }
@@ -56,13 +61,26 @@ fn Simulation.step(edit self, until: Duration) -> Bool {
   true
 }
 
+fn Simulation.tick(edit self, edit out: Outbox) {
+  while @scenario.arrivals.get(@arrived_count) is some(arrival) and arrival.at <= @now {
+    out.events.push(:arrived(arrival.job.name))
+    @scheduler.submit(arrival.job)
+    @arrived_count += 1
+  }
+
+  @scheduler.tick(@now, edit out)
+  @autoscaler.tick(@now, edit out)
+}
+
 fn Simulation.deliver(edit self, message: Message, edit out: Outbox) {
   match message {
     :request(id, request) => @serve(id, request, edit out)
     :release(confirmation) => @release(confirmation.status.machine, edit out)
     :reply(:autoscaler, reply) => @autoscaler.hear(reply, @now, edit out)
     :gone(:autoscaler, id) => @autoscaler.forget(id)
-    :reply(:scheduler, _) | :gone(:scheduler, _) | :demand(_) => panic("there's no scheduler")
+    :demand(demand) => @autoscaler.hear_demand(demand)
+    :reply(:scheduler, reply) => @scheduler.hear(reply, @now, edit out)
+    :gone(:scheduler, id) => @scheduler.forget(id)
   }
 }
 
@@ -73,8 +91,9 @@ fn Simulation.serve(edit self, id: MachineId, request: Request, edit out: Outbox
   host.retire(@now)
   is_new = host.is_new(request)
   reply = host.handle(request) else return
-  if is_new and reply.is_accepted and request.order is :start(name) {
-    out.events.push(:moved(name, id))
+  if is_new and reply.is_accepted {
+    if request.order is :start(name) { out.events.push(:moved(name, id)) }
+    if request.order is :place(job) { out.events.push(:placed(job.name, id)) }
   }
 
   out.messages.push(:reply(request.caller, reply))

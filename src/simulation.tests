@@ -5,7 +5,7 @@ import ./model { can_all_move, may_run_together }
 import ./network { Outage }
 import ./planner { Dollars }
 import ./rooms { Room }
-import ./samples { contents, job, random_room, room }
+import ./samples { contents, job, random_job, random_room, room }
 import ./scenario { Arrival, Rental }
 
 const calm = Faults { seed: 1, loss: 0, duplicates: 0, max_delay: 1ms }
@@ -88,6 +88,17 @@ fn Simulation.expect_at_rest(self) {
     others = rented.filter(other => other.machine != status.machine).map(other => other.room)
     expect not can_all_move(status.room.jobs(), others)
   }
+
+  for arrival in @scenario.arrivals {
+    job_name = arrival.job.name
+    placements = @log.count(entry => entry.event is :placed(name, _) and name == job_name)
+    expect placements <= 1
+    if placements == 0 and not arrival.job.has_ended(@now) {
+      expect rented.all(
+        status => not may_run_together(status.room, status.room.jobs() + [arrival.job])
+      )
+    }
+  }
 }
 
 test "machines are emptied together, but never onto the same spare room" {
@@ -126,7 +137,52 @@ test "a drain backs out of a silent destination, and finds another" {
   world.expect_at_rest()
 }
 
-// Outages begin early, so that they often fall in the middle of a drain.
+test "a drain backs out when a new job takes its room" {
+  rooms: List<Room> = [
+    room(4, [job("a", 2), job("b", 1), job("c", 1)]),
+    room(5, [job("anchor", 1, is_pinned: true)], ["ssd"]),
+  ]
+
+  // The job arrives once every place is reserved, and is quicker than the three moves.
+  var world = Simulation(cluster(rooms), Faults { ..calm, seed: each(0..5), max_delay: 2s })
+  while contents(world.machines[1].status.room) != "anchor a? b? c?" { expect world.step(5m) }
+
+  world.scheduler.submit(job("new", 1, needs: ["ssd"]))
+  world.run_checked(5m)
+  expect world.machines[0].status.room.find_running("c") is not none
+  expect world.machines[1].status.room.find_running("new") is not none
+  expect world.log.any(entry => entry.event is :backed_out(0, :lost_room(_)))
+  world.expect_at_rest()
+}
+
+test "a machine is kept for a waiting job that only it can run" {
+  rooms: List<Room> = [
+    room(4, [job("a", 2), job("b", 2)], ["gpu"]),
+    room(8, [job("anchor", 1, is_pinned: true)]),
+  ]
+
+  // The job doesn't fit until the very reply in which the machine confirms that it's empty.
+  arrivals: List<Arrival> = [Arrival { at: 0s, job: job("train", 4, needs: ["gpu"]) }]
+  var world = Simulation(cluster(rooms, arrivals), stormy(each(0..60)))
+  world.run_checked(5m)
+  expect world.contents() == ["train", "anchor a b"]
+  expect world.log.any(entry => entry.event == :backed_out(0, :wanted_for("train")))
+  world.expect_at_rest()
+}
+
+test "a job goes elsewhere if its machine falls silent before the job is sent" {
+  rooms: List<Room> = [
+    room(4, [job("x", 1, is_pinned: true)]),
+    room(4, [job("y", 1, is_pinned: true)]),
+  ]
+  arrivals: List<Arrival> = [Arrival { at: 30s, job: job("new", 1) }]
+  var world =
+    Simulation(cluster(rooms, arrivals, [Outage { machine: 1, from: 5s, until: none }]), calm)
+  world.run_checked(2m)
+  expect world.contents() == ["x new", "y"]
+}
+
+// Outages and new jobs come early, so that they often fall in the middle of a drain.
 fn random_cluster(edit rng: random.Rng) -> Scenario {
   rooms = List.filled_by(rng.between(2, 5), id => random_room(edit rng, "m{id}"))
   outages = List.filled_by(rng.below(3), _ => {
@@ -134,7 +190,17 @@ fn random_cluster(edit rng: random.Rng) -> Scenario {
     Outage { machine: rng.below(rooms.size), from, until: from + 1s * rng.between(1, 150) }
   })
 
-  cluster(rooms, outages: outages)
+  arrivals = List.filled_by(rng.below(6), number => {
+    at = 1s * rng.below(60)
+    var arriving = random_job(edit rng, "new{number}")
+    if rng.chance(0.3) {
+      arriving.edit_value(each => each.ends = at + 1s * rng.between(1, 90))
+    }
+
+    Arrival { at, job: arriving }
+  })
+
+  cluster(rooms, arrivals.sorted_by(arrival => arrival.at), outages)
 }
 
 test "any cluster keeps the rules through a storm, and shrinks as far as it can" (seed: u32) {

@@ -1,0 +1,132 @@
+// The rules that the scheduler follows. It puts each new job on the cheapest machine that has room,
+// without asking the autoscaler, and tells the autoscaler which jobs it found no room for.
+import ./events { Outbox }
+import ./jobs { SharedJob }
+import ./link { Link }
+import ./machine { MachineId, Order, Reply }
+import ./messages { Demand }
+import ./planner { Price }
+import ./rooms { Room }
+
+data Host {
+  line: Link,
+
+  // What it will hold once the jobs on their way have landed, or none if it isn't known to be open.
+  forecast: Room? = none,
+}
+
+pub type Scheduler {
+  hosts: Map<MachineId, Host>,  // From the cheapest to the dearest.
+  waiting: List<SharedJob> = [],
+
+  // Every job that has had to wait, until it's known to be running. Leaving out one that's on its
+  // way to a machine would let the autoscaler release that machine before the job gets there.
+  homeless: Map<Text, SharedJob> = Map(),
+
+  has_news: Bool = false,  // A waiting job may fit where it didn't at the last try.
+}
+
+pub fn Scheduler.new(prices: [Price]) -> Scheduler {
+  ids = List.filled_by(prices.size, id => id).sorted_by(id => prices[id])
+  Scheduler { hosts: Map.of(ids, id => (id, Host { line: Link(:scheduler) })) }
+}
+
+pub fn Scheduler.submit(edit self, take job: SharedJob) {
+  @waiting.push(job)
+  @has_news = true
+}
+
+// Called once a second.
+pub fn Scheduler.tick(edit self, now: Duration, edit out: Outbox) {
+  for at in 0..@hosts.size {
+    edit host = @hosts.value_at(at)
+
+    // The order that was sent may have been carried out, so that one job has to wait for an answer,
+    // and no other machine is worth keeping for it.
+    if host.line.is_silent(now) {
+      host.forecast = none
+      if host.line.unanswered.first() is some(:place(job)) { @homeless.swap_remove(job.name) }
+      @try_again(host.line.recall_unsent())
+    }
+  }
+
+  @waiting.retain(job => not job.has_ended(now))
+  @homeless.retain((_, job) => not job.has_ended(now))
+  if replace(edit @has_news, false) {
+    for job in replace(edit @waiting, []) {
+      if @assign(job) { continue }
+      @homeless[job.name] = job
+      @waiting.push(job)
+    }
+  }
+
+  out.messages.push(:demand(Demand { as_of: now, waiting: @homeless.values() }))
+  for at in 0..@hosts.size { @transmit(@hosts.key_at(at), now, edit out) }
+}
+
+pub fn Scheduler.hear(edit self, reply: Reply, now: Duration, edit out: Outbox) {
+  edit host = @hosts.get(reply.status.machine) else return
+  order = host.line.receive(reply, now) else return
+  forecast = if reply.status.is_closed {
+    none
+  } else {
+    after(reply.status.room, host.line.unanswered)
+  }
+
+  if forecast != host.forecast {
+    host.forecast = forecast
+    @has_news = true
+  }
+
+  if order is :place(job) {
+    if reply.is_accepted { @homeless.swap_remove(job.name) } else { @submit(job) }
+  }
+
+  @transmit(reply.status.machine, now, edit out)
+}
+
+// The provider has said that this machine is released. It can't have taken a job without our
+// knowing, since it doesn't confirm while it owes us an answer.
+pub fn Scheduler.forget(edit self, id: MachineId) {
+  unanswered = (@hosts.get(id) else return).line.unanswered
+  @try_again(unanswered)
+  @hosts.retain((other, _) => other != id)
+}
+
+fn after(take room: Room, orders: [Order]) -> Room {
+  for order in orders {
+    if order is :place(job) { _ = room.place(job) }
+  }
+
+  room
+}
+
+fn Scheduler.try_again(edit self, orders: [Order]) {
+  for order in orders {
+    if order is :place(job) { @submit(job) }
+  }
+}
+
+// Reserved room is the last resort, since taking it cancels a drain.
+fn Scheduler.assign(edit self, job: SharedJob) -> Bool {
+  at = @first_host(room => room.fits(job))
+    else @first_host(room => room.has_reservations() and room.without_reservations().fits(job))
+    else return false
+
+  edit host = @hosts.value_at(at)
+  host.line.push(:place(job))
+  if edit host.forecast is some(room) { _ = room.place(job) }
+  true
+}
+
+fn Scheduler.first_host(self, suits: fn(Room) -> Bool) -> Int? {
+  for at in 0..@hosts.size {
+    if @hosts.value_at(at).forecast is some(room) and suits(room) { return at }
+  }
+
+  none
+}
+
+fn Scheduler.transmit(edit self, id: MachineId, now: Duration, edit out: Outbox) {
+  if @hosts[id].line.due(now) is some(request) { out.messages.push(:request(id, request)) }
+}

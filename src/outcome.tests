@@ -1,0 +1,66 @@
+import ./network { Faults, Outage }
+import ./rooms { Room }
+import ./samples { job, room }
+import ./scenario { Arrival, Rental, Scenario }
+
+fn after_run(
+  machines: [(Price, Room)],
+  length: Duration = 5m,
+  take arrivals: List<Arrival> = [],
+  take outages: List<Outage> = [],
+) -> Simulation {
+  rentals = machines.map(((price, space)) => Rental { name: "m", price, room: space })
+  faults = Faults { seed: 1, loss: 0, duplicates: 0, max_delay: 1ms }
+  var world = Simulation(Scenario { machines: rentals, arrivals, outages }, faults)
+  world.run(length)
+  world
+}
+
+fn keepers(world: Simulation) -> List<Keeper> { remaining(world).map(each => each.keeper) }
+
+test "each remaining machine has a job that can't move" {
+  fixed = job("fixed", 1, is_pinned: true)
+  picky = job("picky", 4, needs: ["ssd"])
+  (big, small) = (job("big", 3), job("small", 2))
+  world =
+    after_run([(1, room(5, [fixed])), (1, room(4, [picky], ["ssd"])), (1, room(5, [small, big]))])
+  expect keepers(world) == [
+    :blocked(Obstacle { job: fixed, cause: :pinned }),
+    :blocked(Obstacle { job: picky, cause: :fits_nowhere }),
+    :blocked(Obstacle { job: small, cause: :crowded_out([big]) }),
+  ]
+
+  expect refusal(world, 0, picky) == :misfit(:lacks_label("ssd")) and refusal(world, 0, big) is none
+}
+
+test "a job isn't blamed when something else keeps its machine" {
+  machines: List<(Price, Room)> = [(1, room(4, [job("a", 1)])), (0, room(4, [job("b", 1)]))]
+  expect keepers(after_run(machines, 0s)) == [:not_tried, :costs_nothing]
+  expect keepers(after_run(machines, 1002ms))[0] == :draining
+
+  world = after_run(machines, outages: [Outage { machine: 0, from: 0s, until: none }])
+  expect keepers(world)[0] == :cut_off and refusal(world, 0, job("b", 1)) == :cut_off
+}
+
+test "a job that comes after its machine has gone is reported" {
+  (early, late) = (job("early", 1, ends: 30s), job("late", 1))
+  arrivals: List<Arrival> = [
+    Arrival { at: 0s, job: early },
+    Arrival { at: 2m, job: late },
+    Arrival { at: 6m, job: job("tomorrow", 1) },
+  ]
+
+  world = after_run([(1, room(4))], arrivals: arrivals)
+  expect rented(world) == [] and never_ran(world) == [late]
+}
+
+test "money is saved from the moment of release, and rounded down once" {
+  world = after_run([(3.6, room(4))], 100s)
+  expect savings(world) == [Saving { price: 3.6, unrented: 100s - world.released_at[0] }]
+  expect cents_saved(savings(world)) == 9
+
+  half_cent = Saving { price: 0.01, unrented: 30m }
+  expect cents_saved([half_cent]) == 0 and cents_saved([half_cent, half_cent]) == 1
+  expect cents_saved([Saving { price: 900_000_000_000_000, unrented: 1000h }])
+    == 90_000_000_000_000_000_000
+}

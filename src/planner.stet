@@ -49,11 +49,17 @@ fn load_per_price(load: F64, price: Price) -> F64 {
 
 // A plan in the making. Its numbers are positions in the list of sites. All its moves are reserved
 // in the one list of rooms, so no two can count on the same space.
-data Draft { rooms: List<Room>, kept: List<Int>, emptied: List<Int> = [] }
+data Draft {
+  rooms: List<Room>,
+  untouched: List<Room>,  // The same rooms with no moves reserved.
+  kept: List<Int>,
+  emptied: List<Int> = [],
+}
 
 // Empties every machine that it can, in this order, and sends jobs to the last ones first.
 fn draft(sites: [Site], order: [Int]) -> Draft {
-  var made = Draft { rooms: sites.map(site => site.room), kept: order.reversed() }
+  untouched = sites.map(site => site.room)
+  var made = Draft { rooms: untouched, untouched, kept: order.reversed() }
   for at in order {
     if sites[at].price > 0 { made.try_to_empty(sites, at) }
   }
@@ -63,20 +69,27 @@ fn draft(sites: [Site], order: [Int]) -> Draft {
 
 fn Draft.try_to_empty(edit self, sites: [Site], at: Int) {
   others = @kept.filter(other => other != at)
+  if not @has_space_in_total(at, others) { return }
 
   // This includes the jobs that were to move here, which go straight to another place instead.
   if pack(edit @rooms, others, @rooms[at].jobs()) is not none {
     moves_count = (@emptied + [at]).sum(source => sites[source].room.slots.size)
     if @emptied.is_empty() or moves_count > max_repacked_jobs { return }
 
-    var fresh = sites.map(site => site.room)
     moving = (@emptied + [at]).flat_map(source => sites[source].room.jobs())
-    if pack(edit fresh, others, moving) is not none { return }
-    @rooms = fresh
+    if pack(edit @untouched, others, moving) is not none { return }
+    @rooms = replace(edit @untouched, sites.map(site => site.room))
   }
 
   @kept = others
   @emptied.push(at)
+}
+
+// A quick test, which spares a cluster that's already full from most searches.
+fn Draft.has_space_in_total(self, at: Int, others: [Int]) -> Bool {
+  source = @rooms[at]
+  source.cpu - source.free_cpu <= others.sum(other => i128(@rooms[other].free_cpu))
+    and source.memory - source.free_memory <= others.sum(other => i128(@rooms[other].free_memory))
 }
 
 fn Draft.saving(self, sites: [Site]) -> Dollars { @emptied.sum(at => Dollars(sites[at].price)) }

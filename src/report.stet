@@ -26,7 +26,7 @@ fn headline(world: Simulation) -> Text {
   cents = outcome.cents_saved(outcome.savings(world))
   before = machines.sum(rental => Dollars(rental.price))
   after = outcome.rented(world).sum(id => Dollars(machines[id].price))
-  "Released {world.released_at.size} of {machines.size.with_noun("machine", "machines")}, "
+  "Released {world.released_at.size.with_commas()} of {machines.size.with_noun("machine", "machines")}, "
     + "and saved ${cents / 100}.{Int(cents % 100).zero_pad(2)} in {clock(world.now)}.\n"
     + "The cluster cost {money(before)} an hour, and now costs {money(after)}.\n"
 }

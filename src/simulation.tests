@@ -3,7 +3,9 @@ import random
 import ./jobs { SharedJob }
 import ./model { can_all_move, may_run_together }
 import ./network { Outage }
+import ./outcome
 import ./planner { Dollars }
+import ./report
 import ./rooms { Room }
 import ./samples { contents, job, random_job, random_room, room }
 import ./scenario { Arrival, Rental }
@@ -209,4 +211,32 @@ test "any cluster keeps the rules through a storm, and shrinks as far as it can"
   var world = Simulation(random_cluster(edit rng), stormy(seed))
   world.run_checked(15m)
   world.expect_at_rest()
+}
+
+test "wherever a run is cut short, the job that's blamed really can't move" (seed: u32) {
+  set_time_limit(120s)
+  var rng = random.new(seed)
+  var world = Simulation(random_cluster(edit rng), stormy(seed))
+  for stop in 0..20 {
+    world.run(7300ms * stop)
+    text = report.summary(world)
+    for kept in outcome.remaining(world) {
+      :blocked(obstacle) = kept.keeper else continue
+      slots = world.machines[kept.machine].status.room.slots
+      running = slots.filter(slot => not slot.is_reserved).map(slot => slot.job)
+      others = world.rented()
+        .map(host => host.status)
+        .filter(
+          status => status.machine != kept.machine
+            and not status.is_closed
+            and not world.network.is_cut_off(status.machine, world.now)
+            and world.autoscaler.drains.all(each => each.source != status.machine)
+        )
+
+      companions = if obstacle.cause is :crowded_out(ahead) { ahead } else { [] }
+      blamed = companions + [obstacle.job]
+      expect blamed.all(each => running.has(each)) and text.contains("/h  {obstacle.job.name} ")
+      expect not can_all_move(blamed, others.map(status => status.room))
+    }
+  }
 }

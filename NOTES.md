@@ -16,3 +16,20 @@
 5. New jobs come before savings. A drain that's in their way backs out, and leaves no machine closed
    and no room reserved.
 6. The report is true: the money was really saved, and the job that it blames really can't move.
+
+## Other rules that a user would notice
+- A new job goes to the cheapest machine that has room. It takes reserved room only if there's no
+  other, and never displaces a running job.
+- When a drain backs out, the jobs that have already moved stay where they are.
+- A drain backs out if the machine that it's waiting for hasn't answered for 60 s. That machine is
+  left out of plans until it answers again.
+- A waiting job cancels the drain of every machine that it would fit on, and keeps those machines
+  out of plans until it's running.
+- A job that was sent to a machine which then fell silent waits for that machine, since it may be
+  running there. For the same reason, a moved job's old copy runs until its machine is reachable.
+- Only the jobs of machines that are being emptied are moved. Others aren't shuffled to make room.
+- A machine that costs nothing is never drained. Any other may go, even the last one.
+- Jobs arrive on the next whole second. Nodes repeat an unanswered order every 2 s, and poll each
+  machine 10 s after its last answer. The autoscaler plans at most every 10 s.
+- A job's `ends` is a time on the clock, whether it has waited, run or moved until then.
+- Billing stops at the moment of release, with no minimum period, and a move costs nothing.

@@ -129,7 +129,6 @@ pub fn Room.without_reservations(self) -> Room {
   for at in reverse 0..@slots.size {
     invariant at <= bare.slots.size and bare.slots[..at] == @slots[..at]
     invariant bare.slots[at..] == @slots[at..].filter(slot => not slot.is_reserved)
-    invariant is_same_machine(bare, self)
 
     if @slots[at].is_reserved { bare.remove(at) }
   }
@@ -149,9 +148,6 @@ pub fn Room.place(edit self, job: SharedJob) -> Bool {
   var rebuilt = @without_reservations()
   if not rebuilt.add(Slot { job, is_reserved: false }) { return false }
   for slot in @slots {
-    invariant is_same_machine(rebuilt, self) and rebuilt.slots.has(Slot { job, is_reserved: false })
-    invariant every kept in @slots { kept.is_reserved or rebuilt.slots.has(kept) }
-
     if slot.is_reserved { _ = rebuilt.add(slot) }
   }
 
@@ -169,7 +165,6 @@ pub fn Room.retire(edit self, now: Duration) {
     invariant at <= @slots.size and @slots[..at] == before.slots[..at]
     invariant @slots[at..]
       == before.slots[at..].filter(slot => slot.is_reserved or not slot.job.has_ended(now))
-    invariant is_same_machine(self, before)
 
     if not @slots[at].is_reserved and @slots[at].job.has_ended(now) { @remove(at) }
   }

@@ -77,6 +77,7 @@ pub fn Drain.hear(edit self, order: Order, reply: Reply) -> List<Command> {
     (old self).is_underway() and confirmation.status == reply.status and result.is_empty()
   }
 
+  claim if (old self).is_underway() and @stage is :unsure(_) | :canceled { undoes(result, self) }
   claim @source == old @source
 
   status = reply.status
@@ -148,16 +149,18 @@ fn Drain.lost_move(self, status: Status) -> Move? {
   )
 }
 
+// The commands reopen the drain's machine, and give back every reservation.
+pub spec fn undoes(commands: [Command], drain: Drain) -> Bool {
+  commands.has(Command { to: drain.source, order: :reopen }) and every move in drain.moves {
+    commands.has(Command { to: move.to, order: :unreserve(move.job.name) })
+  }
+}
+
 // Jobs that have already moved stay where they are.
 pub fn Drain.back_out(edit self, take setback: Setback) -> List<Command> {
   require @is_underway()
 
-  // The machine is reopened, every reservation is given back, and the drain goes no further.
-  claim result.has(Command { to: @source, order: :reopen })
-  claim every move in @moves {
-    result.has(Command { to: move.to, order: :unreserve(move.job.name) })
-  }
-
+  claim undoes(result, self)
   claim every command in result { command.order is :reopen | :unreserve(_) }
   claim @stage == if old @stage is :starting(at) { :unsure(at) } else { :canceled }
   claim @source == old @source and @moves == old @moves

@@ -84,6 +84,10 @@ pub fn Machine.handle(edit self, request: Request) -> Reply? {
   claim (result is none) == (request.serial < (old self).receipt(request.caller).serial)
   claim if result is some(reply) { reply.serial == request.serial and reply.status == @status }
 
+  claim if (old self).is_new(request) and result is some(reply) {
+    is_honest_answer(@status, request.order, reply.is_accepted)
+  }
+
   claim is_allowed_change(old @status, @status, request.order)
 
   if request.serial < @receipt(request.caller).serial { return none }
@@ -119,14 +123,21 @@ pub spec fn is_allowed_change(before: Status, after: Status, order: Order) -> Bo
     }
 }
 
+// A pinned job never gets a reservation, and a job that's said to have started is running.
+pub spec fn is_honest_answer(after: Status, order: Order, is_accepted: Bool) -> Bool {
+  match order {
+    :reserve(job) => not (is_accepted and job.is_pinned)
+    :start(name) => not is_accepted
+      or any slot in after.room.slots { not slot.is_reserved and slot.job.name == name }
+    else => true
+  }
+}
+
 // Returns false if the order is refused.
 fn Status.obey(edit self, order: Order) -> Bool {
   claim is_allowed_change(old self, self, order)
   claim result or self == old self
-  claim if order is :reserve(job) and job.is_pinned { not result }
-  claim if order is :start(name) and result {
-    any slot in @room.slots { not slot.is_reserved and slot.job.name == name }
-  }
+  claim is_honest_answer(self, order, result)
 
   match order {
     :look => {}

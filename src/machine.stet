@@ -1,7 +1,7 @@
 // The rules that a machine follows. It has the last word on what it runs: the other nodes act on
 // old news, so it checks every order against what it holds now.
 import ./jobs { SharedJob }
-import ./rooms { Room, Slot, is_same_machine }
+import ./rooms { Room, Slot, has_place_for, has_place_for_new, is_placed, is_same_machine }
 
 // A machine's position in the scenario's list.
 pub type MachineId = Int
@@ -69,26 +69,55 @@ fn Machine.receipt(self, caller: Caller) -> edit Receipt {
   }
 }
 
+// The claims have their own way to find a receipt, so that the code can't mix up two callers.
+spec fn receipt_for(host: Machine, caller: Caller) -> Receipt {
+  if caller == :autoscaler { host.from_autoscaler } else { host.from_scheduler }
+}
+
 pub fn Machine.is_new(self, request: Request) -> Bool {
+  claim result == (request.serial > receipt_for(self, request.caller).serial)
+
   request.serial > @receipt(request.caller).serial
 }
 
 // Carries out a new request, repeats the answer to the latest one, and ignores any that's older.
 pub fn Machine.handle(edit self, request: Request) -> Reply? {
+  spec last = receipt_for(old self, request.caller)
+
   // A request that comes twice, or comes late, changes nothing.
-  claim @receipt(request.caller).serial
-    == max((old self).receipt(request.caller).serial, request.serial)
-  claim if request.serial <= (old self).receipt(request.caller).serial { self == old self }
+  claim receipt_for(self, request.caller).serial == max(last.serial, request.serial)
+  claim if request.serial <= last.serial { self == old self }
+  claim every other: Caller {
+    other == request.caller or receipt_for(self, other) == receipt_for(old self, other)
+  }
 
-  // A reply tells the truth.
-  claim (result is none) == (request.serial < (old self).receipt(request.caller).serial)
+  // A reply tells the truth, and a repeated one says what the first did.
+  claim (result is none) == (request.serial < last.serial)
   claim if result is some(reply) { reply.serial == request.serial and reply.status == @status }
+  claim if result is some(reply) {
+    reply.is_accepted == receipt_for(self, request.caller).is_accepted
+  }
 
-  claim if (old self).is_new(request) and result is some(reply) {
+  claim if request.serial > last.serial and result is some(reply) {
     is_honest_answer(@status, request.order, reply.is_accepted)
+      and reply.is_accepted == should_accept(old @status, request.order)
+      and if reply.is_accepted {
+        has_exact_effect(old @status, @status, request.order)
+      } else {
+        @status.room == old @status.room and @status.is_closed == old @status.is_closed
+      }
   }
 
   claim is_allowed_change(old @status, @status, request.order)
+
+  // An answer is owed from taking the scheduler's job until its next request, which shows that it
+  // has heard. Nothing else sets or clears that.
+  claim @status.owes_answer
+    == if request.caller == :scheduler and request.serial > last.serial {
+      request.order is :place(_) and result is some(reply) and reply.is_accepted
+    } else {
+      old @status.owes_answer
+    }
 
   if request.serial < @receipt(request.caller).serial { return none }
   if @is_new(request) {
@@ -123,14 +152,45 @@ pub spec fn is_allowed_change(before: Status, after: Status, order: Order) -> Bo
     }
 }
 
-// A pinned job never gets a reservation, and a job that's said to have started is running.
+// What the caller may count on when it hears that its order was accepted.
 pub spec fn is_honest_answer(after: Status, order: Order, is_accepted: Bool) -> Bool {
-  match order {
-    :reserve(job) => not (is_accepted and job.is_pinned)
-    :start(name) => not is_accepted
-      or any slot in after.room.slots { not slot.is_reserved and slot.job.name == name }
-    else => true
+  slots = after.room.slots
+  not is_accepted or match order {
+    :look => true
+    :place(job) => slots.has(Slot { job, is_reserved: false })
+    :close => after.is_closed
+    :reopen => not after.is_closed
+    :reserve(job) => slots.has(Slot { job, is_reserved: true }) and not job.is_pinned
+    :unreserve(name) => not any slot in slots { slot.is_reserved and slot.job.name == name }
+    :start(name) => any slot in slots { not slot.is_reserved and slot.job.name == name }
+    :stop(name) => not any slot in slots { not slot.is_reserved and slot.job.name == name }
   }
+}
+
+// A machine refuses an order only if it has to. Reservations are no reason to refuse a new job.
+pub spec fn should_accept(before: Status, order: Order) -> Bool {
+  match order {
+    :place(job) => not before.is_closed and has_place_for_new(before.room, job)
+    :reserve(job) => not before.is_closed and not job.is_pinned and has_place_for(before.room, job)
+    :start(name) => not before.is_closed
+      and any slot in before.room.slots { slot.is_reserved and slot.job.name == name }
+    :look | :close | :reopen | :unreserve(_) | :stop(_) => true
+  }
+}
+
+// An accepted order does what it says, and nothing else.
+pub spec fn has_exact_effect(before: Status, after: Status, order: Order) -> Bool {
+  (had, has) = (before.room.slots, after.room.slots)
+  after.is_closed == (order is :close or (before.is_closed and order is not :reopen))
+    and match order {
+      :look | :close | :reopen => has == had
+      :place(job) => is_placed(before.room, after.room, job)
+      :reserve(job) => has == had + [Slot { job, is_reserved: true }]
+      :unreserve(name) => has == had.filter(slot => not slot.is_reserved or slot.job.name != name)
+      :start(name) => has
+        == had.map(slot => Slot { ..slot, is_reserved: slot.is_reserved and slot.job.name != name })
+      :stop(name) => has == had.filter(slot => slot.is_reserved or slot.job.name != name)
+    }
 }
 
 // Returns false if the order is refused.
@@ -138,6 +198,9 @@ fn Status.obey(edit self, order: Order) -> Bool {
   claim is_allowed_change(old self, self, order)
   claim result or self == old self
   claim is_honest_answer(self, order, result)
+  claim result == should_accept(old self, order)
+  claim if result { has_exact_effect(old self, self, order) }
+  claim @owes_answer == old @owes_answer
 
   match order {
     :look => {}
@@ -159,4 +222,12 @@ fn Status.obey(edit self, order: Order) -> Bool {
 }
 
 // Lets the jobs whose time is up exit.
-pub fn Machine.retire(edit self, now: Duration) { @status.room.retire(now) }
+pub fn Machine.retire(edit self, now: Duration) {
+  claim self == Machine { ..old self, status: Status { ..old @status, room: @status.room } }
+  claim is_same_machine(@status.room, old @status.room)
+  claim @status.room.slots == (old @status.room.slots).filter(
+    slot => slot.is_reserved or not (slot.job.ends is some(end) and end <= now)
+  )
+
+  @status.room.retire(now)
+}

@@ -35,11 +35,14 @@ pub fn Room.new(cpu: Amount, memory: Amount, take labels: List<Text>) -> Room {
   Room { cpu, memory, labels, free_cpu: cpu, free_memory: memory }
 }
 
-pub spec fn has_place_for(room: Room, job: Job) -> Bool {
-  room.slots.sum(slot => slot.job.cpu) + job.cpu <= room.cpu
-    and room.slots.sum(slot => slot.job.memory) + job.memory <= room.memory
+pub spec fn has_place_for(room: Room, job: Job) -> Bool { has_place_beside(room, room.slots, job) }
+
+// Whether the job could run on this machine if it held just these slots.
+pub spec fn has_place_beside(room: Room, slots: [Slot], job: Job) -> Bool {
+  slots.sum(slot => slot.job.cpu) + job.cpu <= room.cpu
+    and slots.sum(slot => slot.job.memory) + job.memory <= room.memory
     and (every label in job.needs { room.labels.has(label) })
-    and every slot in room.slots {
+    and every slot in slots {
       slot.job.name != job.name and not objects_to(job, slot.job) and not objects_to(slot.job, job)
     }
 }
@@ -121,6 +124,7 @@ pub fn Room.find_reserved(self, name: Str) -> Int? {
 
 // The room as a new job sees it.
 pub fn Room.without_reservations(self) -> Room {
+  claim result.slots == @slots.filter(slot => not slot.is_reserved)
   claim every slot in result.slots { not slot.is_reserved and @slots.has(slot) }
   claim every slot in @slots { slot.is_reserved or result.slots.has(slot) }
   claim is_same_machine(result, self)
@@ -136,10 +140,23 @@ pub fn Room.without_reservations(self) -> Room {
   bare
 }
 
+// Only the running jobs can be in a new job's way.
+pub spec fn has_place_for_new(room: Room, job: Job) -> Bool {
+  has_place_beside(room, room.slots.filter(slot => not slot.is_reserved), job)
+}
+
+// The new job is running, nothing else has come, and reservations went only if there was no room.
+pub spec fn is_placed(before: Room, after: Room, job: SharedJob) -> Bool {
+  placed = Slot { job, is_reserved: false }
+  after.slots.has(placed)
+    and (every slot in after.slots { slot == placed or before.slots.has(slot) })
+    and if has_place_for(before, job) { after.slots == before.slots + [placed] }
+}
+
 // Starts a new job. It takes the room of reservations if it has to, but never of a running job.
 pub fn Room.place(edit self, job: SharedJob) -> Bool {
-  claim if has_place_for((old self).without_reservations(), job) { result }
-  claim if result { @slots.has(Slot { job, is_reserved: false }) } else { self == old self }
+  claim result == has_place_for_new(old self, job)
+  claim if result { is_placed(old self, self, job) } else { self == old self }
   claim every slot in old @slots { slot.is_reserved or @slots.has(slot) }
   claim is_same_machine(self, old self)
 

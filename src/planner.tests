@@ -42,13 +42,23 @@ test "an empty machine goes, unless it's free or a dearer one's jobs can use it"
   expect planned([(1, room(4)), (2, room(4, [job("a", 1)]))]) == ["1: a>0"]
 }
 
+test "a cluster can't be planned for if it lists a machine or a job twice" {
+  first = Site { id: 0, price: 1, room: room(4, [job("a", 1)]) }
+  second = Site { id: 1, price: 1, room: room(4, [job("b", 1)]) }
+  expect has_no_repeats([]) and has_no_repeats([first, second])
+  expect not has_no_repeats([first, Site { ..second, id: 0 }])
+  expect not has_no_repeats([first, Site { ..first, id: 1 }])
+}
+
 test "a plan's moves all fit at once, and no other machine could go too" (seed: u32) {
   for round in 0..10 {
     var rng = random.stream(seed, round)
-    sites = List.filled_by(4, id => Site {
-      id,
-      price: Dollars.units(rng.between(1, 5)),
-      room: random_room(edit rng, "host{id}"),
+
+    // Once machines have been released, the numbers of the rest aren't their positions.
+    sites = List.filled_by(rng.between(2, 5), at => Site {
+      id: 2 * at,
+      price: Dollars.units(rng.between(0, 5)),
+      room: random_room(edit rng, "host{at}"),
     })
 
     evacuations = plan(sites)
@@ -56,7 +66,7 @@ test "a plan's moves all fit at once, and no other machine could go too" (seed: 
     kept = sites.filter(site => evacuations.all(each => each.source != site.id))
     expect kept.size + evacuations.size == sites.size
     expect evacuations.all(
-      each => each.moves.map(move => move.job) == sites[each.source].room.jobs()
+      each => each.moves.map(move => move.job) == sites[each.source / 2].room.jobs()
     )
     expect moves.all(move => not move.job.is_pinned and kept.any(site => site.id == move.to))
     for site in kept {
@@ -64,7 +74,8 @@ test "a plan's moves all fit at once, and no other machine could go too" (seed: 
       expect may_run_together(site.room, site.room.jobs() + incoming)
 
       others = kept.filter(other => other.id != site.id).map(other => other.room)
-      expect not can_all_move(site.room.jobs() + moves.map(move => move.job), others)
+      expect site.price == 0
+        or not can_all_move(site.room.jobs() + moves.map(move => move.job), others)
     }
   }
 }

@@ -1,6 +1,6 @@
 import random
 import ./model { can_all_move, may_run_together }
-import ./samples { contents, job, random_job, random_room, room }
+import ./samples { contents, job, job_names, random_job, random_rooms, room }
 
 test "the search takes back a choice that leaves no room for the rest" {
   var hosts: List<Room> = [room(7), room(6)]
@@ -35,8 +35,9 @@ test "a hopeless search ends, and says whether it tried everything" {
 test "the search agrees with trying every way" (seed: u32) {
   for round in 0..20 {
     var rng = random.stream(seed, round)
-    before = List.filled_by(3, at => random_room(edit rng, "host{at}"))
-    moving = List.filled_by(rng.between(0, 5), at => random_job(edit rng, "job{at}"))
+    before = random_rooms(edit rng, 3)
+    known = job_names(before) + ["job0", "job1", "job2"]
+    moving = List.filled_by(rng.between(0, 5), at => random_job(edit rng, "job{at}", known))
     var hosts = copy before
     obstacle = pack(edit hosts, [2, 0, 1], moving) else {
       expect hosts.all(host => may_run_together(host, host.slots.map(slot => slot.job)))

@@ -1,6 +1,6 @@
 import random
 import ./model { can_all_move, may_run_together }
-import ./samples { job, random_room, room }
+import ./samples { job, random_rooms, room }
 
 // Plans for these prices and rooms, and writes each drain as "source: job>destination ...".
 fn planned(machines: [(Price, Room)]) -> List<Text> {
@@ -53,12 +53,13 @@ test "a cluster can't be planned for if it lists a machine or a job twice" {
 test "a plan's moves all fit at once, and no other machine could go too" (seed: u32) {
   for round in 0..10 {
     var rng = random.stream(seed, round)
+    hosts = random_rooms(edit rng, rng.between(2, 5))
 
     // Once machines have been released, the numbers of the rest aren't their positions.
-    sites = List.filled_by(rng.between(2, 5), at => Site {
+    sites = List.filled_by(hosts.size, at => Site {
       id: 2 * at,
       price: Dollars.units(rng.between(0, 5)),
-      room: random_room(edit rng, "host{at}"),
+      room: hosts[at],
     })
 
     evacuations = plan(sites)

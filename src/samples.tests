@@ -33,25 +33,51 @@ pub fn contents(shown: Room) -> Text {
     .join(" ")
 }
 
-// A small job, with few enough labels and groups that its restrictions often matter.
-pub fn random_job(edit rng: random.Rng, name: Str) -> SharedJob {
+// A small job, with few enough labels and groups that its restrictions often matter. It may object
+// to one of the jobs in `known`, and may end within 90 s of when it begins.
+pub fn random_job(
+  edit rng: random.Rng,
+  name: Str,
+  known: [Text] = [],
+  begins: Duration = 0s,
+) -> SharedJob {
+  var apart_from = List<Text>()
+  if rng.chance(0.25) { apart_from.push("group{rng.below(2)}") }
+  if rng.chance(0.3) and rng.choice(known) is some(other) { apart_from.push(other) }
+
   job(
     name,
     rng.between(0, 4),
     memory: 20 * rng.between(0, 2),
     needs: if rng.chance(0.15) { ["ssd"] } else { [] },
     group: if rng.chance(0.4) { "group{rng.below(2)}" } else { none },
-    apart_from: if rng.chance(0.25) { ["group{rng.below(2)}"] } else { [] },
+    apart_from: apart_from,
     is_pinned: rng.chance(0.05),
+    ends: if rng.chance(0.3) { begins + 1ms + random_time(edit rng, 90s) } else { none },
   )
 }
 
-// A room in which up to three random jobs are running. Their names begin with the prefix.
-pub fn random_room(edit rng: random.Rng, prefix: Str) -> Room {
-  var made = room(rng.between(4, 10), labels: if rng.chance(0.6) { ["ssd"] } else { [] })
-  for number in 0..rng.between(0, 3) {
-    _ = made.add(Slot { job: random_job(edit rng, "{prefix}-{number}"), is_reserved: false })
+// A time below the limit. Short ones are common, since on a quick network a drain is soon over.
+pub fn random_time(edit rng: random.Rng, limit: Duration) -> Duration {
+  1ms * rng.below(if rng.chance(0.5) { limit.ms() } else { limit.ms() / 10 })
+}
+
+// Rooms in each of which up to three random jobs are running, with names such as "m0-2".
+pub fn random_rooms(edit rng: random.Rng, count: Size) -> List<Room> {
+  var made = List<Room>()
+  for at in 0..count {
+    var next = room(rng.between(4, 10), labels: if rng.chance(0.6) { ["ssd"] } else { [] })
+    for number in 0..rng.between(0, 3) {
+      resident = random_job(edit rng, "m{at}-{number}", job_names(made))
+      _ = next.add(Slot { job: resident, is_reserved: false })
+    }
+
+    made.push(next)
   }
 
   made
+}
+
+pub fn job_names(rooms: [Room]) -> List<Text> {
+  rooms.flat_map(each => each.slots.map(slot => "{slot.job.name}"))
 }

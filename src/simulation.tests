@@ -2,12 +2,12 @@
 import random
 import ./jobs { SharedJob }
 import ./model { can_all_move, may_run_together }
-import ./network { Outage }
+import ./network { Delay, Outage, Percent }
 import ./outcome
 import ./planner { Dollars }
 import ./report
 import ./rooms { Room }
-import ./samples { contents, job, random_job, random_room, room }
+import ./samples { contents, job, job_names, random_job, random_rooms, random_time, room }
 import ./scenario { Arrival, Rental }
 
 const calm = Faults { seed: 1, loss: 0, duplicates: 0, max_delay: 1ms }
@@ -57,6 +57,7 @@ fn Simulation.run_checked(edit self, until: Duration) {
 
     for id, host in @machines {
       expect may_run_together(host.status.room, host.status.room.jobs())
+      if @scenario.machines[id].price == 0 { expect not host.status.is_closed }
       if @released_at.has(id) {
         expect host.status.is_closed and host.status.room.slots.is_empty()
       }
@@ -78,29 +79,47 @@ fn Simulation.run_checked(edit self, until: Duration) {
   @run(until)
 }
 
-// What must be true once every machine can be reached, and the messages have had time to get there.
+// What must be true once the messages have had time to get there. If no machine is cut off for
+// good, nothing is let off.
 fn Simulation.expect_at_rest(self) {
-  expect @autoscaler.drains.is_empty()
-  running = @running()
-  expect running.all(each => running.count(other => other.name == each.name) == 1)
+  cut_off = @rented().map(host => host.status.machine).filter(id => @network.is_cut_off(id, @now))
+  reachable = @rented().map(host => host.status).filter(status => not cut_off.has(status.machine))
 
-  rented = @rented().map(host => host.status)
-  for status in rented {
+  // A drain can only be left wondering whether a job started on a machine that's cut off.
+  expect @autoscaler.drains.all(
+    each => each.stage is :unsure(at) and cut_off.has(each.moves[at].to)
+  )
+
+  running =
+    reachable.flat_map(status => status.room.jobs()).filter(each => not each.has_ended(@now))
+  expect running.all(each => running.count(other => other.name == each.name) == 1)
+  for status in reachable {
     expect not status.is_closed and status.room.slots.all(slot => not slot.is_reserved)
-    others = rented.filter(other => other.machine != status.machine).map(other => other.room)
-    expect not can_all_move(status.room.jobs(), others)
   }
 
+  free = reachable.filter(status => @autoscaler.drains.all(each => each.source != status.machine))
+  for status in free {
+    others = free.filter(other => other.machine != status.machine).map(other => other.room)
+    expect @scenario.machines[status.machine].price == 0
+      or not can_all_move(status.room.jobs(), others)
+  }
+
+  // A job that would fit is running, except that one may be on its way to each cut-off machine.
+  var stranded_count = 0
   for arrival in @scenario.arrivals {
     job_name = arrival.job.name
     placements = @log.count(entry => entry.event is :placed(name, _) and name == job_name)
     expect placements <= 1
-    if placements == 0 and not arrival.job.has_ended(@now) {
-      expect rented.all(
-        status => not may_run_together(status.room, status.room.jobs() + [arrival.job])
-      )
+    if placements == 0
+        and not arrival.job.has_ended(@now)
+        and reachable.any(
+          status => may_run_together(status.room, status.room.jobs() + [arrival.job])
+        ) {
+      stranded_count += 1
     }
   }
+
+  expect stranded_count <= cut_off.size
 }
 
 test "machines are emptied together, but never onto the same spare room" {
@@ -184,25 +203,40 @@ test "a job goes elsewhere if its machine falls silent before the job is sent" {
   expect world.contents() == ["x new", "y"]
 }
 
-// Outages and new jobs come early, so that they often fall in the middle of a drain.
+// Outages, new jobs and ends come early, so that they often fall in the middle of a drain.
 fn random_cluster(edit rng: random.Rng) -> Scenario {
-  rooms = List.filled_by(rng.between(2, 5), id => random_room(edit rng, "m{id}"))
+  rooms = random_rooms(edit rng, rng.between(2, 5))
   outages = List.filled_by(rng.below(3), _ => {
-    from = 100ms * rng.below(600)
-    Outage { machine: rng.below(rooms.size), from, until: from + 1s * rng.between(1, 150) }
+    from = random_time(edit rng, 60s)
+    until: Duration? = if rng.chance(0.3) { none } else { from + 1s * rng.between(1, 150) }
+    Outage { machine: rng.below(rooms.size), from, until }
   })
 
+  known = job_names(rooms) + ["new0", "new1"]
   arrivals = List.filled_by(rng.below(6), number => {
-    at = 1s * rng.below(60)
-    var arriving = random_job(edit rng, "new{number}")
-    if rng.chance(0.3) {
-      arriving.edit_value(each => each.ends = at + 1s * rng.between(1, 90))
-    }
-
-    Arrival { at, job: arriving }
+    at = random_time(edit rng, 60s)
+    Arrival { at, job: random_job(edit rng, "new{number}", known, at) }
   })
 
-  cluster(rooms, arrivals.sorted_by(arrival => arrival.at), outages)
+  var made = cluster(rooms, arrivals.sorted_by(arrival => arrival.at), outages)
+  for edit rental in made.machines {
+    // There are few prices, so that some tie, and one of them is nothing.
+    rental.price = Dollars.units(12_345 * rng.below(6))
+  }
+
+  made
+}
+
+// From a perfect network to one that loses everything, or is slower than the autoscaler's patience.
+fn random_faults(edit rng: random.Rng) -> Faults {
+  percents: List<Percent> = [0, 0, 10, 25, 25, 50, 80, 100]
+  delays: List<Delay> = [1ms, 200ms, 1s, 3s, 10s, 90s]
+  Faults {
+    seed: rng.below(1_000_000),
+    loss: percents[rng.below(percents.size)],
+    duplicates: percents[rng.below(percents.size)],
+    max_delay: delays[rng.below(delays.size)],
+  }
 }
 
 test "any cluster keeps the rules through a storm, and shrinks as far as it can" (seed: u32) {
@@ -210,6 +244,18 @@ test "any cluster keeps the rules through a storm, and shrinks as far as it can"
   var rng = random.new(seed)
   var world = Simulation(random_cluster(edit rng), stormy(seed))
   world.run_checked(15m)
+  world.expect_at_rest()
+}
+
+test "any cluster keeps the rules on any network, and recovers when it's mended" (seed: u32) {
+  set_time_limit(120s)
+  var rng = random.new(seed)
+  var world = Simulation(random_cluster(edit rng), random_faults(edit rng))
+  world.run_checked(1s * rng.below(360))
+
+  // Even the outages that were for good end here, so any job that was lost in one is missed.
+  world.network = Network(calm, [])
+  world.run_checked(9m)
   world.expect_at_rest()
 }
 
@@ -235,7 +281,11 @@ test "wherever a run is cut short, the job that's blamed really can't move" (see
 
       companions = if obstacle.cause is :crowded_out(ahead) { ahead } else { [] }
       blamed = companions + [obstacle.job]
-      expect blamed.all(each => running.has(each)) and text.contains("/h  {obstacle.job.name} ")
+      expect blamed.all(each => running.has(each))
+      expect text.lines().any(
+        line => line.words().first() == "m{kept.machine}"
+          and line.words().get(2) == obstacle.job.name
+      )
       expect not can_all_move(blamed, others.map(status => status.room))
     }
   }

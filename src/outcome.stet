@@ -68,13 +68,13 @@ pub fn refusal(world: Simulation, id: MachineId, job: SharedJob) -> Refusal? {
 
 // The jobs that arrived, but that no machine took before they ended or the run did.
 pub fn never_ran(world: Simulation) -> List<SharedJob> {
-  var placed_at = Map<Text, Duration>()
+  var placed = Set<Text>()
   for entry in world.log {
-    if entry.event is :placed(name, _) { placed_at[name] = entry.at }
+    if entry.event is :placed(name, _) { placed.add(name) }
   }
 
   arrived = world.scenario.arrivals.filter(arrival => arrival.at <= world.now).map(each => each.job)
-  arrived.filter(job => job.has_ended(placed_at.get(job.name) else return true))
+  arrived.filter(job => not placed.has(job.name))
 }
 
 // A machine's price, and how long it has gone unpaid.

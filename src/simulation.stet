@@ -92,8 +92,16 @@ fn Simulation.serve(edit self, id: MachineId, request: Request, edit out: Outbox
   is_new = host.is_new(request)
   reply = host.handle(request) else return
   if is_new and reply.is_accepted {
-    if request.order is :start(name) { out.events.push(:moved(name, id)) }
-    if request.order is :place(job) { out.events.push(:placed(job.name, id)) }
+    // A job may have ended while its order was on the way, and then it never runs here.
+    host.retire(@now)
+    room = host.status.room
+    if request.order is :start(name) and room.find_running(name) is not none {
+      out.events.push(:moved(name, id))
+    }
+
+    if request.order is :place(job) and room.find_running(job.name) is not none {
+      out.events.push(:placed(job.name, id))
+    }
   }
 
   out.messages.push(:reply(request.caller, reply))

@@ -1,5 +1,6 @@
 // Whole runs, with the rules in NOTES.md checked against the real machines after every step.
 import random
+import ./audit { expect_true_report }
 import ./jobs { SharedJob }
 import ./model { can_all_move, may_run_together }
 import ./network { Delay, Outage, Percent }
@@ -9,6 +10,7 @@ import ./report
 import ./rooms { Room }
 import ./samples { contents, job, job_names, random_job, random_rooms, random_time, room }
 import ./scenario { Arrival, Rental }
+import ./witness { Witness }
 
 const calm = Faults { seed: 1, loss: 0, duplicates: 0, max_delay: 1ms }
 
@@ -77,6 +79,15 @@ fn Simulation.run_checked(edit self, until: Duration) {
   }
 
   @run(until)
+}
+
+// Runs until this time, and checks the report that would be printed then.
+fn Simulation.run_audited(edit self, edit seen: Witness, until: Duration) {
+  while @step(until) { seen.look(self) }
+
+  @run(until)
+  seen.look(self)
+  expect_true_report(self, seen)
 }
 
 // What must be true once the messages have had time to get there. If no machine is cut off for
@@ -203,6 +214,22 @@ test "a job goes elsewhere if its machine falls silent before the job is sent" {
   expect world.contents() == ["x new", "y"]
 }
 
+test "a job that ends on its way to a machine isn't said to have moved or been placed" {
+  rooms: List<Room> = [
+    room(4, [job("a", 1, ends: 1004ms)]),
+    room(4, [job("anchor", 1, is_pinned: true)]),
+  ]
+
+  // Each order is sent while its job is alive, and is carried out just after.
+  arrivals: List<Arrival> = [Arrival { at: 5s, job: job("brief", 1, ends: 5001ms) }]
+  var world = Simulation(cluster(rooms, arrivals), calm), seen = Witness(world)
+  world.run_audited(edit seen, 1004ms)
+  expect world.contents() == ["", "anchor a?"]
+  world.run_audited(edit seen, 1m)
+  expect world.contents() == ["gone", "anchor"]
+  expect not world.log.any(entry => entry.event is :moved(_, _) | :placed(_, _))
+}
+
 // Outages, new jobs and ends come early, so that they often fall in the middle of a drain.
 fn random_cluster(edit rng: random.Rng) -> Scenario {
   rooms = random_rooms(edit rng, rng.between(2, 5))
@@ -288,5 +315,18 @@ test "wherever a run is cut short, the job that's blamed really can't move" (see
       )
       expect not can_all_move(blamed, others.map(status => status.room))
     }
+  }
+}
+
+test "on any network, wherever a run is cut short, the report says what really happened" (
+  seed: u32,
+) {
+  set_time_limit(120s)
+  var rng = random.new(seed)
+  var world = Simulation(random_cluster(edit rng), random_faults(edit rng))
+  var seen = Witness(world)
+  while world.now < 4m {
+    // It stops most often at first, when most is going on.
+    world.run_audited(edit seen, world.now + random_time(edit rng, 2s + world.now / 2))
   }
 }

@@ -1,0 +1,77 @@
+// Reads the log and the report as an operator would, and checks them against a witness.
+import ./report
+import ./simulation { Simulation }
+import ./witness { Witness }
+
+pub fn expect_true_report(world: Simulation, seen: Witness) {
+  expect_true_log(world, seen)
+
+  text = report.summary(world)
+  expect_true_totals(world, seen, text)
+  expect section(text, "Released").map(words => words.join(" "))
+    == seen.history.filter_map(entry => {
+      :released(id) = entry.event else return none
+      "m{id} {dollars(world.scenario.machines[id].price.units)}/h at {clock(entry.at)}"
+    })
+
+  expect section(text, "Still rented").map(words => words[..2].join(" "))
+    == seen.rented.map(id => "m{id} {dollars(world.scenario.machines[id].price.units)}/h")
+  expect section(text, "Jobs that never ran").map(words => words[0])
+    == seen.never_ran(world).map(job => job.name)
+}
+
+// The log has every placement, move and release, when it happened, and no others.
+fn expect_true_log(world: Simulation, seen: Witness) {
+  lines = report.timeline(world)
+    .lines()
+    .filter(
+      line => line.contains(" is placed on ")
+        or line.contains(" moves to ")
+        or line.ends_with(" is released")
+    )
+
+  expect lines.map(line => "{line}") == seen.history.map(entry => match entry.event {
+    :placed(name, id) => "{clock(entry.at)}  {name} is placed on m{id}"
+    :moved(name, id) => "{clock(entry.at)}  {name} moves to m{id}"
+    :released(id) => "{clock(entry.at)}  m{id} is released"
+    else => panic("a witness sees nothing else")
+  })
+}
+
+fn expect_true_totals(world: Simulation, seen: Witness, text: Str) {
+  machines = world.scenario.machines
+  lines = text.lines()
+  expect lines[0]
+    == "Released {machines.size - seen.rented.size} of {machines.size} machines, "
+      + "and saved {dollars(Int(100 * seen.cents_saved(world)))} in {clock(seen.now)}."
+  expect lines[1]
+    == "The cluster cost {dollars(machines.sum(rental => rental.price.units))} an hour, "
+      + "and now costs {dollars(seen.hourly_cost(world))}."
+
+  // Every drain that began has backed out, released its machine, or is still going.
+  released_count = machines.size - seen.rented.size
+  going_count =
+    world.autoscaler.drains.count(each => each.setback is none and seen.rented.has(each.source))
+  begun_count = report.timeline(world).count("  draining ")
+  backed_out_count = begun_count - released_count - going_count
+  moves_count = seen.history.count(entry => entry.event is :moved(_, _))
+  expect lines[lines.size - 2]
+    == "Drains: {begun_count} begun, {backed_out_count} backed out. Jobs moved: {moves_count}."
+}
+
+// The words of each row under this title.
+fn section(text: Str, title: Str) -> List<List<Text>> {
+  (_, some(rest)) = text.cut_text("\n{title}:\n") else return []
+  rest.cut_text("\n\n").0.lines().map(line => line.words().map(word => "{word}"))
+}
+
+fn dollars(units: Int) -> Text {
+  digits = (units % 10_000).zero_pad(4)
+  shown = if units % 100 == 0 { 2 } else if units % 10 == 0 { 3 } else { 4 }
+  "${units / 10_000}.{digits[..shown]}"
+}
+
+// These runs are shorter than an hour.
+fn clock(time: Duration) -> Text {
+  "0:{(time.seconds() / 60).zero_pad(2)}:{(time.seconds() % 60).zero_pad(2)}"
+}

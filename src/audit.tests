@@ -1,4 +1,5 @@
 // Reads the log and the report as an operator would, and checks them against a witness.
+import ./reasons { is_why_kept, is_why_never_ran }
 import ./report
 import ./simulation { Simulation }
 import ./witness { Witness }
@@ -14,10 +15,24 @@ pub fn expect_true_report(world: Simulation, seen: Witness) {
       "m{id} {dollars(world.scenario.machines[id].price.units)}/h at {clock(entry.at)}"
     })
 
-  expect section(text, "Still rented").map(words => words[..2].join(" "))
+  kept = section(text, "Still rented")
+  expect kept.map(words => words[..2].join(" "))
     == seen.rented.map(id => "m{id} {dollars(world.scenario.machines[id].price.units)}/h")
-  expect section(text, "Jobs that never ran").map(words => words[0])
-    == seen.never_ran(world).map(job => job.name)
+  var untrue = List<Text>()
+  for at, id in seen.rented {
+    if not is_why_kept(world, seen, id, kept[at][2..].join(" ")) { untrue.push(kept[at].join(" ")) }
+  }
+
+  never_ran = seen.never_ran(world)
+  listed = section(text, "Jobs that never ran")
+  expect listed.map(words => words[0]) == never_ran.map(job => job.name)
+  for at, job in never_ran {
+    if not is_why_never_ran(world, seen, job, listed[at][1..].join(" ")) {
+      untrue.push(listed[at].join(" "))
+    }
+  }
+
+  expect untrue == []
 }
 
 // The log has every placement, move and release, when it happened, and no others.

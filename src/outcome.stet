@@ -16,7 +16,7 @@ pub type Keeper =
   | not_tried
 
 // Why a machine can't take a job.
-pub type Refusal = misfit(Misfit) | cut_off | draining
+pub type Refusal = misfit(Misfit) | cut_off | draining | reserved
 
 pub data Remaining { machine: MachineId, keeper: Keeper }
 
@@ -27,24 +27,38 @@ pub fn rented(world: Simulation) -> List<MachineId> {
 pub fn remaining(world: Simulation) -> List<Remaining> {
   var rooms = world.machines.map(host => host.status.room)
   open = rented(world).filter(id => unavailable(world, id) is none)
+  reserved = reserved_jobs(world)
+  waiting = never_ran(world).filter(job => not job.has_ended(world.now))
   rented(world).map(id => {
     others = open.filter(other => other != id)
     keeper: Keeper = if unavailable(world, id) is some(refusal) {
       if refusal == :cut_off { :cut_off } else { :draining }
+    } else if running_on(world, id).any(job => reserved.has(job.name)) {
+      :draining  // It's still backing out. A job isn't blamed for being in its own way.
     } else if pack(edit rooms, others, running_on(world, id)) is some(obstacle) {
       :blocked(obstacle)
     } else {
       rooms = world.machines.map(host => host.status.room)  // Forget the reservations just made.
-      unblocked_keeper(world, id)
+      unblocked_keeper(world, id, waiting)
     }
 
     Remaining { machine: id, keeper }
   })
 }
 
-fn unblocked_keeper(world: Simulation, id: MachineId) -> Keeper {
+// The names of the jobs that have a reservation on a machine that can be reached.
+fn reserved_jobs(world: Simulation) -> Set<Text> {
+  reachable = rented(world).filter(id => not world.network.is_cut_off(id, world.now))
+  slots = reachable.flat_map(id => world.machines[id].status.room.slots)
+  Set.of(slots.filter(slot => slot.is_reserved).map(slot => slot.job.name))
+}
+
+fn unblocked_keeper(world: Simulation, id: MachineId, waiting: [SharedJob]) -> Keeper {
   if world.scenario.machines[id].price == 0 { return :costs_nothing }
-  if world.autoscaler.waiting_job_for(id) is some(job) { :wanted_for(job) } else { :not_tried }
+
+  // The autoscaler's news may be old, so its reason is given only if it's still true.
+  job = world.autoscaler.waiting_job_for(id) else return :not_tried
+  if waiting.has(job) and can_take_new(world, id, job) { :wanted_for(job) } else { :not_tried }
 }
 
 pub fn running_on(world: Simulation, id: MachineId) -> List<SharedJob> {
@@ -53,17 +67,27 @@ pub fn running_on(world: Simulation, id: MachineId) -> List<SharedJob> {
 
 fn unavailable(world: Simulation, id: MachineId) -> Refusal? {
   if world.network.is_cut_off(id, world.now) { return :cut_off }
-  if world.machines[id].status.is_closed or world.autoscaler.drains.any(each => each.source == id) {
-    return :draining
-  }
-
-  none
+  has_drain = world.autoscaler.drains.any(each => each.source == id and each.stage != :canceled)
+  if world.machines[id].status.is_closed or has_drain { :draining } else { none }
 }
 
-// Returns none if the machine could take the job.
+// Returns none if the job could move to the machine. A misfit is only about the jobs running there.
 pub fn refusal(world: Simulation, id: MachineId, job: SharedJob) -> Refusal? {
-  if world.machines[id].status.room.misfit(job) is some(misfit) { return :misfit(misfit) }
-  unavailable(world, id)
+  room = world.machines[id].status.room
+  misfit = if room.has_reservations() {
+    room.without_reservations().misfit(job)
+  } else {
+    room.misfit(job)
+  }
+
+  if misfit is some(reason) { return :misfit(reason) }
+  if unavailable(world, id) is some(reason) { return reason }
+  if room.fits(job) { none } else { :reserved }
+}
+
+// Unlike a job that moves, a new one may take reserved room.
+pub fn can_take_new(world: Simulation, id: MachineId, job: SharedJob) -> Bool {
+  refusal(world, id, job) is none | some(:reserved)
 }
 
 // The jobs that arrived, but that no machine took before they ended or the run did.

@@ -42,6 +42,43 @@ test "a job isn't blamed when something else keeps its machine" {
   expect keepers(world)[0] == :cut_off and refusal(world, 0, job("b", 1)) == :cut_off
 }
 
+fn anchored() -> Room { room(8, [job("anchor", 1, is_pinned: true)]) }
+
+test "a machine is said to be kept for a job only while that job is waiting" {
+  machines: List<(Price, Room)> = [(2, room(4, [job("a", 1)])), (1, anchored())]
+  arrivals: List<Arrival> = [Arrival { at: 0s, job: job("new", 1) }]
+  expect keepers(after_run(machines, 500ms, arrivals))[0] == :wanted_for(job("new", 1))
+
+  // The job is running now, but the autoscaler hasn't heard.
+  world = after_run(machines, 1500ms, arrivals)
+  expect world.autoscaler.waiting_job_for(0) is not none and keepers(world)[0] == :not_tried
+}
+
+test "a job that only has a reservation isn't said to be running, or to keep a new job out" {
+  rival = job("rival", 1, apart_from: ["a"])
+  world = after_run([(3, room(4, [job("a", 1)])), (2, room(4, [rival])), (1, anchored())], 1003ms)
+  expect world.machines[2].status.room.find_reserved("a") is not none
+  expect refusal(world, 2, rival) == :reserved and can_take_new(world, 2, rival)
+}
+
+test "a job isn't blamed for a reservation of its own that has yet to be given back" {
+  a = job("a", 1)
+  machines: List<(Price, Room)> = [(2, room(4, [a])), (1, anchored())]
+  outages: List<Outage> = [Outage { machine: 1, from: 1004ms, until: 70500ms }]
+  world = after_run(machines, 70s, outages: outages)
+  expect keepers(world)[0] == :blocked(Obstacle { job: a, cause: :fits_nowhere })
+  expect refusal(world, 1, a) == :cut_off
+  expect keepers(after_run(machines, 70500ms, outages: outages))[0] == :draining
+}
+
+test "a drain that has backed out and cleaned up isn't called unfinished" {
+  picky = job("picky", 1, needs: ["ssd"])
+  machines: List<(Price, Room)> = [(2, room(4, [job("a", 1)], ["ssd"])), (1, anchored())]
+  world = after_run(machines, 1500ms, [Arrival { at: 1s, job: picky }])
+  expect world.autoscaler.drains.map(each => each.stage) == [:canceled]
+  expect keepers(world)[0] == :blocked(Obstacle { job: picky, cause: :fits_nowhere })
+}
+
 test "a job that comes after its machine has gone is reported" {
   (early, late) = (job("early", 1, ends: 30s), job("late", 1))
   arrivals: List<Arrival> = [

@@ -61,7 +61,7 @@ fn why_kept(world: Simulation, kept: Remaining) -> Text {
     :draining => "its drain is unfinished, and it runs {contents}"
     :wanted_for(job) => "{job.name} is waiting, and would fit here"
     :costs_nothing => "it costs nothing, and runs {contents}"
-    :not_tried => "it could be emptied, but no drain has begun, and it runs {contents}"
+    :not_tried => "it could be emptied, but isn't being drained, and it runs {contents}"
   }
 }
 
@@ -80,7 +80,7 @@ fn why_blocked(world: Simulation, id: MachineId, obstacle: Obstacle) -> Text {
 fn why_never_ran(world: Simulation, job: SharedJob) -> Text {
   machines = outcome.rented(world)
   if job.has_ended(world.now) { return "it was still waiting when its time ran out" }
-  if machines.any(id => outcome.refusal(world, id, job) is none) {
+  if machines.any(id => outcome.can_take_new(world, id, job)) {
     return "it would fit, but hasn't reached a machine"
   }
 
@@ -106,7 +106,7 @@ fn refusals(world: Simulation, machines: [MachineId], job: SharedJob) -> Text {
   parts.join("; ")
 }
 
-type RefusalKind = label | room | clash | duplicate | cut_off | draining
+type RefusalKind = label | room | clash | duplicate | cut_off | draining | reserved
 
 table kind(refusal: Refusal) -> RefusalKind {
   :misfit(:lacks_label(_))  => :label
@@ -115,6 +115,7 @@ table kind(refusal: Refusal) -> RefusalKind {
   :misfit(:already_there)   => :duplicate
   :cut_off                  => :cut_off
   :draining                 => :draining
+  :reserved                 => :reserved
 }
 
 fn describe_refusal(refusal: Refusal) -> Text {
@@ -122,6 +123,7 @@ fn describe_refusal(refusal: Refusal) -> Text {
     :misfit(misfit) => describe(misfit)
     :cut_off => "can't be reached"
     :draining => "is being drained"
+    :reserved => "has a reservation in the way"
   }
 }
 

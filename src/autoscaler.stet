@@ -58,6 +58,13 @@ pub fn Autoscaler.hear(edit self, reply: Reply, now: Duration, edit out: Outbox)
 }
 
 pub fn Autoscaler.hear_demand(edit self, take demand: Demand) {
+  // Old news never replaces new.
+  claim @demand == old @demand or @demand == old demand
+  claim @demand is some(latest) and latest.as_of >= (old demand).as_of
+  claim if old @demand is some(earlier) {
+    @demand is some(latest) and latest.as_of >= earlier.as_of
+  }
+
   if not (@demand is some(known) and known.as_of >= demand.as_of) { @demand = demand }
 }
 

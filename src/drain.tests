@@ -4,10 +4,13 @@ import ./samples { contents, job, room }
 // Machine 0 is being drained of a and b, onto machines 1 and 2, over a perfect network.
 data Bench { drain: Drain, machines: List<Machine>, queue: List<Command>, serial: Int = 0 }
 
-fn Bench.new() -> Bench {
-  (a, b) = (job("a", 2), job("b", 2))
+fn Bench.new(a_ends: Duration? = none, b_to: MachineId = 2) -> Bench {
+  (a, b) = (job("a", 2, ends: a_ends), job("b", 2))
   Bench {
-    drain: Drain(Evacuation { source: 0, moves: [Move { job: a, to: 1 }, Move { job: b, to: 2 }] }),
+    drain: Drain(Evacuation {
+      source: 0,
+      moves: [Move { job: a, to: 1 }, Move { job: b, to: b_to }],
+    }),
     machines: [Machine(0, room(8, [a, b])), Machine(1, room(4)), Machine(2, room(4))],
     queue: [Command { to: 0, order: :close }],
   }
@@ -60,6 +63,24 @@ test "a poll that shows a lost reservation saves the drain from moving any more 
   bench.queue.insert(0, Command { to: 2, order: :look })
   bench.run(1)
   expect bench.drain.stage == :unsure(0)
+}
+
+test "a drain backs out before any move if a reply shows that an earlier place was lost" {
+  var bench = Bench(b_to: 1)
+  bench.run(2)
+  bench.from_scheduler(1, :place(job("rival", 1, apart_from: ["a"])))
+  bench.run(1)
+  expect bench.contents()[1] == "rival b?" and bench.drain.stage == :canceled
+  bench.run()
+  expect bench.contents() == ["a b", "rival", ""]
+  expect bench.drain.setback == :lost_room(Move { job: job("a", 2), to: 1 })
+}
+
+test "a job that ended before its machine closed isn't started again elsewhere" {
+  var bench = Bench(a_ends: 1s)
+  bench.machines[0].retire(1s)
+  bench.run()
+  expect bench.contents() == ["", "", "b"] and bench.drain.stage is :releasing(_)
 }
 
 test "backing out at any step leaves each job running once, and nothing closed or reserved" {

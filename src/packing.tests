@@ -12,6 +12,17 @@ test "the search takes back a choice that leaves no room for the rest" {
   expect hosts.map(contents) == ["b? c?", "a?"]
 }
 
+test "jobs of one size aren't taken for twins if they fit in different rooms" {
+  var hosts: List<Room> = [
+    room(2, labels: ["x", "y"]),
+    room(2, labels: ["x"]),
+    room(2, labels: ["y", "z"]),
+  ]
+  jobs = [job("x", 2, needs: ["x"]), job("y", 2, needs: ["y"]), job("z", 2, needs: ["z"])]
+  expect pack(edit hosts, [0, 1, 2], jobs) is none
+  expect hosts.map(contents) == ["y?", "x?", "z?"]
+}
+
 test "an obstacle names its job" {
   var hosts: List<Room> = [room(4)]
   (small, big, fixed) = (job("small", 2), job("big", 3), job("fixed", 1, is_pinned: true))

@@ -165,6 +165,7 @@ test "a drain backs out of a silent destination, and finds another" {
   world.run_checked(3m)
   expect world.contents() == ["gone", "x a", "y"]
   expect world.log.any(entry => entry.event == :backed_out(0, :silent(2)))
+  expect report.timeline(world).contains("backing out of m0: m2 isn't answering\n")
   world.run_checked(5m)
   world.expect_at_rest()
 }
@@ -199,6 +200,7 @@ test "a machine is kept for a waiting job that only it can run" {
   world.run_checked(5m)
   expect world.contents() == ["train", "anchor a b"]
   expect world.log.any(entry => entry.event == :backed_out(0, :wanted_for("train")))
+  expect report.timeline(world).contains("out of m0: train is waiting, and would fit there\n")
   world.expect_at_rest()
 }
 
@@ -228,6 +230,68 @@ test "a job that ends on its way to a machine isn't said to have moved or been p
   world.run_audited(edit seen, 1m)
   expect world.contents() == ["gone", "anchor"]
   expect not world.log.any(entry => entry.event is :moved(_, _) | :placed(_, _))
+}
+
+test "a machine is released soon after the job that kept it ends" {
+  var world = Simulation(cluster([room(4, [job("a", 1, is_pinned: true, ends: 1m)])]), calm)
+  world.run_checked(90s)
+  expect world.released_at.get(0) is some(at) and at >= 1m
+}
+
+test "a job that has ended isn't in the way of the very next order" {
+  var world = Simulation(cluster([room(4, [job("a", 4, is_pinned: true, ends: 5s)])]), calm)
+  while world.step(6s) {}
+
+  var out = Outbox {}
+  world.serve(0, Request { caller: :scheduler, serial: 2, order: :place(job("new", 4)) }, edit out)
+  expect world.contents() == ["new"]
+}
+
+// Job a moves from machine 0 to machine 1, one of which is cut off for good. The drain begins at
+// 1 s, and takes eight messages of 1 ms each.
+fn cut_off_during_move(machine: MachineId, first_lost: Int) -> Simulation {
+  rooms: List<Room> = [room(4, [job("a", 1)]), room(4, [job("anchor", 1, is_pinned: true)])]
+  outage = Outage { machine, from: 1s + 1ms * first_lost, until: none }
+  var world = Simulation(cluster(rooms, outages: [outage]), calm)
+  world.run_checked(5m)
+  world
+}
+
+test "if its source is cut off for good, a job may run twice, but the machine isn't released" {
+  first_lost = each(1..=9)
+  expect cut_off_during_move(0, first_lost).contents() == match first_lost {
+    1..=2 => ["a", "anchor"]
+    3..=7 => ["a", "anchor a"]
+    8 => ["", "anchor a"]
+    else => ["gone", "anchor a"]
+  }
+}
+
+test "if its destination is cut off for good, a job runs on until it's known to have started" {
+  first_lost = each(1..=9)
+  world = cut_off_during_move(1, first_lost)
+  expect world.contents() == match first_lost {
+    1..=3 => ["a", "anchor"]
+    4..=5 => ["a", "anchor a?"]
+    6 => ["a", "anchor a"]
+    else => ["gone", "anchor a"]
+  }
+
+  expect world.machines[0].status.is_closed == (first_lost > 6)
+  expect report.summary(world).contains("its drain is unfinished") == (5 <= first_lost <= 6)
+}
+
+test "a drain backs out when a new job gets to its machine first" {
+  rooms: List<Room> = [
+    room(4, [job("a", 1)], ["ssd"]),
+    room(4, [job("anchor", 1, is_pinned: true)]),
+  ]
+  arrivals: List<Arrival> = [Arrival { at: 1s, job: job("new", 1, needs: ["ssd"]) }]
+  var world = Simulation(cluster(rooms, arrivals), calm)
+  world.run_checked(1m)
+  expect world.contents() == ["a new", "anchor"]
+  expect report.timeline(world).contains("backing out of m0: new has just started there\n")
+  world.expect_at_rest()
 }
 
 // Outages, new jobs and ends come early, so that they often fall in the middle of a drain.

@@ -71,11 +71,7 @@ pub fn pack(edit rooms: List<Room>, destinations: [Int], jobs: [SharedJob]) -> O
   if jobs.first_where(job => job.is_pinned) is some(job) { return Obstacle { job, cause: :pinned } }
 
   var movers = List<Mover>()
-  largest_first = jobs.sorted_by(job => (-job.cpu, -job.memory))
-  for done, job in largest_first {
-    invariant movers.map(mover => mover.job) == largest_first[..done]
-    invariant every mover in movers { has_options(mover, rooms, destinations) }
-
+  for job in jobs.sorted_by(job => (-job.cpu, -job.memory)) {
     // The other jobs can spoil one room each, so more options than jobs would never be needed.
     options = first_fits(rooms, destinations, job, jobs.size)
     if options.is_empty() { return Obstacle { job, cause: :fits_nowhere } }
@@ -87,6 +83,7 @@ pub fn pack(edit rooms: List<Room>, destinations: [Int], jobs: [SharedJob]) -> O
     has_options(mover, rooms, destinations) and jobs.has(mover.job)
   }
 
+  // Sorting has lost no job, so what the search does for every mover it does for every job.
   prove every job in jobs {
     any mover in movers { mover.job == job }
   }

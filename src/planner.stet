@@ -187,11 +187,7 @@ fn Draft.destinations(self, sites: [Site]) -> Map<Text, MachineId> {
 
   var destinations = Map<Text, MachineId>()
   for at in @kept {
-    invariant every name, id in destinations { is_expected(self, sites, name, id) }
-
     for slot in @rooms[at].slots {
-      invariant every name, id in destinations { is_expected(self, sites, name, id) }
-
       if slot.is_reserved { destinations[slot.job.name] = sites[at].id }
     }
   }

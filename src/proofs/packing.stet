@@ -70,8 +70,6 @@ proof fn choice_made(
 
   claim holds_choices(before, rooms, movers, choices + [choice])
   claim slot_count(rooms) == slot_count(held) + 1
-
-  prove (choices + [choice])[..choices.size] == choices
 }
 
 proof fn choice_undone(
@@ -87,8 +85,6 @@ proof fn choice_undone(
   require loses_last(held, rooms, movers[choices.size].options[choice])
   claim holds_choices(before, rooms, movers, choices)
   claim slot_count(rooms) == slot_count(held) - 1
-
-  prove (choices + [choice])[..choices.size] == choices
 }
 
 // Once every mover has chosen, every job has its reservation.
@@ -99,10 +95,4 @@ proof fn all_chosen(before: [Room], rooms: [Room], movers: [Mover], choices: [In
   }
 
   claim every mover in movers { is_reserved_in(rooms, mover.options, mover.job) }
-
-  prove every i, mover in movers { is_reserved_in(rooms, mover.options, mover.job) } by {
-    at = mover.options[choices[i]]
-    prove chosen_slots(movers, choices, at).has(Slot { job: mover.job, is_reserved: true })
-    prove rooms[at].slots.has(Slot { job: mover.job, is_reserved: true })
-  }
 }

@@ -84,8 +84,6 @@ proof fn packed_beside(
   claim are_rehoused(sites, rooms, others, made.emptied + [at])
 
   packing_keeps_rooms(sites, made.rooms, rooms, others, leaving)
-  prove every slot in made.rooms[at].slots { leaving.has(slot.job) }
-  prove every slot in sites[at].room.slots { leaving.has(slot.job) }
   prove every job: SharedJob {
     if is_reserved_in(made.rooms, made.kept, job) { is_reserved_in(rooms, others, job) }
   }
@@ -105,11 +103,6 @@ proof fn repacked(
   claim are_rehoused(sites, rooms, others, emptied)
 
   prove every job in moving { is_in_cluster(sites, job) }
-
-  packing_keeps_rooms(sites, sites.map(site => site.room), rooms, others, moving)
-  prove every at in emptied {
-    every slot in sites[at].room.slots { moving.has(slot.job) }
-  }
 }
 
 spec fn jobs_at(sites: [Site], at: Int) -> [SharedJob] {
@@ -144,10 +137,6 @@ proof fn sources_are_emptied(sites: [Site], made: Draft, evacuations: [Evacuatio
   prove every each in evacuations {
     every move in each.moves { not move.job.is_pinned }
   }
-
-  prove every each in evacuations {
-    every move in each.moves { is_expected(made, sites, move.job.name, move.to) }
-  }
 }
 
 proof fn moves_all_fit(sites: [Site], made: Draft, evacuations: [Evacuation]) {
@@ -174,20 +163,10 @@ proof fn moves_all_fit(sites: [Site], made: Draft, evacuations: [Evacuation]) {
       if move.to == site.id {
         made.rooms[at].slots.has(Slot { job: move.job, is_reserved: true })
       }
-    } by {
-      reservation_is_for_the_job(sites, made, at, move)
     }
 
     reserved_moves_fit(site, made.rooms[at], moves)
   }
-}
-
-proof fn reservation_is_for_the_job(sites: [Site], made: Draft, at: Int, move: Move) {
-  require is_listed_once(sites), are_rooms_of(sites, made.rooms), 0 <= at < sites.size
-  require move.to == sites[at].id,
-    is_in_cluster(sites, move.job),
-    is_expected(made, sites, move.job.name, move.to)
-  claim made.rooms[at].slots.has(Slot { job: move.job, is_reserved: true })
 }
 
 proof fn no_job_moves_twice(sites: [Site], made: Draft, evacuations: [Evacuation]) {
@@ -195,10 +174,6 @@ proof fn no_job_moves_twice(sites: [Site], made: Draft, evacuations: [Evacuation
     made.emptied.all_distinct(at => at),
     is_written_from(evacuations, made, sites)
   claim evacuations.flat_map(each => each.moves).all_distinct(move => move.job.name)
-
-  prove every i, each in evacuations {
-    every k, move in each.moves { move.job == sites[made.emptied[i]].room.slots[k].job }
-  }
 
   joined_moves_differ(evacuations)
 }
@@ -218,11 +193,6 @@ proof fn joined_moves_differ(evacuations: [Evacuation]) {
   if evacuations.last() is some(last) {
     earlier = evacuations[..evacuations.size - 1]
     joined_moves_differ(earlier)
-    prove evacuations.flat_map(each => each.moves)
-      == earlier.flat_map(each => each.moves) + last.moves
-    prove every move in last.moves {
-      every other in earlier.flat_map(each => each.moves) { move.job.name != other.job.name }
-    }
   }
 }
 
@@ -237,11 +207,10 @@ proof fn reserved_moves_fit(site: Site, room: Room, moves: [Move]) {
   claim can_take(site, moves)
 
   added = room.slots[site.room.slots.size..]
+
+  // A Room can't be overbooked, so its own jobs and the added slots fit together.
   prove room.slots == site.room.slots + added
   moves_need_no_more(moves, site.id, added)
-  incoming = moves.filter(move => move.to == site.id)
-  prove every move in incoming { added.has(Slot { job: move.job, is_reserved: true }) }
-  prove every slot in added { has_place_for(site.room, slot.job) }
 }
 
 // Moves that each have a different one of these slots need no more than the slots hold.

@@ -7,6 +7,9 @@
   at its source, so that it's never down. Pin a job that can't stand that.
 - **Can nodes crash?** SPEC.md only makes the messages unreliable. A machine can be cut off for any
   length of time, but no node loses its memory.
+- **What if a machine is cut off for good in the middle of a move?** Nobody can then stop a copy
+  there, or learn whether one started. Here the job is never risked, so rule 4's "none is left
+  running twice" and rule 5's cleaning up wait until that machine answers, even if that's forever.
 
 ## Rules that must always hold
 1. Two drains never count on the same spare capacity, and no machine is promised more than it has.
@@ -27,9 +30,14 @@
   out of plans until it's running.
 - A job that was sent to a machine which then fell silent waits for that machine, since it may be
   running there. For the same reason, a moved job's old copy runs until its machine is reachable.
+- If a destination falls silent just as a job is told to start there, the source reopens, but stays
+  out of plans until the destination answers. The report says that its drain is unfinished.
 - Only the jobs of machines that are being emptied are moved. Others aren't shuffled to make room.
 - A machine that costs nothing is never drained. Any other may go, even the last one.
 - Jobs arrive on the next whole second. Nodes repeat an unanswered order every 2 s, and poll each
   machine 10 s after its last answer. The autoscaler plans at most every 10 s.
 - A job's `ends` is a time on the clock, whether it has waited, run or moved until then.
+- A job that ends while its order is on the way isn't logged or counted as placed or moved.
+- In the report, another drain's reservation can be why a job can't move, but never why a new job
+  didn't run.
 - Billing stops at the moment of release, with no minimum period, and a move costs nothing.

@@ -68,26 +68,63 @@ gives up, and the report says so. Released machines aren't rented again. NOTES.m
 A night of 1,000 machines and 11,000 jobs takes about half a minute to simulate.
 
 ## How sure it is
-**Proved,** for any orders and replies:
-- A machine's running jobs and reservations together never exceed its CPU or its memory, so two
-  drains can't hold the same room.
-- No job runs or is reserved on a machine that lacks its labels, or beside a job that it must stay
-  apart from, whichever of the two asked for that. A machine refuses to reserve for a pinned job.
-- A release can only be sent with a status that says that the machine is empty and closed. A closed
-  machine gains no job, and stays closed until it's told to reopen. A drain that has reached its
-  release gives no more orders.
-- An order takes a running job off a machine only if it's a stop for that job. A drain gives a stop
-  only on another machine's word that it has started the job.
-- An order that reaches a machine twice, or after a later one from the same sender, changes nothing.
-- Backing out orders the machine reopened and every reservation given back.
-- Adding up prices and times into the money saved is exact, and rounds down to a cent.
+The proofs are about one part at a time. That the parts add up is only tested.
 
-**Checked on every release,** at run time: the machine is still empty and closed at that moment.
+**Proved of a machine,** for any orders:
+- Its running jobs and reservations together never exceed its CPU or its memory, so two drains
+  can't hold the same room.
+- No job runs or is reserved on it if it lacks the job's labels, or beside a job that it must stay
+  apart from, whichever of the two asked for that.
+- It refuses an order only when it has to: it's closed, the job doesn't fit, a job to reserve for
+  is pinned, or a job to start has no reservation. A refused order changes no job or reservation.
+- An accepted order does what it says: a reservation holds the room, a start runs the job, a stop
+  ends it, and closing and reopening take effect. It does nothing else, except that a new job may
+  take reserved room when it doesn't fit otherwise. Which reservations it then takes is only tested.
+- A running job leaves it only by a stop for that job, or when the job's time is up.
+- An order that reaches it twice, or after a later one from the same sender, changes nothing, and a
+  repeated answer accepts or refuses as the first did.
+- It confirms that it may be released exactly when it's empty and closed, and the scheduler has
+  shown that it heard about the last job that the machine took from it. A release can't be sent
+  without that confirmation. A closed machine gains no job, and stays closed until told to reopen.
+
+**Proved of a drain,** for any replies:
+- It gives a stop only on another machine's word that it has started the job, and always does when
+  that's the answer that it was waiting for.
+- Backing out orders the machine reopened and every reservation given back.
+- Once it has reached its release, it gives no more orders.
+
+**Proved of a plan,** for a cluster of any size, as the autoscaler last heard of it:
+- Its drains never count on the same spare room. Each machine can take all the jobs that are sent
+  to it at once and keep its own, with every label and every rule to stay apart honored.
+- Each drain empties a different machine that costs money, and has a move for each of its jobs. No
+  pinned job moves, and no job is sent to a machine that's being emptied.
+- A plan with no drains would meet all that. That the planner finds drains is only tested.
+
+**Proved of the search for places,** which both the planner and the report use:
+- It reserves one place for each job, on the machines that it was offered, or else changes nothing.
+- The job that it blames is one that it was asked to place. If it calls that job pinned, or says
+  that it fits on none of those machines, that's so. If it says that the job fits but not along
+  with others, only the first half is proved.
+
+**Also proved:** older news of a machine or of waiting jobs never replaces newer. Adding up prices
+and times into the money saved is exact, and rounds down to a cent.
+
+Most of these hold of calls that return. That none of them panics or runs forever is only tested.
+
+**Checked at run time:**
+- On every release, that the machine is still empty and closed at that moment.
+- On every plan, that its machines hold no reservations, and that no machine or job is listed twice.
 
 **Only tested:**
-- That those parts add up. Random clusters run through lost and repeated messages, outages and new
-  jobs. After each step, a separate model checks capacity and restrictions, and that no job was lost.
-  At the end, no job may be running twice, and nothing may be left closed or reserved.
-- That a plan's moves all fit at once, that no other machine could go too, and that a blamed job
-  can't move. These are compared with trying every way, on small clusters.
-- Reading the scenario, the times of release that the savings come from, and the report's wording.
+- That the parts add up. Random clusters of two to five machines run on networks from perfect to
+  dead, with new jobs, jobs that end, free machines, and outages that may last for good. After each
+  step, a separate model checks capacity and restrictions, and that no job was lost. At the end,
+  the machines that can be reached may have no job running twice, and nothing closed or reserved.
+- That no other machine could go too, and that jobs which are said not to fit together really
+  don't. These are compared with trying every way, on small clusters.
+- That the report is true. Random runs are cut short at many moments, and compared with an
+  onlooker's account of the real machines: the money, the times of release, the reason for keeping
+  each machine, the jobs that never ran and why, and the log's placements, moves and releases. The
+  log's reasons for backing out are what the autoscaler believed, and are tested by example.
+- Which machines the autoscaler gives the planner, when it backs a drain out, where the scheduler
+  puts a new job, and reading the scenario.

@@ -216,6 +216,34 @@ test "a job goes elsewhere if its machine falls silent before the job is sent" {
   expect world.contents() == ["x new", "y"]
 }
 
+test "a machine isn't released while a job that needs it is queued for a silent one" {
+  rooms: List<Room> = [
+    room(4, [job("x", 1, is_pinned: true, ends: 40s)]),
+    room(4, [job("y", 1, is_pinned: true)]),
+  ]
+  arrivals: List<Arrival> = [Arrival { at: 20s, job: job("new", 1) }]
+  var world =
+    Simulation(cluster(rooms, arrivals, [Outage { machine: 1, from: 5s, until: none }]), calm)
+  world.run_checked(2m)
+  expect world.contents() == ["new", "y"]
+}
+
+test "a machine isn't released while a job that needs it is queued behind others" {
+  rooms: List<Room> = [
+    room(32, [job("anchor", 1, is_pinned: true)]),
+    room(32, [job("a", 1)], ["gpu"]),
+  ]
+
+  // The scheduler has yet to hear that the cheaper machine has closed, so it queues them all there.
+  jobs = List.filled_by(20, at => job("new{at}", 1)) + [job("train", 1, needs: ["gpu"])]
+  arrivals = jobs.map(each => Arrival { at: 4s, job: each })
+  var world =
+    Simulation(cluster(rooms, arrivals), Faults { ..calm, seed: each(0..5), max_delay: 1s })
+  world.run_checked(5m)
+  expect world.machines[1].status.room.find_running("train") is not none
+  world.expect_at_rest()
+}
+
 test "a job that ends on its way to a machine isn't said to have moved or been placed" {
   rooms: List<Room> = [
     room(4, [job("a", 1, ends: 1004ms)]),

@@ -7,10 +7,10 @@ import ./network { Delay, Outage, Percent }
 import ./outcome
 import ./planner { Dollars }
 import ./report
-import ./rooms { Room }
+import ./rooms { Room, Slot }
 import ./samples { contents, job, job_names, random_job, random_rooms, random_time, room }
 import ./scenario { Arrival, Rental }
-import ./witness { Witness }
+import ./witness { Witness, is_over }
 
 const calm = Faults { seed: 1, loss: 0, duplicates: 0, max_delay: 1ms }
 
@@ -420,5 +420,54 @@ test "on any network, wherever a run is cut short, the report says what really h
   while world.now < 4m {
     // It stops most often at first, when most is going on.
     world.run_audited(edit seen, world.now + random_time(edit rng, 2s + world.now / 2))
+  }
+}
+
+// New jobs come in a burst, at about the time that the machines can first be drained. Every outage
+// is well under way by then, so no job is sent into one, which it would have to wait out.
+fn cluster_with_burst(edit rng: random.Rng) -> Scenario {
+  var rooms = random_rooms(edit rng, rng.between(2, 5))
+  for at in 0..rooms.size {
+    holder = job("holder{at}", 0, memory: 0, is_pinned: true, ends: 1s * rng.between(10, 60))
+    _ = rooms[at].add(Slot { job: holder, is_reserved: false })
+  }
+
+  outages = List.filled_by(rng.below(2), _ => Outage {
+    machine: rng.below(rooms.size),
+    from: 1s * rng.between(2, 5),
+    until: if rng.chance(0.5) { none } else { 1s * rng.between(20, 150) },
+  })
+
+  burst_at = 1s * rng.between(20, 50)
+  small = List.filled_by(rng.below(12), number => job("small{number}", 0, memory: 0))
+  large = List.filled_by(rng.between(1, 3), number => random_job(edit rng, "new{number}", [], 60s))
+  cluster(rooms, (small + large).map(each => Arrival { at: burst_at, job: each }), outages)
+}
+
+// The jobs that had arrived by this time, and are still waiting to run.
+fn Simulation.waiting_since(self, seen: Witness, time: Duration) -> List<SharedJob> {
+  arrived = @scenario.arrivals.filter(arrival => arrival.at <= time).map(arrival => arrival.job)
+  seen.never_ran(self).filter(each => arrived.has(each) and not is_over(each, @now))
+}
+
+test "no machine is released that a job was waiting for by the time that it was empty" (seed: u32) {
+  set_time_limit(120s)
+  var rng = random.new(seed)
+  var world = Simulation(cluster_with_burst(edit rng), stormy(seed))
+  var seen = Witness(world), emptied_at = Map<MachineId, Duration>()
+  while world.step(5m) {
+    for id in seen.rented {
+      status = world.machines[id].status
+      if world.released_at.has(id) {
+        waiting = world.waiting_since(seen, emptied_at[id])
+        expect waiting.filter(each => may_run_together(status.room, [each])) == []
+      } else if status.is_closed and status.room.slots.is_empty() {
+        _ = emptied_at.get_or_insert(id, world.now)
+      } else {
+        emptied_at.swap_remove(id)
+      }
+    }
+
+    seen.look(world)
   }
 }

@@ -28,8 +28,11 @@
   left out of plans until it answers again.
 - A waiting job cancels the drain of every machine that it would fit on, and keeps those machines
   out of plans until it's running.
+- An empty machine isn't released until every job that had arrived when it confirmed is running, or
+  wouldn't fit on it. A job that arrives in the seconds after that can't count on it.
 - A job that was sent to a machine which then fell silent waits for that machine, since it may be
-  running there. For the same reason, a moved job's old copy runs until its machine is reachable.
+  running there, and no drain waits or backs out for it. For the same reason, a moved job's old copy
+  runs until its machine is reachable.
 - If a destination falls silent just as a job is told to start there, the source reopens, but stays
   out of plans until the destination answers. The report says that its drain is unfinished.
 - Only the jobs of machines that are being emptied are moved. Others aren't shuffled to make room.

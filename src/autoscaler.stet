@@ -1,6 +1,6 @@
 // The rules that the autoscaler follows. It knows the prices, and learns all else from messages.
 // It works in rounds: it makes a plan, runs that plan's drains side by side, and plans again when
-// none of them counts on any room.
+// none of them is still underway.
 import ./drain { Command, Drain, Setback }
 import ./events { Outbox }
 import ./jobs { SharedJob }
@@ -42,11 +42,8 @@ pub fn Autoscaler.hear(edit self, reply: Reply, now: Duration, edit out: Outbox)
   edit line = @links.get(from) else return
   order = line.receive(reply, now) else return
   for at in 0..@drains.size {
-    // This may be the machine's confirmation, and so the last chance to keep it for a waiting job.
-    if @drains[at].source == from { @review(at, now, edit out) }
-
     was_underway = @drains[at].is_underway()
-    commands = @drains[at].hear(order, reply)
+    commands = @drains[at].hear(order, reply, now)
     if was_underway and @drains[at].setback is some(setback) {
       out.events.push(:backed_out(@drains[at].source, setback))
     }
@@ -74,13 +71,16 @@ pub fn Autoscaler.forget(edit self, id: MachineId) {
   @drains.retain(each => each.source != id)
 }
 
-// Backs a drain out if something other than its own answers calls for that.
+// Backs a drain out if something other than its own answers calls for that, or else lets it go on.
 fn Autoscaler.review(edit self, at: Int, now: Duration, edit out: Outbox) {
   if not @drains[at].is_underway() { return }
-  setback = @setback_for(@drains[at], now) else return
-  out.events.push(:backed_out(@drains[at].source, setback))
-  commands = @drains[at].back_out(setback)
-  @give(commands, now, edit out)
+  if @setback_for(@drains[at], now) is some(setback) {
+    out.events.push(:backed_out(@drains[at].source, setback))
+    commands = @drains[at].back_out(setback)
+    @give(commands, now, edit out)
+  } else if @demand is some(demand) {
+    @drains[at].resume(demand.complete_until)
+  }
 }
 
 fn Autoscaler.setback_for(self, underway: Drain, now: Duration) -> Setback? {

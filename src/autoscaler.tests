@@ -23,7 +23,7 @@ fn first_drains(rooms: [Room], demands: [Demand]) -> List<Text> {
 }
 
 fn waiting(as_of: Duration, take jobs: List<SharedJob> = []) -> Demand {
-  Demand { as_of, waiting: jobs }
+  Demand { as_of, waiting: jobs, complete_until: as_of + 1s }
 }
 
 test "nothing is drained until the scheduler has said which jobs are waiting" {

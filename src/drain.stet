@@ -20,6 +20,7 @@ pub type Stage =
   | starting(Size)
   | stopping(Size)
   | confirming
+  | emptied(Confirmation, Duration)  // It waits for news of the jobs that arrived by this time.
   | releasing(Confirmation)
   | unsure(Size)  // It has backed out, but has yet to learn whether this job started.
   | canceled
@@ -30,7 +31,9 @@ pub type Drain {
   pub readonly stage: Stage = :closing,
   pub readonly setback: Setback? = none,
 }
-  claim if @stage is :releasing(confirmation) { confirmation.status.machine == @source }
+  claim if @stage is :emptied(confirmation, _) | :releasing(confirmation) {
+    confirmation.status.machine == @source
+  }
   claim every move in @moves { move.to != @source }
 
 pub fn Drain.new(take evacuation: Evacuation) -> Drain {
@@ -39,7 +42,7 @@ pub fn Drain.new(take evacuation: Evacuation) -> Drain {
   Drain { source: evacuation.source, moves: evacuation.moves }
 }
 
-// True while it counts on room elsewhere, and can still back out.
+// True while it can still back out.
 pub fn Drain.is_underway(self) -> Bool { @stage is not :releasing(_) | :unsure(_) | :canceled }
 
 // The command whose answer it's waiting for.
@@ -50,12 +53,12 @@ pub fn Drain.awaited(self) -> Command? {
     :starting(at) | :unsure(at) => Command { to: @moves[at].to, order: :start(@moves[at].job.name) }
     :stopping(at) => Command { to: @source, order: :stop(@moves[at].job.name) }
     :confirming => Command { to: @source, order: :look }
-    :releasing(_) | :canceled => none
+    :emptied(_, _) | :releasing(_) | :canceled => none
   }
 }
 
 // Takes in any machine's reply to an order, and returns the commands to give next.
-pub fn Drain.hear(edit self, order: Order, reply: Reply) -> List<Command> {
+pub fn Drain.hear(edit self, order: Order, reply: Reply, now: Duration) -> List<Command> {
   // A job is stopped only on the news that another machine has started it.
   claim every command in result {
     if command.order is :stop(name) {
@@ -70,11 +73,17 @@ pub fn Drain.hear(edit self, order: Order, reply: Reply) -> List<Command> {
     result == [Command { to: @source, order: :stop(name) }]
   }
 
-  // The release rests on this very reply, which the drain was waiting for. It's never taken back.
-  claim if old @stage is :releasing(_) {
+  // The confirmation is this very reply, which the drain was waiting for. No reply begins a
+  // release, or takes one back.
+  claim if old @stage is :emptied(_, _) | :releasing(_) {
     self == old self and result.is_empty()
-  } else if @stage is :releasing(confirmation) {
-    (old self).is_underway() and confirmation.status == reply.status and result.is_empty()
+  } else if @stage is :emptied(confirmation, since) {
+    (old self).is_underway()
+      and confirmation.status == reply.status
+      and since == now
+      and result.is_empty()
+  } else {
+    @stage is not :releasing(_)
   }
 
   claim if (old self).is_underway() and @stage is :unsure(_) | :canceled { undoes(result, self) }
@@ -93,7 +102,7 @@ pub fn Drain.hear(edit self, order: Order, reply: Reply) -> List<Command> {
 
       // Some of the jobs may have ended since the plan was made.
       @moves.retain(move => status.room.find_running(move.job.name) is not none)
-      if @moves.is_empty() { @confirm(status) } else { @enter(:reserving(0)) }
+      if @moves.is_empty() { @confirm(status, now) } else { @enter(:reserving(0)) }
     }
     :reserving(at) => {
       if not reply.is_accepted { return @back_out(:lost_room(@moves[at])) }
@@ -106,8 +115,12 @@ pub fn Drain.hear(edit self, order: Order, reply: Reply) -> List<Command> {
       @stage = :canceled  // The refusal leaves nothing to be unsure of.
       commands
     }
-    :stopping(at) => if at + 1 < @moves.size { @enter(:starting(at + 1)) } else { @confirm(status) }
-    :confirming => @confirm(status)
+    :stopping(at) => if at + 1 < @moves.size {
+      @enter(:starting(at + 1))
+    } else {
+      @confirm(status, now)
+    }
+    :confirming => @confirm(status, now)
     :unsure(at) => {
       @stage = :canceled
       if reply.is_accepted {
@@ -116,23 +129,38 @@ pub fn Drain.hear(edit self, order: Order, reply: Reply) -> List<Command> {
         []
       }
     }
-    :releasing(_) | :canceled => panic("a drain that has ended awaits nothing")
+    :emptied(_, _) | :releasing(_) | :canceled => panic("these stages await no answer")
+  }
+}
+
+// A release can't be undone, so it waits until the autoscaler has heard of every job that might
+// have called it off. Its list of waiting jobs is complete until this time.
+pub fn Drain.resume(edit self, complete_until: Duration) {
+  claim if old @stage is :emptied(confirmation, since) and since < complete_until {
+    @stage == :releasing(confirmation)
+  } else {
+    self == old self
+  }
+
+  if @stage is :emptied(confirmation, since) and since < complete_until {
+    @stage = :releasing(confirmation)
   }
 }
 
 fn Drain.plans_for(self, name: Str) -> Bool { @moves.any(move => move.job.name == name) }
 
 fn Drain.enter(edit self, take stage: Stage) -> List<Command> {
-  require stage is not :releasing(_) | :canceled
+  require stage is not :emptied(_, _) | :releasing(_) | :canceled
 
   @stage = stage
   [@awaited() else panic("every other stage awaits an answer")]
 }
 
-fn Drain.confirm(edit self, status: Status) -> List<Command> {
+fn Drain.confirm(edit self, status: Status, now: Duration) -> List<Command> {
   require status.machine == @source
 
-  @stage = :releasing(status.confirmation() else return @enter(:confirming))
+  confirmation = status.confirmation() else return @enter(:confirming)
+  @stage = :emptied(confirmation, now)
   []
 }
 
@@ -141,7 +169,7 @@ fn Drain.lost_move(self, status: Status) -> Move? {
   held = match @stage {
     :reserving(at) => @moves[..at]
     :starting(at) | :stopping(at) => @moves[at + 1..]
-    :closing | :confirming | :releasing(_) | :unsure(_) | :canceled => return none
+    :closing | :confirming | :emptied(_, _) | :releasing(_) | :unsure(_) | :canceled => return none
   }
 
   held.first_where(

@@ -2,7 +2,13 @@ import ./machine { Machine, Request }
 import ./samples { contents, job, room }
 
 // Machine 0 is being drained of a and b, onto machines 1 and 2, over a perfect network.
-data Bench { drain: Drain, machines: List<Machine>, queue: List<Command>, serial: Int = 0 }
+data Bench {
+  drain: Drain,
+  machines: List<Machine>,
+  queue: List<Command>,
+  serial: Int = 0,
+  complete_until: Duration = 1s,  // Every reply comes at 0 s, so by default the drain never waits.
+}
 
 fn Bench.new(a_ends: Duration? = none, b_to: MachineId = 2) -> Bench {
   (a, b) = (job("a", 2, ends: a_ends), job("b", 2))
@@ -24,7 +30,8 @@ fn Bench.run(edit self, count: Int = 100) {
     @serial += 1
     request = Request { caller: :autoscaler, serial: @serial, order: command.order }
     reply = @machines[command.to].handle(request) else panic("a new request is answered")
-    @queue += @drain.hear(command.order, reply)
+    @queue += @drain.hear(command.order, reply, 0s)
+    @drain.resume(@complete_until)
   }
 }
 
@@ -114,5 +121,16 @@ test "the release waits until the scheduler has heard about its last job" {
 
   bench.from_scheduler(0, :look)
   bench.run()
+  expect bench.drain.stage is :releasing(_)
+}
+
+test "the release waits for news of the jobs that had arrived when the machine confirmed" {
+  var bench = Bench()
+  bench.run(6)
+  bench.complete_until = 0s
+  bench.run()
+  expect bench.contents() == ["", "a", "b"] and bench.drain.stage is :emptied(_, _)
+
+  bench.drain.resume(1ms)
   expect bench.drain.stage is :releasing(_)
 }

@@ -3,8 +3,13 @@
 import ./jobs { SharedJob }
 import ./machine { Caller, Confirmation, MachineId, Reply, Request }
 
-// The new jobs that the scheduler has found no place for.
-pub data Demand { as_of: Duration, waiting: List<SharedJob> }
+pub data Demand {
+  as_of: Duration,
+  waiting: List<SharedJob>,  // The new jobs that the scheduler has found no place for.
+
+  // A job that arrived at this time or later isn't listed yet, though it may still be turned away.
+  complete_until: Duration,
+}
 
 pub type Message =
   | request(MachineId, Request)

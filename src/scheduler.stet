@@ -15,13 +15,15 @@ data Host {
   forecast: Room? = none,
 }
 
+data Newcomer { job: SharedJob, arrived_at: Duration, has_waited: Bool = false }
+
 pub type Scheduler {
   hosts: Map<MachineId, Host>,  // From the cheapest to the dearest.
   waiting: List<SharedJob> = [],
 
-  // Every job that has had to wait, until it's known to be running. Leaving out one that's on its
-  // way to a machine would let the autoscaler release that machine before the job gets there.
-  homeless: Map<Text, SharedJob> = Map(),
+  // Every new job, until it's known to be running. Leaving out one that's on its way to a machine
+  // would let the autoscaler release that machine before the job gets there.
+  homeless: Map<Text, Newcomer> = Map(),
 
   has_news: Bool = false,  // A waiting job may fit where it didn't at the last try.
 }
@@ -36,7 +38,7 @@ pub fn Scheduler.submit(edit self, take job: SharedJob) {
   @has_news = true
 }
 
-// Called once a second.
+// Called once a second, just after that second's new jobs have been submitted.
 pub fn Scheduler.tick(edit self, now: Duration, edit out: Outbox) {
   for at in 0..@hosts.size {
     edit host = @hosts.value_at(at)
@@ -51,17 +53,34 @@ pub fn Scheduler.tick(edit self, now: Duration, edit out: Outbox) {
   }
 
   @waiting.retain(job => not job.has_ended(now))
-  @homeless.retain((_, job) => not job.has_ended(now))
+  @homeless.retain((_, newcomer) => not newcomer.job.has_ended(now))
   if replace(edit @has_news, false) {
     for job in replace(edit @waiting, []) {
-      if @assign(job) { continue }
-      @homeless[job.name] = job
+      is_assigned = @assign(job)
+      edit newcomer = @homeless.get_or_insert(job.name, Newcomer { job, arrived_at: now })
+      if is_assigned { continue }
+      newcomer.has_waited = true
       @waiting.push(job)
     }
   }
 
-  out.messages.push(:demand(Demand { as_of: now, waiting: @homeless.values() }))
+  out.messages.push(:demand(@demand(now)))
   for at in 0..@hosts.size { @transmit(@hosts.key_at(at), now, edit out) }
+}
+
+// Most jobs get to the first machine that they're sent to, so one that hasn't had to wait cancels
+// no drain. It only keeps the list from being complete.
+fn Scheduler.demand(self, now: Duration) -> Demand {
+  var demand = Demand { as_of: now, waiting: [], complete_until: now + 1s }
+  for _, newcomer in @homeless {
+    if newcomer.has_waited {
+      demand.waiting.push(newcomer.job)
+    } else {
+      demand.complete_until = min(demand.complete_until, newcomer.arrived_at)
+    }
+  }
+
+  demand
 }
 
 pub fn Scheduler.hear(edit self, reply: Reply, now: Duration, edit out: Outbox) {

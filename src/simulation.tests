@@ -244,6 +244,23 @@ test "a machine isn't released while a job that needs it is queued behind others
   world.expect_at_rest()
 }
 
+test "a drain doesn't fill the room that a job is queued for" {
+  rooms: List<Room> = [
+    room(8, [job("web", 4), job("batch", 0, is_pinned: true, ends: 20s)]),
+    room(48, [job("anchor", 0, is_pinned: true)], ["ssd"]),
+  ]
+
+  // The drain is planned while these are being sent, and the room for backup still looks spare.
+  jobs = List.filled_by(40, at => job("new{at}", 1)) + [job("backup", 6, needs: ["ssd"])]
+  arrivals = jobs.map(each => Arrival { at: 20s, job: each })
+  var world =
+    Simulation(cluster(rooms, arrivals), Faults { ..calm, seed: each(0..5), max_delay: 1s })
+  world.run_checked(5m)
+  expect world.machines[1].status.room.find_running("backup") is not none
+  expect world.contents()[0] == "web"
+  world.expect_at_rest()
+}
+
 test "a job that ends on its way to a machine isn't said to have moved or been placed" {
   rooms: List<Room> = [
     room(4, [job("a", 1, ends: 1004ms)]),

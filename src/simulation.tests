@@ -488,3 +488,40 @@ test "no machine is released that a job was waiting for by the time that it was 
     seen.look(world)
   }
 }
+
+// When a move's drain began, and every job that has run at its destination since.
+data Outset { began: Duration, to: MachineId, residents: List<SharedJob> = [] }
+
+test "no move takes room that a job has been waiting for since before the drain began" (seed: u32) {
+  set_time_limit(120s)
+  for round in 0..5 {
+    var rng = random.stream(seed, round)
+    var world = Simulation(cluster_with_burst(edit rng), stormy(seed))
+    var seen = Witness(world), outsets = Map<Text, Outset>(), logged_count = 0
+    while world.step(3m) {
+      seen.look(world)
+      for entry in world.log[logged_count..] {
+        if entry.event is :drain_began(plan) {
+          for move in plan.moves {
+            outsets[move.job.name] = Outset { began: entry.at, to: move.to }
+          }
+        }
+
+        :moved(name, to) = entry.event else continue
+        space = world.machines[to].status.room
+        shut_out = world.waiting_since(seen, outsets[name].began).filter(
+          each => may_run_together(space, outsets[name].residents + [each])
+            and not may_run_together(space, seen.running[to] + [each])
+        )
+
+        expect shut_out == []
+      }
+
+      logged_count = world.log.size
+      for at in 0..outsets.size {
+        edit outset = outsets.value_at(at)
+        for resident in seen.running[outset.to] { outset.residents.push_unique(resident) }
+      }
+    }
+  }
+}

@@ -27,7 +27,10 @@
 - A drain backs out if the machine that it's waiting for hasn't answered for 60 s. That machine is
   left out of plans until it answers again.
 - A waiting job cancels the drain of every machine that it would fit on, and keeps those machines
-  out of plans until it's running.
+  out of plans until it's running. It also cancels a drain that has yet to move its first job, if it
+  would fit on one of the destinations.
+- A drain moves no job until every job that had arrived when its places were reserved is running, or
+  has found no room. A job that arrives later gets the reserved room only if it's there first.
 - An empty machine isn't released until every job that had arrived when it confirmed is running, or
   wouldn't fit on it. A job that arrives in the seconds after that can't count on it.
 - A job that was sent to a machine which then fell silent waits for that machine, since it may be

@@ -49,6 +49,9 @@ pub fn Autoscaler.hear(edit self, reply: Reply, now: Duration, edit out: Outbox)
     }
 
     @give(commands, now, edit out)
+
+    // If it has just paused, the news that it's waiting for may be here already.
+    if @drains[at].stage == :reserved(now) { @review(at, now, edit out) }
   }
 
   @transmit(from, now, edit out)
@@ -79,20 +82,27 @@ fn Autoscaler.review(edit self, at: Int, now: Duration, edit out: Outbox) {
     commands = @drains[at].back_out(setback)
     @give(commands, now, edit out)
   } else if @demand is some(demand) {
-    @drains[at].resume(demand.complete_until)
+    commands = @drains[at].resume(demand.complete_until)
+    @give(commands, now, edit out)
   }
 }
 
 fn Autoscaler.setback_for(self, underway: Drain, now: Duration) -> Setback? {
   if @waiting_job_for(underway.source) is some(job) { return :wanted_for(job.name) }
+  if underway.stage is :reserved(_) {
+    for move in underway.moves {
+      if @waiting_job_for(move.to) is some(job) { return :room_wanted_for(job.name, move.to) }
+    }
+  }
+
   awaited = (try underway.awaited()).to
   if @links[awaited].is_silent(now) { :silent(awaited) } else { none }
 }
 
 // Finds a job that has nowhere to run, and would fit on this machine.
 pub fn Autoscaler.waiting_job_for(self, id: MachineId) -> SharedJob? {
-  status = try (try @links.get(id)).status
-  (try @demand).waiting.first_where(job => status.room.fits(job))
+  room = (try (try @links.get(id)).status).room.without_reservations()
+  (try @demand).waiting.first_where(job => room.fits(job))
 }
 
 // A silent machine doesn't hold up the next round. It's left out of it.

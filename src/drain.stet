@@ -8,19 +8,22 @@ pub data Command { to: MachineId, order: Order }
 
 // Why a drain backed out.
 pub type Setback =
-  | lost_room(Move)   // The destination refused the reservation, or gave it to a new job.
-  | new_job(Text)     // This job landed on the machine before it closed.
+  | lost_room(Move)  // The destination refused the reservation, or gave it to a new job.
+  | new_job(Text)  // This job landed on the machine before it closed.
   | wanted_for(Text)  // This job is waiting, and would fit on the machine.
+  | room_wanted_for(Text, MachineId)  // This job is waiting, and would fit on that destination.
   | silent(MachineId)
 
-// The numbers are positions in the list of moves.
+// The numbers are positions in the list of moves. In a stage that has a time, the drain has paused
+// for news of the jobs that had arrived by then.
 pub type Stage =
   | closing
   | reserving(Size)
+  | reserved(Duration)
   | starting(Size)
   | stopping(Size)
   | confirming
-  | emptied(Confirmation, Duration)  // It waits for news of the jobs that arrived by this time.
+  | emptied(Confirmation, Duration)
   | releasing(Confirmation)
   | unsure(Size)  // It has backed out, but has yet to learn whether this job started.
   | canceled
@@ -53,7 +56,7 @@ pub fn Drain.awaited(self) -> Command? {
     :starting(at) | :unsure(at) => Command { to: @moves[at].to, order: :start(@moves[at].job.name) }
     :stopping(at) => Command { to: @source, order: :stop(@moves[at].job.name) }
     :confirming => Command { to: @source, order: :look }
-    :emptied(_, _) | :releasing(_) | :canceled => none
+    :reserved(_) | :emptied(_, _) | :releasing(_) | :canceled => none
   }
 }
 
@@ -107,7 +110,9 @@ pub fn Drain.hear(edit self, order: Order, reply: Reply, now: Duration) -> List<
     :reserving(at) => {
       if not reply.is_accepted { return @back_out(:lost_room(@moves[at])) }
       if @lost_move(status) is some(move) { return @back_out(:lost_room(move)) }
-      @enter(if at + 1 < @moves.size { :reserving(at + 1) } else { :starting(0) })
+      if at + 1 < @moves.size { return @enter(:reserving(at + 1)) }
+      @stage = :reserved(now)
+      []
     }
     :starting(at) => {
       if reply.is_accepted { return @enter(:stopping(at)) }
@@ -129,28 +134,41 @@ pub fn Drain.hear(edit self, order: Order, reply: Reply, now: Duration) -> List<
         []
       }
     }
-    :emptied(_, _) | :releasing(_) | :canceled => panic("these stages await no answer")
+    :reserved(_) | :emptied(_, _) | :releasing(_) | :canceled =>
+      panic("these stages await no answer")
   }
 }
 
-// A release can't be undone, so it waits until the autoscaler has heard of every job that might
-// have called it off. Its list of waiting jobs is complete until this time.
-pub fn Drain.resume(edit self, complete_until: Duration) {
-  claim if old @stage is :emptied(confirmation, since) and since < complete_until {
-    @stage == :releasing(confirmation)
-  } else {
-    self == old self
+// Neither a move nor a release can be undone, so the first move and the release each wait until the
+// autoscaler has heard of every job that might call them off. Its list of waiting jobs is complete
+// until this time.
+pub fn Drain.resume(edit self, complete_until: Duration) -> List<Command> {
+  claim if self != old self or not result.is_empty() {
+    old @stage is :reserved(since) | :emptied(_, since) and since < complete_until
   }
 
-  if @stage is :emptied(confirmation, since) and since < complete_until {
-    @stage = :releasing(confirmation)
+  claim if @stage is :releasing(confirmation) {
+    result.is_empty()
+      and (self == old self or (old @stage is :emptied(given, _) and given == confirmation))
+  }
+
+  claim every command in result { command.order is :start(_) }
+  claim @source == old @source and @moves == old @moves
+
+  match @stage {
+    :reserved(since) if since < complete_until => @enter(:starting(0))
+    :emptied(confirmation, since) if since < complete_until => {
+      @stage = :releasing(confirmation)
+      []
+    }
+    else => []
   }
 }
 
 fn Drain.plans_for(self, name: Str) -> Bool { @moves.any(move => move.job.name == name) }
 
 fn Drain.enter(edit self, take stage: Stage) -> List<Command> {
-  require stage is not :emptied(_, _) | :releasing(_) | :canceled
+  require stage is not :reserved(_) | :emptied(_, _) | :releasing(_) | :canceled
 
   @stage = stage
   [@awaited() else panic("every other stage awaits an answer")]
@@ -168,6 +186,7 @@ fn Drain.confirm(edit self, status: Status, now: Duration) -> List<Command> {
 fn Drain.lost_move(self, status: Status) -> Move? {
   held = match @stage {
     :reserving(at) => @moves[..at]
+    :reserved(_) => @moves[..]
     :starting(at) | :stopping(at) => @moves[at + 1..]
     :closing | :confirming | :emptied(_, _) | :releasing(_) | :unsure(_) | :canceled => return none
   }

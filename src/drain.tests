@@ -31,7 +31,7 @@ fn Bench.run(edit self, count: Int = 100) {
     request = Request { caller: :autoscaler, serial: @serial, order: command.order }
     reply = @machines[command.to].handle(request) else panic("a new request is answered")
     @queue += @drain.hear(command.order, reply, 0s)
-    @drain.resume(@complete_until)
+    @queue += @drain.resume(@complete_until)
   }
 }
 
@@ -131,6 +131,25 @@ test "the release waits for news of the jobs that had arrived when the machine c
   bench.run()
   expect bench.contents() == ["", "a", "b"] and bench.drain.stage is :emptied(_, _)
 
-  bench.drain.resume(1ms)
-  expect bench.drain.stage is :releasing(_)
+  expect bench.drain.resume(1ms) == [] and bench.drain.stage is :releasing(_)
+}
+
+test "the first move waits for news of the jobs that had arrived when its places were reserved" {
+  var bench = Bench()
+  bench.complete_until = 0s
+  bench.run()
+  expect bench.contents() == ["a b", "a?", "b?"]
+  expect bench.drain.resume(1ms) == [Command { to: 1, order: :start("a") }]
+}
+
+test "a drain that has paused before its first move backs out if it loses a place" {
+  var bench = Bench()
+  bench.complete_until = 0s
+  bench.run()
+  to = each(1, 2)
+  bench.from_scheduler(to, :place(job("new", 3)))
+  bench.queue.push(Command { to, order: :look })
+  bench.run()
+  expect bench.contents() == if to == 1 { ["a b", "new", ""] } else { ["a b", "", "new"] }
+  expect bench.drain.stage == :canceled
 }

@@ -152,6 +152,7 @@ fn describe_setback(world: Simulation, setback: Setback) -> Text {
     :lost_room(move) => "{name(world, move.to)} no longer has a place for {move.job.name}"
     :new_job(job) => "{job} has just started there"
     :wanted_for(job) => "{job} is waiting, and would fit there"
+    :room_wanted_for(job, id) => "{job} is waiting, and would fit on {name(world, id)}"
     :silent(id) => "{name(world, id)} isn't answering"
   }
 }

@@ -261,6 +261,23 @@ test "a drain doesn't fill the room that a job is queued for" {
   world.expect_at_rest()
 }
 
+test "a drain backs out before any move if a job turns out to be waiting for its room" {
+  rooms: List<Room> = [
+    room(4, [job("a", 3)]),
+    room(4, [job("anchor", 1, is_pinned: true)], ["ssd"]),
+  ]
+
+  // The autoscaler plans before it hears of the job, and the scheduler has yet to hear of the room.
+  // A new scheduler stands in for one whose first replies were lost.
+  var world = Simulation(cluster(rooms), calm)
+  world.run_checked(999ms)
+  world.scheduler = Scheduler([2, 1])
+  world.scheduler.submit(job("new", 3, needs: ["ssd"]))
+  world.run_checked(1m)
+  expect world.contents() == ["a", "anchor new"]
+  expect report.timeline(world).contains("out of m0: new is waiting, and would fit on m1\n")
+}
+
 test "a job that ends on its way to a machine isn't said to have moved or been placed" {
   rooms: List<Room> = [
     room(4, [job("a", 1, ends: 1004ms)]),

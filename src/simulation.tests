@@ -216,6 +216,15 @@ test "a job goes elsewhere if its machine falls silent before the job is sent" {
   expect world.contents() == ["x new", "y"]
 }
 
+test "a job goes elsewhere if its machine was released, even during that machine's outage" {
+  rooms: List<Room> = [room(4, [job("anchor", 1, is_pinned: true)]), room(4)]
+  arrivals: List<Arrival> = [Arrival { at: 5s, job: job("new", 1) }]
+  var world =
+    Simulation(cluster(rooms, arrivals, [Outage { machine: 1, from: 3s, until: none }]), calm)
+  world.run_checked(5m)
+  expect world.contents() == ["anchor new", "gone"]
+}
+
 test "a machine isn't released while a job that needs it is queued for a silent one" {
   rooms: List<Room> = [
     room(4, [job("x", 1, is_pinned: true, ends: 40s)]),

@@ -551,3 +551,21 @@ test "no move takes room that a job has been waiting for since before the drain 
     }
   }
 }
+
+test "an outage of a machine that has been released changes nothing" (seed: u32) {
+  set_time_limit(120s)
+  var rng = random.new(seed)
+  var setting = random_cluster(edit rng)
+  faults = random_faults(edit rng)
+  var plain = Simulation(setting, faults)
+  plain.run(5m)
+
+  // Each begins once the last messages from before the release have landed.
+  for machine, at in plain.released_at {
+    setting.outages.push(Outage { machine, from: at + faults.max_delay + 1ms, until: none })
+  }
+
+  var troubled = Simulation(setting, faults)
+  troubled.run(5m)
+  expect troubled.log == plain.log and report.summary(troubled) == report.summary(plain)
+}

@@ -36,6 +36,7 @@
 - A job that was sent to a machine which then fell silent waits for that machine, since it may be
   running there, and no drain waits or backs out for it. For the same reason, a moved job's old copy
   runs until its machine is reachable.
+- A machine's outages end when it's released, since the provider answers for it from then on.
 - If a destination falls silent just as a job is told to start there, the source reopens, but stays
   out of plans until the destination answers. The report says that its drain is unfinished.
 - Only the jobs of machines that are being emptied are moved. Others aren't shuffled to make room.

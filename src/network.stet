@@ -40,6 +40,8 @@ pub fn Network.is_cut_off(self, id: MachineId, now: Duration) -> Bool {
   outages.any(outage => outage.from <= now and not (outage.until is some(end) and end <= now))
 }
 
+pub fn Network.cancel_outages(edit self, id: MachineId) { @outages.swap_remove(id) }
+
 pub fn Network.send(edit self, take message: Message, now: Duration) {
   @traffic.sent += 1
   if @rng.below(100) < @faults.loss {

@@ -113,6 +113,7 @@ fn Simulation.release(edit self, id: MachineId, edit out: Outbox) {
 
   if not @released_at.has(id) {
     @released_at[id] = @now
+    @network.cancel_outages(id)  // The provider answers for it now, and is never cut off.
     out.events.push(:released(id))
   }
 

@@ -1,5 +1,6 @@
+import ./jobs { Amount }
 import ./network { Faults, Outage }
-import ./rooms { Room }
+import ./rooms { Room, Slot }
 import ./samples { job, room }
 import ./scenario { Arrival, Rental, Scenario }
 
@@ -100,4 +101,35 @@ test "money is saved from the moment of release, and rounded down once" {
   expect cents_saved([half_cent]) == 0 and cents_saved([half_cent, half_cent]) == 1
   expect cents_saved([Saving { price: 900_000_000_000_000, unrented: 1000h }])
     == 90_000_000_000_000_000_000
+}
+
+// A dear machine with jobs of these sizes, and some empty ones that cost nothing.
+fn tight_cluster(jobs: [(Amount, Amount)], spare: [(Amount, Amount)]) -> List<(Price, Room)> {
+  var full = Room.new(999, 999, [])
+  for at, (cpu, memory) in jobs {
+    _ = full.add(Slot { job: job("job{at}", cpu, memory), is_reserved: false })
+  }
+
+  var machines: List<(Price, Room)> = [(1, full)]
+  for (cpu, memory) in spare { machines.push((0, Room.new(cpu, memory, []))) }
+  machines
+}
+
+test "a machine is emptied though the first search for places gives up" {
+  jobs: List<(Amount, Amount)> = [
+    (1, 8),
+    (2, 8),
+    (8, 1),
+    (9, 5),
+    (4, 7),
+    (3, 7),
+    (1, 8),
+    (9, 6),
+    (5, 6),
+    (4, 2),
+    (1, 4),
+    (7, 9),
+  ]
+  world = after_run(tight_cluster(jobs, [(12, 18), (17, 20), (16, 21), (13, 16)]), 1m)
+  expect rented(world) == [1, 2, 3, 4]
 }

@@ -1,3 +1,4 @@
+import random
 import ./jobs { Amount }
 import ./network { Faults, Outage }
 import ./rooms { Room, Slot }
@@ -132,4 +133,22 @@ test "a machine is emptied though the first search for places gives up" {
   ]
   world = after_run(tight_cluster(jobs, [(12, 18), (17, 20), (16, 21), (13, 16)]), 1m)
   expect rented(world) == [1, 2, 3, 4]
+}
+
+test "once things settle, even a hard cluster has no machine that's kept for no reason" (
+  seed: u32,
+) {
+  set_time_limit(120s)
+  var rng = random.new(seed)
+
+  // The jobs are known to fit on the spare machines, but only just, so searches often give up.
+  shares = List.filled_by(rng.between(3, 5), _ => {
+    List.filled_by(rng.between(3, 5), _ => (Amount(rng.between(1, 9)), Amount(rng.between(1, 9))))
+  })
+
+  spare = shares.map(
+    share => (Amount(share.sum(size => size.0) + 1), Amount(share.sum(size => size.1) + 1))
+  )
+  machines = tight_cluster(shares.flat_map(share => share), spare)
+  expect not keepers(after_run(machines, 2m)).has(:not_tried)
 }

@@ -26,6 +26,8 @@ pub fn rented(world: Simulation) -> List<MachineId> {
 
 pub fn remaining(world: Simulation) -> List<Remaining> {
   var rooms = world.machines.map(host => host.status.room)
+
+  // The planner falls back on this order of places, so it finds any way that's found here.
   open = rented(world).filter(id => unavailable(world, id) is none)
   reserved = reserved_jobs(world)
   waiting = never_ran(world).filter(job => not job.has_ended(world.now))

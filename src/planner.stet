@@ -69,11 +69,17 @@ pub fn plan(sites: [Site]) -> List<Evacuation> {
   positions = List.filled_by(sites.size, at => at)
   by_price = draft(sites, positions.sorted_by(at => (-sites[at].price, loads[at])))
 
-  // Whether any one machine can be emptied doesn't depend on the order.
-  if by_price.emptied.is_empty() { return [] }
+  // Whether any one machine can be emptied depends on the order only if a search gives up.
+  if by_price.emptied.is_empty() and not by_price.has_given_up { return [] }
 
-  by_waste = draft(sites, positions.sorted_by(at => load_per_price(loads[at], sites[at].price)))
-  best = if by_waste.saving(sites) > by_price.saving(sites) { by_waste } else { by_price }
+  best = if by_price.emptied.is_empty() {
+    // This offers the places in the report's order, so the report can't find a way that we didn't.
+    draft(sites, positions.reversed())
+  } else {
+    by_waste = draft(sites, positions.sorted_by(at => load_per_price(loads[at], sites[at].price)))
+    if by_waste.saving(sites) > by_price.saving(sites) { by_waste } else { by_price }
+  }
+
   evacuations = best.evacuations(sites)
   proof sources_are_emptied(sites, best, evacuations)
   proof moves_all_fit(sites, best, evacuations)
@@ -114,6 +120,7 @@ data Draft {
   untouched: List<Room>,  // The same rooms with no moves reserved.
   kept: List<Int>,
   emptied: List<Int> = [],
+  has_given_up: Bool = false,
 }
 
 // Empties every machine that it can, in this order, and sends jobs to the last ones first.
@@ -145,7 +152,8 @@ fn Draft.try_to_empty(edit self, sites: [Site], at: Int) {
 
   // This includes the jobs that were to move here, which go straight to another place instead.
   leaving = @rooms[at].jobs()
-  if pack(edit @rooms, others, leaving) is not none {
+  if pack(edit @rooms, others, leaving) is some(obstacle) {
+    if obstacle.cause is :gave_up(_) { @has_given_up = true }
     moves_count = (@emptied + [at]).sum(source => sites[source].room.slots.size)
     if @emptied.is_empty() or moves_count > max_repacked_jobs { return }
 

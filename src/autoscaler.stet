@@ -117,8 +117,10 @@ fn Autoscaler.begin_round(edit self, now: Duration, edit out: Outbox) {
   sites = List.filled_by(@prices.size, id => id).filter_map(id => @site(id, now))
   if sites == @exhausted { return }
 
-  evacuations = plan(sites)
-  if evacuations.is_empty() { @exhausted = sites }
+  // This is slow when many jobs are waiting, so it comes after that test.
+  unwanted = sites.filter(site => @waiting_job_for(site.id) is none)
+  evacuations = plan(unwanted)
+  if evacuations.is_empty() and unwanted.size == sites.size { @exhausted = sites }
   for evacuation in evacuations {
     out.events.push(:drain_began(evacuation))
     @drains.push(Drain(evacuation))
@@ -126,11 +128,10 @@ fn Autoscaler.begin_round(edit self, now: Duration, edit out: Outbox) {
   }
 }
 
-// Returns none if the machine can't be part of a plan now.
+// Returns none if the machine is silent, or still has a drain.
 fn Autoscaler.site(self, id: MachineId, now: Duration) -> Site? {
   line = try @links.get(id)
   if line.is_silent(now) or @drains.any(each => each.source == id) { return none }
-  if @waiting_job_for(id) is not none { return none }
   Site { id, price: @prices[id], room: (try line.status).room }
 }
 

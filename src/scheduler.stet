@@ -13,19 +13,20 @@ data Host {
 
   // What it will hold once the jobs on their way have landed, or none if it isn't known to be open.
   forecast: Room? = none,
+
+  has_changed: Bool = false,  // A waiting job may fit here where it didn't at the last tick.
 }
 
 data Newcomer { job: SharedJob, arrived_at: Duration, has_waited: Bool = false }
 
 pub type Scheduler {
   hosts: Map<MachineId, Host>,  // From the cheapest to the dearest.
-  waiting: List<SharedJob> = [],
+  untried: List<SharedJob> = [],
+  waiting: List<SharedJob> = [],  // These fitted on no machine at the last tick.
 
   // Every new job, until it's known to be running. Leaving out one that's on its way to a machine
   // would let the autoscaler release that machine before the job gets there.
   homeless: Map<Text, Newcomer> = Map(),
-
-  has_news: Bool = false,  // A waiting job may fit where it didn't at the last try.
 }
 
 pub fn Scheduler.new(prices: [Price]) -> Scheduler {
@@ -33,10 +34,7 @@ pub fn Scheduler.new(prices: [Price]) -> Scheduler {
   Scheduler { hosts: Map.of(ids, id => (id, Host { line: Link(:scheduler) })) }
 }
 
-pub fn Scheduler.submit(edit self, take job: SharedJob) {
-  @waiting.push(job)
-  @has_news = true
-}
+pub fn Scheduler.submit(edit self, take job: SharedJob) { @untried.push(job) }
 
 // Called once a second, just after that second's new jobs have been submitted.
 pub fn Scheduler.tick(edit self, now: Duration, edit out: Outbox) {
@@ -52,17 +50,11 @@ pub fn Scheduler.tick(edit self, now: Duration, edit out: Outbox) {
     }
   }
 
+  @untried.retain(job => not job.has_ended(now))
   @waiting.retain(job => not job.has_ended(now))
   @homeless.retain((_, newcomer) => not newcomer.job.has_ended(now))
-  if replace(edit @has_news, false) {
-    for job in replace(edit @waiting, []) {
-      is_assigned = @assign(job)
-      edit newcomer = @homeless.get_or_insert(job.name, Newcomer { job, arrived_at: now })
-      if is_assigned { continue }
-      newcomer.has_waited = true
-      @waiting.push(job)
-    }
-  }
+  @retry_waiting()
+  @assign_untried(now)
 
   out.messages.push(:demand(@demand(now)))
   for at in 0..@hosts.size { @transmit(@hosts.key_at(at), now, edit out) }
@@ -94,7 +86,7 @@ pub fn Scheduler.hear(edit self, reply: Reply, now: Duration, edit out: Outbox) 
 
   if forecast != host.forecast {
     host.forecast = forecast
-    @has_news = true
+    host.has_changed = true
   }
 
   if order is :place(job) {
@@ -126,10 +118,40 @@ fn Scheduler.try_again(edit self, orders: [Order]) {
   }
 }
 
-// Reserved room is the last resort, since taking it cancels a drain.
-fn Scheduler.assign(edit self, job: SharedJob) -> Bool {
-  at = @first_host(room => room.fits(job))
-    else @first_host(room => room.has_reservations() and room.without_reservations().fits(job))
+// Thousands of jobs may be waiting, so they're tried only on the machines that have changed.
+fn Scheduler.retry_waiting(edit self) {
+  var changed = List<Int>()
+  for at in 0..@hosts.size {
+    if replace(edit @hosts.value_at(at).has_changed, false) { changed.push(at) }
+  }
+
+  if changed.is_empty() { return }
+  for job in replace(edit @waiting, []) {
+    if not @assign(job, changed) { @waiting.push(job) }
+  }
+}
+
+fn Scheduler.assign_untried(edit self, now: Duration) {
+  if @untried.is_empty() { return }
+
+  everywhere = List.filled_by(@hosts.size, at => at)
+  for job in replace(edit @untried, []) {
+    is_assigned = @assign(job, everywhere)
+    edit newcomer = @homeless.get_or_insert(job.name, Newcomer { job, arrived_at: now })
+    if is_assigned { continue }
+    newcomer.has_waited = true
+    @waiting.push(job)
+  }
+}
+
+// Chooses among the hosts at these positions. Reserved room is the last resort, since taking it
+// cancels a drain.
+fn Scheduler.assign(edit self, job: SharedJob, among: [Int]) -> Bool {
+  at = @first_host(among, room => room.fits(job))
+    else @first_host(
+      among,
+      room => room.has_reservations() and room.without_reservations().fits(job),
+    )
     else return false
 
   edit host = @hosts.value_at(at)
@@ -138,8 +160,8 @@ fn Scheduler.assign(edit self, job: SharedJob) -> Bool {
   true
 }
 
-fn Scheduler.first_host(self, suits: fn(Room) -> Bool) -> Int? {
-  for at in 0..@hosts.size {
+fn Scheduler.first_host(self, among: [Int], suits: fn(Room) -> Bool) -> Int? {
+  for at in among {
     if @hosts.value_at(at).forecast is some(room) and suits(room) { return at }
   }
 

@@ -70,10 +70,12 @@ pub fn Drain.hear(edit self, order: Order, reply: Reply, now: Duration) -> List<
   }
 
   // And that news always stops it, even if the drain has backed out meanwhile.
-  claim if order is :start(name)
+  claim if old @stage is :starting(at) | :unsure(at)
+      and (old @moves).get(at) is some(move)
+      and order == :start(move.job.name)
       and reply.is_accepted
-      and (old self).awaited() == Command { to: reply.status.machine, order } {
-    result == [Command { to: @source, order: :stop(name) }]
+      and reply.status.machine == move.to {
+    result == [Command { to: @source, order: :stop(move.job.name) }]
   }
 
   // The confirmation is this very reply, which the drain was waiting for. No reply begins a
@@ -91,6 +93,9 @@ pub fn Drain.hear(edit self, order: Order, reply: Reply, now: Duration) -> List<
 
   claim if (old self).is_underway() and @stage is :unsure(_) | :canceled { undoes(result, self) }
   claim @source == old @source
+
+  // Once it may have reserved a place it forgets no move, so backing out misses no reservation.
+  claim old @stage == :closing or (@moves == old @moves and @stage != :closing)
 
   status = reply.status
   if @awaited() != Command { to: status.machine, order } {

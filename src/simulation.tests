@@ -303,6 +303,15 @@ test "a job that ends on its way to a machine isn't said to have moved or been p
   expect not world.log.any(entry => entry.event is :moved(_, _) | :placed(_, _))
 }
 
+test "a job that has ended by the next whole second is sent to no machine" {
+  rooms: List<Room> = [room(4, [job("anchor", 1, is_pinned: true)])]
+  arrivals: List<Arrival> = [Arrival { at: 5200ms, job: job("brief", 1, ends: 5800ms) }]
+  var world = Simulation(cluster(rooms, arrivals), calm), quiet = Simulation(cluster(rooms), calm)
+  world.run(8s)
+  quiet.run(8s)
+  expect world.network.traffic == quiet.network.traffic
+}
+
 test "a machine is released soon after the job that kept it ends" {
   var world = Simulation(cluster([room(4, [job("a", 1, is_pinned: true, ends: 1m)])]), calm)
   world.run_checked(90s)

@@ -2,7 +2,8 @@
 
 ## Open questions
 - **Should the autoscaler rent machines again?** SPEC.md only speaks of shrinking, so it doesn't. A
-  job that arrives after the machine it needed was released waits, and the report names it.
+  job that arrives after the machine it needed was released waits, and the report names it. No room
+  is kept spare either, so once a cluster has shrunk, most new jobs may never run.
 - **May a job run twice while it moves?** Here it may: it starts at its destination before it stops
   at its source, so that it's never down. Pin a job that can't stand that.
 - **Can nodes crash?** SPEC.md only makes the messages unreliable. A machine can be cut off for any
@@ -10,6 +11,15 @@
 - **What if a machine is cut off for good in the middle of a move?** Nobody can then stop a copy
   there, or learn whether one started. Here the job is never risked, so rule 4's "none is left
   running twice" and rule 5's cleaning up wait until that machine answers, even if that's forever.
+- **What if a machine is cut off for good just as a new job is sent to it?** Here the job waits
+  forever, even if another machine has room, and that machine may be released. It could be sent
+  elsewhere after a time, but then it might run twice.
+- **How hard should the search for places try?** Here it gives up after taking back 2,000 choices.
+  With twenty jobs and a tight fit, that often keeps a machine whose jobs could all move. A longer
+  search would save more, and make large clusters slower to simulate.
+- **Should a new job avoid reserved room that the scheduler hasn't heard of?** Here it doesn't, so
+  it can cancel a drain though a dearer machine had room. A machine could refuse it the first time,
+  which would delay the job.
 
 ## Rules that must always hold
 1. Two drains never count on the same spare capacity, and no machine is promised more than it has.
@@ -18,11 +28,12 @@
 4. No job is lost, and none is left running twice, whatever happens to the messages.
 5. New jobs come before savings. A drain that's in their way backs out, and leaves no machine closed
    and no room reserved.
-6. The report is true: the money was really saved, and the job that it blames really can't move.
+6. The report is true: the money was really saved, and the job that it blames really can't move,
+   unless it says that the search gave up.
 
 ## Other rules that a user would notice
-- A new job goes to the cheapest machine that has room. It takes reserved room only if there's no
-  other, and never displaces a running job.
+- A new job goes to the cheapest machine that has room, and takes reserved room only if there's no
+  other. Both go by what the scheduler last heard. It never displaces a running job.
 - When a drain backs out, the jobs that have already moved stay where they are.
 - A drain backs out if the machine that it's waiting for hasn't answered for 60 s. That machine is
   left out of plans until it answers again.

@@ -11,14 +11,14 @@ keeps each remaining machine alive.
 
 The first run prints this. The second shows a new job taking the room that two drains counted on.
 
-    Released 4 of 7 machines, and saved $24.68 in 8:00:00.
+    Released 4 of 7 machines, and saved $24.67 in 8:00:00.
     The cluster cost $5.60 an hour, and now costs $1.50.
 
     Released:
-      medium-2  $0.40/h  at 0:00:17
-      large-2   $0.80/h  at 0:00:24
-      medium-1  $0.40/h  at 1:30:22
-      gpu       $2.50/h  at 3:00:13
+      medium-2  $0.40/h  at 0:00:16
+      large-2   $0.80/h  at 0:00:25
+      medium-1  $0.40/h  at 1:30:31
+      gpu       $2.50/h  at 3:00:14
 
     Still rented:
       large-1  $0.80/h  search can't move: small-1 has too little room; store has too little room
@@ -26,7 +26,7 @@ The first run prints this. The second shows a new job taking the room that two d
       store    $0.50/h  postgres is pinned
 
     Drains: 6 begun, 2 backed out. Jobs moved: 7.
-    Messages: 72274 sent, 10764 lost, 3316 duplicated.
+    Messages: 72196 sent, 10756 lost, 3313 duplicated.
 
 `--help` lists the options. The same seed gives the same run. It exits with 1 for a mistake in the
 scenario, 2 for a wrong option or a file that can't be read, and 3 if the output couldn't be written.
@@ -58,14 +58,16 @@ The nodes know each other only through messages.
 - **The scheduler** (src/scheduler.stet) places new jobs without asking the autoscaler.
 - **The autoscaler** (src/autoscaler.stet) plans which machines can go together (src/planner.stet),
   and drains them side by side. A drain (src/drain.stet) closes its machine, reserves a place for
-  every job, and starts each job there before it stops the old copy. It backs out if it loses a
-  place, a waiting job needs the machine, or a machine stops answering.
+  every job, and starts each job there before it stops the old copy. Before its first move and
+  before the release, it waits for any new jobs that are still on their way. It backs out if it
+  loses a place, a waiting job needs the room, or a machine stops answering.
 - **The provider** (in src/simulation.stet) takes a machine back when the autoscaler says so.
 
 The planner is greedy, so it may miss the cheapest cluster. A search for places that takes too long
 gives up, and the report says so. Released machines aren't rented again. NOTES.md has the finer rules.
 
-A night of 1,000 machines and 11,000 jobs takes about half a minute to simulate.
+A night of 1,000 machines and 11,000 jobs takes about half a minute to simulate. With 25,000 jobs
+and thousands of them ending, it takes minutes, since each change calls for a new plan.
 
 ## How sure it is
 The proofs are about one part at a time. That the parts add up is only tested.
@@ -88,10 +90,10 @@ The proofs are about one part at a time. That the parts add up is only tested.
   without that confirmation. A closed machine gains no job, and stays closed until told to reopen.
 
 **Proved of a drain,** for any replies:
-- It gives a stop only on another machine's word that it has started the job, and always does when
-  that's the answer that it was waiting for.
+- It gives a stop only on another machine's word that it has started the job. When the destination
+  says that of the job that's being moved, it always does, even if it has backed out meanwhile.
 - Backing out orders the machine reopened and every reservation given back.
-- Once it has reached its release, it gives no more orders.
+- It releases only on its own machine's confirmation, and then gives no more orders.
 
 **Proved of a plan,** for a cluster of any size, as the autoscaler last heard of it:
 - Its drains never count on the same spare room. Each machine can take all the jobs that are sent
@@ -120,6 +122,8 @@ Most of these hold of calls that return. That none of them panics or runs foreve
   dead, with new jobs, jobs that end, free machines, and outages that may last for good. After each
   step, a separate model checks capacity and restrictions, and that no job was lost. At the end,
   the machines that can be reached may have no job running twice, and nothing closed or reserved.
+- That new jobs come first. Random clusters get a burst of them, and no move or release may take the
+  room of one that was already waiting. A job that was sent into an outage isn't protected.
 - That no other machine could go too, and that jobs which are said not to fit together really
   don't. These are compared with trying every way, on small clusters.
 - That the report is true. Random runs are cut short at many moments, and compared with an

@@ -117,10 +117,10 @@ fn Autoscaler.begin_round(edit self, now: Duration, edit out: Outbox) {
   sites = List.filled_by(@prices.size, id => id).filter_map(id => @site(id, now))
   if sites == @exhausted { return }
 
-  // This is slow when many jobs are waiting, so it comes after that test.
-  unwanted = sites.filter(site => @waiting_job_for(site.id) is none)
-  evacuations = plan(unwanted)
-  if evacuations.is_empty() and unwanted.size == sites.size { @exhausted = sites }
+  // This is slow when many jobs are waiting, so it comes after the quick way out above.
+  usable = sites.filter(site => @waiting_job_for(site.id) is none)
+  evacuations = plan(usable)
+  if evacuations.is_empty() and usable.size == sites.size { @exhausted = sites }
   for evacuation in evacuations {
     out.events.push(:drain_began(evacuation))
     @drains.push(Drain(evacuation))

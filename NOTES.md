@@ -1,37 +1,33 @@
 # Notes
 
 ## Open questions
-- **Should the autoscaler rent machines again?** SPEC.md only speaks of shrinking, so it doesn't. A
-  job that arrives after the machine it needed was released waits, and the report names it. No room
-  is kept spare either, so once a cluster has shrunk, most new jobs may never run.
-- **May a job run twice while it moves?** Here it may: it starts at its destination before it stops
-  at its source, so that it's never down. Pin a job that can't stand that.
-- **Can nodes crash?** SPEC.md only makes the messages unreliable. A machine can be cut off for any
-  length of time, but no node loses its memory.
-- **What if a machine is cut off for good in the middle of a move?** Nobody can then stop a copy
-  there, or learn whether one started. Here the job is never risked, so rule 4's "none is left
-  running twice" and rule 5's cleaning up wait until that machine answers, even if that's forever.
-- **What if a machine is cut off for good just as a new job is sent to it?** Here the job waits
-  forever, even if another machine has room, and that machine may be released. It could be sent
-  elsewhere after a time, but then it might run twice.
-- **How hard should the search for places try?** Here it gives up after taking back 2,000 choices.
-  With twenty jobs and a tight fit, that often keeps a machine whose jobs could all move. A longer
-  search would save more, and make large clusters slower to simulate.
-- **Should a new job avoid reserved room that the scheduler hasn't heard of?** Here it doesn't, so
-  it can cancel a drain though a dearer machine had room. A machine could refuse it the first time,
-  which would delay the job.
+- **Should the scheduler put a job on the machine that it counted on?** Here it isn't told, and takes
+  the cheapest ready machine that has room. So when a burst rents machines of different sizes, a
+  small job can take the room that a larger one counted on, and the larger one then rents another.
+- **Should a machine that never answers after its start-up be given back?** It can't confirm that
+  it's empty, so by rule 2 it's billed for as long as it's silent, even if that's all night.
 
 ## Rules that must always hold
 1. Two drains never count on the same spare capacity, and no machine is promised more than it has.
-2. A machine is released only after it confirms that it's empty and refuses new jobs.
+2. A machine is released only after it confirms, in that same rental, that it's empty and refuses
+   new jobs.
 3. Every move honors placement restrictions, including those of jobs already at the destination.
 4. No job is lost, and none is left running twice, whatever happens to the messages.
 5. New jobs come before savings. A drain that's in their way backs out, and leaves no machine closed
    and no room reserved.
 6. The report is true: the money was really saved, and the job that it blames really can't move,
-   unless it says that the search gave up.
+   unless it says that the search gave up. Every moment rented is paid for, start-up included.
+7. No late or repeated message from one rental of a machine affects another, and one request never
+   rents it twice.
+8. Once messages get through, no job waits with nothing to count on while a machine that it could
+   rent stays released.
 
 ## Other rules that a user would notice
+- A job may run twice while it moves: it starts at its destination before it stops at its source.
+- Nodes don't crash. A machine can be cut off for any length of time, but no node loses its memory.
+- A job is never risked when a machine is cut off in the middle of a move. So rule 4's "none is left
+  running twice" and rule 5's cleaning up wait until that machine answers, even if that's forever.
+- The search for places gives up after taking back 2,000 choices.
 - A new job goes to the cheapest machine that has room, and takes reserved room only if there's no
   other. Both go by what the scheduler last heard. It never displaces a running job.
 - When a drain backs out, the jobs that have already moved stay where they are.
@@ -47,7 +43,8 @@
 - A job that was sent to a machine which then fell silent waits for that machine, since it may be
   running there, and no drain waits or backs out for it. For the same reason, a moved job's old copy
   runs until its machine is reachable.
-- A machine's outages end when it's released, since the provider answers for it from then on.
+- A machine's outages apply only while it's rented, start-up included. While it's released, the
+  provider answers for it.
 - If a destination falls silent just as a job is told to start there, the source reopens, but stays
   out of plans until the destination answers. The report says that its drain is unfinished.
 - Only the jobs of machines that are being emptied are moved. Others aren't shuffled to make room.
@@ -58,4 +55,20 @@
 - A job that ends while its order is on the way isn't logged or counted as placed or moved.
 - In the report, another drain's reservation can be why a job can't move, but never why a new job
   didn't run.
-- Billing stops at the moment of release, with no minimum period, and a move costs nothing.
+- Billing stops at the moment of release, with no minimum period, and a move costs nothing. It
+  resumes when the provider accepts a request to rent the machine again.
+- Only a machine with a `startup` is rented again. Until that time has passed, it takes no job or
+  reservation, isn't drained, and holds up no other machine's drain.
+- Waiting jobs are taken in order of arrival, then as listed. Each counts on a rented machine that
+  answers, the cheapest first, or else on one that's been asked for, the earliest first. Otherwise
+  it rents the cheapest released machine that it fits, the first listed on a tie.
+- A job may count on reserved room, or on a machine that's being drained, until the release is sent.
+- A job neither rents nor counts on a machine that wouldn't be ready before it ends. Until the
+  provider's answer is heard, the whole start-up is taken to lie ahead.
+- A job that's known to be running, or is on its way to a machine, rents nothing, even if that
+  machine has fallen silent.
+- Jobs stop counting on a machine that's still silent 60 s after it should be ready.
+- A request to rent is repeated every second until it's answered, even if its job has since ended
+  or found room. The machine is then released like any other that isn't needed.
+- In the report, a ready machine that's cut off or being drained isn't one that a waiting job fits.
+- A wait runs from the job's `arrives`, and waits are compared before they're rounded to seconds.

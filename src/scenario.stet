@@ -6,7 +6,13 @@ import ./network { Outage }
 import ./planner { Dollars, Price }
 import ./rooms { Misfit, Room, Slot }
 
-pub data Rental { name: Text, price: Price, room: Room }
+pub data Rental {
+  name: Text,
+  price: Price,
+  room: Room,
+  startup: Duration? = none,  // Without one, it can't be rented again after its release.
+}
+
 pub data Arrival { at: Duration, job: SharedJob }
 pub data Scenario { machines: List<Rental>, arrivals: List<Arrival>, outages: List<Outage> }
 
@@ -18,7 +24,7 @@ fn is_name(text: Str) -> Bool {
   not text.is_blank() and not text.char_list().any(c => c.is_unsafe_to_print() or c is '\n' | '\t')
 }
 
-// A time since the start of the run, such as "90s" or "2h30m".
+// A time since the start of the run, or a length of time, such as "90s" or "2h30m".
 data Time { offset: Duration }
 
 Time is Shown {
@@ -44,6 +50,7 @@ data MachineEntry {
   memory: Amount,
   labels: List<Name> = [],
   outages: List<OutageEntry> = [],
+  startup: Time? = none,
 }
 
 data JobEntry {
@@ -112,7 +119,12 @@ fn Scenario.add_machine(edit self, entry: MachineEntry) {
   }
 
   room = Room(entry.cpu, entry.memory, texts(entry.labels))
-  @machines.push(Rental { name: entry.name, price: entry.price, room })
+  @machines.push(Rental {
+    name: entry.name,
+    price: entry.price,
+    room,
+    startup: entry.startup?.offset,
+  })
 }
 
 fn Scenario.add_job(edit self, entry: JobEntry, ids: Map<Text, Int>) {

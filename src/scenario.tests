@@ -49,6 +49,16 @@ test "a mistake in a machine is refused" {
   expect problem(dear + "," + dear.replace(`"m"`, `"n"`)) == "the prices are too large to add up"
 }
 
+test "a machine may have a start-up time" {
+  file = `{"machines": [` + small + "]}"
+  expect parse(file).machines[0].startup is none
+  expect parse(file.replace("8}", `8, "startup": "3m"}`)).machines[0].startup == 3m
+  expect parse(file.replace("8}", `8, "startup": "0s"}`)).machines[0].startup == 0s
+
+  wrong = each(`"soon"`, `"-1s"`, "3")
+  expect problem(small.replace("}", `, "startup": ` + wrong + "}")).contains("machines[0].startup")
+}
+
 test "a mistake in a job is refused" {
   expect job_problem(`"on": "x"`) == "job a is on x, which is no machine"
   expect job_problem(`"on": "m", "arrives": "1s"`) == "job a can't have both on and arrives"

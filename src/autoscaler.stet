@@ -5,7 +5,7 @@ import ./drain { Command, Drain, Setback }
 import ./events { Outbox }
 import ./jobs { SharedJob }
 import ./link { Link, poll_after }
-import ./machine { MachineId, Reply }
+import ./machine { Lease, MachineId, Reply, Term }
 import ./messages { Demand }
 import ./planner { Price, Site, plan }
 
@@ -19,7 +19,8 @@ pub type Autoscaler {
 }
 
 pub fn Autoscaler.new(take prices: List<Price>) -> Autoscaler {
-  links = Map.of_pairs(List.filled_by(prices.size, id => (id, Link(:autoscaler))))
+  links =
+    Map.of_pairs(List.filled_by(prices.size, id => (id, Link(:autoscaler, Lease { machine: id }))))
   Autoscaler { prices, links }
 }
 
@@ -68,8 +69,11 @@ pub fn Autoscaler.hear_demand(edit self, take demand: Demand) {
   if not (@demand is some(known) and known.as_of >= demand.as_of) { @demand = demand }
 }
 
-// The provider has said that this machine is released.
-pub fn Autoscaler.forget(edit self, id: MachineId) {
+// The provider has said that this rental is over.
+pub fn Autoscaler.forget(edit self, id: MachineId, term: Term) {
+  claim if not ((old @links).get(id) is some(line) and line.lease.term == term) { self == old self }
+
+  if @links.get(id)?.lease.term != term { return }
   @links.swap_remove(id)
   @drains.retain(each => each.source != id)
 }

@@ -1,6 +1,7 @@
-// A caller's end of its line to one machine. It sends one order at a time and repeats it until it's
-// answered. With the machine's receipts, that carries out each order once and in order.
-import ./machine { Caller, Order, Reply, Request, Status }
+// A caller's end of its line to one rental of a machine. It sends one order at a time and repeats
+// it until it's answered. With the machine's receipts, that carries out each order once and in
+// order.
+import ./machine { Caller, Lease, Order, Reply, Request, Status }
 
 const resend_after = 2s
 pub const poll_after = 10s
@@ -11,6 +12,7 @@ data Attempt { first: Duration, last: Duration }
 
 pub type Link {
   caller: Caller,
+  pub readonly lease: Lease,
   pub readonly unanswered: List<Order> = [:look],
   pub readonly status: Status? = none,  // The latest that the machine has reported.
   answered_count: Int = 0,
@@ -18,7 +20,7 @@ pub type Link {
   attempt: Attempt? = none,
 }
 
-pub fn Link.new(caller: Caller) -> Link { Link { caller } }
+pub fn Link.new(caller: Caller, lease: Lease) -> Link { Link { caller, lease } }
 
 pub fn Link.push(edit self, take order: Order) { @unanswered.push(order) }
 
@@ -33,6 +35,9 @@ pub fn Link.due(edit self, now: Duration) -> Request? {
     request.serial == @answered_count + 1 and @unanswered.first() == request.order
   }
 
+  claim if result is some(request) { request.term == @lease.term and now >= @lease.ready_at }
+
+  if now < @lease.ready_at { return none }
   if @unanswered.is_empty() {
     if now - @answered_at < poll_after { return none }
     @unanswered.push(:look)
@@ -40,7 +45,7 @@ pub fn Link.due(edit self, now: Duration) -> Request? {
 
   if @attempt is some(attempt) and now - attempt.last < resend_after { return none }
   @attempt = Attempt { first: @attempt?.first else now, last: now }
-  Request { caller: @caller, serial: @answered_count + 1, order: @unanswered[0] }
+  Request { caller: @caller, term: @lease.term, serial: @answered_count + 1, order: @unanswered[0] }
 }
 
 // Returns the order that this reply answers, or none if the reply is a late copy.
@@ -49,6 +54,10 @@ pub fn Link.receive(edit self, reply: Reply, now: Duration) -> Order? {
   claim if reply.serial <= old @answered_count { result is none and self == old self }
   claim if result is some(order) { old @unanswered == [order] + @unanswered }
 
+  // Nor does anything from another rental.
+  claim if reply.status.term != old @lease.term { result is none and self == old self }
+
+  if reply.status.term != @lease.term { return none }
   if @unanswered.is_empty() or reply.serial != @answered_count + 1 { return none }
   @answered_count += 1
   @answered_at = now

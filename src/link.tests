@@ -2,7 +2,7 @@ import ./machine { Machine }
 import ./samples { contents, job, room }
 
 test "an order is repeated until it's answered, and then the link polls" {
-  var link = Link(:autoscaler), host = Machine(0, room(8))
+  var link = Link(:autoscaler, Lease { machine: 0 }), host = Machine(0, room(8))
   request = link.due(0s) else panic("a new link asks for a status")
   expect link.due(1s) is none and link.due(2s) == request
   expect not link.is_settled() and not link.is_silent(59s) and link.is_silent(60s)
@@ -13,11 +13,23 @@ test "an order is repeated until it's answered, and then the link polls" {
   expect link.due(70s) is none and link.due(71s)?.serial == 2
 }
 
+test "a link waits until its machine is ready, and ignores replies from another rental" {
+  var link = Link(:autoscaler, Lease { machine: 0, term: 1, ready_at: 3m })
+  expect link.due(179s) is none and not link.is_silent(179s)
+  request = link.due(3m) else panic("the machine is ready")
+  expect request.term == 1
+
+  term = each(0..=2)
+  var host = Machine(0, room(8), term)
+  reply = host.handle(request) else panic("a new request is answered")
+  expect (link.receive(reply, 3m) == :look) == (term == 1)
+}
+
 // A message that has been sent may arrive at any later time, any number of times, or never.
 type Step = send | deliver_request(u8) | deliver_reply(u8)
 
 test "orders take effect once and in order, whatever the network does" (steps: List<Step>) {
-  var link = Link(:autoscaler), host = Machine(0, room(8))
+  var link = Link(:autoscaler, Lease { machine: 0 }), host = Machine(0, room(8))
   for order in [Order.reserve(job("a", 1)), :start("a"), :stop("a"), :reserve(job("b", 1))] {
     link.push(order)
   }

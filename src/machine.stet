@@ -6,6 +6,12 @@ import ./rooms { Room, Slot, has_place_for, has_place_for_new, is_placed, is_sam
 // A machine's position in the scenario's list.
 pub type MachineId = Int
 
+// Numbers a machine's rentals from 0. Every message about a machine says which one it belongs to.
+pub type Term = Int
+
+// One rental of a machine.
+pub data Lease { machine: MachineId, term: Term = 0, ready_at: Duration = 0s }
+
 pub type Order =
   | look              // Changes nothing, but is answered with a status like any other order.
   | place(SharedJob)  // Runs a new job.
@@ -18,14 +24,15 @@ pub type Order =
 
 pub type Caller = autoscaler | scheduler
 
-// Each caller numbers its requests to a machine from 1, and sends the next only when the last has
-// been answered.
-pub data Request { caller: Caller, serial: Int, order: Order }
+// In each term, a caller numbers its requests to a machine from 1, and sends the next only when the
+// last has been answered.
+pub data Request { caller: Caller, term: Term = 0, serial: Int, order: Order }
 pub data Reply { serial: Int, is_accepted: Bool, status: Status }
 
 // Only a machine can make a Status.
 pub type Status {
   pub readonly machine: MachineId,
+  pub readonly term: Term,
   pub readonly room: Room,
   pub readonly is_closed: Bool,
 
@@ -58,8 +65,8 @@ pub type Machine {
   from_scheduler: Receipt = Receipt {},
 }
 
-pub fn Machine.new(id: MachineId, take room: Room) -> Machine {
-  Machine { status: Status { machine: id, room, is_closed: false, owes_answer: false } }
+pub fn Machine.new(id: MachineId, take room: Room, term: Term = 0) -> Machine {
+  Machine { status: Status { machine: id, term, room, is_closed: false, owes_answer: false } }
 }
 
 fn Machine.receipt(self, caller: Caller) -> edit Receipt {
@@ -138,6 +145,7 @@ pub fn Machine.handle(edit self, request: Request) -> Reply? {
 // What must hold of a machine before and after any order.
 pub spec fn is_allowed_change(before: Status, after: Status, order: Order) -> Bool {
   after.machine == before.machine
+    and after.term == before.term
     and is_same_machine(after.room, before.room)
     // A closed machine gains nothing, and stays closed until it's told to reopen.
     and (if before.is_closed {

@@ -1,7 +1,7 @@
 // Everything that nodes say to each other. The nodes are the machines, the autoscaler, the
 // scheduler that places new jobs, and the provider that rents out the machines.
 import ./jobs { SharedJob }
-import ./machine { Caller, Confirmation, MachineId, Reply, Request }
+import ./machine { Caller, Confirmation, MachineId, Reply, Request, Term }
 
 pub data Demand {
   as_of: Duration,
@@ -15,14 +15,14 @@ pub type Message =
   | request(MachineId, Request)
   | reply(Caller, Reply)
   | demand(Demand)
-  | release(Confirmation)    // So a release can't even be written without the machine's word.
-  | gone(Caller, MachineId)  // The provider's answer to anything about a released machine.
+  | release(Confirmation)          // So a release can't even be written without the machine's word.
+  | gone(Caller, MachineId, Term)  // The provider's answer to anything about a rental that's over.
 
 // The machine at one end of the message, if there is one.
 pub fn Message.machine(self) -> MachineId? {
   match self {
     :request(id, _) => id
     :reply(_, reply) => reply.status.machine
-    :demand(_) | :release(_) | :gone(_, _) => none
+    :demand(_) | :release(_) | :gone(_, _, _) => none
   }
 }

@@ -3,7 +3,7 @@
 import ./events { Outbox }
 import ./jobs { SharedJob }
 import ./link { Link }
-import ./machine { MachineId, Order, Reply }
+import ./machine { Lease, MachineId, Order, Reply, Term }
 import ./messages { Demand }
 import ./planner { Price }
 import ./rooms { Room }
@@ -31,7 +31,9 @@ pub type Scheduler {
 
 pub fn Scheduler.new(prices: [Price]) -> Scheduler {
   ids = List.filled_by(prices.size, id => id).sorted_by(id => prices[id])
-  Scheduler { hosts: Map.of(ids, id => (id, Host { line: Link(:scheduler) })) }
+  Scheduler {
+    hosts: Map.of(ids, id => (id, Host { line: Link(:scheduler, Lease { machine: id }) })),
+  }
 }
 
 pub fn Scheduler.submit(edit self, take job: SharedJob) { @untried.push(job) }
@@ -96,10 +98,15 @@ pub fn Scheduler.hear(edit self, reply: Reply, now: Duration, edit out: Outbox) 
   @transmit(reply.status.machine, now, edit out)
 }
 
-// The provider has said that this machine is released. It can't have taken a job without our
+// The provider has said that this rental is over. The machine can't have taken a job without our
 // knowing, since it doesn't confirm while it owes us an answer.
-pub fn Scheduler.forget(edit self, id: MachineId) {
-  unanswered = (@hosts.get(id) else return).line.unanswered
+pub fn Scheduler.forget(edit self, id: MachineId, term: Term) {
+  claim if not ((old @hosts).get(id) is some(host) and host.line.lease.term == term) {
+    self == old self
+  }
+
+  if @hosts.get(id)?.line.lease.term != term { return }
+  unanswered = @hosts[id].line.unanswered
   @try_again(unanswered)
   @hosts.retain((other, _) => other != id)
 }

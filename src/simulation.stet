@@ -77,15 +77,17 @@ fn Simulation.deliver(edit self, message: Message, edit out: Outbox) {
     :request(id, request) => @serve(id, request, edit out)
     :release(confirmation) => @release(confirmation.status.machine, edit out)
     :reply(:autoscaler, reply) => @autoscaler.hear(reply, @now, edit out)
-    :gone(:autoscaler, id) => @autoscaler.forget(id)
+    :gone(:autoscaler, id, term) => @autoscaler.forget(id, term)
     :demand(demand) => @autoscaler.hear_demand(demand)
     :reply(:scheduler, reply) => @scheduler.hear(reply, @now, edit out)
-    :gone(:scheduler, id) => @scheduler.forget(id)
+    :gone(:scheduler, id, term) => @scheduler.forget(id, term)
   }
 }
 
 fn Simulation.serve(edit self, id: MachineId, request: Request, edit out: Outbox) {
-  if @released_at.has(id) { return out.messages.push(:gone(request.caller, id)) }
+  if @released_at.has(id) {
+    return out.messages.push(:gone(request.caller, id, request.term))
+  }
 
   edit host = @machines[id]
   host.retire(@now)
@@ -117,5 +119,5 @@ fn Simulation.release(edit self, id: MachineId, edit out: Outbox) {
     out.events.push(:released(id))
   }
 
-  out.messages.push(:gone(:autoscaler, id))
+  out.messages.push(:gone(:autoscaler, id, @machines[id].status.term))
 }

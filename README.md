@@ -61,7 +61,7 @@ The nodes know each other only through messages.
   every job, and starts each job there before it stops the old copy. Before its first move and
   before the release, it waits for any new jobs that are still on their way. It backs out if it
   loses a place, a waiting job needs the room, or a machine stops answering.
-- **The provider** (in src/simulation.stet) takes a machine back when the autoscaler says so.
+- **The provider** (src/provider.stet) takes a machine back when the autoscaler says so.
 
 The planner is greedy, so it may miss the cheapest cluster. A search for places that takes too long
 gives up, and the report says so. Released machines aren't rented again. NOTES.md has the finer rules.

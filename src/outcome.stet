@@ -21,7 +21,9 @@ pub type Refusal = misfit(Misfit) | cut_off | draining | reserved
 pub data Remaining { machine: MachineId, keeper: Keeper }
 
 pub fn rented(world: Simulation) -> List<MachineId> {
-  world.machines.map(host => host.status.machine).filter(id => not world.released_at.has(id))
+  world.machines
+    .map(host => host.status.machine)
+    .filter(id => not world.provider.released_at.has(id))
 }
 
 pub fn remaining(world: Simulation) -> List<Remaining> {
@@ -107,7 +109,7 @@ pub fn never_ran(world: Simulation) -> List<SharedJob> {
 pub data Saving { price: Price, unrented: Duration }
 
 pub fn savings(world: Simulation) -> List<Saving> {
-  world.released_at.map((id, at) => Saving {
+  world.provider.released_at.map((id, at) => Saving {
     price: world.scenario.machines[id].price,
     unrented: world.now - at,
   })

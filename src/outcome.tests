@@ -95,7 +95,7 @@ test "a job that comes after its machine has gone is reported" {
 
 test "money is saved from the moment of release, and rounded down once" {
   world = after_run([(3.6, room(4))], 100s)
-  expect savings(world) == [Saving { price: 3.6, unrented: 100s - world.released_at[0] }]
+  expect savings(world) == [Saving { price: 3.6, unrented: 100s - world.provider.released_at[0] }]
   expect cents_saved(savings(world)) == 9
 
   half_cent = Saving { price: 0.01, unrented: 30m }

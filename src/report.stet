@@ -11,7 +11,7 @@ import ./scenario { describe }
 import ./simulation { Simulation }
 
 pub fn summary(world: Simulation) -> Text {
-  released = world.released_at.map((id, at) => row(world, id, "at {clock(at)}"))
+  released = world.provider.released_at.map((id, at) => row(world, id, "at {clock(at)}"))
   remaining = outcome.remaining(world).map(each => row(world, each.machine, why_kept(world, each)))
   never_ran = outcome.never_ran(world).map(job => job_row(world, job))
   headline(world)
@@ -26,7 +26,7 @@ fn headline(world: Simulation) -> Text {
   cents = outcome.cents_saved(outcome.savings(world))
   before = machines.sum(rental => Dollars(rental.price))
   after = outcome.rented(world).sum(id => Dollars(machines[id].price))
-  "Released {world.released_at.size.with_commas()} of {machines.size.with_noun("machine", "machines")}, "
+  "Released {world.provider.released_at.size.with_commas()} of {machines.size.with_noun("machine", "machines")}, "
     + "and saved ${cents / 100}.{Int(cents % 100).zero_pad(2)} in {clock(world.now)}.\n"
     + "The cluster cost {money(before)} an hour, and now costs {money(after)}.\n"
 }

@@ -1,9 +1,10 @@
-// Runs the nodes against each other on a simulated network and clock. It also plays the provider.
+// Runs the nodes against each other on a simulated network and clock.
 import ./autoscaler { Autoscaler }
 import ./events { Event, Outbox }
-import ./machine { Machine, MachineId, Request }
+import ./machine { Confirmation, Machine, MachineId, Request }
 import ./messages { Message }
 import ./network { Faults, Network }
+import ./provider { Provider }
 import ./scenario { Scenario }
 import ./scheduler { Scheduler }
 
@@ -17,7 +18,7 @@ pub type Simulation {
   pub readonly machines: List<Machine>,
   pub readonly autoscaler: Autoscaler,
   scheduler: Scheduler,
-  pub readonly released_at: Map<MachineId, Duration> = Map(),
+  pub readonly provider: Provider,
   pub readonly log: List<Entry> = [],
   pub readonly now: Duration = 0s,
   next_tick_at: Duration = 0s,
@@ -31,6 +32,7 @@ pub fn Simulation.new(take cluster: Scenario, faults: Faults) -> Simulation {
     machines: List.filled_by(cluster.machines.size, id => Machine(id, cluster.machines[id].room)),
     autoscaler: Autoscaler(prices),
     scheduler: Scheduler(prices),
+    provider: Provider(cluster.machines.size),
     scenario: cluster,
   }
 }
@@ -75,7 +77,7 @@ fn Simulation.tick(edit self, edit out: Outbox) {
 fn Simulation.deliver(edit self, message: Message, edit out: Outbox) {
   match message {
     :request(id, request) => @serve(id, request, edit out)
-    :release(confirmation) => @release(confirmation.status.machine, edit out)
+    :release(confirmation) => @release(confirmation, edit out)
     :reply(:autoscaler, reply) => @autoscaler.hear(reply, @now, edit out)
     :gone(:autoscaler, id, term) => @autoscaler.forget(id, term)
     :demand(demand) => @autoscaler.hear_demand(demand)
@@ -85,7 +87,7 @@ fn Simulation.deliver(edit self, message: Message, edit out: Outbox) {
 }
 
 fn Simulation.serve(edit self, id: MachineId, request: Request, edit out: Outbox) {
-  if @released_at.has(id) {
+  if not @provider.is_current(id, request.term) {
     return out.messages.push(:gone(request.caller, id, request.term))
   }
 
@@ -109,15 +111,15 @@ fn Simulation.serve(edit self, id: MachineId, request: Request, edit out: Outbox
   out.messages.push(:reply(request.caller, reply))
 }
 
-fn Simulation.release(edit self, id: MachineId, edit out: Outbox) {
-  // A real provider would take the machine away regardless, and its jobs with it.
-  if @machines[id].status.confirmation() is none { panic("a confirmation stays true") }
+fn Simulation.release(edit self, confirmation: Confirmation, edit out: Outbox) {
+  id = confirmation.status.machine
+  if @provider.release(confirmation, @now) {
+    // A real provider would take the machine away regardless, and its jobs with it.
+    if @machines[id].status.confirmation() is none { panic("a confirmation stays true") }
 
-  if not @released_at.has(id) {
-    @released_at[id] = @now
     @network.cancel_outages(id)  // The provider answers for it now, and is never cut off.
     out.events.push(:released(id))
   }
 
-  out.messages.push(:gone(:autoscaler, id, @machines[id].status.term))
+  out.messages.push(:gone(:autoscaler, id, confirmation.status.term))
 }

@@ -32,7 +32,7 @@ fn cluster(
 }
 
 fn Simulation.rented(self) -> List<Machine> {
-  @machines.filter(host => not @released_at.has(host.status.machine))
+  @machines.filter(host => not @provider.released_at.has(host.status.machine))
 }
 
 fn Simulation.running(self) -> List<SharedJob> {
@@ -41,7 +41,7 @@ fn Simulation.running(self) -> List<SharedJob> {
 }
 
 fn Simulation.contents(self) -> List<Text> {
-  @machines.map(host => if @released_at.has(host.status.machine) {
+  @machines.map(host => if @provider.released_at.has(host.status.machine) {
     "gone"
   } else {
     contents(host.status.room)
@@ -49,10 +49,10 @@ fn Simulation.contents(self) -> List<Text> {
 }
 
 fn Simulation.run_checked(edit self, until: Duration) {
-  var before = @machines.map(host => host.status), released_count = @released_at.size
+  var before = @machines.map(host => host.status), released_count = @provider.released_at.size
   var alive = @running()
   while @step(until) {
-    if released_count == @released_at.size
+    if released_count == @provider.released_at.size
         and @machines.all(host => host.status == before[host.status.machine]) {
       continue
     }
@@ -60,7 +60,7 @@ fn Simulation.run_checked(edit self, until: Duration) {
     for id, host in @machines {
       expect may_run_together(host.status.room, host.status.room.jobs())
       if @scenario.machines[id].price == 0 { expect not host.status.is_closed }
-      if @released_at.has(id) {
+      if @provider.released_at.has(id) {
         expect host.status.is_closed and host.status.room.slots.is_empty()
       }
 
@@ -75,7 +75,7 @@ fn Simulation.run_checked(edit self, until: Duration) {
     expect alive.all(each => each.has_ended(@now) or still_alive.has(each))
     alive = still_alive
     before = @machines.map(host => host.status)
-    released_count = @released_at.size
+    released_count = @provider.released_at.size
   }
 
   @run(until)
@@ -315,7 +315,7 @@ test "a job that has ended by the next whole second is sent to no machine" {
 test "a machine is released soon after the job that kept it ends" {
   var world = Simulation(cluster([room(4, [job("a", 1, is_pinned: true, ends: 1m)])]), calm)
   world.run_checked(90s)
-  expect world.released_at.get(0) is some(at) and at >= 1m
+  expect world.provider.released_at.get(0) is some(at) and at >= 1m
 }
 
 test "a job that has ended isn't in the way of the very next order" {
@@ -510,7 +510,7 @@ test "no machine is released that a job was waiting for by the time that it was 
   while world.step(5m) {
     for id in seen.rented {
       status = world.machines[id].status
-      if world.released_at.has(id) {
+      if world.provider.released_at.has(id) {
         waiting = world.waiting_since(seen, emptied_at[id])
         expect waiting.filter(each => may_run_together(status.room, [each])) == []
       } else if status.is_closed and status.room.slots.is_empty() {
@@ -570,7 +570,7 @@ test "an outage of a machine that has been released changes nothing" (seed: u32)
   plain.run(5m)
 
   // Each begins once the last messages from before the release have landed.
-  for machine, at in plain.released_at {
+  for machine, at in plain.provider.released_at {
     setting.outages.push(Outage { machine, from: at + faults.max_delay + 1ms, until: none })
   }
 

@@ -41,7 +41,7 @@ pub fn Witness.look(edit self, world: Simulation) {
     }
 
     @running[id] = running.map(slot => slot.job)
-    if world.released_at.has(id) {
+    if world.provider.released_at.has(id) {
       @history.push(Entry { at: @now, event: :released(id) })
       @rented.retain(other => other != id)
     }

@@ -11,6 +11,8 @@ pub type Event =
   | moved(Text, MachineId)
   | backed_out(MachineId, Setback)
   | released(MachineId)
+  | rented(MachineId, Text)  // For this job.
+  | ready(MachineId)
 
 // A node does nothing outside itself but add to one of these.
 pub data Outbox { messages: List<Message> = [], events: List<Event> = [] }

@@ -1,7 +1,8 @@
 // Everything that nodes say to each other. The nodes are the machines, the autoscaler, the
 // scheduler that places new jobs, and the provider that rents out the machines.
 import ./jobs { SharedJob }
-import ./machine { Caller, Confirmation, MachineId, Reply, Request, Term }
+import ./machine { Caller, Confirmation, Lease, MachineId, Reply, Request, Term }
+import ./provider { Ask }
 
 pub data Demand {
   as_of: Duration,
@@ -17,12 +18,14 @@ pub type Message =
   | demand(Demand)
   | release(Confirmation)          // So a release can't even be written without the machine's word.
   | gone(Caller, MachineId, Term)  // The provider's answer to anything about a rental that's over.
+  | rent(Ask)
+  | rented(Lease)  // The provider's answer to that.
 
 // The machine at one end of the message, if there is one.
 pub fn Message.machine(self) -> MachineId? {
   match self {
     :request(id, _) => id
     :reply(_, reply) => reply.status.machine
-    :demand(_) | :release(_) | :gone(_, _, _) => none
+    :demand(_) | :release(_) | :gone(_, _, _) | :rent(_) | :rented(_) => none
   }
 }

@@ -21,6 +21,7 @@ fn is_sooner(a: Delivery, b: Delivery) -> Bool { a.at < b.at }
 pub type Network {
   faults: Faults,
   outages: Map<MachineId, List<Outage>>,
+  exempt: Set<MachineId> = Set(),  // These machines' outages don't apply for now.
   rng: random.Rng,
   in_flight: Heap<Delivery>,
   pub readonly traffic: Traffic = Traffic {},
@@ -37,10 +38,12 @@ pub fn Network.new(faults: Faults, outages: [Outage]) -> Network {
 
 pub fn Network.is_cut_off(self, id: MachineId, now: Duration) -> Bool {
   outages = @outages.get(id) else return false
+  if @exempt.has(id) { return false }
   outages.any(outage => outage.from <= now and not (outage.until is some(end) and end <= now))
 }
 
-pub fn Network.cancel_outages(edit self, id: MachineId) { @outages.swap_remove(id) }
+pub fn Network.suspend_outages(edit self, id: MachineId) { @exempt.add(id) }
+pub fn Network.resume_outages(edit self, id: MachineId) { @exempt.swap_remove(id) }
 
 pub fn Network.send(edit self, take message: Message, now: Duration) {
   @traffic.sent += 1

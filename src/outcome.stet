@@ -108,9 +108,16 @@ pub fn never_ran(world: Simulation) -> List<SharedJob> {
 // A machine's price, and how long it has gone unpaid.
 pub data Saving { price: Price, unrented: Duration }
 
+// Each stretch of time between a release and the next rental, or the end of the run.
 pub fn savings(world: Simulation) -> List<Saving> {
-  world.provider.released_at.map((id, at) => Saving {
-    price: world.scenario.machines[id].price,
+  machines = world.scenario.machines
+  past = world.provider.renewals.map(each => Saving {
+    price: machines[each.machine].price,
+    unrented: each.at - each.released_at,
+  })
+
+  past + world.provider.released_at.map((id, at) => Saving {
+    price: machines[id].price,
     unrented: world.now - at,
   })
 }

@@ -144,6 +144,8 @@ fn describe_event(world: Simulation, event: Event) -> Text {
     :backed_out(id, setback) =>
       "backing out of {name(world, id)}: {describe_setback(world, setback)}"
     :released(id) => "{name(world, id)} is released"
+    :rented(id, job) => "{name(world, id)} is rented again for {job}"
+    :ready(id) => "{name(world, id)} is ready"
   }
 }
 

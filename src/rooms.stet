@@ -35,6 +35,9 @@ pub fn Room.new(cpu: Amount, memory: Amount, take labels: List<Text>) -> Room {
   Room { cpu, memory, labels, free_cpu: cpu, free_memory: memory }
 }
 
+// The same machine with nothing on it.
+pub fn Room.emptied(self) -> Room { Room.new(@cpu, @memory, @labels) }
+
 pub spec fn has_place_for(room: Room, job: Job) -> Bool { has_place_beside(room, room.slots, job) }
 
 // Whether the job could run on this machine if it held just these slots.

@@ -4,13 +4,15 @@ import ./events { Event, Outbox }
 import ./machine { Confirmation, Machine, MachineId, Request }
 import ./messages { Message }
 import ./network { Faults, Network }
-import ./provider { Provider }
+import ./provider { Ask, Provider }
 import ./scenario { Scenario }
 import ./scheduler { Scheduler }
 
 const tick_interval = 1s
 
 pub data Entry { at: Duration, event: Event }
+
+fn is_earlier(a: Entry, b: Entry) -> Bool { a.at < b.at }
 
 pub type Simulation {
   pub readonly scenario: Scenario,
@@ -20,6 +22,7 @@ pub type Simulation {
   scheduler: Scheduler,
   pub readonly provider: Provider,
   pub readonly log: List<Entry> = [],
+  upcoming: Heap<Entry> = Heap(),  // For the log, when each starting machine will be ready.
   pub readonly now: Duration = 0s,
   next_tick_at: Duration = 0s,
   arrived_count: Size = 0,
@@ -32,7 +35,7 @@ pub fn Simulation.new(take cluster: Scenario, faults: Faults) -> Simulation {
     machines: List.filled_by(cluster.machines.size, id => Machine(id, cluster.machines[id].room)),
     autoscaler: Autoscaler(prices),
     scheduler: Scheduler(prices),
-    provider: Provider(cluster.machines.size),
+    provider: Provider(cluster.machines.map(rental => rental.startup)),
     scenario: cluster,
   }
 }
@@ -40,7 +43,7 @@ pub fn Simulation.new(take cluster: Scenario, faults: Faults) -> Simulation {
 pub fn Simulation.run(edit self, until: Duration) {
   while @step(until) {}
 
-  @now = until
+  @advance(until)
   for edit host in @machines { host.retire(until) }
 }
 
@@ -48,10 +51,10 @@ pub fn Simulation.run(edit self, until: Duration) {
 fn Simulation.step(edit self, until: Duration) -> Bool {
   var out = Outbox {}
   if @network.receive(min(@next_tick_at, until)) is some(delivery) {
-    @now = delivery.at
+    @advance(delivery.at)
     @deliver(delivery.message, edit out)
   } else if @next_tick_at <= until {
-    @now = @next_tick_at
+    @advance(@next_tick_at)
     @next_tick_at += tick_interval
     @tick(edit out)
   } else {
@@ -61,6 +64,14 @@ fn Simulation.step(edit self, until: Duration) -> Bool {
   for message in take out.messages { @network.send(message, @now) }
   for event in take out.events { @log.push(Entry { at: @now, event }) }
   true
+}
+
+fn Simulation.advance(edit self, now: Duration) {
+  @now = now
+  while @upcoming.peek() is some(next) and next.at <= now {
+    @log.push(next)
+    @upcoming.pop(is_earlier)
+  }
 }
 
 fn Simulation.tick(edit self, edit out: Outbox) {
@@ -78,6 +89,8 @@ fn Simulation.deliver(edit self, message: Message, edit out: Outbox) {
   match message {
     :request(id, request) => @serve(id, request, edit out)
     :release(confirmation) => @release(confirmation, edit out)
+    :rent(ask) => @rent(ask, edit out)
+    :rented(_) => {}  // The autoscaler doesn't ask yet.
     :reply(:autoscaler, reply) => @autoscaler.hear(reply, @now, edit out)
     :gone(:autoscaler, id, term) => @autoscaler.forget(id, term)
     :demand(demand) => @autoscaler.hear_demand(demand)
@@ -90,6 +103,8 @@ fn Simulation.serve(edit self, id: MachineId, request: Request, edit out: Outbox
   if not @provider.is_current(id, request.term) {
     return out.messages.push(:gone(request.caller, id, request.term))
   }
+
+  if @provider.is_starting(id, @now) { return }
 
   edit host = @machines[id]
   host.retire(@now)
@@ -117,9 +132,21 @@ fn Simulation.release(edit self, confirmation: Confirmation, edit out: Outbox) {
     // A real provider would take the machine away regardless, and its jobs with it.
     if @machines[id].status.confirmation() is none { panic("a confirmation stays true") }
 
-    @network.cancel_outages(id)  // The provider answers for it now, and is never cut off.
+    @network.suspend_outages(id)  // The provider answers for it now, and is never cut off.
     out.events.push(:released(id))
   }
 
   out.messages.push(:gone(:autoscaler, id, confirmation.status.term))
+}
+
+fn Simulation.rent(edit self, ask: Ask, edit out: Outbox) {
+  id = ask.machine
+  if @provider.rent(ask, @now) {
+    @machines[id] = Machine(id, @scenario.machines[id].room.emptied(), ask.term)
+    @network.resume_outages(id)
+    out.events.push(:rented(id, ask.job))
+    @upcoming.push(Entry { at: @provider.leases[id].ready_at, event: :ready(id) }, is_earlier)
+  }
+
+  if @provider.is_current(id, ask.term) { out.messages.push(:rented(@provider.leases[id])) }
 }

@@ -578,3 +578,46 @@ test "an outage of a machine that has been released changes nothing" (seed: u32)
   troubled.run(5m)
   expect troubled.log == plain.log and report.summary(troubled) == report.summary(plain)
 }
+
+// Machine 0 costs a cent a second and takes 1m to start. It's released, and then asked for at 100
+// s.
+fn rented_by_hand(take outages: List<Outage> = []) -> Simulation {
+  var setting = cluster([room(4, [job("a", 1, ends: 1ms)])], outages: outages)
+  setting.machines[0].price = 36
+  setting.machines[0].startup = 1m
+  var world = Simulation(setting, calm)
+  world.run(100s)
+  world.network.send(:rent(Ask { machine: 0, term: 1, job: "web" }), 100s)
+  world
+}
+
+test "a machine that's rented again is billed at once, and takes no job until it's ready" {
+  var world = rented_by_hand()
+  place = Request { caller: :scheduler, term: 1, serial: 1, order: :place(job("web", 4)) }
+  world.network.send(:request(0, place), 159s)
+  world.run(160s)
+  expect world.contents() == [""] and not report.timeline(world).contains("is ready")
+
+  world.network.send(:request(0, place), 161s)
+  world.run(1h)
+  expect report.timeline(world).ends_with(
+    "0:01:40  m0 is rented again for web\n0:02:40  m0 is ready\n0:02:41  web is placed on m0\n"
+  )
+
+  // It was unrented from 2.001 s to 100.001 s.
+  expect report.summary(world).starts_with("Released 0 of 1 machine, and saved $0.98 in 1:00:00.")
+}
+
+test "an order from an earlier rental doesn't reach the machine" {
+  var world = rented_by_hand()
+  world.network.send(:request(0, Request { caller: :autoscaler, serial: 9, order: :close }), 3m)
+  world.run(4m)
+  expect not world.machines[0].status.is_closed
+}
+
+test "a machine's outages apply again once it's rented" {
+  var world = rented_by_hand([Outage { machine: 0, from: 1m, until: none }])
+  expect not world.network.is_cut_off(0, world.now)
+  world.run(101s)
+  expect world.network.is_cut_off(0, world.now)
+}

@@ -9,6 +9,7 @@ import ./simulation { Simulation }
 // Why a machine is still rented.
 pub type Keeper =
   | blocked(Obstacle)
+  | starting
   | cut_off
   | draining
   | wanted_for(SharedJob)
@@ -16,7 +17,7 @@ pub type Keeper =
   | not_tried
 
 // Why a machine can't take a job.
-pub type Refusal = misfit(Misfit) | cut_off | draining | reserved
+pub type Refusal = misfit(Misfit) | starting | cut_off | draining | reserved
 
 pub data Remaining { machine: MachineId, keeper: Keeper }
 
@@ -36,7 +37,11 @@ pub fn remaining(world: Simulation) -> List<Remaining> {
   rented(world).map(id => {
     others = open.filter(other => other != id)
     keeper: Keeper = if unavailable(world, id) is some(refusal) {
-      if refusal == :cut_off { :cut_off } else { :draining }
+      match refusal {
+        :starting => :starting
+        :cut_off => :cut_off
+        else => :draining
+      }
     } else if running_on(world, id).any(job => reserved.has(job.name)) {
       :draining  // It's still backing out. A job isn't blamed for being in its own way.
     } else if pack(edit rooms, others, running_on(world, id)) is some(obstacle) {
@@ -70,6 +75,7 @@ pub fn running_on(world: Simulation, id: MachineId) -> List<SharedJob> {
 }
 
 fn unavailable(world: Simulation, id: MachineId) -> Refusal? {
+  if world.provider.is_starting(id, world.now) { return :starting }
   if world.network.is_cut_off(id, world.now) { return :cut_off }
   has_drain = world.autoscaler.drains.any(each => each.source == id and each.stage != :canceled)
   if world.machines[id].status.is_closed or has_drain { :draining } else { none }
@@ -103,6 +109,19 @@ pub fn never_ran(world: Simulation) -> List<SharedJob> {
 
   arrived = world.scenario.arrivals.filter(arrival => arrival.at <= world.now).map(each => each.job)
   arrived.filter(job => not placed.has(job.name))
+}
+
+pub data Wait { job: Text, length: Duration }
+
+// The longest that a new job took from arrival to placement. A tie goes to the first listed.
+pub fn longest_wait(world: Simulation) -> Wait? {
+  arrived_at = Map.of(world.scenario.arrivals, arrival => (arrival.job.name, arrival.at))
+  waits = world.log.filter_map(entry => {
+    :placed(job, _) = entry.event else return none
+    Wait { job, length: entry.at - arrived_at[job] }
+  })
+
+  waits.min_by(wait => (-wait.length, world.scenario.job_positions[wait.job]))
 }
 
 // A machine's price, and how long it has gone unpaid.

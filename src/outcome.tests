@@ -2,7 +2,7 @@ import random
 import ./jobs { Amount }
 import ./network { Faults, Outage }
 import ./rooms { Room, Slot }
-import ./samples { job, room }
+import ./samples { job, job_positions, room }
 import ./scenario { Arrival, Rental, Scenario }
 
 fn after_run(
@@ -13,7 +13,9 @@ fn after_run(
 ) -> Simulation {
   rentals = machines.map(((price, space)) => Rental { name: "m", price, room: space })
   faults = Faults { seed: 1, loss: 0, duplicates: 0, max_delay: 1ms }
-  var world = Simulation(Scenario { machines: rentals, arrivals, outages }, faults)
+  positions = job_positions(rentals.map(rental => rental.room), arrivals)
+  setting = Scenario { machines: rentals, arrivals, outages, job_positions: positions }
+  var world = Simulation(setting, faults)
   world.run(length)
   world
 }
@@ -102,6 +104,16 @@ test "money is saved from the moment of release, and rounded down once" {
   expect cents_saved([half_cent]) == 0 and cents_saved([half_cent, half_cent]) == 1
   expect cents_saved([Saving { price: 900_000_000_000_000, unrented: 1000h }])
     == 90_000_000_000_000_000_000
+}
+
+test "of two jobs that waited equally long, the first listed is named" {
+  machines: List<(Price, Room)> = [(0, room(4))]
+  arrivals: List<Arrival> = [
+    Arrival { at: 21s, job: job("early", 1) },
+    Arrival { at: 22s, job: job("late", 1) },
+  ]
+  expect longest_wait(after_run(machines, 21s, arrivals)) is none
+  expect longest_wait(after_run(machines, 1m, arrivals)) == Wait { job: "early", length: 1ms }
 }
 
 // A dear machine with jobs of these sizes, and some empty ones that cost nothing.

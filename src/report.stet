@@ -12,13 +12,18 @@ import ./simulation { Simulation }
 
 pub fn summary(world: Simulation) -> Text {
   released = world.provider.released_at.map((id, at) => row(world, id, "at {clock(at)}"))
+  renewals = world.provider.renewals
+    .sorted_by(each => (each.at, each.machine))
+    .map(each => row(world, each.machine, "at {clock(each.at)} for {each.job}"))
   remaining = outcome.remaining(world).map(each => row(world, each.machine, why_kept(world, each)))
   never_ran = outcome.never_ran(world).map(job => job_row(world, job))
   headline(world)
     + section("Released", released)
+    + section("Rented again", renewals)
     + section("Still rented", remaining)
     + section("Jobs that never ran", never_ran)
     + footer(world)
+    + if renewals.is_empty() { "" } else { longest_wait(world) }
 }
 
 fn headline(world: Simulation) -> Text {
@@ -40,6 +45,11 @@ fn footer(world: Simulation) -> Text {
     + "Messages: {traffic.sent} sent, {traffic.lost} lost, {traffic.duplicated} duplicated.\n"
 }
 
+fn longest_wait(world: Simulation) -> Text {
+  wait = outcome.longest_wait(world) else return ""
+  "Longest wait: {clock(wait.length)}, for {wait.job}.\n"
+}
+
 fn row(world: Simulation, id: MachineId, take remark: Text) -> List<Text> {
   ["", name(world, id), "{money(world.scenario.machines[id].price)}/h", remark]
 }
@@ -57,6 +67,7 @@ fn why_kept(world: Simulation, kept: Remaining) -> Text {
   contents = if running.is_empty() { "no job" } else { names(running) }
   match kept.keeper {
     :blocked(obstacle) => why_blocked(world, kept.machine, obstacle)
+    :starting => "it's starting up"
     :cut_off => "it can't be reached, and runs {contents}"
     :draining => "its drain is unfinished, and it runs {contents}"
     :wanted_for(job) => "{job.name} is waiting, and would fit here"
@@ -84,6 +95,10 @@ fn why_never_ran(world: Simulation, job: SharedJob) -> Text {
     return "it would fit, but hasn't reached a machine"
   }
 
+  if machines.first_where(id => outcome.refusal(world, id, job) == :starting) is some(id) {
+    return "it would fit on {name(world, id)}, which is starting up"
+  }
+
   refusals(world, machines, job)
 }
 
@@ -106,13 +121,14 @@ fn refusals(world: Simulation, machines: [MachineId], job: SharedJob) -> Text {
   parts.join("; ")
 }
 
-type RefusalKind = label | room | clash | duplicate | cut_off | draining | reserved
+type RefusalKind = label | room | clash | duplicate | starting | cut_off | draining | reserved
 
 table kind(refusal: Refusal) -> RefusalKind {
   :misfit(:lacks_label(_))  => :label
   :misfit(:no_room)         => :room
   :misfit(:clashes_with(_)) => :clash
   :misfit(:already_there)   => :duplicate
+  :starting                 => :starting
   :cut_off                  => :cut_off
   :draining                 => :draining
   :reserved                 => :reserved
@@ -121,6 +137,7 @@ table kind(refusal: Refusal) -> RefusalKind {
 fn describe_refusal(refusal: Refusal) -> Text {
   match refusal {
     :misfit(misfit) => describe(misfit)
+    :starting => "is starting up"
     :cut_off => "can't be reached"
     :draining => "is being drained"
     :reserved => "has a reservation in the way"

@@ -2,6 +2,7 @@
 import random
 import ./jobs { Amount, Job, SharedJob }
 import ./rooms { Room, Slot }
+import ./scenario { Arrival }
 
 pub fn job(
   name: Str,
@@ -80,4 +81,10 @@ pub fn random_rooms(edit rng: random.Rng, count: Size) -> List<Room> {
 
 pub fn job_names(rooms: [Room]) -> List<Text> {
   rooms.flat_map(each => each.slots.map(slot => "{slot.job.name}"))
+}
+
+// Lists the jobs that are running, and then those that arrive.
+pub fn job_positions(rooms: [Room], arrivals: [Arrival]) -> Map<Text, Int> {
+  names = job_names(rooms) + arrivals.map(arrival => "{arrival.job.name}")
+  Map.of_pairs(List.filled_by(names.size, at => (names[at], at)))
 }

@@ -14,7 +14,13 @@ pub data Rental {
 }
 
 pub data Arrival { at: Duration, job: SharedJob }
-pub data Scenario { machines: List<Rental>, arrivals: List<Arrival>, outages: List<Outage> }
+
+pub data Scenario {
+  machines: List<Rental>,
+  arrivals: List<Arrival>,  // In order of time, and then as listed.
+  outages: List<Outage>,
+  job_positions: Map<Text, Int>,  // Where each job is listed.
+}
 
 pub data Invalid { message: Text }
 
@@ -70,7 +76,7 @@ pub fn parse(source: [u8]) -> Scenario {
   file = json.decode_strict<File>(source) catch e { fail Invalid { message: "{e}" } }
   check_names(file)
 
-  var scenario = Scenario { machines: [], arrivals: [], outages: [] }
+  var scenario = Scenario { machines: [], arrivals: [], outages: [], job_positions: Map() }
   var ids = Map<Text, Int>(), total: Dollars = 0
   for id, entry in file.machines {
     if ids.put(entry.name, id) is not none { fail invalid("two machines are named {entry.name}") }
@@ -139,6 +145,7 @@ fn Scenario.add_job(edit self, entry: JobEntry, ids: Map<Text, Int>) {
     ends: entry.ends?.offset,
   })
 
+  @job_positions[job.name] = @job_positions.size
   begins = entry.arrives?.offset else 0s
   if job.has_ended(begins) { fail invalid("job {job.name} must end after it begins") }
 

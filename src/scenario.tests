@@ -32,6 +32,7 @@ test "every field is read" {
     Arrival { at: 150m, job: job("late", 1, memory: 2, ends: 3h) },
   ]
 
+  expect scenario.job_positions == Map.of_pairs([("late", 0), ("now", 1), ("db", 2)])
   expect scenario.outages
     == [Outage { machine: 0, from: 1m, until: 2m }, Outage { machine: 0, from: 1h, until: none }]
 }

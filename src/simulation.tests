@@ -8,7 +8,9 @@ import ./outcome
 import ./planner { Dollars }
 import ./report
 import ./rooms { Room, Slot }
-import ./samples { contents, job, job_names, random_job, random_rooms, random_time, room }
+import ./samples {
+  contents, job, job_names, job_positions, random_job, random_rooms, random_time, room,
+}
 import ./scenario { Arrival, Rental }
 import ./witness { Witness, is_over }
 
@@ -28,7 +30,7 @@ fn cluster(
     room: rooms[id],
   })
 
-  Scenario { machines, arrivals, outages }
+  Scenario { machines, job_positions: job_positions(rooms, arrivals), arrivals, outages }
 }
 
 fn Simulation.rented(self) -> List<Machine> {
@@ -582,7 +584,8 @@ test "an outage of a machine that has been released changes nothing" (seed: u32)
 // Machine 0 costs a cent a second and takes 1m to start. It's released, and then asked for at 100
 // s.
 fn rented_by_hand(take outages: List<Outage> = []) -> Simulation {
-  var setting = cluster([room(4, [job("a", 1, ends: 1ms)])], outages: outages)
+  arrivals: List<Arrival> = [Arrival { at: 90s, job: job("web", 4) }]
+  var setting = cluster([room(4, [job("a", 1, ends: 1ms)])], arrivals, outages)
   setting.machines[0].price = 36
   setting.machines[0].startup = 1m
   var world = Simulation(setting, calm)
@@ -606,6 +609,7 @@ test "a machine that's rented again is billed at once, and takes no job until it
 
   // It was unrented from 2.001 s to 100.001 s.
   expect report.summary(world).starts_with("Released 0 of 1 machine, and saved $0.98 in 1:00:00.")
+  expect report.summary(world).ends_with(" duplicated.\nLongest wait: 0:01:11, for web.\n")
 }
 
 test "an order from an earlier rental doesn't reach the machine" {
@@ -620,4 +624,14 @@ test "a machine's outages apply again once it's rented" {
   expect not world.network.is_cut_off(0, world.now)
   world.run(101s)
   expect world.network.is_cut_off(0, world.now)
+}
+
+test "the report names a machine that's starting up, even if it's cut off" {
+  var world = rented_by_hand([Outage { machine: 0, from: 1m, until: none }])
+  world.run(160s)
+  text = report.summary(world)
+  expect text.contains("\nRented again:\n  m0  $36.00/h  at 0:01:40 for web\n")
+  expect text.contains("\nStill rented:\n  m0  $36.00/h  it's starting up\n")
+  expect text.contains("  web  it would fit on m0, which is starting up\n")
+  expect not text.contains("Released:") and not text.contains("Longest wait")
 }

@@ -11,13 +11,14 @@ type Length = Duration where it >= 0s, "can't be negative"
 
 // Simulates an autoscaler that empties and releases a cluster's spare machines.
 data Options {
-  file: cli.File?,          // the machines and jobs, as JSON (standard input if there's none)
-  length: Length = 8h,      // how much time to simulate
-  seed: Int = 1,            // decides which messages go wrong
-  loss: Percent = 10,       // the percentage of messages that are lost
+  file: cli.File?,  // the machines and jobs, as JSON (standard input if there's none)
+  length: Length = 8h,  // how much time to simulate
+  seed: Int = 1,  // decides which messages go wrong
+  loss: Percent = 10,  // the percentage of messages that are lost
   duplicates: Percent = 5,  // the percentage of messages that arrive twice
-  delay: Delay = 1s,        // the longest that a message takes
-  log: Bool,                // print every event before the report
+  delay: Delay = 1s,  // the longest that a message takes
+  log: Bool,  // print every event before the report
+  final: Bool,  // print only where the machines and jobs ended up, in place of the report
 }
 
 Options is cli.Cli { file as "FILE", length as "--for" }
@@ -47,7 +48,7 @@ fn main() -> u8 {
 
   io.with_stdout(add => {
     if options.log and not world.log.is_empty() { add(report.timeline(world) + "\n") }
-    add(report.summary(world))
+    add(if options.final { report.final_state(world) } else { report.summary(world) })
   }) catch e {
     return report_error(3, "the output is incomplete: {e.text()}")
   }

@@ -82,6 +82,27 @@ test "the report explains each machine that's left" with scenarios {
   })
 }
 
+const unsorted = `
+  {"machines": [{"name": "spare", "price": 1, "cpu": 4, "memory": 4},
+                {"name": "base", "price": 1, "cpu": 4, "memory": 4},
+                {"name": "free", "price": 0, "cpu": 0, "memory": 0}],
+   "jobs": [{"name": "giant", "cpu": 9, "memory": 1, "arrives": "40s"},
+            {"name": "huge", "cpu": 9, "memory": 1, "arrives": "30s", "ends": "1m"},
+            {"name": "tomorrow", "cpu": 1, "memory": 1, "arrives": "24h"},
+            {"name": "web", "cpu": 1, "memory": 1, "arrives": "1m"},
+            {"name": "db", "cpu": 1, "memory": 1, "on": "base", "pinned": true}]}
+  `
+
+test "--final lists machines and jobs in the scenario's order" with scenarios {
+  with_tool(() => {
+    state = "spare is released\nbase runs web, db\nfree runs no job\n"
+      + "Rented again: 0\nNever ran: giant, huge\n"
+    expect run_command("--final --for 2m", input: unsorted) == CommandResult { stdout: state }
+    expect run_command("--final --log --for 2m", input: unsorted).stdout
+      .ends_with("web is placed on base\n\n{state}")
+  })
+}
+
 test "each exit code" with scenarios {
   with_tool(() => {
     expect run_command("--for 1m", input: `{"machines": []}`).exit_code == 0

@@ -144,6 +144,28 @@ fn describe_refusal(refusal: Refusal) -> Text {
   }
 }
 
+// Where the machines and jobs ended up. It has no times or counts of messages, so that runs can be
+// compared.
+pub fn final_state(world: Simulation) -> Text {
+  machines = List.filled_by(world.machines.size, id => "{name(world, id)} {state(world, id)}\n")
+  never_ran = outcome.never_ran(world)
+  machines.join("")
+    + "Rented again: {world.provider.renewals.size}\n"
+    + if never_ran.is_empty() { "" } else { "Never ran: {names_as_listed(world, never_ran)}\n" }
+}
+
+fn state(world: Simulation, id: MachineId) -> Text {
+  if world.provider.released_at.has(id) { return "is released" }
+  if world.provider.is_starting(id, world.now) { return "is starting up" }
+
+  running = outcome.running_on(world, id)
+  if running.is_empty() { "runs no job" } else { "runs {names_as_listed(world, running)}" }
+}
+
+fn names_as_listed(world: Simulation, jobs: [SharedJob]) -> Text {
+  names(jobs.sorted_by(job => world.scenario.job_positions[job.name]))
+}
+
 // Every event of the run, one to a line.
 pub fn timeline(world: Simulation) -> Text {
   world.log.map(entry => "{clock(entry.at)}  {describe_event(world, entry.event)}\n").join("")

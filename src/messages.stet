@@ -4,12 +4,18 @@ import ./jobs { SharedJob }
 import ./machine { Caller, Confirmation, Lease, MachineId, Reply, Request, Term }
 import ./provider { Ask }
 
+pub data Placement { job: SharedJob, lease: Lease }
+
 pub data Demand {
   as_of: Duration,
   waiting: List<SharedJob>,  // The new jobs that the scheduler has found no place for.
 
   // A job that arrived at this time or later isn't listed yet, though it may still be turned away.
   complete_until: Duration,
+
+  // These two are left empty if no machine can be rented again, or no job is without one.
+  unassigned: List<SharedJob> = [],  // The jobs that are on their way to no machine, oldest first.
+  placements: List<Placement> = [],  // Those that are on their way to one, or have just landed.
 }
 
 pub type Message =
@@ -19,13 +25,14 @@ pub type Message =
   | release(Confirmation)          // So a release can't even be written without the machine's word.
   | gone(Caller, MachineId, Term)  // The provider's answer to anything about a rental that's over.
   | rent(Ask)
-  | rented(Lease)  // The provider's answer to that.
+  | rented(Lease)        // The provider's answer to that.
+  | leases(List<Lease>)  // Tells the scheduler of the machines that are rented again.
 
 // The machine at one end of the message, if there is one.
 pub fn Message.machine(self) -> MachineId? {
   match self {
     :request(id, _) => id
     :reply(_, reply) => reply.status.machine
-    :demand(_) | :release(_) | :gone(_, _, _) | :rent(_) | :rented(_) => none
+    :demand(_) | :release(_) | :gone(_, _, _) | :rent(_) | :rented(_) | :leases(_) => none
   }
 }

@@ -2,9 +2,9 @@
 // without asking the autoscaler, and tells the autoscaler which jobs it found no room for.
 import ./events { Outbox }
 import ./jobs { SharedJob }
-import ./link { Link }
+import ./link { Link, patience, poll_after }
 import ./machine { Lease, MachineId, Order, Reply, Term }
-import ./messages { Demand }
+import ./messages { Demand, Placement }
 import ./planner { Price }
 import ./rooms { Room }
 
@@ -19,7 +19,16 @@ data Host {
 
 data Newcomer { job: SharedJob, arrived_at: Duration, has_waited: Bool = false }
 
+data Landing { placement: Placement, at: Duration }
+
+// By this time after a job has landed, the autoscaler has seen it there or found the machine
+// silent.
+const landing_news_lasts = poll_after + patience
+
 pub type Scheduler {
+  by_price: List<MachineId>,
+  terms: List<Term>,  // The latest that it has heard of for each machine, even if that's over.
+  can_grow: Bool,  // Some machine can be rented again.
   hosts: Map<MachineId, Host>,  // From the cheapest to the dearest.
   untried: List<SharedJob> = [],
   waiting: List<SharedJob> = [],  // These fitted on no machine at the last tick.
@@ -27,16 +36,25 @@ pub type Scheduler {
   // Every new job, until it's known to be running. Leaving out one that's on its way to a machine
   // would let the autoscaler release that machine before the job gets there.
   homeless: Map<Text, Newcomer> = Map(),
+
+  turns: Map<Text, Int> = Map(),  // Numbers the jobs in order of arrival.
+  landings: List<Landing> = [],
 }
 
-pub fn Scheduler.new(prices: [Price]) -> Scheduler {
+pub fn Scheduler.new(prices: [Price], can_grow: Bool = false) -> Scheduler {
   ids = List.filled_by(prices.size, id => id).sorted_by(id => prices[id])
   Scheduler {
+    by_price: ids,
+    terms: List.filled(prices.size, 0),
+    can_grow,
     hosts: Map.of(ids, id => (id, Host { line: Link(:scheduler, Lease { machine: id }) })),
   }
 }
 
-pub fn Scheduler.submit(edit self, take job: SharedJob) { @untried.push(job) }
+pub fn Scheduler.submit(edit self, take job: SharedJob) {
+  _ = @turns.get_or_insert(job.name, @turns.size)
+  @untried.push(job)
+}
 
 // Called once a second, just after that second's new jobs have been submitted.
 pub fn Scheduler.tick(edit self, now: Duration, edit out: Outbox) {
@@ -55,6 +73,7 @@ pub fn Scheduler.tick(edit self, now: Duration, edit out: Outbox) {
   @untried.retain(job => not job.has_ended(now))
   @waiting.retain(job => not job.has_ended(now))
   @homeless.retain((_, newcomer) => not newcomer.job.has_ended(now))
+  @landings.retain(landing => now - landing.at < landing_news_lasts)
   @retry_waiting()
   @assign_untried(now)
 
@@ -74,7 +93,24 @@ fn Scheduler.demand(self, now: Duration) -> Demand {
     }
   }
 
+  if @can_grow and not @waiting.is_empty() {
+    demand.unassigned = @waiting.sorted_by(job => @turns[job.name])
+    demand.placements = @placements()
+  }
+
   demand
+}
+
+// The autoscaler's own news of a machine may be too old to show these.
+fn Scheduler.placements(self) -> List<Placement> {
+  var placements = @landings.map(landing => landing.placement)
+  for _, host in @hosts {
+    for order in host.line.unanswered {
+      if order is :place(job) { placements.push(Placement { job, lease: host.line.lease }) }
+    }
+  }
+
+  placements
 }
 
 pub fn Scheduler.hear(edit self, reply: Reply, now: Duration, edit out: Outbox) {
@@ -92,7 +128,12 @@ pub fn Scheduler.hear(edit self, reply: Reply, now: Duration, edit out: Outbox) 
   }
 
   if order is :place(job) {
-    if reply.is_accepted { @homeless.swap_remove(job.name) } else { @submit(job) }
+    if reply.is_accepted {
+      @landings.push(Landing { placement: Placement { job, lease: host.line.lease }, at: now })
+      @homeless.swap_remove(job.name)
+    } else {
+      @submit(job)
+    }
   }
 
   @transmit(reply.status.machine, now, edit out)
@@ -109,6 +150,24 @@ pub fn Scheduler.forget(edit self, id: MachineId, term: Term) {
   unanswered = @hosts[id].line.unanswered
   @try_again(unanswered)
   @hosts.retain((other, _) => other != id)
+}
+
+// A new rental also shows that the one before it is over, which the scheduler may not have heard.
+pub fn Scheduler.hear_leases(edit self, leases: [Lease]) {
+  claim if leases.all(lease => lease.term <= old @terms[lease.machine]) { self == old self }
+
+  news = leases.filter(lease => lease.term > @terms[lease.machine])
+  if news.is_empty() { return }
+  for lease in news {
+    @forget(lease.machine, @terms[lease.machine])
+    @terms[lease.machine] = lease.term
+    @hosts[lease.machine] = Host { line: Link(:scheduler, lease) }
+  }
+
+  var unsorted = replace(edit @hosts, Map())
+  for id in @by_price {
+    if unsorted.swap_remove(id) is some(host) { @hosts[id] = host }
+  }
 }
 
 fn after(take room: Room, orders: [Order]) -> Room {

@@ -2,21 +2,27 @@ import ./machine { Machine, Request }
 import ./rooms { Slot }
 import ./samples { contents, job, room }
 
+// Ticks once over a perfect network, and returns what the autoscaler is told.
+fn Scheduler.exchange(edit self, edit hosts: List<Machine>, now: Duration) -> Demand {
+  var out = Outbox {}
+  @tick(now, edit out)
+  :demand(told) = out.messages.remove(0) else panic("the demand comes first")
+  while not out.messages.is_empty() {
+    :request(id, request) = out.messages.remove(0) else continue
+    reply = hosts[id].handle(request) else panic("a new request is answered")
+    @hear(reply, now, edit out)
+  }
+
+  told
+}
+
 // What these machines hold once the scheduler has placed the jobs, over a perfect network.
 fn after_placing(machines: [(Price, Room)], jobs: [SharedJob]) -> List<Text> {
   var scheduler = Scheduler(machines.map(each => each.0))
   var hosts = List.filled_by(machines.size, id => Machine(id, machines[id].1))
   for each in jobs { scheduler.submit(each) }
 
-  for now in [0s, 1s] {
-    var out = Outbox {}
-    scheduler.tick(now, edit out)
-    while not out.messages.is_empty() {
-      :request(id, request) = out.messages.remove(0) else continue
-      reply = hosts[id].handle(request) else panic("a new request is answered")
-      scheduler.hear(reply, now, edit out)
-    }
-  }
+  for now in [0s, 1s] { _ = scheduler.exchange(edit hosts, now) }
 
   hosts.map(host => contents(host.status.room))
 }
@@ -37,4 +43,40 @@ test "a new job takes reserved room only if there's no other" {
   machines: List<(Price, Room)> = [(1, reserved(4)), (2, room(4))]
   expect after_placing(machines, [job("a", 3)]) == ["moving?", "a"]
   expect after_placing(machines, [job("a", 3), job("b", 3)]) == ["b", "a"]
+}
+
+test "the autoscaler is told which jobs have no machine, oldest first, and where the others went" {
+  var scheduler = Scheduler([1], can_grow: true), hosts: List<Machine> = [Machine(0, room(4))]
+  _ = scheduler.exchange(edit hosts, 0s)
+
+  // The machine has filled up since then, so it refuses the first job.
+  (first, second, third) = (job("first", 3), job("second", 3), job("third", 1))
+  _ = hosts[0].handle(Request { caller: :autoscaler, serial: 1, order: :place(job("other", 2)) })
+  for each in [first, second, third] { scheduler.submit(each) }
+
+  told = scheduler.exchange(edit hosts, 1s)
+  expect told.unassigned == [second] and told.placements.map(each => each.job) == [first, third]
+  later = scheduler.exchange(edit hosts, 2s)
+  expect later.unassigned == [first, second] and later.placements.map(each => each.job) == [third]
+  expect scheduler.exchange(edit hosts, 71s).placements == []
+}
+
+test "a machine that's rented again takes its place by price, whatever is heard of its last rental" {
+  var scheduler = Scheduler([1, 2])
+  var hosts: List<Machine> = [Machine(0, room(4), 1), Machine(1, room(4))]
+  if each(true, false) { scheduler.forget(0, 0) }
+  scheduler.hear_leases([Lease { machine: 0, term: 1 }])
+  scheduler.forget(0, 0)
+  scheduler.submit(job("a", 1))
+  for now in [0s, 1s] { _ = scheduler.exchange(edit hosts, now) }
+
+  expect hosts.map(host => contents(host.status.room)) == ["a", ""]
+}
+
+test "late news of a rental that's over doesn't bring its machine back" {
+  var scheduler = Scheduler([1])
+  scheduler.hear_leases([Lease { machine: 0, term: 1 }])
+  scheduler.forget(0, 1)
+  scheduler.hear_leases([Lease { machine: 0, term: 1 }])
+  expect scheduler.hosts.is_empty()
 }

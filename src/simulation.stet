@@ -34,7 +34,7 @@ pub fn Simulation.new(take cluster: Scenario, faults: Faults) -> Simulation {
     network: Network(faults, cluster.outages),
     machines: List.filled_by(cluster.machines.size, id => Machine(id, cluster.machines[id].room)),
     autoscaler: Autoscaler(prices),
-    scheduler: Scheduler(prices),
+    scheduler: Scheduler(prices, cluster.machines.any(rental => rental.startup is not none)),
     provider: Provider(cluster.machines.map(rental => rental.startup)),
     scenario: cluster,
   }
@@ -95,6 +95,7 @@ fn Simulation.deliver(edit self, message: Message, edit out: Outbox) {
     :gone(:autoscaler, id, term) => @autoscaler.forget(id, term)
     :demand(demand) => @autoscaler.hear_demand(demand)
     :reply(:scheduler, reply) => @scheduler.hear(reply, @now, edit out)
+    :leases(leases) => @scheduler.hear_leases(leases)
     :gone(:scheduler, id, term) => @scheduler.forget(id, term)
   }
 }

@@ -1,13 +1,18 @@
 // The rules that the autoscaler follows. It knows the prices, and learns all else from messages.
 // It works in rounds: it makes a plan, runs that plan's drains side by side, and plans again when
 // none of them is still underway.
+part growing
+
 import ./drain { Command, Drain, Setback }
 import ./events { Outbox }
 import ./jobs { SharedJob }
-import ./link { Link, poll_after }
+import ./link { Link, patience, poll_after }
 import ./machine { Lease, MachineId, Reply, Term }
-import ./messages { Demand }
+import ./messages { Demand, Placement }
 import ./planner { Price, Site, plan }
+import ./provider { Ask }
+import ./renting { Pool, Prospect }
+import ./rooms { Room, Slot }
 
 pub type Autoscaler {
   prices: List<Price>,
@@ -16,12 +21,21 @@ pub type Autoscaler {
   demand: Demand? = none,  // The latest that it has heard from the scheduler.
   next_round_at: Duration = 0s,
   exhausted: List<Site> = [],  // The last cluster in which it found nothing to empty.
+
+  offers: Map<MachineId, Offer>,
+  released: Map<MachineId, Term> = Map(),  // The offers that it can take up, and their last terms.
+  asked: List<Ask> = [],  // Each is kept until its machine answers, or is given up on.
+  next_rentals_at: Duration = 0s,
+  considered: List<SharedJob> = [],  // The last jobs that it chose rentals for.
 }
 
-pub fn Autoscaler.new(take prices: List<Price>) -> Autoscaler {
+pub fn Autoscaler.new(
+  take prices: List<Price>,
+  take offers: Map<MachineId, Offer> = Map(),
+) -> Autoscaler {
   links =
     Map.of_pairs(List.filled_by(prices.size, id => (id, Link(:autoscaler, Lease { machine: id }))))
-  Autoscaler { prices, links }
+  Autoscaler { prices, links, offers }
 }
 
 // Called once a second.
@@ -35,6 +49,7 @@ pub fn Autoscaler.tick(edit self, now: Duration, edit out: Outbox) {
     if each.stage is :releasing(confirmation) { out.messages.push(:release(confirmation)) }
   }
 
+  @grow(now, edit out)
   for at in 0..@links.size { @transmit(@links.key_at(at), now, edit out) }
 }
 
@@ -42,6 +57,8 @@ pub fn Autoscaler.hear(edit self, reply: Reply, now: Duration, edit out: Outbox)
   from = reply.status.machine
   edit line = @links.get(from) else return
   order = line.receive(reply, now) else return
+  if reply.serial == 1 { @asked.retain(ask => ask.machine != from) }
+
   for at in 0..@drains.size {
     was_underway = @drains[at].is_underway()
     commands = @drains[at].hear(order, reply, now)
@@ -76,6 +93,10 @@ pub fn Autoscaler.forget(edit self, id: MachineId, term: Term) {
   if @links.get(id)?.lease.term != term { return }
   @links.swap_remove(id)
   @drains.retain(each => each.source != id)
+  if @offers.has(id) {
+    @released[id] = term
+    @next_rentals_at = 0s
+  }
 }
 
 // Backs a drain out if something other than its own answers calls for that, or else lets it go on.
@@ -109,11 +130,15 @@ pub fn Autoscaler.waiting_job_for(self, id: MachineId) -> SharedJob? {
   (try @demand).waiting.first_where(job => room.fits(job))
 }
 
-// A silent machine doesn't hold up the next round. It's left out of it.
+// A silent or starting machine doesn't hold up the next round. It's left out of it.
 fn Autoscaler.is_between_rounds(self, now: Duration) -> Bool {
   @demand is not none
     and not @drains.any(each => each.is_underway())
-    and @links.all((_, line) => line.is_settled() or line.is_silent(now))
+    and @links.all(
+      (_, line) => line.is_settled()
+        or line.is_silent(now)
+        or (line.lease.term > 0 and line.status is none)
+    )
 }
 
 fn Autoscaler.begin_round(edit self, now: Duration, edit out: Outbox) {

@@ -108,6 +108,8 @@ test "each exit code" with scenarios {
     expect run_command("--for 1m", input: `{"machines": []}`).exit_code == 0
     expect run_command("", input: crowded.replace(`"on": "c"`, `"on": "d"`))
       == CommandResult { exit_code: 1, stderr: "shrink: job stray is on d, which is no machine\n" }
+    refused = run_command("--final", input: sizes.replace(`"2m"`, `"soon"`))
+    expect refused.exit_code == 1 and refused.stdout == "" and refused.stderr.contains("startup")
     expect run_command("x")
       == CommandResult { exit_code: 2, stderr: "shrink: \"x\": no such file or folder\n" }
     expect run_command("night.json {each("--loss 101", "--delay 0s", "--for=-1s")}").exit_code == 2
@@ -120,4 +122,120 @@ test "a reader that goes away ends the tool with 141" with scenarios {
     process.close_output()
     expect process.wait_for_exit(1m) == 141
   })
+}
+
+fn expect_final(input: Str, options: Str, lines: [Str]) {
+  with_tool(() => {
+    expect run_command("--final {options} --seed {each(1..=3)}", input: input)
+      == CommandResult { stdout: lines.join("\n") + "\n" }
+  })
+}
+
+const sizes = `
+  {"machines": [
+    {"name": "base", "price": 0.1, "cpu": 2, "memory": 16},
+    {"name": "big", "price": 0.8, "cpu": 8, "memory": 16, "startup": "2m"},
+    {"name": "small", "price": 0.2, "cpu": 4, "memory": 16, "startup": "2m"},
+    {"name": "twin", "price": 0.2, "cpu": 4, "memory": 16, "startup": "2m"},
+    {"name": "tiny", "price": 0.05, "cpu": 1, "memory": 16, "startup": "2m"}],
+   "jobs": [
+    {"name": "db", "cpu": 2, "memory": 1, "on": "base", "pinned": true},
+    {"name": "web", "cpu": 3, "memory": 1, "arrives": "10m"}]}
+  `
+
+test "a waiting job rents the cheapest machine that it fits, which then starts up" with scenarios {
+  expect_final(sizes, "--for 30m", [
+    "base runs db", "big is released", "small runs web", "twin is released", "tiny is released",
+    "Rented again: 1",
+  ])
+  expect_final(sizes, "--for 11m", [
+    "base runs db",
+    "big is released",
+    "small is starting up",
+    "twin is released",
+    "tiny is released",
+    "Rented again: 1",
+    "Never ran: web",
+  ])
+}
+
+const burst = `
+  {"machines": [
+    {"name": "large", "price": 0.8, "cpu": 16, "memory": 16, "startup": "1m"},
+    {"name": "mid", "price": 0.3, "cpu": 4, "memory": 16, "startup": "3m"},
+    {"name": "small", "price": 0.2, "cpu": 4, "memory": 16, "startup": "1m"}],
+   "jobs": [
+    {"name": "web-1", "cpu": 2, "memory": 1, "group": "web", "apart_from": ["web"],
+     "arrives": "10m"},
+    {"name": "web-2", "cpu": 2, "memory": 1, "group": "web", "apart_from": ["web"],
+     "arrives": "10m"},
+    {"name": "mail", "cpu": 2, "memory": 1, "arrives": "10m"}]}
+  `
+
+test "a burst rents all that it needs at once" with scenarios {
+  expect_final(burst, "--for 14m --loss 0 --duplicates 0", [
+    "large is released",
+    "mid runs web-2",
+    "small runs web-1, mail",
+    "Rented again: 2",
+  ])
+}
+
+const twice = `
+  {"machines": [
+    {"name": "plain", "price": 0.1, "cpu": 8, "memory": 16, "startup": "1m"},
+    {"name": "gpu", "price": 2.5, "cpu": 8, "memory": 16, "labels": ["gpu"], "startup": "3m"}],
+   "jobs": [
+    {"name": "train-1", "cpu": 4, "memory": 1, "needs": ["gpu"], "arrives": "20m", "ends": "50m"},
+    {"name": "train-2", "cpu": 4, "memory": 1, "needs": ["gpu"], "arrives": "80m"}]}
+  `
+
+test "a machine is rented as often as it is needed, on a bad network" with scenarios {
+  expect_final(twice, "--for 2h --loss 30 --duplicates 60 --delay 5s", [
+    "plain is released", "gpu runs train-2", "Rented again: 2",
+  ])
+}
+
+const deadline = `
+  {"machines": [
+    {"name": "old", "price": 0.05, "cpu": 4, "memory": 16},
+    {"name": "slow", "price": 0.1, "cpu": 4, "memory": 16, "startup": "30m"},
+    {"name": "quick", "price": 0.4, "cpu": 4, "memory": 16, "startup": "1m"}],
+   "jobs": [
+    {"name": "huge", "cpu": 99, "memory": 1, "arrives": "9m"},
+    {"name": "report", "cpu": 2, "memory": 1, "arrives": "10m", "ends": "30m"}]}
+  `
+
+test "a job rents no machine that it can't use, or that would be too late" with scenarios {
+  expect_final(deadline, "--for 20m", [
+    "old is released", "slow is released", "quick runs report", "Rented again: 1",
+    "Never ran: huge",
+  ])
+}
+
+const dud = `
+  {"machines": [
+    {"name": "cheap", "price": 0.1, "cpu": 4, "memory": 16,
+     "outages": [{"from": "5m"}], "startup": "1m"},
+    {"name": "dear", "price": 0.4, "cpu": 4, "memory": 16, "startup": "1m"}],
+   "jobs": [
+    {"name": "web", "cpu": 2, "memory": 1, "arrives": "10m"}]}
+  `
+
+test "a job stops counting on a machine that never answers" with scenarios {
+  expect_final(dud, "--for 30m", ["cheap runs no job", "dear runs web", "Rented again: 2"])
+}
+
+const passing = `
+  {"machines": [
+    {"name": "base", "price": 0.1, "cpu": 4, "memory": 16},
+    {"name": "extra", "price": 0.4, "cpu": 4, "memory": 16, "startup": "0s"}],
+   "jobs": [
+    {"name": "web", "cpu": 2, "memory": 1, "arrives": "10m"},
+    {"name": "db", "cpu": 2, "memory": 1, "on": "base", "pinned": true},
+    {"name": "batch", "cpu": 2, "memory": 1, "on": "base", "pinned": true, "ends": "30m"}]}
+  `
+
+test "a machine goes again when it isn't needed" with scenarios {
+  expect_final(passing, "--for 1h", ["base runs web, db", "extra is released", "Rented again: 1"])
 }

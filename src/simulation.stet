@@ -1,5 +1,5 @@
 // Runs the nodes against each other on a simulated network and clock.
-import ./autoscaler { Autoscaler }
+import ./autoscaler { Autoscaler, Offer }
 import ./events { Event, Outbox }
 import ./machine { Confirmation, Machine, MachineId, Request }
 import ./messages { Message }
@@ -30,11 +30,18 @@ pub type Simulation {
 
 pub fn Simulation.new(take cluster: Scenario, faults: Faults) -> Simulation {
   prices = cluster.machines.map(rental => rental.price)
+  var offers = Map<MachineId, Offer>()
+  for id, rental in cluster.machines {
+    if rental.startup is some(startup) {
+      offers[id] = Offer { empty: rental.room.emptied(), startup }
+    }
+  }
+
   Simulation {
     network: Network(faults, cluster.outages),
     machines: List.filled_by(cluster.machines.size, id => Machine(id, cluster.machines[id].room)),
-    autoscaler: Autoscaler(prices),
-    scheduler: Scheduler(prices, cluster.machines.any(rental => rental.startup is not none)),
+    autoscaler: Autoscaler(prices, offers),
+    scheduler: Scheduler(prices, can_grow: not offers.is_empty()),
     provider: Provider(cluster.machines.map(rental => rental.startup)),
     scenario: cluster,
   }
@@ -90,7 +97,7 @@ fn Simulation.deliver(edit self, message: Message, edit out: Outbox) {
     :request(id, request) => @serve(id, request, edit out)
     :release(confirmation) => @release(confirmation, edit out)
     :rent(ask) => @rent(ask, edit out)
-    :rented(_) => {}  // The autoscaler doesn't ask yet.
+    :rented(lease) => @autoscaler.hear_lease(lease)
     :reply(:autoscaler, reply) => @autoscaler.hear(reply, @now, edit out)
     :gone(:autoscaler, id, term) => @autoscaler.forget(id, term)
     :demand(demand) => @autoscaler.hear_demand(demand)

@@ -589,6 +589,7 @@ fn rented_by_hand(take outages: List<Outage> = []) -> Simulation {
   setting.machines[0].price = 36
   setting.machines[0].startup = 1m
   var world = Simulation(setting, calm)
+  world.autoscaler = Autoscaler([36])  // It's told of no offers, so it leaves the machine alone.
   world.run(100s)
   world.network.send(:rent(Ask { machine: 0, term: 1, job: "web" }), 100s)
   world

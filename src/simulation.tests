@@ -636,3 +636,57 @@ test "the report names a machine that's starting up, even if it's cut off" {
   expect text.contains("  web  it would fit on m0, which is starting up\n")
   expect not text.contains("Released:") and not text.contains("Longest wait")
 }
+
+fn with_startups(take setting: Scenario, startup: Duration) -> Scenario {
+  for edit rental in setting.machines { rental.startup = startup }
+
+  setting
+}
+
+test "a job counts on a machine that's being drained, and rents nothing" {
+  rooms: List<Room> = [room(4), room(4, [job("a", 1, is_pinned: true, ends: 1m)])]
+
+  // Machine 1 is found empty and closed at 1:01, and would be released a second later.
+  arrivals: List<Arrival> = [Arrival { at: 1s * each(60..75), job: job("new", 4) }]
+  var world = Simulation(with_startups(cluster(rooms, arrivals), 1m), calm)
+  world.run_checked(5m)
+  expect world.contents() == ["gone", "new"]
+
+  releases = world.log.count(entry => entry.event == :released(1))
+  expect world.provider.renewals.size == releases
+  if arrivals[0].at <= 61s { expect releases == 0 }
+}
+
+test "a job that was sent to a machine which then fell silent rents nothing" {
+  // The job has to wait for machine 1, which is cut off at about the time that it's ready.
+  arrivals: List<Arrival> = [Arrival { at: 1m, job: job("new", 4) }]
+  from = 1s * each(121..=124) + 1ms * each(0..=3)
+  setting = cluster([room(4), room(4)], arrivals, [Outage { machine: 1, from, until: none }])
+  var world = Simulation(with_startups(setting, 1m), calm)
+  world.run_checked(10m)
+
+  // It's ready at 2:01.001, answers at 2:02.001, and is sent the job at 2:03.
+  expect world.contents()
+    == if from <= 122002ms {
+      ["new", ""]
+    } else if from <= 123001ms {
+      ["gone", ""]
+    } else {
+      ["gone", "new"]
+    }
+}
+
+test "a machine that's starting up isn't drained or filled, and holds up no other drain" {
+  rooms: List<Room> = [
+    room(4, [job("a", 1, is_pinned: true, ends: 2m)]),
+    room(4, [job("b", 1)], ["ssd"]),
+    room(8, labels: ["gpu"]),
+  ]
+  arrivals: List<Arrival> = [Arrival { at: 1m, job: job("train", 1, needs: ["gpu"]) }]
+  var setting = with_startups(cluster(rooms, arrivals), 10m)
+  setting.machines[1].price = 0
+  var world = Simulation(setting, calm)
+  world.run_checked(5m)
+  expect world.contents() == ["gone", "b", ""] and world.provider.is_starting(2, 5m)
+  expect not world.machines[2].status.is_closed
+}

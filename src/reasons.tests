@@ -10,6 +10,7 @@ import ./witness { Witness, is_over }
 pub fn is_why_kept(world: Simulation, seen: Witness, id: MachineId, remark: Str) -> Bool {
   running = seen.running[id]
   runs = if running.is_empty() { "no job" } else { running.map(job => "{job.name}").join(", ") }
+  if seen.starting.has(id) { return remark == "it's starting up" }
   if is_cut_off(world, id) { return remark == "it can't be reached, and runs {runs}" }
   if is_draining(world, id) or has_room_reserved(world, seen, id) {
     return remark == "its drain is unfinished, and it runs {runs}"
@@ -17,6 +18,7 @@ pub fn is_why_kept(world: Simulation, seen: Witness, id: MachineId, remark: Str)
 
   others = seen.rented.filter(other => other != id)
   open = others
+    .filter(other => not seen.starting.has(other))
     .filter(other => not is_cut_off(world, other) and not is_draining(world, other))
     .map(other => room_of(world, other))
   (subject, some(rest)) = remark.cut(' ') else return false
@@ -56,13 +58,20 @@ pub fn is_why_never_ran(world: Simulation, seen: Witness, job: SharedJob, remark
   }
 
   has_place = seen.rented.any(
-    id => not is_cut_off(world, id)
+    id => not seen.starting.has(id)
+      and not is_cut_off(world, id)
       and not is_draining(world, id)
       and may_run_together(room_of(world, id), seen.running[id] + [job])
   )
 
   if has_place {
     return remark == "it would fit, but hasn't reached a machine"
+  }
+
+  for id in seen.rented {
+    if seen.starting.has(id) and may_run_together(room_of(world, id), [job]) {
+      return remark == "it would fit on m{id}, which is starting up"
+    }
   }
 
   are_refusals(world, seen, seen.rented, job, remark)
@@ -110,6 +119,7 @@ fn is_refusal(
   }
 
   match refusal {
+    "is starting up" => seen.starting.has(id)
     "can't be reached" => is_cut_off(world, id)
     "is being drained" => is_draining(world, id)
     "still has a copy of it" => running.has(job)
@@ -133,8 +143,9 @@ fn is_cut_off(world: Simulation, id: MachineId) -> Bool {
 fn is_draining(world: Simulation, id: MachineId) -> Bool {
   begun = world.log.count(entry => entry.event is :drain_began(plan) and plan.source == id)
   backed_out = world.log.count(entry => entry.event is :backed_out(source, _) and source == id)
+  released = world.log.count(entry => entry.event == :released(id))
   world.machines[id].status.is_closed
-    or begun > backed_out
+    or begun > backed_out + released
     or world.autoscaler.drains.any(each => each.source == id and each.stage is :unsure(_))
 }
 

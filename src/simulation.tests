@@ -1,7 +1,7 @@
 // Whole runs, with the rules in NOTES.md checked against the real machines after every step.
 import random
 import ./audit { expect_true_report }
-import ./jobs { SharedJob }
+import ./jobs { Job, SharedJob }
 import ./model { can_all_move, may_run_together }
 import ./network { Delay, Outage, Percent }
 import ./outcome
@@ -117,7 +117,8 @@ fn Simulation.expect_at_rest(self) {
       or not can_all_move(status.room.jobs(), others)
   }
 
-  // A job that would fit is running, except that one may be on its way to each cut-off machine.
+  // A job that would fit, or could rent a machine, is running, except that one may be on its way to
+  // each cut-off machine.
   var stranded_count = 0
   for arrival in @scenario.arrivals {
     job_name = arrival.job.name
@@ -125,14 +126,24 @@ fn Simulation.expect_at_rest(self) {
     expect placements <= 1
     if placements == 0
         and not arrival.job.has_ended(@now)
-        and reachable.any(
-          status => may_run_together(status.room, status.room.jobs() + [arrival.job])
-        ) {
+        and (@could_rent_for(arrival.job)
+          or reachable.any(
+            status => may_run_together(status.room, status.room.jobs() + [arrival.job])
+          )) {
       stranded_count += 1
     }
   }
 
   expect stranded_count <= cut_off.size
+}
+
+fn Simulation.could_rent_for(self, waiting: SharedJob) -> Bool {
+  @provider.released_at.any((id, _) => {
+    rental = @scenario.machines[id]
+    rental.startup is some(startup)
+      and not is_over(waiting, @now + startup)
+      and may_run_together(rental.room, [waiting])
+  })
 }
 
 test "machines are emptied together, but never onto the same spare room" {
@@ -689,4 +700,68 @@ test "a machine that's starting up isn't drained or filled, and holds up no othe
   world.run_checked(5m)
   expect world.contents() == ["gone", "b", ""] and world.provider.is_starting(2, 5m)
   expect not world.machines[2].status.is_closed
+}
+
+// Most machines can be rented again, and jobs come and go for long enough that some are, twice
+// over.
+fn growing_cluster(edit rng: random.Rng) -> Scenario {
+  var rooms = random_rooms(edit rng, rng.between(2, 5))
+  for edit space in rooms {
+    if rng.chance(0.6) { space = space.emptied() }
+  }
+
+  outages = List.filled_by(rng.below(3), _ => {
+    from = 1ms * rng.below(240_000)
+    until: Duration? = if rng.chance(0.3) { none } else { from + 1s * rng.between(1, 150) }
+    Outage { machine: rng.below(rooms.size), from, until }
+  })
+
+  arrivals = List.filled_by(rng.between(1, 10), number => {
+    at = 30s * rng.between(1, 8) + random_time(edit rng, 5s)
+    drawn = random_job(edit rng, "new{number}", ["new0", "new1"], at)
+    ends: Duration? = if rng.chance(0.7) { at + 1s * rng.between(1, 90) } else { none }
+    Arrival { at, job: Frozen.of(Job { ..drawn, ends }) }
+  })
+
+  var made = cluster(rooms, arrivals.sorted_by(arrival => arrival.at), outages)
+  for edit rental in made.machines {
+    rental.price = Dollars.units(12_345 * rng.below(9))
+    if rng.chance(0.85) { rental.startup = random_time(edit rng, 40s) * rng.below(2) }
+  }
+
+  made
+}
+
+test "a cluster that can grow keeps the rules through a storm, and no job is left waiting" (
+  seed: u32,
+) {
+  set_time_limit(120s)
+  var rng = random.new(seed)
+  var world = Simulation(growing_cluster(edit rng), stormy(seed))
+  world.run_checked(20m)
+  world.expect_at_rest()
+}
+
+test "a cluster that can grow keeps the rules on any network, and recovers when it's mended" (
+  seed: u32,
+) {
+  set_time_limit(120s)
+  var rng = random.new(seed)
+  var world = Simulation(growing_cluster(edit rng), random_faults(edit rng))
+  world.run_checked(1s * rng.below(480))
+  world.network = Network(calm, [])
+  world.run_checked(15m)
+  world.expect_at_rest()
+}
+
+test "wherever a run that rents machines is cut short, the report says what really happened" (
+  seed: u32,
+) {
+  set_time_limit(120s)
+  var rng = random.new(seed)
+  var world = Simulation(growing_cluster(edit rng), random_faults(edit rng))
+  var seen = Witness(world)
+  while world.now < 6m {
+    world.run_audited(edit seen, world.now + 1ms * rng.below(20_000))
+  }
 }

@@ -5,10 +5,12 @@ import ./machine { MachineId }
 import ./simulation { Entry, Simulation }
 
 pub data Witness {
-  history: List<Entry> = [],  // Each time that a job was placed or moved, or a machine released.
+  // Each time that a job was placed or moved, or a machine came or went.
+  history: List<Entry> = [],
   running: List<List<SharedJob>>,  // On each machine.
   ever_ran: List<SharedJob>,
   rented: List<MachineId>,
+  starting: Map<MachineId, Duration> = Map(),  // When each will be ready.
   now: Duration = 0s,
   billed: i128 = 0,  // In hundredths of a cent an hour, times milliseconds.
 }
@@ -27,6 +29,24 @@ pub fn is_over(job: SharedJob, now: Duration) -> Bool { job.ends is some(end) an
 pub fn Witness.look(edit self, world: Simulation) {
   @billed += i128(@hourly_cost(world)) * (world.now - @now).ms()
   @now = world.now
+  for id, rental in world.scenario.machines {
+    if @rented.has(id) or world.provider.released_at.has(id) { continue }
+
+    // An onlooker can't tell which job it's for.
+    @history.push(Entry { at: @now, event: :rented(id, "") })
+    @starting[id] = @now + (rental.startup else panic("it can't be rented without a start-up time"))
+    @rented = (@rented + [id]).sorted()
+  }
+
+  for id, at in copy @starting {
+    slots = world.machines[id].status.room.slots
+    expect slots.is_empty() and not world.machines[id].status.is_closed
+    if at <= @now {
+      @history.push(Entry { at, event: :ready(id) })
+      @starting.swap_remove(id)
+    }
+  }
+
   for id in copy @rented {
     slots = world.machines[id].status.room.slots
     running = slots.filter(slot => not slot.is_reserved and not is_over(slot.job, @now))

@@ -1,6 +1,8 @@
-// A slow, plain account of where jobs may run, written from SPEC.md. It calls none of the program.
+// A slow, plain account of where jobs may run, written from SPEC.md and the ticket on renting. It
+// calls none of the program.
 import ./jobs { SharedJob }
 import ./rooms { Room }
+import ./scenario { Rental }
 
 pub fn may_run_together(host: Room, together: [SharedJob]) -> Bool {
   for i, job in together {
@@ -30,4 +32,27 @@ fn can_add(moving: [SharedJob], hosts: [Room], held: [List<SharedJob>]) -> Bool 
   }
 
   false
+}
+
+// What a burst of jobs rents now, as pairs of a machine and a job. The machines that hold jobs are
+// rented, and the rest are released.
+pub fn rentals_for(burst: [SharedJob], machines: [Rental], now: Duration) -> List<(Int, Text)> {
+  var held = machines.map(rental => rental.room.jobs())
+  by_price = List.filled_by(machines.size, id => id).sorted_by(id => machines[id].price)
+  rented = by_price.filter(id => not held[id].is_empty())
+  var rentals = List<(Int, Text)>()
+  for job in burst {
+    in_time = by_price.filter(
+      id => machines[id].startup is some(startup) and now + startup < (job.ends else 1000h)
+    )
+
+    asked = rentals.map(rental => rental.0)
+    order = rented + asked.filter(id => in_time.has(id)) + in_time.filter(id => held[id].is_empty())
+    id = order.first_where(id => may_run_together(machines[id].room, held[id] + [job]))
+      else continue
+    if held[id].is_empty() { rentals.push((id, "{job.name}")) }
+    held[id].push(job)
+  }
+
+  rentals
 }

@@ -2,7 +2,7 @@
 import random
 import ./audit { expect_true_report }
 import ./jobs { Job, SharedJob }
-import ./model { can_all_move, may_run_together }
+import ./model { can_all_move, may_run_together, rentals_for }
 import ./network { Delay, Outage, Percent }
 import ./outcome
 import ./planner { Dollars }
@@ -764,4 +764,80 @@ test "wherever a run that rents machines is cut short, the report says what real
   while world.now < 6m {
     world.run_audited(edit seen, world.now + 1ms * rng.below(20_000))
   }
+}
+
+test "a burst rents all that it needs at once, and no more" (seed: u32) {
+  set_time_limit(120s)
+  var rng = random.new(seed)
+  var rooms = random_rooms(edit rng, rng.between(2, 8)).map(space => space.emptied())
+  for id in 0..rooms.size {
+    anchor = job("anchor{id}", rng.between(0, 4), is_pinned: true)
+    if rng.chance(0.2) { _ = rooms[id].add(Slot { job: anchor, is_reserved: false }) }
+  }
+
+  burst = List.filled_by(rng.between(1, 12), number => {
+    ends: Duration? = if rng.chance(0.3) { 6m + 2m * rng.below(3) } else { none }
+    Frozen.of(Job { ..random_job(edit rng, "new{number}", ["new0", "new1"]), ends })
+  })
+
+  var setting = cluster(rooms, burst.map(each => Arrival { at: 3m, job: each }))
+  for edit rental in setting.machines {
+    rental.price = Dollars.units(rng.between(1, 4))
+    if rng.chance(0.9) { rental.startup = 2m * rng.between(1, 3) }
+  }
+
+  var world = Simulation(setting, Faults { seed, loss: 10, duplicates: 50, max_delay: 1s })
+  for until in [3m + 20s, 5m] {
+    world.run_checked(until)
+    expect world.provider.renewals.map(each => (each.machine, each.job)).sorted()
+      == rentals_for(burst, setting.machines, 3m).sorted()
+  }
+}
+
+// The rental that a message belongs to.
+fn rental_of(message: Message) -> (MachineId, Int)? {
+  match message {
+    :request(id, request) => (id, request.term)
+    :reply(_, reply) => (reply.status.machine, reply.status.term)
+    :release(confirmation) => (confirmation.status.machine, confirmation.status.term)
+    :gone(_, id, term) => (id, term)
+    :rent(ask) => (ask.machine, ask.term)
+    :rented(lease) | :leases([lease]) => (lease.machine, lease.term)
+    :demand(_) | :leases(_) => none
+  }
+}
+
+// The world after it has been given again each of these messages whose rental is over.
+fn Simulation.after_replaying(take self, messages: [Message]) -> Simulation {
+  var out = Outbox {}
+  for message in messages {
+    (id, term) = rental_of(message) else continue
+    if term <= @provider.leases[id].term and not @provider.is_current(id, term) {
+      @deliver(message, edit out)
+    }
+  }
+
+  self
+}
+
+test "no message from a rental that's over changes anything, however late it comes" (seed: u32) {
+  set_time_limit(120s)
+  var rng = random.new(seed)
+  var world = Simulation(Scenario { ..growing_cluster(edit rng), outages: [] }, stormy(seed))
+  var delivered = List<Message>()
+  for minute in 1..=7 {
+    loop {
+      var network = copy world.network
+      if network.receive(world.next_tick_at) is some(next) { delivered.push(next.message) }
+      if not world.step(1m * minute) { break }
+    }
+
+    replayed = world.after_replaying(delivered)
+    expect replayed.machines == world.machines and replayed.provider == world.provider
+  }
+
+  // Until they've heard that a rental is over, a late message may still be news to these two.
+  world.run(20m)
+  last = world.after_replaying(delivered)
+  expect last.autoscaler == world.autoscaler and last.scheduler == world.scheduler
 }

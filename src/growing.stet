@@ -51,7 +51,7 @@ fn Autoscaler.choose_rentals(edit self, now: Duration) {
     released: @released.map((id, _) => @if_rented(id, now)),
   }
 
-  for job in @considered {
+  for job in pool.without_hopeless(@considered) {
     if running.has(job.name) { continue }
     :rents(id) = pool.choose(job) else continue
     last_term = @released.swap_remove(id) else panic("a pool rents each released machine once")

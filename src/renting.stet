@@ -81,6 +81,35 @@ pub fn Pool.choose(edit self, job: SharedJob) -> Choice {
   :rents(id)
 }
 
+// The most of each that any one machine has free.
+data Limits { cpu: Int = -1, memory: Int = -1 }
+
+// Thousands of jobs may be waiting for room that no machine has. This quickly leaves out most such
+// jobs, and keeps the order of the rest.
+pub fn Pool.without_hopeless(self, jobs: [SharedJob]) -> List<SharedJob> {
+  var known = Map<List<Text>, Limits>(), kept = List<SharedJob>()
+  for job in jobs {
+    most = known.get_or_insert_by(
+      job.needs,
+      () => Limits {}.widened(@coming, job.needs).widened(@released, job.needs),
+    )
+    if job.cpu <= most.cpu and job.memory <= most.memory { kept.push(job) }
+  }
+
+  kept
+}
+
+// Takes in the machines that have these labels.
+fn Limits.widened(take self, prospects: [Prospect], needs: [Text]) -> Limits {
+  for each in prospects {
+    if not needs.all(label => each.room.labels.has(label)) { continue }
+    @cpu = max(@cpu, each.room.free_cpu)
+    @memory = max(@memory, each.room.free_memory)
+  }
+
+  self
+}
+
 // Returns its position.
 fn cheapest(prospects: [Prospect], job: SharedJob) -> Int? {
   var best: Int? = none

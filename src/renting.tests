@@ -1,4 +1,5 @@
-import ./samples { job, room }
+import random
+import ./samples { job, random_job, random_rooms, room }
 
 fn prospect(
   machine: MachineId,
@@ -41,4 +42,17 @@ test "a job neither rents nor counts on a machine that wouldn't be ready before 
 
   expect choices(pool, [job("a", 1, ends: 10m), job("b", 1, ends: 20m), job("c", 1, ends: 31m)])
     == [:waits, :rents(2), :counts_on(0)]
+}
+
+test "a job that's left out as hopeless would have had to wait" (seed: u32) {
+  var rng = random.new(seed)
+  pool = Pool {
+    coming: random_rooms(edit rng, rng.below(3)).map(space => prospect(0, 1, space)),
+    released: random_rooms(edit rng, rng.below(2)).map(space => prospect(1, 1, space)),
+  }
+
+  jobs = List.filled_by(8, at => random_job(edit rng, "j{at}"))
+  kept = pool.without_hopeless(jobs)
+  expect kept == jobs.filter(each => kept.has(each))
+  expect jobs.all(each => kept.has(each) or choices(pool, [each]) == [:waits])
 }

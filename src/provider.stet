@@ -20,8 +20,6 @@ pub fn Provider.new(take startups: List<Duration?>) -> Provider {
 
 // True if this very rental is still going. No other's messages may reach the machine.
 pub fn Provider.is_current(self, id: MachineId, term: Term) -> Bool {
-  claim result == (term == @leases[id].term and not @released_at.has(id))
-
   term == @leases[id].term and not @released_at.has(id)
 }
 

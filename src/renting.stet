@@ -32,6 +32,15 @@ spec fn has_taken(before: Prospect, after: Prospect, job: SharedJob) -> Bool {
     and after.room.slots == before.room.slots + [Slot { job, is_reserved: false }]
 }
 
+// None of the others that could run the job is cheaper, or as cheap and listed earlier.
+spec fn is_best(chosen: Prospect, others: [Prospect], job: SharedJob) -> Bool {
+  every other in others {
+    not can_run(other, job)
+      or chosen.price < other.price
+      or (chosen.price == other.price and chosen.machine <= other.machine)
+  }
+}
+
 // Finds room for the next waiting job, beside the jobs that have chosen before it.
 pub fn Pool.choose(edit self, job: SharedJob) -> Choice {
   spec coming = old @coming
@@ -60,11 +69,7 @@ pub fn Pool.choose(edit self, job: SharedJob) -> Choice {
         and @coming.size == coming.size + 1
         and @coming[..coming.size] == coming
         and has_taken(released[at], @coming[coming.size], job)
-        and every other in released {
-          not can_run(other, job)
-            or released[at].price < other.price
-            or (released[at].price == other.price and id <= other.machine)
-        }
+        and is_best(released[at], released, job)
     }
   }
 
@@ -110,10 +115,24 @@ fn Limits.widened(take self, prospects: [Prospect], needs: [Text]) -> Limits {
   self
 }
 
+spec fn is_cheapest(found: Int?, prospects: [Prospect], job: SharedJob) -> Bool {
+  if found is some(at) {
+    0 <= at < prospects.size
+      and can_run(prospects[at], job)
+      and is_best(prospects[at], prospects, job)
+  } else {
+    every each in prospects { not can_run(each, job) }
+  }
+}
+
 // Returns its position.
 fn cheapest(prospects: [Prospect], job: SharedJob) -> Int? {
+  claim is_cheapest(result, prospects, job)
+
   var best: Int? = none
   for at, each in prospects {
+    invariant is_cheapest(best, prospects[..at], job)
+
     if not each.suits(job) { continue }
     if best is some(rival) and not each.is_cheaper_than(prospects[rival]) { continue }
     best = at

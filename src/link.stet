@@ -62,7 +62,7 @@ pub fn Link.receive(edit self, reply: Reply, now: Duration) -> Order? {
   @answered_count += 1
   @answered_at = now
   @attempt = none
-  @status = reply.status
+  if @status != reply.status { @status = reply.status }  // Comparing is quicker than copying.
   @unanswered.remove(0)
 }
 

@@ -50,7 +50,8 @@
 - Only the jobs of machines that are being emptied are moved. Others aren't shuffled to make room.
 - A machine that costs nothing is never drained. Any other may go, even the last one.
 - Jobs arrive on the next whole second. Nodes repeat an unanswered order every 2 s, and poll each
-  machine 10 s after its last answer. The autoscaler plans at most every 10 s.
+  machine 10 s after its last answer. The autoscaler plans drains at most every 10 s. It chooses
+  rentals when the waiting jobs change, when a machine is released or given up on, and every 10 s.
 - A job's `ends` is a time on the clock, whether it has waited, run or moved until then.
 - A job that ends while its order is on the way isn't logged or counted as placed or moved.
 - In the report, another drain's reservation can be why a job can't move, but never why a new job
@@ -59,6 +60,8 @@
   resumes when the provider accepts a request to rent the machine again.
 - Only a machine with a `startup` is rented again. Until that time has passed, it takes no job or
   reservation, isn't drained, and holds up no other machine's drain.
+- A machine that's rented again is left out of plans until its second answer, about 10 s after it's
+  ready, since the first comes before its jobs do.
 - Waiting jobs are taken in order of arrival, then as listed. Each counts on a rented machine that
   answers, the cheapest first, or else on one that's been asked for, the earliest first. Otherwise
   it rents the cheapest released machine that it fits, the first listed on a tie.

@@ -1,8 +1,8 @@
 # shrink
 
 Simulates an autoscaler that empties a cluster's spare machines and releases them, over a network
-that loses, repeats, delays and reorders messages. It reports the money saved, and the job that
-keeps each remaining machine alive.
+that loses, repeats, delays and reorders messages. It rents machines again when new jobs have
+nowhere to run. It reports the money saved, and the job that keeps each remaining machine alive.
 
     stet build
     tmp/main examples/night.json
@@ -28,6 +28,19 @@ The first run prints this. The second shows a new job taking the room that two d
     Drains: 6 begun, 2 backed out. Jobs moved: 7.
     Messages: 72196 sent, 10756 lost, 3313 duplicated.
 
+If machines were rented again, a section "Rented again" says when and for which job, and the report
+ends with the longest that a new job waited. The saving counts only the time that machines were
+unrented, and the first line and "Released" cover those that are unrented at the end.
+
+To compare runs, `--final` prints only where things ended up, in the scenario's order:
+
+    base runs db, web
+    big is released
+    small is starting up
+    spare runs no job
+    Rented again: 1
+    Never ran: mail
+
 `--help` lists the options. The same seed gives the same run. It exits with 1 for a mistake in the
 scenario, 2 for a wrong option or a file that can't be read, and 3 if the output couldn't be written.
 
@@ -40,7 +53,8 @@ Times count from the start of the run, as in `"90s"` or `"2h30m"`.
 | `name`, `cpu`, `memory` | Required |
 | `price` | Required. Dollars an hour, to four places |
 | `labels` | What it offers, such as `["ssd"]` |
-| `outages` | When no message reaches or leaves it, as in `[{"from": "1h", "until": "2h"}]`. Without `until`, that's for good |
+| `outages` | When no message reaches or leaves it, as in `[{"from": "1h", "until": "2h"}]`. Without `until`, that's for good. They apply whenever it's rented |
+| `startup` | How long it takes to be ready when it's rented again, such as `"3m"` or `"0s"`. Without this, a release is final |
 
 | A job has | |
 |-|-|
@@ -61,13 +75,18 @@ The nodes know each other only through messages.
   every job, and starts each job there before it stops the old copy. Before its first move and
   before the release, it waits for any new jobs that are still on their way. It backs out if it
   loses a place, a waiting job needs the room, or a machine stops answering.
-- **The provider** (src/provider.stet) takes a machine back when the autoscaler says so.
+- **The autoscaler also rents** (src/growing.stet). It takes the waiting jobs in order of arrival.
+  Each counts on a machine that's rented or asked for, if one has room, and otherwise gets the
+  cheapest released machine that it fits (src/renting.stet). It tells the scheduler of each rental.
+- **The provider** (src/provider.stet) takes a machine back, or rents it out again, when the
+  autoscaler says so. A machine's rentals are numbered, and each message says which it belongs to.
 
 The planner is greedy, so it may miss the cheapest cluster. A search for places that takes too long
-gives up, and the report says so. Released machines aren't rented again. NOTES.md has the finer rules.
+gives up, and the report says so. NOTES.md has the finer rules.
 
 A night of 1,000 machines and 11,000 jobs takes about half a minute to simulate. With 25,000 jobs
-and thousands of them ending, it takes minutes, since each change calls for a new plan.
+and thousands of them ending, it takes minutes, since each change calls for a new plan. Renting
+500 machines for a burst of 5,000 jobs adds a few seconds.
 
 ## How sure it is
 The proofs are about one part at a time. That the parts add up is only tested.
@@ -108,7 +127,23 @@ The proofs are about one part at a time. That the parts add up is only tested.
   that it fits on none of those machines, that's so. If it says that the job fits but not along
   with others, only the first half is proved.
 
-**Also proved:** older news of a machine or of waiting jobs never replaces newer. Adding up prices
+**Proved of the provider,** for any requests:
+- It releases a machine exactly when the confirmation is from the rental that's still going.
+- It rents a machine exactly when that's released, has a start-up time, and the request is for its
+  next rental. So one request never rents it twice.
+- The unpaid time that it records runs from the release to the moment that it accepts, and the
+  machine is due one start-up time later. Turning those records into the saving is only tested.
+
+**Proved of one job's choice,** among the machines that it's shown:
+- It rents nothing if it can count on a machine, and it waits only if it can do neither.
+- The machine has room for it beside the jobs that chose earlier, honors every restriction, and is
+  ready before the job ends.
+- What it rents is the cheapest that will do, the first listed on a tie, and is taken off the offer.
+- Which jobs choose, in what order, and which machines they're shown are only tested.
+
+**Also proved:** the autoscaler and the scheduler ignore a reply, or word of a release, from any
+rental but the one that they know. Keeping an old rental's orders from the machine is only tested.
+Older news of a machine or of waiting jobs never replaces newer. Adding up prices
 and times into the money saved is exact, and rounds down to a cent.
 
 Most of these hold of calls that return. That none of them panics or runs forever is only tested.
@@ -124,11 +159,15 @@ Most of these hold of calls that return. That none of them panics or runs foreve
   the machines that can be reached may have no job running twice, and nothing closed or reserved.
 - That new jobs come first. Random clusters get a burst of them, and no move or release may take the
   room of one that was already waiting. A job that was sent into an outage isn't protected.
+- That the cluster grows when it should. Random clusters with start-up times get the same checks, and
+  at the end no job may be waiting that could rent a machine, unless it was sent into an outage. A
+  burst's rentals are compared with a plain model, and old rentals' messages are delivered again.
 - That no other machine could go too, and that jobs which are said not to fit together really
   don't. These are compared with trying every way, on small clusters.
 - That the report is true. Random runs are cut short at many moments, and compared with an
-  onlooker's account of the real machines: the money, the times of release, the reason for keeping
-  each machine, the jobs that never ran and why, and the log's placements, moves and releases. The
-  log's reasons for backing out are what the autoscaler believed, and are tested by example.
+  onlooker's account of the real machines: the money, the times of release and rental, the reason
+  for keeping each machine, the jobs that never ran and why, the longest wait, and the log's
+  placements, moves, releases and rentals. The log's reasons for backing out are what the autoscaler
+  believed, and are tested by example, as is `--final`.
 - Which machines the autoscaler gives the planner, when it backs a drain out, where the scheduler
   puts a new job, and reading the scenario.

@@ -130,15 +130,11 @@ pub fn Autoscaler.waiting_job_for(self, id: MachineId) -> SharedJob? {
   (try @demand).waiting.first_where(job => room.fits(job))
 }
 
-// A silent or starting machine doesn't hold up the next round. It's left out of it.
+// A machine that's silent or just rented doesn't hold up the next round. It's left out of it.
 fn Autoscaler.is_between_rounds(self, now: Duration) -> Bool {
   @demand is not none
     and not @drains.any(each => each.is_underway())
-    and @links.all(
-      (_, line) => line.is_settled()
-        or line.is_silent(now)
-        or (line.lease.term > 0 and line.status is none)
-    )
+    and @links.all((_, line) => line.is_settled() or line.is_silent(now) or line.is_just_rented())
 }
 
 fn Autoscaler.begin_round(edit self, now: Duration, edit out: Outbox) {
@@ -157,10 +153,13 @@ fn Autoscaler.begin_round(edit self, now: Duration, edit out: Outbox) {
   }
 }
 
-// Returns none if the machine is silent, or still has a drain.
+// Returns none if the machine is silent, is just rented, or still has a drain.
 fn Autoscaler.site(self, id: MachineId, now: Duration) -> Site? {
   line = try @links.get(id)
-  if line.is_silent(now) or @drains.any(each => each.source == id) { return none }
+  if line.is_silent(now) or line.is_just_rented() or @drains.any(each => each.source == id) {
+    return none
+  }
+
   Site { id, price: @prices[id], room: (try line.status).room }
 }
 

@@ -71,6 +71,9 @@ pub fn Link.is_silent(self, now: Duration) -> Bool {
   @attempt is some(attempt) and now - attempt.first >= patience
 }
 
+// A machine that's rented again first answers before its jobs can get there, so it only looks idle.
+pub fn Link.is_just_rented(self) -> Bool { @lease.term > 0 and @answered_count < 2 }
+
 // True if the status shows the effect of every order that's been given.
 pub fn Link.is_settled(self) -> Bool {
   @status is not none and @unanswered.all(order => order is :look)

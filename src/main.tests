@@ -239,3 +239,39 @@ const passing = `
 test "a machine goes again when it isn't needed" with scenarios {
   expect_final(passing, "--for 1h", ["base runs web, db", "extra is released", "Rented again: 1"])
 }
+
+const regrown = `
+  {"machines": [{"name": "a", "price": 3.6, "cpu": 1, "memory": 1, "startup": "1m"},
+                {"name": "b", "price": 1.8, "cpu": 1, "memory": 1, "startup": "1m"}],
+   "jobs": [{"name": "late", "cpu": 1, "memory": 1, "arrives": "10m"},
+            {"name": "first", "cpu": 1, "memory": 1, "arrives": "1m", "ends": "5m"},
+            {"name": "second", "cpu": 1, "memory": 1, "arrives": "1m", "ends": "6m"}]}
+  `
+
+const regrown_report = """
+  Released 1 of 2 machines, and saved $0.79 in 0:15:00.
+  The cluster cost $5.40 an hour, and now costs $1.80.
+
+  Released:
+    a  $3.60/h  at 0:05:12
+
+  Rented again:
+    a  $3.60/h  at 0:01:01 for second
+    b  $1.80/h  at 0:01:01 for first
+    b  $1.80/h  at 0:10:01 for late
+
+  Still rented:
+    b  $1.80/h  late can't move: no machine is left for it
+
+  Drains: 4 begun, 0 backed out. Jobs moved: 1.
+  Messages: 1813 sent, 0 lost, 0 duplicated.
+  Longest wait: 0:01:03, for late.
+
+  """
+
+test "a whole report with rentals, in which ties go to the first listed" with scenarios {
+  with_tool(() => {
+    expect run_command("--for 15m {perfect}", input: regrown)
+      == CommandResult { stdout: regrown_report }
+  })
+}

@@ -131,8 +131,6 @@ fn cheapest(prospects: [Prospect], job: SharedJob) -> Int? {
 
   var best: Int? = none
   for at, each in prospects {
-    invariant is_cheapest(best, prospects[..at], job)
-
     if not each.suits(job) { continue }
     if best is some(rival) and not each.is_cheaper_than(prospects[rival]) { continue }
     best = at

@@ -141,8 +141,8 @@ The proofs are about one part at a time. That the parts add up is only tested.
 - What it rents is the cheapest that will do, the first listed on a tie, and is taken off the offer.
 - Which jobs choose, in what order, and which machines they're shown are only tested.
 
-**Also proved:** the autoscaler and the scheduler ignore a reply, or word of a release, from any
-rental but the one that they know. Keeping an old rental's orders from the machine is only tested.
+**Also proved:** a link ignores a reply from another rental, and the autoscaler and the scheduler
+ignore word of another rental's release. That old orders never reach the machine is only tested.
 Older news of a machine or of waiting jobs never replaces newer. Adding up prices
 and times into the money saved is exact, and rounds down to a cent.
 

@@ -2,7 +2,7 @@
 import ./jobs { SharedJob }
 import ./machine { MachineId }
 import ./planner { Price }
-import ./rooms { Room, Slot, has_place_for }
+import ./rooms { Room, Slot, has_place_for, is_same_machine }
 
 // A machine as a waiting job sees it. Its room includes the jobs that already count on it.
 pub data Prospect { machine: MachineId, price: Price, room: Room, ready_at: Duration }
@@ -29,6 +29,7 @@ spec fn has_taken(before: Prospect, after: Prospect, job: SharedJob) -> Bool {
   can_run(before, job)
     and after.machine == before.machine
     and after.ready_at == before.ready_at
+    and is_same_machine(after.room, before.room)
     and after.room.slots == before.room.slots + [Slot { job, is_reserved: false }]
 }
 

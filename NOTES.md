@@ -1,9 +1,10 @@
 # Notes
 
 ## Open questions
-- **Should the scheduler put a job on the machine that it counted on?** Here it isn't told, and takes
-  the cheapest ready machine that has room. So when a burst rents machines of different sizes, a
-  small job can take the room that a larger one counted on, and the larger one then rents another.
+- **Should the scheduler put a job on the machine that it counted on?** Here it isn't told, and
+  takes the cheapest ready machine that has room. So when a burst rents machines of different sizes,
+  a small job can take the room that a larger one counted on, and the larger one then rents another.
+  That happened in about a quarter of random bursts with mixed sizes, and in none with one size.
 - **Should a machine that never answers after its start-up be given back?** It can't confirm that
   it's empty, so by rule 2 it's billed for as long as it's silent, even if that's all night.
 

@@ -1,12 +1,10 @@
 # Notes
 
 ## Open questions
-- **Should the scheduler put a job on the machine that it counted on?** Here it isn't told, and
-  takes the cheapest ready machine that has room. So when a burst rents machines of different sizes,
-  a small job can take the room that a larger one counted on, and the larger one then rents another.
-  That happened in about a quarter of random bursts with mixed sizes, and in none with one size.
-- **Should a machine that never answers after its start-up be given back?** It can't confirm that
-  it's empty, so by rule 2 it's billed for as long as it's silent, even if that's all night.
+- **Is it all right that `--retry-after` can run a job twice for as long as an outage lasts?** Nobody
+  can tell a lost order from a lost answer, so a job that's tried again may already be running on the
+  silent machine. Here rule 4 is kept as it is for a move: the earlier copy is stopped once its
+  machine answers, even if the job is pinned. If the machine never answers, both run all night.
 
 ## Rules that must always hold
 1. Two drains never count on the same spare capacity, and no machine is promised more than it has.
@@ -22,6 +20,8 @@
    rents it twice.
 8. Once messages get through, no job waits with nothing to count on while a machine that it could
    rent stays released.
+9. With `--retry-after`, no new job goes on waiting for a silent machine past that time, while
+   another machine could take it or be rented for it.
 
 ## Other rules that a user would notice
 - A job may run twice while it moves: it starts at its destination before it stops at its source.
@@ -42,8 +42,15 @@
 - An empty machine isn't released until every job that had arrived when it confirmed is running, or
   wouldn't fit on it. A job that arrives in the seconds after that can't count on it.
 - A job that was sent to a machine which then fell silent waits for that machine, since it may be
-  running there, and no drain waits or backs out for it. For the same reason, a moved job's old copy
-  runs until its machine is reachable.
+  running there, and no drain waits or backs out for it. That lasts until the job is tried again, if
+  it is. A moved job's old copy runs until its machine is reachable.
+- A job is tried again on a whole second, and not if it has ended. Its old order is withdrawn, so a
+  machine that missed it doesn't start the job on its return.
+- If the old machine then says that it did take the job, the job stops waiting, and any later order
+  for it is withdrawn too.
+- If several tries of a job have started, the latest stays. The autoscaler stops the others before it
+  next plans drains. Like the stop that ends a move, that isn't logged.
+- No job counts on a machine that a job was taken back from, until it answers the scheduler.
 - A machine's outages apply only while it's rented, start-up included. While it's released, the
   provider answers for it.
 - If a destination falls silent just as a job is told to start there, the source reopens, but stays
@@ -70,9 +77,11 @@
 - A job neither rents nor counts on a machine that wouldn't be ready before it ends. Until the
   provider's answer is heard, the whole start-up is taken to lie ahead.
 - A job that's known to be running, or is on its way to a machine, rents nothing, even if that
-  machine has fallen silent.
+  machine has fallen silent. So a job that's tried again rents nothing if the autoscaler has seen an
+  earlier try running.
 - Jobs stop counting on a machine that's still silent 60 s after it should be ready.
 - A request to rent is repeated every second until it's answered, even if its job has since ended
   or found room. The machine is then released like any other that isn't needed.
 - In the report, a ready machine that's cut off or being drained isn't one that a waiting job fits.
-- A wait runs from the job's `arrives`, and waits are compared before they're rounded to seconds.
+- A wait runs from the job's `arrives` until it first runs, even if nobody heard that it did. Waits
+  are compared before they're rounded to seconds.

@@ -29,6 +29,25 @@ pub fn Link.recall_unsent(edit self) -> List<Order> {
   if @unanswered.size <= 1 { [] } else { @unanswered.split_off(1) }
 }
 
+// Turns any order to place this job into its withdrawal, whether or not it has been sent.
+pub fn Link.withdraw(edit self, name: Str) {
+  claim not any order in @unanswered { order is :place(job) and job.name == name }
+
+  // Every order keeps its serial, so the machine's answer still says whether it took the job.
+  claim self == Link { ..old self, unanswered: @unanswered }
+  claim @unanswered.size == (old @unanswered).size
+  claim every at, order in old @unanswered {
+    @unanswered[at]
+      == if order is :place(job) and job.name == name { :withdraw(job) } else { order }
+  }
+
+  @unanswered = @unanswered.map(order => if order is :place(job) and job.name == name {
+    Order.withdraw(job)
+  } else {
+    order
+  })
+}
+
 // Returns the request to send now, if there is one. An idle link asks for news now and then.
 pub fn Link.due(edit self, now: Duration) -> Request? {
   claim if result is some(request) {

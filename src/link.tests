@@ -25,6 +25,23 @@ test "a link waits until its machine is ready, and ignores replies from another 
   expect (link.receive(reply, 3m) == :look) == (term == 1)
 }
 
+test "the answer to a withdrawal says whether the job got there first" {
+  var link = Link(:scheduler, Lease { machine: 0 }), host = Machine(0, room(8))
+  link.unanswered = [:place(job("a", 1)), :place(job("b", 1))]
+  order = link.due(0s) else panic("an order is queued")
+  link.withdraw("a")
+  withdrawal = link.due(1m) else panic("it's unanswered")
+  expect link.is_silent(1m)
+
+  is_in_time = each(true, false)
+  if not is_in_time { _ = host.handle(order) }
+  reply = host.handle(withdrawal) else panic("the latest request is answered")
+  _ = host.handle(order)
+  expect link.receive(reply, 1m) == :withdraw(job("a", 1)) and reply.is_accepted != is_in_time
+  expect contents(host.status.room) == if is_in_time { "" } else { "a" }
+  expect link.unanswered == [:place(job("b", 1))]
+}
+
 // A message that has been sent may arrive at any later time, any number of times, or never.
 type Step = send | deliver_request(u8) | deliver_reply(u8)
 

@@ -22,6 +22,10 @@ pub type Order =
   | start(Text)  // Runs a job in the room that's reserved for it.
   | stop(Text)
 
+  // Stands in for an unanswered `place`, under the same serial. It's always refused, so if the
+  // answer accepts, the `place` got there first, and otherwise it can no longer be carried out.
+  | withdraw(SharedJob)
+
 pub type Caller = autoscaler | scheduler
 
 // In each term, a caller numbers its requests to a machine from 1, and sends the next only when the
@@ -172,6 +176,7 @@ pub spec fn is_honest_answer(after: Status, order: Order, is_accepted: Bool) -> 
     :unreserve(name) => not any slot in slots { slot.is_reserved and slot.job.name == name }
     :start(name) => any slot in slots { not slot.is_reserved and slot.job.name == name }
     :stop(name) => not any slot in slots { not slot.is_reserved and slot.job.name == name }
+    :withdraw(_) => false
   }
 }
 
@@ -183,6 +188,7 @@ pub spec fn should_accept(before: Status, order: Order) -> Bool {
     :start(name) => not before.is_closed
       and any slot in before.room.slots { slot.is_reserved and slot.job.name == name }
     :look | :close | :reopen | :unreserve(_) | :stop(_) => true
+    :withdraw(_) => false
   }
 }
 
@@ -191,7 +197,7 @@ pub spec fn has_exact_effect(before: Status, after: Status, order: Order) -> Boo
   (had, has) = (before.room.slots, after.room.slots)
   after.is_closed == (order is :close or (before.is_closed and order is not :reopen))
     and match order {
-      :look | :close | :reopen => has == had
+      :look | :close | :reopen | :withdraw(_) => has == had
       :place(job) => is_placed(before.room, after.room, job)
       :reserve(job) => has == had + [Slot { job, is_reserved: true }]
       :unreserve(name) => has == had.filter(slot => not slot.is_reserved or slot.job.name != name)
@@ -224,6 +230,7 @@ fn Status.obey(edit self, order: Order) -> Bool {
     }
     :unreserve(name) => if @room.find_reserved(name) is some(at) { @room.remove(at) }
     :stop(name) => if @room.find_running(name) is some(at) { @room.remove(at) }
+    :withdraw(_) => return false
   }
 
   true

@@ -13,6 +13,7 @@ import ./planner { Price, Site, plan }
 import ./provider { Ask }
 import ./renting { Pool, Prospect }
 import ./rooms { Room, Slot }
+import ./tries { Instance, superseded }
 
 pub type Autoscaler {
   prices: List<Price>,
@@ -138,6 +139,10 @@ fn Autoscaler.is_between_rounds(self, now: Duration) -> Bool {
 }
 
 fn Autoscaler.begin_round(edit self, now: Duration, edit out: Outbox) {
+  // A plan can't be made while a job is on two machines.
+  stops = @stops_for_earlier_tries()
+  if not stops.is_empty() { return @give(stops, now, edit out) }
+
   @next_round_at = now + poll_after
   sites = List.filled_by(@prices.size, id => id).filter_map(id => @site(id, now))
   if sites == @exhausted { return }
@@ -151,6 +156,42 @@ fn Autoscaler.begin_round(edit self, now: Duration, edit out: Outbox) {
     @drains.push(Drain(evacuation))
     @give([Command { to: evacuation.source, order: :close }], now, edit out)
   }
+}
+
+// The scheduler can't stop these itself, since a drain may have moved them.
+fn Autoscaler.stops_for_earlier_tries(self) -> List<Command> {
+  restarted =
+    @instances(job => job.retries > 0).map(each => each.job) + (@demand?.restarted else [])
+  if restarted.is_empty() { return [] }
+
+  superseded(@instances(_ => true), restarted)
+    .filter(each => not @may_yet_stop(each))
+    .map(each => Command { to: each.machine, order: :stop(each.job.name) })
+}
+
+// Where these jobs were running when it last heard, even on machines that are now silent.
+fn Autoscaler.instances(self, is_wanted: fn(SharedJob) -> Bool) -> List<Instance> {
+  var found = List<Instance>()
+  for id, line in @links {
+    status = line.status else continue
+    for slot in status.room.slots {
+      if not slot.is_reserved and is_wanted(slot.job) {
+        found.push(Instance { job: slot.job, machine: id })
+      }
+    }
+  }
+
+  found
+}
+
+// A stop only names its job, so a second one could end a later try that has come in between.
+fn Autoscaler.may_yet_stop(self, instance: Instance) -> Bool {
+  @links[instance.machine].unanswered.has(:stop(instance.job.name))
+    or @drains.any(
+      each => each.source == instance.machine
+        and each.stage is :unsure(at)
+        and each.moves[at].job == instance.job
+    )
 }
 
 // Returns none if the machine is silent, is just rented, or still has a drain.

@@ -1,6 +1,6 @@
 import ./machine { Machine, Request }
 import ./rooms { Room }
-import ./samples { job, room }
+import ./samples { contents, job, room }
 
 // The drains that it begins once it has heard from every machine, and these demands in this order.
 // Each is written as "source: job>destination ...". The first machine costs the most.
@@ -140,4 +140,52 @@ test "a job doesn't count on room that the scheduler has just given away in the 
   term = each(0, 1)
   bench.tell([job("b", 3)], [Placement { job: job("a", 3), lease: Lease { machine: 0, term } }])
   expect bench.asks_until(2s) == if term == 0 { ["1 for b"] } else { [] }
+}
+
+test "a job's earlier try is stopped once a later one is known to have started, and only then" {
+  first = job("a", 1, is_pinned: true)
+  second = first.next_try()
+  var bench = Bench(room(4, [second, job("b", 1)]))
+  started = each(first, second, second.next_try())
+  bench.scaler.hear_demand(Demand { ..waiting(1s), restarted: [started] })
+  _ = bench.asks_until(15s)
+  expect contents(bench.base.status.room) == if started.retries == 2 { "b" } else { "a b" }
+}
+
+test "a silent machine is given just one stop for an earlier try" {
+  var bench = Bench(room(4, [job("a", 1)]))
+  bench.is_cut_off = true
+  bench.scaler.hear_demand(Demand { ..waiting(1s), restarted: [job("a", 1).next_try()] })
+  _ = bench.asks_until(5m)
+  expect bench.scaler.links[0].unanswered == [:stop("a")]
+}
+
+test "no drain is planned until an earlier try has stopped" {
+  rooms: List<Room> = [room(4, [job("a", 1)]), room(4, [job("a", 1).next_try()]), room(4)]
+  expect first_drains(rooms, [waiting(0s)]) == []
+}
+
+test "an earlier try is left to a drain that may still stop it" {
+  first = job("a", 1)
+  var hosts: List<Machine> = [
+    Machine(0, room(4, [first])),
+    Machine(1, room(4, [job("anchor", 1, is_pinned: true)])),
+  ]
+  var scaler = Autoscaler([2, 1])
+  for second in 0..180 {
+    now = 1s * second
+    restarted: List<SharedJob> = if now < 30s { [] } else { [first.next_try()] }
+    scaler.hear_demand(Demand { ..waiting(now), restarted })
+    var out = Outbox {}
+    scaler.tick(now, edit out)
+    while out.messages.pop() is some(:request(id, request)) {
+      // The destination never hears that it's to start the job.
+      if request.order is not :start(_) and hosts[id].handle(request) is some(reply) {
+        scaler.hear(reply, now, edit out)
+      }
+    }
+  }
+
+  expect scaler.drains.map(each => each.stage) == [:unsure(0)]
+  expect contents(hosts[0].status.room) == "a"
 }

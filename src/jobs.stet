@@ -12,6 +12,7 @@ pub data Job {
   apart_from: List<Text> = [],  // The jobs and groups that it won't share a machine with.
   is_pinned: Bool = false,
   ends: Duration? = none,  // Like every time here, this counts from the start of the run.
+  retries: Int = 0,  // How many tries came before this one. A copy keeps its number when it moves.
 }
 
 // Every node holds copies of the jobs, and they never change.
@@ -33,5 +34,7 @@ pub fn Job.clashes_with(self, other: Job) -> Bool {
 
   @avoids(other) or other.avoids(self)
 }
+
+pub fn Job.next_try(self) -> SharedJob { Frozen.of(Job { ..self, retries: @retries + 1 }) }
 
 pub fn Job.has_ended(self, now: Duration) -> Bool { @ends is some(end) and end <= now }

@@ -16,6 +16,8 @@ pub data Demand {
   // These two are left empty if no machine can be rented again, or no job is without one.
   unassigned: List<SharedJob> = [],  // The jobs that are on their way to no machine, oldest first.
   placements: List<Placement> = [],  // Those that are on their way to one, or have just landed.
+
+  restarted: List<SharedJob> = [],  // The jobs that were tried again, and that a machine then took.
 }
 
 pub type Message =

@@ -7,6 +7,7 @@ import ./planner { Evacuation }
 pub type Event =
   | arrived(Text)
   | placed(Text, MachineId)
+  | tried_again(Text, MachineId)  // Since this machine didn't answer.
   | drain_began(Evacuation)
   | moved(Text, MachineId)
   | backed_out(MachineId, Setback)

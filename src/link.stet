@@ -86,8 +86,11 @@ pub fn Link.receive(edit self, reply: Reply, now: Duration) -> Order? {
 }
 
 // True if the machine has left an order unanswered for so long that nobody should count on it.
-pub fn Link.is_silent(self, now: Duration) -> Bool {
-  @attempt is some(attempt) and now - attempt.first >= patience
+pub fn Link.is_silent(self, now: Duration) -> Bool { @has_waited(patience, now) }
+
+// True if the oldest unanswered order was first sent at least this long ago.
+pub fn Link.has_waited(self, time: Duration, now: Duration) -> Bool {
+  @attempt is some(attempt) and now - attempt.first >= time
 }
 
 // A machine that's rented again first answers before its jobs can get there, so it only looks idle.

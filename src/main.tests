@@ -275,3 +275,109 @@ test "a whole report with rentals, in which ties go to the first listed" with sc
       == CommandResult { stdout: regrown_report }
   })
 }
+
+// The job web arrives at 10m, and is sent to cheap. The arguments are those two machines' outages.
+fn three_machines(cheap: Str, mid: Str = "") -> Text {
+  `
+    {"machines": [
+      {"name": "cheap", "price": 0.1, "cpu": 4, "memory": 16, "outages": [CHEAP]},
+      {"name": "dear", "price": 0.8, "cpu": 4, "memory": 16},
+      {"name": "mid", "price": 0.4, "cpu": 4, "memory": 16, "outages": [MID]}],
+     "jobs": [
+      {"name": "db-1", "cpu": 1, "memory": 1, "on": "cheap", "pinned": true},
+      {"name": "db-2", "cpu": 1, "memory": 1, "on": "dear", "pinned": true},
+      {"name": "db-3", "cpu": 1, "memory": 1, "on": "mid", "pinned": true},
+      {"name": "web", "cpu": 2, "memory": 1, "arrives": "10m"}]}
+    `
+    .replace("CHEAP", cheap)
+    .replace("MID", mid)
+}
+
+test "a job is tried on the next cheapest machine once its time is up" with scenarios {
+  expect_final(three_machines(`{"from": "10m"}`), "--retry-after 2m --for 12m10s --log {perfect}", [
+    "0:10:00  web arrives",
+    "0:12:00  web is tried again: cheap isn't answering",
+    "0:12:00  web is placed on mid",
+    "",
+    "cheap runs db-1",
+    "dear runs db-2",
+    "mid runs db-3, web",
+    "Rented again: 0",
+  ])
+}
+
+test "a job isn't tried again early, or without the option" with scenarios {
+  options = each("--retry-after 2m --for 11m50s", "--for 8h")
+  expect_final(three_machines(`{"from": "10m"}`), "{options} {perfect}", [
+    "cheap runs db-1", "dear runs db-2", "mid runs db-3", "Rented again: 0", "Never ran: web",
+  ])
+}
+
+test "a job is tried as often as needed" with scenarios {
+  input = three_machines(`{"from": "10m"}`, `{"from": "11m58s"}`)
+  expect_final(input, "--retry-after 2m --for 30m {perfect}", [
+    "cheap runs db-1",
+    "dear runs db-2, web",
+    "mid runs db-3",
+    "Rented again: 0",
+  ])
+}
+
+test "a job stays with a machine that answers in time" with scenarios {
+  input = three_machines(`{"from": "10m", "until": "13m"}`)
+  expect_final(input, "--retry-after 5m --for 30m {perfect}", [
+    "cheap runs db-1, web",
+    "dear runs db-2",
+    "mid runs db-3",
+    "Rented again: 0",
+  ])
+}
+
+const stranded = `
+  {"machines": [
+    {"name": "cheap", "price": 0.1, "cpu": 4, "memory": 16, "labels": ["ssd"],
+     "outages": [{"from": "10m"}]},
+    {"name": "plain", "price": 0.2, "cpu": 4, "memory": 16, "startup": "1m"},
+    {"name": "fast", "price": 0.4, "cpu": 4, "memory": 16, "labels": ["ssd"], "startup": "1m"}],
+   "jobs": [
+    {"name": "db", "cpu": 1, "memory": 1, "on": "cheap", "pinned": true},
+    {"name": "index", "cpu": 2, "memory": 1, "needs": ["ssd"], "pinned": true, "arrives": "10m"}]}
+  `
+
+test "a pinned job is tried again too, and may rent a machine" with scenarios {
+  expect_final(stranded, "--retry-after 60s --for 30m {perfect}", [
+    "cheap runs db", "plain is released", "fast runs index", "Rented again: 1",
+  ])
+}
+
+const short_lived = `
+  {"machines": [
+    {"name": "cheap", "price": 0.1, "cpu": 4, "memory": 16, "outages": [{"from": "10m"}]},
+    {"name": "spare", "price": 0.4, "cpu": 4, "memory": 16, "startup": "0s"}],
+   "jobs": [
+    {"name": "db", "cpu": 1, "memory": 1, "on": "cheap", "pinned": true},
+    {"name": "report", "cpu": 2, "memory": 1, "arrives": "10m", "ends": "11m30s"}]}
+  `
+
+test "a job that has ended isn't tried again" with scenarios {
+  expect_final(short_lived, "--retry-after 2m --for 30m --log {perfect}", [
+    "0:00:01  draining spare: it's empty",
+    "0:00:02  spare is released",
+    "0:10:00  report arrives",
+    "",
+    "cheap runs db",
+    "spare is released",
+    "Rented again: 0",
+    "Never ran: report",
+  ])
+}
+
+test "--retry-after is in the help, and is at least a minute" with scenarios {
+  with_tool(() => {
+    expect run_command("--help").stdout.contains("--retry-after TIME")
+    input = `{"machines": [{"name": "a", "price": 0.1, "cpu": 4, "memory": 16}]}`
+    refused = run_command("--final --retry-after {each("59s", "59999ms", "0s")}", input: input)
+    expect refused.exit_code == 2 and refused.stdout == ""
+    expect refused.stderr.contains("--retry-after")
+  })
+}

@@ -175,6 +175,7 @@ fn describe_event(world: Simulation, event: Event) -> Text {
   match event {
     :arrived(job) => "{job} arrives"
     :placed(job, id) => "{job} is placed on {name(world, id)}"
+    :tried_again(job, id) => "{job} is tried again: {name(world, id)} isn't answering"
     :drain_began(plan) => {
       moves = plan.moves.map(move => "{move.job.name} to {name(world, move.to)}")
       "draining {name(world, plan.source)}: {if moves.is_empty() { "it's empty" } else { moves.join(", ") }}"

@@ -25,10 +25,14 @@ data Landing { placement: Placement, at: Duration }
 // silent.
 const landing_news_lasts = poll_after + patience
 
+// A machine is silent by then, so the job isn't sent straight back to it.
+pub type RetryTime = Duration where it >= patience, "must be at least 60s"
+
 pub type Scheduler {
   by_price: List<MachineId>,
   terms: List<Term>,  // The latest that it has heard of for each machine, even if that's over.
-  can_grow: Bool,  // Some machine can be rented again.
+  can_grow: Bool,     // Some machine can be rented again.
+  retry_after: RetryTime?,
   hosts: Map<MachineId, Host>,  // From the cheapest to the dearest.
   untried: List<SharedJob> = [],
   waiting: List<SharedJob> = [],  // These fitted on no machine at the last tick.
@@ -39,14 +43,20 @@ pub type Scheduler {
 
   turns: Map<Text, Int> = Map(),  // Numbers the jobs in order of arrival.
   landings: List<Landing> = [],
+  restarted: List<SharedJob> = [],
 }
 
-pub fn Scheduler.new(prices: [Price], can_grow: Bool = false) -> Scheduler {
+pub fn Scheduler.new(
+  prices: [Price],
+  can_grow: Bool = false,
+  retry_after: RetryTime? = none,
+) -> Scheduler {
   ids = List.filled_by(prices.size, id => id).sorted_by(id => prices[id])
   Scheduler {
     by_price: ids,
     terms: List.filled(prices.size, 0),
     can_grow,
+    retry_after,
     hosts: Map.of(ids, id => (id, Host { line: Link(:scheduler, Lease { machine: id }) })),
   }
 }
@@ -61,12 +71,13 @@ pub fn Scheduler.tick(edit self, now: Duration, edit out: Outbox) {
   for at in 0..@hosts.size {
     edit host = @hosts.value_at(at)
 
-    // The order that was sent may have been carried out, so that one job has to wait for an answer,
-    // and no other machine is worth keeping for it.
+    // The order that was sent may have been carried out, so that one job waits for an answer until
+    // it's overdue, and no other machine is kept for it meanwhile.
     if host.line.is_silent(now) {
       host.forecast = none
       if host.line.unanswered.first() is some(:place(job)) { @homeless.swap_remove(job.name) }
       @try_again(host.line.recall_unsent())
+      @retry_if_overdue(at, now, edit out)
     }
   }
 
@@ -74,6 +85,7 @@ pub fn Scheduler.tick(edit self, now: Duration, edit out: Outbox) {
   @waiting.retain(job => not job.has_ended(now))
   @homeless.retain((_, newcomer) => not newcomer.job.has_ended(now))
   @landings.retain(landing => now - landing.at < landing_news_lasts)
+  @restarted.retain(job => not job.has_ended(now))
   @retry_waiting()
   @assign_untried(now)
 
@@ -81,10 +93,23 @@ pub fn Scheduler.tick(edit self, now: Duration, edit out: Outbox) {
   for at in 0..@hosts.size { @transmit(@hosts.key_at(at), now, edit out) }
 }
 
+fn Scheduler.retry_if_overdue(edit self, at: Int, now: Duration, edit out: Outbox) {
+  claim if old @retry_after is none { self == old self and out == old out }
+
+  limit = @retry_after else return
+  edit line = @hosts.value_at(at).line
+  some(:place(job)) = copy line.unanswered.first() else return
+  if job.has_ended(now) or not line.has_waited(limit, now) { return }
+
+  line.withdraw(job.name)
+  out.events.push(:tried_again(job.name, line.lease.machine))
+  @submit(job.next_try())
+}
+
 // Most jobs get to the first machine that they're sent to, so one that hasn't had to wait cancels
 // no drain. It only keeps the list from being complete.
 fn Scheduler.demand(self, now: Duration) -> Demand {
-  var demand = Demand { as_of: now, waiting: [], complete_until: now + 1s }
+  var demand = Demand { as_of: now, waiting: [], complete_until: now + 1s, restarted: @restarted }
   for _, newcomer in @homeless {
     if newcomer.has_waited {
       demand.waiting.push(newcomer.job)
@@ -127,16 +152,23 @@ pub fn Scheduler.hear(edit self, reply: Reply, now: Duration, edit out: Outbox) 
     host.has_changed = true
   }
 
-  if order is :place(job) {
-    if reply.is_accepted {
-      @landings.push(Landing { placement: Placement { job, lease: host.line.lease }, at: now })
-      @homeless.swap_remove(job.name)
-    } else {
-      @submit(job)
-    }
+  if reply.is_accepted and order is :place(job) | :withdraw(job) {
+    @landings.push(Landing { placement: Placement { job, lease: host.line.lease }, at: now })
+    @homeless.swap_remove(job.name)
+    if job.retries > 0 { @restarted.push(job) }
+    if order is :withdraw(_) { @call_off(job.name) }
+  } else if order is :place(job) {
+    @submit(job)
   }
 
   @transmit(reply.status.machine, now, edit out)
+}
+
+// An earlier try of this job has turned out to be running, so it needs no other.
+fn Scheduler.call_off(edit self, name: Str) {
+  @untried.retain(job => job.name != name)
+  @waiting.retain(job => job.name != name)
+  for at in 0..@hosts.size { @hosts.value_at(at).line.withdraw(name) }
 }
 
 // The provider has said that this rental is over. The machine can't have taken a job without our

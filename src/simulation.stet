@@ -6,7 +6,7 @@ import ./messages { Message }
 import ./network { Faults, Network }
 import ./provider { Ask, Provider }
 import ./scenario { Scenario }
-import ./scheduler { Scheduler }
+import ./scheduler { RetryTime, Scheduler }
 
 const tick_interval = 1s
 
@@ -28,7 +28,11 @@ pub type Simulation {
   arrived_count: Size = 0,
 }
 
-pub fn Simulation.new(take cluster: Scenario, faults: Faults) -> Simulation {
+pub fn Simulation.new(
+  take cluster: Scenario,
+  faults: Faults,
+  retry_after: RetryTime? = none,
+) -> Simulation {
   prices = cluster.machines.map(rental => rental.price)
   var offers = Map<MachineId, Offer>()
   for id, rental in cluster.machines {
@@ -41,7 +45,7 @@ pub fn Simulation.new(take cluster: Scenario, faults: Faults) -> Simulation {
     network: Network(faults, cluster.outages),
     machines: List.filled_by(cluster.machines.size, id => Machine(id, cluster.machines[id].room)),
     autoscaler: Autoscaler(prices, offers),
-    scheduler: Scheduler(prices, can_grow: not offers.is_empty()),
+    scheduler: Scheduler(prices, can_grow: not offers.is_empty(), retry_after: retry_after),
     provider: Provider(cluster.machines.map(rental => rental.startup)),
     scenario: cluster,
   }

@@ -51,6 +51,11 @@ fn Autoscaler.choose_rentals(edit self, now: Duration) {
     released: @released.map((id, _) => @if_rented(id, now)),
   }
 
+  abandoned = Set.of(demand.abandoned)
+  pool.coming.retain(
+    each => not (@links.get(each.machine) is some(line) and abandoned.has(line.lease))
+  )
+
   for job in pool.without_hopeless(@considered) {
     if running.has(job.name) { continue }
     :rents(id) = pool.choose(job) else continue

@@ -13,9 +13,10 @@ pub data Demand {
   // A job that arrived at this time or later isn't listed yet, though it may still be turned away.
   complete_until: Duration,
 
-  // These two are left empty if no machine can be rented again, or no job is without one.
+  // These three are left empty if no machine can be rented again, or no job is without one.
   unassigned: List<SharedJob> = [],  // The jobs that are on their way to no machine, oldest first.
   placements: List<Placement> = [],  // Those that are on their way to one, or have just landed.
+  abandoned: List<Lease> = [],  // The machines that have been silent since a job was taken back.
 
   restarted: List<SharedJob> = [],  // The jobs that were tried again, and that a machine then took.
 }

@@ -121,6 +121,7 @@ fn Scheduler.demand(self, now: Duration) -> Demand {
   if @can_grow and not @waiting.is_empty() {
     demand.unassigned = @waiting.sorted_by(job => @turns[job.name])
     demand.placements = @placements()
+    demand.abandoned = @abandoned(now)
   }
 
   demand
@@ -136,6 +137,14 @@ fn Scheduler.placements(self) -> List<Placement> {
   }
 
   placements
+}
+
+// The autoscaler may find these silent only later, and no job should count on them until then.
+fn Scheduler.abandoned(self, now: Duration) -> List<Lease> {
+  @hosts.filter_map((_, host) => {
+    is_abandoned = host.line.is_silent(now) and host.line.unanswered.first() is some(:withdraw(_))
+    if is_abandoned { host.line.lease } else { none }
+  })
 }
 
 pub fn Scheduler.hear(edit self, reply: Reply, now: Duration, edit out: Outbox) {

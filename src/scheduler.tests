@@ -80,3 +80,23 @@ test "late news of a rental that's over doesn't bring its machine back" {
   scheduler.hear_leases([Lease { machine: 0, term: 1 }])
   expect scheduler.hosts.is_empty()
 }
+
+// Ticks once, loses every message, and returns what the autoscaler would have been told.
+fn Scheduler.tick_unheard(edit self, now: Duration) -> Demand {
+  var out = Outbox {}
+  @tick(now, edit out)
+  @demand(now)
+}
+
+test "a job that's tried again keeps its turn to rent" {
+  var scheduler = Scheduler([1], can_grow: true, retry_after: 2m)
+  var hosts: List<Machine> = [Machine(0, room(4))]
+  _ = scheduler.exchange(edit hosts, 0s)
+
+  (first, second) = (job("first", 3), job("second", 3))
+  scheduler.submit(first)
+  _ = scheduler.tick_unheard(1s)
+  scheduler.submit(second)
+  expect scheduler.tick_unheard(120s).unassigned == [second]
+  expect scheduler.tick_unheard(121s).unassigned == [first.next_try(), second]
+}

@@ -841,3 +841,21 @@ test "no message from a rental that's over changes anything, however late it com
   last = world.after_replaying(delivered)
   expect last.autoscaler == world.autoscaler and last.scheduler == world.scheduler
 }
+
+fn anchored(name: Str) -> Room { room(4, [job(name, 1, is_pinned: true)]) }
+
+// Cuts off a machine just as a job is sent to it on a calm network. That loses the order, or else
+// only the answer.
+fn outage_at(machine: MachineId, sent_at: Duration, has_started: Bool, until: Duration?) -> Outage {
+  Outage { machine, from: sent_at + if has_started { 2ms } else { 0s }, until }
+}
+
+test "a job that's tried again rents at once, though the autoscaler has yet to find the silence" {
+  at = 1s * each(61..70)
+  arrivals: List<Arrival> = [Arrival { at, job: job("new", 1) }]
+  setting = cluster([room(4), anchored("x")], arrivals, [outage_at(1, at, false, none)])
+  var world = Simulation(with_startups(setting, 1m), calm, 1m)
+  world.run_checked(5m)
+  expect world.provider.renewals.map(each => each.at) == [at + 61001ms]
+  expect report.summary(world).ends_with("Longest wait: 0:02:03, for new.\n")
+}

@@ -113,12 +113,12 @@ pub fn never_ran(world: Simulation) -> List<SharedJob> {
 
 pub data Wait { job: Text, length: Duration }
 
-// The longest that a new job took from arrival to placement. A tie goes to the first listed.
+// The longest that a new job took from arrival until it first ran. A tie goes to the first listed.
 pub fn longest_wait(world: Simulation) -> Wait? {
-  arrived_at = Map.of(world.scenario.arrivals, arrival => (arrival.job.name, arrival.at))
+  var arrived_at = Map.of(world.scenario.arrivals, arrival => (arrival.job.name, arrival.at))
   waits = world.log.filter_map(entry => {
     :placed(job, _) = entry.event else return none
-    Wait { job, length: entry.at - arrived_at[job] }
+    Wait { job, length: entry.at - (try arrived_at.swap_remove(job)) }
   })
 
   waits.min_by(wait => (-wait.length, world.scenario.job_positions[wait.job]))

@@ -42,6 +42,10 @@ fn Simulation.running(self) -> List<SharedJob> {
   slots.filter(slot => not slot.is_reserved and not slot.job.has_ended(@now)).map(slot => slot.job)
 }
 
+fn Simulation.runs_later_try(self, earlier: SharedJob) -> Bool {
+  @running().any(each => each.name == earlier.name and each.retries > earlier.retries)
+}
+
 fn Simulation.contents(self) -> List<Text> {
   @machines.map(host => if @provider.released_at.has(host.status.machine) {
     "gone"
@@ -68,13 +72,13 @@ fn Simulation.run_checked(edit self, until: Duration) {
 
       for held in before[id].room.jobs() {
         if held.is_pinned {
-          expect held.has_ended(@now) or host.status.room.jobs().has(held)
+          expect held.has_ended(@now) or host.status.room.jobs().has(held) or @runs_later_try(held)
         }
       }
     }
 
     still_alive = @running()
-    expect alive.all(each => each.has_ended(@now) or still_alive.has(each))
+    expect alive.all(each => each.has_ended(@now) or still_alive.has(each) or @runs_later_try(each))
     alive = still_alive
     before = @machines.map(host => host.status)
     released_count = @provider.released_at.size
@@ -342,10 +346,14 @@ test "a job that has ended isn't in the way of the very next order" {
 
 // Job a moves from machine 0 to machine 1, one of which is cut off for good. The drain begins at
 // 1 s, and takes eight messages of 1 ms each.
-fn cut_off_during_move(machine: MachineId, first_lost: Int) -> Simulation {
+fn cut_off_during_move(
+  machine: MachineId,
+  first_lost: Int,
+  retry_after: RetryTime? = none,
+) -> Simulation {
   rooms: List<Room> = [room(4, [job("a", 1)]), room(4, [job("anchor", 1, is_pinned: true)])]
   outage = Outage { machine, from: 1s + 1ms * first_lost, until: none }
-  var world = Simulation(cluster(rooms, outages: [outage]), calm)
+  var world = Simulation(cluster(rooms, outages: [outage]), calm, retry_after)
   world.run_checked(5m)
   world
 }
@@ -858,4 +866,71 @@ test "a job that's tried again rents at once, though the autoscaler has yet to f
   world.run_checked(5m)
   expect world.provider.renewals.map(each => each.at) == [at + 61001ms]
   expect report.summary(world).ends_with("Longest wait: 0:02:03, for new.\n")
+}
+
+// A job arrives at 1:05 and is sent to the last machine. It's tried again every two minutes.
+fn retrying(rooms: [Room], take outages: List<Outage>, is_pinned: Bool = false) -> Simulation {
+  arrivals: List<Arrival> = [Arrival { at: 65s, job: job("new", 1, is_pinned: is_pinned) }]
+  Simulation(with_startups(cluster(rooms, arrivals, outages), 1m), calm, 2m)
+}
+
+test "when its first machine is back, a job runs only where it was tried again" {
+  has_started = each(true, false)
+  outages: List<Outage> = [outage_at(1, 65s, has_started, 5m + 1s * each(0..2))]
+  var world = retrying([anchored("x"), anchored("y")], outages, is_pinned: each(true, false))
+  world.run_checked(299s)
+  expect world.contents() == ["x new", if has_started { "y new" } else { "y" }]
+  world.run_checked(315s)
+  expect world.contents() == ["x new", "y"]
+  expect world.log.any(entry => entry.event == :placed("new", 1)) == has_started
+}
+
+test "an earlier try is stopped even if the later one's machine has just been cut off" {
+  outages: List<Outage> = [
+    outage_at(1, 65s, true, 5m),
+    Outage { machine: 0, from: 186s, until: none },
+  ]
+  var world = retrying([anchored("x"), anchored("y")], outages)
+  world.run_checked(6m)
+  expect world.contents() == ["x new", "y"]
+}
+
+test "a job that found no other machine runs once on its first, when that's back" {
+  var world = retrying([anchored("y")], [outage_at(0, 65s, each(true, false), 5m)])
+  world.run_checked(10m)
+  expect world.contents() == ["y new"]
+  expect world.log.count(entry => entry.event is :tried_again(_, _)) == 1
+  expect world.log.count(entry => entry.event is :placed(_, _)) == 1
+}
+
+test "a job stops waiting for room once its first try turns out to be running" {
+  full = room(4, [job("x", 1, is_pinned: true), job("batch", 3, ends: 6m)])
+  var world = retrying([full, anchored("y")], [outage_at(1, 65s, true, 5m)])
+  world.run_checked(10m)
+  expect world.contents() == ["x", "y new"]
+}
+
+test "a second try is withdrawn once the first turns out to be running, unless it has started" {
+  has_started = each(true, false)
+  outages: List<Outage> = [
+    outage_at(1, 65s, true, 4m),
+    outage_at(0, 185s, has_started, each(5m, 8m)),
+  ]
+  var world = retrying([anchored("x"), anchored("y")], outages)
+  world.run_checked(10m)
+  expect world.contents() == if has_started { ["x new", "y"] } else { ["x", "y new"] }
+  expect world.log.count(entry => entry.event is :tried_again(_, _)) == 1
+}
+
+test "a job's wait ends when it first runs, even if it's tried again" {
+  var world = retrying([room(4), anchored("y")], [outage_at(1, 65s, true, none)])
+  world.run_checked(10m)
+  expect world.contents() == ["new", "y new"]
+  expect report.summary(world).ends_with("Longest wait: 0:00:00, for new.\n")
+}
+
+test "a job that a drain is moving isn't tried again" {
+  (machine, first_lost) = (each(0, 1), each(1..=9))
+  expect cut_off_during_move(machine, first_lost, 1m).log
+    == cut_off_during_move(machine, first_lost).log
 }

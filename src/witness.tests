@@ -82,5 +82,5 @@ pub fn Witness.cents_saved(self, world: Simulation) -> i128 {
 // The jobs that have turned up, but have never been seen running.
 pub fn Witness.never_ran(self, world: Simulation) -> List<SharedJob> {
   due = world.scenario.arrivals.filter(arrival => arrival.at <= @now).map(arrival => arrival.job)
-  due.filter(job => not @ever_ran.has(job))
+  due.filter(job => not @ever_ran.any(other => other.name == job.name))
 }

@@ -42,7 +42,7 @@ pub fn remaining(world: Simulation) -> List<Remaining> {
         :cut_off => :cut_off
         else => :draining
       }
-    } else if running_on(world, id).any(job => reserved.has(job.name)) {
+    } else if running_on(world, id).any(job => reserved.has((job.name, job.retries))) {
       :draining  // It's still backing out. A job isn't blamed for being in its own way.
     } else if pack(edit rooms, others, running_on(world, id)) is some(obstacle) {
       :blocked(obstacle)
@@ -55,11 +55,11 @@ pub fn remaining(world: Simulation) -> List<Remaining> {
   })
 }
 
-// The names of the jobs that have a reservation on a machine that can be reached.
-fn reserved_jobs(world: Simulation) -> Set<Text> {
+// The name and try of each job that has a reservation on a machine that can be reached.
+fn reserved_jobs(world: Simulation) -> Set<(Text, Int)> {
   reachable = rented(world).filter(id => not world.network.is_cut_off(id, world.now))
   slots = reachable.flat_map(id => world.machines[id].status.room.slots)
-  Set.of(slots.filter(slot => slot.is_reserved).map(slot => slot.job.name))
+  Set.of(slots.filter(slot => slot.is_reserved).map(slot => (slot.job.name, slot.job.retries)))
 }
 
 fn unblocked_keeper(world: Simulation, id: MachineId, waiting: [SharedJob]) -> Keeper {
@@ -67,7 +67,8 @@ fn unblocked_keeper(world: Simulation, id: MachineId, waiting: [SharedJob]) -> K
 
   // The autoscaler's news may be old, so its reason is given only if it's still true.
   job = world.autoscaler.waiting_job_for(id) else return :not_tried
-  if waiting.has(job) and can_take_new(world, id, job) { :wanted_for(job) } else { :not_tried }
+  is_waiting = waiting.any(each => each.name == job.name)
+  if is_waiting and can_take_new(world, id, job) { :wanted_for(job) } else { :not_tried }
 }
 
 pub fn running_on(world: Simulation, id: MachineId) -> List<SharedJob> {

@@ -122,7 +122,7 @@ fn is_refusal(
     "is starting up" => seen.starting.has(id)
     "can't be reached" => is_cut_off(world, id)
     "is being drained" => is_draining(world, id)
-    "still has a copy of it" => running.has(job)
+    "still has a copy of it" => running.any(other => other.name == job.name)
     "has too little room" => (running + [job]).sum(each => each.cpu) > room.cpu
       or (running + [job]).sum(each => each.memory) > room.memory
     "has a reservation in the way" =>

@@ -98,7 +98,7 @@ fn Simulation.run_audited(edit self, edit seen: Witness, until: Duration) {
 
 // What must be true once the messages have had time to get there. If no machine is cut off for
 // good, nothing is let off.
-fn Simulation.expect_at_rest(self) {
+fn Simulation.expect_at_rest(self, is_retrying: Bool = false) {
   cut_off = @rented().map(host => host.status.machine).filter(id => @network.is_cut_off(id, @now))
   reachable = @rented().map(host => host.status).filter(status => not cut_off.has(status.machine))
 
@@ -121,13 +121,14 @@ fn Simulation.expect_at_rest(self) {
       or not can_all_move(status.room.jobs(), others)
   }
 
-  // A job that would fit, or could rent a machine, is running, except that one may be on its way to
-  // each cut-off machine.
+  // A job that would fit, or could rent a machine, is running. Without retries, one may still be on
+  // its way to each cut-off machine.
   var stranded_count = 0
   for arrival in @scenario.arrivals {
     job_name = arrival.job.name
     placements = @log.count(entry => entry.event is :placed(name, _) and name == job_name)
-    expect placements <= 1
+    retries = @log.count(entry => entry.event is :tried_again(name, _) and name == job_name)
+    expect placements <= 1 + retries and (is_retrying or retries == 0)
     if placements == 0
         and not arrival.job.has_ended(@now)
         and (@could_rent_for(arrival.job)
@@ -138,7 +139,7 @@ fn Simulation.expect_at_rest(self) {
     }
   }
 
-  expect stranded_count <= cut_off.size
+  expect stranded_count <= if is_retrying { 0 } else { cut_off.size }
 }
 
 fn Simulation.could_rent_for(self, waiting: SharedJob) -> Bool {
@@ -922,6 +923,24 @@ test "a second try is withdrawn once the first turns out to be running, unless i
   expect world.log.count(entry => entry.event is :tried_again(_, _)) == 1
 }
 
+test "a job that's tried again cancels a drain that's in its way" {
+  rooms: List<Room> = [
+    room(4, [job("a", 1, apart_from: ["y"]), job("x", 1, is_pinned: true, ends: 150s)]),
+    room(4, [job("z", 1, apart_from: ["new"], is_pinned: true)]),
+    anchored("y"),
+  ]
+
+  // Machine 0 is closed, and its drain is waiting for machine 1.
+  outages: List<Outage> = [
+    outage_at(2, 65s, false, none),
+    Outage { machine: 1, from: 149s, until: none },
+  ]
+  var world = retrying(rooms, outages)
+  world.run_checked(200s)
+  expect world.log.any(entry => entry.event == :backed_out(0, :wanted_for("new")))
+  expect world.contents() == ["a new", "z", "y"]
+}
+
 test "a job's wait ends when it first runs, even if it's tried again" {
   var world = retrying([room(4), anchored("y")], [outage_at(1, 65s, true, none)])
   world.run_checked(10m)
@@ -933,4 +952,111 @@ test "a job that a drain is moving isn't tried again" {
   (machine, first_lost) = (each(0, 1), each(1..=9))
   expect cut_off_during_move(machine, first_lost, 1m).log
     == cut_off_during_move(machine, first_lost).log
+}
+
+test "an earlier try is stopped even if a drain has moved it" {
+  rooms: List<Room> = [
+    anchored("x"),
+    anchored("y"),
+    room(4, [job("z", 1, is_pinned: true, ends: 150s)]),
+  ]
+
+  // Only the autoscaler hears that the job has started on machine 2.
+  var world = retrying(rooms, [])
+  world.run(65s)
+  while world.now < 4m {
+    var network = copy world.network
+    if network.receive(world.next_tick_at)?.message is some(:reply(:scheduler, reply))
+        and reply.status.machine == 2 {
+      world.network = network
+    } else {
+      expect world.step(4m)
+    }
+  }
+
+  world.run_checked(5m)
+  expect world.log.any(entry => entry.event == :moved("new", 1))
+  expect world.contents() == ["x new", "y", "gone"]
+  world.expect_at_rest(is_retrying: true)
+}
+
+// A random cluster that tries jobs again. Some of its outages begin just before or just after a job
+// starts, which takes a trial run to find.
+fn random_retrying(edit rng: random.Rng, faults: Faults) -> Simulation {
+  var setting = if rng.chance(0.5) { random_cluster(edit rng) } else { growing_cluster(edit rng) }
+  for edit arrival in setting.arrivals {
+    ends = arrival.job.ends.map(end => end + 90s * rng.below(4))
+    arrival.job = Frozen.of(Job { ..arrival.job, ends, is_pinned: rng.chance(0.2) })
+  }
+
+  retry_after = RetryTime(1m + random_time(edit rng, 1m) * rng.below(2))
+  var since = 0s
+  for _ in 0..rng.between(1, 3) {
+    var trial = Simulation(setting, faults, retry_after)
+    trial.run(4m)
+    starts = trial.log.filter_map(entry => {
+      if entry.at <= since { return none }
+      if entry.event is :placed(_, id) | :moved(_, id) { (entry.at, id) } else { none }
+    })
+
+    (at, machine) = rng.choice(starts) else break
+    until: Duration? = if rng.chance(0.25) { none } else { at + 1s * rng.between(50, 200) }
+    setting.outages.push(Outage { machine, from: at + 1ms * rng.below(2), until })
+    since = at
+  }
+
+  Simulation(setting, faults, retry_after)
+}
+
+test "with retries, no job is left waiting for a silent machine, or running twice" (seed: u32) {
+  set_time_limit(120s)
+  var rng = random.new(seed)
+  faults = if rng.chance(0.3) { calm } else { stormy(seed) }
+  var world = random_retrying(edit rng, faults)
+  world.run_checked(20m)
+  world.expect_at_rest(is_retrying: true)
+}
+
+test "with retries, a cluster keeps the rules on any network, and recovers when it's mended" (
+  seed: u32,
+) {
+  set_time_limit(120s)
+  var rng = random.new(seed)
+  faults = random_faults(edit rng)
+  var world = random_retrying(edit rng, faults)
+  world.run_checked(1s * rng.below(720))
+  world.network = Network(calm, [])
+  world.run_checked(18m)
+  world.expect_at_rest(is_retrying: true)
+}
+
+fn audit_retrying(seed: u32) {
+  var rng = random.new(seed)
+  faults = random_faults(edit rng)
+  var world = random_retrying(edit rng, faults)
+  var seen = Witness(world)
+  while world.now < 8m {
+    world.run_audited(edit seen, world.now + 1ms * rng.below(20_000))
+  }
+}
+
+test "with retries, wherever a run is cut short, the report says what really happened" (seed: u32) {
+  set_time_limit(120s)
+  audit_retrying(seed)
+}
+
+test "a machine isn't said to be draining because another try of its job is moving" {
+  audit_retrying(2370466004)
+}
+
+test "until a job is tried again, a run is the same as one without retries" (seed: u32) {
+  set_time_limit(120s)
+  var rng = random.new(seed)
+  faults = random_faults(edit rng)
+  var world = random_retrying(edit rng, faults)
+  var plain = Simulation(world.scenario, faults)
+  while world.step(8m) and not world.log.any(entry => entry.event is :tried_again(_, _)) {
+    expect plain.step(8m) and plain.log == world.log
+    expect plain.network.traffic == world.network.traffic
+  }
 }

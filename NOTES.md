@@ -5,6 +5,9 @@
   can tell a lost order from a lost answer, so a job that's tried again may already be running on the
   silent machine. Here rule 4 is kept as it is for a move: the earlier copy is stopped once its
   machine answers, even if the job is pinned. If the machine never answers, both run all night.
+- **Should machines be kept for a job that may yet be tried again?** Here they aren't, since nothing
+  is to change if its machine answers in time. So between 60 s of silence and the retry, a machine
+  that could have taken the job may be released, and for good if it has no `startup`.
 
 ## Rules that must always hold
 1. Two drains never count on the same spare capacity, and no machine is promised more than it has.
@@ -49,7 +52,8 @@
 - If the old machine then says that it did take the job, the job stops waiting, and any later order
   for it is withdrawn too.
 - If several tries of a job have started, the latest stays. The autoscaler stops the others before it
-  next plans drains. Like the stop that ends a move, that isn't logged.
+  next plans drains, once it knows that the latest has started. Like the stop that ends a move,
+  that isn't logged. A copy whose move is unanswered is stopped only after that answer.
 - No job counts on a machine that a job was taken back from, until it answers the scheduler.
 - A machine's outages apply only while it's rented, start-up included. While it's released, the
   provider answers for it.

@@ -41,6 +41,14 @@ To compare runs, `--final` prints only where things ended up, in the scenario's 
     Rented again: 1
     Never ran: mail
 
+A new job that's sent to a machine just as that's cut off waits for it, however long that takes. To
+limit the wait, give `--retry-after` a time of 60 s or more, as in `--retry-after 2m`. If the order
+is still unanswered that long after it was first sent, the log says
+`web is tried again: cheap isn't answering`. The job is then like any other new one, pinned or not:
+it goes to the cheapest machine that answers and has room, or waits, cancels a drain or rents a
+machine. It's tried as often as needed, and keeps its first arrival time. If only the answer was
+lost, **the job runs twice until the silent machine is back,** and then the earlier copy is stopped.
+
 `--help` lists the options. The same seed gives the same run. It exits with 1 for a mistake in the
 scenario, 2 for a wrong option or a file that can't be read, and 3 if the output couldn't be written.
 
@@ -69,7 +77,9 @@ Times count from the start of the run, as in `"90s"` or `"2h30m"`.
 ## How it works
 The nodes know each other only through messages.
 - **Each machine** (src/machine.stet) has the last word on what it runs and reserves.
-- **The scheduler** (src/scheduler.stet) places new jobs without asking the autoscaler.
+- **The scheduler** (src/scheduler.stet) places new jobs without asking the autoscaler. To try a job
+  again, it withdraws the old order and numbers the new try. If several tries start, the autoscaler
+  stops all but the latest (src/tries.stet), so one node gives every stop.
 - **The autoscaler** (src/autoscaler.stet) plans which machines can go together (src/planner.stet),
   and drains them side by side. A drain (src/drain.stet) closes its machine, reserves a place for
   every job, and starts each job there before it stops the old copy. Before its first move and
@@ -82,7 +92,13 @@ The nodes know each other only through messages.
   autoscaler says so. A machine's rentals are numbered, and each message says which it belongs to.
 
 The planner is greedy, so it may miss the cheapest cluster. A search for places that takes too long
-gives up, and the report says so. NOTES.md has the finer rules.
+gives up, and the report says so. Renting has two limits:
+- A machine that never answers after its start-up stays billed, since it can't confirm that it's
+  empty.
+- The scheduler takes the cheapest ready machine, so one job may take the room that was rented for
+  another, which then rents again or waits.
+
+NOTES.md has the finer rules.
 
 A night of 1,000 machines and 11,000 jobs takes about half a minute to simulate. With 25,000 jobs
 and thousands of them ending, it takes minutes, since each change calls for a new plan. Renting
@@ -97,7 +113,8 @@ The proofs are about one part at a time. That the parts add up is only tested.
 - No job runs or is reserved on it if it lacks the job's labels, or beside a job that it must stay
   apart from, whichever of the two asked for that.
 - It refuses an order only when it has to: it's closed, the job doesn't fit, a job to reserve for
-  is pinned, or a job to start has no reservation. A refused order changes no job or reservation.
+  is pinned, or a job to start has no reservation. It also refuses every withdrawal, which is how
+  it says that it didn't take the job. A refused order changes no job or reservation.
 - An accepted order does what it says: a reservation holds the room, a start runs the job, a stop
   ends it, and closing and reopening take effect. It does nothing else, except that a new job may
   take reserved room when it doesn't fit otherwise. Which reservations it then takes is only tested.
@@ -141,6 +158,12 @@ The proofs are about one part at a time. That the parts add up is only tested.
 - What it rents is the cheapest that will do, the first listed on a tie, and is taken off the offer.
 - Which jobs choose, in what order, and which machines they're shown are only tested.
 
+**Proved of trying a job again:**
+- A withdrawal takes the place of the order in its link's queue, and leaves the other orders alone.
+- Among the copies that the autoscaler lists, it picks as outdated exactly those whose job has a
+  later try in its list of started ones. So it never picks the latest. Making those lists, and
+  sending the stops, are only tested.
+
 **Also proved:** a link ignores a reply from another rental, and the autoscaler and the scheduler
 ignore word of another rental's release. That old orders never reach the machine is only tested.
 Older news of a machine or of waiting jobs never replaces newer. Adding up prices
@@ -162,6 +185,10 @@ Most of these hold of calls that return. That none of them panics or runs foreve
 - That the cluster grows when it should. Random clusters with start-up times get the same checks, and
   at the end no job may be waiting that could rent a machine, unless it was sent into an outage. A
   burst's rentals are compared with a plain model, and old rentals' messages are delivered again.
+- That `--retry-after` works. Random clusters get the same checks, with outages that begin just
+  before or after a job starts. At the end, no job may be waiting that a machine could take or be
+  rented for, even if it was sent into an outage. Until its first retry, a run must have the log and
+  message counts of one without the option. When a job is tried again is tested by example.
 - That no other machine could go too, and that jobs which are said not to fit together really
   don't. These are compared with trying every way, on small clusters.
 - That the report is true. Random runs are cut short at many moments, and compared with an

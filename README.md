@@ -105,7 +105,8 @@ and thousands of them ending, it takes minutes, since each change calls for a ne
 500 machines for a burst of 5,000 jobs adds a few seconds.
 
 ## How sure it is
-The proofs are about one part at a time. That the parts add up is only tested.
+The proofs are about one part at a time. That the parts add up is only tested, and so is the promise
+that no job is lost or left running twice.
 
 **Proved of a machine,** for any orders:
 - Its running jobs and reservations together never exceed its CPU or its memory, so two drains
@@ -113,8 +114,9 @@ The proofs are about one part at a time. That the parts add up is only tested.
 - No job runs or is reserved on it if it lacks the job's labels, or beside a job that it must stay
   apart from, whichever of the two asked for that.
 - It refuses an order only when it has to: it's closed, the job doesn't fit, a job to reserve for
-  is pinned, or a job to start has no reservation. It also refuses every withdrawal, which is how
-  it says that it didn't take the job. A refused order changes no job or reservation.
+  is pinned, or a job to start has no reservation. A refused order changes no job or reservation.
+- Withdrawing an order to run a job changes no job. The answer says whether the machine had
+  already taken it.
 - An accepted order does what it says: a reservation holds the room, a start runs the job, a stop
   ends it, and closing and reopening take effect. It does nothing else, except that a new job may
   take reserved room when it doesn't fit otherwise. Which reservations it then takes is only tested.
@@ -126,8 +128,9 @@ The proofs are about one part at a time. That the parts add up is only tested.
   without that confirmation. A closed machine gains no job, and stays closed until told to reopen.
 
 **Proved of a drain,** for any replies:
-- It gives a stop only on another machine's word that it has started the job. When the destination
-  says that of the job that's being moved, it always does, even if it has backed out meanwhile.
+- It stops a job only when another machine says that it has started that job.
+- If it's waiting for that answer, it stops the old copy when the answer comes, even after backing
+  out. That other replies never make it give up waiting is only tested.
 - Backing out orders the machine reopened and every reservation given back.
 - It releases only on its own machine's confirmation, and then gives no more orders.
 
@@ -135,14 +138,14 @@ The proofs are about one part at a time. That the parts add up is only tested.
 - Its drains never count on the same spare room. Each machine can take all the jobs that are sent
   to it at once and keep its own, with every label and every rule to stay apart honored.
 - Each drain empties a different machine that costs money, and has a move for each of its jobs. No
-  pinned job moves, and no job is sent to a machine that's being emptied.
+  pinned job moves, and no job is sent to a machine that the plan empties.
 - A plan with no drains would meet all that. That the planner finds drains is only tested.
 
 **Proved of the search for places,** which both the planner and the report use:
 - It reserves one place for each job, on the machines that it was offered, or else changes nothing.
 - The job that it blames is one that it was asked to place. If it calls that job pinned, or says
-  that it fits on none of those machines, that's so. If it says that the job fits but not along
-  with others, only the first half is proved.
+  that it fits on none of those machines, that's so. If it says that the job fits, but not along
+  with others, it's only proved that the job fits alone.
 
 **Proved of the provider,** for any requests:
 - It releases a machine exactly when the confirmation is from the rental that's still going.
@@ -151,23 +154,27 @@ The proofs are about one part at a time. That the parts add up is only tested.
 - The unpaid time that it records runs from the release to the moment that it accepts, and the
   machine is due one start-up time later. Turning those records into the saving is only tested.
 
-**Proved of one job's choice,** among the machines that it's shown:
-- It rents nothing if it can count on a machine, and it waits only if it can do neither.
+**Proved of choosing a machine for a waiting job,** among the machines that the job is shown:
+- The job rents nothing if it can count on a machine that's rented or asked for. It's left with no
+  machine only if none will do.
 - The machine has room for it beside the jobs that chose earlier, honors every restriction, and is
   ready before the job ends.
 - What it rents is the cheapest that will do, the first listed on a tie, and is taken off the offer.
 - Which jobs choose, in what order, and which machines they're shown are only tested.
 
 **Proved of trying a job again:**
-- A withdrawal takes the place of the order in its link's queue, and leaves the other orders alone.
-- Among the copies that the autoscaler lists, it picks as outdated exactly those whose job has a
-  later try in its list of started ones. So it never picks the latest. Making those lists, and
-  sending the stops, are only tested.
+- Withdrawing a job's order takes back that order, and leaves the machine's other orders alone.
+- A copy of a job is picked to be stopped exactly when a later try is known to have started, so the
+  latest try is never picked. Finding the copies, learning which tries have started, and sending the
+  stops are only tested.
 
-**Also proved:** a link ignores a reply from another rental, and the autoscaler and the scheduler
-ignore word of another rental's release. That old orders never reach the machine is only tested.
-Older news of a machine or of waiting jobs never replaces newer. Adding up prices
-and times into the money saved is exact, and rounds down to a cent.
+**Also proved:**
+- The autoscaler and the scheduler ignore a reply, or word of a release, from another rental of a
+  machine. That an earlier rental's orders never reach the machine is only tested.
+- An older list of waiting jobs never replaces a newer one.
+- A machine's reply is ignored if its order has been counted as answered, so old news doesn't replace
+  new. Keeping that count is only tested.
+- Adding up prices and times into the money saved is exact, and rounds down to a cent.
 
 Most of these hold of calls that return. That none of them panics or runs forever is only tested.
 

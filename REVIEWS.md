@@ -57,3 +57,57 @@ The first three were seen with `--retry-after 2m --loss 0 --duplicates 0 --delay
    that exactly fill five free machines, a $5 machine was kept in 36 of 40 tries. The report said so.
 5. **"Longest wait" leaves out the jobs that never ran.** In 1 it's "0:03:03, for late", though `web`
    had waited nearly eight hours. `web` is listed under "Jobs that never ran".
+
+## 2027-01-07, of 1255dde (the same code, where the review above didn't look)
+One more bug, again about speed. No wrong answer, lost job or panic was found.
+
+### What was tried
+- 12,562 random clusters of 10 to 40 machines, with up to 280 jobs, bursts, jobs that last seconds or
+  have no size, and machines that are cut off again and again. 10,818 rented again, and 2,719 had a
+  retry. Each was checked at a random moment for room, restrictions, lost jobs, and the clashes that
+  the report names. Once it was quiet, it was also checked for second copies, needless waits, blamed
+  jobs that could move, and drains or rentals that never settle.
+- Nights of 20 to 1,000 machines with 10 to 250 jobs each, of uneven sizes, that end or arrive all
+  night. A stream of short jobs aimed at a drain's destination. One drain of 2,000 jobs.
+- Odd prices and times, repeated keys, a byte order mark, the same scenario twice, a link, a pipe, a
+  folder, and the program piped into itself.
+
+### Bug: a night of 100 machines takes six minutes when some of their jobs end
+Here 100 machines, a little over half full, each run 100 jobs of uneven sizes. About one job ends each
+minute. Unlike in the bug above, no job arrives or waits, and no machine has a `startup`.
+
+    python3 - > dense.json <<'EOF'
+    import json, random
+    r = random.Random(1)
+    machines = [dict(name=f"m{i}", price=1, cpu=32000, memory=128000) for i in range(100)]
+    jobs = [dict(name=f"j{i}", on=f"m{i % 100}", cpu=r.randint(36, 324), memory=4 * r.randint(36, 324))
+            for i in range(10000)]
+    for job in r.sample(jobs, 500): job["ends"] = f"{r.randint(60, 28800)}s"
+    print(json.dumps(dict(machines=machines, jobs=jobs)))
+    EOF
+    time tmp/main dense.json
+
+- **Right:** seconds. README.md gives about half a minute for 1,000 machines and 11,000 jobs, and
+  warns of minutes only at 25,000 jobs with thousands ending. This is smaller than both. With 1,000
+  machines and jobs ten times as large, 500 of them ending, it takes 23 s.
+- **Seen:** 364 s, to release 45 machines. With no `ends`, it takes 6 s and releases 41.
+
+With 5,000 jobs twice as large, it takes over 100 s. It also took about six minutes with three sizes
+of machine, and jobs that arrive as well as end.
+
+### For the owner to decide
+All were seen with the default options.
+1. **Should a job that arrives at once wait to hear from the cheaper machines?** Today it takes the
+   cheapest that has answered so far, as NOTES.md allows, and if it's pinned it stays. Take two empty
+   machines, `gpu` at $2.50 and then `cheap` at $0.10, and one pinned job with neither `on` nor
+   `arrives`. For 29 of the seeds from 1 to 100, such as 4, **the job runs on `gpu` all night and
+   `cheap` is released,** which costs $20.00 where $0.80 would do. With no loss, it's still 18.
+2. **The search gives up on a loose fit too,** and not just a tight one, as in 4 above. Four empty,
+   free machines have 16,000 CPU and 64,000 memory each. A $5 machine runs 16 jobs of 2,000 CPU and
+   1,000 + i memory, and 24 of 250 CPU and 6,000 + i memory, where i counts from 0. Dealing them out
+   in turn fits, and **leaves over a third of the room free,** yet the machine is kept all night. The
+   report says that the search gave up. Without the "+ i", it's released at 0:03:08.
+3. **Should an empty machine have to wait for another machine's drain?** A $30 machine's only job
+   needs its label, and ends at 30s. The machine is released at 0:00:48. But if a $0.20 machine with
+   110 jobs is being drained meanwhile, it's released at 0:09:06, or at 0:43:25 with `--loss 50`.
+   Neither README.md nor NOTES.md says that no drain begins until all of the last plan's are over.

@@ -381,3 +381,50 @@ test "--retry-after is in the help, and is at least a minute" with scenarios {
     expect refused.stderr.contains("--retry-after")
   })
 }
+
+const emptying = `
+  {"machines": [
+    {"name": "cheap", "price": 0.1, "cpu": 4, "memory": 16, "outages": [{"from": "10m"}]},
+    {"name": "dear", "price": 0.8, "cpu": 4, "memory": 16},
+    {"name": "tiny", "price": 0.3, "cpu": 1, "memory": 16}],
+   "jobs": [
+    {"name": "db", "cpu": 1, "memory": 1, "on": "cheap", "pinned": true},
+    {"name": "batch", "cpu": 1, "memory": 1, "on": "dear", "pinned": true, "ends": "10m20s"},
+    {"name": "web", "cpu": 2, "memory": 1, "arrives": "10m"},
+    {"name": "cron", "cpu": 1, "memory": 1, "on": "tiny", "pinned": true, "ends": "10m20s"}]}
+  `
+
+test "a machine is kept for a job that's then tried again there" with scenarios {
+  expect_final(emptying, "--retry-after 2m --for 30m {perfect}", [
+    "cheap runs db", "dear runs web", "tiny is released", "Rented again: 0",
+  ])
+}
+
+test "until a job is tried again, only the machines that it wouldn't fit on go" with scenarios {
+  expect_final(emptying, "--retry-after 10m --for 19m {perfect}", [
+    "cheap runs db", "dear runs no job", "tiny is released", "Rented again: 0", "Never ran: web",
+  ])
+}
+
+const filling = `
+  {"machines": [
+    {"name": "cheap", "price": 0.1, "cpu": 4, "memory": 16, "labels": ["ssd"],
+     "outages": [{"from": "10m"}]},
+    {"name": "fast", "price": 0.4, "cpu": 4, "memory": 16, "labels": ["ssd"]},
+    {"name": "plain", "price": 0.8, "cpu": 4, "memory": 16}],
+   "jobs": [
+    {"name": "db-1", "cpu": 1, "memory": 1, "on": "cheap", "pinned": true},
+    {"name": "db-2", "cpu": 1, "memory": 1, "on": "fast", "pinned": true},
+    {"name": "api", "cpu": 2, "memory": 1, "on": "plain", "apart_from": ["db-1"]},
+    {"name": "batch", "cpu": 1, "memory": 1, "on": "plain", "pinned": true, "ends": "10m20s"},
+    {"name": "web", "cpu": 3, "memory": 1, "needs": ["ssd"], "arrives": "10m"}]}
+  `
+
+test "no drain fills the room that a job needs for its next try" with scenarios {
+  expect_final(filling, "--retry-after 5m --for 30m {perfect}", [
+    "cheap runs db-1",
+    "fast runs db-2, web",
+    "plain runs api",
+    "Rented again: 0",
+  ])
+}

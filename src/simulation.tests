@@ -524,10 +524,7 @@ fn Simulation.waiting_since(self, seen: Witness, time: Duration) -> List<SharedJ
   seen.never_ran(self).filter(each => arrived.has(each) and not is_over(each, @now))
 }
 
-test "no machine is released that a job was waiting for by the time that it was empty" (seed: u32) {
-  set_time_limit(120s)
-  var rng = random.new(seed)
-  var world = Simulation(cluster_with_burst(edit rng), stormy(seed))
+fn expect_no_wanted_machine_goes(take world: Simulation) {
   var seen = Witness(world), emptied_at = Map<MachineId, Duration>()
   while world.step(5m) {
     for id in seen.rented {
@@ -546,40 +543,49 @@ test "no machine is released that a job was waiting for by the time that it was 
   }
 }
 
+test "no machine is released that a job was waiting for by the time that it was empty" (seed: u32) {
+  set_time_limit(120s)
+  var rng = random.new(seed)
+  expect_no_wanted_machine_goes(Simulation(cluster_with_burst(edit rng), stormy(seed)))
+}
+
 // When a move's drain began, and every job that has run at its destination since.
 data Outset { began: Duration, to: MachineId, residents: List<SharedJob> = [] }
+
+fn expect_no_wanted_room_goes(take world: Simulation) {
+  var seen = Witness(world), outsets = Map<Text, Outset>(), logged_count = 0
+  while world.step(3m) {
+    seen.look(world)
+    for entry in world.log[logged_count..] {
+      if entry.event is :drain_began(plan) {
+        for move in plan.moves {
+          outsets[move.job.name] = Outset { began: entry.at, to: move.to }
+        }
+      }
+
+      :moved(name, to) = entry.event else continue
+      space = world.machines[to].status.room
+      shut_out = world.waiting_since(seen, outsets[name].began).filter(
+        each => may_run_together(space, outsets[name].residents + [each])
+          and not may_run_together(space, seen.running[to] + [each])
+      )
+
+      expect shut_out == []
+    }
+
+    logged_count = world.log.size
+    for at in 0..outsets.size {
+      edit outset = outsets.value_at(at)
+      for resident in seen.running[outset.to] { outset.residents.push_unique(resident) }
+    }
+  }
+}
 
 test "no move takes room that a job has been waiting for since before the drain began" (seed: u32) {
   set_time_limit(120s)
   for round in 0..5 {
     var rng = random.stream(seed, round)
-    var world = Simulation(cluster_with_burst(edit rng), stormy(seed))
-    var seen = Witness(world), outsets = Map<Text, Outset>(), logged_count = 0
-    while world.step(3m) {
-      seen.look(world)
-      for entry in world.log[logged_count..] {
-        if entry.event is :drain_began(plan) {
-          for move in plan.moves {
-            outsets[move.job.name] = Outset { began: entry.at, to: move.to }
-          }
-        }
-
-        :moved(name, to) = entry.event else continue
-        space = world.machines[to].status.room
-        shut_out = world.waiting_since(seen, outsets[name].began).filter(
-          each => may_run_together(space, outsets[name].residents + [each])
-            and not may_run_together(space, seen.running[to] + [each])
-        )
-
-        expect shut_out == []
-      }
-
-      logged_count = world.log.size
-      for at in 0..outsets.size {
-        edit outset = outsets.value_at(at)
-        for resident in seen.running[outset.to] { outset.residents.push_unique(resident) }
-      }
-    }
+    expect_no_wanted_room_goes(Simulation(cluster_with_burst(edit rng), stormy(seed)))
   }
 }
 
@@ -1058,5 +1064,60 @@ test "until a job is tried again, a run is the same as one without retries" (see
   while world.step(8m) and not world.log.any(entry => entry.event is :tried_again(_, _)) {
     expect plain.step(8m) and plain.log == world.log
     expect plain.network.traffic == world.network.traffic
+  }
+}
+
+// The last machine is the cheapest, and is cut off for good just as a job is sent to it. The others
+// come free at about that time. The first has so many jobs that its drain may be in mid-course.
+fn cluster_with_lost_order(edit rng: random.Rng) -> Scenario {
+  var rooms = random_rooms(edit rng, rng.between(2, 4))
+  for number in 0..rng.below(30) {
+    filler = job("filler{number}", 0, memory: 3, group: "filler")
+    _ = rooms[0].add(Slot { job: filler, is_reserved: false })
+  }
+
+  for at in 0..rooms.size {
+    ends = 1s * rng.between(1, if at == 0 { 60 } else { 150 })
+    holder = job("holder{at}", 0, memory: 0, is_pinned: true, ends: ends)
+    _ = rooms[at].add(Slot { job: holder, is_reserved: false })
+  }
+
+  at = 1s * rng.between(20, 60)
+  new = Frozen.of(Job { ..random_job(edit rng, "new", job_names(rooms)), ends: none })
+  rooms.push(room(4, [job("anchor", 0, apart_from: ["filler"], is_pinned: true)], ["ssd"]))
+  cluster(rooms, [Arrival { at, job: new }], [outage_at(rooms.size - 1, at, false, none)])
+}
+
+test "in a storm, a job that may be tried again comes before savings, like any other" (seed: u32) {
+  set_time_limit(120s)
+  var rng = random.new(seed)
+  world = Simulation(cluster_with_lost_order(edit rng), stormy(seed), 2m)
+  expect_no_wanted_machine_goes(world)
+  expect_no_wanted_room_goes(world)
+}
+
+test "a job that may be tried again keeps every place it has, even from a drain in mid-course" (
+  seed: u32,
+) {
+  set_time_limit(120s)
+  var rng = random.new(seed)
+  faults = Faults { seed, loss: 0, duplicates: 25, max_delay: 1s }
+  var world = Simulation(cluster_with_lost_order(edit rng), faults, 3m)
+  new = world.scenario.arrivals[0]
+  time_for_news = 15s
+
+  world.run(new.at)
+  var places = Map<MachineId, Duration>()  // Since when it would have fitted on each.
+  while world.step(new.at + 3m) and not world.running().has(new.job) {
+    for id, host in world.machines {
+      running = outcome.running_on(world, id).filter(each => not is_over(each, world.now))
+      if world.provider.released_at.has(id) {
+        expect places.swap_remove(id) is none or world.now - new.at < time_for_news
+      } else if may_run_together(host.status.room, running + [new.job]) {
+        _ = places.get_or_insert(id, world.now)
+      } else if places.swap_remove(id) is some(since) {
+        expect world.now - since < time_for_news
+      }
+    }
   }
 }

@@ -1,13 +1,10 @@
 # Notes
 
 ## Open questions
-- **Is it all right that `--retry-after` can run a job twice for as long as an outage lasts?** Nobody
-  can tell a lost order from a lost answer, so a job that's tried again may already be running on the
-  silent machine. Here rule 4 is kept as it is for a move: the earlier copy is stopped once its
-  machine answers, even if the job is pinned. If the machine never answers, both run all night.
-- **Should machines be kept for a job that may yet be tried again?** Here they aren't, since nothing
-  is to change if its machine answers in time. So between 60 s of silence and the retry, a machine
-  that could have taken the job may be released, and for good if it has no `startup`.
+- **Is it all right that a job's first 5 s on its way don't stop a drain in mid-course?** With
+  `--retry-after`, a move or release that was cleared before the job arrived goes ahead until its
+  machine has left an order unanswered for 5 s, and the autoscaler has heard so. Any new job runs that risk
+  for a few seconds. With no such margin, a steady stream of new jobs would cancel every drain.
 
 ## Rules that must always hold
 1. Two drains never count on the same spare capacity, and no machine is promised more than it has.
@@ -16,7 +13,7 @@
 3. Every move honors placement restrictions, including those of jobs already at the destination.
 4. No job is lost, and none is left running twice, whatever happens to the messages.
 5. New jobs come before savings. A drain that's in their way backs out, and leaves no machine closed
-   and no room reserved.
+   and no room reserved. A job that may yet be tried again counts as a new job.
 6. The report is true: the money was really saved, and the job that it blames really can't move,
    unless it says that the search gave up. Every moment rented is paid for, start-up included.
 7. No late or repeated message from one rental of a machine affects another, and one request never
@@ -45,8 +42,12 @@
 - An empty machine isn't released until every job that had arrived when it confirmed is running, or
   wouldn't fit on it. A job that arrives in the seconds after that can't count on it.
 - A job that was sent to a machine which then fell silent waits for that machine, since it may be
-  running there, and no drain waits or backs out for it. That lasts until the job is tried again, if
-  it is. A moved job's old copy runs until its machine is reachable.
+  running there. Unless it will be tried again, no drain waits or backs out for it after those 60 s.
+  A moved job's old copy runs until its machine is reachable.
+- A job that will be tried again keeps a place on every machine that it fits, once its own machine
+  has left an order unanswered for 5 s. A drain backs out, even in mid-course, if the job would fit
+  on its machine, or if its reservations are in the job's way. A machine that can't hold all such
+  jobs at once takes no moves.
 - A job is tried again on a whole second, and not if it has ended. Its old order is withdrawn, so a
   machine that missed it doesn't start the job on its return.
 - If the old machine then says that it did take the job, the job stops waiting, and any later order

@@ -48,6 +48,9 @@ is still unanswered that long after it was first sent, the log says
 it goes to the cheapest machine that answers and has room, or waits, cancels a drain or rents a
 machine. It's tried as often as needed, and keeps its first arrival time. If only the answer was
 lost, **the job runs twice until the silent machine is back,** and then the earlier copy is stopped.
+Until the order is answered or the job is tried again, no machine that it would fit on is released,
+and drains leave room for it there, so savings may come later. Nothing is kept for a job that will
+have ended by then.
 
 `--help` lists the options. The same seed gives the same run. It exits with 1 for a mistake in the
 scenario, 2 for a wrong option or a file that can't be read, and 3 if the output couldn't be written.
@@ -84,7 +87,8 @@ The nodes know each other only through messages.
   and drains them side by side. A drain (src/drain.stet) closes its machine, reserves a place for
   every job, and starts each job there before it stops the old copy. Before its first move and
   before the release, it waits for any new jobs that are still on their way. It backs out if it
-  loses a place, a waiting job needs the room, or a machine stops answering.
+  loses a place, a waiting job needs the room, or a machine stops answering. Plans and drains both
+  leave room for the jobs that may yet be tried again (src/standby.stet).
 - **The autoscaler also rents** (src/growing.stet). It takes the waiting jobs in order of arrival.
   Each counts on a machine that's rented or asked for, if one has room, and otherwise gets the
   cheapest released machine that it fits (src/renting.stet). It tells the scheduler of each rental.
@@ -167,6 +171,9 @@ that no job is lost or left running twice.
 - A copy of a job is picked to be stopped exactly when a later try is known to have started, so the
   latest try is never picked. Finding the copies, learning which tries have started, and sending the
   stops are only tested.
+- If a destination passes the check that lets a drain go on, none of its reservations keeps out a job
+  that may yet be tried again, unless that very job is moving there. Which jobs and destinations are
+  checked, and that plans leave room, are only tested.
 
 **Also proved:**
 - The autoscaler and the scheduler ignore a reply, or word of a release, from another rental of a
@@ -188,14 +195,16 @@ Most of these hold of calls that return. That none of them panics or runs foreve
   step, a separate model checks capacity and restrictions, and that no job was lost. At the end,
   the machines that can be reached may have no job running twice, and nothing closed or reserved.
 - That new jobs come first. Random clusters get a burst of them, and no move or release may take the
-  room of one that was already waiting. A job that was sent into an outage isn't protected.
+  room of one that was already waiting. With `--retry-after`, that includes a job that was sent into
+  an outage, which has to keep every machine that it fits, even from a drain in mid-course.
 - That the cluster grows when it should. Random clusters with start-up times get the same checks, and
   at the end no job may be waiting that could rent a machine, unless it was sent into an outage. A
   burst's rentals are compared with a plain model, and old rentals' messages are delivered again.
 - That `--retry-after` works. Random clusters get the same checks, with outages that begin just
   before or after a job starts. At the end, no job may be waiting that a machine could take or be
-  rented for, even if it was sent into an outage. Until its first retry, a run must have the log and
-  message counts of one without the option. When a job is tried again is tested by example.
+  rented for, even if it was sent into an outage. Until an order is slow to be answered, or if every
+  job ends before its retry, a run must have the log and message counts of one without the option.
+  When a job is tried again is tested by example.
 - That no other machine could go too, and that jobs which are said not to fit together really
   don't. These are compared with trying every way, on small clusters.
 - That the report is true. Random runs are cut short at many moments, and compared with an

@@ -13,7 +13,11 @@ import ./planner { Price, Site, plan }
 import ./provider { Ask }
 import ./renting { Pool, Prospect }
 import ./rooms { Room, Slot }
+import ./standby { crowded_out, with_room_kept }
 import ./tries { Instance, superseded }
+
+// The machines that a plan was offered, and the jobs that it had to keep room for.
+data Problem { sites: List<Site> = [], unanswered: List<SharedJob> = [] }
 
 pub type Autoscaler {
   prices: List<Price>,
@@ -21,7 +25,7 @@ pub type Autoscaler {
   pub readonly drains: List<Drain> = [],
   demand: Demand? = none,  // The latest that it has heard from the scheduler.
   next_round_at: Duration = 0s,
-  exhausted: List<Site> = [],  // The last cluster in which it found nothing to empty.
+  exhausted: Problem = Problem {},  // The last in which it found nothing to empty.
 
   offers: Map<MachineId, Offer>,
   released: Map<MachineId, Term> = Map(),  // The offers that it can take up, and their last terms.
@@ -114,10 +118,19 @@ fn Autoscaler.review(edit self, at: Int, now: Duration, edit out: Outbox) {
 }
 
 fn Autoscaler.setback_for(self, underway: Drain, now: Duration) -> Setback? {
-  if @waiting_job_for(underway.source) is some(job) { return :wanted_for(job.name) }
+  if @job_keeping(underway.source) is some(job) { return :wanted_for(job.name) }
   if underway.stage is :reserved(_) {
     for move in underway.moves {
       if @waiting_job_for(move.to) is some(job) { return :room_wanted_for(job.name, move.to) }
+    }
+  }
+
+  // These jobs can't come and take the room themselves, so they stop even a drain in mid-course.
+  if @demand is some(demand) and not demand.unanswered.is_empty() {
+    for move in underway.reserved_moves() {
+      status = @links[move.to].status else panic("it has answered the order to reserve")
+      job = crowded_out(status.room, demand.unanswered) else continue
+      return :room_wanted_for(job.name, move.to)
     }
   }
 
@@ -125,10 +138,20 @@ fn Autoscaler.setback_for(self, underway: Drain, now: Duration) -> Setback? {
   if @links[awaited].is_silent(now) { :silent(awaited) } else { none }
 }
 
+// Finds a job that would fit on this machine, and is waiting or may yet be tried again.
+pub fn Autoscaler.job_keeping(self, id: MachineId) -> SharedJob? {
+  @waiting_job_for(id) else @first_to_fit((try @demand).unanswered, id)
+}
+
 // Finds a job that has nowhere to run, and would fit on this machine.
-pub fn Autoscaler.waiting_job_for(self, id: MachineId) -> SharedJob? {
+fn Autoscaler.waiting_job_for(self, id: MachineId) -> SharedJob? {
+  @first_to_fit((try @demand).waiting, id)
+}
+
+fn Autoscaler.first_to_fit(self, jobs: [SharedJob], id: MachineId) -> SharedJob? {
+  if jobs.is_empty() { return none }
   room = (try (try @links.get(id)).status).room.without_reservations()
-  (try @demand).waiting.first_where(job => room.fits(job))
+  jobs.first_where(job => room.fits(job))
 }
 
 // A machine that's silent or just rented doesn't hold up the next round. It's left out of it.
@@ -145,12 +168,16 @@ fn Autoscaler.begin_round(edit self, now: Duration, edit out: Outbox) {
 
   @next_round_at = now + poll_after
   sites = List.filled_by(@prices.size, id => id).filter_map(id => @site(id, now))
-  if sites == @exhausted { return }
+  unanswered = @demand?.unanswered else []
+  if sites == @exhausted.sites and unanswered.starts_with(@exhausted.unanswered) { return }
 
   // This is slow when many jobs are waiting, so it comes after the quick way out above.
   usable = sites.filter(site => @waiting_job_for(site.id) is none)
-  evacuations = plan(usable)
-  if evacuations.is_empty() and usable.size == sites.size { @exhausted = sites }
+  evacuations = plan(with_room_kept(usable, unanswered))
+  if evacuations.is_empty() and usable.size == sites.size {
+    @exhausted = Problem { sites, unanswered }
+  }
+
   for evacuation in evacuations {
     out.events.push(:drain_began(evacuation))
     @drains.push(Drain(evacuation))

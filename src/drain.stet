@@ -187,16 +187,19 @@ fn Drain.confirm(edit self, status: Status, now: Duration) -> List<Command> {
   []
 }
 
-// Finds a move whose reservation this machine granted, but no longer has.
-fn Drain.lost_move(self, status: Status) -> Move? {
-  held = match @stage {
+// The moves that have been granted a reservation, and have yet to begin.
+pub fn Drain.reserved_moves(self) -> [Move] {
+  match @stage {
     :reserving(at) => @moves[..at]
     :reserved(_) => @moves[..]
     :starting(at) | :stopping(at) => @moves[at + 1..]
-    :closing | :confirming | :emptied(_, _) | :releasing(_) | :unsure(_) | :canceled => return none
+    :closing | :confirming | :emptied(_, _) | :releasing(_) | :unsure(_) | :canceled => @moves[..0]
   }
+}
 
-  held.first_where(
+// Finds a move whose reservation this machine granted, but no longer has.
+fn Drain.lost_move(self, status: Status) -> Move? {
+  @reserved_moves().first_where(
     move => move.to == status.machine and status.room.find_reserved(move.job.name) is none
   )
 }

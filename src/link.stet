@@ -93,6 +93,11 @@ pub fn Link.has_waited(self, time: Duration, now: Duration) -> Bool {
   @attempt is some(attempt) and now - attempt.first >= time
 }
 
+// When the unanswered order at this position was first sent, or else the soonest that it can be.
+pub fn Link.sent_at(self, position: Int, now: Duration) -> Duration {
+  if position == 0 and @attempt is some(attempt) { attempt.first } else { now }
+}
+
 // A machine that's rented again first answers before its jobs can get there, so it only looks idle.
 pub fn Link.is_just_rented(self) -> Bool { @lease.term > 0 and @answered_count < 2 }
 

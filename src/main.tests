@@ -428,3 +428,29 @@ test "no drain fills the room that a job needs for its next try" with scenarios 
     "Rented again: 0",
   ])
 }
+
+test "a drain that leaves room for a job's next try goes ahead" with scenarios {
+  roomy = filling.replace(`"price": 0.4, "cpu": 4`, `"price": 0.4, "cpu": 6`)
+  expect_final(roomy, "--retry-after 5m --for 12m {perfect}", [
+    "cheap runs db-1",
+    "fast runs db-2, api",
+    "plain is released",
+    "Rented again: 0",
+    "Never ran: web",
+  ])
+}
+
+test "nothing is kept for a job that ends by its retry, or without the option" with scenarios {
+  (end, options) = each(("12m", "--retry-after 2m"), ("1h", ""))
+  input = emptying.replace(`"arrives": "10m"`, `"arrives": "10m", "ends": "` + end + `"`)
+  expect_final(input, "{options} --for 11m10s {perfect}", [
+    "cheap runs db", "dear is released", "tiny is released", "Rented again: 0", "Never ran: web",
+  ])
+}
+
+test "the report names the job that a machine is kept for until its retry" with scenarios {
+  with_tool(() => {
+    expect run_command("--retry-after 10m --for 19m {perfect}", input: emptying).stdout
+      .contains("  dear   $0.80/h  web is waiting, and would fit here\n")
+  })
+}

@@ -10,6 +10,9 @@ pub data Demand {
   as_of: Duration,
   waiting: List<SharedJob>,  // The new jobs that the scheduler has found no place for.
 
+  // The new jobs whose machine is slow to answer, and that will be tried again if it doesn't.
+  unanswered: List<SharedJob> = [],
+
   // A job that arrived at this time or later isn't listed yet, though it may still be turned away.
   complete_until: Duration,
 

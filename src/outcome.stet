@@ -66,7 +66,7 @@ fn unblocked_keeper(world: Simulation, id: MachineId, waiting: [SharedJob]) -> K
   if world.scenario.machines[id].price == 0 { return :costs_nothing }
 
   // The autoscaler's news may be old, so its reason is given only if it's still true.
-  job = world.autoscaler.waiting_job_for(id) else return :not_tried
+  job = world.autoscaler.job_keeping(id) else return :not_tried
   is_waiting = waiting.any(each => each.name == job.name)
   if is_waiting and can_take_new(world, id, job) { :wanted_for(job) } else { :not_tried }
 }

@@ -55,7 +55,7 @@ test "a machine is said to be kept for a job only while that job is waiting" {
 
   // The job is running now, but the autoscaler hasn't heard.
   world = after_run(machines, 1500ms, arrivals)
-  expect world.autoscaler.waiting_job_for(0) is not none and keepers(world)[0] == :not_tried
+  expect world.autoscaler.job_keeping(0) is not none and keepers(world)[0] == :not_tried
 }
 
 test "a job that only has a reservation isn't said to be running, or to keep a new job out" {

@@ -25,6 +25,10 @@ data Landing { placement: Placement, at: Duration }
 // silent.
 const landing_news_lasts = poll_after + patience
 
+// Most orders are answered by then, even if a message is lost. Keeping room for every job on its
+// way would let a steady stream of them cancel every drain.
+const doubt_after = 5s
+
 // A machine is silent by then, so the job isn't sent straight back to it.
 pub type RetryTime = Duration where it >= patience, "must be at least 60s"
 
@@ -72,10 +76,14 @@ pub fn Scheduler.tick(edit self, now: Duration, edit out: Outbox) {
     edit host = @hosts.value_at(at)
 
     // The order that was sent may have been carried out, so that one job waits for an answer until
-    // it's overdue, and no other machine is kept for it meanwhile.
+    // it's overdue. Other machines are kept for it meanwhile only if it will then be tried again.
     if host.line.is_silent(now) {
       host.forecast = none
-      if host.line.unanswered.first() is some(:place(job)) { @homeless.swap_remove(job.name) }
+      if host.line.unanswered.first() is some(:place(job))
+          and not lasts_until_retry(job, host.line.sent_at(0, now), @retry_after) {
+        @homeless.swap_remove(job.name)
+      }
+
       @try_again(host.line.recall_unsent())
       @retry_if_overdue(at, now, edit out)
     }
@@ -106,11 +114,22 @@ fn Scheduler.retry_if_overdue(edit self, at: Int, now: Duration, edit out: Outbo
   @submit(job.next_try())
 }
 
+// Whether the job will be tried again, if an order that was sent at this time goes unanswered.
+fn lasts_until_retry(job: SharedJob, sent_at: Duration, retry_after: RetryTime?) -> Bool {
+  limit = retry_after else return false
+  end = job.ends else return true
+  last_tick = Duration.from_seconds((end - 1us).seconds())
+  last_tick - sent_at >= limit
+}
+
 // Most jobs get to the first machine that they're sent to, so one that hasn't had to wait cancels
 // no drain. It only keeps the list from being complete.
 fn Scheduler.demand(self, now: Duration) -> Demand {
   var demand = Demand { as_of: now, waiting: [], complete_until: now + 1s, restarted: @restarted }
-  for _, newcomer in @homeless {
+  demand.unanswered = @unanswered(now)
+  listed = Set.of(demand.unanswered.map(job => job.name))
+  for name, newcomer in @homeless {
+    if not listed.is_empty() and listed.has(name) { continue }
     if newcomer.has_waited {
       demand.waiting.push(newcomer.job)
     } else {
@@ -125,6 +144,21 @@ fn Scheduler.demand(self, now: Duration) -> Demand {
   }
 
   demand
+}
+
+fn Scheduler.unanswered(self, now: Duration) -> List<SharedJob> {
+  if @retry_after is none { return [] }
+
+  var found = List<SharedJob>()
+  for _, host in @hosts {
+    if not host.line.has_waited(doubt_after, now) { continue }
+    for position, order in host.line.unanswered {
+      :place(job) = order else continue
+      if lasts_until_retry(job, host.line.sent_at(position, now), @retry_after) { found.push(job) }
+    }
+  }
+
+  found
 }
 
 // The autoscaler's own news of a machine may be too old to show these.

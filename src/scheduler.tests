@@ -100,3 +100,31 @@ test "a job that's tried again keeps its turn to rent" {
   expect scheduler.tick_unheard(120s).unassigned == [second]
   expect scheduler.tick_unheard(121s).unassigned == [first.next_try(), second]
 }
+
+test "room is asked for once an order is slow, if its job will last until the tick of its retry" {
+  var scheduler = Scheduler([1], retry_after: 119500ms)
+  var hosts: List<Machine> = [Machine(0, room(4))]
+  _ = scheduler.exchange(edit hosts, 0s)
+
+  ends = each(120700ms, 121s, 121001ms)
+  new = job("new", 1, ends: ends)
+  scheduler.submit(new)
+  _ = scheduler.tick_unheard(1s)
+  expect scheduler.tick_unheard(5s).unanswered == []
+  for now in [6s, 61s, 120s] {
+    expect scheduler.tick_unheard(now).unanswered == if ends > 121s { [new] } else { [] }
+  }
+
+  expect scheduler.tick_unheard(121s).waiting.size == if ends > 121s { 1 } else { 0 }
+}
+
+test "drains wait for a job's next try as they did for its first, even if it's to be the last" {
+  var scheduler = Scheduler([1, 2], retry_after: 2m)
+  var hosts: List<Machine> = [Machine(0, room(4)), Machine(1, room(4))]
+  _ = scheduler.exchange(edit hosts, 0s)
+
+  scheduler.submit(job("new", 1, ends: 3m))
+  expect scheduler.tick_unheard(1s).complete_until == 1s
+  expect scheduler.tick_unheard(70s).complete_until == 71s
+  expect scheduler.tick_unheard(121s).complete_until == 1s
+}

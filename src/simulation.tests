@@ -929,9 +929,9 @@ test "a second try is withdrawn once the first turns out to be running, unless i
   expect world.log.count(entry => entry.event is :tried_again(_, _)) == 1
 }
 
-test "a job that's tried again cancels a drain that's in its way" {
+test "a job that's to be tried again cancels a drain that's in its way" {
   rooms: List<Room> = [
-    room(4, [job("a", 1, apart_from: ["y"]), job("x", 1, is_pinned: true, ends: 150s)]),
+    room(4, [job("a", 1, apart_from: ["y"]), job("x", 1, is_pinned: true, ends: 45s)]),
     room(4, [job("z", 1, apart_from: ["new"], is_pinned: true)]),
     anchored("y"),
   ]
@@ -939,7 +939,7 @@ test "a job that's tried again cancels a drain that's in its way" {
   // Machine 0 is closed, and its drain is waiting for machine 1.
   outages: List<Outage> = [
     outage_at(2, 65s, false, none),
-    Outage { machine: 1, from: 149s, until: none },
+    Outage { machine: 1, from: 44s, until: none },
   ]
   var world = retrying(rooms, outages)
   world.run_checked(200s)
@@ -1055,16 +1055,38 @@ test "a machine isn't said to be draining because another try of its job is movi
   audit_retrying(2370466004)
 }
 
-test "until a job is tried again, a run is the same as one without retries" (seed: u32) {
+test "until an order is slow to be answered, a run is the same as one without retries" (seed: u32) {
   set_time_limit(120s)
   var rng = random.new(seed)
   faults = random_faults(edit rng)
   var world = random_retrying(edit rng, faults)
   var plain = Simulation(world.scenario, faults)
-  while world.step(8m) and not world.log.any(entry => entry.event is :tried_again(_, _)) {
+  loop {
+    var network = copy world.network
+    next = network.receive(world.next_tick_at)?.message
+    if next is some(:demand(told)) and not told.unanswered.is_empty() { break }
+    if not world.step(8m) or world.log.any(entry => entry.event is :tried_again(_, _)) { break }
+
     expect plain.step(8m) and plain.log == world.log
     expect plain.network.traffic == world.network.traffic
   }
+}
+
+test "if every new job ends before its retry, a run is the same as one without retries" (
+  seed: u32,
+) {
+  set_time_limit(120s)
+  var rng = random.new(seed)
+  faults = random_faults(edit rng)
+  var setting = random_retrying(edit rng, faults).scenario
+  for edit arrival in setting.arrivals {
+    arrival.job = Frozen.of(Job { ..arrival.job, ends: arrival.at + 5m })
+  }
+
+  var world = Simulation(setting, faults, 5m), plain = Simulation(setting, faults)
+  world.run(10m)
+  plain.run(10m)
+  expect world.log == plain.log and world.network.traffic == plain.network.traffic
 }
 
 // The last machine is the cheapest, and is cut off for good just as a job is sent to it. The others

@@ -454,3 +454,56 @@ test "the report names the job that a machine is kept for until its retry" with 
       .contains("  dear   $0.80/h  web is waiting, and would fit here\n")
   })
 }
+
+const overtaken = `
+  {"machines": [
+    {"name": "cheap", "price": 0.1, "cpu": 4, "memory": 16, "labels": ["ssd"],
+     "outages": [{"from": "10m"}]},
+    {"name": "fast", "price": 0.2, "cpu": 4, "memory": 16, "labels": ["ssd"], "startup": "3m"},
+    {"name": "plain", "price": 0.4, "cpu": 4, "memory": 16, "startup": "3m"}],
+   "jobs": [
+    {"name": "db", "cpu": 1, "memory": 1, "on": "cheap", "pinned": true},
+    {"name": "web", "cpu": 3, "memory": 1, "needs": ["ssd"], "arrives": "10m"},
+    {"name": "late", "cpu": 3, "memory": 1, "arrives": "11m30s"}]}
+  `
+
+test "a job that's tried again keeps its turn for a machine that becomes ready" with scenarios {
+  expect_final(overtaken, "--retry-after 2m --for 30m {perfect}", [
+    "cheap runs db", "fast runs web", "plain runs late", "Rented again: 2",
+  ])
+}
+
+const freed = `
+  {"machines": [
+    {"name": "cheap", "price": 0.1, "cpu": 4, "memory": 16, "outages": [{"from": "10m"}]},
+    {"name": "dear", "price": 0.4, "cpu": 4, "memory": 16}],
+   "jobs": [
+    {"name": "db-1", "cpu": 1, "memory": 1, "on": "cheap", "pinned": true},
+    {"name": "db-2", "cpu": 1, "memory": 1, "on": "dear", "pinned": true},
+    {"name": "batch", "cpu": 3, "memory": 1, "on": "dear", "ends": "20m"},
+    {"name": "web", "cpu": 3, "memory": 1, "arrives": "10m"},
+    {"name": "late", "cpu": 3, "memory": 1, "arrives": "11m30s"}]}
+  `
+
+test "a job that's tried again keeps its turn for the room of a job that ends" with scenarios {
+  expect_final(freed, "--retry-after 2m --for 30m {perfect}", [
+    "cheap runs db-1",
+    "dear runs db-2, web",
+    "Rented again: 0",
+    "Never ran: late",
+  ])
+}
+
+const unheard_end = `
+  {"machines": [{"name": "base", "price": 0, "cpu": 4, "memory": 16}],
+   "jobs": [
+    {"name": "batch", "cpu": 3, "memory": 1, "on": "base", "ends": "5m2s"},
+    {"name": "web", "cpu": 4, "memory": 1, "arrives": "1m"},
+    {"name": "late", "cpu": 1, "memory": 1, "arrives": "5m3s"}]}
+  `
+
+test "a later job doesn't slip in before the news that a job has ended" with scenarios {
+  expect_final(unheard_end, "--for 10m {perfect}", [
+    "base runs web", "Rented again: 0", "Never ran: late",
+  ])
+}

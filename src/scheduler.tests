@@ -128,3 +128,23 @@ test "drains wait for a job's next try as they did for its first, even if it's t
   expect scheduler.tick_unheard(70s).complete_until == 71s
   expect scheduler.tick_unheard(121s).complete_until == 1s
 }
+
+test "a job that's refused keeps its turn ahead of those that were queued behind it" {
+  var scheduler = Scheduler([1]), hosts: List<Machine> = [Machine(0, room(4))]
+  _ = scheduler.exchange(edit hosts, 0s)
+  for name in ["first", "second", "third"] { scheduler.submit(job(name, 1)) }
+
+  // A drain closes the machine just as the first order gets there, and then backs out.
+  var out = Outbox {}
+  scheduler.tick(1s, edit out)
+  some(:request(_, request)) = out.messages.pop() else panic("the first order is sent")
+  _ = hosts[0].handle(Request { caller: :autoscaler, serial: 1, order: :close })
+  refusal = hosts[0].handle(request) else panic("a new request is answered")
+  _ = hosts[0].handle(Request { caller: :autoscaler, serial: 2, order: :reopen })
+  _ = hosts[0].handle(Request { caller: :autoscaler, serial: 3, order: :place(job("other", 2)) })
+  scheduler.hear(refusal, 1s, edit out)
+
+  for second in 2..15 { _ = scheduler.exchange(edit hosts, 1s * second) }
+
+  expect contents(hosts[0].status.room) == "other first second"
+}

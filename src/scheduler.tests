@@ -1,6 +1,8 @@
+import random
 import ./machine { Machine, Request }
+import ./model { may_run_together }
 import ./rooms { Slot }
-import ./samples { contents, job, room }
+import ./samples { contents, job, random_job, random_rooms, room }
 
 // Ticks once over a perfect network, and returns what the autoscaler is told.
 fn Scheduler.exchange(edit self, edit hosts: List<Machine>, now: Duration) -> Demand {
@@ -147,4 +149,93 @@ test "a job that's refused keeps its turn ahead of those that were queued behind
   for second in 2..15 { _ = scheduler.exchange(edit hosts, 1s * second) }
 
   expect contents(hosts[0].status.room) == "other first second"
+}
+
+// The machine that each job is on its way to.
+fn Scheduler.destinations(self) -> Map<Text, MachineId> {
+  var found = Map<Text, MachineId>()
+  for id, host in @hosts {
+    for order in host.line.unanswered {
+      if order is :place(sent) { found[sent.name] = id }
+    }
+  }
+
+  found
+}
+
+// Machines answer at once unless they're cut off. Now and then one is closed for just one order, as
+// if by a drain that backs out.
+fn Scheduler.deliver_fitfully(
+  edit self,
+  take out: Outbox,
+  edit hosts: List<Machine>,
+  cut_off: [MachineId],
+  edit rng: random.Rng,
+  now: Duration,
+) {
+  while out.messages.pop() is some(message) {
+    :request(id, request) = message else continue
+    if cut_off.has(id) { continue }
+
+    var host = copy hosts[id]
+    is_closed = rng.chance(0.1)
+    if is_closed {
+      _ = host.handle(Request { caller: :autoscaler, serial: 1, order: :close })
+    }
+
+    reply = host.handle(request) else panic("the latest request is answered")
+    if not is_closed { hosts[id] = host }
+    @hear(reply, now, edit out)
+  }
+}
+
+test "no job is given room that an earlier one is waiting for" (seed: u32) {
+  set_time_limit(120s)
+  var rng = random.new(seed)
+  rooms = random_rooms(edit rng, rng.between(1, 3))
+  var hosts = List.filled_by(rooms.size, id => Machine(id, rooms[id]))
+  var scheduler = Scheduler(rooms.map(_ => Price(rng.below(3))), retry_after: 1m)
+  outages = List.filled_by(rng.below(3), _ => {
+    from = 1s * rng.between(50, 120)
+    (rng.below(rooms.size), from, from + 1s * rng.between(1, 150))
+  })
+
+  // One machine is a new rental, and may become ready while the jobs are arriving.
+  hosts[0] = Machine(0, rooms[0].emptied(), 1)
+  scheduler.hear_leases([Lease { machine: 0, term: 1, ready_at: 1s * rng.below(240) }])
+
+  var unplaced = List<SharedJob>()  // In order of arrival.
+  for second in 0..300 {
+    now = 1s * second
+    for number in 0..if second >= 60 and rng.chance(0.1) { rng.between(1, 4) } else { 0 } {
+      new = random_job(edit rng, "new{second}-{number}", [], now)
+      scheduler.submit(new)
+      unplaced.push(new)
+    }
+
+    for edit host in hosts { host.retire(now) }
+
+    unplaced.retain(each => not each.has_ended(now))
+    given_before = scheduler.destinations()
+    var out = Outbox {}
+    scheduler.tick(now, edit out)
+    given = scheduler.destinations()
+    cut_off = outages.filter(((_, from, until)) => from <= now < until).map(each => each.0)
+    scheduler.deliver_fitfully(out, edit hosts, cut_off, edit rng, now)
+
+    for id, host in hosts {
+      running = host.status.room.jobs()
+      for turn, earlier in unplaced {
+        // A job that's on its way to another machine isn't waiting for this one.
+        if given.get(earlier.name) is some(other) and other != id { continue }
+        if running.any(each => each.name == earlier.name) { continue }
+
+        later = unplaced[turn + 1..].map(each => each.name)
+        ahead = running.filter(each => not later.has(each.name) or given_before.has(each.name))
+        expect ahead == running or not may_run_together(host.status.room, ahead + [earlier])
+      }
+    }
+
+    unplaced.retain(each => hosts.all(host => host.status.room.find_running(each.name) is none))
+  }
 }

@@ -5,6 +5,9 @@
   `--retry-after`, a move or release that was cleared before the job arrived goes ahead until its
   machine has left an order unanswered for 5 s, and the autoscaler has heard so. Any new job runs that risk
   for a few seconds. With no such margin, a steady stream of new jobs would cancel every drain.
+- **Should a later job be able to take the room that's kept for a job's next try?** Here it can,
+  since a job whose order is unanswered isn't waiting for room, and is kept a place only against
+  savings. It has its turn back once it's tried again.
 
 ## Rules that must always hold
 1. Two drains never count on the same spare capacity, and no machine is promised more than it has.
@@ -22,6 +25,7 @@
    rent stays released.
 9. With `--retry-after`, no new job goes on waiting for a silent machine past that time, while
    another machine could take it or be rented for it.
+10. No waiting job loses room to one that arrived later.
 
 ## Other rules that a user would notice
 - A job may run twice while it moves: it starts at its destination before it stops at its source.
@@ -31,6 +35,11 @@
 - The search for places gives up after taking back 2,000 choices.
 - A new job goes to the cheapest machine that has room, and takes reserved room only if there's no
   other. Both go by what the scheduler last heard. It never displaces a running job.
+- Room goes to waiting jobs in order of first arrival, then as listed. A job that's refused or tried
+  again keeps its turn, and the jobs that were queued behind a refused one are placed afresh. Room
+  that's been given to a job isn't taken back for an earlier one that's then refused elsewhere.
+- When several jobs want room at once, that of a job whose `ends` has passed counts as free, even if
+  its machine has yet to say so.
 - When a drain backs out, the jobs that have already moved stay where they are.
 - A drain backs out if the machine that it's waiting for hasn't answered for 60 s. That machine is
   left out of plans until it answers again.
@@ -75,7 +84,7 @@
   reservation, isn't drained, and holds up no other machine's drain.
 - A machine that's rented again is left out of plans until its second answer, about 10 s after it's
   ready, since the first comes before its jobs do.
-- Waiting jobs are taken in order of arrival, then as listed. Each counts on a rented machine that
+- Waiting jobs choose rentals in order of first arrival. Each counts on a rented machine that
   answers, the cheapest first, or else on one that's been asked for, the earliest first. Otherwise
   it rents the cheapest released machine that it fits, the first listed on a tie.
 - A job may count on reserved room, or on a machine that's being drained, until the release is sent.

@@ -80,7 +80,7 @@ Times count from the start of the run, as in `"90s"` or `"2h30m"`.
 ## How it works
 The nodes know each other only through messages.
 - **Each machine** (src/machine.stet) has the last word on what it runs and reserves.
-- **The scheduler** (src/scheduler.stet) places new jobs without asking the autoscaler. To try a job
+- **The scheduler** (src/scheduler.stet) places new jobs in order of first arrival, without asking the autoscaler. To try a job
   again, it withdraws the old order and numbers the new try. If several tries start, the autoscaler
   stops all but the latest (src/tries.stet), so one node gives every stop.
 - **The autoscaler** (src/autoscaler.stet) plans which machines can go together (src/planner.stet),
@@ -197,6 +197,8 @@ Most of these hold of calls that return. That none of them panics or runs foreve
 - That new jobs come first. Random clusters get a burst of them, and no move or release may take the
   room of one that was already waiting. With `--retry-after`, that includes a job that was sent into
   an outage, which has to keep every machine that it fits, even from a drain in mid-course.
+- That waiting jobs keep their turn. The scheduler runs against random machines that refuse orders,
+  are cut off or become ready, and no job may get room that an earlier one is waiting for.
 - That the cluster grows when it should. Random clusters with start-up times get the same checks, and
   at the end no job may be waiting that could rent a machine, unless it was sent into an outage. A
   burst's rentals are compared with a plain model, and old rentals' messages are delivered again.

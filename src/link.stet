@@ -24,9 +24,9 @@ pub fn Link.new(caller: Caller, lease: Lease) -> Link { Link { caller, lease } }
 
 pub fn Link.push(edit self, take order: Order) { @unanswered.push(order) }
 
-// Takes back the orders that are queued behind the first, which the machine can't have seen.
+// Takes back the orders that have yet to be sent, which the machine can't have seen.
 pub fn Link.recall_unsent(edit self) -> List<Order> {
-  if @unanswered.size <= 1 { [] } else { @unanswered.split_off(1) }
+  @unanswered.split_off(if @attempt is none { 0 } else { 1 })
 }
 
 // Turns any order to place this job into its withdrawal, whether or not it has been sent.

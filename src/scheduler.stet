@@ -19,6 +19,9 @@ data Host {
 
 data Newcomer { job: SharedJob, arrived_at: Duration, has_waited: Bool = false }
 
+// A job that's on its way to no machine. Unless it's untried, it fitted on none at the last tick.
+data Queued { job: SharedJob, turn: Int, is_untried: Bool = true }
+
 data Landing { placement: Placement, at: Duration }
 
 // By this time after a job has landed, the autoscaler has seen it there or found the machine
@@ -38,8 +41,7 @@ pub type Scheduler {
   can_grow: Bool,     // Some machine can be rented again.
   retry_after: RetryTime?,
   hosts: Map<MachineId, Host>,  // From the cheapest to the dearest.
-  untried: List<SharedJob> = [],
-  waiting: List<SharedJob> = [],  // These fitted on no machine at the last tick.
+  queue: List<Queued> = [],     // In order of first arrival.
 
   // Every new job, until it's known to be running. Leaving out one that's on its way to a machine
   // would let the autoscaler release that machine before the job gets there.
@@ -66,8 +68,8 @@ pub fn Scheduler.new(
 }
 
 pub fn Scheduler.submit(edit self, take job: SharedJob) {
-  _ = @turns.get_or_insert(job.name, @turns.size)
-  @untried.push(job)
+  turn = @turns.get_or_insert(job.name, @turns.size)
+  @queue.insert(@queue.partition_point(entry => entry.turn <= turn), Queued { job, turn })
 }
 
 // Called once a second, just after that second's new jobs have been submitted.
@@ -89,13 +91,11 @@ pub fn Scheduler.tick(edit self, now: Duration, edit out: Outbox) {
     }
   }
 
-  @untried.retain(job => not job.has_ended(now))
-  @waiting.retain(job => not job.has_ended(now))
+  @queue.retain(entry => not entry.job.has_ended(now))
   @homeless.retain((_, newcomer) => not newcomer.job.has_ended(now))
   @landings.retain(landing => now - landing.at < landing_news_lasts)
   @restarted.retain(job => not job.has_ended(now))
-  @retry_waiting()
-  @assign_untried(now)
+  @assign_in_turn(now)
 
   out.messages.push(:demand(@demand(now)))
   for at in 0..@hosts.size { @transmit(@hosts.key_at(at), now, edit out) }
@@ -137,8 +137,8 @@ fn Scheduler.demand(self, now: Duration) -> Demand {
     }
   }
 
-  if @can_grow and not @waiting.is_empty() {
-    demand.unassigned = @waiting.sorted_by(job => @turns[job.name])
+  if @can_grow and not @queue.is_empty() {
+    demand.unassigned = @queue.map(entry => entry.job)
     demand.placements = @placements()
     demand.abandoned = @abandoned(now)
   }
@@ -184,6 +184,10 @@ fn Scheduler.abandoned(self, now: Duration) -> List<Lease> {
 pub fn Scheduler.hear(edit self, reply: Reply, now: Duration, edit out: Outbox) {
   edit host = @hosts.get(reply.status.machine) else return
   order = host.line.receive(reply, now) else return
+
+  // The jobs behind one that's refused could get the room ahead of it, if the machine reopens.
+  is_refused = order is :place(_) and not reply.is_accepted
+  turned_away: List<Order> = if is_refused { [order] + host.line.recall_unsent() } else { [] }
   forecast = if reply.status.is_closed {
     none
   } else {
@@ -200,17 +204,15 @@ pub fn Scheduler.hear(edit self, reply: Reply, now: Duration, edit out: Outbox) 
     @homeless.swap_remove(job.name)
     if job.retries > 0 { @restarted.push(job) }
     if order is :withdraw(_) { @call_off(job.name) }
-  } else if order is :place(job) {
-    @submit(job)
   }
 
+  @try_again(turned_away)
   @transmit(reply.status.machine, now, edit out)
 }
 
 // An earlier try of this job has turned out to be running, so it needs no other.
 fn Scheduler.call_off(edit self, name: Str) {
-  @untried.retain(job => job.name != name)
-  @waiting.retain(job => job.name != name)
+  @queue.retain(entry => entry.job.name != name)
   for at in 0..@hosts.size { @hosts.value_at(at).line.withdraw(name) }
 }
 
@@ -259,29 +261,39 @@ fn Scheduler.try_again(edit self, orders: [Order]) {
   }
 }
 
-// Thousands of jobs may be waiting, so they're tried only on the machines that have changed.
-fn Scheduler.retry_waiting(edit self) {
+// Thousands of jobs may be waiting, so one that has found no room is then tried only on the
+// machines that have changed.
+fn Scheduler.assign_in_turn(edit self, now: Duration) {
+  has_untried = @queue.any(entry => entry.is_untried)
   var changed = List<Int>()
   for at in 0..@hosts.size {
-    if replace(edit @hosts.value_at(at).has_changed, false) { changed.push(at) }
+    edit host = @hosts.value_at(at)
+    if @queue.size > 1 and (has_untried or host.has_changed) { host.retire(now) }
+    if replace(edit host.has_changed, false) { changed.push(at) }
   }
 
-  if changed.is_empty() { return }
-  for job in replace(edit @waiting, []) {
-    if not @assign(job, changed) { @waiting.push(job) }
+  if changed.is_empty() and not has_untried { return }
+
+  everywhere = List.filled_by(@hosts.size, at => at)
+  for entry in replace(edit @queue, []) {
+    job = entry.job
+    is_assigned = @assign(job, if entry.is_untried { everywhere[..] } else { changed[..] })
+    if entry.is_untried {
+      edit newcomer = @homeless.get_or_insert(job.name, Newcomer { job, arrived_at: now })
+      if not is_assigned { newcomer.has_waited = true }
+    }
+
+    if not is_assigned { @queue.push(Queued { ..entry, is_untried: false }) }
   }
 }
 
-fn Scheduler.assign_untried(edit self, now: Duration) {
-  if @untried.is_empty() { return }
-
-  everywhere = List.filled_by(@hosts.size, at => at)
-  for job in replace(edit @untried, []) {
-    is_assigned = @assign(job, everywhere)
-    edit newcomer = @homeless.get_or_insert(job.name, Newcomer { job, arrived_at: now })
-    if is_assigned { continue }
-    newcomer.has_waited = true
-    @waiting.push(job)
+// Frees the room of the jobs that have ended since the machine last answered. Otherwise a small job
+// could take part of the room that an earlier, larger one is about to be offered.
+fn Host.retire(edit self, now: Duration) {
+  if edit @forecast is some(room) {
+    count = room.slots.size
+    room.retire(now)
+    if room.slots.size < count { @has_changed = true }
   }
 }
 

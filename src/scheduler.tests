@@ -60,7 +60,7 @@ test "the autoscaler is told which jobs have no machine, oldest first, and where
   expect told.unassigned == [second] and told.placements.map(each => each.job) == [first, third]
   later = scheduler.exchange(edit hosts, 2s)
   expect later.unassigned == [first, second] and later.placements.map(each => each.job) == [third]
-  expect scheduler.exchange(edit hosts, 71s).placements == []
+  expect scheduler.exchange(edit hosts, 72s).placements == []
 }
 
 test "a machine that's rented again takes its place by price, whatever is heard of its last rental" {

@@ -507,3 +507,36 @@ test "a later job doesn't slip in before the news that a job has ended" with sce
     "base runs web", "Rented again: 0", "Never ran: late",
   ])
 }
+
+// The arguments are the cheaper machine's outages, and any more jobs.
+fn two_empty_machines(outages: Str = "", more: Str = "") -> Text {
+  `
+    {"machines": [
+      {"name": "gpu", "price": 2.5, "cpu": 4, "memory": 16},
+      {"name": "cheap", "price": 0.1, "cpu": 4, "memory": 16, "outages": [OUTAGES]}],
+     "jobs": [{"name": "db", "cpu": 1, "memory": 1, "pinned": true} MORE]}
+    `
+    .replace("OUTAGES", outages)
+    .replace("MORE", more)
+}
+
+test "a job that arrives at once goes to the cheapest machine, whichever answers first"
+    with scenarios {
+  with_tool(() => {
+    expect run_command("--final --for 30m --seed {each(1..=10)}", input: two_empty_machines())
+      == CommandResult { stdout: "gpu is released\ncheap runs db\nRented again: 0\n" }
+  })
+}
+
+test "a job waits for a cheaper machine's first answer" with scenarios {
+  expect_final(two_empty_machines(`{"from": "0s", "until": "40s"}`), "--for 30m {perfect}", [
+    "gpu is released", "cheap runs db", "Rented again: 0",
+  ])
+}
+
+test "that wait is over after a minute, and a job that ends by then doesn't wait" with scenarios {
+  ping = `, {"name": "ping", "cpu": 1, "memory": 1, "ends": "30s"}`
+  expect_final(two_empty_machines(`{"from": "0s"}`, ping), "--for 70s {perfect}", [
+    "gpu runs db", "cheap runs no job", "Rented again: 0",
+  ])
+}

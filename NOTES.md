@@ -26,6 +26,8 @@
 9. With `--retry-after`, no new job goes on waiting for a silent machine past that time, while
    another machine could take it or be rented for it.
 10. No waiting job loses room to one that arrived later.
+11. In the first minute, no job that outlasts it takes a dearer machine just because a cheaper one
+    hasn't answered yet.
 
 ## Other rules that a user would notice
 - A job may run twice while it moves: it starts at its destination before it stops at its source.
@@ -35,6 +37,10 @@
 - The search for places gives up after taking back 2,000 choices.
 - A new job goes to the cheapest machine that has room, and takes reserved room only if there's no
   other. Both go by what the scheduler last heard. It never displaces a running job.
+- In the first minute, a job waits for a cheaper machine's first answer even if it wouldn't fit
+  there, since only the answer says so. It doesn't wait for one of the same price, or for one that's
+  been rented again. Meanwhile it counts as waiting, and a job that ends within that minute may use
+  the dearer machine's room.
 - Room goes to waiting jobs in order of first arrival, then as listed. A job that's refused or tried
   again keeps its turn, and the jobs that were queued behind a refused one are placed afresh. Room
   that's been given to a job isn't taken back for an earlier one that's then refused elsewhere.

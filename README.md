@@ -41,6 +41,10 @@ To compare runs, `--final` prints only where things ended up, in the scenario's 
     Rented again: 1
     Never ran: mail
 
+A new job goes to the cheapest machine that has room. In the first 60 s of the run, it waits until
+every cheaper machine that's still rented has answered, unless it ends by then. No machine that it
+would fit on is released meanwhile.
+
 A new job that's sent to a machine just as that's cut off waits for it, however long that takes. To
 limit the wait, give `--retry-after` a time of 60 s or more, as in `--retry-after 2m`. If the order
 is still unanswered that long after it was first sent, the log says
@@ -199,6 +203,8 @@ Most of these hold of calls that return. That none of them panics or runs foreve
   an outage, which has to keep every machine that it fits, even from a drain in mid-course.
 - That waiting jobs keep their turn. The scheduler runs against random machines that refuse orders,
   are cut off or become ready, and no job may get room that an earlier one is waiting for.
+- That a job waits for the cheaper machines' first answers. That's watched on any network, and on a
+  perfect one the time and place of its start are compared with a plain model.
 - That the cluster grows when it should. Random clusters with start-up times get the same checks, and
   at the end no job may be waiting that could rent a machine, unless it was sent into an outage. A
   burst's rentals are compared with a plain model, and old rentals' messages are delivered again.

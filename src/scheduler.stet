@@ -32,16 +32,21 @@ const landing_news_lasts = poll_after + patience
 // way would let a steady stream of them cancel every drain.
 const doubt_after = 5s
 
+// Until this time into the run, a job waits for the first answer of every cheaper machine.
+const first_answers_due = 60s
+
 // A machine is silent by then, so the job isn't sent straight back to it.
 pub type RetryTime = Duration where it >= patience, "must be at least 60s"
 
 pub type Scheduler {
+  prices: List<Price>,
   by_price: List<MachineId>,
   terms: List<Term>,  // The latest that it has heard of for each machine, even if that's over.
   can_grow: Bool,     // Some machine can be rented again.
   retry_after: RetryTime?,
   hosts: Map<MachineId, Host>,  // From the cheapest to the dearest.
-  queue: List<Queued> = [],     // In order of first arrival.
+  queue: List<Queued> = [],  // In order of first arrival.
+  ceiling: Price? = none,  // Jobs wait for a machine of this price before they take a dearer one.
 
   // Every new job, until it's known to be running. Leaving out one that's on its way to a machine
   // would let the autoscaler release that machine before the job gets there.
@@ -59,6 +64,7 @@ pub fn Scheduler.new(
 ) -> Scheduler {
   ids = List.filled_by(prices.size, id => id).sorted_by(id => prices[id])
   Scheduler {
+    prices,
     by_price: ids,
     terms: List.filled(prices.size, 0),
     can_grow,
@@ -95,6 +101,7 @@ pub fn Scheduler.tick(edit self, now: Duration, edit out: Outbox) {
   @homeless.retain((_, newcomer) => not newcomer.job.has_ended(now))
   @landings.retain(landing => now - landing.at < landing_news_lasts)
   @restarted.retain(job => not job.has_ended(now))
+  @update_ceiling(now)
   @assign_in_turn(now)
 
   out.messages.push(:demand(@demand(now)))
@@ -261,6 +268,29 @@ fn Scheduler.try_again(edit self, orders: [Order]) {
   }
 }
 
+// A machine that's rented again has answered before, or it couldn't have been released.
+fn Scheduler.update_ceiling(edit self, now: Duration) {
+  ceiling: Price? = if now >= first_answers_due {
+    none
+  } else {
+    @hosts
+      .filter_map((id, host) => if host.line.lease.term == 0 and host.line.status is none {
+        @prices[id]
+      } else {
+        none
+      })
+      .min()
+  }
+
+  if ceiling == @ceiling { return }
+  @ceiling = ceiling
+  for at in 0..@hosts.size {
+    edit host = @hosts.value_at(at)
+    host.retire(now)  // A job that didn't have to wait may have been here, and gone.
+    host.has_changed = true
+  }
+}
+
 // Thousands of jobs may be waiting, so one that has found no room is then tried only on the
 // machines that have changed.
 fn Scheduler.assign_in_turn(edit self, now: Duration) {
@@ -300,9 +330,15 @@ fn Host.retire(edit self, now: Duration) {
 // Chooses among the hosts at these positions. Reserved room is the last resort, since taking it
 // cancels a drain.
 fn Scheduler.assign(edit self, job: SharedJob, among: [Int]) -> Bool {
-  at = @first_host(among, room => room.fits(job))
+  allowed = if @ceiling is some(ceiling) and not job.has_ended(first_answers_due) {
+    among[..among.partition_point(at => @prices[@hosts.key_at(at)] <= ceiling)]
+  } else {
+    among
+  }
+
+  at = @first_host(allowed, room => room.fits(job))
     else @first_host(
-      among,
+      allowed,
       room => room.has_reservations() and room.without_reservations().fits(job),
     )
     else return false

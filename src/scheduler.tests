@@ -239,3 +239,24 @@ test "no job is given room that an earlier one is waiting for" (seed: u32) {
     unplaced.retain(each => hosts.all(host => host.status.room.find_running(each.name) is none))
   }
 }
+
+test "a machine that's starting up, or turns out to be released, holds up no job" {
+  var scheduler = Scheduler([1, 2])
+  var hosts: List<Machine> = [Machine(0, room(4)), Machine(1, room(4))]
+  var out = Outbox {}
+  scheduler.submit(job("a", 1))
+  scheduler.tick(0s, edit out)
+  first = hosts[1].handle(Request { caller: :scheduler, serial: 1, order: :look })
+    else panic("a new request is answered")
+  scheduler.hear(first, 0s, edit out)
+  expect scheduler.tick_unheard(1s).waiting == [job("a", 1)] and scheduler.destinations().is_empty()
+
+  if each(true, false) {
+    scheduler.forget(0, 0)
+  } else {
+    scheduler.hear_leases([Lease { machine: 0, term: 1, ready_at: 30s }])
+  }
+
+  _ = scheduler.exchange(edit hosts, 2s)
+  expect hosts.map(host => contents(host.status.room)) == ["", "a"]
+}

@@ -1211,3 +1211,14 @@ test "a job waits for cheaper machines' first answers as long as it should, and 
 
   expect world.log.first_where(entry => entry.event is :placed(_, _)) == expected
 }
+
+test "a job that waited out the first minute gets the room that a brief one has just left" {
+  rooms: List<Room> = [anchored("x"), anchored("y"), anchored("z")]
+  arrivals = [job("db", 3), job("ping", 3, ends: 59s)].map(each => Arrival { at: 0s, job: each })
+  var world =
+    Simulation(cluster(rooms, arrivals, [Outage { machine: 2, from: 0s, until: none }]), calm)
+  world.run_checked(58s)
+  expect world.contents() == ["x", "y ping", "z"]
+  world.run_checked(61s)
+  expect world.contents() == ["x", "y db", "z"]
+}

@@ -13,8 +13,8 @@ for job in r.sample(jobs, 500): job["ends"] = f"{r.randint(60, 28800)}s"
 print(json.dumps(dict(machines=machines, jobs=jobs)))
 END
 
-# It should take half a minute at most. The rest is for a busy machine.
-timeout 60 "$PROGRAM" dense.json > out || { echo "it failed, or took over 60 s"; exit 1; }
+# It should take half a minute at most. The rest is for a slow machine.
+(ulimit -t 45; "$PROGRAM" dense.json > out) || { echo "it failed, or took over 45 s of CPU"; exit 1; }
 
 cents=$(sed -n '1s/.* saved \$\([0-9]*\)\.\([0-9]*\) .*/\1\2/p' out)
 [ "$cents" -ge 33384 ] || { echo "expected to save within 1% of \$337.21, but got: $(head -1 out)"; exit 1; }

@@ -108,8 +108,8 @@ gives up, and the report says so. Renting has two limits:
 
 NOTES.md has the finer rules.
 
-A night of 1,000 machines and 11,000 jobs takes about half a minute to simulate. With 25,000 jobs
-and thousands of them ending, it takes minutes, since each change calls for a new plan. Renting
+A night of 1,000 machines and 11,000 jobs takes about half a minute to simulate, and one of 100
+machines and 10,000 jobs, 500 of which end, takes less. With 25,000 jobs and thousands of them ending, it takes minutes, since each change calls for a new plan. Renting
 500 machines for a burst of 5,000 jobs adds a few seconds.
 
 ## How sure it is

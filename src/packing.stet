@@ -218,7 +218,9 @@ fn reserve(edit rooms: List<Room>, mover: Mover, lowest: Int) -> Int? {
   claim if result is none and lowest == 0 { not fits_in(rooms, mover.options, mover.job) }
 
   for choice in lowest..mover.options.size {
-    if rooms[mover.options[choice]].add(Slot { job: mover.job, is_reserved: true }) {
+    at = mover.options[choice]
+    if rooms[at].has_space_for(mover.job)
+        and rooms[at].add(Slot { job: mover.job, is_reserved: true }) {
       return choice
     }
   }

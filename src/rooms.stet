@@ -1,6 +1,7 @@
 // The space on one machine, and what it's promised to. Machines keep their real space in a Room,
 // and the autoscaler plans on copies, so neither can overbook it or break a placement restriction.
 import ./jobs { Amount, Job, SharedJob, objects_to }
+import ./roster { Roster, is_roster_of }
 
 // A reserved slot takes up room, and keeps other jobs away, just as a running one does.
 pub data Slot { job: SharedJob, is_reserved: Bool }
@@ -14,7 +15,10 @@ pub type Room {
   pub readonly slots: List<Slot> = [],
   pub readonly free_cpu: Amount,
   pub readonly free_memory: Amount,
+  roster: Frozen<Roster> = Frozen.of(Roster([])),  // Every reply carries a copy.
 }
+  claim is_roster_of(@roster, @slots)
+
   // No capacity is counted twice: running jobs, reservations and free space add up to the machine.
   claim @slots.sum(slot => slot.job.cpu) + @free_cpu == @cpu
   claim @slots.sum(slot => slot.job.memory) + @free_memory == @memory
@@ -53,10 +57,15 @@ pub spec fn has_place_beside(room: Room, slots: [Slot], job: Job) -> Bool {
 pub fn Room.fits(self, job: Job) -> Bool {
   claim result == has_place_for(self, job)
 
-  job.cpu <= @free_cpu
-    and job.memory <= @free_memory
+  @has_space_for(job)
     and job.needs.all(label => @labels.has(label))
-    and @slots.all(slot => slot.job.name != job.name and not slot.job.clashes_with(job))
+    and (not @roster.may_clash_with(job)
+      or @slots.all(slot => slot.job.name != job.name and not slot.job.clashes_with(job)))
+}
+
+// Most machines that a job is tried on fail this, so a hot loop saves a call by asking it first.
+pub fn Room.has_space_for(self, job: Job) -> Bool {
+  job.cpu <= @free_cpu and job.memory <= @free_memory
 }
 
 // Says why a job doesn't fit. Of several reasons, it gives the one that's least likely to pass.
@@ -88,6 +97,7 @@ pub fn Room.add(edit self, take slot: Slot) -> Bool {
   if not @fits(slot.job) { return false }
   @free_cpu -= slot.job.cpu
   @free_memory -= slot.job.memory
+  @roster.edit_value(roster => roster.push(slot.job))
   @slots.push(slot)
   true
 }
@@ -99,7 +109,14 @@ pub fn Room.remove(edit self, at: Int) {
 
   @free_cpu += @slots[at].job.cpu
   @free_memory += @slots[at].job.memory
-  _ = @slots.remove(at)
+  removed = @slots.remove(at)
+
+  // A search only takes back its latest choice.
+  if at == @slots.size {
+    @roster.edit_value(roster => roster.pop(removed.job))
+  } else {
+    @roster = Frozen.of(Roster(@slots))
+  }
 }
 
 // Turns a reservation into a running job.

@@ -110,7 +110,7 @@ NOTES.md has the finer rules.
 
 A night of 1,000 machines and 11,000 jobs takes about half a minute to simulate, and one of 100
 machines and 10,000 jobs, 500 of which end, takes less. With 25,000 jobs and thousands of them ending, it takes minutes, since each change calls for a new plan. Renting
-500 machines for a burst of 5,000 jobs adds a few seconds.
+500 machines for a burst of 5,000 jobs adds a few seconds, and so do thousands of jobs that wait all night.
 
 ## How sure it is
 The proofs are about one part at a time. That the parts add up is only tested, and so is the promise
@@ -168,6 +168,8 @@ that no job is lost or left running twice.
 - The machine has room for it beside the jobs that chose earlier, honors every restriction, and is
   ready before the job ends.
 - What it rents is the cheapest that will do, the first listed on a tie, and is taken off the offer.
+- A waiting job is passed over as hopeless exactly when none of those machines will do, though that's
+  remembered from one time to the next.
 - Which jobs choose, in what order, and which machines they're shown are only tested.
 
 **Proved of trying a job again:**

@@ -11,7 +11,7 @@ import ./machine { Lease, MachineId, Reply, Term }
 import ./messages { Demand, Placement }
 import ./planner { Price, Site, plan }
 import ./provider { Ask }
-import ./renting { Pool, Prospect }
+import ./renting { Pool, Prospect, Sieve }
 import ./rooms { Room, Slot }
 import ./standby { crowded_out, with_room_kept }
 import ./tries { Instance, superseded }
@@ -26,12 +26,15 @@ pub type Autoscaler {
   demand: Demand? = none,  // The latest that it has heard from the scheduler.
   next_round_at: Duration = 0s,
   exhausted: Problem = Problem {},  // The last in which it found nothing to empty.
+  site_sieve: Sieve = Sieve(),
 
   offers: Map<MachineId, Offer>,
   released: Map<MachineId, Term> = Map(),  // The offers that it can take up, and their last terms.
   asked: List<Ask> = [],  // Each is kept until its machine answers, or is given up on.
   next_rentals_at: Duration = 0s,
   considered: List<SharedJob> = [],  // The last jobs that it chose rentals for.
+  released_sieve: Sieve = Sieve(),
+  pool_sieve: Sieve = Sieve(),
 }
 
 pub fn Autoscaler.new(
@@ -168,11 +171,10 @@ fn Autoscaler.begin_round(edit self, now: Duration, edit out: Outbox) {
 
   @next_round_at = now + poll_after
   sites = List.filled_by(@prices.size, id => id).filter_map(id => @site(id, now))
-  unanswered = @demand?.unanswered else []
+  unanswered = copy (@demand?.unanswered else [])
   if sites == @exhausted.sites and unanswered.starts_with(@exhausted.unanswered) { return }
 
-  // This is slow when many jobs are waiting, so it comes after the quick way out above.
-  usable = sites.filter(site => @waiting_job_for(site.id) is none)
+  usable = @not_waited_for(sites)
   evacuations = plan(with_room_kept(usable, unanswered))
   if evacuations.is_empty() and usable.size == sites.size {
     @exhausted = Problem { sites, unanswered }
@@ -183,6 +185,20 @@ fn Autoscaler.begin_round(edit self, now: Duration, edit out: Outbox) {
     @drains.push(Drain(evacuation))
     @give([Command { to: evacuation.source, order: :close }], now, edit out)
   }
+}
+
+// Leaves out the machines that a waiting job would fit on.
+fn Autoscaler.not_waited_for(edit self, sites: [Site]) -> List<Site> {
+  demand = @demand else panic("no round begins before the scheduler has been heard")
+  prospects = sites.map(site => Prospect {
+    machine: site.id,
+    price: site.price,
+    room: site.room,
+    ready_at: 0s,
+  })
+
+  hopeful = @site_sieve.sift(demand.waiting, prospects)
+  sites.filter(site => not hopeful.any(job => site.room.fits(job)))
 }
 
 // The scheduler can't stop these itself, since a drain may have moved them.

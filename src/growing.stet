@@ -45,10 +45,14 @@ fn Autoscaler.choose_rentals(edit self, now: Duration) {
   @next_rentals_at = now + poll_after
   @considered = demand.unassigned
 
+  // Which jobs count on which machines only matters if one of them could rent.
+  released = @released.map((id, _) => @if_rented(id, now))
+  if @released_sieve.sift(@considered, released).is_empty() { return }
+
   running = @running_jobs()
   var pool = Pool {
     coming: @coming(demand.placements.filter(each => not running.has(each.job.name)), now),
-    released: @released.map((id, _) => @if_rented(id, now)),
+    released,
   }
 
   abandoned = Set.of(demand.abandoned)
@@ -56,7 +60,7 @@ fn Autoscaler.choose_rentals(edit self, now: Duration) {
     each => not (@links.get(each.machine) is some(line) and abandoned.has(line.lease))
   )
 
-  for job in pool.without_hopeless(@considered) {
+  for job in @pool_sieve.sift(@considered, pool.coming + pool.released) {
     if running.has(job.name) { continue }
     :rents(id) = pool.choose(job) else continue
     last_term = @released.swap_remove(id) else panic("a pool rents each released machine once")

@@ -87,33 +87,38 @@ pub fn Pool.choose(edit self, job: SharedJob) -> Choice {
   :rents(id)
 }
 
-// The most of each that any one machine has free.
-data Limits { cpu: Int = -1, memory: Int = -1 }
-
-// Thousands of jobs may be waiting for room that no machine has. This quickly leaves out most such
-// jobs, and keeps the order of the rest.
-pub fn Pool.without_hopeless(self, jobs: [SharedJob]) -> List<SharedJob> {
-  var known = Map<List<Text>, Limits>(), kept = List<SharedJob>()
-  for job in jobs {
-    most = known.get_or_insert_by(
-      job.needs,
-      () => Limits {}.widened(@coming, job.needs).widened(@released, job.needs),
-    )
-    if job.cpu <= most.cpu and job.memory <= most.memory { kept.push(job) }
+// Thousands of jobs may wait all night for room that no machine has. This remembers them, so that
+// they're only tried again on the machines that have changed.
+pub type Sieve { tried: Map<MachineId, Prospect> = Map(), hopeless: Map<Text, SharedJob> = Map() }
+  claim every _, job in @hopeless {
+    every _, each in @tried { not can_run(each, job) }
   }
 
+pub fn Sieve.new() -> Sieve { Sieve {} }
+
+// Leaves out the jobs that none of these machines could run, and keeps the order of the rest.
+pub fn Sieve.sift(edit self, jobs: [SharedJob], prospects: [Prospect]) -> List<SharedJob> {
+  claim result == jobs.filter(job => any each in prospects { can_run(each, job) })
+
+  changed = prospects.filter(
+    each => not (@tried.get(each.machine) is some(before)
+      and before.room == each.room
+      and before.ready_at <= each.ready_at)
+  )
+
+  var kept = List<SharedJob>(), hopeless = Map<Text, SharedJob>()
+  for at, job in jobs {
+    invariant kept == jobs[..at].filter(job => any each in prospects { can_run(each, job) })
+    invariant every _, left_out in hopeless {
+      every each in prospects { not can_run(each, left_out) }
+    }
+
+    untried = if @hopeless.get(job.name) == job { changed[..] } else { prospects }
+    if untried.any(each => each.suits(job)) { kept.push(job) } else { hopeless[job.name] = job }
+  }
+
+  self = Sieve { tried: Map.of(prospects, each => (each.machine, each)), hopeless }
   kept
-}
-
-// Takes in the machines that have these labels.
-fn Limits.widened(take self, prospects: [Prospect], needs: [Text]) -> Limits {
-  for each in prospects {
-    if not needs.all(label => each.room.labels.has(label)) { continue }
-    @cpu = max(@cpu, each.room.free_cpu)
-    @memory = max(@memory, each.room.free_memory)
-  }
-
-  self
 }
 
 spec fn is_cheapest(found: Int?, prospects: [Prospect], job: SharedJob) -> Bool {

@@ -44,15 +44,21 @@ test "a job neither rents nor counts on a machine that wouldn't be ready before 
     == [:waits, :rents(2), :counts_on(0)]
 }
 
-test "a job that's left out as hopeless would have had to wait" (seed: u32) {
+test "a job is left out just when it would have had to wait, whatever was sifted before" (
+  seed: u32,
+) {
   var rng = random.new(seed)
-  pool = Pool {
-    coming: random_rooms(edit rng, rng.below(3)).map(space => prospect(0, 1, space)),
-    released: random_rooms(edit rng, rng.below(2)).map(space => prospect(1, 1, space)),
-  }
-
+  spaces = random_rooms(edit rng, 4)
   jobs = List.filled_by(8, at => random_job(edit rng, "j{at}"))
-  kept = pool.without_hopeless(jobs)
-  expect kept == jobs.filter(each => kept.has(each))
-  expect jobs.all(each => kept.has(each) or choices(pool, [each]) == [:waits])
+  var sieve = Sieve()
+  for _ in 0..10 {
+    prospects = List.filled_by(
+      rng.below(4),
+      id => prospect(id, 1, spaces[rng.below(spaces.size)], 30s * rng.below(3)),
+    )
+    waiting = jobs.filter(_ => rng.chance(0.8))
+    pool = Pool { coming: prospects, released: [] }
+    expect sieve.sift(waiting, prospects)
+      == waiting.filter(each => choices(pool, [each]) != [:waits])
+  }
 }

@@ -3,6 +3,9 @@
 import ./jobs { Amount, Job, SharedJob, objects_to }
 import ./roster { Roster, is_roster_of }
 
+// Looking at this many jobs is as quick as asking the roster.
+const max_scanned_slots = 12
+
 // A reserved slot takes up room, and keeps other jobs away, just as a running one does.
 pub data Slot { job: SharedJob, is_reserved: Bool }
 
@@ -59,7 +62,7 @@ pub fn Room.fits(self, job: Job) -> Bool {
 
   @has_space_for(job)
     and job.needs.all(label => @labels.has(label))
-    and (not @roster.may_clash_with(job)
+    and ((@slots.size > max_scanned_slots and not @roster.may_clash_with(job))
       or @slots.all(slot => slot.job.name != job.name and not slot.job.clashes_with(job)))
 }
 

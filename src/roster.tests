@@ -18,5 +18,6 @@ test "two jobs can share a machine though their names have the same tag" {
   var number = 0
   while tag("job{number}") != tag("web") { number += 1 }
 
-  expect room(8, [job("web", 1)]).fits(job("job{number}", 1))
+  crowd = List.filled_by(50, at => job("other{at}", 0))
+  expect room(8, crowd + [job("web", 1)]).fits(job("job{number}", 1))
 }

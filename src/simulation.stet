@@ -63,7 +63,7 @@ fn Simulation.step(edit self, until: Duration) -> Bool {
   var out = Outbox {}
   if @network.receive(min(@next_tick_at, until)) is some(delivery) {
     @advance(delivery.at)
-    @deliver(delivery.message, edit out)
+    @deliver(take delivery.message, edit out)
   } else if @next_tick_at <= until {
     @advance(@next_tick_at)
     @next_tick_at += tick_interval
@@ -96,8 +96,8 @@ fn Simulation.tick(edit self, edit out: Outbox) {
   @autoscaler.tick(@now, edit out)
 }
 
-fn Simulation.deliver(edit self, message: Message, edit out: Outbox) {
-  match message {
+fn Simulation.deliver(edit self, take message: Message, edit out: Outbox) {
+  match take message {
     :request(id, request) => @serve(id, request, edit out)
     :release(confirmation) => @release(confirmation, edit out)
     :rent(ask) => @rent(ask, edit out)

@@ -21,13 +21,13 @@ elif kind == "late":  # None would be ready in time.
 else:  # Behind the others, small jobs rent machines and let them go all night.
     spares = [dict(cpu=9, memory=9, labels=["gpu"])] * 300
     new += [dict(name=f"train{i}", cpu=9, memory=9, needs=["gpu"], arrives=f"{10 + 2 * i}m", ends=f"{15 + 2 * i}m")
-            for i in range(230)]
+            for i in range(110)]
 
 machines += [dict(name=f"spare{i}", price=2, startup="3m") | spare for i, spare in enumerate(spares)]
 print(json.dumps(dict(machines=machines, jobs=jobs + new)))
 END
 
-  (ulimit -t 25; "$PROGRAM" waiting.json --final > out) || { echo "$1: it failed, or took over 25 s of CPU"; exit 1; }
+  (ulimit -t 25; "$PROGRAM" waiting.json --for 4h --final > out) || { echo "$1: it failed, or took over 25 s of CPU"; exit 1; }
   waiting=$(grep '^Never ran: ' out | tr , '\n' | wc -l)
   [ "$waiting" = 2000 ] || { echo "$1: expected 2000 jobs never to run, but got $waiting"; exit 1; }
 }

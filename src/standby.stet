@@ -2,17 +2,19 @@
 // and nobody knows which it will need, so it keeps one on every machine that it fits.
 import ./jobs { Job, SharedJob }
 import ./planner { Site }
-import ./rooms { Room, Slot, has_place_for, has_place_for_new }
+import ./rooms { Room, Slot, has_place_for, has_place_for_new, is_same_machine }
+
+// No reservation here is in the job's way, unless the job itself is moving here.
+spec fn is_let_in(room: Room, job: Job) -> Bool {
+  has_place_for(room, job)
+    or not has_place_for_new(room, job)
+    or any slot in room.slots { slot.job.name == job.name }
+}
 
 // Finds a job that would fit here, but not beside the reservations and the jobs before it.
 pub fn crowded_out(room: Room, jobs: [SharedJob]) -> SharedJob? {
-  // Otherwise no reservation is in any of these jobs' way, unless the job itself is moving here.
   claim if result is none {
-    every job in jobs {
-      has_place_for(room, job)
-        or not has_place_for_new(room, job)
-        or any slot in room.slots { slot.job.name == job.name }
-    }
+    every job in jobs { is_let_in(room, job) }
   }
 
   claim if result is some(job) { jobs.has(job) and has_place_for_new(room, job) }
@@ -20,7 +22,10 @@ pub fn crowded_out(room: Room, jobs: [SharedJob]) -> SharedJob? {
   if jobs.is_empty() { return none }
   bare = room.without_reservations()
   var filled = copy room
-  for job in jobs {
+  for at, job in jobs {
+    invariant is_same_machine(filled, room) and room.slots.is_prefix_of(filled.slots)
+    invariant every earlier in jobs[..at] { is_let_in(room, earlier) }
+
     if not bare.fits(job) or room.find_reserved(job.name) is not none { continue }
     if not filled.add(Slot { job, is_reserved: true }) { return job }
   }

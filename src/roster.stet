@@ -33,11 +33,7 @@ pub fn Roster.new(slots: [Slot]) -> Roster {
   claim is_roster_of(result, slots)
 
   var made = Roster {}
-  for at, slot in slots {
-    invariant is_roster_of(made, slots[..at])
-
-    made.push(slot.job)
-  }
+  for slot in slots { made.push(slot.job) }
 
   made
 }

@@ -44,8 +44,8 @@
 - Room goes to waiting jobs in order of first arrival, then as listed. A job that's refused or tried
   again keeps its turn, and the jobs that were queued behind a refused one are placed afresh. Room
   that's been given to a job isn't taken back for an earlier one that's then refused elsewhere.
-- When several jobs want room at once, that of a job whose `ends` has passed counts as free, even if
-  its machine has yet to say so.
+- Before a job is passed over for a later one, the room of any job whose `ends` has passed counts as
+  free, even if its machine has yet to say so. So it does when the wait for a first answer is over.
 - When a drain backs out, the jobs that have already moved stay where they are.
 - A drain backs out if the machine that it's waiting for hasn't answered for 60 s. That machine is
   left out of plans until it answers again.

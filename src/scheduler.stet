@@ -130,7 +130,7 @@ fn lasts_until_retry(job: SharedJob, sent_at: Duration, retry_after: RetryTime?)
 }
 
 // Most jobs get to the first machine that they're sent to, so one that hasn't had to wait cancels
-// no drain. It only keeps the list from being complete.
+// no drain, unless it's listed as unanswered. It only keeps the list from being complete.
 fn Scheduler.demand(self, now: Duration) -> Demand {
   var demand = Demand { as_of: now, waiting: [], complete_until: now + 1s, restarted: @restarted }
   demand.unanswered = @unanswered(now)
@@ -268,20 +268,8 @@ fn Scheduler.try_again(edit self, orders: [Order]) {
   }
 }
 
-// A machine that's rented again has answered before, or it couldn't have been released.
 fn Scheduler.update_ceiling(edit self, now: Duration) {
-  ceiling: Price? = if now >= first_answers_due {
-    none
-  } else {
-    @hosts
-      .filter_map((id, host) => if host.line.lease.term == 0 and host.line.status is none {
-        @prices[id]
-      } else {
-        none
-      })
-      .min()
-  }
-
+  ceiling: Price? = if now < first_answers_due { @cheapest_unheard() } else { none }
   if ceiling == @ceiling { return }
   @ceiling = ceiling
   for at in 0..@hosts.size {
@@ -291,23 +279,41 @@ fn Scheduler.update_ceiling(edit self, now: Duration) {
   }
 }
 
+// A machine that's rented again has answered before, or it couldn't have been released.
+fn Scheduler.cheapest_unheard(self) -> Price? {
+  for id, host in @hosts {
+    if host.line.lease.term == 0 and host.line.status is none { return @prices[id] }
+  }
+
+  none
+}
+
 // Thousands of jobs may be waiting, so one that has found no room is then tried only on the
 // machines that have changed.
 fn Scheduler.assign_in_turn(edit self, now: Duration) {
   has_untried = @queue.any(entry => entry.is_untried)
-  var changed = List<Int>()
-  for at in 0..@hosts.size {
-    edit host = @hosts.value_at(at)
-    if @queue.size > 1 and (has_untried or host.has_changed) { host.retire(now) }
-    if replace(edit host.has_changed, false) { changed.push(at) }
-  }
-
+  var changed = @changed_hosts()
   if changed.is_empty() and not has_untried { return }
 
   everywhere = List.filled_by(@hosts.size, at => at)
-  for entry in replace(edit @queue, []) {
+  queue = replace(edit @queue, [])
+  var has_retired = false
+  for position, entry in queue {
     job = entry.job
-    is_assigned = @assign(job, if entry.is_untried { everywhere[..] } else { changed[..] })
+    var is_assigned = @assign(job, if entry.is_untried { everywhere[..] } else { changed[..] })
+
+    // It may fit where a job has just ended, and a later job could take part of that room before
+    // the machine says so.
+    if not is_assigned and not has_retired and position + 1 < queue.size {
+      for at in if has_untried { everywhere[..] } else { changed[..] } {
+        @hosts.value_at(at).retire(now)
+      }
+
+      has_retired = true
+      changed = @changed_hosts()
+      is_assigned = @assign(job, changed)
+    }
+
     if entry.is_untried {
       edit newcomer = @homeless.get_or_insert(job.name, Newcomer { job, arrived_at: now })
       if not is_assigned { newcomer.has_waited = true }
@@ -315,10 +321,21 @@ fn Scheduler.assign_in_turn(edit self, now: Duration) {
 
     if not is_assigned { @queue.push(Queued { ..entry, is_untried: false }) }
   }
+
+  for at in changed { @hosts.value_at(at).has_changed = false }
 }
 
-// Frees the room of the jobs that have ended since the machine last answered. Otherwise a small job
-// could take part of the room that an earlier, larger one is about to be offered.
+// Their positions.
+fn Scheduler.changed_hosts(self) -> List<Int> {
+  var changed = List<Int>()
+  for at in 0..@hosts.size {
+    if @hosts.value_at(at).has_changed { changed.push(at) }
+  }
+
+  changed
+}
+
+// Frees the room of the jobs that have ended since the machine last answered.
 fn Host.retire(edit self, now: Duration) {
   if edit @forecast is some(room) {
     count = room.slots.size

@@ -260,3 +260,14 @@ test "a machine that's starting up, or turns out to be released, holds up no job
   _ = scheduler.exchange(edit hosts, 2s)
   expect hosts.map(host => contents(host.status.room)) == ["", "a"]
 }
+
+test "jobs that all find room go by what the scheduler last heard" {
+  var scheduler = Scheduler([1, 2])
+  var hosts: List<Machine> = [Machine(0, room(4, [job("batch", 4, ends: 2s)])), Machine(1, room(4))]
+  for now in [0s, 1s] { _ = scheduler.exchange(edit hosts, now) }
+
+  for name in ["a", "b"] { scheduler.submit(job(name, 1)) }
+
+  _ = scheduler.exchange(edit hosts, 3s)
+  expect contents(hosts[1].status.room) == "a b"
+}

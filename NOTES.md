@@ -3,8 +3,9 @@
 ## Open questions
 - **Is it all right that a job's first 5 s on its way don't stop a drain in mid-course?** With
   `--retry-after`, a move or release that was cleared before the job arrived goes ahead until its
-  machine has left an order unanswered for 5 s, and the autoscaler has heard so. Any new job runs that risk
-  for a few seconds. With no such margin, a steady stream of new jobs would cancel every drain.
+  machine has left an order unanswered for 5 s, and the autoscaler has heard so. Any new job runs
+  that risk for a few seconds. With no such margin, a steady stream of new jobs would cancel every
+  drain.
 - **Should a later job be able to take the room that's kept for a job's next try?** Here it can,
   since a job whose order is unanswered isn't waiting for room, and is kept a place only against
   savings. It has its turn back once it's tried again.
@@ -34,6 +35,8 @@
 - Nodes don't crash. A machine can be cut off for any length of time, but no node loses its memory.
 - A job is never risked when a machine is cut off in the middle of a move. So rule 4's "none is left
   running twice" and rule 5's cleaning up wait until that machine answers, even if that's forever.
+- Nobody can tell a lost order from a lost answer, so a job that's tried again, even a pinned one,
+  may run twice until the silent machine answers. Rule 4 waits for that too.
 - The search for places gives up after taking back 2,000 choices.
 - A new job goes to the cheapest machine that has room, and takes reserved room only if there's no
   other. Both go by what the scheduler last heard. It never displaces a running job.
@@ -53,7 +56,8 @@
   out of plans until it's running. It also cancels a drain that has yet to move its first job, if it
   would fit on one of the destinations.
 - A drain moves no job until every job that had arrived when its places were reserved is running, or
-  has found no room. A job that arrives later gets the reserved room only if it's there first.
+  has found no room, or has a place kept for its next try. A job that arrives later gets the
+  reserved room only if it's there first.
 - An empty machine isn't released until every job that had arrived when it confirmed is running, or
   wouldn't fit on it. A job that arrives in the seconds after that can't count on it.
 - A job that was sent to a machine which then fell silent waits for that machine, since it may be
@@ -67,8 +71,8 @@
   machine that missed it doesn't start the job on its return.
 - If the old machine then says that it did take the job, the job stops waiting, and any later order
   for it is withdrawn too.
-- If several tries of a job have started, the latest stays. The autoscaler stops the others before it
-  next plans drains, once it knows that the latest has started. Like the stop that ends a move,
+- If several tries of a job have started, the latest stays. The autoscaler stops the others before
+  it next plans drains, once it knows that the latest has started. Like the stop that ends a move,
   that isn't logged. A copy whose move is unanswered is stopped only after that answer.
 - No job counts on a machine that a job was taken back from, until it answers the scheduler.
 - A machine's outages apply only while it's rented, start-up included. While it's released, the

@@ -29,8 +29,9 @@ The first run prints this. The second shows a new job taking the room that two d
     Messages: 72196 sent, 10756 lost, 3313 duplicated.
 
 If machines were rented again, a section "Rented again" says when and for which job, and the report
-ends with the longest that a new job waited. The saving counts only the time that machines were
-unrented, and the first line and "Released" cover those that are unrented at the end.
+ends with the longest that a new job waited, which counts only jobs that ran. The saving counts only
+the time that machines were unrented, and the first line and "Released" cover those that are
+unrented at the end.
 
 To compare runs, `--final` prints only where things ended up, in the scenario's order:
 
@@ -53,11 +54,12 @@ it goes to the cheapest machine that answers and has room, or waits, cancels a d
 machine. It's tried as often as needed, and keeps its first arrival time. If only the answer was
 lost, **the job runs twice until the silent machine is back,** and then the earlier copy is stopped.
 Until the order is answered or the job is tried again, no machine that it would fit on is released,
-and drains leave room for it there, so savings may come later. Nothing is kept for a job that will
-have ended by then.
+and drains leave room for it there, so savings may come later. That begins within seconds of the
+order. Nothing is kept for a job that will have ended by its retry.
 
 `--help` lists the options. The same seed gives the same run. It exits with 1 for a mistake in the
-scenario, 2 for a wrong option or a file that can't be read, and 3 if the output couldn't be written.
+scenario, 2 for a wrong option or a file that can't be read, and 3 if the output couldn't be
+written.
 
 ## The scenario
 It's JSON, with a list of `machines` and a list of `jobs`. Sizes are whole numbers in any unit.
@@ -84,9 +86,10 @@ Times count from the start of the run, as in `"90s"` or `"2h30m"`.
 ## How it works
 The nodes know each other only through messages.
 - **Each machine** (src/machine.stet) has the last word on what it runs and reserves.
-- **The scheduler** (src/scheduler.stet) places new jobs in order of first arrival, without asking the autoscaler. To try a job
-  again, it withdraws the old order and numbers the new try. If several tries start, the autoscaler
-  stops all but the latest (src/tries.stet), so one node gives every stop.
+- **The scheduler** (src/scheduler.stet) places new jobs in order of first arrival, without asking
+  the autoscaler. To try a job again, it withdraws the old order and numbers the new try. If several
+  tries start, the autoscaler stops all but the latest (src/tries.stet), so one node gives every
+  stop.
 - **The autoscaler** (src/autoscaler.stet) plans which machines can go together (src/planner.stet),
   and drains them side by side. A drain (src/drain.stet) closes its machine, reserves a place for
   every job, and starts each job there before it stops the old copy. Before its first move and
@@ -99,8 +102,13 @@ The nodes know each other only through messages.
 - **The provider** (src/provider.stet) takes a machine back, or rents it out again, when the
   autoscaler says so. A machine's rentals are numbered, and each message says which it belongs to.
 
-The planner is greedy, so it may miss the cheapest cluster. A search for places that takes too long
-gives up, and the report says so. Renting has two limits:
+Shrinking has three limits:
+- The planner is greedy, so it may miss the cheapest cluster.
+- A search for places that takes too long gives up, and the report says so. That can happen even
+  where plenty of room is free.
+- No drain begins until the last plan's are over, so an empty machine may stay billed that long.
+
+Renting has two:
 - A machine that never answers after its start-up stays billed, since it can't confirm that it's
   empty.
 - The scheduler takes the cheapest ready machine, so one job may take the room that was rented for
@@ -109,8 +117,9 @@ gives up, and the report says so. Renting has two limits:
 NOTES.md has the finer rules.
 
 A night of 1,000 machines and 11,000 jobs takes about half a minute to simulate, and one of 100
-machines and 10,000 jobs, 500 of which end, takes less. With 25,000 jobs and thousands of them ending, it takes minutes, since each change calls for a new plan. Renting
-500 machines for a burst of 5,000 jobs adds a few seconds, and so do thousands of jobs that wait all night.
+machines and 10,000 jobs, 500 of which end, takes less. With 25,000 jobs and thousands of them
+ending, it takes minutes, since each change calls for a new plan. Renting 500 machines for a burst
+of 5,000 jobs adds a few seconds, and so do thousands of jobs that wait all night.
 
 ## How sure it is
 The proofs are about one part at a time. That the parts add up is only tested, and so is the promise
@@ -168,8 +177,8 @@ that no job is lost or left running twice.
 - The machine has room for it beside the jobs that chose earlier, honors every restriction, and is
   ready before the job ends.
 - What it rents is the cheapest that will do, the first listed on a tie, and is taken off the offer.
-- A waiting job is passed over as hopeless exactly when none of those machines will do, though that's
-  remembered from one time to the next.
+- A waiting job is passed over as hopeless exactly when none of those machines will do, though
+  that's remembered from one time to the next.
 - Which jobs choose, in what order, and which machines they're shown are only tested.
 
 **Proved of trying a job again:**
@@ -177,16 +186,16 @@ that no job is lost or left running twice.
 - A copy of a job is picked to be stopped exactly when a later try is known to have started, so the
   latest try is never picked. Finding the copies, learning which tries have started, and sending the
   stops are only tested.
-- If a destination passes the check that lets a drain go on, none of its reservations keeps out a job
-  that may yet be tried again, unless that very job is moving there. Which jobs and destinations are
-  checked, and that plans leave room, are only tested.
+- If a destination passes the check that lets a drain go on, none of its reservations keeps out a
+  job that may yet be tried again, unless that very job is moving there. Which jobs and destinations
+  are checked, and that plans leave room, are only tested.
 
 **Also proved:**
 - The autoscaler and the scheduler ignore a reply, or word of a release, from another rental of a
   machine. That an earlier rental's orders never reach the machine is only tested.
 - An older list of waiting jobs never replaces a newer one.
-- A machine's reply is ignored if its order has been counted as answered, so old news doesn't replace
-  new. Keeping that count is only tested.
+- A machine's reply is ignored if its order has been counted as answered, so old news doesn't
+  replace new. Keeping that count is only tested.
 - Adding up prices and times into the money saved is exact, and rounds down to a cent.
 
 Most of these hold of calls that return. That none of them panics or runs forever is only tested.
@@ -207,9 +216,9 @@ Most of these hold of calls that return. That none of them panics or runs foreve
   are cut off or become ready, and no job may get room that an earlier one is waiting for.
 - That a job waits for the cheaper machines' first answers. That's watched on any network, and on a
   perfect one the time and place of its start are compared with a plain model.
-- That the cluster grows when it should. Random clusters with start-up times get the same checks, and
-  at the end no job may be waiting that could rent a machine, unless it was sent into an outage. A
-  burst's rentals are compared with a plain model, and old rentals' messages are delivered again.
+- That the cluster grows when it should. Random clusters with start-up times get the same checks,
+  and at the end no job may be waiting that could rent a machine, unless it was sent into an outage.
+  A burst's rentals are compared with a plain model, and old rentals' messages are delivered again.
 - That `--retry-after` works. Random clusters get the same checks, with outages that begin just
   before or after a job starts. At the end, no job may be waiting that a machine could take or be
   rented for, even if it was sent into an outage. Until an order is slow to be answered, or if every
@@ -224,3 +233,4 @@ Most of these hold of calls that return. That none of them panics or runs foreve
   believed, and are tested by example, as is `--final`.
 - Which machines the autoscaler gives the planner, when it backs a drain out, where the scheduler
   puts a new job, and reading the scenario.
+- Speed. Scripts in test/ time nights of up to 1,000 machines, with jobs that end or wait.

@@ -508,6 +508,84 @@ test "a later job doesn't slip in before the news that a job has ended" with sce
   ])
 }
 
+// The job train waits for all of big. At 10:11, a drain moves api away, and then backs out.
+const backing_out = `
+  {"machines": [
+    {"name": "base", "price": 0.1, "cpu": 4, "memory": 16},
+    {"name": "big", "price": 0.8, "cpu": 4, "memory": 16}],
+   "jobs": [
+    {"name": "db", "cpu": 1, "memory": 1, "on": "base", "pinned": true},
+    {"name": "batch", "cpu": 3, "memory": 1, "on": "base", "pinned": true, "ends": "10m"},
+    {"name": "api", "cpu": 3, "memory": 1, "on": "big"},
+    {"name": "train", "cpu": 4, "memory": 1, "arrives": "5m"},
+    {"name": "late", "cpu": 1, "memory": 1, "arrives": "10m13s"}]}
+  `
+
+// Adds a machine that's soon released, and can be rented again.
+fn with_spare(input: Str, cpu: Int) -> Text {
+  spare = `, {"name": "spare", "price": 0.2, "cpu": CPU, "memory": 16, "startup": "1m"}`
+  input.replace(`"memory": 16}],`, `"memory": 16}` + spare.replace("CPU", "{cpu}") + "],")
+}
+
+test "a later job doesn't take the machine that a drain has left to a waiting one" with scenarios {
+  expect_final(backing_out, "--for 30m {perfect}", [
+    "base runs db, api", "big runs train", "Rented again: 0", "Never ran: late",
+  ])
+}
+
+test "nor does it on the default network, whatever the seed" with scenarios {
+  with_tool(() => {
+    input = backing_out.replace("10m13s", "10m19s")
+    output = run_command("--final --for 15m --seed {each(1..=100)}", input: input).stdout
+
+    // On some seeds, api has yet to move, and late takes its place on base.
+    expect output.contains("big runs train\n") or output.contains("big runs api\n")
+  })
+}
+
+test "that later job rents a machine, as any other would" with scenarios {
+  expect_final(with_spare(backing_out, 1), "--for 30m {perfect}", [
+    "base runs db, api", "big runs train", "spare runs late", "Rented again: 1",
+  ])
+}
+
+test "a later job may use the room that's left beside a waiting one" with scenarios {
+  roomy = backing_out.replace(`"price": 0.8, "cpu": 4`, `"price": 0.8, "cpu": 5`)
+  expect_final(roomy, "--for 30m {perfect}", [
+    "base runs db, api",
+    "big runs train, late",
+    "Rented again: 0",
+  ])
+}
+
+test "a later job may use room that no waiting one can, and then keeps it" with scenarios {
+  expect_final(backing_out.replace("10m13s", "7m"), "--for 30m {perfect}", [
+    "base runs db", "big runs api, late", "Rented again: 0", "Never ran: train",
+  ])
+}
+
+// The job web runs twice, until its earlier copy on cheap is stopped at 15:11.
+const stopped_copy = `
+  {"machines": [
+    {"name": "cheap", "price": 0.1, "cpu": 4, "memory": 16,
+     "outages": [{"from": "605002ms", "until": "15m"}]},
+    {"name": "dear", "price": 0.8, "cpu": 4, "memory": 16}],
+   "jobs": [
+    {"name": "db-1", "cpu": 1, "memory": 1, "on": "cheap", "pinned": true},
+    {"name": "db-2", "cpu": 1, "memory": 1, "on": "dear", "pinned": true},
+    {"name": "web", "cpu": 2, "memory": 1, "arrives": "605s"},
+    {"name": "train", "cpu": 3, "memory": 1, "arrives": "13m"},
+    {"name": "late", "cpu": 1, "memory": 1, "arrives": "15m12s"}]}
+  `
+
+test "a later job doesn't slip in before the news that an earlier try has stopped" with scenarios {
+  expect_final(stopped_copy, "--retry-after 2m --for 30m {perfect}", [
+    "cheap runs db-1, train",
+    "dear runs db-2, web, late",
+    "Rented again: 0",
+  ])
+}
+
 // The arguments are the cheaper machine's outages, and any more jobs.
 fn two_empty_machines(outages: Str = "", more: Str = "") -> Text {
   `

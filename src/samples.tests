@@ -1,6 +1,7 @@
-// Short ways for tests to make jobs and rooms.
+// Short ways for tests to make jobs, rooms and faults.
 import random
 import ./jobs { Amount, Job, SharedJob }
+import ./network { Delay, Faults, Percent }
 import ./rooms { Room, Slot }
 import ./scenario { Arrival }
 
@@ -77,6 +78,18 @@ pub fn random_rooms(edit rng: random.Rng, count: Size) -> List<Room> {
   }
 
   made
+}
+
+// From a perfect network to one that loses everything, or is slower than the autoscaler's patience.
+pub fn random_faults(edit rng: random.Rng) -> Faults {
+  percents: List<Percent> = [0, 0, 10, 25, 25, 50, 80, 100]
+  delays: List<Delay> = [1ms, 200ms, 1s, 3s, 10s, 90s]
+  Faults {
+    seed: rng.below(1_000_000),
+    loss: percents[rng.below(percents.size)],
+    duplicates: percents[rng.below(percents.size)],
+    max_delay: delays[rng.below(delays.size)],
+  }
 }
 
 pub fn job_names(rooms: [Room]) -> List<Text> {

@@ -1,8 +1,10 @@
 import random
+import ./jobs { Job }
 import ./machine { Machine, Request }
 import ./model { may_run_together }
+import ./network { Network, Outage }
 import ./rooms { Slot }
-import ./samples { contents, job, random_job, random_rooms, room }
+import ./samples { contents, job, random_faults, random_job, random_rooms, room }
 
 // Ticks once over a perfect network, and returns what the autoscaler is told.
 fn Scheduler.exchange(edit self, edit hosts: List<Machine>, now: Duration) -> Demand {
@@ -270,4 +272,151 @@ test "jobs that all find room go by what the scheduler last heard" {
 
   _ = scheduler.exchange(edit hosts, 3s)
   expect contents(hosts[1].status.room) == "a b"
+}
+
+// The scheduler and real machines on a faulty network. In the autoscaler's place, a meddler gives
+// the machines orders that the scheduler can't foresee.
+data Bench {
+  scheduler: Scheduler,
+  hosts: List<Machine>,
+  network: Network,
+  order_count: Int = 0,            // The meddler's.
+  unplaced: List<SharedJob> = [],  // In order of arrival.
+  dues: List<Due> = [],
+}
+
+// The earlier job has had a place on this machine ever since the later one arrived.
+data Due { earlier: SharedJob, machine: MachineId, later: Text }
+
+// Stops a job, moves one in, or closes or reopens a machine.
+fn Bench.meddle(edit self, edit rng: random.Rng) {
+  edit host = @hosts[rng.below(@hosts.size)]
+  orders: List<Order> = if host.status.is_closed and rng.chance(0.7) {
+    [:reopen]
+  } else if rng.chance(0.15) {
+    [:close]
+  } else if rng.chance(0.6) and rng.choice(host.status.room.jobs()) is some(resident) {
+    [:stop(resident.name)]
+  } else {
+    moving = job("moved{@order_count}", rng.between(1, 4))
+    [:reserve(moving), :start(moving.name)]
+  }
+
+  for order in orders {
+    @order_count += 1
+    _ = host.handle(Request { caller: :autoscaler, serial: @order_count, order })
+  }
+}
+
+// Whether the job would fit on the machine, beside those that are running or on their way there.
+// It doesn't count the job called `later`, or those that are queued behind it.
+fn Bench.has_place(self, waiting: SharedJob, id: MachineId, later: Str, now: Duration) -> Bool {
+  var held = copy @hosts[id].status.room.jobs()
+  for order in @scheduler.hosts[id].line.unanswered {
+    :place(sent) = order else continue
+    if sent.name == later { break }
+    held.push_unique(sent)
+  }
+
+  held.retain(each => not each.has_ended(now))
+  not waiting.has_ended(now) and may_run_together(@hosts[id].status.room, held + [waiting])
+}
+
+// A job that's on its way to a machine isn't waiting.
+fn Bench.waiting(self) -> List<SharedJob> {
+  given = @scheduler.destinations()
+  @unplaced.filter(each => not given.has(each.name))
+}
+
+fn Bench.tick(edit self, arrivals: [SharedJob], now: Duration) {
+  for new in arrivals { @scheduler.submit(new) }
+
+  @unplaced = (@unplaced + arrivals).filter(each => not each.has_ended(now))
+  var out = Outbox {}
+  @scheduler.tick(now, edit out)
+  for message in take out.messages { @network.send(message, now) }
+
+  waiting = @waiting()
+  for turn, later in @unplaced {
+    if not arrivals.has(later) { continue }
+    for earlier in @unplaced[..turn].filter(each => waiting.has(each)) {
+      for machine in 0..@hosts.size { @dues.push(Due { earlier, machine, later: later.name }) }
+    }
+  }
+
+  @drop_lapsed_dues(now)
+}
+
+fn Bench.drop_lapsed_dues(edit self, now: Duration) {
+  waiting = @waiting()
+  @dues = @dues.filter(
+    due => waiting.has(due.earlier) and @has_place(due.earlier, due.machine, due.later, now)
+  )
+}
+
+// Delivers the messages that arrive by this time, and checks each job that starts.
+fn Bench.deliver(edit self, until: Duration) {
+  while @network.receive(until) is some(delivery) {
+    now = delivery.at
+    var out = Outbox {}
+    if delivery.message is :reply(_, reply) { @scheduler.hear(reply, now, edit out) }
+    if delivery.message is :request(id, request) {
+      @hosts[id].retire(now)
+      is_new = @hosts[id].is_new(request)
+      reply = @hosts[id].handle(request) else continue
+      out.messages.push(:reply(:scheduler, reply))
+      if is_new and reply.is_accepted and request.order is :place(new) {
+        @unplaced.retain(each => each.name != new.name)
+        robbed = @dues.filter(
+          due => due.machine == id
+            and due.later == new.name
+            and not due.earlier.has_ended(now)
+            and not @has_place(due.earlier, id, new.name, now)
+        )
+
+        expect robbed == []
+        @dues.retain(due => due.later != new.name)
+      }
+    }
+
+    for message in take out.messages { @network.send(message, now) }
+
+    @drop_lapsed_dues(now)
+  }
+}
+
+fn expect_no_job_is_robbed(edit rng: random.Rng) {
+  rooms = random_rooms(edit rng, rng.between(1, 3))
+  outages = List.filled_by(rng.below(3), _ => {
+    from = 1ms * rng.between(60_000, 200_000)
+    Outage { machine: rng.below(rooms.size), from, until: from + 1s * rng.between(1, 150) }
+  })
+
+  retry_after: RetryTime? = if rng.chance(0.5) { 1m } else { none }
+  var bench = Bench {
+    scheduler: Scheduler(rooms.map(_ => Price(rng.below(3))), retry_after: retry_after),
+    hosts: List.filled_by(rooms.size, id => Machine(id, rooms[id])),
+    network: Network(random_faults(edit rng), outages),
+  }
+
+  // No job arrives in the first minute, which has its own rules.
+  for second in 0..300 {
+    now = 1s * second
+    bench.deliver(now)
+    if rng.chance(0.3) { bench.meddle(edit rng) }
+
+    count = if second >= 60 and rng.chance(0.15) { rng.between(1, 2) } else { 0 }
+    arrivals = List.filled_by(count, number => {
+      drawn = random_job(edit rng, "new{second}-{number}")
+      Frozen.of(Job { ..drawn, ends: now + 1ms * rng.between(1, 90_000) })
+    })
+
+    bench.tick(arrivals, now)
+  }
+}
+
+test "no waiting job loses room to one that arrived after that room came free" (seed: u32) {
+  set_time_limit(120s)
+  var rng = random.new(seed)
+  expect_no_job_is_robbed(edit rng)
 }

@@ -3,13 +3,13 @@ import random
 import ./audit { expect_true_report }
 import ./jobs { Job, SharedJob }
 import ./model { can_all_move, may_run_together, rentals_for }
-import ./network { Delay, Outage, Percent }
+import ./network { Outage }
 import ./outcome
 import ./planner { Dollars }
 import ./report
 import ./rooms { Room, Slot }
 import ./samples {
-  contents, job, job_names, job_positions, random_job, random_rooms, random_time, room,
+  contents, job, job_names, job_positions, random_faults, random_job, random_rooms, random_time, room,
 }
 import ./scenario { Arrival, Rental }
 import ./witness { Witness, is_over }
@@ -418,18 +418,6 @@ fn random_cluster(edit rng: random.Rng) -> Scenario {
   }
 
   made
-}
-
-// From a perfect network to one that loses everything, or is slower than the autoscaler's patience.
-fn random_faults(edit rng: random.Rng) -> Faults {
-  percents: List<Percent> = [0, 0, 10, 25, 25, 50, 80, 100]
-  delays: List<Delay> = [1ms, 200ms, 1s, 3s, 10s, 90s]
-  Faults {
-    seed: rng.below(1_000_000),
-    loss: percents[rng.below(percents.size)],
-    duplicates: percents[rng.below(percents.size)],
-    max_delay: delays[rng.below(delays.size)],
-  }
 }
 
 test "any cluster keeps the rules through a storm, and shrinks as far as it can" (seed: u32) {

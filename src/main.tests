@@ -558,6 +558,16 @@ test "a later job may use the room that's left beside a waiting one" with scenar
   ])
 }
 
+test "nothing is rented for a job that's only held" with scenarios {
+  roomy = backing_out.replace(`"price": 0.8, "cpu": 4`, `"price": 0.8, "cpu": 5`)
+  expect_final(with_spare(roomy, 1), "--for 30m {perfect}", [
+    "base runs db, api",
+    "big runs train, late",
+    "spare is released",
+    "Rented again: 0",
+  ])
+}
+
 test "a later job may use room that no waiting one can, and then keeps it" with scenarios {
   expect_final(backing_out.replace("10m13s", "7m"), "--for 30m {perfect}", [
     "base runs db", "big runs api, late", "Rented again: 0", "Never ran: train",
@@ -583,6 +593,16 @@ test "a later job doesn't slip in before the news that an earlier try has stoppe
     "cheap runs db-1, train",
     "dear runs db-2, web, late",
     "Rented again: 0",
+  ])
+}
+
+test "a job that's held for a silent machine's answer goes elsewhere after a minute"
+    with scenarios {
+  train = `{"name": "train", "cpu": 4, "memory": 1, "arrives": "5m"}, {"name": "web"`
+  input = three_machines(`{"from": "10m"}`).replace(`{"name": "web"`, train)
+  expect_final(input, "--for 11m5s {perfect}", [
+    "cheap runs db-1", "dear runs db-2", "mid runs db-3, web", "Rented again: 0",
+    "Never ran: train",
   ])
 }
 

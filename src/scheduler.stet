@@ -14,13 +14,22 @@ data Host {
   // What it will hold once the jobs on their way have landed, or none if it isn't known to be open.
   forecast: Room? = none,
 
+  checked_at: Duration = 0s,  // The forecast rests on an answer that was given after this time.
   has_changed: Bool = false,  // A waiting job may fit here where it didn't at the last tick.
 }
 
 data Newcomer { job: SharedJob, arrived_at: Duration, has_waited: Bool = false }
 
-// A job that's on its way to no machine. Unless it's untried, it fitted on none at the last tick.
-data Queued { job: SharedJob, turn: Int, is_untried: Bool = true }
+// A job that's on its way to no machine.
+data Queued {
+  job: SharedJob,
+  turn: Int,
+  since: Duration? = none,  // Its first tick in the queue.
+
+  // It fitted on no machine at the last tick. A job that did, and is still here, is being held
+  // until it's known that no earlier one needs its place.
+  is_stuck: Bool = false,
+}
 
 data Landing { placement: Placement, at: Duration }
 
@@ -190,7 +199,9 @@ fn Scheduler.abandoned(self, now: Duration) -> List<Lease> {
 
 pub fn Scheduler.hear(edit self, reply: Reply, now: Duration, edit out: Outbox) {
   edit host = @hosts.get(reply.status.machine) else return
+  asked_at = host.line.sent_at(0, now)
   order = host.line.receive(reply, now) else return
+  host.checked_at = asked_at
 
   // The jobs behind one that's refused could get the room ahead of it, if the machine reopens.
   is_refused = order is :place(_) and not reply.is_accepted
@@ -291,38 +302,74 @@ fn Scheduler.cheapest_unheard(self) -> Price? {
 // Thousands of jobs may be waiting, so one that has found no room is then tried only on the
 // machines that have changed.
 fn Scheduler.assign_in_turn(edit self, now: Duration) {
-  has_untried = @queue.any(entry => entry.is_untried)
+  are_all_stuck = @queue.all(entry => entry.is_stuck)
   var changed = @changed_hosts()
-  if changed.is_empty() and not has_untried { return }
+  if changed.is_empty() and are_all_stuck { return }
 
   everywhere = List.filled_by(@hosts.size, at => at)
   queue = replace(edit @queue, [])
   var has_retired = false
+  var borrowed = Map<Int, Room?>()  // The hosts that held jobs have chosen, and their forecasts.
   for position, entry in queue {
     job = entry.job
-    var is_assigned = @assign(job, if entry.is_untried { everywhere[..] } else { changed[..] })
+    var choice = @choose(job, if entry.is_stuck { changed[..] } else { everywhere[..] })
 
     // It may fit where a job has just ended, and a later job could take part of that room before
     // the machine says so.
-    if not is_assigned and not has_retired and position + 1 < queue.size {
-      for at in if has_untried { everywhere[..] } else { changed[..] } {
+    if choice is none and not has_retired and position + 1 < queue.size {
+      for at in if are_all_stuck { changed[..] } else { everywhere[..] } {
         @hosts.value_at(at).retire(now)
       }
 
       has_retired = true
       changed = @changed_hosts()
-      is_assigned = @assign(job, changed)
+      choice = @choose(job, changed)
     }
 
-    if entry.is_untried {
+    if not entry.is_stuck {
       edit newcomer = @homeless.get_or_insert(job.name, Newcomer { job, arrived_at: now })
-      if not is_assigned { newcomer.has_waited = true }
+      if choice is none { newcomer.has_waited = true }
     }
 
-    if not is_assigned { @queue.push(Queued { ..entry, is_untried: false }) }
+    since = entry.since else now
+    at = choice else {
+      @queue.push(Queued { ..entry, since, is_stuck: true })
+      continue
+    }
+
+    is_held = borrowed.has(at) or @may_be_wanted(at, since)
+    edit host = @hosts.value_at(at)
+    if is_held {
+      if not borrowed.has(at) { borrowed[at] = host.forecast }
+      if host.checked_at < since and host.line.unanswered.is_empty() { host.line.push(:look) }
+      @queue.push(Queued { ..entry, since, is_stuck: false })
+    } else {
+      host.line.push(:place(job))
+    }
+
+    // A held job takes its room too, until the end of this tick. So the jobs behind it choose as if
+    // it had been sent, and all their machines are asked at once.
+    if edit host.forecast is some(room) { _ = room.place(job) }
   }
 
   for at in changed { @hosts.value_at(at).has_changed = false }
+  for at, forecast in borrowed {
+    edit host = @hosts.value_at(at)
+    host.forecast = forecast
+    host.has_changed = true
+  }
+}
+
+// Whether a job that's been left in the queue may have a place on this host, which one that joined
+// the queue at this time mustn't take. Any room may have come free there since it last answered.
+fn Scheduler.may_be_wanted(self, at: Int, since: Duration) -> Bool {
+  host = @hosts.value_at(at)
+  empty = (host.forecast else panic("a job has chosen it")).emptied()
+  @queue.any(
+    earlier => (host.checked_at < since or not earlier.is_stuck)
+      and empty.fits(earlier.job)
+      and @may_take(earlier.job, at)
+  )
 }
 
 // Their positions.
@@ -346,24 +393,23 @@ fn Host.retire(edit self, now: Duration) {
 
 // Chooses among the hosts at these positions. Reserved room is the last resort, since taking it
 // cancels a drain.
-fn Scheduler.assign(edit self, job: SharedJob, among: [Int]) -> Bool {
-  allowed = if @ceiling is some(ceiling) and not job.has_ended(first_answers_due) {
-    among[..among.partition_point(at => @prices[@hosts.key_at(at)] <= ceiling)]
-  } else {
+fn Scheduler.choose(self, job: SharedJob, among: [Int]) -> Int? {
+  allowed = if @ceiling is none {
     among
+  } else {
+    among[..among.partition_point(at => @may_take(job, at))]
   }
 
-  at = @first_host(allowed, room => room.fits(job))
-    else @first_host(
-      allowed,
-      room => room.has_reservations() and room.without_reservations().fits(job),
-    )
-    else return false
+  @first_host(allowed, room => room.fits(job)) else @first_host(
+    allowed,
+    room => room.has_reservations() and room.without_reservations().fits(job),
+  )
+}
 
-  edit host = @hosts.value_at(at)
-  host.line.push(:place(job))
-  if edit host.forecast is some(room) { _ = room.place(job) }
-  true
+// False if the job has to wait for a cheaper machine's first answer.
+fn Scheduler.may_take(self, job: SharedJob, at: Int) -> Bool {
+  ceiling = @ceiling else return true
+  job.has_ended(first_answers_due) or @prices[@hosts.key_at(at)] <= ceiling
 }
 
 fn Scheduler.first_host(self, among: [Int], suits: fn(Room) -> Bool) -> Int? {

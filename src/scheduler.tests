@@ -59,7 +59,7 @@ test "the autoscaler is told which jobs have no machine, oldest first, and where
   for each in [first, second, third] { scheduler.submit(each) }
 
   told = scheduler.exchange(edit hosts, 1s)
-  expect told.unassigned == [second] and told.placements.map(each => each.job) == [first, third]
+  expect told.unassigned == [second, third] and told.placements.map(each => each.job) == [first]
   later = scheduler.exchange(edit hosts, 2s)
   expect later.unassigned == [first, second] and later.placements.map(each => each.job) == [third]
   expect scheduler.exchange(edit hosts, 72s).placements == []
@@ -272,6 +272,61 @@ test "jobs that all find room go by what the scheduler last heard" {
 
   _ = scheduler.exchange(edit hosts, 3s)
   expect contents(hosts[1].status.room) == "a b"
+}
+
+// Each machine has 4 CPUs, one of them free, and the first is the cheapest. The job has been
+// waiting since 1 s.
+fn with_waiting_job(count: Size, take waiting: SharedJob) -> (Scheduler, List<Machine>) {
+  var scheduler = Scheduler(List.filled_by(count, id => Price(id)), can_grow: true)
+  var hosts = List.filled_by(count, id => Machine(id, room(4, [job("old{id}", 3)])))
+  scheduler.submit(waiting)
+  for now in [0s, 1s] { _ = scheduler.exchange(edit hosts, now) }
+
+  (scheduler, hosts)
+}
+
+test "a job is held only if an earlier one could run on its machine" {
+  (cpu, needs) = each((4, List<Text>()), (5, []), (1, ["gpu"]))
+  var (scheduler, hosts) = with_waiting_job(1, job("train", cpu, needs: needs))
+  scheduler.submit(job("late", 1))
+  _ = scheduler.exchange(edit hosts, 2s)
+  expect contents(hosts[0].status.room) == if cpu == 4 { "old0" } else { "old0 late" }
+  _ = scheduler.exchange(edit hosts, 3s)
+  expect contents(hosts[0].status.room) == "old0 late"
+}
+
+test "held jobs ask all their machines at once, cancel no drain, and keep their turns to rent" {
+  var (scheduler, hosts) = with_waiting_job(3, job("train", 4))
+  burst = ["a", "b", "c"].map(name => job(name, 1))
+  for each in burst { scheduler.submit(each) }
+
+  told = scheduler.exchange(edit hosts, 2s)
+  expect told.waiting == [job("train", 4)] and told.complete_until == 2s
+  expect told.unassigned == [job("train", 4)] + burst and told.placements == []
+  _ = scheduler.exchange(edit hosts, 3s)
+  expect hosts.map(host => contents(host.status.room)) == ["old0 a", "old1 b", "old2 c"]
+}
+
+test "a held job keeps its turn for the other machines" {
+  var (scheduler, hosts) = with_waiting_job(2, job("train", 4, apart_from: ["old1"]))
+  _ = hosts[0].handle(Request { caller: :autoscaler, serial: 1, order: :stop("old0") })
+  for name in ["a", "b"] { scheduler.submit(job(name, 1)) }
+
+  for second in 2..15 { _ = scheduler.exchange(edit hosts, 1s * second) }
+
+  expect hosts.map(host => contents(host.status.room)) == ["train", "old1 a"]
+}
+
+test "a job isn't held for one that's waiting for a cheaper machine's first answer" {
+  var scheduler = Scheduler([1, 2]), host = Machine(1, room(4)), out = Outbox {}
+  scheduler.submit(job("db", 4))
+  scheduler.tick(0s, edit out)
+  first = host.handle(Request { caller: :scheduler, serial: 1, order: :look })
+    else panic("a new request is answered")
+  scheduler.hear(first, 0s, edit out)
+  scheduler.submit(job("ping", 1, ends: 30s))
+  _ = scheduler.tick_unheard(5s)
+  expect scheduler.destinations() == Map.of_pairs([("ping", 1)])
 }
 
 // The scheduler and real machines on a faulty network. In the autoscaler's place, a meddler gives

@@ -9,7 +9,8 @@ import ./planner { Dollars }
 import ./report
 import ./rooms { Room, Slot }
 import ./samples {
-  contents, job, job_names, job_positions, random_faults, random_job, random_rooms, random_time, room,
+  contents, job, job_names, job_positions, random_faults, random_job, random_rooms, random_time,
+  room,
 }
 import ./scenario { Arrival, Rental }
 import ./witness { Witness, is_over }

@@ -574,6 +574,28 @@ test "a later job may use room that no waiting one can, and then keeps it" with 
   ])
 }
 
+// Once cron has ended, train seems to fit on base, since the scheduler has yet to hear of the move.
+const false_hope = `
+  {"machines": [
+    {"name": "base", "price": 0.1, "cpu": 5, "memory": 16},
+    {"name": "big", "price": 0.8, "cpu": 4, "memory": 16}],
+   "jobs": [
+    {"name": "db", "cpu": 1, "memory": 1, "on": "base", "pinned": true},
+    {"name": "batch", "cpu": 3, "memory": 1, "on": "base", "pinned": true, "ends": "10m"},
+    {"name": "cron", "cpu": 1, "memory": 1, "on": "base", "pinned": true, "ends": "10m12s"},
+    {"name": "api", "cpu": 3, "memory": 1, "on": "big"},
+    {"name": "train", "cpu": 4, "memory": 1, "arrives": "5m"},
+    {"name": "late", "cpu": 1, "memory": 1, "pinned": true, "arrives": "10m13s"}]}
+  `
+
+test "a waiting job keeps its turn while it's sent to room that has already gone" with scenarios {
+  expect_final(false_hope, "--for 30m {perfect}", [
+    "base runs db, api, late",
+    "big runs train",
+    "Rented again: 0",
+  ])
+}
+
 // The job web runs twice, until its earlier copy on cheap is stopped at 15:11.
 const stopped_copy = `
   {"machines": [

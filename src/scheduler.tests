@@ -335,17 +335,21 @@ data Bench {
   scheduler: Scheduler,
   hosts: List<Machine>,
   network: Network,
-  order_count: Int = 0,            // The meddler's.
+  order_count: Int = 0,  // The meddler's.
+  meddled_at: Map<MachineId, Duration> = Map(),
   unplaced: List<SharedJob> = [],  // In order of arrival.
+  have_waited: Set<Text> = Set(),
   dues: List<Due> = [],
 }
 
 // The earlier job has had a place on this machine ever since the later one arrived.
-data Due { earlier: SharedJob, machine: MachineId, later: Text }
+data Due { earlier: SharedJob, machine: MachineId, later: Text, since: Duration }
 
 // Stops a job, moves one in, or closes or reopens a machine.
-fn Bench.meddle(edit self, edit rng: random.Rng) {
-  edit host = @hosts[rng.below(@hosts.size)]
+fn Bench.meddle(edit self, edit rng: random.Rng, now: Duration) {
+  id = rng.below(@hosts.size)
+  @meddled_at[id] = now
+  edit host = @hosts[id]
   orders: List<Order> = if host.status.is_closed and rng.chance(0.7) {
     [:reopen]
   } else if rng.chance(0.15) {
@@ -377,10 +381,15 @@ fn Bench.has_place(self, waiting: SharedJob, id: MachineId, later: Str, now: Dur
   not waiting.has_ended(now) and may_run_together(@hosts[id].status.room, held + [waiting])
 }
 
-// A job that's on its way to a machine isn't waiting.
-fn Bench.waiting(self) -> List<SharedJob> {
-  given = @scheduler.destinations()
-  @unplaced.filter(each => not given.has(each.name))
+// A waiting job that's been sent to a machine is still waiting, if it has had no real place there
+// since the later job arrived. It's let off if that machine has since changed, or fallen silent.
+fn Bench.is_still_waiting(self, due: Due, given: Map<Text, MachineId>, now: Duration) -> Bool {
+  if not @have_waited.has(due.earlier.name) or not @unplaced.has(due.earlier) { return false }
+
+  id = given.get(due.earlier.name) else return true
+  if @meddled_at.get(id) is some(at) and at > due.since { return false }
+  not @scheduler.hosts[id].line.is_silent(now)
+    and (@hosts[id].status.is_closed or not @has_place(due.earlier, id, due.earlier.name, now))
 }
 
 fn Bench.tick(edit self, arrivals: [SharedJob], now: Duration) {
@@ -391,11 +400,14 @@ fn Bench.tick(edit self, arrivals: [SharedJob], now: Duration) {
   @scheduler.tick(now, edit out)
   for message in take out.messages { @network.send(message, now) }
 
-  waiting = @waiting()
-  for turn, later in @unplaced {
-    if not arrivals.has(later) { continue }
-    for earlier in @unplaced[..turn].filter(each => waiting.has(each)) {
-      for machine in 0..@hosts.size { @dues.push(Due { earlier, machine, later: later.name }) }
+  given = @scheduler.destinations()
+  for turn, new in @unplaced {
+    if not given.has(new.name) { @have_waited.add(new.name) }
+    if not arrivals.has(new) { continue }
+    for earlier in @unplaced[..turn] {
+      for machine in 0..@hosts.size {
+        @dues.push(Due { earlier, machine, later: new.name, since: now })
+      }
     }
   }
 
@@ -403,9 +415,10 @@ fn Bench.tick(edit self, arrivals: [SharedJob], now: Duration) {
 }
 
 fn Bench.drop_lapsed_dues(edit self, now: Duration) {
-  waiting = @waiting()
+  given = @scheduler.destinations()
   @dues = @dues.filter(
-    due => waiting.has(due.earlier) and @has_place(due.earlier, due.machine, due.later, now)
+    due => @is_still_waiting(due, given, now)
+      and @has_place(due.earlier, due.machine, due.later, now)
   )
 }
 
@@ -458,7 +471,7 @@ fn expect_no_job_is_robbed(edit rng: random.Rng) {
   for second in 0..300 {
     now = 1s * second
     bench.deliver(now)
-    if rng.chance(0.3) { bench.meddle(edit rng) }
+    if rng.chance(0.3) { bench.meddle(edit rng, now) }
 
     count = if second >= 60 and rng.chance(0.15) { rng.between(1, 2) } else { 0 }
     arrivals = List.filled_by(count, number => {
@@ -472,6 +485,8 @@ fn expect_no_job_is_robbed(edit rng: random.Rng) {
 
 test "no waiting job loses room to one that arrived after that room came free" (seed: u32) {
   set_time_limit(120s)
-  var rng = random.new(seed)
-  expect_no_job_is_robbed(edit rng)
+  for round in 0..10 {
+    var rng = random.stream(seed, round)
+    expect_no_job_is_robbed(edit rng)
+  }
 }

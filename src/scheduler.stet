@@ -14,7 +14,9 @@ data Host {
   // What it will hold once the jobs on their way have landed, or none if it isn't known to be open.
   forecast: Room? = none,
 
-  checked_at: Duration = 0s,  // The forecast rests on an answer that was given after this time.
+  // When its latest answer was asked for, if that showed it open, with room for those jobs.
+  checked_at: Duration? = none,
+
   has_changed: Bool = false,  // A waiting job may fit here where it didn't at the last tick.
 }
 
@@ -30,6 +32,9 @@ data Queued {
   // until it's known that no earlier one needs its place.
   is_stuck: Bool = false,
 }
+
+// A job that has left the queue for the host at this position, and may yet be refused there.
+data Traveler { job: SharedJob, turn: Int, to: Int }
 
 data Landing { placement: Placement, at: Duration }
 
@@ -62,6 +67,7 @@ pub type Scheduler {
   homeless: Map<Text, Newcomer> = Map(),
 
   turns: Map<Text, Int> = Map(),  // Numbers the jobs in order of arrival.
+  delayed: Set<Text> = Set(),     // The jobs that have ever been left in the queue at a tick.
   landings: List<Landing> = [],
   restarted: List<SharedJob> = [],
 }
@@ -201,15 +207,14 @@ pub fn Scheduler.hear(edit self, reply: Reply, now: Duration, edit out: Outbox) 
   edit host = @hosts.get(reply.status.machine) else return
   asked_at = host.line.sent_at(0, now)
   order = host.line.receive(reply, now) else return
-  host.checked_at = asked_at
 
   // The jobs behind one that's refused could get the room ahead of it, if the machine reopens.
   is_refused = order is :place(_) and not reply.is_accepted
   turned_away: List<Order> = if is_refused { [order] + host.line.recall_unsent() } else { [] }
-  forecast = if reply.status.is_closed {
-    none
-  } else {
-    after(reply.status.room, host.line.unanswered)
+  var forecast: Room? = if reply.status.is_closed { none } else { reply.status.room }
+  host.checked_at = none
+  if edit forecast is some(room) {
+    if place_all(edit room, host.line.unanswered) { host.checked_at = asked_at }
   }
 
   if forecast != host.forecast {
@@ -265,12 +270,14 @@ pub fn Scheduler.hear_leases(edit self, leases: [Lease]) {
   }
 }
 
-fn after(take room: Room, orders: [Order]) -> Room {
+// Returns false if any of the jobs didn't fit.
+fn place_all(edit room: Room, orders: [Order]) -> Bool {
+  var do_all_fit = true
   for order in orders {
-    if order is :place(job) { _ = room.place(job) }
+    if order is :place(job) and not room.place(job) { do_all_fit = false }
   }
 
-  room
+  do_all_fit
 }
 
 fn Scheduler.try_again(edit self, orders: [Order]) {
@@ -308,7 +315,7 @@ fn Scheduler.assign_in_turn(edit self, now: Duration) {
 
   everywhere = List.filled_by(@hosts.size, at => at)
   queue = replace(edit @queue, [])
-  var has_retired = false
+  var has_retired = false, travelers = @delayed_travelers(now)
   var borrowed = Map<Int, Room?>()  // The hosts that held jobs have chosen, and their forecasts.
   for position, entry in queue {
     job = entry.job
@@ -328,7 +335,10 @@ fn Scheduler.assign_in_turn(edit self, now: Duration) {
 
     if not entry.is_stuck {
       edit newcomer = @homeless.get_or_insert(job.name, Newcomer { job, arrived_at: now })
-      if choice is none { newcomer.has_waited = true }
+      if choice is none {
+        newcomer.has_waited = true
+        @delayed.add(job.name)
+      }
     }
 
     since = entry.since else now
@@ -337,14 +347,16 @@ fn Scheduler.assign_in_turn(edit self, now: Duration) {
       continue
     }
 
-    is_held = borrowed.has(at) or @may_be_wanted(at, since)
+    is_held = borrowed.has(at) or @may_be_wanted(at, entry.turn, since, travelers)
     edit host = @hosts.value_at(at)
     if is_held {
       if not borrowed.has(at) { borrowed[at] = host.forecast }
-      if host.checked_at < since and host.line.unanswered.is_empty() { host.line.push(:look) }
+      if host.is_stale(since) and host.line.unanswered.is_empty() { host.line.push(:look) }
       @queue.push(Queued { ..entry, since, is_stuck: false })
+      @delayed.add(job.name)
     } else {
       host.line.push(:place(job))
+      if @delayed.has(job.name) { travelers.push(Traveler { job, turn: entry.turn, to: at }) }
     }
 
     // A held job takes its room too, until the end of this tick. So the jobs behind it choose as if
@@ -360,16 +372,47 @@ fn Scheduler.assign_in_turn(edit self, now: Duration) {
   }
 }
 
-// Whether a job that's been left in the queue may have a place on this host, which one that joined
-// the queue at this time mustn't take. Any room may have come free there since it last answered.
-fn Scheduler.may_be_wanted(self, at: Int, since: Duration) -> Bool {
+// Whether an earlier job may have had a place on this host when the job with this turn joined the
+// queue. Any room may have come free there since it was checked, and any may have gone elsewhere.
+fn Scheduler.may_be_wanted(
+  self,
+  at: Int,
+  turn: Int,
+  since: Duration,
+  travelers: [Traveler],
+) -> Bool {
   host = @hosts.value_at(at)
   empty = (host.forecast else panic("a job has chosen it")).emptied()
-  @queue.any(
-    earlier => (host.checked_at < since or not earlier.is_stuck)
-      and empty.fits(earlier.job)
-      and @may_take(earlier.job, at)
+  is_stale = host.is_stale(since)
+  for earlier in @queue {
+    is_unsettled = is_stale or not earlier.is_stuck
+    if is_unsettled and empty.fits(earlier.job) and @may_take(earlier.job, at) { return true }
+  }
+
+  // One that's on its way to this very host goes first, and a refusal takes back both.
+  travelers.any(
+    other => other.turn < turn
+      and other.to != at
+      and @hosts.value_at(other.to).is_stale(since)
+      and empty.fits(other.job)
+      and @may_take(other.job, at)
   )
+}
+
+// A job that has never been delayed holds up no other, and nor does one whose machine is silent.
+fn Scheduler.delayed_travelers(self, now: Duration) -> List<Traveler> {
+  var found = List<Traveler>()
+  for to in 0..@hosts.size {
+    line = @hosts.value_at(to).line
+    for order in line.unanswered {
+      :place(job) = order else continue
+      if @delayed.has(job.name) and not line.is_silent(now) {
+        found.push(Traveler { job, turn: @turns[job.name], to })
+      }
+    }
+  }
+
+  found
 }
 
 // Their positions.
@@ -381,6 +424,9 @@ fn Scheduler.changed_hosts(self) -> List<Int> {
 
   changed
 }
+
+// True if its forecast may already have been wrong at this time.
+fn Host.is_stale(self, time: Duration) -> Bool { not (@checked_at is some(at) and at >= time) }
 
 // Frees the room of the jobs that have ended since the machine last answered.
 fn Host.retire(edit self, now: Duration) {

@@ -343,7 +343,13 @@ data Bench {
 }
 
 // The earlier job has had a place on this machine ever since the later one arrived.
-data Due { earlier: SharedJob, machine: MachineId, later: Text, since: Duration }
+data Due {
+  earlier: SharedJob,
+  machine: MachineId,
+  later: Text,
+  since: Duration,
+  stopped: List<SharedJob> = [],  // Their room there came free too late to count.
+}
 
 // Stops a job, moves one in, or closes or reopens a machine.
 fn Bench.meddle(edit self, edit rng: random.Rng, now: Duration) {
@@ -355,6 +361,10 @@ fn Bench.meddle(edit self, edit rng: random.Rng, now: Duration) {
   } else if rng.chance(0.15) {
     [:close]
   } else if rng.chance(0.6) and rng.choice(host.status.room.jobs()) is some(resident) {
+    for edit due in @dues {
+      if due.machine == id { due.stopped.push(resident) }
+    }
+
     [:stop(resident.name)]
   } else {
     moving = job("moved{@order_count}", rng.between(1, 4))
@@ -367,18 +377,24 @@ fn Bench.meddle(edit self, edit rng: random.Rng, now: Duration) {
   }
 }
 
-// Whether the job would fit on the machine, beside those that are running or on their way there.
-// It doesn't count the job called `later`, or those that are queued behind it.
-fn Bench.has_place(self, waiting: SharedJob, id: MachineId, later: Str, now: Duration) -> Bool {
-  var held = copy @hosts[id].status.room.jobs()
+// The jobs that are running on the machine, or are on their way there ahead of the named one.
+fn Bench.ahead_of(self, name: Str, id: MachineId) -> List<SharedJob> {
+  var found = copy @hosts[id].status.room.jobs()
   for order in @scheduler.hosts[id].line.unanswered {
     :place(sent) = order else continue
-    if sent.name == later { break }
-    held.push_unique(sent)
+    if sent.name == name { break }
+    found.push_unique(sent)
   }
 
-  held.retain(each => not each.has_ended(now))
-  not waiting.has_ended(now) and may_run_together(@hosts[id].status.room, held + [waiting])
+  found
+}
+
+fn Bench.can_run(self, together: [SharedJob], id: MachineId, now: Duration) -> Bool {
+  may_run_together(@hosts[id].status.room, together.filter(each => not each.has_ended(now)))
+}
+
+fn Bench.has_place(self, due: Due, now: Duration) -> Bool {
+  @can_run(@ahead_of(due.later, due.machine) + due.stopped + [due.earlier], due.machine, now)
 }
 
 // A waiting job that's been sent to a machine is still waiting, if it has had no real place there
@@ -389,7 +405,8 @@ fn Bench.is_still_waiting(self, due: Due, given: Map<Text, MachineId>, now: Dura
   id = given.get(due.earlier.name) else return true
   if @meddled_at.get(id) is some(at) and at > due.since { return false }
   not @scheduler.hosts[id].line.is_silent(now)
-    and (@hosts[id].status.is_closed or not @has_place(due.earlier, id, due.earlier.name, now))
+    and (@hosts[id].status.is_closed
+      or not @can_run(@ahead_of(due.earlier.name, id) + [due.earlier], id, now))
 }
 
 fn Bench.tick(edit self, arrivals: [SharedJob], now: Duration) {
@@ -416,10 +433,7 @@ fn Bench.tick(edit self, arrivals: [SharedJob], now: Duration) {
 
 fn Bench.drop_lapsed_dues(edit self, now: Duration) {
   given = @scheduler.destinations()
-  @dues = @dues.filter(
-    due => @is_still_waiting(due, given, now)
-      and @has_place(due.earlier, due.machine, due.later, now)
-  )
+  @dues = @dues.filter(due => @is_still_waiting(due, given, now) and @has_place(due, now))
 }
 
 // Delivers the messages that arrive by this time, and checks each job that starts.
@@ -439,7 +453,7 @@ fn Bench.deliver(edit self, until: Duration) {
           due => due.machine == id
             and due.later == new.name
             and not due.earlier.has_ended(now)
-            and not @has_place(due.earlier, id, new.name, now)
+            and not @has_place(due, now)
         )
 
         expect robbed == []
@@ -489,4 +503,9 @@ test "no waiting job loses room to one that arrived after that room came free" (
     var rng = random.stream(seed, round)
     expect_no_job_is_robbed(edit rng)
   }
+}
+
+test "an answer that shows no room for the jobs on their way cancels an earlier one that did" {
+  var rng = random.stream(2268, 77)
+  for _ in 0..8 { expect_no_job_is_robbed(edit rng) }
 }

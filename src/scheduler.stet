@@ -317,6 +317,7 @@ fn Scheduler.assign_in_turn(edit self, now: Duration) {
   queue = replace(edit @queue, [])
   var has_retired = false, travelers = @delayed_travelers(now)
   var borrowed = Map<Int, Room?>()  // The hosts that held jobs have chosen, and their forecasts.
+  var is_any_stuck_behind = false   // Such a job has yet to be tried on the room that's borrowed.
   for position, entry in queue {
     job = entry.job
     var choice = @choose(job, if entry.is_stuck { changed[..] } else { everywhere[..] })
@@ -344,6 +345,7 @@ fn Scheduler.assign_in_turn(edit self, now: Duration) {
     since = entry.since else now
     at = choice else {
       @queue.push(Queued { ..entry, since, is_stuck: true })
+      is_any_stuck_behind = not borrowed.is_empty()
       continue
     }
 
@@ -368,7 +370,7 @@ fn Scheduler.assign_in_turn(edit self, now: Duration) {
   for at, forecast in borrowed {
     edit host = @hosts.value_at(at)
     host.forecast = forecast
-    host.has_changed = true
+    host.has_changed = is_any_stuck_behind
   }
 }
 

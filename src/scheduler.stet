@@ -67,7 +67,10 @@ pub type Scheduler {
   homeless: Map<Text, Newcomer> = Map(),
 
   turns: Map<Text, Int> = Map(),  // Numbers the jobs in order of arrival.
-  delayed: Set<Text> = Set(),     // The jobs that have ever been left in the queue at a tick.
+
+  // The jobs that have ever been held, or found no room when no first answer was awaited.
+  delayed: Set<Text> = Set(),
+
   landings: List<Landing> = [],
   restarted: List<SharedJob> = [],
 }
@@ -336,16 +339,19 @@ fn Scheduler.assign_in_turn(edit self, now: Duration) {
 
     if not entry.is_stuck {
       edit newcomer = @homeless.get_or_insert(job.name, Newcomer { job, arrived_at: now })
-      if choice is none {
-        newcomer.has_waited = true
-        @delayed.add(job.name)
-      }
+      if choice is none { newcomer.has_waited = true }
     }
 
     since = entry.since else now
     at = choice else {
       @queue.push(Queued { ..entry, since, is_stuck: true })
       is_any_stuck_behind = not borrowed.is_empty()
+
+      // Later on, a job that was already stuck has been added before.
+      if @ceiling is none and (now <= first_answers_due or not entry.is_stuck) {
+        @delayed.add(job.name)
+      }
+
       continue
     }
 

@@ -329,6 +329,21 @@ test "a job isn't held for one that's waiting for a cheaper machine's first answ
   expect scheduler.destinations() == Map.of_pairs([("ping", 1)])
 }
 
+test "a job on its way holds up a later one if it has waited for room, not just for first answers" {
+  has_waited = each(true, false)
+  busy = room(4, if has_waited { [job("batch", 4, ends: 5s)] } else { [] })
+  var scheduler = Scheduler([1, 2])
+  var hosts: List<Machine> = [Machine(0, busy), Machine(1, room(4, [job("db", 1)]))]
+  scheduler.submit(job("train", 4))
+  _ = scheduler.exchange(edit hosts, 0s)
+  _ = scheduler.tick_unheard(1s)
+
+  scheduler.submit(job("late", 1))
+  _ = scheduler.tick_unheard(6s)
+  expect scheduler.destinations().get("train") == 0
+  expect scheduler.destinations().has("late") == not has_waited
+}
+
 // The scheduler and real machines on a faulty network. In the autoscaler's place, a meddler gives
 // the machines orders that the scheduler can't foresee.
 data Bench {

@@ -344,6 +344,32 @@ test "a job on its way holds up a later one if it has waited for room, not just 
   expect scheduler.destinations().has("late") == not has_waited
 }
 
+test "a later job may take the room that's kept for a waiting one, once its machine is silent" {
+  var (scheduler, hosts) = with_waiting_job(2, job("train", 4))
+  for id in 0..2 {
+    _ = hosts[id].handle(Request { caller: :autoscaler, serial: 1, order: :stop("old{id}") })
+  }
+
+  scheduler.retry_after = RetryTime(5m)
+  _ = scheduler.exchange(edit hosts, 10s)
+
+  // At 11 s, train is sent to machine 0, which is cut off.
+  scheduler.submit(job("late", 1))
+  for second in 11..=71 {
+    expect contents(hosts[1].status.room) == ""
+    var out = Outbox {}
+    scheduler.tick(1s * second, edit out)
+    for message in copy out.messages {
+      :request(1, request) = message else continue
+      reply = hosts[1].handle(request) else panic("a new request is answered")
+      scheduler.hear(reply, 1s * second, edit out)
+    }
+  }
+
+  expect contents(hosts[1].status.room) == "late"
+  expect scheduler.demand(71s).unanswered == [job("train", 4)]
+}
+
 // The scheduler and real machines on a faulty network. In the autoscaler's place, a meddler gives
 // the machines orders that the scheduler can't foresee.
 data Bench {

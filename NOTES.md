@@ -1,14 +1,11 @@
 # Notes
 
 ## Open questions
-- **Is it all right that a job's first 5 s on its way don't stop a drain in mid-course?** With
-  `--retry-after`, a move or release that was cleared before the job arrived goes ahead until its
-  machine has left an order unanswered for 5 s, and the autoscaler has heard so. Any new job runs
-  that risk for a few seconds. With no such margin, a steady stream of new jobs would cancel every
-  drain.
-- **Should a later job be able to take the room that's kept for a job's next try?** Here it can,
-  since a job whose order is unanswered isn't waiting for room, and is kept a place only against
-  savings. It has its turn back once it's tried again.
+- **Is a job still "waiting" once it's been sent to a machine?** Here, one that has had to wait
+  keeps its turn elsewhere until that machine shows a real place for it, or has been silent for 60
+  s. If a drain or an outage takes that place afterwards, a later job may have taken its other room
+  by then. A job that hasn't had to wait keeps no such turn, or runs in which no job waits would
+  change.
 
 ## Rules that must always hold
 1. Two drains never count on the same spare capacity, and no machine is promised more than it has.
@@ -26,7 +23,8 @@
    rent stays released.
 9. With `--retry-after`, no new job goes on waiting for a silent machine past that time, while
    another machine could take it or be rented for it.
-10. No waiting job loses room to one that arrived later.
+10. Room goes out in order of arrival. No waiting job loses room to one that arrived after that room
+    came free, whatever happens to the messages.
 11. In the first minute, no job that outlasts it takes a dearer machine just because a cheaper one
     hasn't answered yet.
 
@@ -47,6 +45,15 @@
 - Room goes to waiting jobs in order of first arrival, then as listed. A job that's refused or tried
   again keeps its turn, and the jobs that were queued behind a refused one are placed afresh. Room
   that's been given to a job isn't taken back for an earlier one that's then refused elsewhere.
+- If a waiting job would fit on a machine with nothing on it, a later job is sent there only on an
+  answer that was asked for after it arrived, or was last turned away or tried again. It's held
+  until then, or until the machine has been silent for 60 s. In the first minute, that leaves out a
+  machine which the waiting job may not take yet.
+- A job is also held while an earlier one that would fit on its empty machine is being held. So it
+  is while such a job is on its way to another machine that has yet to show a place for it, unless
+  that job was never held and has waited for nothing but first answers.
+- A held job keeps its turn to rent, and drains wait for it as for a job that's on its way. Being
+  held doesn't make it cancel a drain.
 - Before a job is passed over for a later one, the room of any job whose `ends` has passed counts as
   free, even if its machine has yet to say so. So it does when the wait for a first answer is over.
 - When a drain backs out, the jobs that have already moved stay where they are.
@@ -66,7 +73,8 @@
 - A job that will be tried again keeps a place on every machine that it fits, once its own machine
   has left an order unanswered for 5 s. A drain backs out, even in mid-course, if the job would fit
   on its machine, or if its reservations are in the job's way. A machine that can't hold all such
-  jobs at once takes no moves.
+  jobs at once takes no moves. Until then, a move or release that was cleared before the job
+  arrived goes ahead.
 - A job is tried again on a whole second, and not if it has ended. Its old order is withdrawn, so a
   machine that missed it doesn't start the job on its return.
 - If the old machine then says that it did take the job, the job stops waiting, and any later order

@@ -46,6 +46,14 @@ A new job goes to the cheapest machine that has room. In the first 60 s of the r
 every cheaper machine that's still rented has answered, unless it ends by then. No machine that it
 would fit on is released meanwhile.
 
+A waiting job keeps its turn. If it would fit on a machine by the time that a later job arrives, the
+later one doesn't take that place, however the room came free. To be sure of that, the later job is
+held until its machine has answered afresh, which usually takes a second or two. If that machine is
+cut off, it takes a minute, and the jobs behind it may be held too. It can still use room that no
+earlier job can, or that's left beside them. Room that's been given to a job isn't taken back, even
+for an earlier one that's then refused elsewhere. And a job that ends in the first minute may use a
+dearer machine that an earlier one can't take yet.
+
 A new job that's sent to a machine just as that's cut off waits for it, however long that takes. To
 limit the wait, give `--retry-after` a time of 60 s or more, as in `--retry-after 2m`. If the order
 is still unanswered that long after it was first sent, the log says
@@ -55,7 +63,8 @@ machine. It's tried as often as needed, and keeps its first arrival time. If onl
 lost, **the job runs twice until the silent machine is back,** and then the earlier copy is stopped.
 Until the order is answered or the job is tried again, no machine that it would fit on is released,
 and drains leave room for it there, so savings may come later. That begins within seconds of the
-order. Nothing is kept for a job that will have ended by its retry.
+order. The room is kept only against savings: **a later job may take the room that's kept for a next
+try.** Nothing is kept for a job that will have ended by its retry.
 
 `--help` lists the options. The same seed gives the same run. It exits with 1 for a mistake in the
 scenario, 2 for a wrong option or a file that can't be read, and 3 if the output couldn't be
@@ -213,7 +222,10 @@ Most of these hold of calls that return. That none of them panics or runs foreve
   room of one that was already waiting. With `--retry-after`, that includes a job that was sent into
   an outage, which has to keep every machine that it fits, even from a drain in mid-course.
 - That waiting jobs keep their turn. The scheduler runs against random machines that refuse orders,
-  are cut off or become ready, and no job may get room that an earlier one is waiting for.
+  are cut off or become ready, and no job may get room that an earlier one is waiting for. It also
+  runs on networks from perfect to dead, while jobs are stopped and moved in behind its back, and no
+  job may take a place that a waiting one has had since it arrived. With real drains and retries,
+  and in the first minute, that's tested by example.
 - That a job waits for the cheaper machines' first answers. That's watched on any network, and on a
   perfect one the time and place of its start are compared with a plain model.
 - That the cluster grows when it should. Random clusters with start-up times get the same checks,
@@ -233,4 +245,4 @@ Most of these hold of calls that return. That none of them panics or runs foreve
   believed, and are tested by example, as is `--final`.
 - Which machines the autoscaler gives the planner, when it backs a drain out, where the scheduler
   puts a new job, and reading the scenario.
-- Speed. Scripts in test/ time nights of up to 1,000 machines, with jobs that end or wait.
+- Speed. Scripts in test/ time nights of up to 1,000 machines, with jobs that end, wait or are held.

@@ -1,12 +1,5 @@
 # Notes
 
-## Open questions
-- **Is a job still "waiting" once it's been sent to a machine?** Here, one that has had to wait
-  keeps its turn elsewhere until that machine shows a real place for it, or has been silent for 60
-  s. If a drain or an outage takes that place afterwards, a later job may have taken its other room
-  by then. A job that hasn't had to wait keeps no such turn, or runs in which no job waits would
-  change.
-
 ## Rules that must always hold
 1. Two drains never count on the same spare capacity, and no machine is promised more than it has.
 2. A machine is released only after it confirms, in that same rental, that it's empty and refuses
@@ -24,7 +17,9 @@
 9. With `--retry-after`, no new job goes on waiting for a silent machine past that time, while
    another machine could take it or be rented for it.
 10. Room goes out in order of arrival. No waiting job loses room to one that arrived after that room
-    came free, whatever happens to the messages.
+    came free, whatever happens to the messages. This has a limit: a waiting job that's sent to a
+    real place, and then loses it to a drain or an outage, may find that a later job has taken its
+    other room.
 11. In the first minute, no job that outlasts it takes a dearer machine just because a cheaper one
     hasn't answered yet.
 

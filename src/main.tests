@@ -103,6 +103,211 @@ test "--final lists machines and jobs in the scenario's order" with scenarios {
   })
 }
 
+const four_machines = `
+  {"machines": [
+    {"name": "base", "price": 0.1, "cpu": 4, "memory": 16},
+    {"name": "disk", "price": 0.4, "cpu": 2, "memory": 16, "labels": ["ssd"]},
+    {"name": "edge", "price": 0.2, "cpu": 2, "memory": 16},
+    {"name": "spare", "price": 3.6, "cpu": 4, "memory": 16}],
+   "jobs": [
+    {"name": "db", "cpu": 1, "memory": 1, "on": "base", "pinned": true},
+    {"name": "web-1", "cpu": 1, "memory": 1, "on": "base", "group": "web", "apart_from": ["web"]},
+    {"name": "index", "cpu": 2, "memory": 1, "on": "disk", "needs": ["ssd"]},
+    {"name": "web-2", "cpu": 2, "memory": 1, "on": "edge", "group": "web", "apart_from": ["web"]},
+    {"name": "mail", "cpu": 1, "memory": 1, "on": "spare"}]}
+  `
+
+const four_machines_output = """
+  Released 1 of 4 machines, and saved $3.59 in 1:00:00.
+  The cluster cost $4.30 an hour, and now costs $0.70.
+
+  Released:
+    spare  $3.60/h  at 0:00:02
+
+  Still rented:
+    base  $0.10/h  db is pinned
+    disk  $0.40/h  index can't move: base lacks the label ssd; edge lacks the label ssd
+    edge  $0.20/h  web-2 can't move: base runs web-1, and they must stay apart; disk has too little room
+
+  Drains: 1 begun, 0 backed out. Jobs moved: 1.
+  Messages: 7553 sent, 0 lost, 0 duplicated.
+
+  """
+
+test "a whole report of a scenario in a file" with scenarios {
+  with_tool(() => {
+    scenarios.write_file("cluster.json", four_machines)
+    expect run_command("cluster.json --for 1h {perfect}")
+      == CommandResult { stdout: four_machines_output }
+  })
+}
+
+const rented_back = `
+  {"machines": [
+    {"name": "base", "price": 0.1, "cpu": 2, "memory": 16},
+    {"name": "extra", "price": 3.6, "cpu": 4, "memory": 16, "startup": "3m"}],
+   "jobs": [
+    {"name": "db", "cpu": 1, "memory": 1, "on": "base", "pinned": true},
+    {"name": "web", "cpu": 3, "memory": 1, "arrives": "10m", "pinned": true},
+    {"name": "train", "cpu": 1, "memory": 1, "arrives": "20m", "needs": ["gpu"]}]}
+  `
+
+const rented_back_output = """
+  Released 0 of 2 machines, and saved $0.59 in 1:00:00.
+  The cluster cost $3.70 an hour, and now costs $3.70.
+
+  Rented again:
+    extra  $3.60/h  at 0:10:01 for web
+
+  Still rented:
+    base   $0.10/h  db is pinned
+    extra  $3.60/h  web is pinned
+
+  Jobs that never ran:
+    train  base lacks the label gpu; extra lacks the label gpu
+
+  Drains: 1 begun, 0 backed out. Jobs moved: 0.
+  Messages: 8954 sent, 0 lost, 0 duplicated.
+  Longest wait: 0:03:03, for web.
+
+  """
+
+test "a whole report in which one job rents a machine, and another never runs" with scenarios {
+  with_tool(() => {
+    expect run_command("--for 1h {perfect}", input: rented_back)
+      == CommandResult { stdout: rented_back_output }
+  })
+}
+
+const unreachable = `
+  {"machines": [
+    {"name": "own", "price": 0, "cpu": 4, "memory": 16},
+    {"name": "lost", "price": 0.5, "cpu": 4, "memory": 16, "outages": [{"from": "0s"}]}],
+   "jobs": [
+    {"name": "db", "cpu": 1, "memory": 1, "on": "own"},
+    {"name": "api", "cpu": 1, "memory": 1, "on": "lost"},
+    {"name": "big", "cpu": 4, "memory": 1, "arrives": "5m"},
+    {"name": "brief", "cpu": 4, "memory": 1, "arrives": "5m", "ends": "10m"}]}
+  `
+
+const unreachable_output = """
+  Released 0 of 2 machines, and saved $0.00 in 0:30:00.
+  The cluster cost $0.50 an hour, and now costs $0.50.
+
+  Still rented:
+    own   $0.00/h  db can't move: lost can't be reached
+    lost  $0.50/h  it can't be reached, and runs api
+
+  Jobs that never ran:
+    big    own has too little room; lost has too little room
+    brief  it was still waiting when its time ran out
+
+  Drains: 0 begun, 0 backed out. Jobs moved: 0.
+  Messages: 4259 sent, 1802 lost, 0 duplicated.
+
+  """
+
+test "a whole report in which a machine can't be reached" with scenarios {
+  with_tool(() => {
+    expect run_command("--for 30m {perfect}", input: unreachable)
+      == CommandResult { stdout: unreachable_output }
+  })
+}
+
+const held_job = `
+  {"machines": [
+    {"name": "cheap", "price": 0.1, "cpu": 4, "memory": 16, "outages": [{"from": "605s"}]},
+    {"name": "dear", "price": 0.8, "cpu": 4, "memory": 16}],
+   "jobs": [
+    {"name": "db-1", "cpu": 1, "memory": 1, "on": "cheap", "pinned": true},
+    {"name": "db-2", "cpu": 1, "memory": 1, "on": "dear", "pinned": true},
+    {"name": "train", "cpu": 4, "memory": 1, "arrives": "5m"},
+    {"name": "web", "cpu": 1, "memory": 1, "arrives": "605s"}]}
+  `
+
+const held_job_output = """
+  0:05:00  train arrives
+  0:10:05  web arrives
+  0:11:05  web is placed on dear
+
+  cheap runs db-1
+  dear runs db-2, web
+  Rented again: 0
+  Never ran: train
+
+  """
+
+test "a whole log in which a job is held for a silent machine" with scenarios {
+  with_tool(() => {
+    expect run_command("--log --final --for 30m {perfect}", input: held_job)
+      == CommandResult { stdout: held_job_output }
+  })
+}
+
+const lost_answer = `
+  {"machines": [
+    {"name": "cheap", "price": 0.1, "cpu": 4, "memory": 16, "outages": [{"from": "605002ms",
+     "until": "15m"}]},
+    {"name": "dear", "price": 0.8, "cpu": 4, "memory": 16}],
+   "jobs": [
+    {"name": "db-1", "cpu": 1, "memory": 1, "on": "cheap", "pinned": true},
+    {"name": "db-2", "cpu": 1, "memory": 1, "on": "dear", "pinned": true},
+    {"name": "web", "cpu": 2, "memory": 1, "arrives": "605s"}]}
+  `
+
+const lost_answer_output = """
+  0:10:05  web arrives
+  0:10:05  web is placed on cheap
+  0:12:05  web is tried again: cheap isn't answering
+  0:12:05  web is placed on dear
+
+  cheap runs db-1, web
+  dear runs db-2, web
+  Rented again: 0
+
+  """
+
+test "a whole log in which a job runs twice, since only its answer was lost" with scenarios {
+  with_tool(() => {
+    expect run_command("--log --final --retry-after 2m --for 14m {perfect}", input: lost_answer)
+      == CommandResult { stdout: lost_answer_output }
+  })
+}
+
+const misspelled = `
+  {"machines": [
+    {"name": "base", "price": 0.1, "cpu": 4, "memory": 16}],
+   "jobs": [
+    {"name": "web-1", "cpu": 1, "memory": 1, "on": "base", "group": "web", "apart_from": ["wbe"]}]}
+  `
+
+const overfull = `
+  {"machines": [
+    {"name": "base", "price": 0.1, "cpu": 4, "memory": 16}],
+   "jobs": [
+    {"name": "db", "cpu": 3, "memory": 1, "on": "base"},
+    {"name": "web", "cpu": 2, "memory": 1, "on": "base"}]}
+  `
+
+test "a mistake in the scenario, or a missing file, is named and prints no report" with scenarios {
+  with_tool(() => {
+    expect run_command("", input: misspelled) == CommandResult {
+      exit_code: 1,
+      stderr: "shrink: job web-1 must stay apart from wbe, which is no job or group\n",
+    }
+
+    expect run_command("", input: overfull) == CommandResult {
+      exit_code: 1,
+      stderr: "shrink: job web can't be on base, which has too little room\n",
+    }
+
+    expect run_command("missing.json") == CommandResult {
+      exit_code: 2,
+      stderr: "shrink: \"missing.json\": no such file or folder\n",
+    }
+  })
+}
+
 test "each exit code" with scenarios {
   with_tool(() => {
     expect run_command("--for 1m", input: `{"machines": []}`).exit_code == 0

@@ -9,7 +9,8 @@ import ./jobs { SharedJob }
 import ./link { Link, patience, poll_after }
 import ./machine { Lease, MachineId, Reply, Term }
 import ./messages { Demand, Placement }
-import ./planner { Price, Site, plan }
+import ./money { Price }
+import ./planner { Site, plan }
 import ./provider { Ask }
 import ./renting { Pool, Prospect, Sieve }
 import ./rooms { Room, Slot }

@@ -1,8 +1,8 @@
 // What a run achieved, judged from the real machines and not from what any node believes.
 import ./jobs { SharedJob }
 import ./machine { MachineId }
+import ./money { Price }
 import ./packing { Obstacle, pack }
-import ./planner { Price }
 import ./rooms { Misfit }
 import ./simulation { Simulation }
 

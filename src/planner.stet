@@ -3,11 +3,9 @@ part proofs/planner
 
 import ./jobs { SharedJob, objects_to }
 import ./machine { MachineId }
+import ./money { Dollars, Price }
 import ./packing { is_reserved_in, only_reserves, pack }
 import ./rooms { Room, Slot, has_place_for, is_same_machine }
-
-pub type Dollars = Decimal(4)
-pub type Price = Dollars where it >= 0, "can't be negative"  // For one hour.
 
 // When a machine's jobs don't fit beside the moves that are already planned, a plan of up to this
 // many moves is searched again from scratch.

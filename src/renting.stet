@@ -1,7 +1,7 @@
 // Works out which machine each waiting job can count on, and which machines to rent for the rest.
 import ./jobs { SharedJob }
 import ./machine { MachineId }
-import ./planner { Price }
+import ./money { Price }
 import ./rooms { Room, Slot, has_place_for, is_same_machine }
 
 // A machine as a waiting job sees it. Its room includes the jobs that already count on it.

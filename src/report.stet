@@ -4,9 +4,9 @@ import ./drain { Setback }
 import ./events { Event }
 import ./jobs { SharedJob }
 import ./machine { MachineId }
+import ./money { Dollars }
 import ./outcome { Refusal, Remaining }
 import ./packing { Obstacle }
-import ./planner { Dollars }
 import ./scenario { describe }
 import ./simulation { Simulation }
 

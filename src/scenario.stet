@@ -2,8 +2,8 @@
 import json { Json }
 import time
 import ./jobs { Amount, Job, SharedJob }
+import ./money { Dollars, Price }
 import ./network { Outage }
-import ./planner { Dollars, Price }
 import ./rooms { Misfit, Room, Slot }
 
 pub data Rental {

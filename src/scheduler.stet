@@ -5,7 +5,7 @@ import ./jobs { SharedJob }
 import ./link { Link, patience, poll_after }
 import ./machine { Lease, MachineId, Order, Reply, Term }
 import ./messages { Demand, Placement }
-import ./planner { Price }
+import ./money { Price }
 import ./rooms { Room }
 
 data Host {

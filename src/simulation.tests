@@ -3,9 +3,9 @@ import random
 import ./audit { expect_true_report }
 import ./jobs { Job, SharedJob }
 import ./model { can_all_move, may_run_together, rentals_for }
+import ./money { Dollars }
 import ./network { Outage }
 import ./outcome
-import ./planner { Dollars }
 import ./report
 import ./rooms { Room, Slot }
 import ./samples {

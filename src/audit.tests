@@ -82,13 +82,13 @@ fn expect_true_rentals(world: Simulation, seen: Witness, text: Str) {
   log = report.timeline(world)
   expect rows.size == rentals.size and log.count(" is rented again for ") == rentals.size
   for number, (at, id) in rentals {
-    rental = world.scenario.machines[id]
-    expect rows[number][..5].join(" ") == "m{id} {dollars(rental.price.units)}/h at {clock(at)} for"
+    listed = world.scenario.machines[id]
+    expect rows[number][..5].join(" ") == "m{id} {dollars(listed.price.units)}/h at {clock(at)} for"
     expect log.contains("{clock(at)}  m{id} is rented again for {rows[number][5]}\n")
     expect world.scenario.arrivals.any(
       arrival => arrival.job.name == rows[number][5]
         and arrival.at <= at
-        and may_run_together(rental.room, [arrival.job])
+        and may_run_together(listed.room, [arrival.job])
     )
   }
 
@@ -113,7 +113,7 @@ fn expect_true_totals(world: Simulation, seen: Witness, text: Str) {
     == "Released {machines.size - seen.rented.size} of {machines.size} machines, "
       + "and saved {dollars(Int(100 * seen.cents_saved(world)))} in {clock(seen.now)}."
   expect lines[1]
-    == "The cluster cost {dollars(machines.sum(rental => rental.price.units))} an hour, "
+    == "The cluster cost {dollars(machines.sum(listed => listed.price.units))} an hour, "
       + "and now costs {dollars(seen.hourly_cost(world))}."
 
   // Every drain that began has backed out, released its machine, or is still going.

@@ -1,8 +1,8 @@
-// A slow, plain account of where jobs may run, written from SPEC.md and the ticket on renting. It
-// calls none of the program.
+// A slow, plain account of where jobs may run and which machines they rent, by the rules in
+// SPEC.md, README.md and NOTES.md. It calls none of the program.
 import ./jobs { SharedJob }
 import ./rooms { Room }
-import ./scenario { Rental }
+import ./scenario { ListedMachine }
 
 pub fn may_run_together(host: Room, together: [SharedJob]) -> Bool {
   for i, job in together {
@@ -36,8 +36,12 @@ fn can_add(moving: [SharedJob], hosts: [Room], held: [List<SharedJob>]) -> Bool 
 
 // What a burst of jobs rents now, as pairs of a machine and a job. The machines that hold jobs are
 // rented, and the rest are released.
-pub fn rentals_for(burst: [SharedJob], machines: [Rental], now: Duration) -> List<(Int, Text)> {
-  var held = machines.map(rental => rental.room.jobs())
+pub fn rentals_for(
+  burst: [SharedJob],
+  machines: [ListedMachine],
+  now: Duration,
+) -> List<(Int, Text)> {
+  var held = machines.map(listed => listed.room.jobs())
   by_price = List.filled_by(machines.size, id => id).sorted_by(id => machines[id].price)
   rented = by_price.filter(id => not held[id].is_empty())
   var rentals = List<(Int, Text)>()

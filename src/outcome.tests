@@ -3,7 +3,7 @@ import ./jobs { Amount }
 import ./network { Faults, Outage }
 import ./rooms { Room, Slot }
 import ./samples { job, job_positions, room }
-import ./scenario { Arrival, Rental, Scenario }
+import ./scenario { Arrival, ListedMachine, Scenario }
 
 fn after_run(
   machines: [(Price, Room)],
@@ -11,10 +11,10 @@ fn after_run(
   take arrivals: List<Arrival> = [],
   take outages: List<Outage> = [],
 ) -> Simulation {
-  rentals = machines.map(((price, space)) => Rental { name: "m", price, room: space })
+  listed = machines.map(((price, space)) => ListedMachine { name: "m", price, room: space })
   faults = Faults { seed: 1, loss: 0, duplicates: 0, max_delay: 1ms }
-  positions = job_positions(rentals.map(rental => rental.room), arrivals)
-  setting = Scenario { machines: rentals, arrivals, outages, job_positions: positions }
+  positions = job_positions(listed.map(machine => machine.room), arrivals)
+  setting = Scenario { machines: listed, arrivals, outages, job_positions: positions }
   var world = Simulation(setting, faults)
   world.run(length)
   world

@@ -29,7 +29,7 @@ pub fn summary(world: Simulation) -> Text {
 fn headline(world: Simulation) -> Text {
   machines = world.scenario.machines
   cents = outcome.cents_saved(outcome.savings(world))
-  before = machines.sum(rental => Dollars(rental.price))
+  before = machines.sum(listed => Dollars(listed.price))
   after = outcome.rented(world).sum(id => Dollars(machines[id].price))
   "Released {world.provider.released_at.size.with_commas()} of {machines.size.with_noun("machine", "machines")}, "
     + "and saved ${cents / 100}.{Int(cents % 100).zero_pad(2)} in {clock(world.now)}.\n"

@@ -6,7 +6,8 @@ import ./money { Dollars, Price }
 import ./network { Outage }
 import ./rooms { Misfit, Room, Slot }
 
-pub data Rental {
+// A machine as the scenario lists it, with the jobs that it starts with.
+pub data ListedMachine {
   name: Text,
   price: Price,
   room: Room,
@@ -16,7 +17,7 @@ pub data Rental {
 pub data Arrival { at: Duration, job: SharedJob }
 
 pub data Scenario {
-  machines: List<Rental>,
+  machines: List<ListedMachine>,
   arrivals: List<Arrival>,  // In order of time, and then as listed.
   outages: List<Outage>,
   job_positions: Map<Text, Int>,  // Where each job is listed.
@@ -125,7 +126,7 @@ fn Scenario.add_machine(edit self, entry: MachineEntry) {
   }
 
   room = Room(entry.cpu, entry.memory, texts(entry.labels))
-  @machines.push(Rental {
+  @machines.push(ListedMachine {
     name: entry.name,
     price: entry.price,
     room,

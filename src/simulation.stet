@@ -33,11 +33,11 @@ pub fn Simulation.new(
   faults: Faults,
   retry_after: RetryTime? = none,
 ) -> Simulation {
-  prices = cluster.machines.map(rental => rental.price)
+  prices = cluster.machines.map(listed => listed.price)
   var offers = Map<MachineId, Offer>()
-  for id, rental in cluster.machines {
-    if rental.startup is some(startup) {
-      offers[id] = Offer { empty: rental.room.emptied(), startup }
+  for id, listed in cluster.machines {
+    if listed.startup is some(startup) {
+      offers[id] = Offer { empty: listed.room.emptied(), startup }
     }
   }
 
@@ -46,7 +46,7 @@ pub fn Simulation.new(
     machines: List.filled_by(cluster.machines.size, id => Machine(id, cluster.machines[id].room)),
     autoscaler: Autoscaler(prices, offers),
     scheduler: Scheduler(prices, can_grow: not offers.is_empty(), retry_after: retry_after),
-    provider: Provider(cluster.machines.map(rental => rental.startup)),
+    provider: Provider(cluster.machines.map(listed => listed.startup)),
     scenario: cluster,
   }
 }

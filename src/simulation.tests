@@ -12,7 +12,7 @@ import ./samples {
   contents, job, job_names, job_positions, random_faults, random_job, random_rooms, random_time,
   room,
 }
-import ./scenario { Arrival, Rental }
+import ./scenario { Arrival, ListedMachine }
 import ./witness { Witness, is_over }
 
 const calm = Faults { seed: 1, loss: 0, duplicates: 0, max_delay: 1ms }
@@ -25,7 +25,7 @@ fn cluster(
   take arrivals: List<Arrival> = [],
   take outages: List<Outage> = [],
 ) -> Scenario {
-  machines = List.filled_by(rooms.size, id => Rental {
+  machines = List.filled_by(rooms.size, id => ListedMachine {
     name: "m{id}",
     price: Dollars.units(rooms.size - id),
     room: rooms[id],
@@ -145,10 +145,10 @@ fn Simulation.expect_at_rest(self, is_retrying: Bool = false) {
 
 fn Simulation.could_rent_for(self, waiting: SharedJob) -> Bool {
   @provider.released_at.any((id, _) => {
-    rental = @scenario.machines[id]
-    rental.startup is some(startup)
+    listed = @scenario.machines[id]
+    listed.startup is some(startup)
       and not is_over(waiting, @now + startup)
-      and may_run_together(rental.room, [waiting])
+      and may_run_together(listed.room, [waiting])
   })
 }
 
@@ -413,9 +413,9 @@ fn random_cluster(edit rng: random.Rng) -> Scenario {
   })
 
   var made = cluster(rooms, arrivals.sorted_by(arrival => arrival.at), outages)
-  for edit rental in made.machines {
+  for edit listed in made.machines {
     // There are few prices, so that some tie, and one of them is nothing.
-    rental.price = Dollars.units(12_345 * rng.below(6))
+    listed.price = Dollars.units(12_345 * rng.below(6))
   }
 
   made
@@ -653,7 +653,7 @@ test "the report names a machine that's starting up, even if it's cut off" {
 }
 
 fn with_startups(take setting: Scenario, startup: Duration) -> Scenario {
-  for edit rental in setting.machines { rental.startup = startup }
+  for edit listed in setting.machines { listed.startup = startup }
 
   setting
 }
@@ -728,9 +728,9 @@ fn growing_cluster(edit rng: random.Rng) -> Scenario {
   })
 
   var made = cluster(rooms, arrivals.sorted_by(arrival => arrival.at), outages)
-  for edit rental in made.machines {
-    rental.price = Dollars.units(12_345 * rng.below(9))
-    if rng.chance(0.85) { rental.startup = random_time(edit rng, 40s) * rng.below(2) }
+  for edit listed in made.machines {
+    listed.price = Dollars.units(12_345 * rng.below(9))
+    if rng.chance(0.85) { listed.startup = random_time(edit rng, 40s) * rng.below(2) }
   }
 
   made
@@ -785,9 +785,9 @@ test "a burst rents all that it needs at once, and no more" (seed: u32) {
   })
 
   var setting = cluster(rooms, burst.map(each => Arrival { at: 3m, job: each }))
-  for edit rental in setting.machines {
-    rental.price = Dollars.units(rng.between(1, 4))
-    if rng.chance(0.9) { rental.startup = 2m * rng.between(1, 3) }
+  for edit listed in setting.machines {
+    listed.price = Dollars.units(rng.between(1, 4))
+    if rng.chance(0.9) { listed.startup = 2m * rng.between(1, 3) }
   }
 
   var world = Simulation(setting, Faults { seed, loss: 10, duplicates: 50, max_delay: 1s })
@@ -1139,7 +1139,7 @@ test "in the first minute, no job that outlasts it passes over a machine that ha
   set_time_limit(120s)
   var rng = random.new(seed)
   var world = Simulation(random_cluster(edit rng), random_faults(edit rng))
-  prices = world.scenario.machines.map(rental => rental.price)
+  prices = world.scenario.machines.map(listed => listed.price)
   var answered = Set<MachineId>(), logged_count = 0
   loop {
     var network = copy world.network

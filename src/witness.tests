@@ -16,7 +16,7 @@ pub data Witness {
 }
 
 pub fn Witness.new(world: Simulation) -> Witness {
-  running = world.scenario.machines.map(rental => rental.room.slots.map(slot => slot.job))
+  running = world.scenario.machines.map(listed => listed.room.slots.map(slot => slot.job))
   Witness {
     running,
     ever_ran: running.flat_map(jobs => jobs),
@@ -29,12 +29,12 @@ pub fn is_over(job: SharedJob, now: Duration) -> Bool { job.ends is some(end) an
 pub fn Witness.look(edit self, world: Simulation) {
   @billed += i128(@hourly_cost(world)) * (world.now - @now).ms()
   @now = world.now
-  for id, rental in world.scenario.machines {
+  for id, listed in world.scenario.machines {
     if @rented.has(id) or world.provider.released_at.has(id) { continue }
 
     // An onlooker can't tell which job it's for.
     @history.push(Entry { at: @now, event: :rented(id, "") })
-    @starting[id] = @now + (rental.startup else panic("it can't be rented without a start-up time"))
+    @starting[id] = @now + (listed.startup else panic("it can't be rented without a start-up time"))
     @rented = (@rented + [id]).sorted()
   }
 
@@ -75,7 +75,7 @@ pub fn Witness.hourly_cost(self, world: Simulation) -> Int {
 
 // What the whole cluster would have cost, less what was billed, in whole cents.
 pub fn Witness.cents_saved(self, world: Simulation) -> i128 {
-  unshrunk = world.scenario.machines.sum(rental => i128(rental.price.units)) * @now.ms()
+  unshrunk = world.scenario.machines.sum(listed => i128(listed.price.units)) * @now.ms()
   (unshrunk - @billed) / 100 / 3_600_000
 }
 

@@ -18,7 +18,7 @@ import ./standby { crowded_out, with_room_kept }
 import ./tries { Instance, superseded }
 
 // The machines that a plan was offered, and the jobs that it had to keep room for.
-data Problem { sites: List<Site> = [], unanswered: List<SharedJob> = [] }
+data Problem { sites: List<Site> = [], on_standby: List<SharedJob> = [] }
 
 pub type Autoscaler {
   prices: List<Price>,
@@ -116,7 +116,7 @@ fn Autoscaler.review(edit self, at: Int, now: Duration, edit out: Outbox) {
     commands = @drains[at].back_out(setback)
     @give(commands, now, edit out)
   } else if @demand is some(demand) {
-    commands = @drains[at].resume(demand.complete_until)
+    commands = @drains[at].resume(demand.drains.complete_until)
     @give(commands, now, edit out)
   }
 }
@@ -130,10 +130,10 @@ fn Autoscaler.setback_for(self, underway: Drain, now: Duration) -> Setback? {
   }
 
   // These jobs can't come and take the room themselves, so they stop even a drain in mid-course.
-  if @demand is some(demand) and not demand.unanswered.is_empty() {
+  if @demand is some(demand) and not demand.retries.on_standby.is_empty() {
     for move in underway.reserved_moves() {
       status = @links[move.to].status else panic("it has answered the order to reserve")
-      job = crowded_out(status.room, demand.unanswered) else continue
+      job = crowded_out(status.room, demand.retries.on_standby) else continue
       return :room_wanted_for(job.name, move.to)
     }
   }
@@ -144,12 +144,12 @@ fn Autoscaler.setback_for(self, underway: Drain, now: Duration) -> Setback? {
 
 // Finds a job that would fit on this machine, and is waiting or may yet be tried again.
 pub fn Autoscaler.job_keeping(self, id: MachineId) -> SharedJob? {
-  @waiting_job_for(id) else @first_to_fit((try @demand).unanswered, id)
+  @waiting_job_for(id) else @first_to_fit((try @demand).retries.on_standby, id)
 }
 
 // Finds a job that has nowhere to run, and would fit on this machine.
 fn Autoscaler.waiting_job_for(self, id: MachineId) -> SharedJob? {
-  @first_to_fit((try @demand).waiting, id)
+  @first_to_fit((try @demand).drains.waiting, id)
 }
 
 fn Autoscaler.first_to_fit(self, jobs: [SharedJob], id: MachineId) -> SharedJob? {
@@ -172,13 +172,13 @@ fn Autoscaler.begin_round(edit self, now: Duration, edit out: Outbox) {
 
   @next_round_at = now + poll_after
   sites = List.filled_by(@prices.size, id => id).filter_map(id => @site(id, now))
-  unanswered = copy (@demand?.unanswered else [])
-  if sites == @exhausted.sites and unanswered.starts_with(@exhausted.unanswered) { return }
+  on_standby = copy (@demand?.retries.on_standby else [])
+  if sites == @exhausted.sites and on_standby.starts_with(@exhausted.on_standby) { return }
 
   usable = @not_waited_for(sites)
-  evacuations = plan(with_room_kept(usable, unanswered))
+  evacuations = plan(with_room_kept(usable, on_standby))
   if evacuations.is_empty() and usable.size == sites.size {
-    @exhausted = Problem { sites, unanswered }
+    @exhausted = Problem { sites, on_standby }
   }
 
   for evacuation in evacuations {
@@ -198,14 +198,14 @@ fn Autoscaler.not_waited_for(edit self, sites: [Site]) -> List<Site> {
     ready_at: 0s,
   })
 
-  hopeful = @site_sieve.sift(demand.waiting, prospects)
+  hopeful = @site_sieve.sift(demand.drains.waiting, prospects)
   sites.filter(site => not hopeful.any(job => site.room.fits(job)))
 }
 
 // The scheduler can't stop these itself, since a drain may have moved them.
 fn Autoscaler.stops_for_earlier_tries(self) -> List<Command> {
   restarted =
-    @instances(job => job.retries > 0).map(each => each.job) + (@demand?.restarted else [])
+    @instances(job => job.retries > 0).map(each => each.job) + (@demand?.retries.restarted else [])
   if restarted.is_empty() { return [] }
 
   superseded(@instances(_ => true), restarted)

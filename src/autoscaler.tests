@@ -1,4 +1,5 @@
 import ./machine { Machine, Request }
+import ./messages { DrainNews, RentalNews, RetryNews }
 import ./rooms { Room }
 import ./samples { contents, job, room }
 
@@ -23,7 +24,11 @@ fn first_drains(rooms: [Room], demands: [Demand]) -> List<Text> {
 }
 
 fn waiting(as_of: Duration, take jobs: List<SharedJob> = []) -> Demand {
-  Demand { as_of, waiting: jobs, complete_until: as_of + 1s }
+  Demand { as_of, drains: DrainNews { waiting: jobs, complete_until: as_of + 1s } }
+}
+
+fn restarted(as_of: Duration, take jobs: List<SharedJob>) -> Demand {
+  Demand { ..waiting(as_of), retries: RetryNews { restarted: jobs } }
 }
 
 test "nothing is drained until the scheduler has said which jobs are waiting" {
@@ -89,7 +94,8 @@ fn Bench.asks_until(edit self, until: Duration) -> List<Text> {
 }
 
 fn Bench.tell(edit self, take unassigned: List<SharedJob>, take placements: List<Placement> = []) {
-  @scaler.hear_demand(Demand { ..waiting(@now, unassigned), unassigned, placements })
+  rentals = RentalNews { unassigned, placements }
+  @scaler.hear_demand(Demand { ..waiting(@now, unassigned), rentals })
 }
 
 test "a request is repeated until it's accepted, and its job rents nothing more meanwhile" {
@@ -147,7 +153,7 @@ test "a job's earlier try is stopped once a later one is known to have started, 
   second = first.next_try()
   var bench = Bench(room(4, [second, job("b", 1)]))
   started = each(first, second, second.next_try())
-  bench.scaler.hear_demand(Demand { ..waiting(1s), restarted: [started] })
+  bench.scaler.hear_demand(restarted(1s, [started]))
   _ = bench.asks_until(15s)
   expect contents(bench.base.status.room) == if started.retries == 2 { "b" } else { "a b" }
 }
@@ -155,7 +161,7 @@ test "a job's earlier try is stopped once a later one is known to have started, 
 test "a silent machine is given just one stop for an earlier try" {
   var bench = Bench(room(4, [job("a", 1)]))
   bench.is_cut_off = true
-  bench.scaler.hear_demand(Demand { ..waiting(1s), restarted: [job("a", 1).next_try()] })
+  bench.scaler.hear_demand(restarted(1s, [job("a", 1).next_try()]))
   _ = bench.asks_until(5m)
   expect bench.scaler.links[0].unanswered == [:stop("a")]
 }
@@ -174,8 +180,7 @@ test "an earlier try is left to a drain that may still stop it" {
   var scaler = Autoscaler([2, 1])
   for second in 0..180 {
     now = 1s * second
-    restarted: List<SharedJob> = if now < 30s { [] } else { [first.next_try()] }
-    scaler.hear_demand(Demand { ..waiting(now), restarted })
+    scaler.hear_demand(restarted(now, if now < 30s { [] } else { [first.next_try()] }))
     var out = Outbox {}
     scaler.tick(now, edit out)
     while out.messages.pop() is some(:request(id, request)) {

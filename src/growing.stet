@@ -39,11 +39,11 @@ fn Autoscaler.is_overdue(self, id: MachineId, now: Duration) -> Bool {
 
 // This is slow in a large cluster, so it isn't done every second for the same jobs.
 fn Autoscaler.choose_rentals(edit self, now: Duration) {
-  demand = @demand else return
-  if @released.is_empty() or demand.unassigned.is_empty() { return }
-  if now < @next_rentals_at and demand.unassigned == @considered { return }
+  news = (@demand else return).rentals
+  if @released.is_empty() or news.unassigned.is_empty() { return }
+  if now < @next_rentals_at and news.unassigned == @considered { return }
   @next_rentals_at = now + poll_after
-  @considered = demand.unassigned
+  @considered = news.unassigned
 
   // Which jobs count on which machines only matters if one of them could rent.
   released = @released.map((id, _) => @if_rented(id, now))
@@ -51,11 +51,11 @@ fn Autoscaler.choose_rentals(edit self, now: Duration) {
 
   running = @running_jobs()
   var pool = Pool {
-    coming: @coming(demand.placements.filter(each => not running.has(each.job.name)), now),
+    coming: @coming(news.placements.filter(each => not running.has(each.job.name)), now),
     released,
   }
 
-  abandoned = Set.of(demand.abandoned)
+  abandoned = Set.of(news.abandoned)
   pool.coming.retain(
     each => not (@links.get(each.machine) is some(line) and abandoned.has(line.lease))
   )

@@ -6,20 +6,35 @@ import ./provider { Ask }
 
 pub data Placement { job: SharedJob, lease: Lease }
 
+// What the scheduler tells the autoscaler about new jobs, once a second.
 pub data Demand {
   as_of: Duration,
-  waiting: List<SharedJob>,  // The new jobs that the scheduler has found no place for.
+  drains: DrainNews,
+  rentals: RentalNews = RentalNews {},
+  retries: RetryNews = RetryNews {},
+}
 
-  // The new jobs whose machine is slow to answer, and that will be tried again if it doesn't.
-  unanswered: List<SharedJob> = [],
+// Which new jobs a drain has to give way to.
+pub data DrainNews {
+  waiting: List<SharedJob> = [],  // The scheduler has found no place for these.
 
   // A job that arrived at this time or later isn't listed yet, though it may still be turned away.
   complete_until: Duration,
+}
 
-  // These three are left empty if no machine can be rented again, or no job is without one.
+// Which jobs may need a machine rented, and which room they can't count on. It's left empty if no
+// machine can be rented again, or no job is without one.
+pub data RentalNews {
   unassigned: List<SharedJob> = [],  // The jobs that are on their way to no machine, oldest first.
   placements: List<Placement> = [],  // Those that are on their way to one, or have just landed.
   abandoned: List<Lease> = [],  // The machines that have been silent since a job was taken back.
+}
+
+// It's left empty without --retry-after.
+pub data RetryNews {
+  // The jobs whose machine is slow to answer, and that will be tried again if it doesn't. Room is
+  // kept for them meanwhile.
+  on_standby: List<SharedJob> = [],
 
   restarted: List<SharedJob> = [],  // The jobs that were tried again, and that a machine then took.
 }

@@ -4,7 +4,7 @@ import ./events { Outbox }
 import ./jobs { SharedJob }
 import ./link { Link, patience, poll_after }
 import ./machine { Lease, MachineId, Order, Reply, Term }
-import ./messages { Demand, Placement }
+import ./messages { Demand, DrainNews, Placement, RentalNews, RetryNews }
 import ./money { Price }
 import ./rooms { Room }
 
@@ -110,7 +110,7 @@ pub fn Scheduler.tick(edit self, now: Duration, edit out: Outbox) {
         @homeless.swap_remove(job.name)
       }
 
-      @try_again(host.line.recall_unsent())
+      @requeue(host.line.recall_unsent())
       @retry_if_overdue(at, now, edit out)
     }
   }
@@ -147,31 +147,44 @@ fn lasts_until_retry(job: SharedJob, sent_at: Duration, retry_after: RetryTime?)
   last_tick - sent_at >= limit
 }
 
-// Most jobs get to the first machine that they're sent to, so one that hasn't had to wait cancels
-// no drain, unless it's listed as unanswered. It only keeps the list from being complete.
 fn Scheduler.demand(self, now: Duration) -> Demand {
-  var demand = Demand { as_of: now, waiting: [], complete_until: now + 1s, restarted: @restarted }
-  demand.unanswered = @unanswered(now)
-  listed = Set.of(demand.unanswered.map(job => job.name))
+  on_standby = @jobs_on_standby(now)
+  Demand {
+    as_of: now,
+    drains: @drain_news(on_standby, now),
+    rentals: @rental_news(now),
+    retries: RetryNews { on_standby, restarted: @restarted },
+  }
+}
+
+// Most jobs get to the first machine that they're sent to, so one that hasn't had to wait cancels
+// no drain, unless it's on standby. It only keeps the list from being complete.
+fn Scheduler.drain_news(self, on_standby: [SharedJob], now: Duration) -> DrainNews {
+  var news = DrainNews { complete_until: now + 1s }
+  left_out = Set.of(on_standby.map(job => job.name))
   for name, newcomer in @homeless {
-    if not listed.is_empty() and listed.has(name) { continue }
+    if not left_out.is_empty() and left_out.has(name) { continue }
     if newcomer.has_waited {
-      demand.waiting.push(newcomer.job)
+      news.waiting.push(newcomer.job)
     } else {
-      demand.complete_until = min(demand.complete_until, newcomer.arrived_at)
+      news.complete_until = min(news.complete_until, newcomer.arrived_at)
     }
   }
 
-  if @can_grow and not @queue.is_empty() {
-    demand.unassigned = @queue.map(entry => entry.job)
-    demand.placements = @placements()
-    demand.abandoned = @abandoned(now)
-  }
-
-  demand
+  news
 }
 
-fn Scheduler.unanswered(self, now: Duration) -> List<SharedJob> {
+fn Scheduler.rental_news(self, now: Duration) -> RentalNews {
+  if not @can_grow or @queue.is_empty() { return RentalNews {} }
+
+  RentalNews {
+    unassigned: @queue.map(entry => entry.job),
+    placements: @placements(),
+    abandoned: @abandoned(now),
+  }
+}
+
+fn Scheduler.jobs_on_standby(self, now: Duration) -> List<SharedJob> {
   if @retry_after is none { return [] }
 
   var found = List<SharedJob>()
@@ -232,7 +245,7 @@ pub fn Scheduler.hear(edit self, reply: Reply, now: Duration, edit out: Outbox) 
     if order is :withdraw(_) { @call_off(job.name) }
   }
 
-  @try_again(turned_away)
+  @requeue(turned_away)
   @transmit(reply.status.machine, now, edit out)
 }
 
@@ -251,7 +264,7 @@ pub fn Scheduler.forget(edit self, id: MachineId, term: Term) {
 
   if @hosts.get(id)?.line.lease.term != term { return }
   unanswered = @hosts[id].line.unanswered
-  @try_again(unanswered)
+  @requeue(unanswered)
   @hosts.retain((other, _) => other != id)
 }
 
@@ -283,7 +296,7 @@ fn place_all(edit room: Room, orders: [Order]) -> Bool {
   do_all_fit
 }
 
-fn Scheduler.try_again(edit self, orders: [Order]) {
+fn Scheduler.requeue(edit self, orders: [Order]) {
   for order in orders {
     if order is :place(job) { @submit(job) }
   }

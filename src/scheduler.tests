@@ -59,10 +59,12 @@ test "the autoscaler is told which jobs have no machine, oldest first, and where
   for each in [first, second, third] { scheduler.submit(each) }
 
   told = scheduler.exchange(edit hosts, 1s)
-  expect told.unassigned == [second, third] and told.placements.map(each => each.job) == [first]
+  expect told.rentals.unassigned == [second, third]
+    and told.rentals.placements.map(each => each.job) == [first]
   later = scheduler.exchange(edit hosts, 2s)
-  expect later.unassigned == [first, second] and later.placements.map(each => each.job) == [third]
-  expect scheduler.exchange(edit hosts, 72s).placements == []
+  expect later.rentals.unassigned == [first, second]
+    and later.rentals.placements.map(each => each.job) == [third]
+  expect scheduler.exchange(edit hosts, 72s).rentals.placements == []
 }
 
 test "a machine that's rented again takes its place by price, whatever is heard of its last rental" {
@@ -101,8 +103,8 @@ test "a job that's tried again keeps its turn to rent" {
   scheduler.submit(first)
   _ = scheduler.tick_unheard(1s)
   scheduler.submit(second)
-  expect scheduler.tick_unheard(120s).unassigned == [second]
-  expect scheduler.tick_unheard(121s).unassigned == [first.next_try(), second]
+  expect scheduler.tick_unheard(120s).rentals.unassigned == [second]
+  expect scheduler.tick_unheard(121s).rentals.unassigned == [first.next_try(), second]
 }
 
 test "room is asked for once an order is slow, if its job will last until the tick of its retry" {
@@ -114,12 +116,12 @@ test "room is asked for once an order is slow, if its job will last until the ti
   new = job("new", 1, ends: ends)
   scheduler.submit(new)
   _ = scheduler.tick_unheard(1s)
-  expect scheduler.tick_unheard(5s).unanswered == []
+  expect scheduler.tick_unheard(5s).retries.on_standby == []
   for now in [6s, 61s, 120s] {
-    expect scheduler.tick_unheard(now).unanswered == if ends > 121s { [new] } else { [] }
+    expect scheduler.tick_unheard(now).retries.on_standby == if ends > 121s { [new] } else { [] }
   }
 
-  expect scheduler.tick_unheard(121s).waiting.size == if ends > 121s { 1 } else { 0 }
+  expect scheduler.tick_unheard(121s).drains.waiting.size == if ends > 121s { 1 } else { 0 }
 }
 
 test "drains wait for a job's next try as they did for its first, even if it's to be the last" {
@@ -128,9 +130,9 @@ test "drains wait for a job's next try as they did for its first, even if it's t
   _ = scheduler.exchange(edit hosts, 0s)
 
   scheduler.submit(job("new", 1, ends: 3m))
-  expect scheduler.tick_unheard(1s).complete_until == 1s
-  expect scheduler.tick_unheard(70s).complete_until == 71s
-  expect scheduler.tick_unheard(121s).complete_until == 1s
+  expect scheduler.tick_unheard(1s).drains.complete_until == 1s
+  expect scheduler.tick_unheard(70s).drains.complete_until == 71s
+  expect scheduler.tick_unheard(121s).drains.complete_until == 1s
 }
 
 test "a job that's refused keeps its turn ahead of those that were queued behind it" {
@@ -251,7 +253,8 @@ test "a machine that's starting up, or turns out to be released, holds up no job
   first = hosts[1].handle(Request { caller: :scheduler, serial: 1, order: :look })
     else panic("a new request is answered")
   scheduler.hear(first, 0s, edit out)
-  expect scheduler.tick_unheard(1s).waiting == [job("a", 1)] and scheduler.destinations().is_empty()
+  expect scheduler.tick_unheard(1s).drains.waiting == [job("a", 1)]
+    and scheduler.destinations().is_empty()
 
   if each(true, false) {
     scheduler.forget(0, 0)
@@ -301,8 +304,8 @@ test "held jobs ask all their machines at once, cancel no drain, and keep their 
   for each in burst { scheduler.submit(each) }
 
   told = scheduler.exchange(edit hosts, 2s)
-  expect told.waiting == [job("train", 4)] and told.complete_until == 2s
-  expect told.unassigned == [job("train", 4)] + burst and told.placements == []
+  expect told.drains.waiting == [job("train", 4)] and told.drains.complete_until == 2s
+  expect told.rentals.unassigned == [job("train", 4)] + burst and told.rentals.placements == []
   _ = scheduler.exchange(edit hosts, 3s)
   expect hosts.map(host => contents(host.status.room)) == ["old0 a", "old1 b", "old2 c"]
 }
@@ -367,7 +370,7 @@ test "a later job may take the room that's kept for a waiting one, once its mach
   }
 
   expect contents(hosts[1].status.room) == "late"
-  expect scheduler.demand(71s).unanswered == [job("train", 4)]
+  expect scheduler.demand(71s).retries.on_standby == [job("train", 4)]
 }
 
 // The scheduler and real machines on a faulty network. In the autoscaler's place, a meddler gives

@@ -1053,7 +1053,7 @@ test "until an order is slow to be answered, a run is the same as one without re
   loop {
     var network = copy world.network
     next = network.receive(world.next_tick_at)?.message
-    if next is some(:demand(told)) and not told.unanswered.is_empty() { break }
+    if next is some(:demand(told)) and not told.retries.on_standby.is_empty() { break }
     if not world.step(8m) or world.log.any(entry => entry.event is :tried_again(_, _)) { break }
 
     expect plain.step(8m) and plain.log == world.log

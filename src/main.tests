@@ -583,7 +583,7 @@ test "--retry-after is in the help, and is at least a minute" with scenarios {
     input = `{"machines": [{"name": "a", "price": 0.1, "cpu": 4, "memory": 16}]}`
     refused = run_command("--final --retry-after {each("59s", "59999ms", "0s")}", input: input)
     expect refused.exit_code == 2 and refused.stdout == ""
-    expect refused.stderr.contains("--retry-after")
+    expect refused.stderr.contains("--retry-after") and refused.stderr.contains("at least 60s")
   })
 }
 

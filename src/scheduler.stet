@@ -1,24 +1,13 @@
 // The rules that the scheduler follows. It puts each new job on the cheapest machine that has room,
 // without asking the autoscaler, and tells the autoscaler which jobs it found no room for.
 import ./events { Outbox }
+import ./hosts { Host }
 import ./jobs { SharedJob }
 import ./link { Link, patience, poll_after }
 import ./machine { Lease, MachineId, Order, Reply, Term }
 import ./messages { Demand, DrainNews, Placement, RentalNews, RetryNews }
 import ./money { Price }
 import ./rooms { Room }
-
-data Host {
-  line: Link,
-
-  // What it will hold once the jobs on their way have landed, or none if it isn't known to be open.
-  forecast: Room? = none,
-
-  // When its latest answer was asked for, if that showed it open, with room for those jobs.
-  checked_at: Duration? = none,
-
-  has_changed: Bool = false,  // A waiting job may fit here where it didn't at the last tick.
-}
 
 data Newcomer { job: SharedJob, arrived_at: Duration, has_waited: Bool = false }
 
@@ -33,10 +22,10 @@ data Queued {
   is_stuck: Bool = false,
 }
 
-// A job that has left the queue for the host at this position, and may yet be refused there.
-data Traveler { job: SharedJob, turn: Int, to: Int }
+// A job that has left the queue for this machine, and may yet be refused there.
+data Traveler { job: SharedJob, turn: Int, to: MachineId }
 
-data Landing { placement: Placement, at: Duration }
+data Landing { placement: Placement, landed_at: Duration }
 
 // By this time after a job has landed, the autoscaler has seen it there or found the machine
 // silent.
@@ -53,14 +42,15 @@ const first_answers_due = 60s
 pub type RetryTime = Duration where it >= patience, "must be at least 60s"
 
 pub type Scheduler {
-  prices: List<Price>,
-  by_price: List<MachineId>,
-  terms: List<Term>,  // The latest that it has heard of for each machine, even if that's over.
-  can_grow: Bool,     // Some machine can be rented again.
+  can_grow: Bool,  // Some machine can be rented again.
   retry_after: RetryTime?,
-  hosts: Map<MachineId, Host>,  // From the cheapest to the dearest.
+
+  // Each machine, in the latest rental that the scheduler has heard of, even if that's over.
+  hosts: List<Host>,
+  rented: Set<MachineId>,  // Those whose rental is still going, from the cheapest to the dearest.
+
   queue: List<Queued> = [],  // In order of first arrival.
-  ceiling: Price? = none,  // Jobs wait for a machine of this price before they take a dearer one.
+  ceiling: Price? = none,    // Jobs wait for a machine of this price before they take a dearer one.
 
   // Every new job, until it's known to be running. Leaving out one that's on its way to a machine
   // would let the autoscaler release that machine before the job gets there.
@@ -80,15 +70,14 @@ pub fn Scheduler.new(
   can_grow: Bool = false,
   retry_after: RetryTime? = none,
 ) -> Scheduler {
-  ids = List.filled_by(prices.size, id => id).sorted_by(id => prices[id])
-  Scheduler {
-    prices,
-    by_price: ids,
-    terms: List.filled(prices.size, 0),
-    can_grow,
-    retry_after,
-    hosts: Map.of(ids, id => (id, Host { line: Link(:scheduler, Lease { machine: id }) })),
-  }
+  ids = List.filled_by(prices.size, id => id)
+  hosts = ids.map(id => Host(prices[id], Lease { machine: id }))
+  Scheduler { can_grow, retry_after, rented: by_price(ids, hosts), hosts }
+}
+
+// On a tie, the one that's listed first comes first.
+fn by_price(ids: [MachineId], hosts: [Host]) -> Set<MachineId> {
+  Set.of(ids.sorted_by(id => (hosts[id].price, id)))
 }
 
 pub fn Scheduler.submit(edit self, take job: SharedJob) {
@@ -98,39 +87,50 @@ pub fn Scheduler.submit(edit self, take job: SharedJob) {
 
 // Called once a second, just after that second's new jobs have been submitted.
 pub fn Scheduler.tick(edit self, now: Duration, edit out: Outbox) {
-  for at in 0..@hosts.size {
-    edit host = @hosts.value_at(at)
-
-    // The order that was sent may have been carried out, so that one job waits for an answer until
-    // it's overdue. Other machines are kept for it meanwhile only if it will then be tried again.
-    if host.line.is_silent(now) {
-      host.forecast = none
-      if host.line.unanswered.first() is some(:place(job))
-          and not lasts_until_retry(job, host.line.sent_at(0, now), @retry_after) {
-        @homeless.swap_remove(job.name)
-      }
-
-      @requeue(host.line.recall_unsent())
-      @retry_if_overdue(at, now, edit out)
-    }
+  for id in @rented_where(host => host.line.is_silent(now)) {
+    @stop_counting_on(id, now)
+    @retry_if_overdue(id, now, edit out)
   }
 
   @queue.retain(entry => not entry.job.has_ended(now))
   @homeless.retain((_, newcomer) => not newcomer.job.has_ended(now))
-  @landings.retain(landing => now - landing.at < landing_news_lasts)
+  @landings.retain(landing => now - landing.landed_at < landing_news_lasts)
   @restarted.retain(job => not job.has_ended(now))
   @update_ceiling(now)
   @assign_in_turn(now)
 
   out.messages.push(:demand(@demand(now)))
-  for at in 0..@hosts.size { @transmit(@hosts.key_at(at), now, edit out) }
+  for id in @rented { @hosts[id].transmit(now, edit out) }
 }
 
-fn Scheduler.retry_if_overdue(edit self, at: Int, now: Duration, edit out: Outbox) {
+fn Scheduler.rented_where(self, is_wanted: fn(Host) -> Bool) -> List<MachineId> {
+  var found = List<MachineId>()
+  for id in @rented {
+    if is_wanted(@hosts[id]) { found.push(id) }
+  }
+
+  found
+}
+
+// The order that was sent to a silent machine may have been carried out, so that one job waits for
+// an answer until it's overdue. Other machines are kept for it meanwhile only if it will then be
+// tried again.
+fn Scheduler.stop_counting_on(edit self, id: MachineId, now: Duration) {
+  edit host = @hosts[id]
+  host.forecast = none
+  if host.line.unanswered.first() is some(:place(job))
+      and not lasts_until_retry(job, host.line.sent_at(0, now), @retry_after) {
+    @homeless.swap_remove(job.name)
+  }
+
+  @requeue(host.line.recall_unsent())
+}
+
+fn Scheduler.retry_if_overdue(edit self, id: MachineId, now: Duration, edit out: Outbox) {
   claim if old @retry_after is none { self == old self and out == old out }
 
   limit = @retry_after else return
-  edit line = @hosts.value_at(at).line
+  edit line = @hosts[id].line
   some(:place(job)) = copy line.unanswered.first() else return
   if job.has_ended(now) or not line.has_waited(limit, now) { return }
 
@@ -188,11 +188,12 @@ fn Scheduler.jobs_on_standby(self, now: Duration) -> List<SharedJob> {
   if @retry_after is none { return [] }
 
   var found = List<SharedJob>()
-  for _, host in @hosts {
-    if not host.line.has_waited(doubt_after, now) { continue }
-    for position, order in host.line.unanswered {
+  for id in @rented {
+    line = @hosts[id].line
+    if not line.has_waited(doubt_after, now) { continue }
+    for position, order in line.unanswered {
       :place(job) = order else continue
-      if lasts_until_retry(job, host.line.sent_at(position, now), @retry_after) { found.push(job) }
+      if lasts_until_retry(job, line.sent_at(position, now), @retry_after) { found.push(job) }
     }
   }
 
@@ -202,9 +203,10 @@ fn Scheduler.jobs_on_standby(self, now: Duration) -> List<SharedJob> {
 // The autoscaler's own news of a machine may be too old to show these.
 fn Scheduler.placements(self) -> List<Placement> {
   var placements = @landings.map(landing => landing.placement)
-  for _, host in @hosts {
-    for order in host.line.unanswered {
-      if order is :place(job) { placements.push(Placement { job, lease: host.line.lease }) }
+  for id in @rented {
+    line = @hosts[id].line
+    for order in line.unanswered {
+      if order is :place(job) { placements.push(Placement { job, lease: line.lease }) }
     }
   }
 
@@ -213,87 +215,72 @@ fn Scheduler.placements(self) -> List<Placement> {
 
 // The autoscaler may find these silent only later, and no job should count on them until then.
 fn Scheduler.abandoned(self, now: Duration) -> List<Lease> {
-  @hosts.filter_map((_, host) => {
-    is_abandoned = host.line.is_silent(now) and host.line.unanswered.first() is some(:withdraw(_))
-    if is_abandoned { host.line.lease } else { none }
-  })
+  ids = @rented_where(
+    host => host.line.is_silent(now) and host.line.unanswered.first() is some(:withdraw(_))
+  )
+
+  ids.map(id => @hosts[id].line.lease)
 }
 
 pub fn Scheduler.hear(edit self, reply: Reply, now: Duration, edit out: Outbox) {
-  edit host = @hosts.get(reply.status.machine) else return
+  id = reply.status.machine
+  if not @rented.has(id) { return }
+
+  edit host = @hosts[id]
   asked_at = host.line.sent_at(0, now)
   order = host.line.receive(reply, now) else return
 
   // The jobs behind one that's refused could get the room ahead of it, if the machine reopens.
   is_refused = order is :place(_) and not reply.is_accepted
   turned_away: List<Order> = if is_refused { [order] + host.line.recall_unsent() } else { [] }
-  var forecast: Room? = if reply.status.is_closed { none } else { reply.status.room }
-  host.checked_at = none
-  if edit forecast is some(room) {
-    if place_all(edit room, host.line.unanswered) { host.checked_at = asked_at }
-  }
-
-  if forecast != host.forecast {
-    host.forecast = forecast
-    host.has_changed = true
-  }
+  host.update_forecast(reply.status, asked_at)
 
   if reply.is_accepted and order is :place(job) | :withdraw(job) {
-    @landings.push(Landing { placement: Placement { job, lease: host.line.lease }, at: now })
+    @landings.push(Landing { placement: Placement { job, lease: host.line.lease }, landed_at: now })
     @homeless.swap_remove(job.name)
     if job.retries > 0 { @restarted.push(job) }
     if order is :withdraw(_) { @call_off(job.name) }
   }
 
   @requeue(turned_away)
-  @transmit(reply.status.machine, now, edit out)
+  @hosts[id].transmit(now, edit out)
 }
 
 // An earlier try of this job has turned out to be running, so it needs no other.
 fn Scheduler.call_off(edit self, name: Str) {
   @queue.retain(entry => entry.job.name != name)
-  for at in 0..@hosts.size { @hosts.value_at(at).line.withdraw(name) }
+  for id in @rented { @hosts[id].line.withdraw(name) }
 }
 
 // The provider has said that this rental is over. The machine can't have taken a job without our
 // knowing, since it doesn't confirm while it owes us an answer.
 pub fn Scheduler.forget(edit self, id: MachineId, term: Term) {
-  claim if not ((old @hosts).get(id) is some(host) and host.line.lease.term == term) {
+  claim if not ((old @rented).has(id) and old @hosts[id].line.lease.term == term) {
     self == old self
   }
 
-  if @hosts.get(id)?.line.lease.term != term { return }
+  if not @rented.has(id) or @hosts[id].line.lease.term != term { return }
   unanswered = @hosts[id].line.unanswered
   @requeue(unanswered)
-  @hosts.retain((other, _) => other != id)
+  @rented.retain(other => other != id)
 }
 
 // A new rental also shows that the one before it is over, which the scheduler may not have heard.
 pub fn Scheduler.hear_leases(edit self, leases: [Lease]) {
-  claim if leases.all(lease => lease.term <= old @terms[lease.machine]) { self == old self }
+  claim if leases.all(lease => lease.term <= old @hosts[lease.machine].line.lease.term) {
+    self == old self
+  }
 
-  news = leases.filter(lease => lease.term > @terms[lease.machine])
+  news = leases.filter(lease => lease.term > @hosts[lease.machine].line.lease.term)
   if news.is_empty() { return }
   for lease in news {
-    @forget(lease.machine, @terms[lease.machine])
-    @terms[lease.machine] = lease.term
-    @hosts[lease.machine] = Host { line: Link(:scheduler, lease) }
+    id = lease.machine
+    @forget(id, @hosts[id].line.lease.term)
+    @hosts[id] = Host(@hosts[id].price, lease)
+    @rented.add(id)
   }
 
-  var unsorted = replace(edit @hosts, Map())
-  for id in @by_price {
-    if unsorted.swap_remove(id) is some(host) { @hosts[id] = host }
-  }
-}
-
-// Returns false if any of the jobs didn't fit.
-fn place_all(edit room: Room, orders: [Order]) -> Bool {
-  var do_all_fit = true
-  for order in orders {
-    if order is :place(job) and not room.place(job) { do_all_fit = false }
-  }
-
-  do_all_fit
+  @rented = by_price(@rented.keys(), @hosts)
 }
 
 fn Scheduler.requeue(edit self, orders: [Order]) {
@@ -306,8 +293,8 @@ fn Scheduler.update_ceiling(edit self, now: Duration) {
   ceiling: Price? = if now < first_answers_due { @cheapest_unheard() } else { none }
   if ceiling == @ceiling { return }
   @ceiling = ceiling
-  for at in 0..@hosts.size {
-    edit host = @hosts.value_at(at)
+  for id in @rented {
+    edit host = @hosts[id]
     host.retire(now)  // A job that didn't have to wait may have been here, and gone.
     host.has_changed = true
   }
@@ -315,8 +302,9 @@ fn Scheduler.update_ceiling(edit self, now: Duration) {
 
 // A machine that's rented again has answered before, or it couldn't have been released.
 fn Scheduler.cheapest_unheard(self) -> Price? {
-  for id, host in @hosts {
-    if host.line.lease.term == 0 and host.line.status is none { return @prices[id] }
+  for id in @rented {
+    host = @hosts[id]
+    if host.line.lease.term == 0 and host.line.status is none { return host.price }
   }
 
   none
@@ -326,14 +314,16 @@ fn Scheduler.cheapest_unheard(self) -> Price? {
 // machines that have changed.
 fn Scheduler.assign_in_turn(edit self, now: Duration) {
   are_all_stuck = @queue.all(entry => entry.is_stuck)
-  var changed = @changed_hosts()
+  var changed = @rented_where(host => host.has_changed)
   if changed.is_empty() and are_all_stuck { return }
 
-  everywhere = List.filled_by(@hosts.size, at => at)
+  everywhere = @rented.keys()
   queue = replace(edit @queue, [])
   var has_retired = false, travelers = @delayed_travelers(now)
-  var borrowed = Map<Int, Room?>()  // The hosts that held jobs have chosen, and their forecasts.
-  var is_any_stuck_behind = false   // Such a job has yet to be tried on the room that's borrowed.
+
+  // The hosts that held jobs have chosen, and their forecasts.
+  var borrowed = Map<MachineId, Room?>()
+  var is_any_stuck_behind = false  // Such a job has yet to be tried on the room that's borrowed.
   for position, entry in queue {
     job = entry.job
     var choice = @choose(job, if entry.is_stuck { changed[..] } else { everywhere[..] })
@@ -341,12 +331,10 @@ fn Scheduler.assign_in_turn(edit self, now: Duration) {
     // It may fit where a job has just ended, and a later job could take part of that room before
     // the machine says so.
     if choice is none and not has_retired and position + 1 < queue.size {
-      for at in if are_all_stuck { changed[..] } else { everywhere[..] } {
-        @hosts.value_at(at).retire(now)
-      }
+      for id in if are_all_stuck { changed[..] } else { everywhere[..] } { @hosts[id].retire(now) }
 
       has_retired = true
-      changed = @changed_hosts()
+      changed = @rented_where(host => host.has_changed)
       choice = @choose(job, changed)
     }
 
@@ -356,7 +344,7 @@ fn Scheduler.assign_in_turn(edit self, now: Duration) {
     }
 
     since = entry.since else now
-    at = choice else {
+    id = choice else {
       @queue.push(Queued { ..entry, since, is_stuck: true })
       is_any_stuck_behind = not borrowed.is_empty()
 
@@ -368,16 +356,16 @@ fn Scheduler.assign_in_turn(edit self, now: Duration) {
       continue
     }
 
-    is_held = borrowed.has(at) or @may_be_wanted(at, entry.turn, since, travelers)
-    edit host = @hosts.value_at(at)
+    is_held = borrowed.has(id) or @may_be_wanted(id, entry.turn, since, travelers)
+    edit host = @hosts[id]
     if is_held {
-      if not borrowed.has(at) { borrowed[at] = host.forecast }
+      if not borrowed.has(id) { borrowed[id] = host.forecast }
       if host.is_stale(since) and host.line.unanswered.is_empty() { host.line.push(:look) }
       @queue.push(Queued { ..entry, since, is_stuck: false })
       @delayed.add(job.name)
     } else {
       host.line.push(:place(job))
-      if @delayed.has(job.name) { travelers.push(Traveler { job, turn: entry.turn, to: at }) }
+      if @delayed.has(job.name) { travelers.push(Traveler { job, turn: entry.turn, to: id }) }
     }
 
     // A held job takes its room too, until the end of this tick. So the jobs behind it choose as if
@@ -385,9 +373,9 @@ fn Scheduler.assign_in_turn(edit self, now: Duration) {
     if edit host.forecast is some(room) { _ = room.place(job) }
   }
 
-  for at in changed { @hosts.value_at(at).has_changed = false }
-  for at, forecast in borrowed {
-    edit host = @hosts.value_at(at)
+  for id in changed { @hosts[id].has_changed = false }
+  for id, forecast in borrowed {
+    edit host = @hosts[id]
     host.forecast = forecast
     host.has_changed = is_any_stuck_behind
   }
@@ -397,34 +385,34 @@ fn Scheduler.assign_in_turn(edit self, now: Duration) {
 // queue. Any room may have come free there since it was checked, and any may have gone elsewhere.
 fn Scheduler.may_be_wanted(
   self,
-  at: Int,
+  id: MachineId,
   turn: Int,
   since: Duration,
   travelers: [Traveler],
 ) -> Bool {
-  host = @hosts.value_at(at)
+  host = @hosts[id]
   empty = (host.forecast else panic("a job has chosen it")).emptied()
   is_stale = host.is_stale(since)
   for earlier in @queue {
     is_unsettled = is_stale or not earlier.is_stuck
-    if is_unsettled and empty.fits(earlier.job) and @may_take(earlier.job, at) { return true }
+    if is_unsettled and empty.fits(earlier.job) and @may_take(earlier.job, id) { return true }
   }
 
   // One that's on its way to this very host goes first, and a refusal takes back both.
   travelers.any(
     other => other.turn < turn
-      and other.to != at
-      and @hosts.value_at(other.to).is_stale(since)
+      and other.to != id
+      and @hosts[other.to].is_stale(since)
       and empty.fits(other.job)
-      and @may_take(other.job, at)
+      and @may_take(other.job, id)
   )
 }
 
 // A job that has never been delayed holds up no other, and nor does one whose machine is silent.
 fn Scheduler.delayed_travelers(self, now: Duration) -> List<Traveler> {
   var found = List<Traveler>()
-  for to in 0..@hosts.size {
-    line = @hosts.value_at(to).line
+  for to in @rented {
+    line = @hosts[to].line
     for order in line.unanswered {
       :place(job) = order else continue
       if @delayed.has(job.name) and not line.is_silent(now) {
@@ -436,35 +424,12 @@ fn Scheduler.delayed_travelers(self, now: Duration) -> List<Traveler> {
   found
 }
 
-// Their positions.
-fn Scheduler.changed_hosts(self) -> List<Int> {
-  var changed = List<Int>()
-  for at in 0..@hosts.size {
-    if @hosts.value_at(at).has_changed { changed.push(at) }
-  }
-
-  changed
-}
-
-// True if its forecast may already have been wrong at this time.
-fn Host.is_stale(self, time: Duration) -> Bool { not (@checked_at is some(at) and at >= time) }
-
-// Frees the room of the jobs that have ended since the machine last answered.
-fn Host.retire(edit self, now: Duration) {
-  if edit @forecast is some(room) {
-    count = room.slots.size
-    room.retire(now)
-    if room.slots.size < count { @has_changed = true }
-  }
-}
-
-// Chooses among the hosts at these positions. Reserved room is the last resort, since taking it
-// cancels a drain.
-fn Scheduler.choose(self, job: SharedJob, among: [Int]) -> Int? {
+// Reserved room is the last resort, since taking it cancels a drain.
+fn Scheduler.choose(self, job: SharedJob, among: [MachineId]) -> MachineId? {
   allowed = if @ceiling is none {
     among
   } else {
-    among[..among.partition_point(at => @may_take(job, at))]
+    among[..among.partition_point(id => @may_take(job, id))]
   }
 
   @first_host(allowed, room => room.fits(job)) else @first_host(
@@ -474,19 +439,15 @@ fn Scheduler.choose(self, job: SharedJob, among: [Int]) -> Int? {
 }
 
 // False if the job has to wait for a cheaper machine's first answer.
-fn Scheduler.may_take(self, job: SharedJob, at: Int) -> Bool {
+fn Scheduler.may_take(self, job: SharedJob, id: MachineId) -> Bool {
   ceiling = @ceiling else return true
-  job.has_ended(first_answers_due) or @prices[@hosts.key_at(at)] <= ceiling
+  job.has_ended(first_answers_due) or @hosts[id].price <= ceiling
 }
 
-fn Scheduler.first_host(self, among: [Int], suits: fn(Room) -> Bool) -> Int? {
-  for at in among {
-    if @hosts.value_at(at).forecast is some(room) and suits(room) { return at }
+fn Scheduler.first_host(self, among: [MachineId], suits: fn(Room) -> Bool) -> MachineId? {
+  for id in among {
+    if @hosts[id].forecast is some(room) and suits(room) { return id }
   }
 
   none
-}
-
-fn Scheduler.transmit(edit self, id: MachineId, now: Duration, edit out: Outbox) {
-  if @hosts[id].line.due(now) is some(request) { out.messages.push(:request(id, request)) }
 }

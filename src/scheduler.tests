@@ -84,7 +84,7 @@ test "late news of a rental that's over doesn't bring its machine back" {
   scheduler.hear_leases([Lease { machine: 0, term: 1 }])
   scheduler.forget(0, 1)
   scheduler.hear_leases([Lease { machine: 0, term: 1 }])
-  expect scheduler.hosts.is_empty()
+  expect scheduler.rented.is_empty()
 }
 
 // Ticks once, loses every message, and returns what the autoscaler would have been told.
@@ -158,8 +158,8 @@ test "a job that's refused keeps its turn ahead of those that were queued behind
 // The machine that each job is on its way to.
 fn Scheduler.destinations(self) -> Map<Text, MachineId> {
   var found = Map<Text, MachineId>()
-  for id, host in @hosts {
-    for order in host.line.unanswered {
+  for id in @rented {
+    for order in @hosts[id].line.unanswered {
       if order is :place(sent) { found[sent.name] = id }
     }
   }

@@ -5,25 +5,13 @@ import ./hosts { Host }
 import ./jobs { SharedJob }
 import ./link { Link, patience, poll_after }
 import ./machine { Lease, MachineId, Order, Reply, Term }
-import ./messages { Demand, DrainNews, Placement, RentalNews, RetryNews }
+import ./messages { Demand, Placement, RentalNews, RetryNews }
 import ./money { Price }
+import ./newcomers { Newcomers, Turn }
 import ./rooms { Room }
 
-data Newcomer { job: SharedJob, arrived_at: Duration, has_waited: Bool = false }
-
-// A job that's on its way to no machine.
-data Queued {
-  job: SharedJob,
-  turn: Int,
-  since: Duration? = none,  // Its first tick in the queue.
-
-  // It fitted on no machine at the last tick. A job that did, and is still here, is being held
-  // until it's known that no earlier one needs its place.
-  is_stuck: Bool = false,
-}
-
 // A job that has left the queue for this machine, and may yet be refused there.
-data Traveler { job: SharedJob, turn: Int, to: MachineId }
+data Traveler { job: SharedJob, turn: Turn, to: MachineId }
 
 data Landing { placement: Placement, landed_at: Duration }
 
@@ -49,18 +37,8 @@ pub type Scheduler {
   hosts: List<Host>,
   rented: Set<MachineId>,  // Those whose rental is still going, from the cheapest to the dearest.
 
-  queue: List<Queued> = [],  // In order of first arrival.
-  ceiling: Price? = none,    // Jobs wait for a machine of this price before they take a dearer one.
-
-  // Every new job, until it's known to be running. Leaving out one that's on its way to a machine
-  // would let the autoscaler release that machine before the job gets there.
-  homeless: Map<Text, Newcomer> = Map(),
-
-  turns: Map<Text, Int> = Map(),  // Numbers the jobs in order of arrival.
-
-  // The jobs that have ever been held, or found no room when no first answer was awaited.
-  delayed: Set<Text> = Set(),
-
+  newcomers: Newcomers = Newcomers(),
+  ceiling: Price? = none,  // Jobs wait for a machine of this price before they take a dearer one.
   landings: List<Landing> = [],
   restarted: List<SharedJob> = [],
 }
@@ -80,10 +58,7 @@ fn by_price(ids: [MachineId], hosts: [Host]) -> Set<MachineId> {
   Set.of(ids.sorted_by(id => (hosts[id].price, id)))
 }
 
-pub fn Scheduler.submit(edit self, take job: SharedJob) {
-  turn = @turns.get_or_insert(job.name, @turns.size)
-  @queue.insert(@queue.partition_point(entry => entry.turn <= turn), Queued { job, turn })
-}
+pub fn Scheduler.submit(edit self, take job: SharedJob) { @newcomers.enqueue(job) }
 
 // Called once a second, just after that second's new jobs have been submitted.
 pub fn Scheduler.tick(edit self, now: Duration, edit out: Outbox) {
@@ -92,8 +67,7 @@ pub fn Scheduler.tick(edit self, now: Duration, edit out: Outbox) {
     @retry_if_overdue(id, now, edit out)
   }
 
-  @queue.retain(entry => not entry.job.has_ended(now))
-  @homeless.retain((_, newcomer) => not newcomer.job.has_ended(now))
+  @newcomers.drop_ended(now)
   @landings.retain(landing => now - landing.landed_at < landing_news_lasts)
   @restarted.retain(job => not job.has_ended(now))
   @update_ceiling(now)
@@ -120,7 +94,7 @@ fn Scheduler.stop_counting_on(edit self, id: MachineId, now: Duration) {
   host.forecast = none
   if host.line.unanswered.first() is some(:place(job))
       and not lasts_until_retry(job, host.line.sent_at(0, now), @retry_after) {
-    @homeless.swap_remove(job.name)
+    @newcomers.stop_reporting(job.name)
   }
 
   @requeue(host.line.recall_unsent())
@@ -151,34 +125,17 @@ fn Scheduler.demand(self, now: Duration) -> Demand {
   on_standby = @jobs_on_standby(now)
   Demand {
     as_of: now,
-    drains: @drain_news(on_standby, now),
+    drains: @newcomers.drain_news(on_standby, now),
     rentals: @rental_news(now),
     retries: RetryNews { on_standby, restarted: @restarted },
   }
 }
 
-// Most jobs get to the first machine that they're sent to, so one that hasn't had to wait cancels
-// no drain, unless it's on standby. It only keeps the list from being complete.
-fn Scheduler.drain_news(self, on_standby: [SharedJob], now: Duration) -> DrainNews {
-  var news = DrainNews { complete_until: now + 1s }
-  left_out = Set.of(on_standby.map(job => job.name))
-  for name, newcomer in @homeless {
-    if not left_out.is_empty() and left_out.has(name) { continue }
-    if newcomer.has_waited {
-      news.waiting.push(newcomer.job)
-    } else {
-      news.complete_until = min(news.complete_until, newcomer.arrived_at)
-    }
-  }
-
-  news
-}
-
 fn Scheduler.rental_news(self, now: Duration) -> RentalNews {
-  if not @can_grow or @queue.is_empty() { return RentalNews {} }
+  if not @can_grow or @newcomers.queue.is_empty() { return RentalNews {} }
 
   RentalNews {
-    unassigned: @queue.map(entry => entry.job),
+    unassigned: @newcomers.queue.map(turn => @newcomers.get(turn).job),
     placements: @placements(),
     abandoned: @abandoned(now),
   }
@@ -237,7 +194,7 @@ pub fn Scheduler.hear(edit self, reply: Reply, now: Duration, edit out: Outbox) 
 
   if reply.is_accepted and order is :place(job) | :withdraw(job) {
     @landings.push(Landing { placement: Placement { job, lease: host.line.lease }, landed_at: now })
-    @homeless.swap_remove(job.name)
+    @newcomers.stop_reporting(job.name)
     if job.retries > 0 { @restarted.push(job) }
     if order is :withdraw(_) { @call_off(job.name) }
   }
@@ -248,7 +205,7 @@ pub fn Scheduler.hear(edit self, reply: Reply, now: Duration, edit out: Outbox) 
 
 // An earlier try of this job has turned out to be running, so it needs no other.
 fn Scheduler.call_off(edit self, name: Str) {
-  @queue.retain(entry => entry.job.name != name)
+  @newcomers.dequeue(name)
   for id in @rented { @hosts[id].line.withdraw(name) }
 }
 
@@ -313,20 +270,22 @@ fn Scheduler.cheapest_unheard(self) -> Price? {
 // Thousands of jobs may be waiting, so one that has found no room is then tried only on the
 // machines that have changed.
 fn Scheduler.assign_in_turn(edit self, now: Duration) {
-  are_all_stuck = @queue.all(entry => entry.is_stuck)
+  are_all_stuck = @newcomers.queue.all(turn => @newcomers.get(turn).standing == :no_room)
   var changed = @rented_where(host => host.has_changed)
   if changed.is_empty() and are_all_stuck { return }
 
   everywhere = @rented.keys()
-  queue = replace(edit @queue, [])
+  queue = @newcomers.take_queue(now)
   var has_retired = false, travelers = @delayed_travelers(now)
 
   // The hosts that held jobs have chosen, and their forecasts.
   var borrowed = Map<MachineId, Room?>()
   var is_any_stuck_behind = false  // Such a job has yet to be tried on the room that's borrowed.
-  for position, entry in queue {
-    job = entry.job
-    var choice = @choose(job, if entry.is_stuck { changed[..] } else { everywhere[..] })
+  for position, turn in queue {
+    newcomer = @newcomers.get(turn)
+    job = newcomer.job
+    var choice =
+      @choose(job, if newcomer.standing == :no_room { changed[..] } else { everywhere[..] })
 
     // It may fit where a job has just ended, and a later job could take part of that room before
     // the machine says so.
@@ -338,34 +297,27 @@ fn Scheduler.assign_in_turn(edit self, now: Duration) {
       choice = @choose(job, changed)
     }
 
-    if not entry.is_stuck {
-      edit newcomer = @homeless.get_or_insert(job.name, Newcomer { job, arrived_at: now })
-      if choice is none { newcomer.has_waited = true }
-    }
-
-    since = entry.since else now
     id = choice else {
-      @queue.push(Queued { ..entry, since, is_stuck: true })
+      has_had_no_room = newcomer.standing == :no_room
+      @newcomers.pass_over(
+        turn,
+        @ceiling is none and (now <= first_answers_due or not has_had_no_room),
+      )
       is_any_stuck_behind = not borrowed.is_empty()
-
-      // Later on, a job that was already stuck has been added before.
-      if @ceiling is none and (now <= first_answers_due or not entry.is_stuck) {
-        @delayed.add(job.name)
-      }
-
       continue
     }
 
-    is_held = borrowed.has(id) or @may_be_wanted(id, entry.turn, since, travelers)
+    since = newcomer.queued_since
+    is_held = borrowed.has(id) or @may_be_wanted(id, turn, since, travelers)
     edit host = @hosts[id]
     if is_held {
       if not borrowed.has(id) { borrowed[id] = host.forecast }
       if host.is_stale(since) and host.line.unanswered.is_empty() { host.line.push(:look) }
-      @queue.push(Queued { ..entry, since, is_stuck: false })
-      @delayed.add(job.name)
+      @newcomers.hold(turn)
     } else {
       host.line.push(:place(job))
-      if @delayed.has(job.name) { travelers.push(Traveler { job, turn: entry.turn, to: id }) }
+      if newcomer.keeps_turn_when_sent { travelers.push(Traveler { job, turn, to: id }) }
+      @newcomers.send(turn)
     }
 
     // A held job takes its room too, until the end of this tick. So the jobs behind it choose as if
@@ -386,15 +338,16 @@ fn Scheduler.assign_in_turn(edit self, now: Duration) {
 fn Scheduler.may_be_wanted(
   self,
   id: MachineId,
-  turn: Int,
+  turn: Turn,
   since: Duration,
   travelers: [Traveler],
 ) -> Bool {
   host = @hosts[id]
   empty = (host.forecast else panic("a job has chosen it")).emptied()
   is_stale = host.is_stale(since)
-  for earlier in @queue {
-    is_unsettled = is_stale or not earlier.is_stuck
+  for earlier_turn in @newcomers.queue {
+    earlier = @newcomers.get(earlier_turn)
+    is_unsettled = is_stale or earlier.standing == :held
     if is_unsettled and empty.fits(earlier.job) and @may_take(earlier.job, id) { return true }
   }
 
@@ -415,8 +368,9 @@ fn Scheduler.delayed_travelers(self, now: Duration) -> List<Traveler> {
     line = @hosts[to].line
     for order in line.unanswered {
       :place(job) = order else continue
-      if @delayed.has(job.name) and not line.is_silent(now) {
-        found.push(Traveler { job, turn: @turns[job.name], to })
+      turn = @newcomers.turn_of(job.name)
+      if @newcomers.get(turn).keeps_turn_when_sent and not line.is_silent(now) {
+        found.push(Traveler { job, turn, to })
       }
     }
   }

@@ -1,5 +1,6 @@
 // What the scheduler knows of one rental of a machine.
 import ./events { Outbox }
+import ./jobs { SharedJob }
 import ./link { Link }
 import ./machine { Lease, Order, Status }
 import ./money { Price }
@@ -44,6 +45,11 @@ fn place_all(edit room: Room, orders: [Order]) -> Bool {
   }
 
   do_all_fit
+}
+
+// Counts on this job's room being taken.
+pub fn Host.take_room(edit self, job: SharedJob) {
+  if edit @forecast is some(room) { _ = room.place(job) }
 }
 
 // True if its forecast may already have been wrong at this time.

@@ -1,5 +1,7 @@
 // The rules that the scheduler follows. It puts each new job on the cheapest machine that has room,
 // without asking the autoscaler, and tells the autoscaler which jobs it found no room for.
+part turns
+
 import ./events { Outbox }
 import ./hosts { Host }
 import ./jobs { SharedJob }
@@ -10,9 +12,6 @@ import ./money { Price }
 import ./newcomers { Newcomers, Turn }
 import ./rooms { Room }
 
-// A job that has left the queue for this machine, and may yet be refused there.
-data Traveler { job: SharedJob, turn: Turn, to: MachineId }
-
 data Landing { placement: Placement, landed_at: Duration }
 
 // By this time after a job has landed, the autoscaler has seen it there or found the machine
@@ -22,9 +21,6 @@ const landing_news_lasts = poll_after + patience
 // Most orders are answered by then, even if a message is lost. Keeping room for every job on its
 // way would let a steady stream of them cancel every drain.
 const doubt_after = 5s
-
-// Until this time into the run, a job waits for the first answer of every cheaper machine.
-const first_answers_due = 60s
 
 // A machine is silent by then, so the job isn't sent straight back to it.
 pub type RetryTime = Duration where it >= patience, "must be at least 60s"
@@ -244,164 +240,4 @@ fn Scheduler.requeue(edit self, orders: [Order]) {
   for order in orders {
     if order is :place(job) { @submit(job) }
   }
-}
-
-fn Scheduler.update_ceiling(edit self, now: Duration) {
-  ceiling: Price? = if now < first_answers_due { @cheapest_unheard() } else { none }
-  if ceiling == @ceiling { return }
-  @ceiling = ceiling
-  for id in @rented {
-    edit host = @hosts[id]
-    host.retire(now)  // A job that didn't have to wait may have been here, and gone.
-    host.has_changed = true
-  }
-}
-
-// A machine that's rented again has answered before, or it couldn't have been released.
-fn Scheduler.cheapest_unheard(self) -> Price? {
-  for id in @rented {
-    host = @hosts[id]
-    if host.line.lease.term == 0 and host.line.status is none { return host.price }
-  }
-
-  none
-}
-
-// Thousands of jobs may be waiting, so one that has found no room is then tried only on the
-// machines that have changed.
-fn Scheduler.assign_in_turn(edit self, now: Duration) {
-  are_all_stuck = @newcomers.queue.all(turn => @newcomers.get(turn).standing == :no_room)
-  var changed = @rented_where(host => host.has_changed)
-  if changed.is_empty() and are_all_stuck { return }
-
-  everywhere = @rented.keys()
-  queue = @newcomers.take_queue(now)
-  var has_retired = false, travelers = @delayed_travelers(now)
-
-  // The hosts that held jobs have chosen, and their forecasts.
-  var borrowed = Map<MachineId, Room?>()
-  var is_any_stuck_behind = false  // Such a job has yet to be tried on the room that's borrowed.
-  for position, turn in queue {
-    newcomer = @newcomers.get(turn)
-    job = newcomer.job
-    var choice =
-      @choose(job, if newcomer.standing == :no_room { changed[..] } else { everywhere[..] })
-
-    // It may fit where a job has just ended, and a later job could take part of that room before
-    // the machine says so.
-    if choice is none and not has_retired and position + 1 < queue.size {
-      for id in if are_all_stuck { changed[..] } else { everywhere[..] } { @hosts[id].retire(now) }
-
-      has_retired = true
-      changed = @rented_where(host => host.has_changed)
-      choice = @choose(job, changed)
-    }
-
-    id = choice else {
-      has_had_no_room = newcomer.standing == :no_room
-      @newcomers.pass_over(
-        turn,
-        @ceiling is none and (now <= first_answers_due or not has_had_no_room),
-      )
-      is_any_stuck_behind = not borrowed.is_empty()
-      continue
-    }
-
-    since = newcomer.queued_since
-    is_held = borrowed.has(id) or @may_be_wanted(id, turn, since, travelers)
-    edit host = @hosts[id]
-    if is_held {
-      if not borrowed.has(id) { borrowed[id] = host.forecast }
-      if host.is_stale(since) and host.line.unanswered.is_empty() { host.line.push(:look) }
-      @newcomers.hold(turn)
-    } else {
-      host.line.push(:place(job))
-      if newcomer.keeps_turn_when_sent { travelers.push(Traveler { job, turn, to: id }) }
-      @newcomers.send(turn)
-    }
-
-    // A held job takes its room too, until the end of this tick. So the jobs behind it choose as if
-    // it had been sent, and all their machines are asked at once.
-    if edit host.forecast is some(room) { _ = room.place(job) }
-  }
-
-  for id in changed { @hosts[id].has_changed = false }
-  for id, forecast in borrowed {
-    edit host = @hosts[id]
-    host.forecast = forecast
-    host.has_changed = is_any_stuck_behind
-  }
-}
-
-// Whether an earlier job may have had a place on this host when the job with this turn joined the
-// queue. Any room may have come free there since it was checked, and any may have gone elsewhere.
-fn Scheduler.may_be_wanted(
-  self,
-  id: MachineId,
-  turn: Turn,
-  since: Duration,
-  travelers: [Traveler],
-) -> Bool {
-  host = @hosts[id]
-  empty = (host.forecast else panic("a job has chosen it")).emptied()
-  is_stale = host.is_stale(since)
-  for earlier_turn in @newcomers.queue {
-    earlier = @newcomers.get(earlier_turn)
-    is_unsettled = is_stale or earlier.standing == :held
-    if is_unsettled and empty.fits(earlier.job) and @may_take(earlier.job, id) { return true }
-  }
-
-  // One that's on its way to this very host goes first, and a refusal takes back both.
-  travelers.any(
-    other => other.turn < turn
-      and other.to != id
-      and @hosts[other.to].is_stale(since)
-      and empty.fits(other.job)
-      and @may_take(other.job, id)
-  )
-}
-
-// A job that has never been delayed holds up no other, and nor does one whose machine is silent.
-fn Scheduler.delayed_travelers(self, now: Duration) -> List<Traveler> {
-  var found = List<Traveler>()
-  for to in @rented {
-    line = @hosts[to].line
-    for order in line.unanswered {
-      :place(job) = order else continue
-      turn = @newcomers.turn_of(job.name)
-      if @newcomers.get(turn).keeps_turn_when_sent and not line.is_silent(now) {
-        found.push(Traveler { job, turn, to })
-      }
-    }
-  }
-
-  found
-}
-
-// Reserved room is the last resort, since taking it cancels a drain.
-fn Scheduler.choose(self, job: SharedJob, among: [MachineId]) -> MachineId? {
-  allowed = if @ceiling is none {
-    among
-  } else {
-    among[..among.partition_point(id => @may_take(job, id))]
-  }
-
-  @first_host(allowed, room => room.fits(job)) else @first_host(
-    allowed,
-    room => room.has_reservations() and room.without_reservations().fits(job),
-  )
-}
-
-// False if the job has to wait for a cheaper machine's first answer.
-fn Scheduler.may_take(self, job: SharedJob, id: MachineId) -> Bool {
-  ceiling = @ceiling else return true
-  job.has_ended(first_answers_due) or @hosts[id].price <= ceiling
-}
-
-fn Scheduler.first_host(self, among: [MachineId], suits: fn(Room) -> Bool) -> MachineId? {
-  for id in among {
-    if @hosts[id].forecast is some(room) and suits(room) { return id }
-  }
-
-  none
 }

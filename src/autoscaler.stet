@@ -10,9 +10,10 @@ import ./link { Link, patience, poll_after }
 import ./machine { Lease, MachineId, Reply, Term }
 import ./messages { Demand, Placement }
 import ./money { Price }
+import ./openings { Opening, Sieve }
 import ./planner { Site, plan }
 import ./provider { Ask }
-import ./renting { Pool, Prospect, Sieve }
+import ./renting { Pool, Prospect }
 import ./rooms { Room, Slot }
 import ./standby { crowded_out, with_room_kept }
 import ./tries { Instance, superseded }
@@ -191,14 +192,8 @@ fn Autoscaler.begin_round(edit self, now: Duration, edit out: Outbox) {
 // Leaves out the machines that a waiting job would fit on.
 fn Autoscaler.not_waited_for(edit self, sites: [Site]) -> List<Site> {
   demand = @demand else panic("no round begins before the scheduler has been heard")
-  prospects = sites.map(site => Prospect {
-    machine: site.id,
-    price: site.price,
-    room: site.room,
-    ready_at: 0s,
-  })
-
-  hopeful = @site_sieve.sift(demand.drains.waiting, prospects)
+  openings = sites.map(site => Opening { machine: site.id, room: site.room })
+  hopeful = @site_sieve.sift(demand.drains.waiting, openings)
   sites.filter(site => not hopeful.any(job => site.room.fits(job)))
 }
 

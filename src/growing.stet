@@ -50,17 +50,14 @@ fn Autoscaler.choose_rentals(edit self, now: Duration) {
   if @released_sieve.sift(@considered, released).is_empty() { return }
 
   running = @running_jobs()
-  var pool = Pool {
-    coming: @coming(news.placements.filter(each => not running.has(each.job.name)), now),
-    released,
-  }
-
+  var coming = @coming(news.placements.filter(each => not running.has(each.job.name)), now)
   abandoned = Set.of(news.abandoned)
-  pool.coming.retain(
-    each => not (@links.get(each.machine) is some(line) and abandoned.has(line.lease))
-  )
+  coming.retain(each => not (@links.get(each.machine) is some(line) and abandoned.has(line.lease)))
 
-  for job in @pool_sieve.sift(@considered, pool.coming + pool.released) {
+  hopeful = @pool_sieve.sift(@considered, coming + released)
+  prospects = released.map(opening => Prospect { opening, price: @prices[opening.machine] })
+  var pool = Pool { coming, released: prospects }
+  for job in hopeful {
     if running.has(job.name) { continue }
     :rents(id) = pool.choose(job) else continue
     last_term = @released.swap_remove(id) else panic("a pool rents each released machine once")
@@ -83,9 +80,9 @@ fn Autoscaler.running_jobs(self) -> Set<Text> {
 
 // The machines that jobs may count on. Those that answer are in the scheduler's order. The others
 // are in the order of asking, so that each job finds the room that it counted on the last time.
-fn Autoscaler.coming(self, unseen: [Placement], now: Duration) -> List<Prospect> {
+fn Autoscaler.coming(self, unseen: [Placement], now: Duration) -> List<Opening> {
   answering = @links.filter_map((id, _) => @if_answering(id, now))
-  var coming = answering.sorted_by(each => (each.price, each.machine))
+  var coming = answering.sorted_by(each => (@prices[each.machine], each.machine))
     + @asked.map(ask => @if_rented(ask.machine, now))
 
   positions = Map.of_pairs(List.filled_by(coming.size, at => (coming[at].machine, at)))
@@ -100,7 +97,7 @@ fn Autoscaler.coming(self, unseen: [Placement], now: Duration) -> List<Prospect>
 }
 
 // A drain would back out for a waiting job, so it's in the way only once it has sent its release.
-fn Autoscaler.if_answering(self, id: MachineId, now: Duration) -> Prospect? {
+fn Autoscaler.if_answering(self, id: MachineId, now: Duration) -> Opening? {
   line = @links[id]
   if line.is_silent(now) or @drains.any(each => each.source == id and each.stage is :releasing(_)) {
     return none
@@ -113,12 +110,12 @@ fn Autoscaler.if_answering(self, id: MachineId, now: Duration) -> Prospect? {
     if order is :stop(name) and room.find_running(name) is some(at) { room.remove(at) }
   }
 
-  Prospect { machine: id, price: @prices[id], room, ready_at: now }
+  Opening { machine: id, room, ready_at: now }
 }
 
 // Until the provider has answered, the whole start-up is taken to lie ahead.
-fn Autoscaler.if_rented(self, id: MachineId, now: Duration) -> Prospect {
+fn Autoscaler.if_rented(self, id: MachineId, now: Duration) -> Opening {
   offer = @offers[id]
   ready_at = @links.get(id)?.lease.ready_at else (now + offer.startup)
-  Prospect { machine: id, price: @prices[id], room: offer.empty, ready_at: max(ready_at, now) }
+  Opening { machine: id, room: offer.empty, ready_at: max(ready_at, now) }
 }

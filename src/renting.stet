@@ -2,30 +2,24 @@
 import ./jobs { SharedJob }
 import ./machine { MachineId }
 import ./money { Price }
-import ./rooms { Room, Slot, has_place_for, is_same_machine }
+import ./openings { Opening, can_run }
+import ./rooms { Slot, is_same_machine }
 
-// A machine as a waiting job sees it. Its room includes the jobs that already count on it.
-pub data Prospect { machine: MachineId, price: Price, room: Room, ready_at: Duration }
+// A released machine, as it would be if it were asked for now.
+pub data Prospect { opening: Opening, price: Price }
 
 pub type Choice = counts_on(MachineId) | rents(MachineId) | waits
 
 pub data Pool {
-  coming: List<Prospect>,    // Rented or asked for, in the order that jobs should try them.
-  released: List<Prospect>,  // As they'd be if they were asked for now.
-}
+  // Rented or asked for, in the order that jobs should try them. Their rooms include the jobs that
+  // already count on them.
+  coming: List<Opening>,
 
-spec fn can_run(prospect: Prospect, job: SharedJob) -> Bool {
-  has_place_for(prospect.room, job) and not (job.ends is some(end) and end <= prospect.ready_at)
-}
-
-pub fn Prospect.suits(self, job: SharedJob) -> Bool {
-  claim result == can_run(self, job)
-
-  @room.fits(job) and not job.has_ended(@ready_at)
+  released: List<Prospect>,
 }
 
 // The same machine, with this job's room taken.
-spec fn has_taken(before: Prospect, after: Prospect, job: SharedJob) -> Bool {
+spec fn has_taken(before: Opening, after: Opening, job: SharedJob) -> Bool {
   can_run(before, job)
     and after.machine == before.machine
     and after.ready_at == before.ready_at
@@ -36,9 +30,9 @@ spec fn has_taken(before: Prospect, after: Prospect, job: SharedJob) -> Bool {
 // None of the others that could run the job is cheaper, or as cheap and listed earlier.
 spec fn is_best(chosen: Prospect, others: [Prospect], job: SharedJob) -> Bool {
   every other in others {
-    not can_run(other, job)
+    not can_run(other.opening, job)
       or chosen.price < other.price
-      or (chosen.price == other.price and chosen.machine <= other.machine)
+      or (chosen.price == other.price and chosen.opening.machine <= other.opening.machine)
   }
 }
 
@@ -50,7 +44,7 @@ pub fn Pool.choose(edit self, job: SharedJob) -> Choice {
   // Nothing is rented for a job that has a machine to count on, and no job waits that could rent.
   claim (result is :counts_on(_)) == any each in coming { can_run(each, job) }
   claim if result == :waits {
-    self == old self and every each in released { not can_run(each, job) }
+    self == old self and every each in released { not can_run(each.opening, job) }
   }
 
   claim if result is :counts_on(id) {
@@ -65,11 +59,11 @@ pub fn Pool.choose(edit self, job: SharedJob) -> Choice {
   // It rents the cheapest that will do, which later jobs can count on but can't rent again.
   claim if result is :rents(id) {
     any at in 0..released.size {
-      released[at].machine == id
+      released[at].opening.machine == id
         and @released == released.without(at)
         and @coming.size == coming.size + 1
         and @coming[..coming.size] == coming
-        and has_taken(released[at], @coming[coming.size], job)
+        and has_taken(released[at].opening, @coming[coming.size], job)
         and is_best(released[at], released, job)
     }
   }
@@ -80,54 +74,20 @@ pub fn Pool.choose(edit self, job: SharedJob) -> Choice {
     return :counts_on(@coming[at].machine)
   }
 
-  var chosen = @released.remove(cheapest(@released, job) else return :waits)
+  var chosen = @released.remove(cheapest(@released, job) else return :waits).opening
   id = chosen.machine
   _ = chosen.room.add(slot)
   @coming.push(chosen)
   :rents(id)
 }
 
-// Thousands of jobs may wait all night for room that no machine has. This remembers them, so that
-// they're only tried again on the machines that have changed.
-pub type Sieve { tried: Map<MachineId, Prospect> = Map(), hopeless: Map<Text, SharedJob> = Map() }
-  claim every _, job in @hopeless {
-    every _, each in @tried { not can_run(each, job) }
-  }
-
-pub fn Sieve.new() -> Sieve { Sieve {} }
-
-// Leaves out the jobs that none of these machines could run, and keeps the order of the rest.
-pub fn Sieve.sift(edit self, jobs: [SharedJob], prospects: [Prospect]) -> List<SharedJob> {
-  claim result == jobs.filter(job => any each in prospects { can_run(each, job) })
-
-  changed = prospects.filter(
-    each => not (@tried.get(each.machine) is some(before)
-      and before.room == each.room
-      and before.ready_at <= each.ready_at)
-  )
-
-  var kept = List<SharedJob>(), hopeless = Map<Text, SharedJob>()
-  for at, job in jobs {
-    invariant kept == jobs[..at].filter(job => any each in prospects { can_run(each, job) })
-    invariant every _, left_out in hopeless {
-      every each in prospects { not can_run(each, left_out) }
-    }
-
-    untried = if @hopeless.get(job.name) == job { changed[..] } else { prospects }
-    if untried.any(each => each.suits(job)) { kept.push(job) } else { hopeless[job.name] = job }
-  }
-
-  self = Sieve { tried: Map.of(prospects, each => (each.machine, each)), hopeless }
-  kept
-}
-
 spec fn is_cheapest(found: Int?, prospects: [Prospect], job: SharedJob) -> Bool {
   if found is some(at) {
     0 <= at < prospects.size
-      and can_run(prospects[at], job)
+      and can_run(prospects[at].opening, job)
       and is_best(prospects[at], prospects, job)
   } else {
-    every each in prospects { not can_run(each, job) }
+    every each in prospects { not can_run(each.opening, job) }
   }
 }
 
@@ -137,7 +97,7 @@ fn cheapest(prospects: [Prospect], job: SharedJob) -> Int? {
 
   var best: Int? = none
   for at, each in prospects {
-    if not each.suits(job) { continue }
+    if not each.opening.suits(job) { continue }
     if best is some(rival) and not each.is_cheaper_than(prospects[rival]) { continue }
     best = at
   }
@@ -147,5 +107,5 @@ fn cheapest(prospects: [Prospect], job: SharedJob) -> Int? {
 
 // On a tie, the one that's listed first wins.
 fn Prospect.is_cheaper_than(self, other: Prospect) -> Bool {
-  @price < other.price or (@price == other.price and @machine < other.machine)
+  @price < other.price or (@price == other.price and @opening.machine < other.opening.machine)
 }

@@ -1,5 +1,11 @@
 import random
+import ./openings { Sieve }
+import ./rooms { Room }
 import ./samples { job, random_job, random_rooms, room }
+
+fn opening(machine: MachineId, take space: Room, ready_at: Duration = 1m) -> Opening {
+  Opening { machine, room: space, ready_at }
+}
 
 fn prospect(
   machine: MachineId,
@@ -7,7 +13,7 @@ fn prospect(
   take space: Room,
   ready_at: Duration = 1m,
 ) -> Prospect {
-  Prospect { machine, price, room: space, ready_at }
+  Prospect { opening: opening(machine, space, ready_at), price }
 }
 
 fn choices(take pool: Pool, jobs: [SharedJob]) -> List<Choice> {
@@ -26,8 +32,8 @@ test "a job rents the cheapest machine that it fits, and the first listed on a t
     == [:rents(1), :rents(2), :rents(0), :counts_on(0), :waits, :waits]
 }
 
-test "a job counts on a dearer machine that's coming, if there's room beside the jobs ahead" {
-  pool = Pool { coming: [prospect(0, 9, room(5))], released: [prospect(1, 1, room(4))] }
+test "a job counts on a machine that's coming, if there's room beside the jobs ahead" {
+  pool = Pool { coming: [opening(0, room(5))], released: [prospect(1, 1, room(4))] }
   expect choices(pool, [job("a", 3), job("huge", 99), job("b", 3), job("c", 2)])
     == [:counts_on(0), :waits, :rents(1), :counts_on(0)]
   expect choices(pool, [job("a", 1, apart_from: ["b"]), job("b", 1), job("c", 1, needs: ["gpu"])])
@@ -36,7 +42,7 @@ test "a job counts on a dearer machine that's coming, if there's room beside the
 
 test "a job neither rents nor counts on a machine that wouldn't be ready before it ends" {
   pool = Pool {
-    coming: [prospect(0, 1, room(4), 30m)],
+    coming: [opening(0, room(4), 30m)],
     released: [prospect(1, 1, room(4), 20m), prospect(2, 5, room(4), 10m)],
   }
 
@@ -52,13 +58,13 @@ test "a job is left out just when it would have had to wait, whatever was sifted
   jobs = List.filled_by(8, at => random_job(edit rng, "j{at}"))
   var sieve = Sieve()
   for _ in 0..10 {
-    prospects = List.filled_by(
+    openings = List.filled_by(
       rng.below(4),
-      id => prospect(id, 1, spaces[rng.below(spaces.size)], 30s * rng.below(3)),
+      id => opening(id, spaces[rng.below(spaces.size)], 30s * rng.below(3)),
     )
     waiting = jobs.filter(_ => rng.chance(0.8))
-    pool = Pool { coming: prospects, released: [] }
-    expect sieve.sift(waiting, prospects)
+    pool = Pool { coming: openings, released: [] }
+    expect sieve.sift(waiting, openings)
       == waiting.filter(each => choices(pool, [each]) != [:waits])
   }
 }

@@ -16,7 +16,7 @@ import ./provider { Ask }
 import ./renting { Pool, Prospect }
 import ./rooms { Room, Slot }
 import ./standby { crowded_out, with_room_kept }
-import ./tries { Instance, superseded }
+import ./tries { stops_for_earlier_tries }
 
 // The machines that a plan was offered, and the jobs that it had to keep room for.
 data Problem { sites: List<Site> = [], on_standby: List<SharedJob> = [] }
@@ -53,7 +53,11 @@ pub fn Autoscaler.tick(edit self, now: Duration, edit out: Outbox) {
   for at in 0..@drains.size { @review(at, now, edit out) }
 
   @drains.retain(each => each.stage != :canceled)
-  if now >= @next_round_at and @is_between_rounds(now) { @begin_round(now, edit out) }
+  if now >= @next_round_at and @is_between_rounds(now) {
+    // A plan can't be made while a job is on two machines.
+    stops = stops_for_earlier_tries(@links, @drains, @demand?.retries.restarted else [])
+    if stops.is_empty() { @begin_round(now, edit out) } else { @give(stops, now, edit out) }
+  }
 
   for each in @drains {
     if each.stage is :releasing(confirmation) { out.messages.push(:release(confirmation)) }
@@ -167,10 +171,6 @@ fn Autoscaler.is_between_rounds(self, now: Duration) -> Bool {
 }
 
 fn Autoscaler.begin_round(edit self, now: Duration, edit out: Outbox) {
-  // A plan can't be made while a job is on two machines.
-  stops = @stops_for_earlier_tries()
-  if not stops.is_empty() { return @give(stops, now, edit out) }
-
   @next_round_at = now + poll_after
   sites = List.filled_by(@prices.size, id => id).filter_map(id => @site(id, now))
   on_standby = copy (@demand?.retries.on_standby else [])
@@ -195,42 +195,6 @@ fn Autoscaler.not_waited_for(edit self, sites: [Site]) -> List<Site> {
   openings = sites.map(site => Opening { machine: site.id, room: site.room })
   hopeful = @site_sieve.sift(demand.drains.waiting, openings)
   sites.filter(site => not hopeful.any(job => site.room.fits(job)))
-}
-
-// The scheduler can't stop these itself, since a drain may have moved them.
-fn Autoscaler.stops_for_earlier_tries(self) -> List<Command> {
-  restarted =
-    @instances(job => job.retries > 0).map(each => each.job) + (@demand?.retries.restarted else [])
-  if restarted.is_empty() { return [] }
-
-  superseded(@instances(_ => true), restarted)
-    .filter(each => not @may_yet_stop(each))
-    .map(each => Command { to: each.machine, order: :stop(each.job.name) })
-}
-
-// Where these jobs were running when it last heard, even on machines that are now silent.
-fn Autoscaler.instances(self, is_wanted: fn(SharedJob) -> Bool) -> List<Instance> {
-  var found = List<Instance>()
-  for id, line in @links {
-    status = line.status else continue
-    for slot in status.room.slots {
-      if not slot.is_reserved and is_wanted(slot.job) {
-        found.push(Instance { job: slot.job, machine: id })
-      }
-    }
-  }
-
-  found
-}
-
-// A stop only names its job, so a second one could end a later try that has come in between.
-fn Autoscaler.may_yet_stop(self, instance: Instance) -> Bool {
-  @links[instance.machine].unanswered.has(:stop(instance.job.name))
-    or @drains.any(
-      each => each.source == instance.machine
-        and each.stage is :unsure(at)
-        and each.moves[at].job == instance.job
-    )
 }
 
 // Returns none if the machine is silent, is just rented, or still has a drain.

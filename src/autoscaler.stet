@@ -1,20 +1,16 @@
 // The rules that the autoscaler follows. It knows the prices, and learns all else from messages.
 // It works in rounds: it makes a plan, runs that plan's drains side by side, and plans again when
-// none of them is still underway.
-part growing
-
+// none of them is still underway. Renting machines again is left to its Grower.
 import ./drain { Command, Drain, Setback }
 import ./events { Outbox }
+import ./growing { Fleet, Grower, Offer }
 import ./jobs { SharedJob }
-import ./link { Link, patience, poll_after }
+import ./link { Link, poll_after }
 import ./machine { Lease, MachineId, Reply, Term }
-import ./messages { Demand, Placement }
+import ./messages { Demand }
 import ./money { Price }
 import ./openings { Opening, Sieve }
 import ./planner { Site, plan }
-import ./provider { Ask }
-import ./renting { Pool, Prospect }
-import ./rooms { Room, Slot }
 import ./standby { crowded_out, with_room_kept }
 import ./tries { stops_for_earlier_tries }
 
@@ -24,19 +20,13 @@ data Problem { sites: List<Site> = [], on_standby: List<SharedJob> = [] }
 pub type Autoscaler {
   prices: List<Price>,
   links: Map<MachineId, Link>,  // Only for the machines that it's still renting.
+  demand: Demand? = none,       // The latest that it has heard from the scheduler.
+  grower: Grower,
+
   pub readonly drains: List<Drain> = [],
-  demand: Demand? = none,  // The latest that it has heard from the scheduler.
   next_round_at: Duration = 0s,
   exhausted: Problem = Problem {},  // The last in which it found nothing to empty.
-  site_sieve: Sieve = Sieve(),
-
-  offers: Map<MachineId, Offer>,
-  released: Map<MachineId, Term> = Map(),  // The offers that it can take up, and their last terms.
-  asked: List<Ask> = [],  // Each is kept until its machine answers, or is given up on.
-  next_rentals_at: Duration = 0s,
-  considered: List<SharedJob> = [],  // The last jobs that it chose rentals for.
-  released_sieve: Sieve = Sieve(),
-  pool_sieve: Sieve = Sieve(),
+  site_sieve: Sieve = Sieve(),  // Finds the waiting jobs that could keep a machine out of a plan.
 }
 
 pub fn Autoscaler.new(
@@ -45,7 +35,7 @@ pub fn Autoscaler.new(
 ) -> Autoscaler {
   links =
     Map.of_pairs(List.filled_by(prices.size, id => (id, Link(:autoscaler, Lease { machine: id }))))
-  Autoscaler { prices, links, offers }
+  Autoscaler { prices, links, grower: Grower(offers) }
 }
 
 // Called once a second.
@@ -63,7 +53,7 @@ pub fn Autoscaler.tick(edit self, now: Duration, edit out: Outbox) {
     if each.stage is :releasing(confirmation) { out.messages.push(:release(confirmation)) }
   }
 
-  @grow(now, edit out)
+  @grower.tick(Fleet { prices: @prices, links: @links, drains: @drains }, @demand, now, edit out)
   for at in 0..@links.size { @transmit(@links.key_at(at), now, edit out) }
 }
 
@@ -71,7 +61,7 @@ pub fn Autoscaler.hear(edit self, reply: Reply, now: Duration, edit out: Outbox)
   from = reply.status.machine
   edit line = @links.get(from) else return
   order = line.receive(reply, now) else return
-  if reply.serial == 1 { @asked.retain(ask => ask.machine != from) }
+  if reply.serial == 1 { @grower.hear_first_answer(from) }
 
   for at in 0..@drains.size {
     was_underway = @drains[at].is_underway()
@@ -100,6 +90,18 @@ pub fn Autoscaler.hear_demand(edit self, take demand: Demand) {
   if not (@demand is some(known) and known.as_of >= demand.as_of) { @demand = demand }
 }
 
+// The provider has accepted a request.
+pub fn Autoscaler.hear_lease(edit self, lease: Lease) {
+  // Only the first answer to a request that's still open counts.
+  claim self == old self
+    or (not (old @links).has(lease.machine)
+      and any ask in old @grower.asked { ask.machine == lease.machine and ask.term == lease.term })
+
+  if not @links.has(lease.machine) and @grower.has_asked_for(lease) {
+    @links[lease.machine] = Link(:autoscaler, lease)
+  }
+}
+
 // The provider has said that this rental is over.
 pub fn Autoscaler.forget(edit self, id: MachineId, term: Term) {
   claim if not ((old @links).get(id) is some(line) and line.lease.term == term) { self == old self }
@@ -107,10 +109,7 @@ pub fn Autoscaler.forget(edit self, id: MachineId, term: Term) {
   if @links.get(id)?.lease.term != term { return }
   @links.swap_remove(id)
   @drains.retain(each => each.source != id)
-  if @offers.has(id) {
-    @released[id] = term
-    @next_rentals_at = 0s
-  }
+  @grower.hear_release(id, term)
 }
 
 // Backs a drain out if something other than its own answers calls for that, or else lets it go on.

@@ -1,6 +1,6 @@
 import ./machine { Machine, Request }
-import ./messages { DrainNews, RentalNews, RetryNews }
-import ./rooms { Room }
+import ./messages { DrainNews, Placement, RentalNews, RetryNews }
+import ./rooms { Room, Slot }
 import ./samples { contents, job, room }
 
 // The drains that it begins once it has heard from every machine, and these demands in this order.

@@ -1,61 +1,89 @@
 // The rules that the autoscaler follows to rent machines again for waiting jobs.
-part of autoscaler
+import ./drain { Drain }
+import ./events { Outbox }
+import ./jobs { SharedJob }
+import ./link { Link, patience, poll_after }
+import ./machine { Lease, MachineId, Term }
+import ./messages { Demand, Placement, RentalNews }
+import ./money { Price }
+import ./openings { Opening, Sieve }
+import ./provider { Ask }
+import ./renting { Pool, Prospect }
+import ./rooms { Room, Slot }
 
 // A machine that can be rented again.
 pub data Offer { empty: Room, startup: Duration }
 
-// The provider has accepted a request.
-pub fn Autoscaler.hear_lease(edit self, lease: Lease) {
-  // Only the first answer to a request that's still open counts.
-  claim self == old self
-    or (not (old @links).has(lease.machine)
-      and any ask in old @asked { ask.machine == lease.machine and ask.term == lease.term })
+// What the rest of the autoscaler knows of the machines. Renting only reads it.
+pub data Fleet { prices: [Price], links: read Map<MachineId, Link>, drains: [Drain] }
 
-  if @links.has(lease.machine) { return }
-  if @asked.any(ask => ask.machine == lease.machine and ask.term == lease.term) {
-    @links[lease.machine] = Link(:autoscaler, lease)
-  }
+pub type Grower {
+  offers: Map<MachineId, Offer>,
+  released: Map<MachineId, Term> = Map(),  // The offers that it can take up, and their last terms.
+  pub readonly asked: List<Ask> = [],  // Each is kept until its machine answers, or is given up on.
+  next_choice_at: Duration = 0s,
+  considered: List<SharedJob> = [],  // The last jobs that it chose rentals for.
+
+  // The first finds whether any job could rent, and usually none can. Only otherwise is the second
+  // used, to find the jobs that could rent or count on a machine.
+  released_sieve: Sieve = Sieve(),
+  pool_sieve: Sieve = Sieve(),
 }
 
-fn Autoscaler.grow(edit self, now: Duration, edit out: Outbox) {
+pub fn Grower.new(take offers: Map<MachineId, Offer>) -> Grower { Grower { offers } }
+
+// The provider has said that this rental is over.
+pub fn Grower.hear_release(edit self, id: MachineId, term: Term) {
+  if not @offers.has(id) { return }
+  @released[id] = term
+  @next_choice_at = 0s
+}
+
+pub fn Grower.hear_first_answer(edit self, id: MachineId) {
+  @asked.retain(ask => ask.machine != id)
+}
+
+pub fn Grower.has_asked_for(self, lease: Lease) -> Bool {
+  @asked.any(ask => ask.machine == lease.machine and ask.term == lease.term)
+}
+
+// Called once a second.
+pub fn Grower.tick(edit self, fleet: Fleet, demand: Demand?, now: Duration, edit out: Outbox) {
   if @offers.is_empty() { return }
 
   asked_count = @asked.size
-  @asked = @asked.filter(ask => not @is_overdue(ask.machine, now))
-  if @asked.size < asked_count { @next_rentals_at = now }
+  @asked.retain(ask => not fleet.is_overdue(ask.machine, now))
+  if @asked.size < asked_count { @next_choice_at = now }
 
-  @choose_rentals(now)
+  if demand is some(latest) { @choose_rentals(fleet, latest.rentals, now) }
   for ask in @asked {
-    if not @links.has(ask.machine) { out.messages.push(:rent(ask)) }
+    if not fleet.links.has(ask.machine) { out.messages.push(:rent(ask)) }
   }
 
-  leases = @links.filter_map((_, line) => if line.lease.term > 0 { line.lease } else { none })
+  leases = fleet.links.filter_map((_, line) => if line.lease.term > 0 { line.lease } else { none })
   if not leases.is_empty() { out.messages.push(:leases(leases)) }
 }
 
-fn Autoscaler.is_overdue(self, id: MachineId, now: Duration) -> Bool {
-  @links.get(id) is some(line) and now - line.lease.ready_at >= patience
-}
-
 // This is slow in a large cluster, so it isn't done every second for the same jobs.
-fn Autoscaler.choose_rentals(edit self, now: Duration) {
-  news = (@demand else return).rentals
+fn Grower.choose_rentals(edit self, fleet: Fleet, news: RentalNews, now: Duration) {
   if @released.is_empty() or news.unassigned.is_empty() { return }
-  if now < @next_rentals_at and news.unassigned == @considered { return }
-  @next_rentals_at = now + poll_after
+  if now < @next_choice_at and news.unassigned == @considered { return }
+  @next_choice_at = now + poll_after
   @considered = news.unassigned
 
   // Which jobs count on which machines only matters if one of them could rent.
-  released = @released.map((id, _) => @if_rented(id, now))
+  released = @released.map((id, _) => @if_rented(fleet, id, now))
   if @released_sieve.sift(@considered, released).is_empty() { return }
 
-  running = @running_jobs()
-  var coming = @coming(news.placements.filter(each => not running.has(each.job.name)), now)
+  running = fleet.running_jobs()
+  var coming = @coming(fleet, news.placements.filter(each => not running.has(each.job.name)), now)
   abandoned = Set.of(news.abandoned)
-  coming.retain(each => not (@links.get(each.machine) is some(line) and abandoned.has(line.lease)))
+  coming.retain(
+    each => not (fleet.links.get(each.machine) is some(line) and abandoned.has(line.lease))
+  )
 
   hopeful = @pool_sieve.sift(@considered, coming + released)
-  prospects = released.map(opening => Prospect { opening, price: @prices[opening.machine] })
+  prospects = released.map(opening => Prospect { opening, price: fleet.prices[opening.machine] })
   var pool = Pool { coming, released: prospects }
   for job in hopeful {
     if running.has(job.name) { continue }
@@ -65,30 +93,17 @@ fn Autoscaler.choose_rentals(edit self, now: Duration) {
   }
 }
 
-// Their names, even if their machines have since fallen silent.
-fn Autoscaler.running_jobs(self) -> Set<Text> {
-  var names = Set<Text>()
-  for _, line in @links {
-    status = line.status else continue
-    for slot in status.room.slots {
-      if not slot.is_reserved { names.add(slot.job.name) }
-    }
-  }
-
-  names
-}
-
 // The machines that jobs may count on. Those that answer are in the scheduler's order. The others
 // are in the order of asking, so that each job finds the room that it counted on the last time.
-fn Autoscaler.coming(self, unseen: [Placement], now: Duration) -> List<Opening> {
-  answering = @links.filter_map((id, _) => @if_answering(id, now))
-  var coming = answering.sorted_by(each => (@prices[each.machine], each.machine))
-    + @asked.map(ask => @if_rented(ask.machine, now))
+fn Grower.coming(self, fleet: Fleet, unseen: [Placement], now: Duration) -> List<Opening> {
+  answering = fleet.links.filter_map((id, _) => fleet.if_answering(id, now))
+  var coming = answering.sorted_by(each => (fleet.prices[each.machine], each.machine))
+    + @asked.map(ask => @if_rented(fleet, ask.machine, now))
 
   positions = Map.of_pairs(List.filled_by(coming.size, at => (coming[at].machine, at)))
   for placement in unseen {
     id = placement.lease.machine
-    if placement.job.has_ended(now) or @links.get(id)?.lease != placement.lease { continue }
+    if placement.job.has_ended(now) or fleet.links.get(id)?.lease != placement.lease { continue }
     at = positions.get(id) else continue
     _ = coming[at].room.add(Slot { job: placement.job, is_reserved: false })
   }
@@ -96,8 +111,15 @@ fn Autoscaler.coming(self, unseen: [Placement], now: Duration) -> List<Opening> 
   coming
 }
 
+// Until the provider has answered, the whole start-up is taken to lie ahead.
+fn Grower.if_rented(self, fleet: Fleet, id: MachineId, now: Duration) -> Opening {
+  offer = @offers[id]
+  ready_at = fleet.links.get(id)?.lease.ready_at else (now + offer.startup)
+  Opening { machine: id, room: offer.empty, ready_at: max(ready_at, now) }
+}
+
 // A drain would back out for a waiting job, so it's in the way only once it has sent its release.
-fn Autoscaler.if_answering(self, id: MachineId, now: Duration) -> Opening? {
+fn Fleet.if_answering(self, id: MachineId, now: Duration) -> Opening? {
   line = @links[id]
   if line.is_silent(now) or @drains.any(each => each.source == id and each.stage is :releasing(_)) {
     return none
@@ -113,9 +135,19 @@ fn Autoscaler.if_answering(self, id: MachineId, now: Duration) -> Opening? {
   Opening { machine: id, room, ready_at: now }
 }
 
-// Until the provider has answered, the whole start-up is taken to lie ahead.
-fn Autoscaler.if_rented(self, id: MachineId, now: Duration) -> Opening {
-  offer = @offers[id]
-  ready_at = @links.get(id)?.lease.ready_at else (now + offer.startup)
-  Opening { machine: id, room: offer.empty, ready_at: max(ready_at, now) }
+fn Fleet.is_overdue(self, id: MachineId, now: Duration) -> Bool {
+  @links.get(id) is some(line) and now - line.lease.ready_at >= patience
+}
+
+// Their names, even if their machines have since fallen silent.
+fn Fleet.running_jobs(self) -> Set<Text> {
+  var names = Set<Text>()
+  for _, line in @links {
+    status = line.status else continue
+    for slot in status.room.slots {
+      if not slot.is_reserved { names.add(slot.job.name) }
+    }
+  }
+
+  names
 }

@@ -1,6 +1,7 @@
 // Runs the nodes against each other on a simulated network and clock.
-import ./autoscaler { Autoscaler, Offer }
+import ./autoscaler { Autoscaler }
 import ./events { Event, Outbox }
+import ./growing { Offer }
 import ./machine { Confirmation, Machine, MachineId, Request }
 import ./messages { Message }
 import ./network { Faults, Network }

@@ -1,4 +1,11 @@
 import ./machine { Request }
+import ./samples { calm }
+
+// The message that `receive` would take out.
+pub fn peek(network: Network, deadline: Duration) -> Message? {
+  next = try network.in_flight.peek()
+  if next.at <= deadline { next.message } else { none }
+}
 
 // Sends one numbered request each second to machine 0, and returns the numbers as they arrive.
 fn arrivals(faults: Faults, count: Int, outages: [Outage] = []) -> List<Int> {
@@ -15,23 +22,21 @@ fn arrivals(faults: Faults, count: Int, outages: [Outage] = []) -> List<Int> {
   serials
 }
 
-const perfect = Faults { seed: 1, loss: 0, duplicates: 0, max_delay: 1ms }
-
 test "each fault can be turned off or all the way up" {
-  expect arrivals(perfect, 3) == [0, 1, 2]
-  expect arrivals(Faults { ..perfect, loss: 100 }, 3) == []
-  expect arrivals(Faults { ..perfect, duplicates: 100 }, 3) == [0, 0, 1, 1, 2, 2]
+  expect arrivals(calm, 3) == [0, 1, 2]
+  expect arrivals(Faults { ..calm, loss: 100 }, 3) == []
+  expect arrivals(Faults { ..calm, duplicates: 100 }, 3) == [0, 0, 1, 1, 2, 2]
 }
 
 test "delays reorder messages, in a way that the seed decides" {
-  slow = Faults { ..perfect, max_delay: 10s }
-  expect not arrivals(slow, 20).is_sorted() and arrivals(slow, 20).sorted() == arrivals(perfect, 20)
+  slow = Faults { ..calm, max_delay: 10s }
+  expect not arrivals(slow, 20).is_sorted() and arrivals(slow, 20).sorted() == arrivals(calm, 20)
   expect arrivals(slow, 20) == arrivals(slow, 20)
   expect arrivals(slow, 20) != arrivals(Faults { ..slow, seed: 2 }, 20)
 }
 
 test "an outage cuts off only its own machine, and only while it lasts" {
-  expect arrivals(perfect, 5, [Outage { machine: 0, from: 1s, until: 3s }]) == [0, 3, 4]
-  expect arrivals(perfect, 5, [Outage { machine: 0, from: 2s, until: none }]) == [0, 1]
-  expect arrivals(perfect, 2, [Outage { machine: 1, from: 0s, until: none }]) == [0, 1]
+  expect arrivals(calm, 5, [Outage { machine: 0, from: 1s, until: 3s }]) == [0, 3, 4]
+  expect arrivals(calm, 5, [Outage { machine: 0, from: 2s, until: none }]) == [0, 1]
+  expect arrivals(calm, 2, [Outage { machine: 1, from: 0s, until: none }]) == [0, 1]
 }

@@ -1,8 +1,8 @@
 import random
 import ./jobs { Amount }
-import ./network { Faults, Outage }
+import ./network { Outage }
 import ./rooms { Room, Slot }
-import ./samples { job, job_positions, room }
+import ./samples { anchored, calm, job, job_positions, room }
 import ./scenario { Arrival, ListedMachine, Scenario }
 
 fn after_run(
@@ -12,10 +12,9 @@ fn after_run(
   take outages: List<Outage> = [],
 ) -> Simulation {
   listed = machines.map(((price, space)) => ListedMachine { name: "m", price, room: space })
-  faults = Faults { seed: 1, loss: 0, duplicates: 0, max_delay: 1ms }
   positions = job_positions(listed.map(machine => machine.room), arrivals)
   setting = Scenario { machines: listed, arrivals, outages, job_positions: positions }
-  var world = Simulation(setting, faults)
+  var world = Simulation(setting, calm)
   world.run(length)
   world
 }
@@ -46,10 +45,8 @@ test "a job isn't blamed when something else keeps its machine" {
   expect keepers(world)[0] == :cut_off and refusal(world, 0, job("b", 1)) == :cut_off
 }
 
-fn anchored() -> Room { room(8, [job("anchor", 1, is_pinned: true)]) }
-
 test "a machine is said to be kept for a job only while that job is waiting" {
-  machines: List<(Price, Room)> = [(2, room(4, [job("a", 1)])), (1, anchored())]
+  machines: List<(Price, Room)> = [(2, room(4, [job("a", 1)])), (1, anchored(8))]
   arrivals: List<Arrival> = [Arrival { at: 0s, job: job("new", 1) }]
   expect keepers(after_run(machines, 500ms, arrivals))[0] == :wanted_for(job("new", 1))
 
@@ -60,14 +57,14 @@ test "a machine is said to be kept for a job only while that job is waiting" {
 
 test "a job that only has a reservation isn't said to be running, or to keep a new job out" {
   rival = job("rival", 1, apart_from: ["a"])
-  world = after_run([(3, room(4, [job("a", 1)])), (2, room(4, [rival])), (1, anchored())], 1003ms)
+  world = after_run([(3, room(4, [job("a", 1)])), (2, room(4, [rival])), (1, anchored(8))], 1003ms)
   expect world.machines[2].status.room.find_reserved("a") is not none
   expect refusal(world, 2, rival) == :reserved and can_take_new(world, 2, rival)
 }
 
 test "a job isn't blamed for a reservation of its own that has yet to be given back" {
   a = job("a", 1)
-  machines: List<(Price, Room)> = [(2, room(4, [a])), (1, anchored())]
+  machines: List<(Price, Room)> = [(2, room(4, [a])), (1, anchored(8))]
   outages: List<Outage> = [Outage { machine: 1, from: 1004ms, until: 70500ms }]
   world = after_run(machines, 70s, outages: outages)
   expect keepers(world)[0] == :blocked(Obstacle { job: a, cause: :fits_nowhere })
@@ -77,7 +74,7 @@ test "a job isn't blamed for a reservation of its own that has yet to be given b
 
 test "a drain that has backed out and cleaned up isn't called unfinished" {
   picky = job("picky", 1, needs: ["ssd"])
-  machines: List<(Price, Room)> = [(2, room(4, [job("a", 1)], ["ssd"])), (1, anchored())]
+  machines: List<(Price, Room)> = [(2, room(4, [job("a", 1)], ["ssd"])), (1, anchored(8))]
   world = after_run(machines, 1500ms, [Arrival { at: 1s, job: picky }])
   expect world.autoscaler.drains.map(each => each.stage) == [:canceled]
   expect keepers(world)[0] == :blocked(Obstacle { job: picky, cause: :fits_nowhere })

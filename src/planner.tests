@@ -1,6 +1,6 @@
 import random
 import ./model { can_all_move, may_run_together }
-import ./samples { job, random_rooms, room }
+import ./samples { anchored, job, random_rooms, room }
 
 // Plans for these prices and rooms, and writes each drain as "source: job>destination ...".
 fn planned(machines: [(Price, Room)]) -> List<Text> {
@@ -10,13 +10,12 @@ fn planned(machines: [(Price, Room)]) -> List<Text> {
     .map(each => "{each.source}:" + each.moves.map(move => " {move.job.name}>{move.to}").join(""))
 }
 
-fn anchored(cpu: Int, take labels: List<Text> = []) -> Room {
-  room(cpu, [job("anchor{cpu}", 0, is_pinned: true)], labels)
-}
-
 test "of two machines that need the same spare room, only the dearer is emptied" {
-  expect planned([(1, room(4, [job("a", 4)])), (2, room(4, [job("b", 4)])), (1, anchored(5))])
-    == ["1: b>2"]
+  expect planned([
+    (1, room(4, [job("a", 4)])),
+    (2, room(4, [job("b", 4)])),
+    (1, anchored(5, anchor_cpu: 0)),
+  ]) == ["1: b>2"]
 }
 
 test "two cheaper machines are emptied if that saves more than one dear one" {
@@ -24,7 +23,7 @@ test "two cheaper machines are emptied if that saves more than one dear one" {
     (10, room(8, [job("big", 8)])),
     (6, room(4, [job("a", 4)])),
     (6, room(4, [job("b", 4)])),
-    (1, anchored(8)),
+    (1, anchored(8, anchor_cpu: 0)),
   ]) == ["1: a>3", "2: b>3"]
 }
 
@@ -32,8 +31,8 @@ test "an earlier move makes way, so that two machines can be emptied together" {
   expect planned([
     (5, room(4, [job("any", 4)])),
     (4, room(4, [job("picky", 4, needs: ["ssd"])], ["ssd"])),
-    (1, anchored(4, ["ssd"])),
-    (2, anchored(5)),
+    (1, anchored(4, "other", ["ssd"], anchor_cpu: 0)),
+    (2, anchored(5, anchor_cpu: 0)),
   ]) == ["0: any>3", "1: picky>2"]
 }
 

@@ -28,6 +28,16 @@ pub fn room(cpu: Amount, take running: List<SharedJob> = [], take labels: List<T
   made
 }
 
+// A room that can't be emptied, since it runs a pinned job of this name.
+pub fn anchored(
+  cpu: Amount,
+  name: Str = "anchor",
+  take labels: List<Text> = [],
+  anchor_cpu: Amount = 1,
+) -> Room {
+  room(cpu, [job(name, anchor_cpu, is_pinned: true)], labels)
+}
+
 // The names of a room's jobs, with a ? after each that's only reserved.
 pub fn contents(shown: Room) -> Text {
   shown.slots
@@ -79,6 +89,10 @@ pub fn random_rooms(edit rng: random.Rng, count: Size) -> List<Room> {
 
   made
 }
+
+pub const calm = Faults { seed: 1, loss: 0, duplicates: 0, max_delay: 1ms }
+
+pub fn stormy(seed: Int) -> Faults { Faults { seed, loss: 25, duplicates: 25, max_delay: 3s } }
 
 // From a perfect network to one that loses everything, or is slower than the autoscaler's patience.
 pub fn random_faults(edit rng: random.Rng) -> Faults {

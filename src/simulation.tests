@@ -4,20 +4,16 @@ import ./audit { expect_true_report }
 import ./jobs { Job, SharedJob }
 import ./model { can_all_move, may_run_together, rentals_for }
 import ./money { Dollars }
-import ./network { Outage }
+import ./network { Outage, peek }
 import ./outcome
 import ./report
 import ./rooms { Room, Slot }
 import ./samples {
-  contents, job, job_names, job_positions, random_faults, random_job, random_rooms, random_time,
-  room,
+  anchored, calm, contents, job, job_names, job_positions, random_faults, random_job, random_rooms,
+  random_time, room, stormy,
 }
 import ./scenario { Arrival, ListedMachine }
 import ./witness { Witness, is_over }
-
-const calm = Faults { seed: 1, loss: 0, duplicates: 0, max_delay: 1ms }
-
-fn stormy(seed: Int) -> Faults { Faults { seed, loss: 25, duplicates: 25, max_delay: 3s } }
 
 // The first machine costs the most.
 fn cluster(
@@ -33,6 +29,11 @@ fn cluster(
 
   Scenario { machines, job_positions: job_positions(rooms, arrivals), arrivals, outages }
 }
+
+// The message that the next step would deliver, or none if that step is a tick.
+fn Simulation.next_message(self) -> Message? { peek(@network, @next_tick_at) }
+
+fn Simulation.lose_next_message(edit self) { _ = @network.receive(@next_tick_at) }
 
 fn Simulation.rented(self) -> List<Machine> {
   @machines.filter(host => not @provider.released_at.has(host.status.machine))
@@ -157,7 +158,7 @@ test "machines are emptied together, but never onto the same spare room" {
     room(4, [job("a", 3)]),
     room(4, [job("b", 3)]),
     room(4, [job("c", 3)]),
-    room(8, [job("anchor", 1, is_pinned: true)]),
+    anchored(8),
   ]
 
   var world = Simulation(cluster(rooms), each(calm, stormy(1), stormy(2)))
@@ -173,11 +174,7 @@ test "nothing moves or is released if no message arrives" {
 }
 
 test "a drain backs out of a silent destination, and finds another" {
-  rooms: List<Room> = [
-    room(4, [job("a", 1)]),
-    room(4, [job("x", 1, is_pinned: true)]),
-    room(4, [job("y", 1, is_pinned: true)]),
-  ]
+  rooms: List<Room> = [room(4, [job("a", 1)]), anchored(4, "x"), anchored(4, "y")]
 
   var world =
     Simulation(cluster(rooms, outages: [Outage { machine: 2, from: 500ms, until: 4m }]), calm)
@@ -192,7 +189,7 @@ test "a drain backs out of a silent destination, and finds another" {
 test "a drain backs out when a new job takes its room" {
   rooms: List<Room> = [
     room(4, [job("a", 2), job("b", 1), job("c", 1)]),
-    room(5, [job("anchor", 1, is_pinned: true)], ["ssd"]),
+    anchored(5, labels: ["ssd"]),
   ]
 
   // The job arrives once every place is reserved, and is quicker than the three moves.
@@ -208,10 +205,7 @@ test "a drain backs out when a new job takes its room" {
 }
 
 test "a machine is kept for a waiting job that only it can run" {
-  rooms: List<Room> = [
-    room(4, [job("a", 2), job("b", 2)], ["gpu"]),
-    room(8, [job("anchor", 1, is_pinned: true)]),
-  ]
+  rooms: List<Room> = [room(4, [job("a", 2), job("b", 2)], ["gpu"]), anchored(8)]
 
   // The job doesn't fit until the very reply in which the machine confirms that it's empty.
   arrivals: List<Arrival> = [Arrival { at: 0s, job: job("train", 4, needs: ["gpu"]) }]
@@ -224,10 +218,7 @@ test "a machine is kept for a waiting job that only it can run" {
 }
 
 test "a job goes elsewhere if its machine falls silent before the job is sent" {
-  rooms: List<Room> = [
-    room(4, [job("x", 1, is_pinned: true)]),
-    room(4, [job("y", 1, is_pinned: true)]),
-  ]
+  rooms: List<Room> = [anchored(4, "x"), anchored(4, "y")]
   arrivals: List<Arrival> = [Arrival { at: 30s, job: job("new", 1) }]
   var world =
     Simulation(cluster(rooms, arrivals, [Outage { machine: 1, from: 5s, until: none }]), calm)
@@ -236,7 +227,7 @@ test "a job goes elsewhere if its machine falls silent before the job is sent" {
 }
 
 test "a job goes elsewhere if its machine was released, even during that machine's outage" {
-  rooms: List<Room> = [room(4, [job("anchor", 1, is_pinned: true)]), room(4)]
+  rooms: List<Room> = [anchored(4), room(4)]
   arrivals: List<Arrival> = [Arrival { at: 5s, job: job("new", 1) }]
   var world =
     Simulation(cluster(rooms, arrivals, [Outage { machine: 1, from: 3s, until: none }]), calm)
@@ -245,10 +236,7 @@ test "a job goes elsewhere if its machine was released, even during that machine
 }
 
 test "a machine isn't released while a job that needs it is queued for a silent one" {
-  rooms: List<Room> = [
-    room(4, [job("x", 1, is_pinned: true, ends: 40s)]),
-    room(4, [job("y", 1, is_pinned: true)]),
-  ]
+  rooms: List<Room> = [room(4, [job("x", 1, is_pinned: true, ends: 40s)]), anchored(4, "y")]
   arrivals: List<Arrival> = [Arrival { at: 20s, job: job("new", 1) }]
   var world =
     Simulation(cluster(rooms, arrivals, [Outage { machine: 1, from: 5s, until: none }]), calm)
@@ -257,10 +245,7 @@ test "a machine isn't released while a job that needs it is queued for a silent 
 }
 
 test "a machine isn't released while a job that needs it is queued behind others" {
-  rooms: List<Room> = [
-    room(32, [job("anchor", 1, is_pinned: true)]),
-    room(32, [job("a", 1)], ["gpu"]),
-  ]
+  rooms: List<Room> = [anchored(32), room(32, [job("a", 1)], ["gpu"])]
 
   // The scheduler has yet to hear that the cheaper machine has closed, so it queues them all there.
   jobs = List.filled_by(20, at => job("new{at}", 1)) + [job("train", 1, needs: ["gpu"])]
@@ -275,7 +260,7 @@ test "a machine isn't released while a job that needs it is queued behind others
 test "a drain doesn't fill the room that a job is queued for" {
   rooms: List<Room> = [
     room(8, [job("web", 4), job("batch", 0, is_pinned: true, ends: 20s)]),
-    room(48, [job("anchor", 0, is_pinned: true)], ["ssd"]),
+    anchored(48, labels: ["ssd"], anchor_cpu: 0),
   ]
 
   // The drain is planned while these are being sent, and the room for backup still looks spare.
@@ -290,10 +275,7 @@ test "a drain doesn't fill the room that a job is queued for" {
 }
 
 test "a drain backs out before any move if a job turns out to be waiting for its room" {
-  rooms: List<Room> = [
-    room(4, [job("a", 3)]),
-    room(4, [job("anchor", 1, is_pinned: true)], ["ssd"]),
-  ]
+  rooms: List<Room> = [room(4, [job("a", 3)]), anchored(4, labels: ["ssd"])]
 
   // The autoscaler plans before it hears of the job, and the scheduler has yet to hear of the room.
   // A new scheduler stands in for one whose first replies were lost.
@@ -307,10 +289,7 @@ test "a drain backs out before any move if a job turns out to be waiting for its
 }
 
 test "a job that ends on its way to a machine isn't said to have moved or been placed" {
-  rooms: List<Room> = [
-    room(4, [job("a", 1, ends: 1004ms)]),
-    room(4, [job("anchor", 1, is_pinned: true)]),
-  ]
+  rooms: List<Room> = [room(4, [job("a", 1, ends: 1004ms)]), anchored(4)]
 
   // Each order is sent while its job is alive, and is carried out just after.
   arrivals: List<Arrival> = [Arrival { at: 5s, job: job("brief", 1, ends: 5001ms) }]
@@ -323,7 +302,7 @@ test "a job that ends on its way to a machine isn't said to have moved or been p
 }
 
 test "a job that has ended by the next whole second is sent to no machine" {
-  rooms: List<Room> = [room(4, [job("anchor", 1, is_pinned: true)])]
+  rooms: List<Room> = [anchored(4)]
   arrivals: List<Arrival> = [Arrival { at: 5200ms, job: job("brief", 1, ends: 5800ms) }]
   var world = Simulation(cluster(rooms, arrivals), calm), quiet = Simulation(cluster(rooms), calm)
   world.run(8s)
@@ -353,7 +332,7 @@ fn cut_off_during_move(
   first_lost: Int,
   retry_after: RetryTime? = none,
 ) -> Simulation {
-  rooms: List<Room> = [room(4, [job("a", 1)]), room(4, [job("anchor", 1, is_pinned: true)])]
+  rooms: List<Room> = [room(4, [job("a", 1)]), anchored(4)]
   outage = Outage { machine, from: 1s + 1ms * first_lost, until: none }
   var world = Simulation(cluster(rooms, outages: [outage]), calm, retry_after)
   world.run_checked(5m)
@@ -385,10 +364,7 @@ test "if its destination is cut off for good, a job runs on until it's known to 
 }
 
 test "a drain backs out when a new job gets to its machine first" {
-  rooms: List<Room> = [
-    room(4, [job("a", 1)], ["ssd"]),
-    room(4, [job("anchor", 1, is_pinned: true)]),
-  ]
+  rooms: List<Room> = [room(4, [job("a", 1)], ["ssd"]), anchored(4)]
   arrivals: List<Arrival> = [Arrival { at: 1s, job: job("new", 1, needs: ["ssd"]) }]
   var world = Simulation(cluster(rooms, arrivals), calm)
   world.run_checked(1m)
@@ -831,8 +807,7 @@ test "no message from a rental that's over changes anything, however late it com
   var delivered = List<Message>()
   for minute in 1..=7 {
     loop {
-      var network = copy world.network
-      if network.receive(world.next_tick_at) is some(next) { delivered.push(next.message) }
+      if world.next_message() is some(next) { delivered.push(next) }
       if not world.step(1m * minute) { break }
     }
 
@@ -846,8 +821,6 @@ test "no message from a rental that's over changes anything, however late it com
   expect last.autoscaler == world.autoscaler and last.scheduler == world.scheduler
 }
 
-fn anchored(name: Str) -> Room { room(4, [job(name, 1, is_pinned: true)]) }
-
 // Cuts off a machine just as a job is sent to it on a calm network. That loses the order, or else
 // only the answer.
 fn outage_at(machine: MachineId, sent_at: Duration, has_started: Bool, until: Duration?) -> Outage {
@@ -857,7 +830,7 @@ fn outage_at(machine: MachineId, sent_at: Duration, has_started: Bool, until: Du
 test "a job that's tried again rents at once, though the autoscaler has yet to find the silence" {
   at = 1s * each(61..70)
   arrivals: List<Arrival> = [Arrival { at, job: job("new", 1) }]
-  setting = cluster([room(4), anchored("x")], arrivals, [outage_at(1, at, false, none)])
+  setting = cluster([room(4), anchored(4, "x")], arrivals, [outage_at(1, at, false, none)])
   var world = Simulation(with_startups(setting, 1m), calm, 1m)
   world.run_checked(5m)
   expect world.provider.renewals.map(each => each.at) == [at + 61001ms]
@@ -873,7 +846,7 @@ fn retrying(rooms: [Room], take outages: List<Outage>, is_pinned: Bool = false) 
 test "when its first machine is back, a job runs only where it was tried again" {
   has_started = each(true, false)
   outages: List<Outage> = [outage_at(1, 65s, has_started, 5m + 1s * each(0..2))]
-  var world = retrying([anchored("x"), anchored("y")], outages, is_pinned: each(true, false))
+  var world = retrying([anchored(4, "x"), anchored(4, "y")], outages, is_pinned: each(true, false))
   world.run_checked(299s)
   expect world.contents() == ["x new", if has_started { "y new" } else { "y" }]
   world.run_checked(315s)
@@ -886,13 +859,13 @@ test "an earlier try is stopped even if the later one's machine has just been cu
     outage_at(1, 65s, true, 5m),
     Outage { machine: 0, from: 186s, until: none },
   ]
-  var world = retrying([anchored("x"), anchored("y")], outages)
+  var world = retrying([anchored(4, "x"), anchored(4, "y")], outages)
   world.run_checked(6m)
   expect world.contents() == ["x new", "y"]
 }
 
 test "a job that found no other machine runs once on its first, when that's back" {
-  var world = retrying([anchored("y")], [outage_at(0, 65s, each(true, false), 5m)])
+  var world = retrying([anchored(4, "y")], [outage_at(0, 65s, each(true, false), 5m)])
   world.run_checked(10m)
   expect world.contents() == ["y new"]
   expect world.log.count(entry => entry.event is :tried_again(_, _)) == 1
@@ -901,7 +874,7 @@ test "a job that found no other machine runs once on its first, when that's back
 
 test "a job stops waiting for room once its first try turns out to be running" {
   full = room(4, [job("x", 1, is_pinned: true), job("batch", 3, ends: 6m)])
-  var world = retrying([full, anchored("y")], [outage_at(1, 65s, true, 5m)])
+  var world = retrying([full, anchored(4, "y")], [outage_at(1, 65s, true, 5m)])
   world.run_checked(10m)
   expect world.contents() == ["x", "y new"]
 }
@@ -912,7 +885,7 @@ test "a second try is withdrawn once the first turns out to be running, unless i
     outage_at(1, 65s, true, 4m),
     outage_at(0, 185s, has_started, each(5m, 8m)),
   ]
-  var world = retrying([anchored("x"), anchored("y")], outages)
+  var world = retrying([anchored(4, "x"), anchored(4, "y")], outages)
   world.run_checked(10m)
   expect world.contents() == if has_started { ["x new", "y"] } else { ["x", "y new"] }
   expect world.log.count(entry => entry.event is :tried_again(_, _)) == 1
@@ -922,7 +895,7 @@ test "a job that's to be tried again cancels a drain that's in its way" {
   rooms: List<Room> = [
     room(4, [job("a", 1, apart_from: ["y"]), job("x", 1, is_pinned: true, ends: 45s)]),
     room(4, [job("z", 1, apart_from: ["new"], is_pinned: true)]),
-    anchored("y"),
+    anchored(4, "y"),
   ]
 
   // Machine 0 is closed, and its drain is waiting for machine 1.
@@ -937,7 +910,7 @@ test "a job that's to be tried again cancels a drain that's in its way" {
 }
 
 test "a job's wait ends when it first runs, even if it's tried again" {
-  var world = retrying([room(4), anchored("y")], [outage_at(1, 65s, true, none)])
+  var world = retrying([room(4), anchored(4, "y")], [outage_at(1, 65s, true, none)])
   world.run_checked(10m)
   expect world.contents() == ["new", "y new"]
   expect report.summary(world).ends_with("Longest wait: 0:00:00, for new.\n")
@@ -951,8 +924,8 @@ test "a job that a drain is moving isn't tried again" {
 
 test "an earlier try is stopped even if a drain has moved it" {
   rooms: List<Room> = [
-    anchored("x"),
-    anchored("y"),
+    anchored(4, "x"),
+    anchored(4, "y"),
     room(4, [job("z", 1, is_pinned: true, ends: 150s)]),
   ]
 
@@ -960,10 +933,8 @@ test "an earlier try is stopped even if a drain has moved it" {
   var world = retrying(rooms, [])
   world.run(65s)
   while world.now < 4m {
-    var network = copy world.network
-    if network.receive(world.next_tick_at)?.message is some(:reply(:scheduler, reply))
-        and reply.status.machine == 2 {
-      world.network = network
+    if world.next_message() is some(:reply(:scheduler, reply)) and reply.status.machine == 2 {
+      world.lose_next_message()
     } else {
       expect world.step(4m)
     }
@@ -1051,8 +1022,7 @@ test "until an order is slow to be answered, a run is the same as one without re
   var world = random_retrying(edit rng, faults)
   var plain = Simulation(world.scenario, faults)
   loop {
-    var network = copy world.network
-    next = network.receive(world.next_tick_at)?.message
+    next = world.next_message()
     if next is some(:demand(told)) and not told.retries.on_standby.is_empty() { break }
     if not world.step(8m) or world.log.any(entry => entry.event is :tried_again(_, _)) { break }
 
@@ -1142,8 +1112,7 @@ test "in the first minute, no job that outlasts it passes over a machine that ha
   prices = world.scenario.machines.map(listed => listed.price)
   var answered = Set<MachineId>(), logged_count = 0
   loop {
-    var network = copy world.network
-    if network.receive(world.next_tick_at)?.message is some(:reply(:scheduler, reply)) {
+    if world.next_message() is some(:reply(:scheduler, reply)) {
       answered.add(reply.status.machine)
     }
 
@@ -1202,7 +1171,7 @@ test "a job waits for cheaper machines' first answers as long as it should, and 
 }
 
 test "a job that waited out the first minute gets the room that a brief one has just left" {
-  rooms: List<Room> = [anchored("x"), anchored("y"), anchored("z")]
+  rooms: List<Room> = [anchored(4, "x"), anchored(4, "y"), anchored(4, "z")]
   arrivals = [job("db", 3), job("ping", 3, ends: 59s)].map(each => Arrival { at: 0s, job: each })
   var world =
     Simulation(cluster(rooms, arrivals, [Outage { machine: 2, from: 0s, until: none }]), calm)

@@ -397,26 +397,6 @@ fn random_cluster(edit rng: random.Rng) -> Scenario {
   made
 }
 
-test "any cluster keeps the rules through a storm, and shrinks as far as it can" (seed: u32) {
-  set_time_limit(120s)
-  var rng = random.new(seed)
-  var world = Simulation(random_cluster(edit rng), stormy(seed))
-  world.run_checked(15m)
-  world.expect_at_rest()
-}
-
-test "any cluster keeps the rules on any network, and recovers when it's mended" (seed: u32) {
-  set_time_limit(120s)
-  var rng = random.new(seed)
-  var world = Simulation(random_cluster(edit rng), random_faults(edit rng))
-  world.run_checked(1s * rng.below(360))
-
-  // Even the outages that were for good end here, so any job that was lost in one is missed.
-  world.network = Network(calm, [])
-  world.run_checked(9m)
-  world.expect_at_rest()
-}
-
 test "wherever a run is cut short, the job that's blamed really can't move" (seed: u32) {
   set_time_limit(120s)
   var rng = random.new(seed)
@@ -446,19 +426,6 @@ test "wherever a run is cut short, the job that's blamed really can't move" (see
       )
       expect not can_all_move(blamed, others.map(status => status.room))
     }
-  }
-}
-
-test "on any network, wherever a run is cut short, the report says what really happened" (
-  seed: u32,
-) {
-  set_time_limit(120s)
-  var rng = random.new(seed)
-  var world = Simulation(random_cluster(edit rng), random_faults(edit rng))
-  var seen = Witness(world)
-  while world.now < 4m {
-    // It stops most often at first, when most is going on.
-    world.run_audited(edit seen, world.now + random_time(edit rng, 2s + world.now / 2))
   }
 }
 
@@ -712,40 +679,6 @@ fn growing_cluster(edit rng: random.Rng) -> Scenario {
   made
 }
 
-test "a cluster that can grow keeps the rules through a storm, and no job is left waiting" (
-  seed: u32,
-) {
-  set_time_limit(120s)
-  var rng = random.new(seed)
-  var world = Simulation(growing_cluster(edit rng), stormy(seed))
-  world.run_checked(20m)
-  world.expect_at_rest()
-}
-
-test "a cluster that can grow keeps the rules on any network, and recovers when it's mended" (
-  seed: u32,
-) {
-  set_time_limit(120s)
-  var rng = random.new(seed)
-  var world = Simulation(growing_cluster(edit rng), random_faults(edit rng))
-  world.run_checked(1s * rng.below(480))
-  world.network = Network(calm, [])
-  world.run_checked(15m)
-  world.expect_at_rest()
-}
-
-test "wherever a run that rents machines is cut short, the report says what really happened" (
-  seed: u32,
-) {
-  set_time_limit(120s)
-  var rng = random.new(seed)
-  var world = Simulation(growing_cluster(edit rng), random_faults(edit rng))
-  var seen = Witness(world)
-  while world.now < 6m {
-    world.run_audited(edit seen, world.now + 1ms * rng.below(20_000))
-  }
-}
-
 test "a burst rents all that it needs at once, and no more" (seed: u32) {
   set_time_limit(120s)
   var rng = random.new(seed)
@@ -974,45 +907,118 @@ fn random_retrying(edit rng: random.Rng, faults: Faults) -> Simulation {
   Simulation(setting, faults, retry_after)
 }
 
+// The kinds of random cluster, and how long each is run. A storm lasts for `storm`. Any other
+// network is mended before `mended_by`, and has until `recovered_by` to settle. Reports are read
+// for `audit`.
+// Give each kind a test of its own: with `each`, they'd share one test's budget of seeds.
+table Kind  | storm: Duration | mended_by: Duration | recovered_by: Duration | audit: Duration {
+  shrinking | 15m             | 6m                  | 9m                     | 4m
+  growing   | 20m             | 8m                  | 15m                    | 6m
+  retrying  | 20m             | 12m                 | 18m                    | 8m
+}
+
+fn random_world(kind: Kind, edit rng: random.Rng, faults: Faults) -> Simulation {
+  match kind {
+    :shrinking => Simulation(random_cluster(edit rng), faults)
+    :growing => Simulation(growing_cluster(edit rng), faults)
+    :retrying => random_retrying(edit rng, faults)
+  }
+}
+
+fn check_storm(kind: Kind, seed: u32) {
+  var rng = random.new(seed)
+  faults = if kind == :retrying and rng.chance(0.3) { calm } else { stormy(seed) }
+  var world = random_world(kind, edit rng, faults)
+  world.run_checked(kind.storm)
+  world.expect_at_rest(is_retrying: kind == :retrying)
+}
+
+test "any cluster keeps the rules through a storm, and shrinks as far as it can" (seed: u32) {
+  set_time_limit(120s)
+  check_storm(:shrinking, seed)
+}
+
+test "a cluster that can grow keeps the rules through a storm, and no job is left waiting" (
+  seed: u32,
+) {
+  set_time_limit(120s)
+  check_storm(:growing, seed)
+}
+
 test "with retries, no job is left waiting for a silent machine, or running twice" (seed: u32) {
   set_time_limit(120s)
+  check_storm(:retrying, seed)
+}
+
+fn check_recovery(kind: Kind, seed: u32) {
   var rng = random.new(seed)
-  faults = if rng.chance(0.3) { calm } else { stormy(seed) }
-  var world = random_retrying(edit rng, faults)
-  world.run_checked(20m)
-  world.expect_at_rest(is_retrying: true)
+  faults = random_faults(edit rng)
+  var world = random_world(kind, edit rng, faults)
+  world.run_checked(1s * rng.below(kind.mended_by.seconds()))
+
+  // Even the outages that were for good end here, so any job that was lost in one is missed.
+  world.network = Network(calm, [])
+  world.run_checked(kind.recovered_by)
+  world.expect_at_rest(is_retrying: kind == :retrying)
+}
+
+test "any cluster keeps the rules on any network, and recovers when it's mended" (seed: u32) {
+  set_time_limit(120s)
+  check_recovery(:shrinking, seed)
+}
+
+test "a cluster that can grow keeps the rules on any network, and recovers when it's mended" (
+  seed: u32,
+) {
+  set_time_limit(120s)
+  check_recovery(:growing, seed)
 }
 
 test "with retries, a cluster keeps the rules on any network, and recovers when it's mended" (
   seed: u32,
 ) {
   set_time_limit(120s)
-  var rng = random.new(seed)
-  faults = random_faults(edit rng)
-  var world = random_retrying(edit rng, faults)
-  world.run_checked(1s * rng.below(720))
-  world.network = Network(calm, [])
-  world.run_checked(18m)
-  world.expect_at_rest(is_retrying: true)
+  check_recovery(:retrying, seed)
 }
 
-fn audit_retrying(seed: u32) {
+fn audit_at_random_stops(kind: Kind, seed: u32) {
   var rng = random.new(seed)
   faults = random_faults(edit rng)
-  var world = random_retrying(edit rng, faults)
+  var world = random_world(kind, edit rng, faults)
   var seen = Witness(world)
-  while world.now < 8m {
-    world.run_audited(edit seen, world.now + 1ms * rng.below(20_000))
+  while world.now < kind.audit {
+    // A cluster that only shrinks is stopped most often at first, when most is going on.
+    gap = if kind == :shrinking {
+      random_time(edit rng, 2s + world.now / 2)
+    } else {
+      1ms * rng.below(20_000)
+    }
+
+    world.run_audited(edit seen, world.now + gap)
   }
+}
+
+test "on any network, wherever a run is cut short, the report says what really happened" (
+  seed: u32,
+) {
+  set_time_limit(120s)
+  audit_at_random_stops(:shrinking, seed)
+}
+
+test "wherever a run that rents machines is cut short, the report says what really happened" (
+  seed: u32,
+) {
+  set_time_limit(120s)
+  audit_at_random_stops(:growing, seed)
 }
 
 test "with retries, wherever a run is cut short, the report says what really happened" (seed: u32) {
   set_time_limit(120s)
-  audit_retrying(seed)
+  audit_at_random_stops(:retrying, seed)
 }
 
 test "a machine isn't said to be draining because another try of its job is moving" {
-  audit_retrying(2370466004)
+  audit_at_random_stops(:retrying, 2370466004)
 }
 
 test "until an order is slow to be answered, a run is the same as one without retries" (seed: u32) {

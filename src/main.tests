@@ -1,5 +1,6 @@
 // These tests run the real main on a simulated machine.
 import server/scenarios { CommandResult, run_command, start_command }
+import ./inputs { Input, JobInput, MachineInput, cut_off }
 
 const night: [u8] = embed "../examples/night.json"
 
@@ -61,20 +62,24 @@ test "in the example, new demand cancels drains, and the seed decides the rest" 
   })
 }
 
-const crowded = `
-  {"machines": [{"name": "a", "price": 1, "cpu": 5, "memory": 9},
-                {"name": "b", "price": 1, "cpu": 5, "memory": 9},
-                {"name": "c", "price": 1, "cpu": 9, "memory": 9, "outages": [{"from": "0s"}]}],
-   "jobs": [{"name": "big", "cpu": 3, "memory": 1, "on": "a"},
-            {"name": "small", "cpu": 2, "memory": 1, "on": "a"},
-            {"name": "loner", "cpu": 1, "memory": 1, "on": "b", "apart_from": ["stray"]},
-            {"name": "stray", "cpu": 1, "memory": 1, "on": "c"},
-            {"name": "giant", "cpu": 99, "memory": 1, "ends": "1m"}]}
-  `
+const crowded = Input {
+  machines: [
+    MachineInput { name: "a", price: 1, cpu: 5, memory: 9 },
+    MachineInput { name: "b", price: 1, cpu: 5, memory: 9 },
+    MachineInput { name: "c", price: 1, cpu: 9, memory: 9, outages: cut_off("0s") },
+  ],
+  jobs: [
+    JobInput { name: "big", cpu: 3, on: "a" },
+    JobInput { name: "small", cpu: 2, on: "a" },
+    JobInput { name: "loner", cpu: 1, on: "b", apart_from: ["stray"] },
+    JobInput { name: "stray", cpu: 1, on: "c" },
+    JobInput { name: "giant", cpu: 99, ends: "1m" },
+  ],
+}
 
 test "the report explains each machine that's left" with scenarios {
   with_tool(() => {
-    lines = run_command("--for 2m", input: crowded).stdout
+    lines = run_command("--for 2m", input: crowded.text()).stdout
     expect lines.contains("a  $1.00/h  small fits elsewhere, but not along with big\n")
     expect lines.contains("b  $1.00/h  loner can't move: a has too little room; c runs stray, and")
     expect lines.contains("c  $1.00/h  it can't be reached, and runs stray\n")
@@ -311,9 +316,13 @@ test "a mistake in the scenario, or a missing file, is named and prints no repor
 test "each exit code" with scenarios {
   with_tool(() => {
     expect run_command("--for 1m", input: `{"machines": []}`).exit_code == 0
-    expect run_command("", input: crowded.replace(`"on": "c"`, `"on": "d"`))
+    var misplaced = crowded
+    misplaced.job("stray").on = "d"
+    expect run_command("", input: misplaced.text())
       == CommandResult { exit_code: 1, stderr: "shrink: job stray is on d, which is no machine\n" }
-    refused = run_command("--final", input: sizes.replace(`"2m"`, `"soon"`))
+    var vague = crowded
+    vague.machine("a").startup = "soon"
+    refused = run_command("--final", input: vague.text())
     expect refused.exit_code == 1 and refused.stdout == "" and refused.stderr.contains("startup")
     expect run_command("x")
       == CommandResult { exit_code: 2, stderr: "shrink: \"x\": no such file or folder\n" }
@@ -329,24 +338,26 @@ test "a reader that goes away ends the tool with 141" with scenarios {
   })
 }
 
-fn expect_final(input: Str, options: Str, lines: [Str]) {
+fn expect_final(input: Input, options: Str, lines: [Str]) {
   with_tool(() => {
-    expect run_command("--final {options} --seed {each(1..=3)}", input: input)
+    expect run_command("--final {options} --seed {each(1..=3)}", input: input.text())
       == CommandResult { stdout: lines.join("\n") + "\n" }
   })
 }
 
-const sizes = `
-  {"machines": [
-    {"name": "base", "price": 0.1, "cpu": 2, "memory": 16},
-    {"name": "big", "price": 0.8, "cpu": 8, "memory": 16, "startup": "2m"},
-    {"name": "small", "price": 0.2, "cpu": 4, "memory": 16, "startup": "2m"},
-    {"name": "twin", "price": 0.2, "cpu": 4, "memory": 16, "startup": "2m"},
-    {"name": "tiny", "price": 0.05, "cpu": 1, "memory": 16, "startup": "2m"}],
-   "jobs": [
-    {"name": "db", "cpu": 2, "memory": 1, "on": "base", "pinned": true},
-    {"name": "web", "cpu": 3, "memory": 1, "arrives": "10m"}]}
-  `
+const sizes = Input {
+  machines: [
+    MachineInput { name: "base", price: 0.1, cpu: 2 },
+    MachineInput { name: "big", price: 0.8, cpu: 8, startup: "2m" },
+    MachineInput { name: "small", price: 0.2, cpu: 4, startup: "2m" },
+    MachineInput { name: "twin", price: 0.2, cpu: 4, startup: "2m" },
+    MachineInput { name: "tiny", price: 0.05, cpu: 1, startup: "2m" },
+  ],
+  jobs: [
+    JobInput { name: "db", cpu: 2, on: "base", pinned: true },
+    JobInput { name: "web", cpu: 3, arrives: "10m" },
+  ],
+}
 
 test "a waiting job rents the cheapest machine that it fits, which then starts up" with scenarios {
   expect_final(sizes, "--for 30m", [
@@ -364,18 +375,18 @@ test "a waiting job rents the cheapest machine that it fits, which then starts u
   ])
 }
 
-const burst = `
-  {"machines": [
-    {"name": "large", "price": 0.8, "cpu": 16, "memory": 16, "startup": "1m"},
-    {"name": "mid", "price": 0.3, "cpu": 4, "memory": 16, "startup": "3m"},
-    {"name": "small", "price": 0.2, "cpu": 4, "memory": 16, "startup": "1m"}],
-   "jobs": [
-    {"name": "web-1", "cpu": 2, "memory": 1, "group": "web", "apart_from": ["web"],
-     "arrives": "10m"},
-    {"name": "web-2", "cpu": 2, "memory": 1, "group": "web", "apart_from": ["web"],
-     "arrives": "10m"},
-    {"name": "mail", "cpu": 2, "memory": 1, "arrives": "10m"}]}
-  `
+const burst = Input {
+  machines: [
+    MachineInput { name: "large", price: 0.8, cpu: 16, startup: "1m" },
+    MachineInput { name: "mid", price: 0.3, cpu: 4, startup: "3m" },
+    MachineInput { name: "small", price: 0.2, cpu: 4, startup: "1m" },
+  ],
+  jobs: [
+    JobInput { name: "web-1", cpu: 2, group: "web", apart_from: ["web"], arrives: "10m" },
+    JobInput { name: "web-2", cpu: 2, group: "web", apart_from: ["web"], arrives: "10m" },
+    JobInput { name: "mail", cpu: 2, arrives: "10m" },
+  ],
+}
 
 test "a burst rents all that it needs at once" with scenarios {
   expect_final(burst, "--for 14m --loss 0 --duplicates 0", [
@@ -386,14 +397,16 @@ test "a burst rents all that it needs at once" with scenarios {
   ])
 }
 
-const twice = `
-  {"machines": [
-    {"name": "plain", "price": 0.1, "cpu": 8, "memory": 16, "startup": "1m"},
-    {"name": "gpu", "price": 2.5, "cpu": 8, "memory": 16, "labels": ["gpu"], "startup": "3m"}],
-   "jobs": [
-    {"name": "train-1", "cpu": 4, "memory": 1, "needs": ["gpu"], "arrives": "20m", "ends": "50m"},
-    {"name": "train-2", "cpu": 4, "memory": 1, "needs": ["gpu"], "arrives": "80m"}]}
-  `
+const twice = Input {
+  machines: [
+    MachineInput { name: "plain", price: 0.1, cpu: 8, startup: "1m" },
+    MachineInput { name: "gpu", price: 2.5, cpu: 8, labels: ["gpu"], startup: "3m" },
+  ],
+  jobs: [
+    JobInput { name: "train-1", cpu: 4, needs: ["gpu"], arrives: "20m", ends: "50m" },
+    JobInput { name: "train-2", cpu: 4, needs: ["gpu"], arrives: "80m" },
+  ],
+}
 
 test "a machine is rented as often as it is needed, on a bad network" with scenarios {
   expect_final(twice, "--for 2h --loss 30 --duplicates 60 --delay 5s", [
@@ -401,15 +414,17 @@ test "a machine is rented as often as it is needed, on a bad network" with scena
   ])
 }
 
-const deadline = `
-  {"machines": [
-    {"name": "old", "price": 0.05, "cpu": 4, "memory": 16},
-    {"name": "slow", "price": 0.1, "cpu": 4, "memory": 16, "startup": "30m"},
-    {"name": "quick", "price": 0.4, "cpu": 4, "memory": 16, "startup": "1m"}],
-   "jobs": [
-    {"name": "huge", "cpu": 99, "memory": 1, "arrives": "9m"},
-    {"name": "report", "cpu": 2, "memory": 1, "arrives": "10m", "ends": "30m"}]}
-  `
+const deadline = Input {
+  machines: [
+    MachineInput { name: "old", price: 0.05, cpu: 4 },
+    MachineInput { name: "slow", price: 0.1, cpu: 4, startup: "30m" },
+    MachineInput { name: "quick", price: 0.4, cpu: 4, startup: "1m" },
+  ],
+  jobs: [
+    JobInput { name: "huge", cpu: 99, arrives: "9m" },
+    JobInput { name: "report", cpu: 2, arrives: "10m", ends: "30m" },
+  ],
+}
 
 test "a job rents no machine that it can't use, or that would be too late" with scenarios {
   expect_final(deadline, "--for 20m", [
@@ -418,28 +433,29 @@ test "a job rents no machine that it can't use, or that would be too late" with 
   ])
 }
 
-const dud = `
-  {"machines": [
-    {"name": "cheap", "price": 0.1, "cpu": 4, "memory": 16,
-     "outages": [{"from": "5m"}], "startup": "1m"},
-    {"name": "dear", "price": 0.4, "cpu": 4, "memory": 16, "startup": "1m"}],
-   "jobs": [
-    {"name": "web", "cpu": 2, "memory": 1, "arrives": "10m"}]}
-  `
+const dud = Input {
+  machines: [
+    MachineInput { name: "cheap", price: 0.1, cpu: 4, outages: cut_off("5m"), startup: "1m" },
+    MachineInput { name: "dear", price: 0.4, cpu: 4, startup: "1m" },
+  ],
+  jobs: [JobInput { name: "web", cpu: 2, arrives: "10m" }],
+}
 
 test "a job stops counting on a machine that never answers" with scenarios {
   expect_final(dud, "--for 30m", ["cheap runs no job", "dear runs web", "Rented again: 2"])
 }
 
-const passing = `
-  {"machines": [
-    {"name": "base", "price": 0.1, "cpu": 4, "memory": 16},
-    {"name": "extra", "price": 0.4, "cpu": 4, "memory": 16, "startup": "0s"}],
-   "jobs": [
-    {"name": "web", "cpu": 2, "memory": 1, "arrives": "10m"},
-    {"name": "db", "cpu": 2, "memory": 1, "on": "base", "pinned": true},
-    {"name": "batch", "cpu": 2, "memory": 1, "on": "base", "pinned": true, "ends": "30m"}]}
-  `
+const passing = Input {
+  machines: [
+    MachineInput { name: "base", price: 0.1, cpu: 4 },
+    MachineInput { name: "extra", price: 0.4, cpu: 4, startup: "0s" },
+  ],
+  jobs: [
+    JobInput { name: "web", cpu: 2, arrives: "10m" },
+    JobInput { name: "db", cpu: 2, on: "base", pinned: true },
+    JobInput { name: "batch", cpu: 2, on: "base", pinned: true, ends: "30m" },
+  ],
+}
 
 test "a machine goes again when it isn't needed" with scenarios {
   expect_final(passing, "--for 1h", ["base runs web, db", "extra is released", "Rented again: 1"])
@@ -481,25 +497,23 @@ test "a whole report with rentals, in which ties go to the first listed" with sc
   })
 }
 
-// The job web arrives at 10m, and is sent to cheap. The arguments are those two machines' outages.
-fn three_machines(cheap: Str, mid: Str = "") -> Text {
-  `
-    {"machines": [
-      {"name": "cheap", "price": 0.1, "cpu": 4, "memory": 16, "outages": [CHEAP]},
-      {"name": "dear", "price": 0.8, "cpu": 4, "memory": 16},
-      {"name": "mid", "price": 0.4, "cpu": 4, "memory": 16, "outages": [MID]}],
-     "jobs": [
-      {"name": "db-1", "cpu": 1, "memory": 1, "on": "cheap", "pinned": true},
-      {"name": "db-2", "cpu": 1, "memory": 1, "on": "dear", "pinned": true},
-      {"name": "db-3", "cpu": 1, "memory": 1, "on": "mid", "pinned": true},
-      {"name": "web", "cpu": 2, "memory": 1, "arrives": "10m"}]}
-    `
-    .replace("CHEAP", cheap)
-    .replace("MID", mid)
+// The job web arrives at 10m, and is sent to cheap just as that's cut off for good.
+const three_machines = Input {
+  machines: [
+    MachineInput { name: "cheap", price: 0.1, cpu: 4, outages: cut_off("10m") },
+    MachineInput { name: "dear", price: 0.8, cpu: 4 },
+    MachineInput { name: "mid", price: 0.4, cpu: 4 },
+  ],
+  jobs: [
+    JobInput { name: "db-1", cpu: 1, on: "cheap", pinned: true },
+    JobInput { name: "db-2", cpu: 1, on: "dear", pinned: true },
+    JobInput { name: "db-3", cpu: 1, on: "mid", pinned: true },
+    JobInput { name: "web", cpu: 2, arrives: "10m" },
+  ],
 }
 
 test "a job is tried on the next cheapest machine once its time is up" with scenarios {
-  expect_final(three_machines(`{"from": "10m"}`), "--retry-after 2m --for 12m10s --log {perfect}", [
+  expect_final(three_machines, "--retry-after 2m --for 12m10s --log {perfect}", [
     "0:10:00  web arrives",
     "0:12:00  web is tried again: cheap isn't answering",
     "0:12:00  web is placed on mid",
@@ -513,13 +527,14 @@ test "a job is tried on the next cheapest machine once its time is up" with scen
 
 test "a job isn't tried again early, or without the option" with scenarios {
   options = each("--retry-after 2m --for 11m50s", "--for 8h")
-  expect_final(three_machines(`{"from": "10m"}`), "{options} {perfect}", [
+  expect_final(three_machines, "{options} {perfect}", [
     "cheap runs db-1", "dear runs db-2", "mid runs db-3", "Rented again: 0", "Never ran: web",
   ])
 }
 
 test "a job is tried as often as needed" with scenarios {
-  input = three_machines(`{"from": "10m"}`, `{"from": "11m58s"}`)
+  var input = three_machines
+  input.machine("mid").outages = cut_off("11m58s")
   expect_final(input, "--retry-after 2m --for 30m {perfect}", [
     "cheap runs db-1",
     "dear runs db-2, web",
@@ -529,7 +544,8 @@ test "a job is tried as often as needed" with scenarios {
 }
 
 test "a job stays with a machine that answers in time" with scenarios {
-  input = three_machines(`{"from": "10m", "until": "13m"}`)
+  var input = three_machines
+  input.machine("cheap").outages = cut_off("10m", "13m")
   expect_final(input, "--retry-after 5m --for 30m {perfect}", [
     "cheap runs db-1, web",
     "dear runs db-2",
@@ -538,16 +554,17 @@ test "a job stays with a machine that answers in time" with scenarios {
   ])
 }
 
-const stranded = `
-  {"machines": [
-    {"name": "cheap", "price": 0.1, "cpu": 4, "memory": 16, "labels": ["ssd"],
-     "outages": [{"from": "10m"}]},
-    {"name": "plain", "price": 0.2, "cpu": 4, "memory": 16, "startup": "1m"},
-    {"name": "fast", "price": 0.4, "cpu": 4, "memory": 16, "labels": ["ssd"], "startup": "1m"}],
-   "jobs": [
-    {"name": "db", "cpu": 1, "memory": 1, "on": "cheap", "pinned": true},
-    {"name": "index", "cpu": 2, "memory": 1, "needs": ["ssd"], "pinned": true, "arrives": "10m"}]}
-  `
+const stranded = Input {
+  machines: [
+    MachineInput { name: "cheap", price: 0.1, cpu: 4, labels: ["ssd"], outages: cut_off("10m") },
+    MachineInput { name: "plain", price: 0.2, cpu: 4, startup: "1m" },
+    MachineInput { name: "fast", price: 0.4, cpu: 4, labels: ["ssd"], startup: "1m" },
+  ],
+  jobs: [
+    JobInput { name: "db", cpu: 1, on: "cheap", pinned: true },
+    JobInput { name: "index", cpu: 2, needs: ["ssd"], pinned: true, arrives: "10m" },
+  ],
+}
 
 test "a pinned job is tried again too, and may rent a machine" with scenarios {
   expect_final(stranded, "--retry-after 60s --for 30m {perfect}", [
@@ -555,14 +572,16 @@ test "a pinned job is tried again too, and may rent a machine" with scenarios {
   ])
 }
 
-const short_lived = `
-  {"machines": [
-    {"name": "cheap", "price": 0.1, "cpu": 4, "memory": 16, "outages": [{"from": "10m"}]},
-    {"name": "spare", "price": 0.4, "cpu": 4, "memory": 16, "startup": "0s"}],
-   "jobs": [
-    {"name": "db", "cpu": 1, "memory": 1, "on": "cheap", "pinned": true},
-    {"name": "report", "cpu": 2, "memory": 1, "arrives": "10m", "ends": "11m30s"}]}
-  `
+const short_lived = Input {
+  machines: [
+    MachineInput { name: "cheap", price: 0.1, cpu: 4, outages: cut_off("10m") },
+    MachineInput { name: "spare", price: 0.4, cpu: 4, startup: "0s" },
+  ],
+  jobs: [
+    JobInput { name: "db", cpu: 1, on: "cheap", pinned: true },
+    JobInput { name: "report", cpu: 2, arrives: "10m", ends: "11m30s" },
+  ],
+}
 
 test "a job that has ended isn't tried again" with scenarios {
   expect_final(short_lived, "--retry-after 2m --for 30m --log {perfect}", [
@@ -587,17 +606,19 @@ test "--retry-after is in the help, and is at least a minute" with scenarios {
   })
 }
 
-const emptying = `
-  {"machines": [
-    {"name": "cheap", "price": 0.1, "cpu": 4, "memory": 16, "outages": [{"from": "10m"}]},
-    {"name": "dear", "price": 0.8, "cpu": 4, "memory": 16},
-    {"name": "tiny", "price": 0.3, "cpu": 1, "memory": 16}],
-   "jobs": [
-    {"name": "db", "cpu": 1, "memory": 1, "on": "cheap", "pinned": true},
-    {"name": "batch", "cpu": 1, "memory": 1, "on": "dear", "pinned": true, "ends": "10m20s"},
-    {"name": "web", "cpu": 2, "memory": 1, "arrives": "10m"},
-    {"name": "cron", "cpu": 1, "memory": 1, "on": "tiny", "pinned": true, "ends": "10m20s"}]}
-  `
+const emptying = Input {
+  machines: [
+    MachineInput { name: "cheap", price: 0.1, cpu: 4, outages: cut_off("10m") },
+    MachineInput { name: "dear", price: 0.8, cpu: 4 },
+    MachineInput { name: "tiny", price: 0.3, cpu: 1 },
+  ],
+  jobs: [
+    JobInput { name: "db", cpu: 1, on: "cheap", pinned: true },
+    JobInput { name: "batch", cpu: 1, on: "dear", pinned: true, ends: "10m20s" },
+    JobInput { name: "web", cpu: 2, arrives: "10m" },
+    JobInput { name: "cron", cpu: 1, on: "tiny", pinned: true, ends: "10m20s" },
+  ],
+}
 
 test "a machine is kept for a job that's then tried again there" with scenarios {
   expect_final(emptying, "--retry-after 2m --for 30m {perfect}", [
@@ -611,19 +632,20 @@ test "until a job is tried again, only the machines that it wouldn't fit on go" 
   ])
 }
 
-const filling = `
-  {"machines": [
-    {"name": "cheap", "price": 0.1, "cpu": 4, "memory": 16, "labels": ["ssd"],
-     "outages": [{"from": "10m"}]},
-    {"name": "fast", "price": 0.4, "cpu": 4, "memory": 16, "labels": ["ssd"]},
-    {"name": "plain", "price": 0.8, "cpu": 4, "memory": 16}],
-   "jobs": [
-    {"name": "db-1", "cpu": 1, "memory": 1, "on": "cheap", "pinned": true},
-    {"name": "db-2", "cpu": 1, "memory": 1, "on": "fast", "pinned": true},
-    {"name": "api", "cpu": 2, "memory": 1, "on": "plain", "apart_from": ["db-1"]},
-    {"name": "batch", "cpu": 1, "memory": 1, "on": "plain", "pinned": true, "ends": "10m20s"},
-    {"name": "web", "cpu": 3, "memory": 1, "needs": ["ssd"], "arrives": "10m"}]}
-  `
+const filling = Input {
+  machines: [
+    MachineInput { name: "cheap", price: 0.1, cpu: 4, labels: ["ssd"], outages: cut_off("10m") },
+    MachineInput { name: "fast", price: 0.4, cpu: 4, labels: ["ssd"] },
+    MachineInput { name: "plain", price: 0.8, cpu: 4 },
+  ],
+  jobs: [
+    JobInput { name: "db-1", cpu: 1, on: "cheap", pinned: true },
+    JobInput { name: "db-2", cpu: 1, on: "fast", pinned: true },
+    JobInput { name: "api", cpu: 2, on: "plain", apart_from: ["db-1"] },
+    JobInput { name: "batch", cpu: 1, on: "plain", pinned: true, ends: "10m20s" },
+    JobInput { name: "web", cpu: 3, needs: ["ssd"], arrives: "10m" },
+  ],
+}
 
 test "no drain fills the room that a job needs for its next try" with scenarios {
   expect_final(filling, "--retry-after 5m --for 30m {perfect}", [
@@ -635,7 +657,8 @@ test "no drain fills the room that a job needs for its next try" with scenarios 
 }
 
 test "a drain that leaves room for a job's next try goes ahead" with scenarios {
-  roomy = filling.replace(`"price": 0.4, "cpu": 4`, `"price": 0.4, "cpu": 6`)
+  var roomy = filling
+  roomy.machine("fast").cpu = 6
   expect_final(roomy, "--retry-after 5m --for 12m {perfect}", [
     "cheap runs db-1",
     "fast runs db-2, api",
@@ -647,7 +670,8 @@ test "a drain that leaves room for a job's next try goes ahead" with scenarios {
 
 test "nothing is kept for a job that ends by its retry, or without the option" with scenarios {
   (end, options) = each(("12m", "--retry-after 2m"), ("1h", ""))
-  input = emptying.replace(`"arrives": "10m"`, `"arrives": "10m", "ends": "` + end + `"`)
+  var input = emptying
+  input.job("web").ends = end
   expect_final(input, "{options} --for 11m10s {perfect}", [
     "cheap runs db", "dear is released", "tiny is released", "Rented again: 0", "Never ran: web",
   ])
@@ -655,22 +679,23 @@ test "nothing is kept for a job that ends by its retry, or without the option" w
 
 test "the report names the job that a machine is kept for until its retry" with scenarios {
   with_tool(() => {
-    expect run_command("--retry-after 10m --for 19m {perfect}", input: emptying).stdout
+    expect run_command("--retry-after 10m --for 19m {perfect}", input: emptying.text()).stdout
       .contains("  dear   $0.80/h  web is waiting, and would fit here\n")
   })
 }
 
-const overtaken = `
-  {"machines": [
-    {"name": "cheap", "price": 0.1, "cpu": 4, "memory": 16, "labels": ["ssd"],
-     "outages": [{"from": "10m"}]},
-    {"name": "fast", "price": 0.2, "cpu": 4, "memory": 16, "labels": ["ssd"], "startup": "3m"},
-    {"name": "plain", "price": 0.4, "cpu": 4, "memory": 16, "startup": "3m"}],
-   "jobs": [
-    {"name": "db", "cpu": 1, "memory": 1, "on": "cheap", "pinned": true},
-    {"name": "web", "cpu": 3, "memory": 1, "needs": ["ssd"], "arrives": "10m"},
-    {"name": "late", "cpu": 3, "memory": 1, "arrives": "11m30s"}]}
-  `
+const overtaken = Input {
+  machines: [
+    MachineInput { name: "cheap", price: 0.1, cpu: 4, labels: ["ssd"], outages: cut_off("10m") },
+    MachineInput { name: "fast", price: 0.2, cpu: 4, labels: ["ssd"], startup: "3m" },
+    MachineInput { name: "plain", price: 0.4, cpu: 4, startup: "3m" },
+  ],
+  jobs: [
+    JobInput { name: "db", cpu: 1, on: "cheap", pinned: true },
+    JobInput { name: "web", cpu: 3, needs: ["ssd"], arrives: "10m" },
+    JobInput { name: "late", cpu: 3, arrives: "11m30s" },
+  ],
+}
 
 test "a job that's tried again keeps its turn for a machine that becomes ready" with scenarios {
   expect_final(overtaken, "--retry-after 2m --for 30m {perfect}", [
@@ -678,17 +703,19 @@ test "a job that's tried again keeps its turn for a machine that becomes ready" 
   ])
 }
 
-const freed = `
-  {"machines": [
-    {"name": "cheap", "price": 0.1, "cpu": 4, "memory": 16, "outages": [{"from": "10m"}]},
-    {"name": "dear", "price": 0.4, "cpu": 4, "memory": 16}],
-   "jobs": [
-    {"name": "db-1", "cpu": 1, "memory": 1, "on": "cheap", "pinned": true},
-    {"name": "db-2", "cpu": 1, "memory": 1, "on": "dear", "pinned": true},
-    {"name": "batch", "cpu": 3, "memory": 1, "on": "dear", "ends": "20m"},
-    {"name": "web", "cpu": 3, "memory": 1, "arrives": "10m"},
-    {"name": "late", "cpu": 3, "memory": 1, "arrives": "11m30s"}]}
-  `
+const freed = Input {
+  machines: [
+    MachineInput { name: "cheap", price: 0.1, cpu: 4, outages: cut_off("10m") },
+    MachineInput { name: "dear", price: 0.4, cpu: 4 },
+  ],
+  jobs: [
+    JobInput { name: "db-1", cpu: 1, on: "cheap", pinned: true },
+    JobInput { name: "db-2", cpu: 1, on: "dear", pinned: true },
+    JobInput { name: "batch", cpu: 3, on: "dear", ends: "20m" },
+    JobInput { name: "web", cpu: 3, arrives: "10m" },
+    JobInput { name: "late", cpu: 3, arrives: "11m30s" },
+  ],
+}
 
 test "a job that's tried again keeps its turn for the room of a job that ends" with scenarios {
   expect_final(freed, "--retry-after 2m --for 30m {perfect}", [
@@ -699,13 +726,14 @@ test "a job that's tried again keeps its turn for the room of a job that ends" w
   ])
 }
 
-const unheard_end = `
-  {"machines": [{"name": "base", "price": 0, "cpu": 4, "memory": 16}],
-   "jobs": [
-    {"name": "batch", "cpu": 3, "memory": 1, "on": "base", "ends": "5m2s"},
-    {"name": "web", "cpu": 4, "memory": 1, "arrives": "1m"},
-    {"name": "late", "cpu": 1, "memory": 1, "arrives": "5m3s"}]}
-  `
+const unheard_end = Input {
+  machines: [MachineInput { name: "base", price: 0, cpu: 4 }],
+  jobs: [
+    JobInput { name: "batch", cpu: 3, on: "base", ends: "5m2s" },
+    JobInput { name: "web", cpu: 4, arrives: "1m" },
+    JobInput { name: "late", cpu: 1, arrives: "5m3s" },
+  ],
+}
 
 test "a later job doesn't slip in before the news that a job has ended" with scenarios {
   expect_final(unheard_end, "--for 10m {perfect}", [
@@ -714,23 +742,22 @@ test "a later job doesn't slip in before the news that a job has ended" with sce
 }
 
 // The job train waits for all of big. At 10:11, a drain moves api away, and then backs out.
-const backing_out = `
-  {"machines": [
-    {"name": "base", "price": 0.1, "cpu": 4, "memory": 16},
-    {"name": "big", "price": 0.8, "cpu": 4, "memory": 16}],
-   "jobs": [
-    {"name": "db", "cpu": 1, "memory": 1, "on": "base", "pinned": true},
-    {"name": "batch", "cpu": 3, "memory": 1, "on": "base", "pinned": true, "ends": "10m"},
-    {"name": "api", "cpu": 3, "memory": 1, "on": "big"},
-    {"name": "train", "cpu": 4, "memory": 1, "arrives": "5m"},
-    {"name": "late", "cpu": 1, "memory": 1, "arrives": "10m13s"}]}
-  `
-
-// Adds a machine that's soon released, and can be rented again.
-fn with_spare(input: Str, cpu: Int) -> Text {
-  spare = `, {"name": "spare", "price": 0.2, "cpu": CPU, "memory": 16, "startup": "1m"}`
-  input.replace(`"memory": 16}],`, `"memory": 16}` + spare.replace("CPU", "{cpu}") + "],")
+const backing_out = Input {
+  machines: [
+    MachineInput { name: "base", price: 0.1, cpu: 4 },
+    MachineInput { name: "big", price: 0.8, cpu: 4 },
+  ],
+  jobs: [
+    JobInput { name: "db", cpu: 1, on: "base", pinned: true },
+    JobInput { name: "batch", cpu: 3, on: "base", pinned: true, ends: "10m" },
+    JobInput { name: "api", cpu: 3, on: "big" },
+    JobInput { name: "train", cpu: 4, arrives: "5m" },
+    JobInput { name: "late", cpu: 1, arrives: "10m13s" },
+  ],
 }
+
+// It's soon released, and can be rented again.
+const spare = MachineInput { name: "spare", price: 0.2, cpu: 1, startup: "1m" }
 
 test "a later job doesn't take the machine that a drain has left to a waiting one" with scenarios {
   expect_final(backing_out, "--for 30m {perfect}", [
@@ -740,8 +767,9 @@ test "a later job doesn't take the machine that a drain has left to a waiting on
 
 test "nor does it on the default network, whatever the seed" with scenarios {
   with_tool(() => {
-    input = backing_out.replace("10m13s", "10m19s")
-    output = run_command("--final --for 15m --seed {each(1..=100)}", input: input).stdout
+    var input = backing_out
+    input.job("late").arrives = "10m19s"
+    output = run_command("--final --for 15m --seed {each(1..=100)}", input: input.text()).stdout
 
     // On some seeds, api has yet to move, and late takes its place on base.
     expect output.contains("big runs train\n") or output.contains("big runs api\n")
@@ -749,13 +777,16 @@ test "nor does it on the default network, whatever the seed" with scenarios {
 }
 
 test "that later job rents a machine, as any other would" with scenarios {
-  expect_final(with_spare(backing_out, 1), "--for 30m {perfect}", [
+  var input = backing_out
+  input.machines.push(spare)
+  expect_final(input, "--for 30m {perfect}", [
     "base runs db, api", "big runs train", "spare runs late", "Rented again: 1",
   ])
 }
 
 test "a later job may use the room that's left beside a waiting one" with scenarios {
-  roomy = backing_out.replace(`"price": 0.8, "cpu": 4`, `"price": 0.8, "cpu": 5`)
+  var roomy = backing_out
+  roomy.machine("big").cpu = 5
   expect_final(roomy, "--for 30m {perfect}", [
     "base runs db, api",
     "big runs train, late",
@@ -764,8 +795,10 @@ test "a later job may use the room that's left beside a waiting one" with scenar
 }
 
 test "nothing is rented for a job that's only held" with scenarios {
-  roomy = backing_out.replace(`"price": 0.8, "cpu": 4`, `"price": 0.8, "cpu": 5`)
-  expect_final(with_spare(roomy, 1), "--for 30m {perfect}", [
+  var roomy = backing_out
+  roomy.machine("big").cpu = 5
+  roomy.machines.push(spare)
+  expect_final(roomy, "--for 30m {perfect}", [
     "base runs db, api",
     "big runs train, late",
     "spare is released",
@@ -774,24 +807,28 @@ test "nothing is rented for a job that's only held" with scenarios {
 }
 
 test "a later job may use room that no waiting one can, and then keeps it" with scenarios {
-  expect_final(backing_out.replace("10m13s", "7m"), "--for 30m {perfect}", [
+  var input = backing_out
+  input.job("late").arrives = "7m"
+  expect_final(input, "--for 30m {perfect}", [
     "base runs db", "big runs api, late", "Rented again: 0", "Never ran: train",
   ])
 }
 
 // Once cron has ended, train seems to fit on base, since the scheduler has yet to hear of the move.
-const false_hope = `
-  {"machines": [
-    {"name": "base", "price": 0.1, "cpu": 5, "memory": 16},
-    {"name": "big", "price": 0.8, "cpu": 4, "memory": 16}],
-   "jobs": [
-    {"name": "db", "cpu": 1, "memory": 1, "on": "base", "pinned": true},
-    {"name": "batch", "cpu": 3, "memory": 1, "on": "base", "pinned": true, "ends": "10m"},
-    {"name": "cron", "cpu": 1, "memory": 1, "on": "base", "pinned": true, "ends": "10m12s"},
-    {"name": "api", "cpu": 3, "memory": 1, "on": "big"},
-    {"name": "train", "cpu": 4, "memory": 1, "arrives": "5m"},
-    {"name": "late", "cpu": 1, "memory": 1, "pinned": true, "arrives": "10m13s"}]}
-  `
+const false_hope = Input {
+  machines: [
+    MachineInput { name: "base", price: 0.1, cpu: 5 },
+    MachineInput { name: "big", price: 0.8, cpu: 4 },
+  ],
+  jobs: [
+    JobInput { name: "db", cpu: 1, on: "base", pinned: true },
+    JobInput { name: "batch", cpu: 3, on: "base", pinned: true, ends: "10m" },
+    JobInput { name: "cron", cpu: 1, on: "base", pinned: true, ends: "10m12s" },
+    JobInput { name: "api", cpu: 3, on: "big" },
+    JobInput { name: "train", cpu: 4, arrives: "5m" },
+    JobInput { name: "late", cpu: 1, pinned: true, arrives: "10m13s" },
+  ],
+}
 
 test "a waiting job keeps its turn while it's sent to room that has already gone" with scenarios {
   expect_final(false_hope, "--for 30m {perfect}", [
@@ -802,18 +839,19 @@ test "a waiting job keeps its turn while it's sent to room that has already gone
 }
 
 // The job web runs twice, until its earlier copy on cheap is stopped at 15:11.
-const stopped_copy = `
-  {"machines": [
-    {"name": "cheap", "price": 0.1, "cpu": 4, "memory": 16,
-     "outages": [{"from": "605002ms", "until": "15m"}]},
-    {"name": "dear", "price": 0.8, "cpu": 4, "memory": 16}],
-   "jobs": [
-    {"name": "db-1", "cpu": 1, "memory": 1, "on": "cheap", "pinned": true},
-    {"name": "db-2", "cpu": 1, "memory": 1, "on": "dear", "pinned": true},
-    {"name": "web", "cpu": 2, "memory": 1, "arrives": "605s"},
-    {"name": "train", "cpu": 3, "memory": 1, "arrives": "13m"},
-    {"name": "late", "cpu": 1, "memory": 1, "arrives": "15m12s"}]}
-  `
+const stopped_copy = Input {
+  machines: [
+    MachineInput { name: "cheap", price: 0.1, cpu: 4, outages: cut_off("605002ms", "15m") },
+    MachineInput { name: "dear", price: 0.8, cpu: 4 },
+  ],
+  jobs: [
+    JobInput { name: "db-1", cpu: 1, on: "cheap", pinned: true },
+    JobInput { name: "db-2", cpu: 1, on: "dear", pinned: true },
+    JobInput { name: "web", cpu: 2, arrives: "605s" },
+    JobInput { name: "train", cpu: 3, arrives: "13m" },
+    JobInput { name: "late", cpu: 1, arrives: "15m12s" },
+  ],
+}
 
 test "a later job doesn't slip in before the news that an earlier try has stopped" with scenarios {
   expect_final(stopped_copy, "--retry-after 2m --for 30m {perfect}", [
@@ -825,43 +863,43 @@ test "a later job doesn't slip in before the news that an earlier try has stoppe
 
 test "a job that's held for a silent machine's answer goes elsewhere after a minute"
     with scenarios {
-  train = `{"name": "train", "cpu": 4, "memory": 1, "arrives": "5m"}, {"name": "web"`
-  input = three_machines(`{"from": "10m"}`).replace(`{"name": "web"`, train)
+  var input = three_machines
+  input.jobs.insert(3, JobInput { name: "train", cpu: 4, arrives: "5m" })
   expect_final(input, "--for 11m5s {perfect}", [
     "cheap runs db-1", "dear runs db-2", "mid runs db-3, web", "Rented again: 0",
     "Never ran: train",
   ])
 }
 
-// The arguments are the cheaper machine's outages, and any more jobs.
-fn two_empty_machines(outages: Str = "", more: Str = "") -> Text {
-  `
-    {"machines": [
-      {"name": "gpu", "price": 2.5, "cpu": 4, "memory": 16},
-      {"name": "cheap", "price": 0.1, "cpu": 4, "memory": 16, "outages": [OUTAGES]}],
-     "jobs": [{"name": "db", "cpu": 1, "memory": 1, "pinned": true} MORE]}
-    `
-    .replace("OUTAGES", outages)
-    .replace("MORE", more)
+const two_empty_machines = Input {
+  machines: [
+    MachineInput { name: "gpu", price: 2.5, cpu: 4 },
+    MachineInput { name: "cheap", price: 0.1, cpu: 4 },
+  ],
+  jobs: [JobInput { name: "db", cpu: 1, pinned: true }],
 }
 
 test "a job that arrives at once goes to the cheapest machine, whichever answers first"
     with scenarios {
   with_tool(() => {
-    expect run_command("--final --for 30m --seed {each(1..=10)}", input: two_empty_machines())
+    expect run_command("--final --for 30m --seed {each(1..=10)}", input: two_empty_machines.text())
       == CommandResult { stdout: "gpu is released\ncheap runs db\nRented again: 0\n" }
   })
 }
 
 test "a job waits for a cheaper machine's first answer" with scenarios {
-  expect_final(two_empty_machines(`{"from": "0s", "until": "40s"}`), "--for 30m {perfect}", [
+  var input = two_empty_machines
+  input.machine("cheap").outages = cut_off("0s", "40s")
+  expect_final(input, "--for 30m {perfect}", [
     "gpu is released", "cheap runs db", "Rented again: 0",
   ])
 }
 
 test "that wait is over after a minute, and a job that ends by then doesn't wait" with scenarios {
-  ping = `, {"name": "ping", "cpu": 1, "memory": 1, "ends": "30s"}`
-  expect_final(two_empty_machines(`{"from": "0s"}`, ping), "--for 70s {perfect}", [
+  var input = two_empty_machines
+  input.machine("cheap").outages = cut_off("0s")
+  input.jobs.push(JobInput { name: "ping", cpu: 1, ends: "30s" })
+  expect_final(input, "--for 70s {perfect}", [
     "gpu runs db", "cheap runs no job", "Rented again: 0",
   ])
 }

@@ -6,6 +6,9 @@ fn Machine.ask(edit self, caller: Caller, take order: Order) -> Bool {
   (reply else panic("a new request is answered")).is_accepted
 }
 
+// Gives the machine an order from the autoscaler, behind the scheduler's back.
+pub fn meddle(edit host: Machine, take order: Order) { _ = host.ask(:autoscaler, order) }
+
 test "two reservations can't have the same room" {
   var host = Machine(0, room(8, [job("a", 2)]))
   expect host.ask(:autoscaler, :reserve(job("b", 4)))

@@ -1,10 +1,9 @@
 import random
-import ./jobs { Job }
 import ./machine { Machine, Request }
+import ./meddler { expect_no_job_is_robbed }
 import ./model { may_run_together }
-import ./network { Network, Outage }
 import ./rooms { Slot }
-import ./samples { contents, job, random_faults, random_job, random_rooms, room }
+import ./samples { contents, job, random_job, random_rooms, room }
 
 // Ticks once over a perfect network, and returns what the autoscaler is told.
 fn Scheduler.exchange(edit self, edit hosts: List<Machine>, now: Duration) -> Demand {
@@ -155,11 +154,13 @@ test "a job that's refused keeps its turn ahead of those that were queued behind
   expect contents(hosts[0].status.room) == "other first second"
 }
 
+pub fn line_to(scheduler: Scheduler, id: MachineId) -> read Link { scheduler.hosts[id].line }
+
 // The machine that each job is on its way to.
-fn Scheduler.destinations(self) -> Map<Text, MachineId> {
+pub fn destinations(scheduler: Scheduler) -> Map<Text, MachineId> {
   var found = Map<Text, MachineId>()
-  for id in @rented {
-    for order in @hosts[id].line.unanswered {
+  for id in scheduler.rented {
+    for order in scheduler.hosts[id].line.unanswered {
       if order is :place(sent) { found[sent.name] = id }
     }
   }
@@ -220,10 +221,10 @@ test "no job is given room that an earlier one is waiting for" (seed: u32) {
     for edit host in hosts { host.retire(now) }
 
     unplaced.retain(each => not each.has_ended(now))
-    given_before = scheduler.destinations()
+    given_before = destinations(scheduler)
     var out = Outbox {}
     scheduler.tick(now, edit out)
-    given = scheduler.destinations()
+    given = destinations(scheduler)
     cut_off = outages.filter(((_, from, until)) => from <= now < until).map(each => each.0)
     scheduler.deliver_fitfully(out, edit hosts, cut_off, edit rng, now)
 
@@ -254,7 +255,7 @@ test "a machine that's starting up, or turns out to be released, holds up no job
     else panic("a new request is answered")
   scheduler.hear(first, 0s, edit out)
   expect scheduler.tick_unheard(1s).drains.waiting == [job("a", 1)]
-    and scheduler.destinations().is_empty()
+    and destinations(scheduler).is_empty()
 
   if each(true, false) {
     scheduler.forget(0, 0)
@@ -329,7 +330,7 @@ test "a job isn't held for one that's waiting for a cheaper machine's first answ
   scheduler.hear(first, 0s, edit out)
   scheduler.submit(job("ping", 1, ends: 30s))
   _ = scheduler.tick_unheard(5s)
-  expect scheduler.destinations() == Map.of_pairs([("ping", 1)])
+  expect destinations(scheduler) == Map.of_pairs([("ping", 1)])
 }
 
 test "a job on its way holds up a later one if it has waited for room, not just for first answers" {
@@ -343,8 +344,8 @@ test "a job on its way holds up a later one if it has waited for room, not just 
 
   scheduler.submit(job("late", 1))
   _ = scheduler.tick_unheard(6s)
-  expect scheduler.destinations().get("train") == 0
-  expect scheduler.destinations().has("late") == not has_waited
+  expect destinations(scheduler).get("train") == 0
+  expect destinations(scheduler).has("late") == not has_waited
 }
 
 test "a later job may take the room that's kept for a waiting one, once its machine is silent" {
@@ -371,174 +372,6 @@ test "a later job may take the room that's kept for a waiting one, once its mach
 
   expect contents(hosts[1].status.room) == "late"
   expect scheduler.demand(71s).retries.on_standby == [job("train", 4)]
-}
-
-// The scheduler and real machines on a faulty network. In the autoscaler's place, a meddler gives
-// the machines orders that the scheduler can't foresee.
-data Bench {
-  scheduler: Scheduler,
-  hosts: List<Machine>,
-  network: Network,
-  order_count: Int = 0,  // The meddler's.
-  meddled_at: Map<MachineId, Duration> = Map(),
-  unplaced: List<SharedJob> = [],  // In order of arrival.
-  have_waited: Set<Text> = Set(),
-  dues: List<Due> = [],
-}
-
-// The earlier job has had a place on this machine ever since the later one arrived.
-data Due {
-  earlier: SharedJob,
-  machine: MachineId,
-  later: Text,
-  since: Duration,
-  stopped: List<SharedJob> = [],  // Their room there came free too late to count.
-}
-
-// Stops a job, moves one in, or closes or reopens a machine.
-fn Bench.meddle(edit self, edit rng: random.Rng, now: Duration) {
-  id = rng.below(@hosts.size)
-  @meddled_at[id] = now
-  edit host = @hosts[id]
-  orders: List<Order> = if host.status.is_closed and rng.chance(0.7) {
-    [:reopen]
-  } else if rng.chance(0.15) {
-    [:close]
-  } else if rng.chance(0.6) and rng.choice(host.status.room.jobs()) is some(resident) {
-    for edit due in @dues {
-      if due.machine == id { due.stopped.push(resident) }
-    }
-
-    [:stop(resident.name)]
-  } else {
-    moving = job("moved{@order_count}", rng.between(1, 4))
-    [:reserve(moving), :start(moving.name)]
-  }
-
-  for order in orders {
-    @order_count += 1
-    _ = host.handle(Request { caller: :autoscaler, serial: @order_count, order })
-  }
-}
-
-// The jobs that are running on the machine, or are on their way there ahead of the named one.
-fn Bench.ahead_of(self, name: Str, id: MachineId) -> List<SharedJob> {
-  var found = copy @hosts[id].status.room.jobs()
-  for order in @scheduler.hosts[id].line.unanswered {
-    :place(sent) = order else continue
-    if sent.name == name { break }
-    found.push_unique(sent)
-  }
-
-  found
-}
-
-fn Bench.can_run(self, together: [SharedJob], id: MachineId, now: Duration) -> Bool {
-  may_run_together(@hosts[id].status.room, together.filter(each => not each.has_ended(now)))
-}
-
-fn Bench.has_place(self, due: Due, now: Duration) -> Bool {
-  @can_run(@ahead_of(due.later, due.machine) + due.stopped + [due.earlier], due.machine, now)
-}
-
-// A waiting job that's been sent to a machine is still waiting, if it has had no real place there
-// since the later job arrived. It's let off if that machine has since changed, or fallen silent.
-fn Bench.is_still_waiting(self, due: Due, given: Map<Text, MachineId>, now: Duration) -> Bool {
-  if not @have_waited.has(due.earlier.name) or not @unplaced.has(due.earlier) { return false }
-
-  id = given.get(due.earlier.name) else return true
-  if @meddled_at.get(id) is some(at) and at > due.since { return false }
-  not @scheduler.hosts[id].line.is_silent(now)
-    and (@hosts[id].status.is_closed
-      or not @can_run(@ahead_of(due.earlier.name, id) + [due.earlier], id, now))
-}
-
-fn Bench.tick(edit self, arrivals: [SharedJob], now: Duration) {
-  for new in arrivals { @scheduler.submit(new) }
-
-  @unplaced = (@unplaced + arrivals).filter(each => not each.has_ended(now))
-  var out = Outbox {}
-  @scheduler.tick(now, edit out)
-  for message in take out.messages { @network.send(message, now) }
-
-  given = @scheduler.destinations()
-  for turn, new in @unplaced {
-    if not given.has(new.name) { @have_waited.add(new.name) }
-    if not arrivals.has(new) { continue }
-    for earlier in @unplaced[..turn] {
-      for machine in 0..@hosts.size {
-        @dues.push(Due { earlier, machine, later: new.name, since: now })
-      }
-    }
-  }
-
-  @drop_lapsed_dues(now)
-}
-
-fn Bench.drop_lapsed_dues(edit self, now: Duration) {
-  given = @scheduler.destinations()
-  @dues = @dues.filter(due => @is_still_waiting(due, given, now) and @has_place(due, now))
-}
-
-// Delivers the messages that arrive by this time, and checks each job that starts.
-fn Bench.deliver(edit self, until: Duration) {
-  while @network.receive(until) is some(delivery) {
-    now = delivery.at
-    var out = Outbox {}
-    if delivery.message is :reply(_, reply) { @scheduler.hear(reply, now, edit out) }
-    if delivery.message is :request(id, request) {
-      @hosts[id].retire(now)
-      is_new = @hosts[id].is_new(request)
-      reply = @hosts[id].handle(request) else continue
-      out.messages.push(:reply(:scheduler, reply))
-      if is_new and reply.is_accepted and request.order is :place(new) {
-        @unplaced.retain(each => each.name != new.name)
-        robbed = @dues.filter(
-          due => due.machine == id
-            and due.later == new.name
-            and not due.earlier.has_ended(now)
-            and not @has_place(due, now)
-        )
-
-        expect robbed == []
-        @dues.retain(due => due.later != new.name)
-      }
-    }
-
-    for message in take out.messages { @network.send(message, now) }
-
-    @drop_lapsed_dues(now)
-  }
-}
-
-fn expect_no_job_is_robbed(edit rng: random.Rng) {
-  rooms = random_rooms(edit rng, rng.between(1, 3))
-  outages = List.filled_by(rng.below(3), _ => {
-    from = 1ms * rng.between(60_000, 200_000)
-    Outage { machine: rng.below(rooms.size), from, until: from + 1s * rng.between(1, 150) }
-  })
-
-  retry_after: RetryTime? = if rng.chance(0.5) { 1m } else { none }
-  var bench = Bench {
-    scheduler: Scheduler(rooms.map(_ => Price(rng.below(3))), retry_after: retry_after),
-    hosts: List.filled_by(rooms.size, id => Machine(id, rooms[id])),
-    network: Network(random_faults(edit rng), outages),
-  }
-
-  // No job arrives in the first minute, which has its own rules.
-  for second in 0..300 {
-    now = 1s * second
-    bench.deliver(now)
-    if rng.chance(0.3) { bench.meddle(edit rng, now) }
-
-    count = if second >= 60 and rng.chance(0.15) { rng.between(1, 2) } else { 0 }
-    arrivals = List.filled_by(count, number => {
-      drawn = random_job(edit rng, "new{second}-{number}")
-      Frozen.of(Job { ..drawn, ends: now + 1ms * rng.between(1, 90_000) })
-    })
-
-    bench.tick(arrivals, now)
-  }
 }
 
 test "no waiting job loses room to one that arrived after that room came free" (seed: u32) {

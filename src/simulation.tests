@@ -1,6 +1,9 @@
 // Whole runs, with the rules in NOTES.md checked against the real machines after every step.
 import random
-import ./audit { expect_true_report }
+import ./checks {
+  expect_at_rest, expect_no_wanted_machine_goes, expect_no_wanted_room_goes, layout,
+  rented_machines, run_audited, run_checked, running_jobs,
+}
 import ./jobs { Job, SharedJob }
 import ./model { can_all_move, may_run_together, rentals_for }
 import ./money { Dollars }
@@ -30,127 +33,34 @@ fn cluster(
   Scenario { machines, job_positions: job_positions(rooms, arrivals), arrivals, outages }
 }
 
+pub fn step(edit world: Simulation, until: Duration) -> Bool { world.step(until) }
+
 // The message that the next step would deliver, or none if that step is a tick.
-fn Simulation.next_message(self) -> Message? { peek(@network, @next_tick_at) }
+pub fn next_message(world: Simulation) -> Message? { peek(world.network, world.next_tick_at) }
 
-fn Simulation.lose_next_message(edit self) { _ = @network.receive(@next_tick_at) }
+pub fn lose_next_message(edit world: Simulation) { _ = world.network.receive(world.next_tick_at) }
 
-fn Simulation.rented(self) -> List<Machine> {
-  @machines.filter(host => not @provider.released_at.has(host.status.machine))
+pub fn send(edit world: Simulation, take message: Message, at: Duration) {
+  world.network.send(message, at)
 }
 
-fn Simulation.running(self) -> List<SharedJob> {
-  slots = @rented().flat_map(host => host.status.room.slots)
-  slots.filter(slot => not slot.is_reserved and not slot.job.has_ended(@now)).map(slot => slot.job)
+// Delivers the message at once, and loses any answer.
+pub fn deliver(edit world: Simulation, take message: Message) {
+  var out = Outbox {}
+  world.deliver(message, edit out)
 }
 
-fn Simulation.runs_later_try(self, earlier: SharedJob) -> Bool {
-  @running().any(each => each.name == earlier.name and each.retries > earlier.retries)
-}
+// Ends every fault and outage, and loses the messages that are on their way.
+pub fn mend_network(edit world: Simulation) { world.network = Network(calm, []) }
 
-fn Simulation.contents(self) -> List<Text> {
-  @machines.map(host => if @provider.released_at.has(host.status.machine) {
-    "gone"
-  } else {
-    contents(host.status.room)
-  })
-}
+pub fn submit(edit world: Simulation, take new: SharedJob) { world.scheduler.submit(new) }
 
-fn Simulation.run_checked(edit self, until: Duration) {
-  var before = @machines.map(host => host.status), released_count = @provider.released_at.size
-  var alive = @running()
-  while @step(until) {
-    if released_count == @provider.released_at.size
-        and @machines.all(host => host.status == before[host.status.machine]) {
-      continue
-    }
+pub fn scheduler_of(world: Simulation) -> read Scheduler { world.scheduler }
 
-    for id, host in @machines {
-      expect may_run_together(host.status.room, host.status.room.jobs())
-      if @scenario.machines[id].price == 0 { expect not host.status.is_closed }
-      if @provider.released_at.has(id) {
-        expect host.status.is_closed and host.status.room.slots.is_empty()
-      }
+pub fn replace_scheduler(edit world: Simulation, take other: Scheduler) { world.scheduler = other }
 
-      for held in before[id].room.jobs() {
-        if held.is_pinned {
-          expect held.has_ended(@now) or host.status.room.jobs().has(held) or @runs_later_try(held)
-        }
-      }
-    }
-
-    still_alive = @running()
-    expect alive.all(each => each.has_ended(@now) or still_alive.has(each) or @runs_later_try(each))
-    alive = still_alive
-    before = @machines.map(host => host.status)
-    released_count = @provider.released_at.size
-  }
-
-  @run(until)
-}
-
-// Runs until this time, and checks the report that would be printed then.
-fn Simulation.run_audited(edit self, edit seen: Witness, until: Duration) {
-  while @step(until) { seen.look(self) }
-
-  @run(until)
-  seen.look(self)
-  expect_true_report(self, seen)
-}
-
-// What must be true once the messages have had time to get there. If no machine is cut off for
-// good, nothing is let off.
-fn Simulation.expect_at_rest(self, is_retrying: Bool = false) {
-  cut_off = @rented().map(host => host.status.machine).filter(id => @network.is_cut_off(id, @now))
-  reachable = @rented().map(host => host.status).filter(status => not cut_off.has(status.machine))
-
-  // A drain can only be left wondering whether a job started on a machine that's cut off.
-  expect @autoscaler.drains.all(
-    each => each.stage is :unsure(at) and cut_off.has(each.moves[at].to)
-  )
-
-  running =
-    reachable.flat_map(status => status.room.jobs()).filter(each => not each.has_ended(@now))
-  expect running.all(each => running.count(other => other.name == each.name) == 1)
-  for status in reachable {
-    expect not status.is_closed and status.room.slots.all(slot => not slot.is_reserved)
-  }
-
-  free = reachable.filter(status => @autoscaler.drains.all(each => each.source != status.machine))
-  for status in free {
-    others = free.filter(other => other.machine != status.machine).map(other => other.room)
-    expect @scenario.machines[status.machine].price == 0
-      or not can_all_move(status.room.jobs(), others)
-  }
-
-  // A job that would fit, or could rent a machine, is running. Without retries, one may still be on
-  // its way to each cut-off machine.
-  var stranded_count = 0
-  for arrival in @scenario.arrivals {
-    job_name = arrival.job.name
-    placements = @log.count(entry => entry.event is :placed(name, _) and name == job_name)
-    retries = @log.count(entry => entry.event is :tried_again(name, _) and name == job_name)
-    expect placements <= 1 + retries and (is_retrying or retries == 0)
-    if placements == 0
-        and not arrival.job.has_ended(@now)
-        and (@could_rent_for(arrival.job)
-          or reachable.any(
-            status => may_run_together(status.room, status.room.jobs() + [arrival.job])
-          )) {
-      stranded_count += 1
-    }
-  }
-
-  expect stranded_count <= if is_retrying { 0 } else { cut_off.size }
-}
-
-fn Simulation.could_rent_for(self, waiting: SharedJob) -> Bool {
-  @provider.released_at.any((id, _) => {
-    listed = @scenario.machines[id]
-    listed.startup is some(startup)
-      and not is_over(waiting, @now + startup)
-      and may_run_together(listed.room, [waiting])
-  })
+pub fn replace_autoscaler(edit world: Simulation, take other: Autoscaler) {
+  world.autoscaler = other
 }
 
 test "machines are emptied together, but never onto the same spare room" {
@@ -162,15 +72,15 @@ test "machines are emptied together, but never onto the same spare room" {
   ]
 
   var world = Simulation(cluster(rooms), each(calm, stormy(1), stormy(2)))
-  world.run_checked(5m)
-  expect world.contents()[..3] == ["gone", "gone", "c"]
-  world.expect_at_rest()
+  run_checked(edit world, 5m)
+  expect layout(world)[..3] == ["gone", "gone", "c"]
+  expect_at_rest(world)
 }
 
 test "nothing moves or is released if no message arrives" {
   var world = Simulation(cluster([room(4), room(4, [job("a", 1)])]), Faults { ..calm, loss: 100 })
-  world.run_checked(5m)
-  expect world.contents() == ["", "a"] and world.log.is_empty()
+  run_checked(edit world, 5m)
+  expect layout(world) == ["", "a"] and world.log.is_empty()
 }
 
 test "a drain backs out of a silent destination, and finds another" {
@@ -178,12 +88,12 @@ test "a drain backs out of a silent destination, and finds another" {
 
   var world =
     Simulation(cluster(rooms, outages: [Outage { machine: 2, from: 500ms, until: 4m }]), calm)
-  world.run_checked(3m)
-  expect world.contents() == ["gone", "x a", "y"]
+  run_checked(edit world, 3m)
+  expect layout(world) == ["gone", "x a", "y"]
   expect world.log.any(entry => entry.event == :backed_out(0, :silent(2)))
   expect report.timeline(world).contains("backing out of m0: m2 isn't answering\n")
-  world.run_checked(5m)
-  world.expect_at_rest()
+  run_checked(edit world, 5m)
+  expect_at_rest(world)
 }
 
 test "a drain backs out when a new job takes its room" {
@@ -194,14 +104,14 @@ test "a drain backs out when a new job takes its room" {
 
   // The job arrives once every place is reserved, and is quicker than the three moves.
   var world = Simulation(cluster(rooms), Faults { ..calm, seed: each(0..5), max_delay: 2s })
-  while contents(world.machines[1].status.room) != "anchor a? b? c?" { expect world.step(5m) }
+  while contents(world.machines[1].status.room) != "anchor a? b? c?" { expect step(edit world, 5m) }
 
-  world.scheduler.submit(job("new", 1, needs: ["ssd"]))
-  world.run_checked(5m)
+  submit(edit world, job("new", 1, needs: ["ssd"]))
+  run_checked(edit world, 5m)
   expect world.machines[0].status.room.find_running("c") is not none
   expect world.machines[1].status.room.find_running("new") is not none
   expect world.log.any(entry => entry.event is :backed_out(0, :lost_room(_)))
-  world.expect_at_rest()
+  expect_at_rest(world)
 }
 
 test "a machine is kept for a waiting job that only it can run" {
@@ -210,11 +120,11 @@ test "a machine is kept for a waiting job that only it can run" {
   // The job doesn't fit until the very reply in which the machine confirms that it's empty.
   arrivals: List<Arrival> = [Arrival { at: 0s, job: job("train", 4, needs: ["gpu"]) }]
   var world = Simulation(cluster(rooms, arrivals), stormy(each(0..60)))
-  world.run_checked(5m)
-  expect world.contents() == ["train", "anchor a b"]
+  run_checked(edit world, 5m)
+  expect layout(world) == ["train", "anchor a b"]
   expect world.log.any(entry => entry.event == :backed_out(0, :wanted_for("train")))
   expect report.timeline(world).contains("out of m0: train is waiting, and would fit there\n")
-  world.expect_at_rest()
+  expect_at_rest(world)
 }
 
 test "a job goes elsewhere if its machine falls silent before the job is sent" {
@@ -222,8 +132,8 @@ test "a job goes elsewhere if its machine falls silent before the job is sent" {
   arrivals: List<Arrival> = [Arrival { at: 30s, job: job("new", 1) }]
   var world =
     Simulation(cluster(rooms, arrivals, [Outage { machine: 1, from: 5s, until: none }]), calm)
-  world.run_checked(2m)
-  expect world.contents() == ["x new", "y"]
+  run_checked(edit world, 2m)
+  expect layout(world) == ["x new", "y"]
 }
 
 test "a job goes elsewhere if its machine was released, even during that machine's outage" {
@@ -231,8 +141,8 @@ test "a job goes elsewhere if its machine was released, even during that machine
   arrivals: List<Arrival> = [Arrival { at: 5s, job: job("new", 1) }]
   var world =
     Simulation(cluster(rooms, arrivals, [Outage { machine: 1, from: 3s, until: none }]), calm)
-  world.run_checked(5m)
-  expect world.contents() == ["anchor new", "gone"]
+  run_checked(edit world, 5m)
+  expect layout(world) == ["anchor new", "gone"]
 }
 
 test "a machine isn't released while a job that needs it is queued for a silent one" {
@@ -240,8 +150,8 @@ test "a machine isn't released while a job that needs it is queued for a silent 
   arrivals: List<Arrival> = [Arrival { at: 20s, job: job("new", 1) }]
   var world =
     Simulation(cluster(rooms, arrivals, [Outage { machine: 1, from: 5s, until: none }]), calm)
-  world.run_checked(2m)
-  expect world.contents() == ["new", "y"]
+  run_checked(edit world, 2m)
+  expect layout(world) == ["new", "y"]
 }
 
 test "a machine isn't released while a job that needs it is queued behind others" {
@@ -252,9 +162,9 @@ test "a machine isn't released while a job that needs it is queued behind others
   arrivals = jobs.map(each => Arrival { at: 4s, job: each })
   var world =
     Simulation(cluster(rooms, arrivals), Faults { ..calm, seed: each(0..5), max_delay: 1s })
-  world.run_checked(5m)
+  run_checked(edit world, 5m)
   expect world.machines[1].status.room.find_running("train") is not none
-  world.expect_at_rest()
+  expect_at_rest(world)
 }
 
 test "a drain doesn't fill the room that a job is queued for" {
@@ -268,10 +178,10 @@ test "a drain doesn't fill the room that a job is queued for" {
   arrivals = jobs.map(each => Arrival { at: 20s, job: each })
   var world =
     Simulation(cluster(rooms, arrivals), Faults { ..calm, seed: each(0..5), max_delay: 1s })
-  world.run_checked(5m)
+  run_checked(edit world, 5m)
   expect world.machines[1].status.room.find_running("backup") is not none
-  expect world.contents()[0] == "web"
-  world.expect_at_rest()
+  expect layout(world)[0] == "web"
+  expect_at_rest(world)
 }
 
 test "a drain backs out before any move if a job turns out to be waiting for its room" {
@@ -280,11 +190,11 @@ test "a drain backs out before any move if a job turns out to be waiting for its
   // The autoscaler plans before it hears of the job, and the scheduler has yet to hear of the room.
   // A new scheduler stands in for one whose first replies were lost.
   var world = Simulation(cluster(rooms), calm)
-  world.run_checked(999ms)
-  world.scheduler = Scheduler([2, 1])
-  world.scheduler.submit(job("new", 3, needs: ["ssd"]))
-  world.run_checked(1m)
-  expect world.contents() == ["a", "anchor new"]
+  run_checked(edit world, 999ms)
+  replace_scheduler(edit world, Scheduler([2, 1]))
+  submit(edit world, job("new", 3, needs: ["ssd"]))
+  run_checked(edit world, 1m)
+  expect layout(world) == ["a", "anchor new"]
   expect report.timeline(world).contains("out of m0: new is waiting, and would fit on m1\n")
 }
 
@@ -294,10 +204,10 @@ test "a job that ends on its way to a machine isn't said to have moved or been p
   // Each order is sent while its job is alive, and is carried out just after.
   arrivals: List<Arrival> = [Arrival { at: 5s, job: job("brief", 1, ends: 5001ms) }]
   var world = Simulation(cluster(rooms, arrivals), calm), seen = Witness(world)
-  world.run_audited(edit seen, 1004ms)
-  expect world.contents() == ["", "anchor a?"]
-  world.run_audited(edit seen, 1m)
-  expect world.contents() == ["gone", "anchor"]
+  run_audited(edit world, edit seen, 1004ms)
+  expect layout(world) == ["", "anchor a?"]
+  run_audited(edit world, edit seen, 1m)
+  expect layout(world) == ["gone", "anchor"]
   expect not world.log.any(entry => entry.event is :moved(_, _) | :placed(_, _))
 }
 
@@ -312,17 +222,17 @@ test "a job that has ended by the next whole second is sent to no machine" {
 
 test "a machine is released soon after the job that kept it ends" {
   var world = Simulation(cluster([room(4, [job("a", 1, is_pinned: true, ends: 1m)])]), calm)
-  world.run_checked(90s)
+  run_checked(edit world, 90s)
   expect world.provider.released_at.get(0) is some(at) and at >= 1m
 }
 
 test "a job that has ended isn't in the way of the very next order" {
   var world = Simulation(cluster([room(4, [job("a", 4, is_pinned: true, ends: 5s)])]), calm)
-  while world.step(6s) {}
+  while step(edit world, 6s) {}
 
-  var out = Outbox {}
-  world.serve(0, Request { caller: :scheduler, serial: 2, order: :place(job("new", 4)) }, edit out)
-  expect world.contents() == ["new"]
+  place = Request { caller: :scheduler, serial: 2, order: :place(job("new", 4)) }
+  deliver(edit world, :request(0, place))
+  expect layout(world) == ["new"]
 }
 
 // Job a moves from machine 0 to machine 1, one of which is cut off for good. The drain begins at
@@ -335,13 +245,13 @@ fn cut_off_during_move(
   rooms: List<Room> = [room(4, [job("a", 1)]), anchored(4)]
   outage = Outage { machine, from: 1s + 1ms * first_lost, until: none }
   var world = Simulation(cluster(rooms, outages: [outage]), calm, retry_after)
-  world.run_checked(5m)
+  run_checked(edit world, 5m)
   world
 }
 
 test "if its source is cut off for good, a job may run twice, but the machine isn't released" {
   first_lost = each(1..=9)
-  expect cut_off_during_move(0, first_lost).contents() == match first_lost {
+  expect layout(cut_off_during_move(0, first_lost)) == match first_lost {
     1..=2 => ["a", "anchor"]
     3..=7 => ["a", "anchor a"]
     8 => ["", "anchor a"]
@@ -352,7 +262,7 @@ test "if its source is cut off for good, a job may run twice, but the machine is
 test "if its destination is cut off for good, a job runs on until it's known to have started" {
   first_lost = each(1..=9)
   world = cut_off_during_move(1, first_lost)
-  expect world.contents() == match first_lost {
+  expect layout(world) == match first_lost {
     1..=3 => ["a", "anchor"]
     4..=5 => ["a", "anchor a?"]
     6 => ["a", "anchor a"]
@@ -367,10 +277,10 @@ test "a drain backs out when a new job gets to its machine first" {
   rooms: List<Room> = [room(4, [job("a", 1)], ["ssd"]), anchored(4)]
   arrivals: List<Arrival> = [Arrival { at: 1s, job: job("new", 1, needs: ["ssd"]) }]
   var world = Simulation(cluster(rooms, arrivals), calm)
-  world.run_checked(1m)
-  expect world.contents() == ["a new", "anchor"]
+  run_checked(edit world, 1m)
+  expect layout(world) == ["a new", "anchor"]
   expect report.timeline(world).contains("backing out of m0: new has just started there\n")
-  world.expect_at_rest()
+  expect_at_rest(world)
 }
 
 // Outages, new jobs and ends come early, so that they often fall in the middle of a drain.
@@ -408,7 +318,7 @@ test "wherever a run is cut short, the job that's blamed really can't move" (see
       :blocked(obstacle) = kept.keeper else continue
       slots = world.machines[kept.machine].status.room.slots
       running = slots.filter(slot => not slot.is_reserved).map(slot => slot.job)
-      others = world.rented()
+      others = rented_machines(world)
         .map(host => host.status)
         .filter(
           status => status.machine != kept.machine
@@ -450,67 +360,10 @@ fn cluster_with_burst(edit rng: random.Rng) -> Scenario {
   cluster(rooms, (small + large).map(each => Arrival { at: burst_at, job: each }), outages)
 }
 
-// The jobs that had arrived by this time, and are still waiting to run.
-fn Simulation.waiting_since(self, seen: Witness, time: Duration) -> List<SharedJob> {
-  arrived = @scenario.arrivals.filter(arrival => arrival.at <= time).map(arrival => arrival.job)
-  seen.never_ran(self).filter(each => arrived.has(each) and not is_over(each, @now))
-}
-
-fn expect_no_wanted_machine_goes(take world: Simulation) {
-  var seen = Witness(world), emptied_at = Map<MachineId, Duration>()
-  while world.step(5m) {
-    for id in seen.rented {
-      status = world.machines[id].status
-      if world.provider.released_at.has(id) {
-        waiting = world.waiting_since(seen, emptied_at[id])
-        expect waiting.filter(each => may_run_together(status.room, [each])) == []
-      } else if status.is_closed and status.room.slots.is_empty() {
-        _ = emptied_at.get_or_insert(id, world.now)
-      } else {
-        emptied_at.swap_remove(id)
-      }
-    }
-
-    seen.look(world)
-  }
-}
-
 test "no machine is released that a job was waiting for by the time that it was empty" (seed: u32) {
   set_time_limit(120s)
   var rng = random.new(seed)
   expect_no_wanted_machine_goes(Simulation(cluster_with_burst(edit rng), stormy(seed)))
-}
-
-// When a move's drain began, and every job that has run at its destination since.
-data Outset { began: Duration, to: MachineId, residents: List<SharedJob> = [] }
-
-fn expect_no_wanted_room_goes(take world: Simulation) {
-  var seen = Witness(world), outsets = Map<Text, Outset>(), logged_count = 0
-  while world.step(3m) {
-    seen.look(world)
-    for entry in world.log[logged_count..] {
-      if entry.event is :drain_began(plan) {
-        for move in plan.moves {
-          outsets[move.job.name] = Outset { began: entry.at, to: move.to }
-        }
-      }
-
-      :moved(name, to) = entry.event else continue
-      space = world.machines[to].status.room
-      shut_out = world.waiting_since(seen, outsets[name].began).filter(
-        each => may_run_together(space, outsets[name].residents + [each])
-          and not may_run_together(space, seen.running[to] + [each])
-      )
-
-      expect shut_out == []
-    }
-
-    logged_count = world.log.size
-    for at in 0..outsets.size {
-      edit outset = outsets.value_at(at)
-      for resident in seen.running[outset.to] { outset.residents.push_unique(resident) }
-    }
-  }
 }
 
 test "no move takes room that a job has been waiting for since before the drain began" (seed: u32) {
@@ -547,20 +400,22 @@ fn rented_by_hand(take outages: List<Outage> = []) -> Simulation {
   setting.machines[0].price = 36
   setting.machines[0].startup = 1m
   var world = Simulation(setting, calm)
-  world.autoscaler = Autoscaler([36])  // It's told of no offers, so it leaves the machine alone.
+
+  // It's told of no offers, so it leaves the machine alone.
+  replace_autoscaler(edit world, Autoscaler([36]))
   world.run(100s)
-  world.network.send(:rent(Ask { machine: 0, term: 1, job: "web" }), 100s)
+  send(edit world, :rent(Ask { machine: 0, term: 1, job: "web" }), 100s)
   world
 }
 
 test "a machine that's rented again is billed at once, and takes no job until it's ready" {
   var world = rented_by_hand()
   place = Request { caller: :scheduler, term: 1, serial: 1, order: :place(job("web", 4)) }
-  world.network.send(:request(0, place), 159s)
+  send(edit world, :request(0, place), 159s)
   world.run(160s)
-  expect world.contents() == [""] and not report.timeline(world).contains("is ready")
+  expect layout(world) == [""] and not report.timeline(world).contains("is ready")
 
-  world.network.send(:request(0, place), 161s)
+  send(edit world, :request(0, place), 161s)
   world.run(1h)
   expect report.timeline(world).ends_with(
     "0:01:40  m0 is rented again for web\n0:02:40  m0 is ready\n0:02:41  web is placed on m0\n"
@@ -573,7 +428,7 @@ test "a machine that's rented again is billed at once, and takes no job until it
 
 test "an order from an earlier rental doesn't reach the machine" {
   var world = rented_by_hand()
-  world.network.send(:request(0, Request { caller: :autoscaler, serial: 9, order: :close }), 3m)
+  send(edit world, :request(0, Request { caller: :autoscaler, serial: 9, order: :close }), 3m)
   world.run(4m)
   expect not world.machines[0].status.is_closed
 }
@@ -607,8 +462,8 @@ test "a job counts on a machine that's being drained, and rents nothing" {
   // Machine 1 is found empty and closed at 1:01, and would be released a second later.
   arrivals: List<Arrival> = [Arrival { at: 1s * each(60..75), job: job("new", 4) }]
   var world = Simulation(with_startups(cluster(rooms, arrivals), 1m), calm)
-  world.run_checked(5m)
-  expect world.contents() == ["gone", "new"]
+  run_checked(edit world, 5m)
+  expect layout(world) == ["gone", "new"]
 
   releases = world.log.count(entry => entry.event == :released(1))
   expect world.provider.renewals.size == releases
@@ -621,10 +476,10 @@ test "a job that was sent to a machine which then fell silent rents nothing" {
   from = 1s * each(121..=124) + 1ms * each(0..=3)
   setting = cluster([room(4), room(4)], arrivals, [Outage { machine: 1, from, until: none }])
   var world = Simulation(with_startups(setting, 1m), calm)
-  world.run_checked(10m)
+  run_checked(edit world, 10m)
 
   // It's ready at 2:01.001, answers at 2:02.001, and is sent the job at 2:03.
-  expect world.contents()
+  expect layout(world)
     == if from <= 122002ms {
       ["new", ""]
     } else if from <= 123001ms {
@@ -644,8 +499,8 @@ test "a machine that's starting up isn't drained or filled, and holds up no othe
   var setting = with_startups(cluster(rooms, arrivals), 10m)
   setting.machines[1].price = 0
   var world = Simulation(setting, calm)
-  world.run_checked(5m)
-  expect world.contents() == ["gone", "b", ""] and world.provider.is_starting(2, 5m)
+  run_checked(edit world, 5m)
+  expect layout(world) == ["gone", "b", ""] and world.provider.is_starting(2, 5m)
   expect not world.machines[2].status.is_closed
 }
 
@@ -701,7 +556,7 @@ test "a burst rents all that it needs at once, and no more" (seed: u32) {
 
   var world = Simulation(setting, Faults { seed, loss: 10, duplicates: 50, max_delay: 1s })
   for until in [3m + 20s, 5m] {
-    world.run_checked(until)
+    run_checked(edit world, until)
     expect world.provider.renewals.map(each => (each.machine, each.job)).sorted()
       == rentals_for(burst, setting.machines, 3m).sorted()
   }
@@ -721,16 +576,15 @@ fn rental_of(message: Message) -> (MachineId, Int)? {
 }
 
 // The world after it has been given again each of these messages whose rental is over.
-fn Simulation.after_replaying(take self, messages: [Message]) -> Simulation {
-  var out = Outbox {}
+fn after_replaying(take world: Simulation, messages: [Message]) -> Simulation {
   for message in messages {
     (id, term) = rental_of(message) else continue
-    if term <= @provider.leases[id].term and not @provider.is_current(id, term) {
-      @deliver(message, edit out)
+    if term <= world.provider.leases[id].term and not world.provider.is_current(id, term) {
+      deliver(edit world, message)
     }
   }
 
-  self
+  world
 }
 
 test "no message from a rental that's over changes anything, however late it comes" (seed: u32) {
@@ -740,18 +594,18 @@ test "no message from a rental that's over changes anything, however late it com
   var delivered = List<Message>()
   for minute in 1..=7 {
     loop {
-      if world.next_message() is some(next) { delivered.push(next) }
-      if not world.step(1m * minute) { break }
+      if next_message(world) is some(next) { delivered.push(next) }
+      if not step(edit world, 1m * minute) { break }
     }
 
-    replayed = world.after_replaying(delivered)
+    replayed = after_replaying(world, delivered)
     expect replayed.machines == world.machines and replayed.provider == world.provider
   }
 
   // Until they've heard that a rental is over, a late message may still be news to these two.
   world.run(20m)
-  last = world.after_replaying(delivered)
-  expect last.autoscaler == world.autoscaler and last.scheduler == world.scheduler
+  last = after_replaying(world, delivered)
+  expect last.autoscaler == world.autoscaler and scheduler_of(last) == scheduler_of(world)
 }
 
 // Cuts off a machine just as a job is sent to it on a calm network. That loses the order, or else
@@ -765,7 +619,7 @@ test "a job that's tried again rents at once, though the autoscaler has yet to f
   arrivals: List<Arrival> = [Arrival { at, job: job("new", 1) }]
   setting = cluster([room(4), anchored(4, "x")], arrivals, [outage_at(1, at, false, none)])
   var world = Simulation(with_startups(setting, 1m), calm, 1m)
-  world.run_checked(5m)
+  run_checked(edit world, 5m)
   expect world.provider.renewals.map(each => each.at) == [at + 61001ms]
   expect report.summary(world).ends_with("Longest wait: 0:02:03, for new.\n")
 }
@@ -780,10 +634,10 @@ test "when its first machine is back, a job runs only where it was tried again" 
   has_started = each(true, false)
   outages: List<Outage> = [outage_at(1, 65s, has_started, 5m + 1s * each(0..2))]
   var world = retrying([anchored(4, "x"), anchored(4, "y")], outages, is_pinned: each(true, false))
-  world.run_checked(299s)
-  expect world.contents() == ["x new", if has_started { "y new" } else { "y" }]
-  world.run_checked(315s)
-  expect world.contents() == ["x new", "y"]
+  run_checked(edit world, 299s)
+  expect layout(world) == ["x new", if has_started { "y new" } else { "y" }]
+  run_checked(edit world, 315s)
+  expect layout(world) == ["x new", "y"]
   expect world.log.any(entry => entry.event == :placed("new", 1)) == has_started
 }
 
@@ -793,14 +647,14 @@ test "an earlier try is stopped even if the later one's machine has just been cu
     Outage { machine: 0, from: 186s, until: none },
   ]
   var world = retrying([anchored(4, "x"), anchored(4, "y")], outages)
-  world.run_checked(6m)
-  expect world.contents() == ["x new", "y"]
+  run_checked(edit world, 6m)
+  expect layout(world) == ["x new", "y"]
 }
 
 test "a job that found no other machine runs once on its first, when that's back" {
   var world = retrying([anchored(4, "y")], [outage_at(0, 65s, each(true, false), 5m)])
-  world.run_checked(10m)
-  expect world.contents() == ["y new"]
+  run_checked(edit world, 10m)
+  expect layout(world) == ["y new"]
   expect world.log.count(entry => entry.event is :tried_again(_, _)) == 1
   expect world.log.count(entry => entry.event is :placed(_, _)) == 1
 }
@@ -808,8 +662,8 @@ test "a job that found no other machine runs once on its first, when that's back
 test "a job stops waiting for room once its first try turns out to be running" {
   full = room(4, [job("x", 1, is_pinned: true), job("batch", 3, ends: 6m)])
   var world = retrying([full, anchored(4, "y")], [outage_at(1, 65s, true, 5m)])
-  world.run_checked(10m)
-  expect world.contents() == ["x", "y new"]
+  run_checked(edit world, 10m)
+  expect layout(world) == ["x", "y new"]
 }
 
 test "a second try is withdrawn once the first turns out to be running, unless it has started" {
@@ -819,8 +673,8 @@ test "a second try is withdrawn once the first turns out to be running, unless i
     outage_at(0, 185s, has_started, each(5m, 8m)),
   ]
   var world = retrying([anchored(4, "x"), anchored(4, "y")], outages)
-  world.run_checked(10m)
-  expect world.contents() == if has_started { ["x new", "y"] } else { ["x", "y new"] }
+  run_checked(edit world, 10m)
+  expect layout(world) == if has_started { ["x new", "y"] } else { ["x", "y new"] }
   expect world.log.count(entry => entry.event is :tried_again(_, _)) == 1
 }
 
@@ -837,15 +691,15 @@ test "a job that's to be tried again cancels a drain that's in its way" {
     Outage { machine: 1, from: 44s, until: none },
   ]
   var world = retrying(rooms, outages)
-  world.run_checked(200s)
+  run_checked(edit world, 200s)
   expect world.log.any(entry => entry.event == :backed_out(0, :wanted_for("new")))
-  expect world.contents() == ["a new", "z", "y"]
+  expect layout(world) == ["a new", "z", "y"]
 }
 
 test "a job's wait ends when it first runs, even if it's tried again" {
   var world = retrying([room(4), anchored(4, "y")], [outage_at(1, 65s, true, none)])
-  world.run_checked(10m)
-  expect world.contents() == ["new", "y new"]
+  run_checked(edit world, 10m)
+  expect layout(world) == ["new", "y new"]
   expect report.summary(world).ends_with("Longest wait: 0:00:00, for new.\n")
 }
 
@@ -866,17 +720,17 @@ test "an earlier try is stopped even if a drain has moved it" {
   var world = retrying(rooms, [])
   world.run(65s)
   while world.now < 4m {
-    if world.next_message() is some(:reply(:scheduler, reply)) and reply.status.machine == 2 {
-      world.lose_next_message()
+    if next_message(world) is some(:reply(:scheduler, reply)) and reply.status.machine == 2 {
+      lose_next_message(edit world)
     } else {
-      expect world.step(4m)
+      expect step(edit world, 4m)
     }
   }
 
-  world.run_checked(5m)
+  run_checked(edit world, 5m)
   expect world.log.any(entry => entry.event == :moved("new", 1))
-  expect world.contents() == ["x new", "y", "gone"]
-  world.expect_at_rest(is_retrying: true)
+  expect layout(world) == ["x new", "y", "gone"]
+  expect_at_rest(world, is_retrying: true)
 }
 
 // A random cluster that tries jobs again. Some of its outages begin just before or just after a job
@@ -929,8 +783,8 @@ fn check_storm(kind: Kind, seed: u32) {
   var rng = random.new(seed)
   faults = if kind == :retrying and rng.chance(0.3) { calm } else { stormy(seed) }
   var world = random_world(kind, edit rng, faults)
-  world.run_checked(kind.storm)
-  world.expect_at_rest(is_retrying: kind == :retrying)
+  run_checked(edit world, kind.storm)
+  expect_at_rest(world, is_retrying: kind == :retrying)
 }
 
 test "any cluster keeps the rules through a storm, and shrinks as far as it can" (seed: u32) {
@@ -954,12 +808,12 @@ fn check_recovery(kind: Kind, seed: u32) {
   var rng = random.new(seed)
   faults = random_faults(edit rng)
   var world = random_world(kind, edit rng, faults)
-  world.run_checked(1s * rng.below(kind.mended_by.seconds()))
+  run_checked(edit world, 1s * rng.below(kind.mended_by.seconds()))
 
   // Even the outages that were for good end here, so any job that was lost in one is missed.
-  world.network = Network(calm, [])
-  world.run_checked(kind.recovered_by)
-  world.expect_at_rest(is_retrying: kind == :retrying)
+  mend_network(edit world)
+  run_checked(edit world, kind.recovered_by)
+  expect_at_rest(world, is_retrying: kind == :retrying)
 }
 
 test "any cluster keeps the rules on any network, and recovers when it's mended" (seed: u32) {
@@ -994,7 +848,7 @@ fn audit_at_random_stops(kind: Kind, seed: u32) {
       1ms * rng.below(20_000)
     }
 
-    world.run_audited(edit seen, world.now + gap)
+    run_audited(edit world, edit seen, world.now + gap)
   }
 }
 
@@ -1028,11 +882,13 @@ test "until an order is slow to be answered, a run is the same as one without re
   var world = random_retrying(edit rng, faults)
   var plain = Simulation(world.scenario, faults)
   loop {
-    next = world.next_message()
+    next = next_message(world)
     if next is some(:demand(told)) and not told.retries.on_standby.is_empty() { break }
-    if not world.step(8m) or world.log.any(entry => entry.event is :tried_again(_, _)) { break }
+    if not step(edit world, 8m) or world.log.any(entry => entry.event is :tried_again(_, _)) {
+      break
+    }
 
-    expect plain.step(8m) and plain.log == world.log
+    expect step(edit plain, 8m) and plain.log == world.log
     expect plain.network.traffic == world.network.traffic
   }
 }
@@ -1095,7 +951,7 @@ test "a job that may be tried again keeps every place it has, even from a drain 
 
   world.run(new.at)
   var places = Map<MachineId, Duration>()  // Since when it would have fitted on each.
-  while world.step(new.at + 3m) and not world.running().has(new.job) {
+  while step(edit world, new.at + 3m) and not running_jobs(world).has(new.job) {
     for id, host in world.machines {
       running = outcome.running_on(world, id).filter(each => not is_over(each, world.now))
       if world.provider.released_at.has(id) {
@@ -1118,19 +974,18 @@ test "in the first minute, no job that outlasts it passes over a machine that ha
   prices = world.scenario.machines.map(listed => listed.price)
   var answered = Set<MachineId>(), logged_count = 0
   loop {
-    if world.next_message() is some(:reply(:scheduler, reply)) {
-      answered.add(reply.status.machine)
-    }
+    if next_message(world) is some(:reply(:scheduler, reply)) { answered.add(reply.status.machine) }
 
-    if not world.step(1m) { break }
+    if not step(edit world, 1m) { break }
     for entry in world.log[logged_count..] {
       :placed(name, to) = entry.event else continue
       if world.scenario.arrivals.any(each => each.job.name == name and is_over(each.job, 1m)) {
         continue
       }
 
-      cheaper =
-        world.rented().map(host => host.status.machine).filter(id => prices[id] < prices[to])
+      cheaper = rented_machines(world)
+        .map(host => host.status.machine)
+        .filter(id => prices[id] < prices[to])
       expect cheaper.filter(id => not answered.has(id)) == []
     }
 
@@ -1181,8 +1036,8 @@ test "a job that waited out the first minute gets the room that a brief one has 
   arrivals = [job("db", 3), job("ping", 3, ends: 59s)].map(each => Arrival { at: 0s, job: each })
   var world =
     Simulation(cluster(rooms, arrivals, [Outage { machine: 2, from: 0s, until: none }]), calm)
-  world.run_checked(58s)
-  expect world.contents() == ["x", "y ping", "z"]
-  world.run_checked(61s)
-  expect world.contents() == ["x", "y db", "z"]
+  run_checked(edit world, 58s)
+  expect layout(world) == ["x", "y ping", "z"]
+  run_checked(edit world, 61s)
+  expect layout(world) == ["x", "y db", "z"]
 }

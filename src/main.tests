@@ -4,14 +4,14 @@ import ./inputs { Input, JobInput, MachineInput, cut_off }
 
 const night: [u8] = embed "../examples/night.json"
 
-fn with_tool(scene: fn()) {
+pub fn with_tool(scene: fn()) {
   scenarios.run(main, autostart: false, () => {
     scenarios.write_file("night.json", night)
     scene()
   })
 }
 
-const perfect = "--loss 0 --duplicates 0 --delay 1ms"
+pub const perfect = "--loss 0 --duplicates 0 --delay 1ms"
 
 const pair = `
   {"machines": [{"name": "dear", "price": 3.60, "cpu": 4, "memory": 4, "labels": ["gpu"]},
@@ -338,7 +338,8 @@ test "a reader that goes away ends the tool with 141" with scenarios {
   })
 }
 
-fn expect_final(input: Input, options: Str, lines: [Str]) {
+// Expects `--final` to print these lines, on each of three seeds.
+pub fn expect_final(input: Input, options: Str, lines: [Str]) {
   with_tool(() => {
     expect run_command("--final {options} --seed {each(1..=3)}", input: input.text())
       == CommandResult { stdout: lines.join("\n") + "\n" }

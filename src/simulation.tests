@@ -4,6 +4,10 @@ import ./checks {
   expect_at_rest, expect_no_wanted_machine_goes, expect_no_wanted_room_goes, layout,
   rented_machines, run_audited, run_checked, running_jobs,
 }
+import ./clusters {
+  Kind, cluster, cut_off_during_move, growing_cluster, outage_at, random_cluster, random_retrying,
+  random_world, rented_by_hand, with_startups,
+}
 import ./jobs { Job, SharedJob }
 import ./model { can_all_move, may_run_together, rentals_for }
 import ./money { Dollars }
@@ -12,26 +16,11 @@ import ./outcome
 import ./report
 import ./rooms { Room, Slot }
 import ./samples {
-  anchored, calm, contents, job, job_names, job_positions, random_faults, random_job, random_rooms,
-  random_time, room, stormy,
+  anchored, calm, contents, job, job_names, random_faults, random_job, random_rooms, random_time,
+  room, stormy,
 }
-import ./scenario { Arrival, ListedMachine }
+import ./scenario { Arrival }
 import ./witness { Witness, is_over }
-
-// The first machine costs the most.
-fn cluster(
-  rooms: [Room],
-  take arrivals: List<Arrival> = [],
-  take outages: List<Outage> = [],
-) -> Scenario {
-  machines = List.filled_by(rooms.size, id => ListedMachine {
-    name: "m{id}",
-    price: Dollars.units(rooms.size - id),
-    room: rooms[id],
-  })
-
-  Scenario { machines, job_positions: job_positions(rooms, arrivals), arrivals, outages }
-}
 
 pub fn step(edit world: Simulation, until: Duration) -> Bool { world.step(until) }
 
@@ -61,39 +50,6 @@ pub fn replace_scheduler(edit world: Simulation, take other: Scheduler) { world.
 
 pub fn replace_autoscaler(edit world: Simulation, take other: Autoscaler) {
   world.autoscaler = other
-}
-
-test "machines are emptied together, but never onto the same spare room" {
-  rooms: List<Room> = [
-    room(4, [job("a", 3)]),
-    room(4, [job("b", 3)]),
-    room(4, [job("c", 3)]),
-    anchored(8),
-  ]
-
-  var world = Simulation(cluster(rooms), each(calm, stormy(1), stormy(2)))
-  run_checked(edit world, 5m)
-  expect layout(world)[..3] == ["gone", "gone", "c"]
-  expect_at_rest(world)
-}
-
-test "nothing moves or is released if no message arrives" {
-  var world = Simulation(cluster([room(4), room(4, [job("a", 1)])]), Faults { ..calm, loss: 100 })
-  run_checked(edit world, 5m)
-  expect layout(world) == ["", "a"] and world.log.is_empty()
-}
-
-test "a drain backs out of a silent destination, and finds another" {
-  rooms: List<Room> = [room(4, [job("a", 1)]), anchored(4, "x"), anchored(4, "y")]
-
-  var world =
-    Simulation(cluster(rooms, outages: [Outage { machine: 2, from: 500ms, until: 4m }]), calm)
-  run_checked(edit world, 3m)
-  expect layout(world) == ["gone", "x a", "y"]
-  expect world.log.any(entry => entry.event == :backed_out(0, :silent(2)))
-  expect report.timeline(world).contains("backing out of m0: m2 isn't answering\n")
-  run_checked(edit world, 5m)
-  expect_at_rest(world)
 }
 
 test "a drain backs out when a new job takes its room" {
@@ -220,12 +176,6 @@ test "a job that has ended by the next whole second is sent to no machine" {
   expect world.network.traffic == quiet.network.traffic
 }
 
-test "a machine is released soon after the job that kept it ends" {
-  var world = Simulation(cluster([room(4, [job("a", 1, is_pinned: true, ends: 1m)])]), calm)
-  run_checked(edit world, 90s)
-  expect world.provider.released_at.get(0) is some(at) and at >= 1m
-}
-
 test "a job that has ended isn't in the way of the very next order" {
   var world = Simulation(cluster([room(4, [job("a", 4, is_pinned: true, ends: 5s)])]), calm)
   while step(edit world, 6s) {}
@@ -233,44 +183,6 @@ test "a job that has ended isn't in the way of the very next order" {
   place = Request { caller: :scheduler, serial: 2, order: :place(job("new", 4)) }
   deliver(edit world, :request(0, place))
   expect layout(world) == ["new"]
-}
-
-// Job a moves from machine 0 to machine 1, one of which is cut off for good. The drain begins at
-// 1 s, and takes eight messages of 1 ms each.
-fn cut_off_during_move(
-  machine: MachineId,
-  first_lost: Int,
-  retry_after: RetryTime? = none,
-) -> Simulation {
-  rooms: List<Room> = [room(4, [job("a", 1)]), anchored(4)]
-  outage = Outage { machine, from: 1s + 1ms * first_lost, until: none }
-  var world = Simulation(cluster(rooms, outages: [outage]), calm, retry_after)
-  run_checked(edit world, 5m)
-  world
-}
-
-test "if its source is cut off for good, a job may run twice, but the machine isn't released" {
-  first_lost = each(1..=9)
-  expect layout(cut_off_during_move(0, first_lost)) == match first_lost {
-    1..=2 => ["a", "anchor"]
-    3..=7 => ["a", "anchor a"]
-    8 => ["", "anchor a"]
-    else => ["gone", "anchor a"]
-  }
-}
-
-test "if its destination is cut off for good, a job runs on until it's known to have started" {
-  first_lost = each(1..=9)
-  world = cut_off_during_move(1, first_lost)
-  expect layout(world) == match first_lost {
-    1..=3 => ["a", "anchor"]
-    4..=5 => ["a", "anchor a?"]
-    6 => ["a", "anchor a"]
-    else => ["gone", "anchor a"]
-  }
-
-  expect world.machines[0].status.is_closed == (first_lost > 6)
-  expect report.summary(world).contains("its drain is unfinished") == (5 <= first_lost <= 6)
 }
 
 test "a drain backs out when a new job gets to its machine first" {
@@ -281,30 +193,6 @@ test "a drain backs out when a new job gets to its machine first" {
   expect layout(world) == ["a new", "anchor"]
   expect report.timeline(world).contains("backing out of m0: new has just started there\n")
   expect_at_rest(world)
-}
-
-// Outages, new jobs and ends come early, so that they often fall in the middle of a drain.
-fn random_cluster(edit rng: random.Rng) -> Scenario {
-  rooms = random_rooms(edit rng, rng.between(2, 5))
-  outages = List.filled_by(rng.below(3), _ => {
-    from = random_time(edit rng, 60s)
-    until: Duration? = if rng.chance(0.3) { none } else { from + 1s * rng.between(1, 150) }
-    Outage { machine: rng.below(rooms.size), from, until }
-  })
-
-  known = job_names(rooms) + ["new0", "new1"]
-  arrivals = List.filled_by(rng.below(6), number => {
-    at = random_time(edit rng, 60s)
-    Arrival { at, job: random_job(edit rng, "new{number}", known, at) }
-  })
-
-  var made = cluster(rooms, arrivals.sorted_by(arrival => arrival.at), outages)
-  for edit listed in made.machines {
-    // There are few prices, so that some tie, and one of them is nothing.
-    listed.price = Dollars.units(12_345 * rng.below(6))
-  }
-
-  made
 }
 
 test "wherever a run is cut short, the job that's blamed really can't move" (seed: u32) {
@@ -374,40 +262,6 @@ test "no move takes room that a job has been waiting for since before the drain 
   }
 }
 
-test "an outage of a machine that has been released changes nothing" (seed: u32) {
-  set_time_limit(120s)
-  var rng = random.new(seed)
-  var setting = random_cluster(edit rng)
-  faults = random_faults(edit rng)
-  var plain = Simulation(setting, faults)
-  plain.run(5m)
-
-  // Each begins once the last messages from before the release have landed.
-  for machine, at in plain.provider.released_at {
-    setting.outages.push(Outage { machine, from: at + faults.max_delay + 1ms, until: none })
-  }
-
-  var troubled = Simulation(setting, faults)
-  troubled.run(5m)
-  expect troubled.log == plain.log and report.summary(troubled) == report.summary(plain)
-}
-
-// Machine 0 costs a cent a second and takes 1m to start. It's released, and then asked for at 100
-// s.
-fn rented_by_hand(take outages: List<Outage> = []) -> Simulation {
-  arrivals: List<Arrival> = [Arrival { at: 90s, job: job("web", 4) }]
-  var setting = cluster([room(4, [job("a", 1, ends: 1ms)])], arrivals, outages)
-  setting.machines[0].price = 36
-  setting.machines[0].startup = 1m
-  var world = Simulation(setting, calm)
-
-  // It's told of no offers, so it leaves the machine alone.
-  replace_autoscaler(edit world, Autoscaler([36]))
-  world.run(100s)
-  send(edit world, :rent(Ask { machine: 0, term: 1, job: "web" }), 100s)
-  world
-}
-
 test "a machine that's rented again is billed at once, and takes no job until it's ready" {
   var world = rented_by_hand()
   place = Request { caller: :scheduler, term: 1, serial: 1, order: :place(job("web", 4)) }
@@ -448,12 +302,6 @@ test "the report names a machine that's starting up, even if it's cut off" {
   expect text.contains("\nStill rented:\n  m0  $36.00/h  it's starting up\n")
   expect text.contains("  web  it would fit on m0, which is starting up\n")
   expect not text.contains("Released:") and not text.contains("Longest wait")
-}
-
-fn with_startups(take setting: Scenario, startup: Duration) -> Scenario {
-  for edit listed in setting.machines { listed.startup = startup }
-
-  setting
 }
 
 test "a job counts on a machine that's being drained, and rents nothing" {
@@ -502,36 +350,6 @@ test "a machine that's starting up isn't drained or filled, and holds up no othe
   run_checked(edit world, 5m)
   expect layout(world) == ["gone", "b", ""] and world.provider.is_starting(2, 5m)
   expect not world.machines[2].status.is_closed
-}
-
-// Most machines can be rented again, and jobs come and go for long enough that some are, twice
-// over.
-fn growing_cluster(edit rng: random.Rng) -> Scenario {
-  var rooms = random_rooms(edit rng, rng.between(2, 5))
-  for edit space in rooms {
-    if rng.chance(0.6) { space = space.emptied() }
-  }
-
-  outages = List.filled_by(rng.below(3), _ => {
-    from = 1ms * rng.below(240_000)
-    until: Duration? = if rng.chance(0.3) { none } else { from + 1s * rng.between(1, 150) }
-    Outage { machine: rng.below(rooms.size), from, until }
-  })
-
-  arrivals = List.filled_by(rng.between(1, 10), number => {
-    at = 30s * rng.between(1, 8) + random_time(edit rng, 5s)
-    drawn = random_job(edit rng, "new{number}", ["new0", "new1"], at)
-    ends: Duration? = if rng.chance(0.7) { at + 1s * rng.between(1, 90) } else { none }
-    Arrival { at, job: Frozen.of(Job { ..drawn, ends }) }
-  })
-
-  var made = cluster(rooms, arrivals.sorted_by(arrival => arrival.at), outages)
-  for edit listed in made.machines {
-    listed.price = Dollars.units(12_345 * rng.below(9))
-    if rng.chance(0.85) { listed.startup = random_time(edit rng, 40s) * rng.below(2) }
-  }
-
-  made
 }
 
 test "a burst rents all that it needs at once, and no more" (seed: u32) {
@@ -606,12 +424,6 @@ test "no message from a rental that's over changes anything, however late it com
   world.run(20m)
   last = after_replaying(world, delivered)
   expect last.autoscaler == world.autoscaler and scheduler_of(last) == scheduler_of(world)
-}
-
-// Cuts off a machine just as a job is sent to it on a calm network. That loses the order, or else
-// only the answer.
-fn outage_at(machine: MachineId, sent_at: Duration, has_started: Bool, until: Duration?) -> Outage {
-  Outage { machine, from: sent_at + if has_started { 2ms } else { 0s }, until }
 }
 
 test "a job that's tried again rents at once, though the autoscaler has yet to find the silence" {
@@ -731,108 +543,6 @@ test "an earlier try is stopped even if a drain has moved it" {
   expect world.log.any(entry => entry.event == :moved("new", 1))
   expect layout(world) == ["x new", "y", "gone"]
   expect_at_rest(world, is_retrying: true)
-}
-
-// A random cluster that tries jobs again. Some of its outages begin just before or just after a job
-// starts, which takes a trial run to find.
-fn random_retrying(edit rng: random.Rng, faults: Faults) -> Simulation {
-  var setting = if rng.chance(0.5) { random_cluster(edit rng) } else { growing_cluster(edit rng) }
-  for edit arrival in setting.arrivals {
-    ends = arrival.job.ends.map(end => end + 90s * rng.below(4))
-    arrival.job = Frozen.of(Job { ..arrival.job, ends, is_pinned: rng.chance(0.2) })
-  }
-
-  retry_after = RetryTime(1m + random_time(edit rng, 1m) * rng.below(2))
-  var since = 0s
-  for _ in 0..rng.between(1, 3) {
-    var trial = Simulation(setting, faults, retry_after)
-    trial.run(4m)
-    starts = trial.log.filter_map(entry => {
-      if entry.at <= since { return none }
-      if entry.event is :placed(_, id) | :moved(_, id) { (entry.at, id) } else { none }
-    })
-
-    (at, machine) = rng.choice(starts) else break
-    until: Duration? = if rng.chance(0.25) { none } else { at + 1s * rng.between(50, 200) }
-    setting.outages.push(Outage { machine, from: at + 1ms * rng.below(2), until })
-    since = at
-  }
-
-  Simulation(setting, faults, retry_after)
-}
-
-// The kinds of random cluster, and how long each is run. A storm lasts for `storm`. Any other
-// network is mended before `mended_by`, and has until `recovered_by` to settle. Reports are read
-// for `audit`.
-// Give each kind a test of its own: with `each`, they'd share one test's budget of seeds.
-table Kind  | storm: Duration | mended_by: Duration | recovered_by: Duration | audit: Duration {
-  shrinking | 15m             | 6m                  | 9m                     | 4m
-  growing   | 20m             | 8m                  | 15m                    | 6m
-  retrying  | 20m             | 12m                 | 18m                    | 8m
-}
-
-fn random_world(kind: Kind, edit rng: random.Rng, faults: Faults) -> Simulation {
-  match kind {
-    :shrinking => Simulation(random_cluster(edit rng), faults)
-    :growing => Simulation(growing_cluster(edit rng), faults)
-    :retrying => random_retrying(edit rng, faults)
-  }
-}
-
-fn check_storm(kind: Kind, seed: u32) {
-  var rng = random.new(seed)
-  faults = if kind == :retrying and rng.chance(0.3) { calm } else { stormy(seed) }
-  var world = random_world(kind, edit rng, faults)
-  run_checked(edit world, kind.storm)
-  expect_at_rest(world, is_retrying: kind == :retrying)
-}
-
-test "any cluster keeps the rules through a storm, and shrinks as far as it can" (seed: u32) {
-  set_time_limit(120s)
-  check_storm(:shrinking, seed)
-}
-
-test "a cluster that can grow keeps the rules through a storm, and no job is left waiting" (
-  seed: u32,
-) {
-  set_time_limit(120s)
-  check_storm(:growing, seed)
-}
-
-test "with retries, no job is left waiting for a silent machine, or running twice" (seed: u32) {
-  set_time_limit(120s)
-  check_storm(:retrying, seed)
-}
-
-fn check_recovery(kind: Kind, seed: u32) {
-  var rng = random.new(seed)
-  faults = random_faults(edit rng)
-  var world = random_world(kind, edit rng, faults)
-  run_checked(edit world, 1s * rng.below(kind.mended_by.seconds()))
-
-  // Even the outages that were for good end here, so any job that was lost in one is missed.
-  mend_network(edit world)
-  run_checked(edit world, kind.recovered_by)
-  expect_at_rest(world, is_retrying: kind == :retrying)
-}
-
-test "any cluster keeps the rules on any network, and recovers when it's mended" (seed: u32) {
-  set_time_limit(120s)
-  check_recovery(:shrinking, seed)
-}
-
-test "a cluster that can grow keeps the rules on any network, and recovers when it's mended" (
-  seed: u32,
-) {
-  set_time_limit(120s)
-  check_recovery(:growing, seed)
-}
-
-test "with retries, a cluster keeps the rules on any network, and recovers when it's mended" (
-  seed: u32,
-) {
-  set_time_limit(120s)
-  check_recovery(:retrying, seed)
 }
 
 fn audit_at_random_stops(kind: Kind, seed: u32) {

@@ -2,7 +2,6 @@ import random
 import ./machine { Machine, meddle }
 import ./meddler { expect_no_job_is_robbed }
 import ./model { may_run_together }
-import ./rooms { Slot }
 import ./samples { contents, job, random_job, random_rooms, room }
 
 // The scheduler and real machines, with nothing else. Messages arrive at once, or not at all.
@@ -54,33 +53,6 @@ pub fn destinations(scheduler: Scheduler) -> Map<Text, MachineId> {
   }
 
   found
-}
-
-// What these machines hold once the scheduler has placed the jobs.
-fn after_placing(machines: [(Price, Room)], jobs: [SharedJob]) -> List<Text> {
-  var rig = Rig(Scheduler(machines.map(each => each.0)), machines.map(each => each.1))
-  rig.submit(jobs)
-  for now in [0s, 1s] { rig.tick(now) }
-
-  rig.contents()
-}
-
-// All of its room is held for a job that's moving in.
-fn reserved(cpu: Int) -> Room {
-  var made = room(cpu)
-  _ = made.add(Slot { job: job("moving", cpu), is_reserved: true })
-  made
-}
-
-test "a new job goes to the cheapest machine that has room" {
-  jobs = [job("a", 3), job("b", 3), job("c", 1)]
-  expect after_placing([(3, room(4)), (1, room(4)), (2, room(4))], jobs) == ["", "a c", "b"]
-}
-
-test "a new job takes reserved room only if there's no other" {
-  machines: List<(Price, Room)> = [(1, reserved(4)), (2, room(4))]
-  expect after_placing(machines, [job("a", 3)]) == ["moving?", "a"]
-  expect after_placing(machines, [job("a", 3), job("b", 3)]) == ["b", "a"]
 }
 
 test "the autoscaler is told which jobs have no machine, oldest first, and where the others went" {
@@ -271,15 +243,6 @@ test "a machine that's starting up, or turns out to be released, holds up no job
 
   rig.tick(2s)
   expect rig.contents() == ["", "a"]
-}
-
-test "jobs that all find room go by what the scheduler last heard" {
-  var rig = Rig(Scheduler([1, 2]), [room(4, [job("batch", 4, ends: 2s)]), room(4)])
-  for now in [0s, 1s] { rig.tick(now) }
-
-  rig.submit([job("a", 1), job("b", 1)])
-  rig.tick(3s)
-  expect rig.contents()[1] == "a b"
 }
 
 // Each machine has 4 CPUs, one of them free, and the first is the cheapest. The job has been

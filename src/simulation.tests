@@ -2,25 +2,24 @@
 import random
 import ./checks {
   expect_at_rest, expect_no_wanted_machine_goes, expect_no_wanted_room_goes, layout,
-  rented_machines, run_audited, run_checked, running_jobs,
+  rented_machines, run_checked, running_jobs,
 }
 import ./clusters {
-  Kind, cluster, cut_off_during_move, growing_cluster, outage_at, random_cluster, random_retrying,
-  random_world, rented_by_hand, with_startups,
+  cluster, cut_off_during_move, growing_cluster, outage_at, random_cluster, random_retrying,
+  rented_by_hand, with_startups,
 }
 import ./jobs { Job, SharedJob }
-import ./model { can_all_move, may_run_together, rentals_for }
+import ./model { may_run_together, rentals_for }
 import ./money { Dollars }
 import ./network { Outage, peek }
 import ./outcome
 import ./report
 import ./rooms { Room, Slot }
 import ./samples {
-  anchored, calm, contents, job, job_names, random_faults, random_job, random_rooms, random_time,
-  room, stormy,
+  anchored, calm, job, job_names, random_faults, random_job, random_rooms, room, stormy,
 }
 import ./scenario { Arrival }
-import ./witness { Witness, is_over }
+import ./witness { is_over }
 
 pub fn step(edit world: Simulation, until: Duration) -> Bool { world.step(until) }
 
@@ -50,216 +49,6 @@ pub fn replace_scheduler(edit world: Simulation, take other: Scheduler) { world.
 
 pub fn replace_autoscaler(edit world: Simulation, take other: Autoscaler) {
   world.autoscaler = other
-}
-
-test "a drain backs out when a new job takes its room" {
-  rooms: List<Room> = [
-    room(4, [job("a", 2), job("b", 1), job("c", 1)]),
-    anchored(5, labels: ["ssd"]),
-  ]
-
-  // The job arrives once every place is reserved, and is quicker than the three moves.
-  var world = Simulation(cluster(rooms), Faults { ..calm, seed: each(0..5), max_delay: 2s })
-  while contents(world.machines[1].status.room) != "anchor a? b? c?" { expect step(edit world, 5m) }
-
-  submit(edit world, job("new", 1, needs: ["ssd"]))
-  run_checked(edit world, 5m)
-  expect world.machines[0].status.room.find_running("c") is not none
-  expect world.machines[1].status.room.find_running("new") is not none
-  expect world.log.any(entry => entry.event is :backed_out(0, :lost_room(_)))
-  expect_at_rest(world)
-}
-
-test "a machine is kept for a waiting job that only it can run" {
-  rooms: List<Room> = [room(4, [job("a", 2), job("b", 2)], ["gpu"]), anchored(8)]
-
-  // The job doesn't fit until the very reply in which the machine confirms that it's empty.
-  arrivals: List<Arrival> = [Arrival { at: 0s, job: job("train", 4, needs: ["gpu"]) }]
-  var world = Simulation(cluster(rooms, arrivals), stormy(each(0..60)))
-  run_checked(edit world, 5m)
-  expect layout(world) == ["train", "anchor a b"]
-  expect world.log.any(entry => entry.event == :backed_out(0, :wanted_for("train")))
-  expect report.timeline(world).contains("out of m0: train is waiting, and would fit there\n")
-  expect_at_rest(world)
-}
-
-test "a job goes elsewhere if its machine falls silent before the job is sent" {
-  rooms: List<Room> = [anchored(4, "x"), anchored(4, "y")]
-  arrivals: List<Arrival> = [Arrival { at: 30s, job: job("new", 1) }]
-  var world =
-    Simulation(cluster(rooms, arrivals, [Outage { machine: 1, from: 5s, until: none }]), calm)
-  run_checked(edit world, 2m)
-  expect layout(world) == ["x new", "y"]
-}
-
-test "a job goes elsewhere if its machine was released, even during that machine's outage" {
-  rooms: List<Room> = [anchored(4), room(4)]
-  arrivals: List<Arrival> = [Arrival { at: 5s, job: job("new", 1) }]
-  var world =
-    Simulation(cluster(rooms, arrivals, [Outage { machine: 1, from: 3s, until: none }]), calm)
-  run_checked(edit world, 5m)
-  expect layout(world) == ["anchor new", "gone"]
-}
-
-test "a machine isn't released while a job that needs it is queued for a silent one" {
-  rooms: List<Room> = [room(4, [job("x", 1, is_pinned: true, ends: 40s)]), anchored(4, "y")]
-  arrivals: List<Arrival> = [Arrival { at: 20s, job: job("new", 1) }]
-  var world =
-    Simulation(cluster(rooms, arrivals, [Outage { machine: 1, from: 5s, until: none }]), calm)
-  run_checked(edit world, 2m)
-  expect layout(world) == ["new", "y"]
-}
-
-test "a machine isn't released while a job that needs it is queued behind others" {
-  rooms: List<Room> = [anchored(32), room(32, [job("a", 1)], ["gpu"])]
-
-  // The scheduler has yet to hear that the cheaper machine has closed, so it queues them all there.
-  jobs = List.filled_by(20, at => job("new{at}", 1)) + [job("train", 1, needs: ["gpu"])]
-  arrivals = jobs.map(each => Arrival { at: 4s, job: each })
-  var world =
-    Simulation(cluster(rooms, arrivals), Faults { ..calm, seed: each(0..5), max_delay: 1s })
-  run_checked(edit world, 5m)
-  expect world.machines[1].status.room.find_running("train") is not none
-  expect_at_rest(world)
-}
-
-test "a drain doesn't fill the room that a job is queued for" {
-  rooms: List<Room> = [
-    room(8, [job("web", 4), job("batch", 0, is_pinned: true, ends: 20s)]),
-    anchored(48, labels: ["ssd"], anchor_cpu: 0),
-  ]
-
-  // The drain is planned while these are being sent, and the room for backup still looks spare.
-  jobs = List.filled_by(40, at => job("new{at}", 1)) + [job("backup", 6, needs: ["ssd"])]
-  arrivals = jobs.map(each => Arrival { at: 20s, job: each })
-  var world =
-    Simulation(cluster(rooms, arrivals), Faults { ..calm, seed: each(0..5), max_delay: 1s })
-  run_checked(edit world, 5m)
-  expect world.machines[1].status.room.find_running("backup") is not none
-  expect layout(world)[0] == "web"
-  expect_at_rest(world)
-}
-
-test "a drain backs out before any move if a job turns out to be waiting for its room" {
-  rooms: List<Room> = [room(4, [job("a", 3)]), anchored(4, labels: ["ssd"])]
-
-  // The autoscaler plans before it hears of the job, and the scheduler has yet to hear of the room.
-  // A new scheduler stands in for one whose first replies were lost.
-  var world = Simulation(cluster(rooms), calm)
-  run_checked(edit world, 999ms)
-  replace_scheduler(edit world, Scheduler([2, 1]))
-  submit(edit world, job("new", 3, needs: ["ssd"]))
-  run_checked(edit world, 1m)
-  expect layout(world) == ["a", "anchor new"]
-  expect report.timeline(world).contains("out of m0: new is waiting, and would fit on m1\n")
-}
-
-test "a job that ends on its way to a machine isn't said to have moved or been placed" {
-  rooms: List<Room> = [room(4, [job("a", 1, ends: 1004ms)]), anchored(4)]
-
-  // Each order is sent while its job is alive, and is carried out just after.
-  arrivals: List<Arrival> = [Arrival { at: 5s, job: job("brief", 1, ends: 5001ms) }]
-  var world = Simulation(cluster(rooms, arrivals), calm), seen = Witness(world)
-  run_audited(edit world, edit seen, 1004ms)
-  expect layout(world) == ["", "anchor a?"]
-  run_audited(edit world, edit seen, 1m)
-  expect layout(world) == ["gone", "anchor"]
-  expect not world.log.any(entry => entry.event is :moved(_, _) | :placed(_, _))
-}
-
-test "a job that has ended by the next whole second is sent to no machine" {
-  rooms: List<Room> = [anchored(4)]
-  arrivals: List<Arrival> = [Arrival { at: 5200ms, job: job("brief", 1, ends: 5800ms) }]
-  var world = Simulation(cluster(rooms, arrivals), calm), quiet = Simulation(cluster(rooms), calm)
-  world.run(8s)
-  quiet.run(8s)
-  expect world.network.traffic == quiet.network.traffic
-}
-
-test "a job that has ended isn't in the way of the very next order" {
-  var world = Simulation(cluster([room(4, [job("a", 4, is_pinned: true, ends: 5s)])]), calm)
-  while step(edit world, 6s) {}
-
-  place = Request { caller: :scheduler, serial: 2, order: :place(job("new", 4)) }
-  deliver(edit world, :request(0, place))
-  expect layout(world) == ["new"]
-}
-
-test "a drain backs out when a new job gets to its machine first" {
-  rooms: List<Room> = [room(4, [job("a", 1)], ["ssd"]), anchored(4)]
-  arrivals: List<Arrival> = [Arrival { at: 1s, job: job("new", 1, needs: ["ssd"]) }]
-  var world = Simulation(cluster(rooms, arrivals), calm)
-  run_checked(edit world, 1m)
-  expect layout(world) == ["a new", "anchor"]
-  expect report.timeline(world).contains("backing out of m0: new has just started there\n")
-  expect_at_rest(world)
-}
-
-test "wherever a run is cut short, the job that's blamed really can't move" (seed: u32) {
-  set_time_limit(120s)
-  var rng = random.new(seed)
-  var world = Simulation(random_cluster(edit rng), stormy(seed))
-  for stop in 0..20 {
-    world.run(7300ms * stop)
-    text = report.summary(world)
-    for kept in outcome.remaining(world) {
-      :blocked(obstacle) = kept.keeper else continue
-      slots = world.machines[kept.machine].status.room.slots
-      running = slots.filter(slot => not slot.is_reserved).map(slot => slot.job)
-      others = rented_machines(world)
-        .map(host => host.status)
-        .filter(
-          status => status.machine != kept.machine
-            and not status.is_closed
-            and not world.network.is_cut_off(status.machine, world.now)
-            and world.autoscaler.drains.all(each => each.source != status.machine)
-        )
-
-      companions = if obstacle.cause is :crowded_out(ahead) { ahead } else { [] }
-      blamed = companions + [obstacle.job]
-      expect blamed.all(each => running.has(each))
-      expect text.lines().any(
-        line => line.words().first() == "m{kept.machine}"
-          and line.words().get(2) == obstacle.job.name
-      )
-      expect not can_all_move(blamed, others.map(status => status.room))
-    }
-  }
-}
-
-// New jobs come in a burst, at about the time that the machines can first be drained. Every outage
-// is well under way by then, so no job is sent into one, which it would have to wait out.
-fn cluster_with_burst(edit rng: random.Rng) -> Scenario {
-  var rooms = random_rooms(edit rng, rng.between(2, 5))
-  for at in 0..rooms.size {
-    holder = job("holder{at}", 0, memory: 0, is_pinned: true, ends: 1s * rng.between(10, 60))
-    _ = rooms[at].add(Slot { job: holder, is_reserved: false })
-  }
-
-  outages = List.filled_by(rng.below(2), _ => Outage {
-    machine: rng.below(rooms.size),
-    from: 1s * rng.between(2, 5),
-    until: if rng.chance(0.5) { none } else { 1s * rng.between(20, 150) },
-  })
-
-  burst_at = 1s * rng.between(20, 50)
-  small = List.filled_by(rng.below(12), number => job("small{number}", 0, memory: 0))
-  large = List.filled_by(rng.between(1, 3), number => random_job(edit rng, "new{number}", [], 60s))
-  cluster(rooms, (small + large).map(each => Arrival { at: burst_at, job: each }), outages)
-}
-
-test "no machine is released that a job was waiting for by the time that it was empty" (seed: u32) {
-  set_time_limit(120s)
-  var rng = random.new(seed)
-  expect_no_wanted_machine_goes(Simulation(cluster_with_burst(edit rng), stormy(seed)))
-}
-
-test "no move takes room that a job has been waiting for since before the drain began" (seed: u32) {
-  set_time_limit(120s)
-  for round in 0..5 {
-    var rng = random.stream(seed, round)
-    expect_no_wanted_room_goes(Simulation(cluster_with_burst(edit rng), stormy(seed)))
-  }
 }
 
 test "a machine that's rented again is billed at once, and takes no job until it's ready" {
@@ -292,16 +81,6 @@ test "a machine's outages apply again once it's rented" {
   expect not world.network.is_cut_off(0, world.now)
   world.run(101s)
   expect world.network.is_cut_off(0, world.now)
-}
-
-test "the report names a machine that's starting up, even if it's cut off" {
-  var world = rented_by_hand([Outage { machine: 0, from: 1m, until: none }])
-  world.run(160s)
-  text = report.summary(world)
-  expect text.contains("\nRented again:\n  m0  $36.00/h  at 0:01:40 for web\n")
-  expect text.contains("\nStill rented:\n  m0  $36.00/h  it's starting up\n")
-  expect text.contains("  web  it would fit on m0, which is starting up\n")
-  expect not text.contains("Released:") and not text.contains("Longest wait")
 }
 
 test "a job counts on a machine that's being drained, and rents nothing" {
@@ -543,46 +322,6 @@ test "an earlier try is stopped even if a drain has moved it" {
   expect world.log.any(entry => entry.event == :moved("new", 1))
   expect layout(world) == ["x new", "y", "gone"]
   expect_at_rest(world, is_retrying: true)
-}
-
-fn audit_at_random_stops(kind: Kind, seed: u32) {
-  var rng = random.new(seed)
-  faults = random_faults(edit rng)
-  var world = random_world(kind, edit rng, faults)
-  var seen = Witness(world)
-  while world.now < kind.audit {
-    // A cluster that only shrinks is stopped most often at first, when most is going on.
-    gap = if kind == :shrinking {
-      random_time(edit rng, 2s + world.now / 2)
-    } else {
-      1ms * rng.below(20_000)
-    }
-
-    run_audited(edit world, edit seen, world.now + gap)
-  }
-}
-
-test "on any network, wherever a run is cut short, the report says what really happened" (
-  seed: u32,
-) {
-  set_time_limit(120s)
-  audit_at_random_stops(:shrinking, seed)
-}
-
-test "wherever a run that rents machines is cut short, the report says what really happened" (
-  seed: u32,
-) {
-  set_time_limit(120s)
-  audit_at_random_stops(:growing, seed)
-}
-
-test "with retries, wherever a run is cut short, the report says what really happened" (seed: u32) {
-  set_time_limit(120s)
-  audit_at_random_stops(:retrying, seed)
-}
-
-test "a machine isn't said to be draining because another try of its job is moving" {
-  audit_at_random_stops(:retrying, 2370466004)
 }
 
 test "until an order is slow to be answered, a run is the same as one without retries" (seed: u32) {

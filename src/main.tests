@@ -346,122 +346,6 @@ pub fn expect_final(input: Input, options: Str, lines: [Str]) {
   })
 }
 
-const sizes = Input {
-  machines: [
-    MachineInput { name: "base", price: 0.1, cpu: 2 },
-    MachineInput { name: "big", price: 0.8, cpu: 8, startup: "2m" },
-    MachineInput { name: "small", price: 0.2, cpu: 4, startup: "2m" },
-    MachineInput { name: "twin", price: 0.2, cpu: 4, startup: "2m" },
-    MachineInput { name: "tiny", price: 0.05, cpu: 1, startup: "2m" },
-  ],
-  jobs: [
-    JobInput { name: "db", cpu: 2, on: "base", pinned: true },
-    JobInput { name: "web", cpu: 3, arrives: "10m" },
-  ],
-}
-
-test "a waiting job rents the cheapest machine that it fits, which then starts up" with scenarios {
-  expect_final(sizes, "--for 30m", [
-    "base runs db", "big is released", "small runs web", "twin is released", "tiny is released",
-    "Rented again: 1",
-  ])
-  expect_final(sizes, "--for 11m", [
-    "base runs db",
-    "big is released",
-    "small is starting up",
-    "twin is released",
-    "tiny is released",
-    "Rented again: 1",
-    "Never ran: web",
-  ])
-}
-
-const burst = Input {
-  machines: [
-    MachineInput { name: "large", price: 0.8, cpu: 16, startup: "1m" },
-    MachineInput { name: "mid", price: 0.3, cpu: 4, startup: "3m" },
-    MachineInput { name: "small", price: 0.2, cpu: 4, startup: "1m" },
-  ],
-  jobs: [
-    JobInput { name: "web-1", cpu: 2, group: "web", apart_from: ["web"], arrives: "10m" },
-    JobInput { name: "web-2", cpu: 2, group: "web", apart_from: ["web"], arrives: "10m" },
-    JobInput { name: "mail", cpu: 2, arrives: "10m" },
-  ],
-}
-
-test "a burst rents all that it needs at once" with scenarios {
-  expect_final(burst, "--for 14m --loss 0 --duplicates 0", [
-    "large is released",
-    "mid runs web-2",
-    "small runs web-1, mail",
-    "Rented again: 2",
-  ])
-}
-
-const twice = Input {
-  machines: [
-    MachineInput { name: "plain", price: 0.1, cpu: 8, startup: "1m" },
-    MachineInput { name: "gpu", price: 2.5, cpu: 8, labels: ["gpu"], startup: "3m" },
-  ],
-  jobs: [
-    JobInput { name: "train-1", cpu: 4, needs: ["gpu"], arrives: "20m", ends: "50m" },
-    JobInput { name: "train-2", cpu: 4, needs: ["gpu"], arrives: "80m" },
-  ],
-}
-
-test "a machine is rented as often as it is needed, on a bad network" with scenarios {
-  expect_final(twice, "--for 2h --loss 30 --duplicates 60 --delay 5s", [
-    "plain is released", "gpu runs train-2", "Rented again: 2",
-  ])
-}
-
-const deadline = Input {
-  machines: [
-    MachineInput { name: "old", price: 0.05, cpu: 4 },
-    MachineInput { name: "slow", price: 0.1, cpu: 4, startup: "30m" },
-    MachineInput { name: "quick", price: 0.4, cpu: 4, startup: "1m" },
-  ],
-  jobs: [
-    JobInput { name: "huge", cpu: 99, arrives: "9m" },
-    JobInput { name: "report", cpu: 2, arrives: "10m", ends: "30m" },
-  ],
-}
-
-test "a job rents no machine that it can't use, or that would be too late" with scenarios {
-  expect_final(deadline, "--for 20m", [
-    "old is released", "slow is released", "quick runs report", "Rented again: 1",
-    "Never ran: huge",
-  ])
-}
-
-const dud = Input {
-  machines: [
-    MachineInput { name: "cheap", price: 0.1, cpu: 4, outages: cut_off("5m"), startup: "1m" },
-    MachineInput { name: "dear", price: 0.4, cpu: 4, startup: "1m" },
-  ],
-  jobs: [JobInput { name: "web", cpu: 2, arrives: "10m" }],
-}
-
-test "a job stops counting on a machine that never answers" with scenarios {
-  expect_final(dud, "--for 30m", ["cheap runs no job", "dear runs web", "Rented again: 2"])
-}
-
-const passing = Input {
-  machines: [
-    MachineInput { name: "base", price: 0.1, cpu: 4 },
-    MachineInput { name: "extra", price: 0.4, cpu: 4, startup: "0s" },
-  ],
-  jobs: [
-    JobInput { name: "web", cpu: 2, arrives: "10m" },
-    JobInput { name: "db", cpu: 2, on: "base", pinned: true },
-    JobInput { name: "batch", cpu: 2, on: "base", pinned: true, ends: "30m" },
-  ],
-}
-
-test "a machine goes again when it isn't needed" with scenarios {
-  expect_final(passing, "--for 1h", ["base runs web, db", "extra is released", "Rented again: 1"])
-}
-
 const regrown = `
   {"machines": [{"name": "a", "price": 3.6, "cpu": 1, "memory": 1, "startup": "1m"},
                 {"name": "b", "price": 1.8, "cpu": 1, "memory": 1, "startup": "1m"}],

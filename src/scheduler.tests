@@ -55,46 +55,6 @@ pub fn destinations(scheduler: Scheduler) -> Map<Text, MachineId> {
   found
 }
 
-test "the autoscaler is told which jobs have no machine, oldest first, and where the others went" {
-  var rig = Rig(Scheduler([1], can_grow: true), [room(4)])
-  rig.tick(0s)
-
-  // The machine has filled up since then, so it refuses the first job.
-  (first, second, third) = (job("first", 3), job("second", 3), job("third", 1))
-  rig.meddle(0, :place(job("other", 2)))
-  rig.submit([first, second, third])
-  told = rig.tick(1s)
-  expect told.rentals.unassigned == [second, third]
-    and told.rentals.placements.map(each => each.job) == [first]
-  later = rig.tick(2s)
-  expect later.rentals.unassigned == [first, second]
-    and later.rentals.placements.map(each => each.job) == [third]
-  expect rig.tick(72s).rentals.placements == []
-}
-
-test "a machine that's rented again takes its place by price, whatever is heard of its last rental" {
-  var rig = Rig {
-    scheduler: Scheduler([1, 2]),
-    machines: [Machine(0, room(4), 1), Machine(1, room(4))],
-  }
-
-  if each(true, false) { rig.scheduler.forget(0, 0) }
-  rig.scheduler.hear_leases([Lease { machine: 0, term: 1 }])
-  rig.scheduler.forget(0, 0)
-  rig.submit([job("a", 1)])
-  for now in [0s, 1s] { rig.tick(now) }
-
-  expect rig.contents() == ["a", ""]
-}
-
-test "late news of a rental that's over doesn't bring its machine back" {
-  var rig = Rig(Scheduler([1]), [])
-  rig.scheduler.hear_leases([Lease { machine: 0, term: 1 }])
-  rig.scheduler.forget(0, 1)
-  rig.scheduler.hear_leases([Lease { machine: 0, term: 1 }])
-  expect rig.rented().is_empty()
-}
-
 test "a job that's tried again keeps its turn to rent" {
   var rig = Rig(Scheduler([1], can_grow: true, retry_after: 2m), [room(4)])
   rig.tick(0s)

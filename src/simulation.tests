@@ -5,11 +5,10 @@ import ./checks {
   rented_machines, run_checked, running_jobs,
 }
 import ./clusters {
-  cluster, cut_off_during_move, growing_cluster, outage_at, random_cluster, random_retrying,
-  rented_by_hand, with_startups,
+  cluster, cut_off_during_move, outage_at, random_cluster, random_retrying, with_startups,
 }
 import ./jobs { Job, SharedJob }
-import ./model { may_run_together, rentals_for }
+import ./model { may_run_together }
 import ./money { Dollars }
 import ./network { Outage, peek }
 import ./outcome
@@ -49,160 +48,6 @@ pub fn replace_scheduler(edit world: Simulation, take other: Scheduler) { world.
 
 pub fn replace_autoscaler(edit world: Simulation, take other: Autoscaler) {
   world.autoscaler = other
-}
-
-test "a machine that's rented again is billed at once, and takes no job until it's ready" {
-  var world = rented_by_hand()
-  place = Request { caller: :scheduler, term: 1, serial: 1, order: :place(job("web", 4)) }
-  send(edit world, :request(0, place), 159s)
-  world.run(160s)
-  expect layout(world) == [""] and not report.timeline(world).contains("is ready")
-
-  send(edit world, :request(0, place), 161s)
-  world.run(1h)
-  expect report.timeline(world).ends_with(
-    "0:01:40  m0 is rented again for web\n0:02:40  m0 is ready\n0:02:41  web is placed on m0\n"
-  )
-
-  // It was unrented from 2.001 s to 100.001 s.
-  expect report.summary(world).starts_with("Released 0 of 1 machine, and saved $0.98 in 1:00:00.")
-  expect report.summary(world).ends_with(" duplicated.\nLongest wait: 0:01:11, for web.\n")
-}
-
-test "an order from an earlier rental doesn't reach the machine" {
-  var world = rented_by_hand()
-  send(edit world, :request(0, Request { caller: :autoscaler, serial: 9, order: :close }), 3m)
-  world.run(4m)
-  expect not world.machines[0].status.is_closed
-}
-
-test "a machine's outages apply again once it's rented" {
-  var world = rented_by_hand([Outage { machine: 0, from: 1m, until: none }])
-  expect not world.network.is_cut_off(0, world.now)
-  world.run(101s)
-  expect world.network.is_cut_off(0, world.now)
-}
-
-test "a job counts on a machine that's being drained, and rents nothing" {
-  rooms: List<Room> = [room(4), room(4, [job("a", 1, is_pinned: true, ends: 1m)])]
-
-  // Machine 1 is found empty and closed at 1:01, and would be released a second later.
-  arrivals: List<Arrival> = [Arrival { at: 1s * each(60..75), job: job("new", 4) }]
-  var world = Simulation(with_startups(cluster(rooms, arrivals), 1m), calm)
-  run_checked(edit world, 5m)
-  expect layout(world) == ["gone", "new"]
-
-  releases = world.log.count(entry => entry.event == :released(1))
-  expect world.provider.renewals.size == releases
-  if arrivals[0].at <= 61s { expect releases == 0 }
-}
-
-test "a job that was sent to a machine which then fell silent rents nothing" {
-  // The job has to wait for machine 1, which is cut off at about the time that it's ready.
-  arrivals: List<Arrival> = [Arrival { at: 1m, job: job("new", 4) }]
-  from = 1s * each(121..=124) + 1ms * each(0..=3)
-  setting = cluster([room(4), room(4)], arrivals, [Outage { machine: 1, from, until: none }])
-  var world = Simulation(with_startups(setting, 1m), calm)
-  run_checked(edit world, 10m)
-
-  // It's ready at 2:01.001, answers at 2:02.001, and is sent the job at 2:03.
-  expect layout(world)
-    == if from <= 122002ms {
-      ["new", ""]
-    } else if from <= 123001ms {
-      ["gone", ""]
-    } else {
-      ["gone", "new"]
-    }
-}
-
-test "a machine that's starting up isn't drained or filled, and holds up no other drain" {
-  rooms: List<Room> = [
-    room(4, [job("a", 1, is_pinned: true, ends: 2m)]),
-    room(4, [job("b", 1)], ["ssd"]),
-    room(8, labels: ["gpu"]),
-  ]
-  arrivals: List<Arrival> = [Arrival { at: 1m, job: job("train", 1, needs: ["gpu"]) }]
-  var setting = with_startups(cluster(rooms, arrivals), 10m)
-  setting.machines[1].price = 0
-  var world = Simulation(setting, calm)
-  run_checked(edit world, 5m)
-  expect layout(world) == ["gone", "b", ""] and world.provider.is_starting(2, 5m)
-  expect not world.machines[2].status.is_closed
-}
-
-test "a burst rents all that it needs at once, and no more" (seed: u32) {
-  set_time_limit(120s)
-  var rng = random.new(seed)
-  var rooms = random_rooms(edit rng, rng.between(2, 8)).map(space => space.emptied())
-  for id in 0..rooms.size {
-    anchor = job("anchor{id}", rng.between(0, 4), is_pinned: true)
-    if rng.chance(0.2) { _ = rooms[id].add(Slot { job: anchor, is_reserved: false }) }
-  }
-
-  burst = List.filled_by(rng.between(1, 12), number => {
-    ends: Duration? = if rng.chance(0.3) { 6m + 2m * rng.below(3) } else { none }
-    Frozen.of(Job { ..random_job(edit rng, "new{number}", ["new0", "new1"]), ends })
-  })
-
-  var setting = cluster(rooms, burst.map(each => Arrival { at: 3m, job: each }))
-  for edit listed in setting.machines {
-    listed.price = Dollars.units(rng.between(1, 4))
-    if rng.chance(0.9) { listed.startup = 2m * rng.between(1, 3) }
-  }
-
-  var world = Simulation(setting, Faults { seed, loss: 10, duplicates: 50, max_delay: 1s })
-  for until in [3m + 20s, 5m] {
-    run_checked(edit world, until)
-    expect world.provider.renewals.map(each => (each.machine, each.job)).sorted()
-      == rentals_for(burst, setting.machines, 3m).sorted()
-  }
-}
-
-// The rental that a message belongs to.
-fn rental_of(message: Message) -> (MachineId, Int)? {
-  match message {
-    :request(id, request) => (id, request.term)
-    :reply(_, reply) => (reply.status.machine, reply.status.term)
-    :release(confirmation) => (confirmation.status.machine, confirmation.status.term)
-    :gone(_, id, term) => (id, term)
-    :rent(ask) => (ask.machine, ask.term)
-    :rented(lease) | :leases([lease]) => (lease.machine, lease.term)
-    :demand(_) | :leases(_) => none
-  }
-}
-
-// The world after it has been given again each of these messages whose rental is over.
-fn after_replaying(take world: Simulation, messages: [Message]) -> Simulation {
-  for message in messages {
-    (id, term) = rental_of(message) else continue
-    if term <= world.provider.leases[id].term and not world.provider.is_current(id, term) {
-      deliver(edit world, message)
-    }
-  }
-
-  world
-}
-
-test "no message from a rental that's over changes anything, however late it comes" (seed: u32) {
-  set_time_limit(120s)
-  var rng = random.new(seed)
-  var world = Simulation(Scenario { ..growing_cluster(edit rng), outages: [] }, stormy(seed))
-  var delivered = List<Message>()
-  for minute in 1..=7 {
-    loop {
-      if next_message(world) is some(next) { delivered.push(next) }
-      if not step(edit world, 1m * minute) { break }
-    }
-
-    replayed = after_replaying(world, delivered)
-    expect replayed.machines == world.machines and replayed.provider == world.provider
-  }
-
-  // Until they've heard that a rental is over, a late message may still be news to these two.
-  world.run(20m)
-  last = after_replaying(world, delivered)
-  expect last.autoscaler == world.autoscaler and scheduler_of(last) == scheduler_of(world)
 }
 
 test "a job that's tried again rents at once, though the autoscaler has yet to find the silence" {

@@ -43,3 +43,18 @@ pub fn Input.machine(self, name: Str) -> edit MachineInput {
 pub fn Input.job(self, name: Str) -> edit JobInput {
   @jobs.first_where(each => each.name == name) else panic("the scenario has that job")
 }
+
+// The job web arrives at 10m, and is sent to cheap just as that's cut off for good.
+pub const three_machines = Input {
+  machines: [
+    MachineInput { name: "cheap", price: 0.1, cpu: 4, outages: cut_off("10m") },
+    MachineInput { name: "dear", price: 0.8, cpu: 4 },
+    MachineInput { name: "mid", price: 0.4, cpu: 4 },
+  ],
+  jobs: [
+    JobInput { name: "db-1", cpu: 1, on: "cheap", pinned: true },
+    JobInput { name: "db-2", cpu: 1, on: "dear", pinned: true },
+    JobInput { name: "db-3", cpu: 1, on: "mid", pinned: true },
+    JobInput { name: "web", cpu: 2, arrives: "10m" },
+  ],
+}

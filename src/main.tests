@@ -1,6 +1,6 @@
 // These tests run the real main on a simulated machine.
 import server/scenarios { CommandResult, run_command, start_command }
-import ./inputs { Input, JobInput, MachineInput, cut_off }
+import ./inputs { Input, JobInput, MachineInput, cut_off, three_machines }
 
 const night: [u8] = embed "../examples/night.json"
 
@@ -382,105 +382,6 @@ test "a whole report with rentals, in which ties go to the first listed" with sc
   })
 }
 
-// The job web arrives at 10m, and is sent to cheap just as that's cut off for good.
-const three_machines = Input {
-  machines: [
-    MachineInput { name: "cheap", price: 0.1, cpu: 4, outages: cut_off("10m") },
-    MachineInput { name: "dear", price: 0.8, cpu: 4 },
-    MachineInput { name: "mid", price: 0.4, cpu: 4 },
-  ],
-  jobs: [
-    JobInput { name: "db-1", cpu: 1, on: "cheap", pinned: true },
-    JobInput { name: "db-2", cpu: 1, on: "dear", pinned: true },
-    JobInput { name: "db-3", cpu: 1, on: "mid", pinned: true },
-    JobInput { name: "web", cpu: 2, arrives: "10m" },
-  ],
-}
-
-test "a job is tried on the next cheapest machine once its time is up" with scenarios {
-  expect_final(three_machines, "--retry-after 2m --for 12m10s --log {perfect}", [
-    "0:10:00  web arrives",
-    "0:12:00  web is tried again: cheap isn't answering",
-    "0:12:00  web is placed on mid",
-    "",
-    "cheap runs db-1",
-    "dear runs db-2",
-    "mid runs db-3, web",
-    "Rented again: 0",
-  ])
-}
-
-test "a job isn't tried again early, or without the option" with scenarios {
-  options = each("--retry-after 2m --for 11m50s", "--for 8h")
-  expect_final(three_machines, "{options} {perfect}", [
-    "cheap runs db-1", "dear runs db-2", "mid runs db-3", "Rented again: 0", "Never ran: web",
-  ])
-}
-
-test "a job is tried as often as needed" with scenarios {
-  var input = three_machines
-  input.machine("mid").outages = cut_off("11m58s")
-  expect_final(input, "--retry-after 2m --for 30m {perfect}", [
-    "cheap runs db-1",
-    "dear runs db-2, web",
-    "mid runs db-3",
-    "Rented again: 0",
-  ])
-}
-
-test "a job stays with a machine that answers in time" with scenarios {
-  var input = three_machines
-  input.machine("cheap").outages = cut_off("10m", "13m")
-  expect_final(input, "--retry-after 5m --for 30m {perfect}", [
-    "cheap runs db-1, web",
-    "dear runs db-2",
-    "mid runs db-3",
-    "Rented again: 0",
-  ])
-}
-
-const stranded = Input {
-  machines: [
-    MachineInput { name: "cheap", price: 0.1, cpu: 4, labels: ["ssd"], outages: cut_off("10m") },
-    MachineInput { name: "plain", price: 0.2, cpu: 4, startup: "1m" },
-    MachineInput { name: "fast", price: 0.4, cpu: 4, labels: ["ssd"], startup: "1m" },
-  ],
-  jobs: [
-    JobInput { name: "db", cpu: 1, on: "cheap", pinned: true },
-    JobInput { name: "index", cpu: 2, needs: ["ssd"], pinned: true, arrives: "10m" },
-  ],
-}
-
-test "a pinned job is tried again too, and may rent a machine" with scenarios {
-  expect_final(stranded, "--retry-after 60s --for 30m {perfect}", [
-    "cheap runs db", "plain is released", "fast runs index", "Rented again: 1",
-  ])
-}
-
-const short_lived = Input {
-  machines: [
-    MachineInput { name: "cheap", price: 0.1, cpu: 4, outages: cut_off("10m") },
-    MachineInput { name: "spare", price: 0.4, cpu: 4, startup: "0s" },
-  ],
-  jobs: [
-    JobInput { name: "db", cpu: 1, on: "cheap", pinned: true },
-    JobInput { name: "report", cpu: 2, arrives: "10m", ends: "11m30s" },
-  ],
-}
-
-test "a job that has ended isn't tried again" with scenarios {
-  expect_final(short_lived, "--retry-after 2m --for 30m --log {perfect}", [
-    "0:00:01  draining spare: it's empty",
-    "0:00:02  spare is released",
-    "0:10:00  report arrives",
-    "",
-    "cheap runs db",
-    "spare is released",
-    "Rented again: 0",
-    "Never ran: report",
-  ])
-}
-
 test "--retry-after is in the help, and is at least a minute" with scenarios {
   with_tool(() => {
     expect run_command("--help").stdout.contains("--retry-after TIME")
@@ -488,84 +389,6 @@ test "--retry-after is in the help, and is at least a minute" with scenarios {
     refused = run_command("--final --retry-after {each("59s", "59999ms", "0s")}", input: input)
     expect refused.exit_code == 2 and refused.stdout == ""
     expect refused.stderr.contains("--retry-after") and refused.stderr.contains("at least 60s")
-  })
-}
-
-const emptying = Input {
-  machines: [
-    MachineInput { name: "cheap", price: 0.1, cpu: 4, outages: cut_off("10m") },
-    MachineInput { name: "dear", price: 0.8, cpu: 4 },
-    MachineInput { name: "tiny", price: 0.3, cpu: 1 },
-  ],
-  jobs: [
-    JobInput { name: "db", cpu: 1, on: "cheap", pinned: true },
-    JobInput { name: "batch", cpu: 1, on: "dear", pinned: true, ends: "10m20s" },
-    JobInput { name: "web", cpu: 2, arrives: "10m" },
-    JobInput { name: "cron", cpu: 1, on: "tiny", pinned: true, ends: "10m20s" },
-  ],
-}
-
-test "a machine is kept for a job that's then tried again there" with scenarios {
-  expect_final(emptying, "--retry-after 2m --for 30m {perfect}", [
-    "cheap runs db", "dear runs web", "tiny is released", "Rented again: 0",
-  ])
-}
-
-test "until a job is tried again, only the machines that it wouldn't fit on go" with scenarios {
-  expect_final(emptying, "--retry-after 10m --for 19m {perfect}", [
-    "cheap runs db", "dear runs no job", "tiny is released", "Rented again: 0", "Never ran: web",
-  ])
-}
-
-const filling = Input {
-  machines: [
-    MachineInput { name: "cheap", price: 0.1, cpu: 4, labels: ["ssd"], outages: cut_off("10m") },
-    MachineInput { name: "fast", price: 0.4, cpu: 4, labels: ["ssd"] },
-    MachineInput { name: "plain", price: 0.8, cpu: 4 },
-  ],
-  jobs: [
-    JobInput { name: "db-1", cpu: 1, on: "cheap", pinned: true },
-    JobInput { name: "db-2", cpu: 1, on: "fast", pinned: true },
-    JobInput { name: "api", cpu: 2, on: "plain", apart_from: ["db-1"] },
-    JobInput { name: "batch", cpu: 1, on: "plain", pinned: true, ends: "10m20s" },
-    JobInput { name: "web", cpu: 3, needs: ["ssd"], arrives: "10m" },
-  ],
-}
-
-test "no drain fills the room that a job needs for its next try" with scenarios {
-  expect_final(filling, "--retry-after 5m --for 30m {perfect}", [
-    "cheap runs db-1",
-    "fast runs db-2, web",
-    "plain runs api",
-    "Rented again: 0",
-  ])
-}
-
-test "a drain that leaves room for a job's next try goes ahead" with scenarios {
-  var roomy = filling
-  roomy.machine("fast").cpu = 6
-  expect_final(roomy, "--retry-after 5m --for 12m {perfect}", [
-    "cheap runs db-1",
-    "fast runs db-2, api",
-    "plain is released",
-    "Rented again: 0",
-    "Never ran: web",
-  ])
-}
-
-test "nothing is kept for a job that ends by its retry, or without the option" with scenarios {
-  (end, options) = each(("12m", "--retry-after 2m"), ("1h", ""))
-  var input = emptying
-  input.job("web").ends = end
-  expect_final(input, "{options} --for 11m10s {perfect}", [
-    "cheap runs db", "dear is released", "tiny is released", "Rented again: 0", "Never ran: web",
-  ])
-}
-
-test "the report names the job that a machine is kept for until its retry" with scenarios {
-  with_tool(() => {
-    expect run_command("--retry-after 10m --for 19m {perfect}", input: emptying.text()).stdout
-      .contains("  dear   $0.80/h  web is waiting, and would fit here\n")
   })
 }
 

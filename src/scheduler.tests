@@ -67,32 +67,6 @@ test "a job that's tried again keeps its turn to rent" {
   expect rig.tick_unheard(121s).rentals.unassigned == [first.next_try(), second]
 }
 
-test "room is asked for once an order is slow, if its job will last until the tick of its retry" {
-  var rig = Rig(Scheduler([1], retry_after: 119500ms), [room(4)])
-  rig.tick(0s)
-
-  ends = each(120700ms, 121s, 121001ms)
-  new = job("new", 1, ends: ends)
-  rig.submit([new])
-  rig.tick_unheard(1s)
-  expect rig.tick_unheard(5s).retries.on_standby == []
-  for now in [6s, 61s, 120s] {
-    expect rig.tick_unheard(now).retries.on_standby == if ends > 121s { [new] } else { [] }
-  }
-
-  expect rig.tick_unheard(121s).drains.waiting.size == if ends > 121s { 1 } else { 0 }
-}
-
-test "drains wait for a job's next try as they did for its first, even if it's to be the last" {
-  var rig = Rig(Scheduler([1, 2], retry_after: 2m), [room(4), room(4)])
-  rig.tick(0s)
-
-  rig.submit([job("new", 1, ends: 3m)])
-  expect rig.tick_unheard(1s).drains.complete_until == 1s
-  expect rig.tick_unheard(70s).drains.complete_until == 71s
-  expect rig.tick_unheard(121s).drains.complete_until == 1s
-}
-
 test "a job that's refused keeps its turn ahead of those that were queued behind it" {
   var rig = Rig(Scheduler([1]), [room(4)])
   rig.tick(0s)

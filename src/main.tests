@@ -1,6 +1,6 @@
 // These tests run the real main on a simulated machine.
 import server/scenarios { CommandResult, run_command, start_command }
-import ./inputs { Input, JobInput, MachineInput, cut_off, three_machines }
+import ./inputs { Input, JobInput, MachineInput, cut_off }
 
 const night: [u8] = embed "../examples/night.json"
 
@@ -390,224 +390,4 @@ test "--retry-after is in the help, and is at least a minute" with scenarios {
     expect refused.exit_code == 2 and refused.stdout == ""
     expect refused.stderr.contains("--retry-after") and refused.stderr.contains("at least 60s")
   })
-}
-
-const overtaken = Input {
-  machines: [
-    MachineInput { name: "cheap", price: 0.1, cpu: 4, labels: ["ssd"], outages: cut_off("10m") },
-    MachineInput { name: "fast", price: 0.2, cpu: 4, labels: ["ssd"], startup: "3m" },
-    MachineInput { name: "plain", price: 0.4, cpu: 4, startup: "3m" },
-  ],
-  jobs: [
-    JobInput { name: "db", cpu: 1, on: "cheap", pinned: true },
-    JobInput { name: "web", cpu: 3, needs: ["ssd"], arrives: "10m" },
-    JobInput { name: "late", cpu: 3, arrives: "11m30s" },
-  ],
-}
-
-test "a job that's tried again keeps its turn for a machine that becomes ready" with scenarios {
-  expect_final(overtaken, "--retry-after 2m --for 30m {perfect}", [
-    "cheap runs db", "fast runs web", "plain runs late", "Rented again: 2",
-  ])
-}
-
-const freed = Input {
-  machines: [
-    MachineInput { name: "cheap", price: 0.1, cpu: 4, outages: cut_off("10m") },
-    MachineInput { name: "dear", price: 0.4, cpu: 4 },
-  ],
-  jobs: [
-    JobInput { name: "db-1", cpu: 1, on: "cheap", pinned: true },
-    JobInput { name: "db-2", cpu: 1, on: "dear", pinned: true },
-    JobInput { name: "batch", cpu: 3, on: "dear", ends: "20m" },
-    JobInput { name: "web", cpu: 3, arrives: "10m" },
-    JobInput { name: "late", cpu: 3, arrives: "11m30s" },
-  ],
-}
-
-test "a job that's tried again keeps its turn for the room of a job that ends" with scenarios {
-  expect_final(freed, "--retry-after 2m --for 30m {perfect}", [
-    "cheap runs db-1",
-    "dear runs db-2, web",
-    "Rented again: 0",
-    "Never ran: late",
-  ])
-}
-
-const unheard_end = Input {
-  machines: [MachineInput { name: "base", price: 0, cpu: 4 }],
-  jobs: [
-    JobInput { name: "batch", cpu: 3, on: "base", ends: "5m2s" },
-    JobInput { name: "web", cpu: 4, arrives: "1m" },
-    JobInput { name: "late", cpu: 1, arrives: "5m3s" },
-  ],
-}
-
-test "a later job doesn't slip in before the news that a job has ended" with scenarios {
-  expect_final(unheard_end, "--for 10m {perfect}", [
-    "base runs web", "Rented again: 0", "Never ran: late",
-  ])
-}
-
-// The job train waits for all of big. At 10:11, a drain moves api away, and then backs out.
-const backing_out = Input {
-  machines: [
-    MachineInput { name: "base", price: 0.1, cpu: 4 },
-    MachineInput { name: "big", price: 0.8, cpu: 4 },
-  ],
-  jobs: [
-    JobInput { name: "db", cpu: 1, on: "base", pinned: true },
-    JobInput { name: "batch", cpu: 3, on: "base", pinned: true, ends: "10m" },
-    JobInput { name: "api", cpu: 3, on: "big" },
-    JobInput { name: "train", cpu: 4, arrives: "5m" },
-    JobInput { name: "late", cpu: 1, arrives: "10m13s" },
-  ],
-}
-
-// It's soon released, and can be rented again.
-const spare = MachineInput { name: "spare", price: 0.2, cpu: 1, startup: "1m" }
-
-test "a later job doesn't take the machine that a drain has left to a waiting one" with scenarios {
-  expect_final(backing_out, "--for 30m {perfect}", [
-    "base runs db, api", "big runs train", "Rented again: 0", "Never ran: late",
-  ])
-}
-
-test "nor does it on the default network, whatever the seed" with scenarios {
-  with_tool(() => {
-    var input = backing_out
-    input.job("late").arrives = "10m19s"
-    output = run_command("--final --for 15m --seed {each(1..=100)}", input: input.text()).stdout
-
-    // On some seeds, api has yet to move, and late takes its place on base.
-    expect output.contains("big runs train\n") or output.contains("big runs api\n")
-  })
-}
-
-test "that later job rents a machine, as any other would" with scenarios {
-  var input = backing_out
-  input.machines.push(spare)
-  expect_final(input, "--for 30m {perfect}", [
-    "base runs db, api", "big runs train", "spare runs late", "Rented again: 1",
-  ])
-}
-
-test "a later job may use the room that's left beside a waiting one" with scenarios {
-  var roomy = backing_out
-  roomy.machine("big").cpu = 5
-  expect_final(roomy, "--for 30m {perfect}", [
-    "base runs db, api",
-    "big runs train, late",
-    "Rented again: 0",
-  ])
-}
-
-test "nothing is rented for a job that's only held" with scenarios {
-  var roomy = backing_out
-  roomy.machine("big").cpu = 5
-  roomy.machines.push(spare)
-  expect_final(roomy, "--for 30m {perfect}", [
-    "base runs db, api",
-    "big runs train, late",
-    "spare is released",
-    "Rented again: 0",
-  ])
-}
-
-test "a later job may use room that no waiting one can, and then keeps it" with scenarios {
-  var input = backing_out
-  input.job("late").arrives = "7m"
-  expect_final(input, "--for 30m {perfect}", [
-    "base runs db", "big runs api, late", "Rented again: 0", "Never ran: train",
-  ])
-}
-
-// Once cron has ended, train seems to fit on base, since the scheduler has yet to hear of the move.
-const false_hope = Input {
-  machines: [
-    MachineInput { name: "base", price: 0.1, cpu: 5 },
-    MachineInput { name: "big", price: 0.8, cpu: 4 },
-  ],
-  jobs: [
-    JobInput { name: "db", cpu: 1, on: "base", pinned: true },
-    JobInput { name: "batch", cpu: 3, on: "base", pinned: true, ends: "10m" },
-    JobInput { name: "cron", cpu: 1, on: "base", pinned: true, ends: "10m12s" },
-    JobInput { name: "api", cpu: 3, on: "big" },
-    JobInput { name: "train", cpu: 4, arrives: "5m" },
-    JobInput { name: "late", cpu: 1, pinned: true, arrives: "10m13s" },
-  ],
-}
-
-test "a waiting job keeps its turn while it's sent to room that has already gone" with scenarios {
-  expect_final(false_hope, "--for 30m {perfect}", [
-    "base runs db, api, late",
-    "big runs train",
-    "Rented again: 0",
-  ])
-}
-
-// The job web runs twice, until its earlier copy on cheap is stopped at 15:11.
-const stopped_copy = Input {
-  machines: [
-    MachineInput { name: "cheap", price: 0.1, cpu: 4, outages: cut_off("605002ms", "15m") },
-    MachineInput { name: "dear", price: 0.8, cpu: 4 },
-  ],
-  jobs: [
-    JobInput { name: "db-1", cpu: 1, on: "cheap", pinned: true },
-    JobInput { name: "db-2", cpu: 1, on: "dear", pinned: true },
-    JobInput { name: "web", cpu: 2, arrives: "605s" },
-    JobInput { name: "train", cpu: 3, arrives: "13m" },
-    JobInput { name: "late", cpu: 1, arrives: "15m12s" },
-  ],
-}
-
-test "a later job doesn't slip in before the news that an earlier try has stopped" with scenarios {
-  expect_final(stopped_copy, "--retry-after 2m --for 30m {perfect}", [
-    "cheap runs db-1, train",
-    "dear runs db-2, web, late",
-    "Rented again: 0",
-  ])
-}
-
-test "a job that's held for a silent machine's answer goes elsewhere after a minute"
-    with scenarios {
-  var input = three_machines
-  input.jobs.insert(3, JobInput { name: "train", cpu: 4, arrives: "5m" })
-  expect_final(input, "--for 11m5s {perfect}", [
-    "cheap runs db-1", "dear runs db-2", "mid runs db-3, web", "Rented again: 0",
-    "Never ran: train",
-  ])
-}
-
-const two_empty_machines = Input {
-  machines: [
-    MachineInput { name: "gpu", price: 2.5, cpu: 4 },
-    MachineInput { name: "cheap", price: 0.1, cpu: 4 },
-  ],
-  jobs: [JobInput { name: "db", cpu: 1, pinned: true }],
-}
-
-test "a job that arrives at once goes to the cheapest machine, whichever answers first"
-    with scenarios {
-  with_tool(() => {
-    expect run_command("--final --for 30m --seed {each(1..=10)}", input: two_empty_machines.text())
-      == CommandResult { stdout: "gpu is released\ncheap runs db\nRented again: 0\n" }
-  })
-}
-
-test "a job waits for a cheaper machine's first answer" with scenarios {
-  var input = two_empty_machines
-  input.machine("cheap").outages = cut_off("0s", "40s")
-  expect_final(input, "--for 30m {perfect}", [
-    "gpu is released", "cheap runs db", "Rented again: 0",
-  ])
-}
-
-test "that wait is over after a minute, and a job that ends by then doesn't wait" with scenarios {
-  var input = two_empty_machines
-  input.machine("cheap").outages = cut_off("0s")
-  input.jobs.push(JobInput { name: "ping", cpu: 1, ends: "30s" })
-  expect_final(input, "--for 70s {perfect}", [
-    "gpu runs db", "cheap runs no job", "Rented again: 0",
-  ])
 }

@@ -77,6 +77,12 @@ pub fn rented_by_hand(take outages: List<Outage> = []) -> Simulation {
   world
 }
 
+// A job arrives at 1:05 and is sent to the last machine. It's tried again every two minutes.
+pub fn retrying(rooms: [Room], take outages: List<Outage>, is_pinned: Bool = false) -> Simulation {
+  arrivals: List<Arrival> = [Arrival { at: 65s, job: job("new", 1, is_pinned: is_pinned) }]
+  Simulation(with_startups(cluster(rooms, arrivals, outages), 1m), calm, 2m)
+}
+
 // Random clusters
 
 // Outages, new jobs and ends come early, so that they often fall in the middle of a drain.

@@ -1,4 +1,5 @@
-// These tests run the real main on a simulated machine.
+// These tests run the real main on a simulated machine, and check its options, its output and its
+// exit codes. The tests of each rule are in rules/.
 import server/scenarios { CommandResult, run_command, start_command }
 import ./inputs { Input, JobInput, MachineInput, cut_off }
 
@@ -12,6 +13,16 @@ pub fn with_tool(scene: fn()) {
 }
 
 pub const perfect = "--loss 0 --duplicates 0 --delay 1ms"
+
+// Expects `--final` to print these lines, on each of three seeds.
+pub fn expect_final(input: Input, options: Str, lines: [Str]) {
+  with_tool(() => {
+    expect run_command("--final {options} --seed {each(1..=3)}", input: input.text())
+      == CommandResult { stdout: lines.join("\n") + "\n" }
+  })
+}
+
+// The report
 
 const pair = `
   {"machines": [{"name": "dear", "price": 3.60, "cpu": 4, "memory": 4, "labels": ["gpu"]},
@@ -84,27 +95,6 @@ test "the report explains each machine that's left" with scenarios {
     expect lines.contains("b  $1.00/h  loner can't move: a has too little room; c runs stray, and")
     expect lines.contains("c  $1.00/h  it can't be reached, and runs stray\n")
     expect lines.contains("giant  it was still waiting when its time ran out\n")
-  })
-}
-
-const unsorted = `
-  {"machines": [{"name": "spare", "price": 1, "cpu": 4, "memory": 4},
-                {"name": "base", "price": 1, "cpu": 4, "memory": 4},
-                {"name": "free", "price": 0, "cpu": 0, "memory": 0}],
-   "jobs": [{"name": "giant", "cpu": 9, "memory": 1, "arrives": "40s"},
-            {"name": "huge", "cpu": 9, "memory": 1, "arrives": "30s", "ends": "1m"},
-            {"name": "tomorrow", "cpu": 1, "memory": 1, "arrives": "24h"},
-            {"name": "web", "cpu": 1, "memory": 1, "arrives": "1m"},
-            {"name": "db", "cpu": 1, "memory": 1, "on": "base", "pinned": true}]}
-  `
-
-test "--final lists machines and jobs in the scenario's order" with scenarios {
-  with_tool(() => {
-    state = "spare is released\nbase runs web, db\nfree runs no job\n"
-      + "Rented again: 0\nNever ran: giant, huge\n"
-    expect run_command("--final --for 2m", input: unsorted) == CommandResult { stdout: state }
-    expect run_command("--final --log --for 2m", input: unsorted).stdout
-      .ends_with("web is placed on base\n\n{state}")
   })
 }
 
@@ -219,6 +209,65 @@ test "a whole report in which a machine can't be reached" with scenarios {
   })
 }
 
+const regrown = `
+  {"machines": [{"name": "a", "price": 3.6, "cpu": 1, "memory": 1, "startup": "1m"},
+                {"name": "b", "price": 1.8, "cpu": 1, "memory": 1, "startup": "1m"}],
+   "jobs": [{"name": "late", "cpu": 1, "memory": 1, "arrives": "10m"},
+            {"name": "first", "cpu": 1, "memory": 1, "arrives": "1m", "ends": "5m"},
+            {"name": "second", "cpu": 1, "memory": 1, "arrives": "1m", "ends": "6m"}]}
+  `
+
+const regrown_report = """
+  Released 1 of 2 machines, and saved $0.79 in 0:15:00.
+  The cluster cost $5.40 an hour, and now costs $1.80.
+
+  Released:
+    a  $3.60/h  at 0:05:12
+
+  Rented again:
+    a  $3.60/h  at 0:01:01 for second
+    b  $1.80/h  at 0:01:01 for first
+    b  $1.80/h  at 0:10:01 for late
+
+  Still rented:
+    b  $1.80/h  late can't move: no machine is left for it
+
+  Drains: 4 begun, 0 backed out. Jobs moved: 1.
+  Messages: 1813 sent, 0 lost, 0 duplicated.
+  Longest wait: 0:01:03, for late.
+
+  """
+
+test "a whole report with rentals, in which ties go to the first listed" with scenarios {
+  with_tool(() => {
+    expect run_command("--for 15m {perfect}", input: regrown)
+      == CommandResult { stdout: regrown_report }
+  })
+}
+
+// --final and --log
+
+const unsorted = `
+  {"machines": [{"name": "spare", "price": 1, "cpu": 4, "memory": 4},
+                {"name": "base", "price": 1, "cpu": 4, "memory": 4},
+                {"name": "free", "price": 0, "cpu": 0, "memory": 0}],
+   "jobs": [{"name": "giant", "cpu": 9, "memory": 1, "arrives": "40s"},
+            {"name": "huge", "cpu": 9, "memory": 1, "arrives": "30s", "ends": "1m"},
+            {"name": "tomorrow", "cpu": 1, "memory": 1, "arrives": "24h"},
+            {"name": "web", "cpu": 1, "memory": 1, "arrives": "1m"},
+            {"name": "db", "cpu": 1, "memory": 1, "on": "base", "pinned": true}]}
+  `
+
+test "--final lists machines and jobs in the scenario's order" with scenarios {
+  with_tool(() => {
+    state = "spare is released\nbase runs web, db\nfree runs no job\n"
+      + "Rented again: 0\nNever ran: giant, huge\n"
+    expect run_command("--final --for 2m", input: unsorted) == CommandResult { stdout: state }
+    expect run_command("--final --log --for 2m", input: unsorted).stdout
+      .ends_with("web is placed on base\n\n{state}")
+  })
+}
+
 const held_job = `
   {"machines": [
     {"name": "cheap", "price": 0.1, "cpu": 4, "memory": 16, "outages": [{"from": "605s"}]},
@@ -279,6 +328,8 @@ test "a whole log in which a job runs twice, since only its answer was lost" wit
   })
 }
 
+// Mistakes and exit codes
+
 const misspelled = `
   {"machines": [
     {"name": "base", "price": 0.1, "cpu": 4, "memory": 16}],
@@ -335,50 +386,6 @@ test "a reader that goes away ends the tool with 141" with scenarios {
     process = start_command("night.json --for 1s")
     process.close_output()
     expect process.wait_for_exit(1m) == 141
-  })
-}
-
-// Expects `--final` to print these lines, on each of three seeds.
-pub fn expect_final(input: Input, options: Str, lines: [Str]) {
-  with_tool(() => {
-    expect run_command("--final {options} --seed {each(1..=3)}", input: input.text())
-      == CommandResult { stdout: lines.join("\n") + "\n" }
-  })
-}
-
-const regrown = `
-  {"machines": [{"name": "a", "price": 3.6, "cpu": 1, "memory": 1, "startup": "1m"},
-                {"name": "b", "price": 1.8, "cpu": 1, "memory": 1, "startup": "1m"}],
-   "jobs": [{"name": "late", "cpu": 1, "memory": 1, "arrives": "10m"},
-            {"name": "first", "cpu": 1, "memory": 1, "arrives": "1m", "ends": "5m"},
-            {"name": "second", "cpu": 1, "memory": 1, "arrives": "1m", "ends": "6m"}]}
-  `
-
-const regrown_report = """
-  Released 1 of 2 machines, and saved $0.79 in 0:15:00.
-  The cluster cost $5.40 an hour, and now costs $1.80.
-
-  Released:
-    a  $3.60/h  at 0:05:12
-
-  Rented again:
-    a  $3.60/h  at 0:01:01 for second
-    b  $1.80/h  at 0:01:01 for first
-    b  $1.80/h  at 0:10:01 for late
-
-  Still rented:
-    b  $1.80/h  late can't move: no machine is left for it
-
-  Drains: 4 begun, 0 backed out. Jobs moved: 1.
-  Messages: 1813 sent, 0 lost, 0 duplicated.
-  Longest wait: 0:01:03, for late.
-
-  """
-
-test "a whole report with rentals, in which ties go to the first listed" with scenarios {
-  with_tool(() => {
-    expect run_command("--for 15m {perfect}", input: regrown)
-      == CommandResult { stdout: regrown_report }
   })
 }
 

@@ -1,17 +1,19 @@
 // Rule 5, for a job that may yet be tried again: savings don't take the room that it will need.
 import random
 import server/scenarios { run_command }
-import ../checks { expect_no_wanted_machine_goes, expect_no_wanted_room_goes, running_jobs }
-import ../clusters { cluster, outage_at }
+import ../checks {
+  expect_no_wanted_machine_goes, expect_no_wanted_room_goes, layout, run_checked, running_jobs,
+}
+import ../clusters { cluster, outage_at, retrying }
 import ../inputs { Input, JobInput, MachineInput, cut_off }
 import ../jobs { Job }
 import ../machine { MachineId }
 import ../main { expect_final, perfect, with_tool }
 import ../model { may_run_together }
-import ../network { Faults }
+import ../network { Faults, Outage }
 import ../outcome
-import ../rooms { Slot }
-import ../samples { job, job_names, random_job, random_rooms, room, stormy }
+import ../rooms { Room, Slot }
+import ../samples { anchored, job, job_names, random_job, random_rooms, room, stormy }
 import ../scenario { Arrival, Scenario }
 import ../scheduler { Rig, Scheduler }
 import ../simulation { Simulation, step }
@@ -123,6 +125,26 @@ test "drains wait for a job's next try as they did for its first, even if it's t
   expect rig.tick_unheard(1s).drains.complete_until == 1s
   expect rig.tick_unheard(70s).drains.complete_until == 71s
   expect rig.tick_unheard(121s).drains.complete_until == 1s
+}
+
+// Whole runs
+
+test "a job that's to be tried again cancels a drain that's in its way" {
+  rooms: List<Room> = [
+    room(4, [job("a", 1, apart_from: ["y"]), job("x", 1, is_pinned: true, ends: 45s)]),
+    room(4, [job("z", 1, apart_from: ["new"], is_pinned: true)]),
+    anchored(4, "y"),
+  ]
+
+  // Machine 0 is closed, and its drain is waiting for machine 1.
+  outages: List<Outage> = [
+    outage_at(2, 65s, false, none),
+    Outage { machine: 1, from: 44s, until: none },
+  ]
+  var world = retrying(rooms, outages)
+  run_checked(edit world, 200s)
+  expect world.log.any(entry => entry.event == :backed_out(0, :wanted_for("new")))
+  expect layout(world) == ["a new", "z", "y"]
 }
 
 // Random clusters

@@ -3,7 +3,9 @@
 import random
 import server/scenarios
 import ../checks { expect_at_rest, layout, run_checked }
-import ../clusters { cluster, cut_off_during_move, outage_at, random_retrying, with_startups }
+import ../clusters {
+  cluster, cut_off_during_move, outage_at, random_retrying, retrying, with_startups,
+}
 import ../inputs { Input, JobInput, MachineInput, cut_off, three_machines }
 import ../jobs { Job }
 import ../main { expect_final, perfect }
@@ -102,12 +104,6 @@ test "a job that has ended isn't tried again" with scenarios {
 
 // Whole runs
 
-// A job arrives at 1:05 and is sent to the last machine. It's tried again every two minutes.
-fn retrying(rooms: [Room], take outages: List<Outage>, is_pinned: Bool = false) -> Simulation {
-  arrivals: List<Arrival> = [Arrival { at: 65s, job: job("new", 1, is_pinned: is_pinned) }]
-  Simulation(with_startups(cluster(rooms, arrivals, outages), 1m), calm, 2m)
-}
-
 test "a job that's tried again rents at once, though the autoscaler has yet to find the silence" {
   at = 1s * each(61..70)
   arrivals: List<Arrival> = [Arrival { at, job: job("new", 1) }]
@@ -129,24 +125,6 @@ test "a job that a drain is moving isn't tried again" {
   (machine, first_lost) = (each(0, 1), each(1..=9))
   expect cut_off_during_move(machine, first_lost, 1m).log
     == cut_off_during_move(machine, first_lost).log
-}
-
-test "a job that's to be tried again cancels a drain that's in its way" {
-  rooms: List<Room> = [
-    room(4, [job("a", 1, apart_from: ["y"]), job("x", 1, is_pinned: true, ends: 45s)]),
-    room(4, [job("z", 1, apart_from: ["new"], is_pinned: true)]),
-    anchored(4, "y"),
-  ]
-
-  // Machine 0 is closed, and its drain is waiting for machine 1.
-  outages: List<Outage> = [
-    outage_at(2, 65s, false, none),
-    Outage { machine: 1, from: 44s, until: none },
-  ]
-  var world = retrying(rooms, outages)
-  run_checked(edit world, 200s)
-  expect world.log.any(entry => entry.event == :backed_out(0, :wanted_for("new")))
-  expect layout(world) == ["a new", "z", "y"]
 }
 
 // Only one try is left running

@@ -1,138 +1,192 @@
 # shrink
 
-Simulates an autoscaler that empties a cluster's spare machines and releases them, over a network
-that loses, repeats, delays and reorders messages. It rents machines again when new jobs have
-nowhere to run. It reports the money saved, and the job that keeps each remaining machine alive.
+Half-empty rented machines cost money all night. This command simulates an autoscaler that moves
+their jobs elsewhere and releases them, and that rents them again when new jobs have nowhere to run.
+Its messages cross a network that loses, repeats, delays and reorders them.
 
-    stet build
-    tmp/main examples/night.json
-    tmp/main examples/night.json --log --for 2m
-    tmp/main examples/night.json --loss 50 --duplicates 50 --delay 5s --seed 7
+You describe a cluster in a file, which is called a scenario. The command reports the money that was
+saved, and the job that keeps each remaining machine alive. It touches no real machine.
 
-The first run prints this. The second shows a new job taking the room that two drains counted on.
+## A first run
+This is examples/small.json. The job `db` must never move, the two `web` jobs must stay apart, and
+`backup` turns up two hours into the night.
 
-    Released 4 of 7 machines, and saved $24.67 in 8:00:00.
-    The cluster cost $5.60 an hour, and now costs $1.50.
+```json
+{
+  "machines": [
+    {"name": "base", "price": 0.10, "cpu": 4, "memory": 16},
+    {"name": "edge", "price": 0.20, "cpu": 2, "memory": 8},
+    {"name": "spare", "price": 0.80, "cpu": 8, "memory": 32, "startup": "3m"}
+  ],
+  "jobs": [
+    {"name": "db", "cpu": 2, "memory": 8, "on": "base", "pinned": true},
+    {"name": "web-1", "cpu": 1, "memory": 2, "on": "base", "group": "web", "apart_from": ["web"]},
+    {"name": "web-2", "cpu": 2, "memory": 2, "on": "edge", "group": "web", "apart_from": ["web"]},
+    {"name": "mail", "cpu": 1, "memory": 2, "on": "spare"},
+    {"name": "backup", "cpu": 8, "memory": 8, "arrives": "2h", "ends": "3h"}
+  ]
+}
+```
 
-    Released:
-      medium-2  $0.40/h  at 0:00:16
-      large-2   $0.80/h  at 0:00:25
-      medium-1  $0.40/h  at 1:30:31
-      gpu       $2.50/h  at 3:00:14
+Build the command with `stet build`, and then simulate eight hours:
 
-    Still rented:
-      large-1  $0.80/h  search can't move: small-1 has too little room; store has too little room
-      small-1  $0.20/h  web-2 can't move: large-1 runs web-1, and they must stay apart; store runs web-3, and they must stay apart
-      store    $0.50/h  postgres is pinned
+```
+$ tmp/main examples/small.json
+Released 1 of 3 machines, and saved $5.59 in 8:00:00.
+The cluster cost $1.10 an hour, and now costs $0.30.
 
-    Drains: 6 begun, 2 backed out. Jobs moved: 7.
-    Messages: 72196 sent, 10756 lost, 3313 duplicated.
+Released:
+  spare  $0.80/h  at 3:00:17
 
-If machines were rented again, a section "Rented again" says when and for which job, and the report
-ends with the longest that a new job waited, which counts only jobs that ran. The saving counts only
-the time that machines were unrented, and the first line and "Released" cover those that are
-unrented at the end.
+Rented again:
+  spare  $0.80/h  at 2:00:01 for backup
 
-To compare runs, `--final` prints only where things ended up, in the scenario's order:
+Still rented:
+  base  $0.10/h  db is pinned
+  edge  $0.20/h  web-2 can't move: base runs web-1, and they must stay apart
 
-    base runs db, web
-    big is released
-    small is starting up
-    spare runs no job
-    Rented again: 1
-    Never ran: mail
+Drains: 2 begun, 0 backed out. Jobs moved: 1.
+Messages: 56940 sent, 5776 lost, 2584 duplicated.
+Longest wait: 0:03:06, for backup.
+```
 
-A new job goes to the cheapest machine that has room. In the first 60 s of the run, it waits until
-every cheaper machine that's still rented has answered, unless it ends by then. No machine that it
-would fit on is released meanwhile.
+To see how that came about, add `--log`, which first prints every event. Emptying a machine is called
+draining it. With `--final`, the command prints only where things ended up in place of the report,
+in the scenario's order, which makes runs easy to compare.
 
-A waiting job keeps its turn. If it would fit on a machine by the time that a later job arrives, the
-later one doesn't take that place, however the room came free. To be sure of that, the later job is
-held until its machine has answered afresh, which usually takes a second or two. If that machine is
-cut off, it takes a minute, and the jobs behind it may be held too. It can still use room that no
-earlier job can, or that's left beside them. Room that's been given to a job isn't taken back, even
-for an earlier one that's then refused elsewhere. And a job that ends in the first minute may use a
-dearer machine that an earlier one can't take yet.
+```
+$ tmp/main examples/small.json --log --final
+0:00:06  draining spare: mail to base
+0:00:09  mail moves to base
+0:00:11  spare is released
+2:00:00  backup arrives
+2:00:01  spare is rented again for backup
+2:03:01  spare is ready
+2:03:06  backup is placed on spare
+3:00:16  draining spare: it's empty
+3:00:17  spare is released
 
-A new job that's sent to a machine just as that's cut off waits for it, however long that takes. To
-limit the wait, give `--retry-after` a time of 60 s or more, as in `--retry-after 2m`. If the order
-is still unanswered that long after it was first sent, the log says
-`web is tried again: cheap isn't answering`. The job is then like any other new one, pinned or not:
-it goes to the cheapest machine that answers and has room, or waits, cancels a drain or rents a
-machine. It's tried as often as needed, and keeps its first arrival time. If only the answer was
-lost, **the job runs twice until the silent machine is back,** and then the earlier copy is stopped.
-Until the order is answered or the job is tried again, no machine that it would fit on is released,
-and drains leave room for it there, so savings may come later. That begins within seconds of the
-order. The room is kept only against savings: **a later job may take the room that's kept for a next
-try.** Nothing is kept for a job that will have ended by its retry.
+base runs db, web-1, mail
+edge runs web-2
+spare is released
+Rented again: 1
+```
 
-`--help` lists the options. The same seed gives the same run. It exits with 1 for a mistake in the
-scenario, 2 for a wrong option or a file that can't be read, and 3 if the output couldn't be
-written.
+The saving counts only the time that machines were unrented. The report's first line and "Released"
+cover the machines that are unrented at the end. If any machine was rented again, the report ends
+with the longest that a new job waited, which counts only the jobs that ran.
+
+examples/night.json is a larger scenario. With `--log --for 2m`, it shows a new job taking the room
+that two drains counted on.
+
+## Options
+The command reads the scenario from standard input if you name no file.
+
+| Option | What it sets | Default |
+|-|-|-|
+| `--for TIME` | How much time to simulate | `8h` |
+| `--loss N` | The percentage of messages that are lost | 10 |
+| `--duplicates N` | The percentage of messages that arrive twice | 5 |
+| `--delay TIME` | The longest that a message takes | `1s` |
+| `--seed N` | Which messages go wrong. The same seed gives the same run | 1 |
+| `--retry-after TIME` | How long a new job waits for a machine that doesn't answer. It must be 60 s or more | Forever |
+
+It exits with 1 for a mistake in the scenario, 2 for a wrong option or a file that can't be read,
+and 3 if the output couldn't be written.
 
 ## The scenario
-It's JSON, with a list of `machines` and a list of `jobs`. Sizes are whole numbers in any unit.
-Times count from the start of the run, as in `"90s"` or `"2h30m"`.
+A scenario is JSON, with a list of `machines` and a list of `jobs`. Sizes are whole numbers in any
+unit. Times count from the start of the run, as in `"90s"` or `"2h30m"`.
 
 | A machine has | |
 |-|-|
 | `name`, `cpu`, `memory` | Required |
 | `price` | Required. Dollars an hour, to four places |
 | `labels` | What it offers, such as `["ssd"]` |
-| `outages` | When no message reaches or leaves it, as in `[{"from": "1h", "until": "2h"}]`. Without `until`, that's for good. They apply whenever it's rented |
+| `outages` | When no message reaches or leaves it, as in `[{"from": "1h", "until": "2h"}]`. Without `until`, that's for good. They apply only while it's rented, start-up included |
 | `startup` | How long it takes to be ready when it's rented again, such as `"3m"` or `"0s"`. Without this, a release is final |
 
 | A job has | |
 |-|-|
 | `name`, `cpu`, `memory` | Required |
 | `on` or `arrives` | The machine that it starts on, or when it turns up as new demand. With neither, it arrives at once |
-| `ends` | When it exits, if it does |
+| `ends` | When it exits, if it does, whether it has waited, run or moved until then |
 | `needs` | The labels that its machine must have |
 | `group` | A name that several jobs can share |
 | `apart_from` | The jobs and groups that it won't share a machine with. Name its own group to spread replicas |
 | `pinned` | `true` if it must never move |
 
-## How it works
-The nodes know each other only through messages.
-- **Each machine** (src/machine.stet) has the last word on what it runs and reserves.
-- **The scheduler** (src/scheduler.stet) places new jobs in order of first arrival, without asking
-  the autoscaler. To try a job again, it withdraws the old order and numbers the new try. If several
-  tries start, the autoscaler stops all but the latest (src/tries.stet), so one node gives every
-  stop.
-- **The autoscaler** (src/autoscaler.stet) plans which machines can go together (src/planner.stet),
-  and drains them side by side. A drain (src/drain.stet) closes its machine, reserves a place for
-  every job, and starts each job there before it stops the old copy. Before its first move and
-  before the release, it waits for any new jobs that are still on their way. It backs out if it
-  loses a place, a waiting job needs the room, or a machine stops answering. Plans and drains both
-  leave room for the jobs that may yet be tried again (src/standby.stet).
-- **The autoscaler also rents** (src/growing.stet). It takes the waiting jobs in order of arrival.
-  Each counts on a machine that's rented or asked for, if one has room, and otherwise gets the
-  cheapest released machine that it fits (src/renting.stet). It tells the scheduler of each rental.
-- **The provider** (src/provider.stet) takes a machine back, or rents it out again, when the
-  autoscaler says so. A machine's rentals are numbered, and each message says which it belongs to.
+## What happens in a run
+**Machines are drained and released** when their jobs fit elsewhere. Any machine may go, even the
+last one, unless it costs nothing. Only the jobs of those machines are moved, and others aren't
+shuffled to make room. Moves are free. Billing stops at the moment of release, with no minimum
+period, and resumes when the provider accepts a request to rent the machine again.
 
-Shrinking has three limits:
+**A new job goes to the cheapest machine that has room.** If none has, the job waits its turn, and
+any drain that's in its way backs out. If it has no machine to count on, it rents the cheapest
+released one that it fits and that has a `startup`.
+
+**A job that's sent to a machine just as that's cut off waits for it,** however long that takes,
+since it may be running there. With `--retry-after 2m`, it's tried again once its order has gone
+unanswered for two minutes, and the log says `web is tried again: cheap isn't answering`. It's then
+like any other new job, pinned or not, and it's tried as often as needed. If only the answer was
+lost, **the job runs twice until the silent machine is back,** and then the earlier copy is stopped.
+Room is kept for the next try meanwhile, so savings may come later.
+
+NOTES.md has the finer rules.
+
+## Limits
 - The planner is greedy, so it may miss the cheapest cluster.
-- A search for places that takes too long gives up, and the report says so. That can happen even
-  where plenty of room is free.
+- A search for places gives up after taking back 2,000 choices, and the report says so. That can
+  happen even where plenty of room is free.
 - No drain begins until the last plan's are over, so an empty machine may stay billed that long.
-
-Renting has two:
 - A machine that never answers after its start-up stays billed, since it can't confirm that it's
   empty.
 - The scheduler takes the cheapest ready machine, so one job may take the room that was rented for
   another, which then rents again or waits.
 
-NOTES.md has the finer rules.
-
 A night of 1,000 machines and 11,000 jobs takes about half a minute to simulate, and one of 100
-machines and 10,000 jobs, 500 of which end, takes less. With 25,000 jobs and thousands of them
-ending, it takes minutes, since each change calls for a new plan. Renting 500 machines for a burst
-of 5,000 jobs adds a few seconds, and so do thousands of jobs that wait all night.
+machines and 10,000 jobs, 500 of which end, takes about as long. With 25,000 jobs and thousands of
+them ending, it takes minutes, since each change calls for a new plan. Renting 500 machines for a
+burst of 5,000 jobs adds a few seconds, and so do thousands of jobs that wait all night.
 
-## How sure it is
-The proofs are about one part at a time. That the parts add up is only tested, and so is the promise
-that no job is lost or left running twice.
+## How the code fits together
+src/simulation.stet runs four kinds of node, which know each other only through the messages in
+src/messages.stet.
+- **Each machine** (src/machine.stet) has the last word on what it runs and reserves.
+- **The scheduler** (src/scheduler.stet) places new jobs without asking the autoscaler. It keeps a
+  record of each machine (src/hosts.stet) and each new job (src/newcomers.stet), and gives out room
+  in order of first arrival (src/turns.stet). To try a job again, it withdraws the old order and
+  numbers the new try.
+- **The autoscaler** (src/autoscaler.stet) plans which machines can go together (src/planner.stet),
+  and drains them side by side. A drain (src/drain.stet) closes its machine, reserves a place for
+  every job, and starts each job there before it stops the old copy. Plans and drains both leave
+  room for the jobs that may yet be tried again (src/standby.stet). The autoscaler also stops a
+  job's earlier tries (src/tries.stet), and rents machines for waiting jobs (src/growing.stet, which
+  chooses them by src/renting.stet).
+- **The provider** (src/provider.stet) takes a machine back, or rents it out again, when the
+  autoscaler says so. A machine's rentals are numbered, and each message says which it belongs to.
+
+## Running the checks
+```
+stet test                        # runs the tests, with few random cases
+stet prove --thorough            # proves the claims
+stet test --thorough --scripts   # runs the tests in full, and then the scripts in test/
+```
+
+The last two must pass before a change lands, and take a few minutes. The scripts need `python3`,
+version 3.9 or later, which writes their large nights (test/nights.py). Their time limits are for the
+optimized program, so some fail without `--thorough`.
+
+A module's own tests are beside it. The tests of the rules in NOTES.md are in src/rules/, where each
+file names its rule. They compare the program with src/model.tests, src/witness.tests,
+src/audit.tests and src/reasons.tests, which are written apart from it on purpose.
+
+## What is proved, and what is only tested
+The proofs are about one part at a time. They show that no machine is overbooked, that no placement
+breaks a restriction, and that a release needs the machine's word that it's empty and closed. That
+the parts add up is only tested, and so are the promises that no job is lost or left running twice,
+that jobs keep their turns, and that the report is true.
 
 **Proved of a machine,** for any orders:
 - Its running jobs and reservations together never exceed its CPU or its memory, so two drains
@@ -210,39 +264,40 @@ that no job is lost or left running twice.
 Most of these hold of calls that return. That none of them panics or runs forever is only tested.
 
 **Checked at run time:**
-- On every release, that the machine is still empty and closed at that moment.
-- On every plan, that its machines hold no reservations, and that no machine or job is listed twice.
+- Every release checks that the machine is still empty and closed at that moment.
+- Every plan checks that its machines hold no reservations, and that no machine or job is listed
+  twice.
 
 **Only tested:**
-- That the parts add up. Random clusters of two to five machines run on networks from perfect to
+- The parts add up. Random clusters of two to five machines run on networks from perfect to
   dead, with new jobs, jobs that end, free machines, and outages that may last for good. After each
   step, a separate model checks capacity and restrictions, and that no job was lost. At the end,
   the machines that can be reached may have no job running twice, and nothing closed or reserved.
-- That new jobs come first. Random clusters get a burst of them, and no move or release may take the
+- New jobs come first. Random clusters get a burst of them, and no move or release may take the
   room of one that was already waiting. With `--retry-after`, that includes a job that was sent into
   an outage, which has to keep every machine that it fits, even from a drain in mid-course.
-- That waiting jobs keep their turn. The scheduler runs against random machines that refuse orders,
+- Waiting jobs keep their turn. The scheduler runs against random machines that refuse orders,
   are cut off or become ready, and no job may get room that an earlier one is waiting for. It also
   runs on networks from perfect to dead, while jobs are stopped and moved in behind its back, and no
   job may take a place that a waiting one has had since it arrived. With real drains and retries,
   and in the first minute, that's tested by example.
-- That a job waits for the cheaper machines' first answers. That's watched on any network, and on a
+- A job waits for the cheaper machines' first answers. That's watched on any network, and on a
   perfect one the time and place of its start are compared with a plain model.
-- That the cluster grows when it should. Random clusters with start-up times get the same checks,
+- The cluster grows when it should. Random clusters with start-up times get the same checks,
   and at the end no job may be waiting that could rent a machine, unless it was sent into an outage.
   A burst's rentals are compared with a plain model, and old rentals' messages are delivered again.
-- That `--retry-after` works. Random clusters get the same checks, with outages that begin just
+- `--retry-after` works. Random clusters get the same checks, with outages that begin just
   before or after a job starts. At the end, no job may be waiting that a machine could take or be
   rented for, even if it was sent into an outage. Until an order is slow to be answered, or if every
   job ends before its retry, a run must have the log and message counts of one without the option.
   When a job is tried again is tested by example.
-- That no other machine could go too, and that jobs which are said not to fit together really
-  don't. These are compared with trying every way, on small clusters.
-- That the report is true. Random runs are cut short at many moments, and compared with an
+- No other machine could go too, and jobs that are said not to fit together really don't.
+  These are compared with trying every way, on small clusters.
+- The report is true. Random runs are cut short at many moments, and compared with an
   onlooker's account of the real machines: the money, the times of release and rental, the reason
   for keeping each machine, the jobs that never ran and why, the longest wait, and the log's
   placements, moves, releases and rentals. The log's reasons for backing out are what the autoscaler
   believed, and are tested by example, as is `--final`.
-- Which machines the autoscaler gives the planner, when it backs a drain out, where the scheduler
-  puts a new job, and reading the scenario.
-- Speed. Scripts in test/ time nights of up to 1,000 machines, with jobs that end, wait or are held.
+- Examples show which machines the autoscaler gives the planner, when it backs a drain out, where
+  the scheduler puts a new job, and how the scenario is read.
+- Scripts in test/ time nights of up to 1,000 machines, with jobs that end, wait or are held.

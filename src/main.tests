@@ -245,6 +245,19 @@ test "a whole report with rentals, in which ties go to the first listed" with sc
   })
 }
 
+const small: [u8] = embed "../examples/small.json"
+const readme: [u8] = embed "../README.md"
+
+test "README.md's scenario and commands run as shown" with scenarios {
+  with_tool(() => {
+    scenarios.write_file("small.json", small)
+    arguments = each("small.json", "small.json --log --final")
+    output = run_command(arguments).stdout
+    expect readme.contains(small)
+      and readme.contains("$ tmp/main examples/{arguments}\n{output}```")
+  })
+}
+
 // --final and --log
 
 const unsorted = `

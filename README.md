@@ -50,9 +50,9 @@ Messages: 56940 sent, 5776 lost, 2584 duplicated.
 Longest wait: 0:03:06, for backup.
 ```
 
-To see how that came about, add `--log`, which first prints every event. Emptying a machine is called
-draining it. With `--final`, the command prints only where things ended up in place of the report,
-in the scenario's order, which makes runs easy to compare.
+To see how that came about, add `--log`, which first prints every event. Emptying a machine is
+called draining it. To compare runs, add `--final`, which replaces the report with where things
+ended up, in the scenario's order. It also lists any jobs that never ran.
 
 ```
 $ tmp/main examples/small.json --log --final
@@ -175,8 +175,8 @@ stet test --thorough --scripts   # runs the tests in full, and then the scripts 
 ```
 
 The last two must pass before a change lands, and take a few minutes. The scripts need `python3`,
-version 3.9 or later, which writes their large nights (test/nights.py). Their time limits are for the
-optimized program, so some fail without `--thorough`.
+version 3.9 or later, which writes their large nights (test/nights.py). Their time limits are for
+the optimized program, so some fail without `--thorough`.
 
 A module's own tests are beside it. The tests of the rules in NOTES.md are in src/rules/, where each
 file names its rule. They compare the program with src/model.tests, src/witness.tests,

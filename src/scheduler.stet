@@ -1,5 +1,6 @@
 // The rules that the scheduler follows. It puts each new job on the cheapest machine that has room,
 // without asking the autoscaler, and tells the autoscaler which jobs it found no room for.
+// turns.stet has the choice of machine, and this file the messages and the retries.
 part turns
 
 import ./events { Outbox }

@@ -1,6 +1,6 @@
 #!/bin/sh
-# Busy clusters of other shapes than dense.sh's have jobs that end all the time. Planning mustn't get
-# slow in any of them. The hour that's simulated has 120 ends.
+# Busy clusters of other shapes than dense.sh's have jobs that end all the time. Planning mustn't
+# get slow in any of them. The hour that's simulated has 120 ends.
 . "$(dirname "$0")/common.sh"
 
 # Each shape is the number of machines, the jobs on each, and a list of quirks.

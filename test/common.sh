@@ -1,5 +1,5 @@
-# What the scripts that run large nights share. Each script starts in an empty folder, with the built
-# program in $PROGRAM. They run side by side, so every limit is on CPU time.
+# What the scripts that run large nights share. Each script starts in an empty folder, with the
+# built program in $PROGRAM. They run side by side, so every limit is on CPU time.
 set -eu
 
 fail() {

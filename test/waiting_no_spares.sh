@@ -6,4 +6,5 @@
 write_night waiting_no_spares
 run_within 90
 
-expect_count 5000 "$(grep -c '^  new.* has too little room (and 999 more like it)' out)" 'waiting jobs'
+waiting=$(grep -c '^  new.* has too little room (and 999 more like it)' out || true)
+expect_count 5000 "$waiting" 'jobs to be waiting'

@@ -1,4 +1,5 @@
-// Rule 5: new jobs come before savings. standby.tests has the jobs that may yet be tried again.
+// Rule 5: new jobs come before savings. keeping_room.tests has the jobs that may yet be tried
+// again.
 import random
 import ../checks {
   expect_at_rest, expect_no_wanted_machine_goes, expect_no_wanted_room_goes, layout, run_checked,

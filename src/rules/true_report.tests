@@ -107,5 +107,5 @@ test "with retries, wherever a run is cut short, the report says what really hap
 }
 
 test "a machine isn't said to be draining because another try of its job is moving" {
-  audit_at_random_stops(:retrying, 2370466004)
+  audit_at_random_stops(:retrying, each<u32>(2370466004, 107))
 }
